@@ -1,0 +1,20 @@
+# Notes
+
+## Open questions
+SPEC.md is a short brief, so these were decided here.
+- **May the ship wait?** Yes, for any whole number of minutes, in any cell whose weather is allowed.
+  A fuel or a drift rule would change the search, which keeps only the earliest arrival in each
+  spell of allowed weather.
+- **What is forbidden weather?** Wind above the ship's limit. The time after the forecast ends is
+  forbidden too, since nothing is known about it.
+- **When is the ship in a cell?** From the minute that a leg begins to the minute that it ends, both
+  included, the ship counts as being in every cell that the leg touches. A diagonal leg touches four.
+- **Which wind sets a leg's speed?** The one in the cell that it leaves, at the minute that it leaves.
+
+## Rules that always hold
+1. The arrival is the earliest possible, to the minute, and so the same as a single thread finds.
+2. The route never touches land, or a cell while its weather is forbidden.
+3. The ship can sail the route: each leg takes as long as its speed table says.
+4. The search never ends while a candidate is still in the mail, and no mail is lost.
+5. A mailbox never holds more than its limit, and full mailboxes never stop the search for good.
+6. Every position and time belongs to exactly one thread, and neighboring cells mostly to the same one.
