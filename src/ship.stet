@@ -1,0 +1,60 @@
+// A ship's speed table, and how many minutes it takes to cross a cell.
+
+pub type Knots = Decimal(2) where 0 <= it <= 1000
+pub type Miles = Decimal(2) where 0 < it <= 1000  // nautical miles
+pub type Bearing = u16 where it <= 360            // degrees clockwise from north
+pub type Angle = u8 where it <= 180               // degrees off the bow, on either side
+
+// `from` is where the wind blows from, as in a weather report.
+pub data Wind { from: Bearing, knots: u8 }
+
+// A row applies from its angle up to the next row's. It has a speed for each of the ship's `winds`.
+pub data SpeedRow { angle: Angle, speeds: List<Knots> }
+
+// Each of `winds` heads a column, which applies from that many knots up to the next column's.
+pub data Ship { wind_limit: u8, winds: List<u8>, rows: List<SpeedRow> }
+  where rises_from_zero(winds), "the table's winds have to start at 0 and rise",
+    rises_from_zero(rows.map(row => row.angle)), "the table's angles have to start at 0 and rise",
+    rows.all(row => row.speeds.size == winds.size), "each row needs a speed for each wind"
+
+pub fn rises_from_zero(steps: [u8]) -> Bool {
+  steps.first() == 0 and every i in 1..steps.size { steps[i - 1] < steps[i] }
+}
+
+pub fn Ship.forbids(self, wind: Wind) -> Bool { wind.knots > @wind_limit }
+
+pub fn Ship.speed(self, course: Bearing, wind: Wind) -> Knots {
+  angle = angle_between(course, wind.from)
+  row = @rows.last_where(row => row.angle <= angle) else panic("the first angle is 0")
+  column = @winds.find_last_where(knots => knots <= wind.knots) else panic("the first wind is 0")
+  row.speeds[column]
+}
+
+fn angle_between(a: Bearing, b: Bearing) -> Angle {
+  apart = (Int(a) - Int(b)).abs()
+  u8(min(apart, 360 - apart))
+}
+
+// Whether `minutes` at `speed` cover a cell's side or its diagonal. Both distances are squared, so
+// that the square root of 2 is exact.
+spec fn covers(minutes: Int, speed: Knots, side: Miles, is_diagonal: Bool) -> Bool {
+  sailed = minutes * speed.units
+  needed = 60 * side.units
+  sailed * sailed >= needed * needed * if is_diagonal { 2 } else { 1 }
+}
+
+// Returns none if the ship makes no way.
+pub fn minutes_to_cross(side: Miles, is_diagonal: Bool, speed: Knots) -> Int? {
+  // The time is rounded up to a whole minute, and no further.
+  claim (result is none) == (speed == 0)
+  claim if result is some(minutes) {
+    minutes >= 1
+      and covers(minutes, speed, side, is_diagonal)
+      and not covers(minutes - 1, speed, side, is_diagonal)
+  }
+
+  if speed == 0 { return none }
+  straight = 60 * side.units
+  distance = if is_diagonal { (2 * straight * straight - 1).isqrt() + 1 } else { straight }
+  distance.ceil_div(speed.units)
+}
