@@ -1,7 +1,8 @@
 // A ship's speed table, and how many minutes it takes to cross a cell.
 
-pub type Knots = Decimal(2) where 0 <= it <= 1000
-pub type Miles = Decimal(2) where 0 < it <= 1000  // nautical miles
+pub type Hundredths = Decimal(2)
+pub type Knots = Hundredths where 0 <= it <= 1000
+pub type Miles = Hundredths where 0 < it <= 1000  // nautical miles
 pub type Bearing = u16 where it <= 360            // degrees clockwise from north
 pub type Angle = u8 where it <= 180               // degrees off the bow, on either side
 

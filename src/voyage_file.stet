@@ -1,0 +1,167 @@
+// Reads a voyage from text. README.md describes the format.
+import ./chart { Cell, Chart, Side, max_side }
+import ./forecast { Forecast, max_minutes }
+import ./ship { Hundredths, Knots, Miles, Ship, SpeedRow, Wind }
+import ./voyage { Voyage }
+
+const chart_symbols = ascii_set(".#")
+
+pub data Mistake { line: Int, message: Text }
+
+pub fn parse(text: Str) -> Voyage {
+  var reader = Reader { lines: text.lines() }
+  ship = reader.ship()
+  cell_miles = reader.cell_miles()
+  chart = reader.chart()
+  start = reader.water_cell("start", chart)
+  goal = reader.water_cell("goal", chart)
+  forecast = reader.forecast(chart)
+  if reader.peek() is not none {
+    _ = reader.line("nothing")
+    fail reader.mistake("expected nothing after `end`")
+  }
+
+  Voyage { ship, chart, cell_miles, forecast, start, goal }
+}
+
+type Reader { lines: List<Str>, lines_read: Size = 0 }
+
+fn Reader.ship(edit self) -> Ship {
+  wind_limit = u8(@setting("wind-limit", 0, 255))
+  winds = @after("winds").words().map(word => u8(@number(word, "a wind's knots", 0, 255)))
+  if not ship.rises_from_zero(winds) { fail @mistake("the winds have to start at 0 and rise") }
+
+  var rows = List<SpeedRow>()
+  while rows.is_empty() or @is_next("angle") {
+    words = @after("angle").words().list()
+    if words.size != 1 + winds.size {
+      fail @mistake("expected an angle and {winds.size.with_noun("speed", "speeds")}")
+    }
+
+    angle = u8(@number(words[0], "an angle", 0, 180))
+    rows.push(SpeedRow { angle, speeds: words[1..].map(word => @speed(word)) })
+    if not ship.rises_from_zero(rows.map(row => row.angle)) {
+      fail @mistake("the angles have to start at 0 and rise")
+    }
+  }
+
+  Ship { wind_limit, winds, rows }
+}
+
+fn Reader.speed(self, word: Str) -> Knots {
+  if Hundredths.read(word) is some(number) and Knots.of(number) is some(knots) { return knots }
+  fail @mistake("a speed has to be from 0 to 1000, with up to two decimals")
+}
+
+fn Reader.cell_miles(edit self) -> Miles {
+  word = @after("cell-miles")
+  if Hundredths.read(word) is some(number) and Miles.of(number) is some(miles) { return miles }
+  fail @mistake("cell-miles has to be from 0.01 to 1000, with up to two decimals")
+}
+
+fn Reader.chart(edit self) -> Chart {
+  [first, second] =
+    @after("chart").words().list() else fail @mistake("expected a width and a height")
+  width: Side = @number(first, "the width", 1, max_side)
+  height: Side = @number(second, "the height", 1, max_side)
+
+  var water = List<Bool>()
+  for _ in 0..height {
+    row = @line("a row of the chart").bytes
+    if row.size != width or row.skip(0, chart_symbols) != width {
+      fail @mistake("expected {width.with_noun("cell", "cells")}, with . for water and # for land")
+    }
+
+    for symbol in row { water.push(symbol == '.') }
+  }
+
+  Chart { width, height, water }
+}
+
+fn Reader.water_cell(edit self, keyword: Str, chart: Chart) -> Cell {
+  (first, some(second)) = @after(keyword).cut(',') else fail @mistake("expected a cell such as 3,0")
+  x = @number(first, "x", 0, chart.width - 1)
+  y = @number(second, "y", 0, chart.height - 1)
+  if not chart.is_water(x, y) { fail @mistake("the {keyword} is on land") }
+  Cell { x: u16(x), y: u16(y) }
+}
+
+// The last line has to be `end`, so that a file that was cut short can't pass for a calmer one.
+fn Reader.forecast(edit self, chart: Chart) -> Forecast {
+  zone_cells = @setting("zone-cells", 1, max_side)
+  period_minutes = @setting("period-minutes", 1, max_minutes)
+  columns = chart.width.ceil_div(zone_cells)
+  rows = chart.height.ceil_div(zone_cells)
+
+  var winds = List<Wind>(), periods = 0
+  while periods == 0 or @is_next("minute") {
+    begins = periods * period_minutes
+    if @after("minute").to_int() != begins { fail @mistake("expected `minute {begins}`") }
+    if begins + period_minutes > max_minutes {
+      fail @mistake("a forecast can cover at most {max_minutes.with_commas()} minutes")
+    }
+
+    for _ in 0..rows { @wind_row(columns, edit winds) }
+    periods += 1
+  }
+
+  if @line("`minute` or `end`") != "end" { fail @mistake("expected `minute` or `end`") }
+  Forecast { zone_cells, columns, rows, period_minutes, periods, winds }
+}
+
+fn Reader.wind_row(edit self, columns: Side, edit winds: List<Wind>) {
+  expected_size = winds.size + columns
+  for word in @line("a row of winds").words() {
+    (from, some(knots)) = word.cut('/') else fail @mistake("expected a wind such as 270/15")
+    winds.push(Wind {
+      from: u16(@number(from, "a wind's direction", 0, 360)),
+      knots: u8(@number(knots, "a wind's knots", 0, 255)),
+    })
+  }
+
+  if winds.size != expected_size {
+    fail @mistake("expected {columns.with_noun("wind", "winds")}")
+  }
+}
+
+fn Reader.setting(edit self, keyword: Str, low: Int, high: Int) -> Int {
+  value = @after(keyword)
+  @number(value, keyword, low, high)
+}
+
+fn Reader.number(self, word: Str, name: Str, low: Int, high: Int) -> Int {
+  if word.to_int() is some(number) and low <= number <= high { return number }
+  fail @mistake("{name} has to be a whole number from {low} to {high}")
+}
+
+// Reads a line that begins with the keyword, and returns the rest of it.
+fn Reader.after(edit self, keyword: Str) -> Str {
+  from self
+
+  line = @line("`{keyword}`")
+  if line.words().first() != keyword { fail @mistake("expected `{keyword}`") }
+  line[keyword.size..].trim()
+}
+
+fn Reader.is_next(edit self, keyword: Str) -> Bool {
+  @peek() is some(line) and line.words().first() == keyword
+}
+
+fn Reader.line(edit self, expected: Str) -> Str {
+  from self
+
+  line = @peek() else fail @mistake("the input ends where {expected} should follow")
+  @lines_read += 1
+  line
+}
+
+// Passes over blank lines and comments, and returns the next line without reading it.
+fn Reader.peek(edit self) -> Str? {
+  loop {
+    line = (try @lines.get(@lines_read)).trim()
+    if not line.is_empty() and not line.starts_with("//") { return line }
+    @lines_read += 1
+  }
+}
+
+fn Reader.mistake(self, message: Str) -> Mistake { Mistake { line: max(@lines_read, 1), message } }
