@@ -1,0 +1,30 @@
+// The heuristic of A*: how long the rest of a voyage takes at the very least.
+import ./chart { Cell, Heading }
+
+// No leg along a cell's side is quicker than `side` minutes, and none across it than `diagonal`.
+pub type Estimate { goal: Cell, side: u32, diagonal: u32 } where side <= diagonal <= 2 * Int(side)
+
+pub fn Estimate.new(goal: Cell, fastest_side: u32, fastest_diagonal: u32) -> Estimate {
+  claim result.goal == goal and result.side <= fastest_side and result.diagonal <= fastest_diagonal
+
+  // Diagonals can zigzag along a row, and two sides can replace a diagonal.
+  side = min(fastest_side, fastest_diagonal)
+  Estimate { goal, side, diagonal: u32(min(Int(fastest_diagonal), 2 * Int(side))) }
+}
+
+pub inline fn Estimate.minutes_from(self, cell: Cell) -> Int {
+  claim result >= 0
+  claim if cell == @goal { result == 0 }
+
+  across = (Int(cell.x) - @goal.x).abs()
+  down = (Int(cell.y) - @goal.y).abs()
+  max(across, down) * @side + min(across, down) * (@diagonal - @side)
+}
+
+// One leg lowers the estimate by no more than the leg takes. The estimate is 0 at the goal, so it's
+// never too high, and the search may drop a candidate that can't arrive in time by it.
+pub proof fn is_consistent(estimate: Estimate, from: Cell, heading: Heading, to: Cell) {
+  require to.x - from.x == heading.dx, to.y - from.y == heading.dy
+  claim estimate.minutes_from(from) - estimate.minutes_from(to)
+    <= if heading.is_diagonal() { estimate.diagonal } else { estimate.side }
+}
