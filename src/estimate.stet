@@ -2,7 +2,8 @@
 import ./chart { Cell, Heading }
 
 // No leg along a cell's side is quicker than `side` minutes, and none across it than `diagonal`.
-pub type Estimate { goal: Cell, side: u32, diagonal: u32 } where side <= diagonal <= 2 * Int(side)
+pub type Estimate { pub readonly goal: Cell, side: u32, diagonal: u32 }
+  where side <= diagonal <= 2 * Int(side)
 
 pub fn Estimate.new(goal: Cell, fastest_side: u32, fastest_diagonal: u32) -> Estimate {
   claim result.goal == goal and result.side <= fastest_side and result.diagonal <= fastest_diagonal

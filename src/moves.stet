@@ -100,6 +100,18 @@ pub inline fn Moves.each_next(self, from: Candidate, visit: fn(Candidate)) {
   }
 }
 
+// The fewest minutes that any leg takes, among the diagonal ones or among the others.
+pub fn Moves.fastest_leg(self, is_diagonal: Bool) -> u32 {
+  var fastest = too_long
+  for minutes in @leg_minutes {
+    for heading in Heading.all {
+      if heading.is_diagonal() == is_diagonal { fastest = min(fastest, minutes[Int(heading)]) }
+    }
+  }
+
+  fastest
+}
+
 inline fn Moves.offset(self, x: Int, y: Int) -> Int { @column_offsets[x] + @row_offsets[y] }
 
 fn leg_minutes_in(voyage: Voyage, wind: Wind) -> ByHeading {

@@ -1,7 +1,8 @@
 // Small voyages that several modules' tests use.
+import random
 import ./chart { Cell, Chart }
 import ./forecast { Forecast }
-import ./ship { Ship, SpeedRow, Wind }
+import ./ship { Hundredths, Ship, SpeedRow, Wind }
 import ./voyage { Voyage }
 
 pub fn cell(x: Int, y: Int) -> Cell { Cell { x: u16(x), y: u16(y) } }
@@ -39,4 +40,45 @@ pub fn drawn(rows: [Str], periods: [Str]) -> Voyage {
     start: cell(0, 0),
     goal: cell(width - 1, height - 1),
   }
+}
+
+// A voyage with scattered land, gales and calms, whose legs take from 1 to 9 minutes. That's
+// sometimes less than a period, and sometimes several.
+pub fn random_voyage(seed: Int, max_side: Int) -> Voyage {
+  var rng = random.new(seed)
+  width = rng.between(1, max_side)
+  height = rng.between(1, max_side)
+  start = cell(rng.below(width), rng.below(height))
+  goal = cell(rng.below(width), rng.below(height))
+  var water = List.filled_by(width * height, _ => rng.below(7) > 0)
+  for end in [start, goal] { water[Int(end.y) * width + end.x] = true }
+
+  angles: [u8] = [0, 30, 45, 90, 170]
+  rows = angles.map(angle => SpeedRow {
+    angle,
+    speeds: List.filled_by(3, _ => Hundredths.units(100 * rng.below(9))),
+  })
+
+  Voyage {
+    ship: Ship { wind_limit: u8(rng.between(24, 30)), winds: [0, 10, 20], rows },
+    chart: Chart { width, height, water },
+    cell_miles: 0.1,
+    forecast: random_forecast(edit rng, width, height, 6 * max_side),
+    start,
+    goal,
+  }
+}
+
+fn random_forecast(edit rng: random.Rng, width: Int, height: Int, minutes: Int) -> Forecast {
+  zone_cells = rng.between(1, 4)
+  period_minutes = rng.between(1, 12)
+  columns = width.ceil_div(zone_cells)
+  rows = height.ceil_div(zone_cells)
+  periods = minutes.ceil_div(period_minutes)
+  winds = List.filled_by(periods * rows * columns, _ => Wind {
+    from: u16(15 * rng.between(0, 24)),
+    knots: u8(rng.between(0, 30)),
+  })
+
+  Forecast { zone_cells, columns, rows, period_minutes, periods, winds }
 }

@@ -1,0 +1,59 @@
+// A slow and obvious search to compare the real one with. It follows the rules in NOTES.md, reads
+// only a voyage's fields, and calls none of the program's code.
+import ./voyage { Voyage }
+
+// Marks every cell that the ship can be in at every minute, from the first minute on.
+pub fn earliest_arrival(voyage: Voyage) -> Int? {
+  end = voyage.forecast.periods * voyage.forecast.period_minutes
+  var reached = List.filled(end + 1, Set<(Int, Int)>())
+  reached[0].add((Int(voyage.start.x), Int(voyage.start.y)))
+  for minute in 0..end {
+    for (x, y) in copy reached[minute] {
+      if not is_open(voyage, x, y, minute) { continue }
+      if x == voyage.goal.x and y == voyage.goal.y { return minute }
+      reached[minute + 1].add((x, y))
+      for turn, (dx, dy) in [(0, -1), (1, -1), (1, 0), (1, 1), (0, 1), (-1, 1), (-1, 0), (-1, -1)] {
+        arrival = minute + (leg_minutes(voyage, x, y, minute, turn * 45) else continue)
+        is_safe = every t in minute..=arrival {
+          is_open(voyage, x, y, t)
+            and is_open(voyage, x + dx, y, t)
+            and is_open(voyage, x, y + dy, t)
+            and is_open(voyage, x + dx, y + dy, t)
+        }
+
+        if is_safe { reached[arrival].add((x + dx, y + dy)) }
+      }
+    }
+  }
+
+  none
+}
+
+fn wind_index(voyage: Voyage, x: Int, y: Int, minute: Int) -> Int {
+  forecast = voyage.forecast
+  row = minute / forecast.period_minutes * forecast.rows + y / forecast.zone_cells
+  row * forecast.columns + x / forecast.zone_cells
+}
+
+fn is_open(voyage: Voyage, x: Int, y: Int, minute: Int) -> Bool {
+  0 <= x < voyage.chart.width
+    and 0 <= y < voyage.chart.height
+    and voyage.chart.water[y * voyage.chart.width + x]
+    and minute < voyage.forecast.periods * voyage.forecast.period_minutes
+    and voyage.forecast.winds[wind_index(voyage, x, y, minute)].knots <= voyage.ship.wind_limit
+}
+
+fn leg_minutes(voyage: Voyage, x: Int, y: Int, minute: Int, course: Int) -> Int? {
+  wind = voyage.forecast.winds[wind_index(voyage, x, y, minute)]
+  clockwise = (course - wind.from).floor_mod(360)
+  angle = if clockwise > 180 { 360 - clockwise } else { clockwise }
+  row = voyage.ship.rows.count(row => row.angle <= angle) - 1
+  column = voyage.ship.winds.count(knots => knots <= wind.knots) - 1
+  speed = voyage.ship.rows[row].speeds[column].units
+  if speed == 0 { return none }
+
+  squared_distance = (60 * voyage.cell_miles.units).pow(2) * if course % 90 == 0 { 1 } else { 2 }
+  var minutes = 1
+  while (minutes * speed).pow(2) < squared_distance { minutes += 1 }
+  minutes
+}
