@@ -1,4 +1,4 @@
-// Reads a voyage from text. README.md describes the format.
+// Reads and writes a voyage as text. README.md describes the format.
 import ./chart { Cell, Chart, Side, max_side }
 import ./forecast { Forecast, max_minutes }
 import ./ship { Hundredths, Knots, Miles, Ship, SpeedRow, Wind }
@@ -22,6 +22,34 @@ pub fn parse(text: Str) -> Voyage {
   }
 
   Voyage { ship, chart, cell_miles, forecast, start, goal }
+}
+
+pub fn format(voyage: Voyage) -> Text {
+  Voyage { ship, chart, cell_miles, forecast, start, goal } = voyage
+  var text = "wind-limit {ship.wind_limit}\nwinds {ship.winds.map(knots => "{knots}").join(" ")}\n"
+  for row in ship.rows {
+    text.add("angle {row.angle} {row.speeds.map(speed => "{speed}").join(" ")}\n")
+  }
+
+  text.add("\ncell-miles {cell_miles}\nchart {chart.width} {chart.height}\n")
+  for row in chart.water.chunks(chart.width) {
+    for is_water in row {
+      text.push(if is_water { '.' } else { '#' })
+    }
+
+    text.push('\n')
+  }
+
+  text.add("start {start}\ngoal {goal}\n")
+  text.add("\nzone-cells {forecast.zone_cells}\nperiod-minutes {forecast.period_minutes}\n")
+  for period, winds in forecast.winds.chunks(forecast.zone_count()).list() {
+    text.add("\nminute {period * forecast.period_minutes}\n")
+    for row in winds.chunks(forecast.columns) {
+      text.add("{row.map(wind => "{wind.from}/{wind.knots}").join(" ")}\n")
+    }
+  }
+
+  text + "\nend\n"
 }
 
 type Reader { lines: List<Str>, lines_read: Size = 0 }

@@ -1,4 +1,4 @@
-import ./samples { cell, drawn }
+import ./samples { cell, drawn, random_voyage }
 
 const small = """
   wind-limit 30
@@ -32,6 +32,11 @@ test "comments, blank lines, indents and CR LF change nothing" {
 test "the example reads" {
   voyage = parse(headland.utf8_lossy())
   expect voyage.goal == cell(10, 1) and voyage.forecast.end() == 600
+}
+
+test "what is written reads back the same" (seed: u32) {
+  voyage = random_voyage(seed, 5)
+  expect parse(format(voyage)) == voyage
 }
 
 fn mistake_after(before: Str, after: Str) -> Text {
