@@ -2,6 +2,8 @@
 import cli
 import io
 import system
+import ./chart { Side }
+import ./invent
 import ./report
 import ./search
 import ./voyage_file
@@ -9,8 +11,16 @@ import ./voyage_file
 // Finds a ship's earliest route through changing winds.
 type Command =
   | route(file: cli.File?)  // read a voyage from the file or standard input, and print its route
+  | invent(InventOptions)   // print a made-up voyage
+
+data InventOptions {
+  width: Side = 200,   // cells from west to east
+  height: Side = 150,  // cells from north to south
+  seed: Int = 1,       // the same seed gives the same sea
+}
 
 Command is cli.Cli
+InventOptions is cli.Cli
 
 const exit_no_route = 1
 const exit_bad_input = 2
@@ -20,6 +30,9 @@ fn main() -> u8 {
   command = cli.read<Command>("voyage") catch e { return cli.report(e) }
   match command {
     :route(file) => print_route(file)
+    :invent(InventOptions { width, height, seed }) => {
+      print(voyage_file.format(invent.voyage(width, height, seed)), 0)
+    }
   }
 }
 

@@ -70,3 +70,11 @@ test "a reader that goes away ends the tool with 141" with scenarios {
     expect process.wait_for_exit(1m) == 141
   })
 }
+
+test "an invented voyage can be routed" with scenarios {
+  with_tool(() => {
+    invented = run_command("invent --width 12 --height 8")
+    expect invented.stdout.contains("\nchart 12 8\n")
+    expect run_command("route", input: invented.stdout).stdout.contains("\narrival: minute ")
+  })
+}
