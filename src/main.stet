@@ -1,17 +1,27 @@
 // The command line: arguments, input, output and exit codes.
 import cli
+import cores
 import io
 import system
 import ./chart { Side }
 import ./invent
+import ./owners { ThreadCount }
+import ./post_office { Capacity }
 import ./report
-import ./search
+import ./search { Tuning }
 import ./voyage_file
 
 // Finds a ship's earliest route through changing winds.
 type Command =
-  | route(file: cli.File?)  // read a voyage from the file or standard input, and print its route
-  | invent(InventOptions)   // print a made-up voyage
+  // print the route for a voyage in a file or on standard input
+  | route(file: cli.File?, RouteOptions)
+  | invent(InventOptions)  // print a made-up voyage
+
+data RouteOptions {
+  threads: ThreadCount?,     // how many threads search, if not one for each core
+  tile: Side = 32,           // the side of a square of cells that has one owner
+  mailbox: Capacity = 4096,  // how many candidates a mailbox holds
+}
 
 data InventOptions {
   width: Side = 200,   // cells from west to east
@@ -20,6 +30,7 @@ data InventOptions {
 }
 
 Command is cli.Cli
+RouteOptions is cli.Cli
 InventOptions is cli.Cli
 
 const exit_no_route = 1
@@ -29,14 +40,14 @@ const exit_lost_output = 3
 fn main() -> u8 {
   command = cli.read<Command>("voyage") catch e { return cli.report(e) }
   match command {
-    :route(file) => print_route(file)
+    :route(file, options) => print_route(file, options)
     :invent(InventOptions { width, height, seed }) => {
       print(voyage_file.format(invent.voyage(width, height, seed)), 0)
     }
   }
 }
 
-fn print_route(file: cli.File?) -> u8 {
+fn print_route(file: cli.File?, options: RouteOptions) -> u8 {
   input = io.reader_or_stdin(file?.path()).read_all() catch e {
     return report_error(exit_bad_input, "{e}")
   }
@@ -46,7 +57,13 @@ fn print_route(file: cli.File?) -> u8 {
     return report_error(exit_bad_input, "line {e.line}: {e.message}")
   }
 
-  route = search.find_route(voyage) else return print(report.no_route_text, exit_no_route)
+  outcome = search.find_route(voyage, Tuning {
+    threads: options.threads else cores.count(),
+    tile_cells: options.tile,
+    mailbox_capacity: options.mailbox,
+  })
+
+  route = outcome.route else return print(report.no_route_text, exit_no_route)
   print(report.route_text(route), 0)
 }
 

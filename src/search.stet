@@ -1,53 +1,94 @@
-// A* over positions and times.
-import ./arrivals { Arrivals }
-import ./bucket_queue { BucketQueue }
+// Hash-distributed A*: starts the threads, and runs each one's loop of work and mail.
+import cores
+import ./chart { Cell, Side }
 import ./estimate { Estimate }
 import ./moves { Candidate, Moves }
+import ./owners { Owners, ThreadCount }
+import ./post_office { Capacity, PostOffice }
 import ./retrace
 import ./route { Route }
+import ./searcher { Searcher, Traffic }
 import ./voyage { Voyage }
 
-// Returns none if the ship can't reach the goal before the forecast ends.
-pub fn find_route(voyage: Voyage) -> Route? {
-  if not voyage.is_open(voyage.start.x, voyage.start.y, 0) { return none }
-  moves = Moves(voyage)
-  var searcher = Searcher(voyage, moves)
-  searcher.offer(Candidate { cell: voyage.start, spell: 0, minute: 0 })
-  searcher.expand(moves)
+// These change how the work is shared out, and never the route.
+pub data Tuning {
+  threads: ThreadCount,
+  tile_cells: Side,
+  mailbox_capacity: Capacity,
+  batch_size: Int = 256,  // candidates that a thread takes between two visits to the post office
+} where batch_size >= 1
 
-  last = try searcher.arrivals.in_cell(voyage.goal).first()
-  legs = retrace.legs_to(voyage, moves, last, cell => searcher.arrivals.in_cell(cell))
+// `route` is none if the ship can't reach the goal before the forecast ends.
+pub data Outcome { route: Route?, traffic: List<Traffic> }
+
+locked port Post = PostOffice { exchange, is_called }
+locked port Finished = Searchers { hand_in, take_all }
+
+pub fn find_route(voyage: Voyage, tuning: Tuning) -> Outcome {
+  moves = Moves(voyage)
+  owners = Owners(voyage.chart.width, voyage.chart.height, tuning.tile_cells, tuning.threads)
+  searchers = run_threads(voyage, moves, owners, tuning)
+  route = route_found(voyage, moves, cell => searchers[owners.of_cell(cell)].arrivals.in_cell(cell))
+  Outcome { route, traffic: searchers.map(searcher => searcher.traffic) }
+}
+
+fn run_threads(voyage: Voyage, moves: Moves, owners: Owners, tuning: Tuning) -> List<Searcher> {
+  estimate = Estimate(voyage.goal, moves.fastest_leg(false), moves.fastest_leg(true))
+  can_start = voyage.is_open(voyage.start.x, voyage.start.y, 0)
+  with Post = PostOffice(tuning.threads, tuning.mailbox_capacity, voyage.forecast.end()),
+      Finished = Searchers {} {
+    cores.each(tuning.threads, index => {
+      var searcher = Searcher(u8(index), voyage, estimate)
+      if can_start and owners.of_cell(voyage.start) == index {
+        searcher.offer(Candidate { cell: voyage.start, spell: 0, minute: 0 })
+      }
+
+      work_until_stopped(edit searcher, moves, owners, tuning.batch_size)
+      Finished.hand_in(searcher)
+    })
+
+    Finished.take_all()
+  }
+}
+
+fn work_until_stopped(edit searcher: Searcher, moves: Moves, owners: Owners, batch_size: Int) {
+  me = searcher.me
+  var inbox = List<Candidate>()
+  loop {
+    order = Post.exchange(me, searcher.progress(), edit searcher.outbox, edit inbox)
+    if not searcher.outbox.is_empty() { searcher.traffic.full += 1 }
+    match order {
+      :work(deadline) => {
+        searcher.lower_deadline(deadline)
+        searcher.traffic.received += inbox.size
+        for candidate in inbox { searcher.offer(candidate) }
+        inbox.clear()
+
+        // A thread makes no more mail until the last batch's has gone, which bounds its outbox.
+        if searcher.outbox.is_empty() { searcher.expand(moves, owners, batch_size) }
+      }
+      :wait => {
+        searcher.traffic.waits += 1
+        was_called = post_office.bell_of(me).wait_until(() => Post.is_called(me))
+        if not was_called { panic("nothing cancels a search") }
+      }
+      :stop => return
+    }
+  }
+}
+
+fn route_found(voyage: Voyage, moves: Moves, reached: fn(Cell) -> List<Candidate>) -> Route? {
+  last = try reached(voyage.goal).first()
+  legs = retrace.legs_to(voyage, moves, last, reached)
   Route.checked(voyage, legs) else panic("the search found a route that breaks the rules")
 }
 
-// A candidate's *key* is the earliest that it could reach the goal. `deadline` is the best arrival
-// so far, or else the forecast's last minute, and candidates with later keys are dropped.
-type Searcher {
-  estimate: Estimate,
-  deadline: Int,
-  queue: BucketQueue<Candidate>,
-  arrivals: Arrivals,
-}
+// Brings the threads' results back to the main one.
+type Searchers { all: List<Searcher> = [] }
 
-fn Searcher.new(voyage: Voyage, moves: Moves) -> Searcher {
-  Searcher {
-    estimate: Estimate(voyage.goal, moves.fastest_leg(false), moves.fastest_leg(true)),
-    deadline: Int(voyage.forecast.end()) - 1,
-    queue: BucketQueue<Candidate>.new(),
-    arrivals: Arrivals(voyage.chart.width, voyage.chart.height),
-  }
-}
+fn Searchers.hand_in(edit self, take searcher: Searcher) { @all.push(searcher) }
 
-fn Searcher.offer(edit self, candidate: Candidate) {
-  key = Int(candidate.minute) + @estimate.minutes_from(candidate.cell)
-  if key > @deadline or not @arrivals.improve(candidate) { return }
-  if candidate.cell == @estimate.goal { @deadline = key }
-  @queue.push(u32(key), candidate)
-}
-
-fn Searcher.expand(edit self, moves: Moves) {
-  while @queue.pop_up_to(@deadline) is some(candidate) {
-    // An earlier candidate for the same state may have come since this one was queued.
-    if @arrivals.has(candidate) { moves.each_next(candidate, next => @offer(next)) }
-  }
+fn Searchers.take_all(edit self) -> List<Searcher> {
+  @all.sort_by(searcher => searcher.me)
+  replace(edit @all, [])
 }

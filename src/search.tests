@@ -1,8 +1,10 @@
 import ./plain
 import ./samples { drawn, random_voyage }
 
+const one_thread = Tuning { threads: 1, tile_cells: 1, mailbox_capacity: 1 }
+
 fn arrival(rows: [Str], periods: [Str]) -> Int? {
-  route = try find_route(drawn(rows, periods))
+  route = try find_route(drawn(rows, periods), one_thread).route
   route.arrival()
 }
 
@@ -29,6 +31,47 @@ test "the ship may leave a cell to dodge a gale, and come back" {
 test "the arrival is the plain search's" (seed: u32) {
   for variant in 0..10 {
     voyage = random_voyage(Int(seed) * 10 + variant, 8)
-    expect find_route(voyage)?.arrival() == plain.earliest_arrival(voyage)
+    expect find_route(voyage, one_thread).route?.arrival() == plain.earliest_arrival(voyage)
   }
+}
+
+// With numbers this small, most moves are mailed and most mailboxes are full.
+type Few = Int where 1 <= it <= 4
+
+test "several threads find the same route, and read all of their mail" (
+  seed: u32,
+  more_threads: Few,
+  tile_cells: Few,
+  mailbox_capacity: Few,
+  batch_size: Few,
+) {
+  voyage = random_voyage(seed, 10)
+  tuning = Tuning { threads: 1 + more_threads, tile_cells, mailbox_capacity, batch_size }
+  Outcome { route, traffic } = find_route(voyage, tuning)
+  expect route?.arrival() == plain.earliest_arrival(voyage)
+  expect route == find_route(voyage, one_thread).route
+  expect traffic.sum(thread => thread.sent) == traffic.sum(thread => thread.received)
+}
+
+// The quick way leaves the straight line, so a slow candidate can reach the goal before it does.
+// A deadlock fails this test too.
+test "in whatever order the threads run, they end with the best route" {
+  voyage = drawn(["...", "...", "..."], ["wwW WwW WWW", "wwW WwW WWW"])
+  tuning = Tuning {
+    threads: each(2, 3),
+    tile_cells: 1,
+    mailbox_capacity: 1,
+    batch_size: each(1, 9),
+  }
+
+  Outcome { route, traffic } = simulate(only: [], () => find_route(voyage, tuning))
+  expect route?.arrival() == 45
+  expect traffic.sum(thread => thread.sent) == traffic.sum(thread => thread.received)
+}
+
+test "in whatever order the threads run, they agree with the plain search" (seed: u32) {
+  voyage = random_voyage(seed, 5)
+  tuning = Tuning { threads: 3, tile_cells: 1, mailbox_capacity: 1, batch_size: 2 }
+  outcome = simulate(only: [], () => find_route(voyage, tuning))
+  expect outcome.route?.arrival() == plain.earliest_arrival(voyage)
 }
