@@ -63,8 +63,7 @@ fn print_route(file: cli.File?, options: RouteOptions) -> u8 {
     mailbox_capacity: options.mailbox,
   })
 
-  route = outcome.route else return print(report.no_route_text, exit_no_route)
-  print(report.route_text(route), 0)
+  print(report.text(outcome), if outcome.route is none { exit_no_route } else { 0 })
 }
 
 fn print(text: Str, exit_code: u8) -> u8 {

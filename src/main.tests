@@ -31,19 +31,56 @@ fn with_tool(scene: fn()) {
   scenarios.run(main, autostart: false, files: [("headland.txt", headland)], scene)
 }
 
-test "it prints the route for a file, or for standard input" with scenarios {
+test "it prints the route and the traffic, for a file or for standard input" with scenarios {
+  stdout = headland_route + """
+
+    thread  expanded  kept  sent  received  full  waits
+         0        61   373     0         0     0      0
+       all        61   373     0         0     0      0
+
+    mail: 0 of 373 candidates (0.0%)
+
+    """
   with_tool(() => {
-    expect run_command("route headland.txt") == CommandResult { stdout: headland_route }
-    expect run_command("route", input: headland) == CommandResult { stdout: headland_route }
+    expect run_command("route headland.txt --threads 1") == CommandResult { stdout }
+    expect run_command("route --threads 1", input: headland) == CommandResult { stdout }
+  })
+}
+
+test "the options change the traffic, and not the route" with scenarios {
+  options = each("", "--threads 3 --tile 2", "--threads 8 --tile 1 --mailbox 1")
+  with_tool(() => {
+    result = run_command("route headland.txt {options}")
+    expect result.exit_code == 0 and result.stdout.starts_with(headland_route)
+  })
+}
+
+test "it refuses options that are out of range" with scenarios {
+  options = each("--threads 0", "--threads 257", "--tile 0", "--mailbox 0")
+  with_tool(() => {
+    result = run_command("route headland.txt {options}")
+    expect result.exit_code == 2 and result.stdout == ""
   })
 }
 
 test "it exits with 1 if there is no route" with scenarios {
   with_tool(() => {
-    expect run_command("route", input: headland.replace("wind-limit 34", "wind-limit 20"))
+    expect run_command(
+      "route --threads 1",
+      input: headland.replace("wind-limit 34", "wind-limit 20"),
+    )
       == CommandResult {
         exit_code: 1,
-        stdout: "no route reaches the goal before the forecast ends\n",
+        stdout: """
+          no route reaches the goal before the forecast ends
+
+          thread  expanded  kept  sent  received  full  waits
+               0        26    96     0         0     0      0
+             all        26    96     0         0     0      0
+
+          mail: 0 of 96 candidates (0.0%)
+
+          """,
       }
   })
 }
