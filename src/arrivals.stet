@@ -1,12 +1,11 @@
 // The earliest minute that is known for each state. A thread reaches only a part of all states, so
 // memory is taken a page at a time: one square block of cells, in one spell.
 import hint
-import ./chart { Cell, Side }
-import ./moves { Candidate }
+import ./chart { Cell, Heading, Side }
+import ./moves { ByHeading, Candidate, unreached }
 
-const block_side = 16
+const block_side = 32
 const page_size = block_side * block_side
-const unreached = u32.max_value()
 
 type Page = Box<[u32; page_size]>
 
@@ -30,6 +29,28 @@ pub inline fn Arrivals.improve(edit self, candidate: Candidate) -> Bool {
   if candidate.minute >= earliest { return false }
   earliest = candidate.minute
   true
+}
+
+// Whether a cell's eight neighbors are in the same block as it is.
+pub inline fn is_inside_block(cell: Cell) -> Bool {
+  0 < cell.x % block_side < block_side - 1 and 0 < cell.y % block_side < block_side - 1
+}
+
+// Does what `improve` does for each neighbor of a recorded candidate, in the same spell, without a
+// branch. Returns a bit for each heading whose minute was recorded.
+pub inline fn Arrivals.improve_around(edit self, from: Candidate, minutes: ByHeading) -> u32 {
+  require is_inside_block(from.cell)
+
+  edit page = @pages[@block_of(from.cell)][from.spell] else panic("the candidate was recorded")
+  center = place_of(from.cell)
+  var improved: u32 = 0
+  for i in 0..8 {
+    edit earliest = page.value[center + Heading.all[i].dy * block_side + Heading.all[i].dx]
+    improved |= u32(Int(minutes[i] < earliest)) << i
+    earliest = min(earliest, minutes[i])
+  }
+
+  improved
 }
 
 // Whether this is the earliest candidate that has been recorded for its state.

@@ -4,7 +4,7 @@
 // a cell early in a spell is at least as good as reaching it later in the same one. The search
 // therefore has one *state* for each cell and spell, and looks for the earliest minute in each.
 import parallel
-import ./chart { Cell, Chart, Heading }
+import ./chart { Cell, Chart, Heading, is_amid_equals }
 import ./forecast { Minute, max_minutes }
 import ./ship { Wind }
 import ./voyage { Voyage }
@@ -13,7 +13,10 @@ import ./voyage { Voyage }
 pub data Candidate { cell: Cell, spell: u32, minute: Minute }
 
 // Minutes for each heading.
-type ByHeading = [u32; 8]
+pub type ByHeading = [u32; 8]
+
+// Stands for a state that hasn't been reached, or can't be.
+pub const unreached = u32.max_value()
 
 // Stands for a leg that can't be sailed. It ends after any forecast does.
 const too_long: u32 = max_minutes
@@ -72,7 +75,7 @@ pub inline fn Moves.each_next(self, from: Candidate, visit: fn(Candidate)) {
 
   for heading in Heading.all {
     if (exits >> Int(heading)) & 1 == 0 { continue }
-    cell = Cell { x: u16(x + heading.dx), y: u16(y + heading.dy) }
+    cell = from.cell.neighbor(heading)
     ahead = @offset(cell.x, cell.y)
     one_side = @offset(cell.x, y)
     other_side = @offset(x, cell.y)
@@ -98,6 +101,26 @@ pub inline fn Moves.each_next(self, from: Candidate, visit: fn(Candidate)) {
       ready = u32(period) * @period_minutes
     }
   }
+}
+
+// A quicker `each_next`, for a cell whose eight neighbors are all in its own zone, and so share its
+// spell. Returns when the ship can reach each of them, or none for any other cell.
+pub inline fn Moves.next_in_zone(self, from: Candidate) -> ByHeading? {
+  x = Int(from.cell.x)
+  y = Int(from.cell.y)
+  if not (is_amid_equals(@column_offsets, x) and is_amid_equals(@row_offsets, y)) { return none }
+
+  exits = u32(@exits[y * @width + x])
+  outlook = @outlooks[@offset(x, y) + Int(from.minute / @period_minutes)]
+  legs = @leg_minutes[outlook.wind]
+  closes = outlook.closing_period * @period_minutes
+  var minutes = [unreached; 8]
+  for i in 0..8 {
+    minute = min(from.minute + legs[i], outlook.later_arrivals[i])
+    minutes[i] = if (exits & (u32(1) << i) != 0) & (minute < closes) { minute } else { unreached }
+  }
+
+  minutes
 }
 
 // The fewest minutes that any leg takes, among the diagonal ones or among the others.

@@ -1,7 +1,7 @@
 import ./plain
 import ./samples { drawn, random_voyage }
 
-const one_thread = Tuning { threads: 1, tile_cells: 1, mailbox_capacity: 1 }
+const one_thread = Tuning { threads: 1, tile_cells: 100, mailbox_capacity: 1 }
 
 fn arrival(rows: [Str], periods: [Str]) -> Int? {
   route = try find_route(drawn(rows, periods), one_thread).route
@@ -53,7 +53,14 @@ test "several threads find the same route, and read all of their mail" (
   expect traffic.sum(thread => thread.sent) == traffic.sum(thread => thread.received)
 }
 
-// The quick way leaves the straight line, so a slow candidate can reach the goal before it does.
+// With tiles of one cell, no cell takes the quick path for the inside of a tile.
+test "on a chart of several blocks, the quick path makes the same candidates" (seed: u32) {
+  voyage = random_voyage(seed, 45)
+  expect find_route(voyage, one_thread)
+    == find_route(voyage, Tuning { ..one_thread, tile_cells: 1 })
+}
+
+// The best route leaves the straight line, so a slow candidate can reach the goal before it does.
 // A deadlock fails this test too.
 test "in whatever order the threads run, they end with the best route" {
   voyage = drawn(["...", "...", "..."], ["wwW WwW WWW", "wwW WwW WWW"])

@@ -1,8 +1,10 @@
 // One thread's part of A*: the states that it owns, and its priority queue of candidates for them.
+import hint
 import ./arrivals { Arrivals }
 import ./bucket_queue { BucketQueue }
+import ./chart { Heading }
 import ./estimate { Estimate }
-import ./moves { Candidate, Moves }
+import ./moves { ByHeading, Candidate, Moves, unreached }
 import ./owners { Owners, Thread }
 import ./post_office { Letter, Progress }
 import ./voyage { Voyage }
@@ -47,7 +49,10 @@ pub fn Searcher.lower_deadline(edit self, deadline: Int) { @deadline = min(@dead
 // Takes a candidate for one of this thread's states. A state that was already expanded is queued
 // again if this reaches it earlier, which happens when the better candidate was in the mail.
 pub inline fn Searcher.offer(edit self, candidate: Candidate) {
-  if not @arrivals.improve(candidate) { return }
+  if @arrivals.improve(candidate) { @enqueue(candidate) }
+}
+
+inline fn Searcher.enqueue(edit self, candidate: Candidate) {
   key = @key_of(candidate)
   if key > @deadline { return }
   if candidate.cell == @estimate.goal { @deadline = key }
@@ -55,15 +60,40 @@ pub inline fn Searcher.offer(edit self, candidate: Candidate) {
 }
 
 // Takes up to `count` of the best candidates from the queue, and tries their moves.
-pub fn Searcher.expand(edit self, moves: Moves, owners: Owners, count: Int) {
+pub simd fn Searcher.expand(edit self, moves: Moves, owners: Owners, count: Int) {
   for _ in 0..count {
     candidate = @queue.pop_up_to(@deadline) else return
 
     // An earlier candidate for the same state may have come since this one was queued.
     if not @arrivals.has(candidate) { continue }
     @traffic.expanded += 1
-    moves.each_next(candidate, next => @deliver(next, owners.of_cell(next.cell)))
+    is_inside = arrivals.is_inside_block(candidate.cell) and owners.is_inside_tile(candidate.cell)
+    if is_inside and moves.next_in_zone(candidate) is some(minutes) {
+      @offer_around(candidate, minutes)
+    } else {
+      @expand_on_edge(moves, owners, candidate)
+    }
   }
+}
+
+// Most cells have their neighbors in the same zone, tile and block, and so take this path.
+inline fn Searcher.offer_around(edit self, from: Candidate, minutes: ByHeading) {
+  @traffic.kept += minutes.count(minute => minute != unreached)
+  var improved = @arrivals.improve_around(from, minutes)
+  while improved != 0 {
+    i = improved.trailing_zeros()
+    improved &= improved - 1
+    @enqueue(Candidate {
+      cell: from.cell.neighbor(Heading.all[i]),
+      spell: from.spell,
+      minute: minutes[i],
+    })
+  }
+}
+
+fn Searcher.expand_on_edge(edit self, moves: Moves, owners: Owners, from: Candidate) {
+  hint.no_inline()
+  moves.each_next(from, next => @deliver(next, owners.of_cell(next.cell)))
 }
 
 inline fn Searcher.deliver(edit self, candidate: Candidate, to: Thread) {
