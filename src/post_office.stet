@@ -33,6 +33,22 @@ pub type PostOffice {
   received: Int = 0,
   is_closed: Bool = false,
 }
+  claim every desk in @desks { desk.mailbox.size <= @capacity }
+
+  // The two counts tell how much mail is in transit.
+  claim @sent - @received == @desks.sum(desk => desk.mailbox.size)
+
+  // The search doesn't end while there is mail to read, or while any thread has more to do.
+  claim if @is_closed {
+    every desk in @desks { desk.mailbox.is_empty() and desk.activity is :idle }
+  }
+
+  // There is no deadlock. Until the end, some thread is free to work, and no other waits
+  // needlessly.
+  claim @is_closed or any desk in @desks { desk.activity is :working }
+  claim every desk in @desks {
+    desk.activity is :working or has_cause_to_wait(@desks, @capacity, desk)
+  }
 
 const bell = tasks.Notify.new()
 
@@ -52,6 +68,33 @@ pub fn PostOffice.exchange(
   edit inbox: List<Candidate>,
 ) -> Order {
   require inbox.is_empty()
+
+  // Every letter is still in the outbox, or else has reached the thread that it's for, just once.
+  claim @desks.size == old @desks.size
+  claim every to in 0..@desks.size {
+    (if to == me { inbox } else { [] }) + @desks[to].mailbox + addressed_to(to, outbox)
+      == (old @desks)[to].mailbox + addressed_to(to, old outbox)
+  }
+
+  // A thread only becomes idle on its own visit, and when it holds nothing that could still matter.
+  claim if not old @is_closed {
+    (@desks[me].activity is :idle)
+      == (inbox.is_empty() and outbox.is_empty() and not has_work(progress, @deadline))
+  }
+
+  claim every other in 0..@desks.size {
+    if other != me and @desks[other].activity is :idle { (old @desks)[other].activity is :idle }
+  }
+
+  // The deadline is the lowest that any thread has reported.
+  claim @deadline
+    == if old @is_closed { old @deadline } else { min(old @deadline, progress.deadline) }
+
+  claim match result {
+    :work(deadline) => deadline == @deadline and @desks[me].activity is :working
+    :wait => inbox.is_empty() and not @is_called(me)
+    :stop => @is_closed
+  }
 
   if @is_closed { return :stop }
   @deadline = min(@deadline, progress.deadline)
@@ -76,6 +119,9 @@ pub fn PostOffice.exchange(
   }
 
   call_back_to_work(edit @desks, @capacity)
+
+  // A thread that has mail is working. If none has any, the counts agree and no mailbox is full.
+  prove if (every desk in @desks { desk.mailbox.size == 0 }) { @sent == @received }
   if @desks[me].activity is :working { :work(@deadline) } else { :wait }
 }
 
@@ -83,10 +129,50 @@ pub fn PostOffice.is_called(self, me: Thread) -> Bool {
   @is_closed or @desks[me].activity is :working
 }
 
+spec fn addressed_to(to: Int, letters: [Letter]) -> [Candidate] {
+  letters.filter(letter => letter.to == to).map(letter => letter.candidate)
+}
+
+spec fn has_cause_to_wait(desks: [Desk], capacity: Int, desk: Desk) -> Bool {
+  desk.mailbox.is_empty()
+    and if desk.activity is :blocked(on) {
+      on < desks.size and desks[on].mailbox.size >= capacity
+    } else {
+      true
+    }
+}
+
+spec fn has_work(progress: Progress, deadline: Int) -> Bool {
+  progress.next_key is some(key) and key <= deadline
+}
+
 // Returns the number of letters that fitted. The others stay in the outbox.
 fn post(edit desks: [Desk], capacity: Capacity, edit outbox: List<Letter>) -> Int {
+  claim desks.sum(desk => desk.mailbox.size) == (old desks).sum(desk => desk.mailbox.size) + result
+  claim every letter in outbox { letter.to < desks.size }
+  claim every to in 0..desks.size {
+    desks[to].activity == (old desks)[to].activity
+      and desks[to].mailbox.size <= max(capacity, (old desks)[to].mailbox.size)
+      and desks[to].mailbox + addressed_to(to, outbox)
+        == (old desks)[to].mailbox + addressed_to(to, old outbox)
+  }
+
   var kept = 0
   for i in 0..outbox.size {
+    invariant 0 <= kept <= i
+      and outbox.size == (old outbox).size
+      and outbox[i..] == (old outbox)[i..]
+    invariant desks.sum(desk => desk.mailbox.size)
+      == (old desks).sum(desk => desk.mailbox.size) + i - kept
+    invariant every j in 0..kept { outbox[j].to < desks.size }
+    invariant every to in 0..desks.size {
+      desks[to].activity == (old desks)[to].activity
+        and desks[to].mailbox.size <= max(capacity, (old desks)[to].mailbox.size)
+        and (desks[to].mailbox.size >= capacity or addressed_to(to, outbox[..kept]).is_empty())
+        and desks[to].mailbox + addressed_to(to, outbox[..kept])
+          == (old desks)[to].mailbox + addressed_to(to, (old outbox)[..i])
+    }
+
     letter = outbox[i]
     if desks[letter.to].mailbox.size < capacity {
       desks[letter.to].mailbox.push(letter.candidate)
@@ -102,17 +188,26 @@ fn post(edit desks: [Desk], capacity: Capacity, edit outbox: List<Letter>) -> In
 }
 
 fn call_back_to_work(edit desks: [Desk], capacity: Capacity) {
-  for thread in 0..desks.size {
-    desk = desks[thread]
-    should_wake = match desk.activity {
-      :working => false
-      :blocked(on) => not desk.mailbox.is_empty() or desks[on].mailbox.size < capacity
-      :idle => not desk.mailbox.is_empty()
-    }
+  claim desks.sum(desk => desk.mailbox.size) == (old desks).sum(desk => desk.mailbox.size)
+  claim every thread in 0..desks.size {
+    desks[thread].mailbox == (old desks)[thread].mailbox
+      and (desks[thread].activity is :working
+        or (desks[thread].activity == (old desks)[thread].activity
+          and has_cause_to_wait(desks, capacity, desks[thread])))
+      and if (old desks)[thread].activity is :idle and desks[thread].mailbox.is_empty() {
+        desks[thread].activity is :idle
+      }
+  }
 
-    if should_wake {
+  for thread in 0..desks.size {
+    if desks[thread].activity is not :working and can_go_on(desks, capacity, thread) {
       desks[thread].activity = :working
       bell_of(u8(thread)).wake_all()
     }
   }
+}
+
+fn can_go_on(desks: [Desk], capacity: Capacity, thread: Int) -> Bool {
+  not desks[thread].mailbox.is_empty()
+    or (desks[thread].activity is :blocked(on) and desks[on].mailbox.size < capacity)
 }
