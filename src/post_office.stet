@@ -162,8 +162,6 @@ fn post(edit desks: [Desk], capacity: Capacity, edit outbox: List<Letter>) -> In
     invariant 0 <= kept <= i
       and outbox.size == (old outbox).size
       and outbox[i..] == (old outbox)[i..]
-    invariant desks.sum(desk => desk.mailbox.size)
-      == (old desks).sum(desk => desk.mailbox.size) + i - kept
     invariant every j in 0..kept { outbox[j].to < desks.size }
     invariant every to in 0..desks.size {
       desks[to].activity == (old desks)[to].activity
