@@ -18,7 +18,7 @@ type Command =
   | invent(InventOptions)  // print a made-up voyage
 
 data RouteOptions {
-  threads: ThreadCount?,     // how many threads search, if not one for each core
+  threads: ThreadCount?,     // how many threads search, if not one for each core, up to 64
   tile: Side = 32,           // the side of a square of cells that has one owner
   mailbox: Capacity = 4096,  // how many candidates a mailbox holds
 }
@@ -32,6 +32,9 @@ data InventOptions {
 Command is cli.Cli
 RouteOptions is cli.Cli
 InventOptions is cli.Cli
+
+// Past this many threads, waking one of them was measured to cost far more.
+const max_default_threads = 64
 
 const exit_no_route = 1
 const exit_bad_input = 2
@@ -58,7 +61,7 @@ fn print_route(file: cli.File?, options: RouteOptions) -> u8 {
   }
 
   outcome = search.find_route(voyage, Tuning {
-    threads: options.threads else cores.count(),
+    threads: options.threads else min(cores.count(), max_default_threads),
     tile_cells: options.tile,
     mailbox_capacity: options.mailbox,
   })
