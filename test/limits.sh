@@ -1,0 +1,20 @@
+#!/bin/sh
+# Runs the built program, $PROGRAM, on the widest and tallest charts, with the longest forecast.
+set -eu
+
+# Prints a voyage across open water, in a steady north-easterly. A leg takes one minute.
+voyage() {
+  awk -v width="$1" -v height="$2" 'BEGIN {
+    print "wind-limit 30\nwinds 0\nangle 0 0\nangle 40 6\ncell-miles 0.1\nchart", width, height
+    for (x = 0; x < width; x++) row = row "."
+    for (y = 0; y < height; y++) print row
+    print "start 0,0\ngoal " width - 1 "," height - 1 "\nzone-cells 65535\nperiod-minutes 1"
+    for (minute = 0; minute < 1000000; minute++) print "minute " minute "\n45/10"
+    print "end"
+  }'
+}
+
+for size in "65535 3" "3 65535"; do
+  voyage $size | "$PROGRAM" route --threads 4 > out
+  grep -qx 'arrival: minute 65536 (1092 h 16 min)' out || { tail -n 12 out; exit 1; }
+done
