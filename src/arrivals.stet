@@ -1,6 +1,5 @@
 // The earliest minute that is known for each state. A thread reaches only a part of all states, so
 // memory is taken a page at a time: one square block of cells, in one spell.
-import hint
 import ./chart { Cell, Heading, Side }
 import ./moves { ByHeading, Candidate, unreached }
 
@@ -84,7 +83,6 @@ inline fn place_of(cell: Cell) -> Int {
 }
 
 fn add_page(edit spells: List<Page?>, spell: u32) {
-  hint.no_inline()
   spells.grow_to(Int(spell) + 1, none)
   spells[spell] = Box.of([unreached; page_size])
 }

@@ -1,5 +1,4 @@
 // One thread's part of A*: the states that it owns, and its priority queue of candidates for them.
-import hint
 import ./arrivals { Arrivals }
 import ./bucket_queue { BucketQueue }
 import ./chart { Heading }
@@ -92,7 +91,6 @@ inline fn Searcher.offer_around(edit self, from: Candidate, minutes: ByHeading) 
 }
 
 fn Searcher.expand_on_edge(edit self, moves: Moves, owners: Owners, from: Candidate) {
-  hint.no_inline()
   moves.each_next(from, next => @deliver(next, owners.of_cell(next.cell)))
 }
 
