@@ -18,3 +18,9 @@ SPEC.md is a short brief, so these were decided here.
 4. The search never ends while a candidate is still in the mail, and no mail is lost.
 5. A mailbox never holds more than its limit, and full mailboxes never stop the search for good.
 6. Every position and time belongs to exactly one thread, and neighboring cells mostly to the same one.
+
+## Other rules
+- A start or a goal on land is bad input. A start in forbidden weather at minute 0 has no route.
+- A ship that starts at its goal arrives at minute 0.
+- The voyage is over on arrival, so later weather at the goal doesn't matter.
+- The traffic is printed even if there is no route.
