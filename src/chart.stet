@@ -1,4 +1,5 @@
 // The sea as a grid of square cells, each of water or land.
+import parallel
 
 pub const max_side = 65_535  // A coordinate has 16 bits, which keeps the mail small.
 
@@ -35,10 +36,59 @@ pub inline fn is_amid_equals<T: Equal>(values: [T], at: Int) -> Bool {
   0 < at < values.size - 1 and values[at - 1] == values[at] and values[at + 1] == values[at]
 }
 
+pub const patch_side = 64
+
+// A square of cells as a word for each row, whose bit x is set if column x is water.
+pub type Bits = [u64; patch_side]
+
+// Most of an ocean is far from any coast, and takes no memory this way.
+pub type Patch = water | land | coast(Box<Bits>)
+
+pub fn Patch.of(bits: Bits) -> Patch {
+  if bits == [u64.max_value(); patch_side] { return :water }
+  if bits == [0; patch_side] { :land } else { :coast(Box.of(bits)) }
+}
+
+inline fn Patch.row(self, y: Int) -> u64 {
+  match self {
+    :water => u64.max_value()
+    :land => 0
+    :coast(bits) => bits.value[y]
+  }
+}
+
+// `patches` has a row after a row, from the north. Where they overhang the chart, they have land.
+pub data Chart { width: Side, height: Side, patches: List<Patch> }
+  where patches.size == width.ceil_div(patch_side) * height.ceil_div(patch_side)
+
 // `water` has a row after a row, from the north.
-pub data Chart { width: Side, height: Side, water: List<Bool> } where water.size == width * height
+pub fn Chart.of_cells(width: Side, height: Side, water: [Bool]) -> Chart {
+  require water.size == width * height
+
+  across = width.ceil_div(patch_side)
+  patches = parallel.filled_by(across * height.ceil_div(patch_side), index => {
+    left = index % across * patch_side
+    top = index / across * patch_side
+    var bits: Bits = [0; patch_side]
+    for y in 0..min(patch_side, height - top) {
+      for x in 0..min(patch_side, width - left) {
+        bits[y] |= u64(Int(water[(top + y) * width + left + x])) << x
+      }
+    }
+
+    Patch.of(bits)
+  })
+
+  Chart { width, height, patches }
+}
 
 // Whatever lies off the chart counts as land.
 pub fn Chart.is_water(self, x: Int, y: Int) -> Bool {
-  0 <= x < @width and 0 <= y < @height and @water[y * @width + x]
+  0 <= x < @width
+    and 0 <= y < @height
+    and (@patch(x / patch_side, y / patch_side).row(y % patch_side) >> (x % patch_side)) & 1 == 1
+}
+
+inline fn Chart.patch(self, column: Int, row: Int) -> read Patch {
+  @patches[row * @width.ceil_div(patch_side) + column]
 }

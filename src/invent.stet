@@ -61,7 +61,7 @@ fn islands(edit rng: random.Rng, width: Side, height: Side, ends: [Cell]) -> Cha
     ground < 0.7 or harbors.any(harbor => (place - harbor).length() < 0.05)
   })
 
-  Chart { width, height, water }
+  Chart.of_cells(width, height, water)
 }
 
 fn weather(edit rng: random.Rng, width: Side, height: Side) -> Forecast {

@@ -151,7 +151,7 @@ fn leg_minutes_in(voyage: Voyage, wind: Wind) -> ByHeading {
 }
 
 fn find_exits(chart: Chart) -> List<u8> {
-  var exits = List.filled(chart.water.size, u8(0))
+  var exits = List.filled(chart.width * chart.height, u8(0))
   exits.parallel_chunks(chart.width, (start, edit row) => {
     y = start / chart.width
     for x in 0..row.size {

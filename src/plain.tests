@@ -1,5 +1,5 @@
 // A slow and obvious search to compare the real one with. It follows the rules in NOTES.md, reads
-// only a voyage's fields, and calls none of the program's code.
+// a voyage's fields, and calls none of the program's code but the chart's `is_water`.
 import ./voyage { Voyage }
 
 // Marks every cell that the ship can be in at every minute, from the first minute on.
@@ -36,9 +36,7 @@ fn wind_index(voyage: Voyage, x: Int, y: Int, minute: Int) -> Int {
 }
 
 fn is_open(voyage: Voyage, x: Int, y: Int, minute: Int) -> Bool {
-  0 <= x < voyage.chart.width
-    and 0 <= y < voyage.chart.height
-    and voyage.chart.water[y * voyage.chart.width + x]
+  voyage.chart.is_water(x, y)
     and minute < voyage.forecast.periods * voyage.forecast.period_minutes
     and voyage.forecast.winds[wind_index(voyage, x, y, minute)].knots <= voyage.ship.wind_limit
 }

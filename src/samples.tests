@@ -27,7 +27,7 @@ pub fn drawn(rows: [Str], periods: [Str]) -> Voyage {
       winds: [0, 20],
       rows: [SpeedRow { angle: 0, speeds: [0, 0] }, SpeedRow { angle: 45, speeds: [3, 6] }],
     },
-    chart: Chart { width, height, water: rows.join("").bytes.map(symbol => symbol == '.') },
+    chart: Chart.of_cells(width, height, rows.join("").bytes.map(symbol => symbol == '.')),
     cell_miles: 1,
     forecast: Forecast {
       zone_cells: 1,
@@ -61,7 +61,7 @@ pub fn random_voyage(seed: Int, max_side: Int) -> Voyage {
 
   Voyage {
     ship: Ship { wind_limit: u8(rng.between(24, 30)), winds: [0, 10, 20], rows },
-    chart: Chart { width, height, water },
+    chart: Chart.of_cells(width, height, water),
     cell_miles: 0.1,
     forecast: random_forecast(edit rng, width, height, 6 * max_side),
     start,

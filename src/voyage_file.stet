@@ -32,9 +32,9 @@ pub fn format(voyage: Voyage) -> Text {
   }
 
   text.add("\ncell-miles {cell_miles}\nchart {chart.width} {chart.height}\n")
-  for row in chart.water.chunks(chart.width) {
-    for is_water in row {
-      text.push(if is_water { '.' } else { '#' })
+  for y in 0..chart.height {
+    for x in 0..chart.width {
+      text.push(if chart.is_water(x, y) { '.' } else { '#' })
     }
 
     text.push('\n')
@@ -103,7 +103,7 @@ fn Reader.chart(edit self) -> Chart {
     for symbol in row { water.push(symbol == '.') }
   }
 
-  Chart { width, height, water }
+  Chart.of_cells(width, height, water)
 }
 
 fn Reader.water_cell(edit self, keyword: Str, chart: Chart) -> Cell {
