@@ -1,12 +1,32 @@
 // Winds that change with place and time. The chart is divided into square zones and time into
 // periods, and each zone has one wind for each period.
 import ./chart { Side }
+import ./packed_winds { PackedWinds }
 import ./ship { Wind }
 
 pub const max_minutes = 1_000_000  // Nearly two years. A thread's queue has a bucket for each.
 
 pub type Minute = u32 where it <= max_minutes
 pub type Count = Int where 1 <= it <= max_minutes
+
+// A packed wind reads back as another of its kind, which is the same to the ship.
+pub type Winds = listed(List<Wind>) | packed(PackedWinds)
+
+pub fn Winds.count(self) -> Size {
+  match self {
+    :listed(winds) => winds.size
+    :packed(winds) => winds.size
+  }
+}
+
+pub fn Winds.at(self, index: Size) -> Wind {
+  match self {
+    :listed(winds) => winds[index]
+    :packed(winds) => winds.examples[winds.kind_at(index)]
+  }
+}
+
+pub fn Winds.list(self) -> List<Wind> { List.filled_by(@count(), index => @at(index)) }
 
 // `winds` has a period after a period, each as rows of zones from the north.
 pub data Forecast {
@@ -15,8 +35,8 @@ pub data Forecast {
   rows: Side,
   period_minutes: Count,
   periods: Count,
-  winds: List<Wind>,
-} where periods * period_minutes <= max_minutes, winds.size == periods * rows * columns
+  winds: Winds,
+} where periods * period_minutes <= max_minutes, winds.count() == periods * rows * columns
 
 // The first minute that the forecast doesn't cover.
 pub fn Forecast.end(self) -> Minute { u32(@periods * @period_minutes) }
@@ -24,7 +44,7 @@ pub fn Forecast.end(self) -> Minute { u32(@periods * @period_minutes) }
 pub fn Forecast.zone_count(self) -> Int { @rows * @columns }
 
 pub fn Forecast.wind_in_zone(self, zone: Int, period: Int) -> Wind {
-  @winds[period * @zone_count() + zone]
+  @winds.at(period * @zone_count() + zone)
 }
 
 pub fn Forecast.wind_at(self, x: Int, y: Int, minute: Int) -> Wind {

@@ -85,7 +85,7 @@ fn weather(edit rng: random.Rng, width: Side, height: Side) -> Forecast {
     as_reported(wind)
   })
 
-  Forecast { zone_cells, columns, rows, period_minutes, periods, winds }
+  Forecast { zone_cells, columns, rows, period_minutes, periods, winds: :listed(winds) }
 }
 
 // A westerly that wanders.

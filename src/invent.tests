@@ -12,5 +12,5 @@ test "a sea has some land and some forbidden weather, but mostly neither" {
   Voyage { ship, chart, forecast, .. } = voyage(16, 12, each(1, 2))
   water = List.filled_by(16 * 12, index => chart.is_water(index % 16, index / 16))
   expect 0 < water.count(is_water => not is_water) < water.size / 3
-  expect 0 < forecast.winds.count(wind => ship.forbids(wind)) < forecast.winds.size / 3
+  expect 0 < forecast.winds.list().count(wind => ship.forbids(wind)) < forecast.winds.count() / 3
 }

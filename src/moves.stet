@@ -45,7 +45,7 @@ pub type Moves {
 pub fn Moves.new(voyage: Voyage) -> Moves {
   Voyage { chart, forecast, .. } = voyage
   var wind_ids = Map<Wind, u32>()
-  winds = forecast.winds.map(wind => wind_ids.get_or_insert(wind, u32(wind_ids.size)))
+  winds = forecast.winds.list().map(wind => wind_ids.get_or_insert(wind, u32(wind_ids.size)))
   leg_minutes = parallel.map(wind_ids.keys(), wind => leg_minutes_in(voyage, wind))
 
   Moves {

@@ -1,5 +1,6 @@
 // A slow and obvious search to compare the real one with. It follows the rules in NOTES.md, reads
 // a voyage's fields, and calls none of the program's code but the chart's `is_water`.
+import ./ship { Wind }
 import ./voyage { Voyage }
 
 // Marks every cell that the ship can be in at every minute, from the first minute on.
@@ -29,20 +30,21 @@ pub fn earliest_arrival(voyage: Voyage) -> Int? {
   none
 }
 
-fn wind_index(voyage: Voyage, x: Int, y: Int, minute: Int) -> Int {
+fn wind_at(voyage: Voyage, x: Int, y: Int, minute: Int) -> Wind {
   forecast = voyage.forecast
+  :listed(winds) = forecast.winds else panic("the plain search needs the winds as they were given")
   row = minute / forecast.period_minutes * forecast.rows + y / forecast.zone_cells
-  row * forecast.columns + x / forecast.zone_cells
+  winds[row * forecast.columns + x / forecast.zone_cells]
 }
 
 fn is_open(voyage: Voyage, x: Int, y: Int, minute: Int) -> Bool {
   voyage.chart.is_water(x, y)
     and minute < voyage.forecast.periods * voyage.forecast.period_minutes
-    and voyage.forecast.winds[wind_index(voyage, x, y, minute)].knots <= voyage.ship.wind_limit
+    and wind_at(voyage, x, y, minute).knots <= voyage.ship.wind_limit
 }
 
 fn leg_minutes(voyage: Voyage, x: Int, y: Int, minute: Int, course: Int) -> Int? {
-  wind = voyage.forecast.winds[wind_index(voyage, x, y, minute)]
+  wind = wind_at(voyage, x, y, minute)
   clockwise = (course - wind.from).floor_mod(360)
   angle = if clockwise > 180 { 360 - clockwise } else { clockwise }
   row = voyage.ship.rows.count(row => row.angle <= angle) - 1

@@ -35,7 +35,7 @@ pub fn drawn(rows: [Str], periods: [Str]) -> Voyage {
       rows: height,
       period_minutes: 60,
       periods: periods.size,
-      winds: periods.join("").replace(" ", "").bytes.map(wind_for),
+      winds: :listed(periods.join("").replace(" ", "").bytes.map(wind_for)),
     },
     start: cell(0, 0),
     goal: cell(width - 1, height - 1),
@@ -80,5 +80,5 @@ fn random_forecast(edit rng: random.Rng, width: Int, height: Int, minutes: Int) 
     knots: u8(rng.between(0, 30)),
   })
 
-  Forecast { zone_cells, columns, rows, period_minutes, periods, winds }
+  Forecast { zone_cells, columns, rows, period_minutes, periods, winds: :listed(winds) }
 }

@@ -42,7 +42,7 @@ pub fn format(voyage: Voyage) -> Text {
 
   text.add("start {start}\ngoal {goal}\n")
   text.add("\nzone-cells {forecast.zone_cells}\nperiod-minutes {forecast.period_minutes}\n")
-  for period, winds in forecast.winds.chunks(forecast.zone_count()).list() {
+  for period, winds in forecast.winds.list().chunks(forecast.zone_count()).list() {
     text.add("\nminute {period * forecast.period_minutes}\n")
     for row in winds.chunks(forecast.columns) {
       text.add("{row.map(wind => "{wind.from}/{wind.knots}").join(" ")}\n")
@@ -134,7 +134,7 @@ fn Reader.forecast(edit self, chart: Chart) -> Forecast {
   }
 
   if @line("`minute` or `end`") != "end" { fail @mistake("expected `minute` or `end`") }
-  Forecast { zone_cells, columns, rows, period_minutes, periods, winds }
+  Forecast { zone_cells, columns, rows, period_minutes, periods, winds: :listed(winds) }
 }
 
 fn Reader.wind_row(edit self, columns: Side, edit winds: List<Wind>) {

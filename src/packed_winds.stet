@@ -1,0 +1,137 @@
+// A long list of winds in little memory. Each is reduced to its kind, which has to fit in a byte,
+// and neighbors of the same kind are stored once. Smooth weather takes about 3 bits for each wind.
+import masks
+import cpu/filters
+import ./ship { Wind }
+
+pub const group_size = 64
+
+// A bit is set for each of a group's winds that begins a run. The runs' kinds are at `start`.
+// The bits are in two halves, since a u64 would add four bytes of padding.
+type Group { low_bits: u32, high_bits: u32, start: u32 }
+
+// A bit for each forbidden wind in the group that begins at `index`.
+type Forbidden { index: Int, bits: u64 }
+
+// A part of the list, which one thread can build by itself.
+pub type Piece {
+  pub readonly size: Size = 0,
+  groups: List<Group> = [],
+  kinds: List<u8> = [],
+  forbidden: List<Forbidden> = [],
+  highest_allowed: u8 = 0,
+}
+
+pub fn Piece.new() -> Piece { Piece {} }
+
+// Only the last call may add a part of a group.
+pub simd fn Piece.add(edit self, kinds: [u8], forbidden_kind: u8) {
+  require @size % group_size == 0
+
+  var end = @kinds.size, highest = [u8(0); group_size]
+  @kinds.grow_by(kinds.size + group_size, 0)
+  for at in 0..kinds.size by group_size {
+    var row = [u8(0); group_size]
+    if at + group_size <= kinds.size {
+      for k in 0..group_size { row[k] = kinds[at + k] }
+    } else {
+      row = padded(kinds[at..])
+    }
+
+    var before = [u8(0); group_size]
+    for k in 0..group_size {
+      before[k] = if k > 0 { row[k - 1] } else { 0 }
+    }
+
+    begins = masks.bitmask_x64(k => row[k] != before[k]) | 1
+    @groups.push(Group {
+      low_bits: u32(begins & 0xffff_ffff),
+      high_bits: u32(begins >> 32),
+      start: u32(end),
+    })
+
+    end = filters.append_selected_u8(row, begins, edit @kinds, end)
+    bits = masks.bitmask_x64(k => row[k] == forbidden_kind)
+    if bits != 0 { @forbidden.push(Forbidden { index: @size + at, bits }) }
+    for k in 0..group_size {
+      highest[k] = if row[k] == forbidden_kind { highest[k] } else { max(highest[k], row[k]) }
+    }
+  }
+
+  @kinds.truncate(end)
+  @size += kinds.size
+  for kind in highest { @highest_allowed = max(@highest_allowed, kind) }
+}
+
+// Kind 0 is a calm, which is never forbidden.
+fn padded(kinds: [u8]) -> [u8; group_size] {
+  var row = [u8(0); group_size]
+  row[..kinds.size].copy_from(kinds)
+  row
+}
+
+pub fn Piece.shrink_to_fit(edit self) {
+  @groups.shrink_to_fit()
+  @kinds.shrink_to_fit()
+}
+
+inline fn Piece.kind_at(self, index: Size) -> u8 {
+  group = @groups[index / group_size]
+  begins = u64(group.high_bits) << 32 | group.low_bits
+  runs = (begins <<% (group_size - 1 - index % group_size)).count_ones()
+  @kinds[Int(group.start) + runs - 1]
+}
+
+const signpost_gap = 4096
+
+// `starts` has the index of each piece's first wind, and then the size. `signposts` has the piece
+// that holds every 4096th wind.
+pub type PackedWinds {
+  pub readonly examples: List<Wind>,
+  pub readonly size: Size,
+  pieces: List<Piece>,
+  starts: List<Size>,
+  signposts: List<u32>,
+}
+
+// `examples` has a wind of each kind.
+pub fn PackedWinds.new(take examples: List<Wind>, take pieces: List<Piece>) -> PackedWinds {
+  var starts: List<Size> = [0], signposts = List<u32>(), size: Size = 0
+  for number, piece in pieces {
+    size += piece.size
+    starts.push(size)
+    signposts.grow_to(size.ceil_div(signpost_gap), u32(number))
+  }
+
+  PackedWinds { examples, size, pieces, starts, signposts }
+}
+
+pub inline fn PackedWinds.kind_at(self, index: Size) -> u8 {
+  number = @piece_with(index)
+  @pieces[number].kind_at(index - @starts[number])
+}
+
+// No allowed wind in the list has a higher kind.
+pub fn PackedWinds.highest_allowed(self) -> u8 {
+  @pieces.map(piece => piece.highest_allowed).max() else 0
+}
+
+// Calls `visit` with an index, and a bit for each forbidden wind among the 64 from there on. The
+// calls cover the winds from `from` up to `to`, and may cover others.
+pub inline fn PackedWinds.each_forbidden(self, from: Size, to: Size, visit: fn(Int, u64)) {
+  for number in @piece_with(from)..@pieces.size {
+    start = @starts[number]
+    if start >= to { return }
+    groups = @pieces[number].forbidden[..]
+    for group in groups[groups.partition_point(g => start + g.index + group_size <= from)..] {
+      if start + group.index >= to { return }
+      visit(start + group.index, group.bits)
+    }
+  }
+}
+
+inline fn PackedWinds.piece_with(self, index: Size) -> Int {
+  var number = Int(@signposts[index / signpost_gap])
+  while index >= @starts[number + 1] { number += 1 }
+  number
+}

@@ -1,0 +1,47 @@
+import random
+
+const forbidden_kind: u8 = 9
+
+// Runs of random lengths, cut into pieces that may be empty.
+fn random_parts(seed: Int) -> List<List<u8>> {
+  var rng = random.new(seed), kind: u8 = 0
+  List.filled_by(5, _ => {
+    List.filled_by(rng.choice([0, 1, 64, 100, 300, 4100]) else 0, _ => {
+      if rng.below(4) == 0 { kind = u8(rng.below(10)) }
+      kind
+    })
+  })
+}
+
+fn pack(parts: [List<u8>]) -> PackedWinds {
+  pieces = parts.map(part => {
+    var piece = Piece()
+    for kinds in part.chunks(2 * group_size) { piece.add(kinds, forbidden_kind) }
+    piece
+  })
+
+  PackedWinds([], pieces)
+}
+
+test "every kind reads back" (seed: u8) {
+  parts = random_parts(seed)
+  kinds = parts.flatten()
+  packed = pack(parts)
+  expect List.filled_by(packed.size, index => packed.kind_at(index)) == kinds
+  expect packed.highest_allowed() == (kinds.filter(kind => kind != forbidden_kind).max() else 0)
+}
+
+test "it finds the forbidden winds in any range" (seed: u8, skipped: u16, size: u8) {
+  parts = random_parts(seed) + [[forbidden_kind]]
+  kinds = parts.flatten()
+  from = Int(skipped) % kinds.size
+  to = min(from + size, kinds.size)
+  var found = List<Int>()
+  pack(parts).each_forbidden(from, to, (index, bits) => {
+    for k in 0..64 {
+      if (bits >> k) & 1 == 1 and from <= index + k < to { found.push(index + k) }
+    }
+  })
+
+  expect found == List.filled_by(to - from, i => from + i).filter(i => kinds[i] == forbidden_kind)
+}
