@@ -35,7 +35,7 @@ pub fn voyage(width: Side, height: Side, seed: Int) -> Voyage {
   }
 }
 
-fn sloop() -> Ship {
+pub fn sloop() -> Ship {
   Ship {
     wind_limit: 34,
     winds: [0, 6, 12, 20, 28],

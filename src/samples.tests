@@ -82,3 +82,16 @@ fn random_forecast(edit rng: random.Rng, width: Int, height: Int, minutes: Int) 
 
   Forecast { zone_cells, columns, rows, period_minutes, periods, winds: :listed(winds) }
 }
+
+// Its table tells too many winds apart for them to be packed.
+pub fn fine_ship() -> Ship {
+  angles: [u8] = [0, 33, 52, 61, 75, 110, 144]
+  Ship {
+    wind_limit: 40,
+    winds: [0, 5, 10, 15, 20],
+    rows: angles.map(angle => SpeedRow {
+      angle,
+      speeds: List.filled_by(5, column => Hundredths.units(Int(angle) * (column + 2))),
+    }),
+  }
+}
