@@ -7,8 +7,10 @@ import ./chart { Side }
 import ./invent
 import ./owners { ThreadCount }
 import ./post_office { Capacity }
+import ./quick_file { Source }
 import ./report
 import ./search { Tuning }
+import ./voyage { Voyage }
 import ./voyage_file
 
 // Finds a ship's earliest route through changing winds.
@@ -51,15 +53,7 @@ fn main() -> u8 {
 }
 
 fn print_route(file: cli.File?, options: RouteOptions) -> u8 {
-  input = io.reader_or_stdin(file?.path()).read_all() catch e {
-    return report_error(exit_bad_input, "{e}")
-  }
-
-  text = input.utf8() else return report_error(exit_bad_input, "the input isn't UTF-8")
-  voyage = voyage_file.parse(text) catch e {
-    return report_error(exit_bad_input, "line {e.line}: {e.message}")
-  }
-
+  voyage = read_voyage(file) catch e { return report_error(exit_bad_input, "{e}") }
   outcome = search.find_route(voyage, Tuning {
     threads: options.threads else min(cores.count(), max_default_threads),
     tile_cells: options.tile,
@@ -67,6 +61,28 @@ fn print_route(file: cli.File?, options: RouteOptions) -> u8 {
   })
 
   print(report.text(outcome), if outcome.route is none { exit_no_route } else { 0 })
+}
+
+type BadInput { message: Text }
+
+BadInput is Shown {
+  fn text(self) -> Text { @message }
+}
+
+// A plain file is read in place. Anything else can only be read once, and so is kept in memory.
+fn read_voyage(file: cli.File?) -> Voyage {
+  if file is some(named) and read_in_place(named) is some(voyage) { return voyage }
+  source = Source.memory(io.reader_or_stdin(file?.path()).read_all())
+  if quick_file.read(source) is some(voyage) { return voyage }
+
+  :memory(input) = source else panic("it was just read")
+  text = input.utf8() else fail BadInput { message: "the input isn't UTF-8" }
+  voyage_file.parse(text) catch e { fail BadInput { message: "line {e.line}: {e.message}" } }
+}
+
+fn read_in_place(file: cli.File) -> Voyage? {
+  if (io.stat(file.path()) catch _ { none })?.kind != :file { return none }
+  quick_file.read(:file(io.open(file.path()) catch _ { return none }))
 }
 
 fn print(text: Str, exit_code: u8) -> u8 {

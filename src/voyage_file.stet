@@ -1,6 +1,6 @@
 // Reads and writes a voyage as text. README.md describes the format.
 import ./chart { Cell, Chart, Side, max_side }
-import ./forecast { Forecast, max_minutes }
+import ./forecast { Count, Forecast, max_minutes }
 import ./ship { Hundredths, Knots, Miles, Ship, SpeedRow, Wind }
 import ./voyage { Voyage }
 
@@ -9,7 +9,7 @@ const chart_symbols = ascii_set(".#")
 pub data Mistake { line: Int, message: Text }
 
 pub fn parse(text: Str) -> Voyage {
-  var reader = Reader { lines: text.lines() }
+  var reader = Reader(text)
   ship = reader.ship()
   cell_miles = reader.cell_miles()
   chart = reader.chart()
@@ -52,9 +52,20 @@ pub fn format(voyage: Voyage) -> Text {
   text + "\nend\n"
 }
 
-type Reader { lines: List<Str>, lines_read: Size = 0 }
+// Whether a trimmed line is blank or a comment.
+pub fn is_skipped(line: Str) -> Bool { line.is_empty() or line.starts_with("//") }
 
-fn Reader.ship(edit self) -> Ship {
+pub fn parse_wind_row(line: Str, columns: Side) -> List<Wind> {
+  var reader = Reader { lines: [line] }, winds = List<Wind>()
+  reader.wind_row(columns, edit winds)
+  winds
+}
+
+pub type Reader { lines: List<Str>, pub readonly lines_read: Size = 0 }
+
+pub fn Reader.new(text: Str) -> Reader { Reader { lines: text.lines() } }
+
+pub fn Reader.ship(edit self) -> Ship {
   wind_limit = u8(@setting("wind-limit", 0, 255))
   winds = @after("winds").words().map(word => u8(@number(word, "a wind's knots", 0, 255)))
   if not ship.rises_from_zero(winds) { fail @mistake("the winds have to start at 0 and rise") }
@@ -81,18 +92,22 @@ fn Reader.speed(self, word: Str) -> Knots {
   fail @mistake("a speed has to be from 0 to 1000, with up to two decimals")
 }
 
-fn Reader.cell_miles(edit self) -> Miles {
+pub fn Reader.cell_miles(edit self) -> Miles {
   word = @after("cell-miles")
   if Hundredths.read(word) is some(number) and Miles.of(number) is some(miles) { return miles }
   fail @mistake("cell-miles has to be from 0.01 to 1000, with up to two decimals")
 }
 
-fn Reader.chart(edit self) -> Chart {
+pub fn Reader.chart_size(edit self) -> (Side, Side) {
   [first, second] =
     @after("chart").words().list() else fail @mistake("expected a width and a height")
   width: Side = @number(first, "the width", 1, max_side)
   height: Side = @number(second, "the height", 1, max_side)
+  (width, height)
+}
 
+fn Reader.chart(edit self) -> Chart {
+  (width, height) = @chart_size()
   var water = List<Bool>()
   for _ in 0..height {
     row = @line("a row of the chart").bytes
@@ -106,7 +121,7 @@ fn Reader.chart(edit self) -> Chart {
   Chart.of_cells(width, height, water)
 }
 
-fn Reader.water_cell(edit self, keyword: Str, chart: Chart) -> Cell {
+pub fn Reader.water_cell(edit self, keyword: Str, chart: Chart) -> Cell {
   (first, some(second)) = @after(keyword).cut(',') else fail @mistake("expected a cell such as 3,0")
   x = @number(first, "x", 0, chart.width - 1)
   y = @number(second, "y", 0, chart.height - 1)
@@ -114,10 +129,16 @@ fn Reader.water_cell(edit self, keyword: Str, chart: Chart) -> Cell {
   Cell { x: u16(x), y: u16(y) }
 }
 
+// Returns a zone's side and a period's minutes.
+pub fn Reader.forecast_scale(edit self) -> (Side, Count) {
+  zone_cells: Side = @setting("zone-cells", 1, max_side)
+  period_minutes: Count = @setting("period-minutes", 1, max_minutes)
+  (zone_cells, period_minutes)
+}
+
 // The last line has to be `end`, so that a file that was cut short can't pass for a calmer one.
 fn Reader.forecast(edit self, chart: Chart) -> Forecast {
-  zone_cells = @setting("zone-cells", 1, max_side)
-  period_minutes = @setting("period-minutes", 1, max_minutes)
+  (zone_cells, period_minutes) = @forecast_scale()
   columns = chart.width.ceil_div(zone_cells)
   rows = chart.height.ceil_div(zone_cells)
 
@@ -184,10 +205,10 @@ fn Reader.line(edit self, expected: Str) -> Str {
 }
 
 // Passes over blank lines and comments, and returns the next line without reading it.
-fn Reader.peek(edit self) -> Str? {
+pub fn Reader.peek(edit self) -> Str? {
   loop {
     line = (try @lines.get(@lines_read)).trim()
-    if not line.is_empty() and not line.starts_with("//") { return line }
+    if not is_skipped(line) { return line }
     @lines_read += 1
   }
 }
