@@ -89,6 +89,34 @@ pub fn Chart.is_water(self, x: Int, y: Int) -> Bool {
     and (@patch(x / patch_side, y / patch_side).row(y % patch_side) >> (x % patch_side)) & 1 == 1
 }
 
+// Whether a quick look shows that all cells in these columns and rows are water. It may miss some.
+pub inline fn Chart.is_open_sea(self, left: Int, top: Int, right: Int, bottom: Int) -> Bool {
+  require right - left < patch_side, bottom - top < patch_side
+
+  if left < 0 or top < 0 or right >= @width or bottom >= @height { return false }
+  @patch(left / patch_side, top / patch_side) is :water
+    and @patch(right / patch_side, top / patch_side) is :water
+    and @patch(left / patch_side, bottom / patch_side) is :water
+    and @patch(right / patch_side, bottom / patch_side) is :water
+}
+
+// Sets each of `rows` to 64 cells, from the column `left` and the row `top` on.
+pub inline fn Chart.copy_rows(self, left: Int, top: Int, edit rows: [u64]) {
+  rows.fill(0)
+  for row in max(top, 0) / patch_side..=(min(top + rows.size, @height) - 1) / patch_side {
+    first = max(top, row * patch_side)
+    end = min(top + rows.size, (row + 1) * patch_side)
+    for column in max(left, 0) / patch_side..=min(left + 63, @width - 1) / patch_side {
+      patch = @patch(column, row)
+      shift = column * patch_side - left
+      for y in first..end {
+        bits = patch.row(y % patch_side)
+        rows[y - top] |= if shift >= 0 { bits <<% shift } else { bits >> -shift }
+      }
+    }
+  }
+}
+
 inline fn Chart.patch(self, column: Int, row: Int) -> read Patch {
   @patches[row * @width.ceil_div(patch_side) + column]
 }

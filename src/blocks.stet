@@ -1,0 +1,141 @@
+// Cuts the chart into the rectangles that the search takes whole. A *block* lies in one zone and
+// one tile, so all of its cells have the same weather and the same owner.
+import masks
+import ./chart { Cell, Chart, Heading, Side }
+
+// A row of a block and a cell on each side of it fit in a word, and in a vector of bytes.
+pub const lanes = 64
+const max_block_side = lanes - 2
+
+pub type BlockSide = Int where 1 <= it <= max_block_side
+
+// A column or a row of blocks. `zone` counts along the same axis.
+pub data Span { first: u16, size: u8, zone: u16 } where 1 <= size <= max_block_side
+
+pub data Block { column: u16, row: u16 }
+
+pub type Blocks { pub readonly columns: List<Span>, pub readonly rows: List<Span> }
+
+pub fn Blocks.new(width: Side, height: Side, zone_cells: Side, tile_cells: Side) -> Blocks {
+  Blocks {
+    columns: spans(width, zone_cells, tile_cells),
+    rows: spans(height, zone_cells, tile_cells),
+  }
+}
+
+pub fn Blocks.around(self, cell: Cell) -> Block {
+  Block {
+    column: u16(@columns.partition_point(span => span.first <= cell.x) - 1),
+    row: u16(@rows.partition_point(span => span.first <= cell.y) - 1),
+  }
+}
+
+pub inline fn Blocks.area(self, block: Block) -> Area {
+  across = @columns[block.column]
+  down = @rows[block.row]
+  Area { left: across.first, top: down.first, width: across.size, height: down.size }
+}
+
+pub inline fn Block.neighbor(self, heading: Heading) -> Block {
+  Block { column: u16(Int(@column) + heading.dx), row: u16(Int(@row) + heading.dy) }
+}
+
+// Between two edges of zones or tiles, the blocks are about equally long.
+fn spans(cells: Side, zone_cells: Side, tile_cells: Side) -> List<Span> {
+  var found = List<Span>(), first = 0
+  while first < cells {
+    end = min(cells, min((first + 1).round_up(zone_cells), (first + 1).round_up(tile_cells)))
+    size = (end - first).ceil_div((end - first).ceil_div(max_block_side))
+    found.push(Span { first: u16(first), size: u8(size), zone: u16(first / zone_cells) })
+    first += size
+  }
+
+  found
+}
+
+// The cells of a block.
+pub data Area { left: u16, top: u16, width: BlockSide, height: BlockSide }
+
+pub inline fn Area.has(self, cell: Cell) -> Bool {
+  @left <= cell.x < @left + @width and @top <= cell.y < @top + @height
+}
+
+pub inline fn Area.length(self, edge: Edge) -> BlockSide {
+  if edge.outward.dx == 0 { @width } else { @height }
+}
+
+// A block's outermost cells on one side, numbered from the west or the north. A ship leaves them
+// straight outward, or by a diagonal to a cell with a lower or a higher number.
+pub table Edge | outward: Heading | lower: Heading | higher: Heading {
+  north        | :north           | :north_west    | :north_east
+  east         | :east            | :north_east    | :south_east
+  south        | :south           | :south_west    | :south_east
+  west         | :west            | :north_west    | :south_west
+}
+
+pub inline fn Edge.opposite(self) -> Edge { Edge.all[(Int(self) + 2) % 4] }
+
+// Where the water is in a block and next to it. Each word has a bit for each cell.
+pub type Shore {
+  pub readonly is_open: Bool = false,            // there's no land in the block, and room to tack
+  pub readonly rows: [u64; lanes] = [0; lanes],  // followed by an empty one
+  pub readonly inside: [u64; 4] = [0; 4],        // for each edge
+  pub readonly outside: [u64; 4] = [0; 4],       // for the cells that face each edge
+
+  // For the north edge and the south: whether there's water diagonally out from each of its ends.
+  pub readonly beyond: [[Bool; 2]; 2] = [[false; 2]; 2],
+}
+
+pub fn Shore.new() -> Shore { Shore {} }
+
+pub simd fn Shore.survey(edit self, chart: Chart, area: Area) {
+  Area { width, height, .. } = area
+  left = Int(area.left) - 1
+  top = Int(area.top) - 1
+  across = u64.max_value() >> (lanes - width)
+  down = u64.max_value() >> (lanes - height)
+  @is_open = width > 1 and height > 1
+  if chart.is_open_sea(left, top, left + width + 1, top + height + 1) {
+    for y in 0..lanes { @rows[y] = across }
+    @rows[height] = 0
+    @inside = [across, down, across, down]
+    @outside = @inside
+    @beyond = [[true; 2]; 2]
+    return
+  }
+
+  var around = [u64(0); lanes]
+  chart.copy_rows(left, top, edit around[..height + 2])
+  north = around[0]
+  south = around[height + 1]
+  var land: u64 = 0
+  for y in 0..height {
+    @rows[y] = (around[y + 1] >> 1) & across
+    land |= @rows[y] ^ across
+  }
+
+  @rows[height] = 0
+  @is_open = @is_open and land == 0
+  @inside = [
+    @rows[0],
+    column_of(around, width) & down,
+    @rows[height - 1],
+    column_of(around, 1) & down,
+  ]
+  @outside = [
+    (north >> 1) & across,
+    column_of(around, width + 1) & down,
+    (south >> 1) & across,
+    column_of(around, 0) & down,
+  ]
+  @beyond = [
+    [north & 1 == 1, (north >> (width + 1)) & 1 == 1],
+    [south & 1 == 1, (south >> (width + 1)) & 1 == 1],
+  ]
+}
+
+// One bit of each row but the first.
+inline fn column_of(rows: [u64; lanes], x: Int) -> u64 {
+  bit = u64(1) << x
+  masks.bitmask_x64(y => rows[y] & bit != 0) >> 1
+}
