@@ -2,8 +2,10 @@
 import random
 import ./chart { Cell, Chart }
 import ./forecast { Forecast }
+import ./packed_winds { PackedWinds, Piece }
 import ./ship { Hundredths, Ship, SpeedRow, Wind }
 import ./voyage { Voyage }
+import ./wind_kinds { WindKinds }
 
 pub fn cell(x: Int, y: Int) -> Cell { Cell { x: u16(x), y: u16(y) } }
 
@@ -94,4 +96,16 @@ pub fn fine_ship() -> Ship {
       speeds: List.filled_by(5, column => Hundredths.units(Int(angle) * (column + 2))),
     }),
   }
+}
+
+// The forecast as the quick reader leaves it, in pieces of 100 winds.
+pub fn packed(forecast: Forecast, ship: Ship) -> Forecast {
+  kinds = WindKinds(ship)
+  pieces = forecast.winds.list().chunks(100).list().map(winds => {
+    var piece = Piece()
+    piece.add(winds.map(wind => u8(kinds.of(wind))), u8(kinds.forbidden()))
+    piece
+  })
+
+  Forecast { ..forecast, winds: :packed(PackedWinds(kinds.examples, pieces)) }
 }
