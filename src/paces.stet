@@ -1,0 +1,135 @@
+// How long the ship's legs take in each wind that the forecast has.
+import arrays
+import ./blocks { lanes }
+import ./chart { Heading }
+import ./forecast { Minute, Winds, max_minutes }
+import ./ship { Wind }
+import ./voyage { Voyage }
+import ./wind_kinds { WindKinds }
+
+// Stands for a state that hasn't been reached, and for a leg that can't be sailed. No forecast
+// covers this minute.
+pub const never_minute: Minute = max_minutes
+
+// Inside a block, minutes are counted in a byte, from the start of a short window of time. This
+// stands for any later minute.
+pub const far: u8 = 255
+
+// A longer leg that straddles a window's end can't be counted in a byte.
+pub const max_short_leg: u8 = 127
+
+// Minutes for each heading.
+pub type Legs = [Minute; 8]
+
+// The legs in one wind, and what follows from them. In a square of four water cells, several legs
+// may reach a neighbor sooner than one, as when the ship tacks. `shortcuts` has the best way.
+pub data Pace {
+  legs: Legs,
+  direct: [u8; 8],
+  shortcuts: [u8; 8],
+  has_long_legs: Bool,
+
+  // In open water, the minutes to go k cells due east are `eastward[k]`, and due west
+  // `westward[lanes - 1 - k]`.
+  eastward: [u8; lanes],
+  westward: [u8; 2 * lanes],
+}
+
+pub fn Pace.new(legs: Legs) -> Pace {
+  direct = arrays.map(legs, minutes => u8(min(minutes, far)))
+  shortcuts = find_shortcuts(direct)
+  var eastward = [far; lanes], westward = [far; 2 * lanes]
+  for cells in 0..lanes {
+    eastward[cells] = straight_on(shortcuts, :east, cells)
+    westward[lanes - 1 - cells] = straight_on(shortcuts, :west, cells)
+  }
+
+  has_long_legs = legs.any(minutes => max_short_leg < minutes < never_minute)
+  Pace { legs, direct, shortcuts, has_long_legs, eastward, westward }
+}
+
+// Headings are numbered clockwise, and those along a cell's side are even. Two legs at right angles
+// make a diagonal, and two at 135 degrees make a side.
+fn find_shortcuts(direct: [u8; 8]) -> [u8; 8] {
+  var best = copy direct
+
+  // A quickest way through four cells has at most three legs, so two rounds find it.
+  for _ in 0..2 {
+    for i in 0..8 {
+      turn = if i % 2 == 0 { 2 } else { 1 }
+      best[i] = min(best[i], best[(i + 7) % 8].saturating_add(best[(i + turn) % 8]))
+      best[i] = min(best[i], best[(i + 1) % 8].saturating_add(best[(i + 8 - turn) % 8]))
+    }
+  }
+
+  best
+}
+
+// Two cells along a row can also be a zigzag of two diagonals.
+fn straight_on(shortcuts: [u8; 8], heading: Heading, cells: Size) -> u8 {
+  i = Int(heading)
+  one = Int(shortcuts[i])
+  two = min(2 * one, Int(shortcuts[(i + 7) % 8]) + shortcuts[(i + 1) % 8])
+  u8(min(cells / 2 * two + cells % 2 * one, far))
+}
+
+// Winds with the same legs share a pace. `numbers` has a pace's number for each kind of wind.
+pub type Paces { kinds: WindKinds, numbers: List<u32>, pub readonly all: List<Pace> }
+
+pub fn Paces.new(voyage: Voyage) -> Paces {
+  kinds = WindKinds(voyage.ship)
+  highest = highest_allowed(voyage.forecast.winds, kinds)
+  var found = Map<Legs, u32>()
+  numbers = List.filled_by(kinds.examples.size, kind => {
+    legs = if kind <= highest { legs_in(voyage, kinds.examples[kind]) } else { [never_minute; 8] }
+    found.get_or_insert(legs, u32(found.size))
+  })
+
+  Paces { kinds, numbers, all: found.keys().map(legs => Pace(legs)) }
+}
+
+pub inline fn Paces.number_at(self, winds: Winds, index: Size) -> u32 {
+  match winds {
+    :listed(listed) => @numbers[@kinds.of(listed[index])]
+    :packed(packed) => @numbers[packed.kind_at(index)]
+  }
+}
+
+// No leg takes fewer minutes than this, among the diagonal ones or among the others.
+pub fn Paces.fastest_leg(self, is_diagonal: Bool) -> Minute {
+  var fastest = never_minute
+  for pace in @all {
+    for heading in Heading.all {
+      if heading.is_diagonal() == is_diagonal { fastest = min(fastest, pace.legs[Int(heading)]) }
+    }
+  }
+
+  fastest
+}
+
+// Stronger winds have higher kinds. Leaving out those that never blow improves A*'s estimate.
+fn highest_allowed(winds: Winds, kinds: WindKinds) -> Int {
+  match winds {
+    :packed(packed) => packed.highest_allowed()
+    :listed(listed) => {
+      var highest = 0
+      for wind in listed {
+        if kinds.of(wind) != kinds.forbidden() { highest = max(highest, kinds.of(wind)) }
+      }
+
+      highest
+    }
+  }
+}
+
+fn legs_in(voyage: Voyage, wind: Wind) -> Legs {
+  var legs: Legs = [never_minute; 8]
+  for heading in Heading.all {
+    speed = voyage.ship.speed(heading.degrees, wind)
+    if ship.minutes_to_cross(voyage.cell_miles, heading.is_diagonal(), speed) is some(minutes) {
+      legs[Int(heading)] = u32(min(minutes, never_minute))
+    }
+  }
+
+  legs
+}

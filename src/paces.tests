@@ -1,0 +1,34 @@
+import ./samples { drawn, packed }
+
+test "each wind has the ship's legs, and a gale has none" {
+  listed = drawn(["..."], ["w!e"])
+  forecast = each(listed.forecast, packed(listed.forecast, listed.ship))
+  paces = Paces(Voyage { ..listed, forecast })
+  legs = List.filled_by(3, index => paces.all[paces.number_at(forecast.winds, index)].legs)
+  expect legs[0] == [20, 29, 20, 29, 20, 29, never_minute, 29]
+  expect legs[1] == [never_minute; 8]
+  expect legs[2] == [20, 29, never_minute, 29, 20, 29, 20, 29]
+}
+
+test "the fastest leg leaves out winds that are stronger than any in the forecast" {
+  expect Paces(drawn([".."], ["w!"])).fastest_leg(false) == 20
+  expect Paces(drawn([".."], ["wW"])).fastest_leg(false) == 10
+  expect Paces(drawn([".."], ["wW"])).fastest_leg(true) == 15
+}
+
+test "a ship that can't head into the wind tacks" {
+  pace = Pace([20, 29, never_minute, 29, 20, 29, 20, 29])
+  expect pace.shortcuts == [20, 29, 49, 29, 20, 29, 20, 29]
+  expect pace.eastward[..5] == [0, 49, 58, 107, 116] and pace.eastward[9] == far
+  expect pace.westward[lanes - 3..lanes + 1] == [40, 20, 0, far]
+}
+
+test "no two shortcuts make a quicker one" (direct: [u8; 8]) {
+  best = find_shortcuts(direct)
+  for a in Heading.all {
+    for b in Heading.all {
+      both = Heading.all.first_where(c => c.dx == a.dx + b.dx and c.dy == a.dy + b.dy) else continue
+      expect best[Int(both)] <= Int(best[Int(a)]) + best[Int(b)]
+    }
+  }
+}

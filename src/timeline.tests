@@ -1,0 +1,27 @@
+import ./samples { drawn }
+
+const voyage = drawn([".."], ["we", "we", "ee", "ee", "We", "we"])
+
+test "periods with the same pace make one run, in whatever order they're asked for" {
+  sea = Sea(voyage, 9)
+  var timeline = Timeline()
+  timeline.turn_to(sea, 0, 70)
+  for (minute, until) in [(70, 120), (359, 360), (120, 240), (240, 300), (119, 120)] {
+    expect timeline.run_at(sea, u32(minute)).until == until
+  }
+
+  timeline.turn_to(sea, 1, 70)
+  expect timeline.run_at(sea, 70).until == 360
+}
+
+test "it finds the next chance to sail a heading" {
+  sea = Sea(voyage, 9)
+  var timeline = Timeline()
+  timeline.turn_to(sea, 0, 0)
+  for (from, chance) in [(130, 240), (200, 240), (100, 100), (250, 250), (120, 240)] {
+    expect timeline.next_chance(sea, :east, u32(from), 360) == chance
+  }
+
+  timeline.turn_to(sea, 1, 0)
+  expect timeline.next_chance(sea, :east, 130, 360) == 360
+}
