@@ -134,6 +134,13 @@ pub simd fn Shore.survey(edit self, chart: Chart, area: Area) {
   ]
 }
 
+// Bit x is set if columns x and x + 1 are water, both in row y and in the one above. A diagonal leg
+// needs such a square.
+pub inline fn Shore.squares_above(self, y: Int) -> u64 {
+  both = if y == 0 { 0 } else { @rows[y - 1] & @rows[y] }
+  both & (both >> 1)
+}
+
 // One bit of each row but the first.
 inline fn column_of(rows: [u64; lanes], x: Int) -> u64 {
   bit = u64(1) << x

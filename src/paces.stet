@@ -27,6 +27,7 @@ pub data Pace {
   legs: Legs,
   direct: [u8; 8],
   shortcuts: [u8; 8],
+  short_legs: [u8; 8],  // the others are far
   has_long_legs: Bool,
 
   // In open water, the minutes to go k cells due east are `eastward[k]`, and due west
@@ -40,12 +41,18 @@ pub fn Pace.new(legs: Legs) -> Pace {
   shortcuts = find_shortcuts(direct)
   var eastward = [far; lanes], westward = [far; 2 * lanes]
   for cells in 0..lanes {
-    eastward[cells] = straight_on(shortcuts, :east, cells)
-    westward[lanes - 1 - cells] = straight_on(shortcuts, :west, cells)
+    eastward[cells] = minutes_along_row(shortcuts, :east, cells)
+    westward[lanes - 1 - cells] = minutes_along_row(shortcuts, :west, cells)
   }
 
+  short_legs = arrays.map(direct, minutes => if minutes > max_short_leg { far } else { minutes })
   has_long_legs = legs.any(minutes => max_short_leg < minutes < never_minute)
-  Pace { legs, direct, shortcuts, has_long_legs, eastward, westward }
+  Pace { legs, direct, shortcuts, short_legs, has_long_legs, eastward, westward }
+}
+
+// The minutes to go due east in open water, or due west if `dx` is -1.
+pub inline fn Pace.straight_on(self, dx: Int, cells: Int) -> u8 {
+  if dx > 0 { @eastward[cells] } else { @westward[lanes - 1 - cells] }
 }
 
 // Headings are numbered clockwise, and those along a cell's side are even. Two legs at right angles
@@ -66,7 +73,7 @@ fn find_shortcuts(direct: [u8; 8]) -> [u8; 8] {
 }
 
 // Two cells along a row can also be a zigzag of two diagonals.
-fn straight_on(shortcuts: [u8; 8], heading: Heading, cells: Size) -> u8 {
+fn minutes_along_row(shortcuts: [u8; 8], heading: Heading, cells: Size) -> u8 {
   i = Int(heading)
   one = Int(shortcuts[i])
   two = min(2 * one, Int(shortcuts[(i + 7) % 8]) + shortcuts[(i + 1) % 8])
