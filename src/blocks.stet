@@ -141,6 +141,12 @@ pub inline fn Shore.squares_above(self, y: Int) -> u64 {
   both & (both >> 1)
 }
 
+// The cells of row y from which a leg on this heading stays in the block, and clear of land.
+pub inline fn Shore.can_leave(self, y: Int, heading: Heading) -> u64 {
+  both = if y + heading.dy < 0 { 0 } else { @rows[y] & @rows[y + heading.dy] }
+  both & if heading.dx > 0 { both >> 1 } else { both <<% -heading.dx }
+}
+
 // One bit of each row but the first.
 inline fn column_of(rows: [u64; lanes], x: Int) -> u64 {
   bit = u64(1) << x

@@ -3,15 +3,20 @@
 import ./ship { Wind }
 import ./voyage { Voyage }
 
-// Marks every cell that the ship can be in at every minute, from the first minute on.
 pub fn earliest_arrival(voyage: Voyage) -> Int? {
+  goal = (Int(voyage.goal.x), Int(voyage.goal.y))
+  positions(voyage, until_goal: true).find_where(cells => cells.has(goal))
+}
+
+// Lists every cell that the ship can be in at each minute, from the first minute on.
+pub fn positions(voyage: Voyage, until_goal: Bool = false) -> List<Set<(Int, Int)>> {
   end = voyage.forecast.periods * voyage.forecast.period_minutes
   var reached = List.filled(end + 1, Set<(Int, Int)>())
   reached[0].add((Int(voyage.start.x), Int(voyage.start.y)))
-  for minute in 0..end {
+  for minute in 0..=end {
+    reached[minute].retain(((x, y)) => is_open(voyage, x, y, minute))
+    if until_goal and reached[minute].has((Int(voyage.goal.x), Int(voyage.goal.y))) { break }
     for (x, y) in copy reached[minute] {
-      if not is_open(voyage, x, y, minute) { continue }
-      if x == voyage.goal.x and y == voyage.goal.y { return minute }
       reached[minute + 1].add((x, y))
       for turn, (dx, dy) in [(0, -1), (1, -1), (1, 0), (1, 1), (0, 1), (-1, 1), (-1, 0), (-1, -1)] {
         arrival = minute + (leg_minutes(voyage, x, y, minute, turn * 45) else continue)
@@ -27,7 +32,7 @@ pub fn earliest_arrival(voyage: Voyage) -> Int? {
     }
   }
 
-  none
+  reached
 }
 
 fn wind_at(voyage: Voyage, x: Int, y: Int, minute: Int) -> Wind {

@@ -1,0 +1,237 @@
+// Works out a block's states in one spell, from the minutes at which its edges were reached. It
+// goes through time in windows, each of which has one pace and is short enough to count in bytes.
+import masks
+import ./blocks { Area, Block, Edge, Shore, lanes }
+import ./chart { Heading }
+import ./forecast { Minute }
+import ./paces { Pace, far, max_short_leg, never_minute }
+import ./sea { Sea }
+import ./sweeps { Grid, Row, earlier, earliest, far_row }
+import ./timeline { Timeline }
+
+// A minute for each cell in a row or along an edge.
+pub type Line = [Minute; lanes]
+pub type Lines = [Line; lanes]
+
+pub const never_line: Line = [never_minute; lanes]
+
+// The minutes from `from` up to `until` have to be in one spell.
+pub data Task { block: Block, from: Minute, until: Minute, has_start: Bool, keeps_all: Bool }
+
+pub data Outcome {
+  improved: [Bool; 4],  // for each edge
+  cells: Int,           // how many were reached
+}
+
+// A thread's scratch space.
+pub type Flood {
+  ready: Grid = [far_row; lanes],
+  reached: Grid = [far_row; lanes],
+  long_legs: LongLegs = LongLegs {},
+  pub readonly shore: Shore = Shore(),
+
+  // Each cell's earliest minute from `from` on, after a task that `keeps_all`.
+  pub readonly minutes: Lines = [never_line; lanes],
+}
+
+pub fn Flood.new() -> Flood { Flood {} }
+
+// Lowers the minutes in `edges` to the earliest that are possible. Those before `task.from` have to
+// be so already.
+pub simd fn Flood.run(
+  edit self,
+  sea: Sea,
+  task: Task,
+  edit timeline: Timeline,
+  edit edges: [Line; 4],
+) -> Outcome {
+  area = sea.blocks.area(task.block)
+  @begin(sea, task, area)
+  timeline.turn_to(sea, sea.zone_of(task.block), task.from)
+  var now = task.from, improved = [false; 4]
+  loop {
+    run = timeline.run_at(sea, now)
+    pace = sea.paces.all[run.pace]
+    window = u8(min(min(run.until, task.until) - now, far))
+    end = now + window
+
+    var seeds = [far_row; 4]
+    for i in 0..4 { seeds[i] = counted_from(edges[i], now) }
+    if @long_legs.are_used { @long_legs.arrive(now, area, edit @ready) }
+    sweeps.spread(@ready, seeds, pace, @shore, area, edit @reached)
+
+    var unsettled: u64 = 0
+    for i, row in edges_of(@reached, area) {
+      improved[i] |= record(row, @shore.inside[i], now, window, edit edges[i])
+      unsettled |= @shore.inside[i] & later_than(edges[i], end)
+    }
+
+    if task.keeps_all {
+      for y in 0..area.height {
+        _ = record(@reached[y], @shore.rows[y], now, window, edit @minutes[y])
+      }
+    }
+
+    var next = never_minute
+    if end < task.until and (unsettled != 0 or task.keeps_all) {
+      next = @next_window(pace, area, edges, now, window, run.until)
+    }
+
+    if next >= task.until {
+      return Outcome { improved, cells: @count_reached(area, window) }
+    }
+
+    now = next
+  }
+}
+
+inline fn Flood.begin(edit self, sea: Sea, task: Task, area: Area) {
+  @shore.survey(sea.voyage.chart, area)
+  @long_legs.are_used = false
+  for y in 0..area.height { @ready[y] = far_row }
+  if task.has_start {
+    @ready[sea.voyage.start.y - area.top][sea.voyage.start.x - area.left] = 0
+  }
+
+  if task.keeps_all {
+    for y in 0..area.height { @minutes[y] = never_line }
+  }
+}
+
+// Gets ready for the next window in which anything can happen, and returns when it begins.
+inline fn Flood.next_window(
+  edit self,
+  pace: Pace,
+  area: Area,
+  edges: [Line; 4],
+  now: Minute,
+  window: u8,
+  pace_changes: Minute,
+) -> Minute {
+  end = now + window
+  if pace.has_long_legs {
+    @long_legs.depart(@reached, pace, @shore, area, now, window, pace_changes)
+  }
+
+  if sweeps.carry_over(@reached, window, pace, @shore, area, edit @ready) { return end }
+  var next = if @has_more_water(area) { pace_changes } else { never_minute }
+  for edge in edges { next = min(next, first_from(edge, end)) }
+  if @long_legs.are_used {
+    for y in 0..area.height { next = min(next, first_from(@long_legs.ends[y], end)) }
+  }
+
+  next
+}
+
+// Whether a cell that the ship can be in has a neighbor that it could still reach. A diagonal
+// neighbor needs water on both sides, and so needs no test of its own.
+inline fn Flood.has_more_water(self, area: Area) -> Bool {
+  var found: u64 = 0, above: u64 = 0, left_above: u64 = 0
+  for y in 0..area.height {
+    here = earlier(@ready[y], far_row)
+    left = @shore.rows[y] & ~here
+    found |= (left & (above | here <<% 1 | here >> 1)) | (left_above & here)
+    above = here
+    left_above = left
+  }
+
+  found != 0
+}
+
+inline fn Flood.count_reached(self, area: Area, window: u8) -> Int {
+  var count = 0
+  for y in 0..area.height {
+    count += (earlier(@reached[y], [window; lanes]) & @shore.rows[y]).count_ones()
+  }
+
+  count
+}
+
+inline fn edges_of(grid: Grid, area: Area) -> [Row; 4] {
+  var rows = [grid[0], far_row, grid[area.height - 1], far_row]
+  for y in 0..area.height {
+    rows[Int(Edge.east)][y] = grid[y][area.width - 1]
+    rows[Int(Edge.west)][y] = grid[y][0]
+  }
+
+  rows
+}
+
+// A ship can wait, so an earlier minute counts as 0.
+inline fn counted_from(line: Line, now: Minute) -> Row {
+  var row = far_row
+  for k in 0..lanes {
+    row[k] = if line[k] == never_minute { far } else { u8(min(line[k].saturating_sub(now), far)) }
+  }
+
+  row
+}
+
+// Lowers the line to the water cells' minutes that are in the window. Returns whether any fell.
+inline fn record(row: Row, water: u64, now: Minute, window: u8, edit line: Line) -> Bool {
+  improved = water & earlier(row, [window; lanes]) & masks.bitmask_x64(k => now + row[k] < line[k])
+  for k in 0..lanes {
+    line[k] = if (improved >> k) & 1 != 0 { min(now + row[k], line[k]) } else { line[k] }
+  }
+
+  improved != 0
+}
+
+pub inline fn later_than(line: Line, minute: Minute) -> u64 {
+  masks.bitmask_x64(k => line[k] > minute)
+}
+
+pub inline fn first_from(line: Line, from: Minute) -> Minute {
+  var first = never_minute
+  for k in 0..lanes {
+    first = min(first, if line[k] >= from { line[k] } else { never_minute })
+  }
+
+  first
+}
+
+// The legs that are too long for `carry_over`, which are followed one at a time.
+type LongLegs {
+  are_used: Bool = false,
+  ends: Lines = [never_line; lanes],  // the earliest that one ends in each cell
+
+  // The cells that they have left from, in the run of one pace that lasts until this minute.
+  departed: [u64; lanes] = [0; lanes],
+  run_until: Minute = 0,
+}
+
+simd fn LongLegs.depart(
+  edit self,
+  reached: Grid,
+  pace: Pace,
+  shore: Shore,
+  area: Area,
+  now: Minute,
+  window: u8,
+  run_until: Minute,
+) {
+  if not @are_used { @ends[..area.height].fill(never_line) }
+  if not @are_used or run_until != @run_until { @departed.fill(0) }
+  @are_used = true
+  @run_until = run_until
+  for y in 0..area.height {
+    leaving = earlier(reached[y], [window; lanes]) & shore.rows[y] & ~@departed[y]
+    if leaving == 0 { continue }
+    @departed[y] |= leaving
+    for heading in Heading.all {
+      minutes = pace.legs[Int(heading)]
+      if minutes <= max_short_leg { continue }
+      var cells = leaving & shore.can_leave(y, heading)
+      while cells != 0 {
+        x = masks.first_set_bit(cells)
+        cells = masks.clear_first_set_bit(cells)
+        edit end = @ends[y + heading.dy][x + heading.dx]
+        end = min(end, now + reached[y][x] + minutes)
+      }
+    }
+  }
+}
+
+simd fn LongLegs.arrive(self, now: Minute, area: Area, edit ready: Grid) {
+  for y in 0..area.height { ready[y] = earliest(ready[y], counted_from(@ends[y], now)) }
+}

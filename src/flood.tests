@@ -1,0 +1,57 @@
+import random
+import ./forecast { Forecast }
+import ./plain
+import ./samples { random_voyage }
+import ./ship { Hundredths, Wind }
+import ./voyage { Voyage }
+
+// A voyage in one zone, with no gales. Its legs take up to 9, 170 or 850 minutes.
+fn one_block(seed: Int) -> Voyage {
+  var rng = random.new(seed)
+  small = random_voyage(seed, 4)
+  (miles, minutes) = rng.choice([(10, 40), (200, 600), (1000, 900)]) else (1, 1)
+  period_minutes = rng.choice([1, 7, minutes / 4, minutes]) else 1
+  periods = minutes / period_minutes
+  winds = List.filled_by(periods, _ => Wind { from: u16(rng.below(360)), knots: u8(rng.below(25)) })
+  Voyage {
+    ..small,
+    cell_miles: Hundredths.units(miles),
+    forecast: Forecast {
+      zone_cells: 4,
+      columns: 1,
+      rows: 1,
+      period_minutes,
+      periods,
+      winds: :listed(winds),
+    },
+  }
+}
+
+test "a flood from the start reaches each cell when the plain search does" (seed: u32) {
+  voyage = one_block(seed)
+  sea = Sea(voyage, 4)
+  block = Block { column: 0, row: 0 }
+  task = Task { block, from: 0, until: voyage.forecast.end(), has_start: true, keeps_all: true }
+  var flood = Flood(), timeline = Timeline(), edges = [never_line; 4]
+  _ = flood.run(sea, task, edit timeline, edit edges)
+
+  positions = plain.positions(voyage)
+  Area { width, height, .. } = sea.blocks.area(block)
+  for y in 0..height {
+    for x in 0..width {
+      first = positions.find_where(cells => cells.has((x, y))) else never_minute
+      expect flood.minutes[y][x] == first
+    }
+
+    expect edges[Int(Edge.west)][y] == flood.minutes[y][0]
+    expect edges[Int(Edge.east)][y] == flood.minutes[y][width - 1]
+  }
+
+  expect edges[Int(Edge.north)] == flood.minutes[0]
+  expect edges[Int(Edge.south)] == flood.minutes[height - 1]
+
+  // A flood that may stop once its edges are settled gives them the same minutes.
+  var quick = [never_line; 4]
+  _ = flood.run(sea, Task { ..task, keeps_all: false }, edit timeline, edit quick)
+  expect quick == edges
+}
