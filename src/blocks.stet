@@ -147,6 +147,16 @@ pub inline fn Shore.can_leave(self, y: Int, heading: Heading) -> u64 {
   both & if heading.dx > 0 { both >> 1 } else { both <<% -heading.dx }
 }
 
+// Whether a diagonal straight out of the block's corner is clear of land.
+pub inline fn Shore.can_leave_corner(self, heading: Heading, area: Area) -> Bool {
+  across = Int(if heading.dy < 0 { Edge.north } else { Edge.south })
+  down = Int(if heading.dx < 0 { Edge.west } else { Edge.east })
+  x = if heading.dx < 0 { 0 } else { area.width - 1 }
+  y = if heading.dy < 0 { 0 } else { area.height - 1 }
+  @beyond[Int(heading.dy > 0)][Int(heading.dx > 0)]
+    and ((@inside[across] & @outside[across]) >> x) & (@outside[down] >> y) & 1 == 1
+}
+
 // One bit of each row but the first.
 inline fn column_of(rows: [u64; lanes], x: Int) -> u64 {
   bit = u64(1) << x

@@ -1,0 +1,146 @@
+// The legs that take a ship from one block into the next.
+import masks
+import ./blocks { Block, Edge, Shore, lanes }
+import ./chart { Heading }
+import ./flood { Line, never_line }
+import ./forecast { Minute }
+import ./paces { never_minute }
+import ./sea { Sea }
+import ./timeline { Timeline }
+
+// A time in which the ship can enter another block: its legs may begin at `from`, and have to end
+// before `until`. They end in the spell that `closes` then.
+pub data Opening { from: Minute, until: Minute, closes: Minute }
+
+// Calls `visit` for each opening from `from` up to `until`, for a leg from a block to its neighbor.
+// The caller sees to it that the block itself is open.
+pub inline fn each_opening(
+  sea: Sea,
+  block: Block,
+  heading: Heading,
+  from: Minute,
+  until: Minute,
+  visit: fn(Opening),
+) {
+  target = block.neighbor(heading)
+  var now = from
+  while now < until {
+    spell = sea.spells.at_or_after(sea.zone_of(target), now)
+    var opens = max(now, spell.opens), closes = spell.closes
+    if heading.is_diagonal() {
+      one = sea.spells.at_or_after(sea.zone_of(Block { ..block, row: target.row }), now)
+      other = sea.spells.at_or_after(sea.zone_of(Block { ..target, row: block.row }), now)
+      opens = max(opens, max(one.opens, other.opens))
+      closes = min(closes, min(one.closes, other.closes))
+    }
+
+    if opens < min(closes, until) {
+      visit(Opening { from: opens, until: min(closes, until), closes: spell.closes })
+    }
+
+    now = max(opens, closes)
+  }
+}
+
+// The three ways across an edge. For each, `ready` has the minute from which a ship can leave for
+// each cell on the other side.
+pub type Crossing { headings: [Heading; 3], ready: [Line; 3] }
+
+// `line` has the minutes from which a ship can leave the edge's cells.
+pub inline fn Crossing.new(edge: Edge, line: Line, shore: Shore) -> Crossing {
+  clear = shore.inside[Int(edge)] & shore.outside[Int(edge)]
+  var straight = never_line, lower = never_line, higher = never_line
+  for k in 0..lanes {
+    straight[k] = if (clear >> k) & 1 != 0 { line[k] } else { never_minute }
+  }
+
+  for k in 0..lanes {
+    lower[k] = if k + 1 < lanes { straight[k + 1] } else { never_minute }
+  }
+
+  for k in 0..lanes {
+    higher[k] = if k > 0 { straight[k - 1] } else { never_minute }
+  }
+
+  for k in 0..lanes {
+    lower[k] = if (clear >> k) & 1 != 0 { lower[k] } else { never_minute }
+  }
+
+  for k in 0..lanes {
+    higher[k] = if (clear >> k) & 1 != 0 { higher[k] } else { never_minute }
+  }
+
+  Crossing { headings: [edge.outward, edge.lower, edge.higher], ready: [straight, lower, higher] }
+}
+
+// Lowers the minutes of the cells on the other side. Returns a bit for each one that fell.
+pub inline fn Crossing.sail(
+  self,
+  sea: Sea,
+  opening: Opening,
+  edit timeline: Timeline,
+  edit known: Line,
+) -> u64 {
+  var best = never_line, now = opening.from
+  for k in 0..lanes { best[k] = min(known[k], opening.until) }
+  loop {
+    var next = opening.until
+    for way in 0..3 {
+      if next == now { break }
+      limit = min(next, last_useful(@ready[way], best, now, sea.estimate.side))
+      if limit <= now { continue }
+      chance = timeline.next_chance(sea, @headings[way], now, limit)
+      if chance < limit { next = chance }
+    }
+
+    if next >= opening.until { break }
+    run = timeline.run_at(sea, next)
+    for way in 0..3 {
+      minutes = sea.paces.all[run.pace].legs[Int(@headings[way])]
+      for k in 0..lanes {
+        arrival = min(best[k], max(@ready[way][k], next) + minutes)
+        best[k] = if @ready[way][k] < run.until { arrival } else { best[k] }
+      }
+    }
+
+    now = run.until
+  }
+
+  improved = masks.bitmask_x64(k => best[k] < min(known[k], opening.until))
+  for k in 0..lanes {
+    known[k] = if (improved >> k) & 1 != 0 { best[k] } else { known[k] }
+  }
+
+  improved
+}
+
+// No leg that begins at or after the returned minute can improve on `best`.
+inline fn last_useful(ready: Line, best: Line, now: Minute, fastest_leg: u32) -> Minute {
+  var last: Minute = 0
+  for k in 0..lanes {
+    last =
+      max(last, if best[k].saturating_sub(fastest_leg) > max(ready[k], now) { best[k] } else { 0 })
+  }
+
+  last
+}
+
+// The earliest that a diagonal out of a corner can end, or `known` if that's no later.
+pub inline fn sail_from_corner(
+  sea: Sea,
+  heading: Heading,
+  opening: Opening,
+  edit timeline: Timeline,
+  known: Minute,
+) -> Minute {
+  var best = min(known, opening.until), now = opening.from
+  while now + sea.estimate.side < best {
+    now = timeline.next_chance(sea, heading, now, best)
+    if now >= best { break }
+    run = timeline.run_at(sea, now)
+    best = min(best, now + sea.paces.all[run.pace].legs[Int(heading)])
+    now = run.until
+  }
+
+  if best < opening.until { best } else { known }
+}

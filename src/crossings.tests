@@ -1,0 +1,64 @@
+import ./samples { drawn }
+
+// Lists the moves from the first cell, which is a block of its own. Each has its heading, when its
+// spell closes, and its minute.
+fn moves_from_start(rows: [Str], periods: [Str], minute: Minute) -> Text {
+  voyage = drawn(rows, periods)
+  sea = Sea(voyage, 1)
+  block = Block { column: 0, row: 0 }
+  closes = sea.spells.at_or_after(0, minute).closes
+  var shore = Shore(), timeline = Timeline(), found = List<Text>(), line = never_line
+  shore.survey(voyage.chart, sea.blocks.area(block))
+  timeline.turn_to(sea, 0, minute)
+  line[0] = minute
+  for edge in Edge.all {
+    if shore.outside[Int(edge)] == 0 { continue }
+    each_opening(sea, block, edge.outward, minute, closes, opening => {
+      var known = never_line
+      if Crossing(edge, line, shore).sail(sea, opening, edit timeline, edit known) != 0 {
+        found.push("{edge.outward.label} to {opening.closes} at {known[0]}")
+      }
+    })
+  }
+
+  if shore.can_leave_corner(:south_east, sea.blocks.area(block)) {
+    each_opening(sea, block, :south_east, minute, closes, opening => {
+      arrival = sail_from_corner(sea, :south_east, opening, edit timeline, never_minute)
+      if arrival != never_minute { found.push("SE to {opening.closes} at {arrival}") }
+    })
+  }
+
+  found.join("; ")
+}
+
+test "moves stay on the chart, and clear of land and its corners" {
+  expect moves_from_start(["..", ".."], ["ww ww"], 0)
+    == "E to 60 at 20; S to 60 at 20; SE to 60 at 29"
+  expect moves_from_start([".#", ".."], ["ww ww"], 0) == "S to 60 at 20"
+}
+
+test "the ship waits for a better wind only if that's quicker" {
+  expect moves_from_start([".."], ["ww", "WW"], 49) == "E to 120 at 69"
+  expect moves_from_start([".."], ["ww", "WW"], 55) == "E to 120 at 70"
+  expect moves_from_start([".."], ["ee", "ee", "ww"], 0) == "E to 180 at 140"
+}
+
+test "each spell of the next cell gets its own move" {
+  expect moves_from_start([".."], ["w!", "ww", "w!", "w!", "ww"], 0)
+    == "E to 120 at 80; E to 300 at 260"
+}
+
+test "the ship can't wait through a gale" {
+  expect moves_from_start([".."], ["ew", "!w", "ww"], 0) == ""
+}
+
+test "a leg has to end before its cells close" {
+  expect moves_from_start([".."], ["ww", "w!"], 39) == "E to 60 at 59"
+  expect moves_from_start([".."], ["ww", "!w"], 39) == "E to 120 at 59"
+  expect moves_from_start([".."], ["ww", each("w!", "!w")], 40) == ""
+}
+
+test "a diagonal waits for a gale beside it to pass" {
+  expect moves_from_start(["..", ".."], ["w! ww", "ww ww"], 0)
+    == "E to 120 at 80; S to 120 at 20; SE to 120 at 89"
+}
