@@ -1,51 +1,35 @@
-import ./samples { cell }
+import random
 
-// These coordinates fall on both sides of a block's edge, and at the same place in two blocks.
-table Coordinate | value: Int {
-  first          | 0
-  before_edge    | 31
-  after_edge     | 32
-}
+test "each edge of each page keeps its own earliest minutes" (seed: u32) {
+  var rng = random.new(seed)
+  end = rng.choice([u32(100), 65_535, 65_536, never_minute]) else 1
+  var arrivals = Arrivals(end)
+  areas = List.filled_by(3, _ => Area {
+    left: 0,
+    top: 0,
+    width: rng.between(1, 62),
+    height: rng.between(1, 62),
+  })
 
-type Small = u32 where it <= 3
-data Offer { x: Coordinate, y: Coordinate, spell: Small, minute: Small }
-
-test "it agrees with a Map" (offers: List<Offer>) {
-  var arrivals = Arrivals(33, 33), model = Map<(Cell, u32), u32>()
-  for Offer { x, y, spell, minute } in offers {
-    candidate = Candidate { cell: cell(x.value, y.value), spell, minute }
-    state = (candidate.cell, spell)
-    is_earlier = model.get(state) is not some(known) or minute < known
-    if is_earlier { model[state] = minute }
-
-    expect arrivals.improve(candidate) == is_earlier
-    expect arrivals.has(candidate) == (model.get(state) == minute)
-
-    in_cell = arrivals.in_cell(candidate.cell)
-    expect in_cell.size == model.count(((each_cell, _), _) => each_cell == candidate.cell)
-    expect in_cell.all(found => model.get((found.cell, found.spell)) == found.minute)
-  }
-}
-
-test "improving all of a cell's neighbors at once is the same as improving each" (
-  rounds: List<[Small?; 8]>,
-) {
-  from = Candidate { cell: cell(each(1, 30), each(1, 33)), spell: 1, minute: 0 }
-  var together = Arrivals(40, 40), singly = Arrivals(40, 40)
-  expect together.improve(from) and singly.improve(from)
-
-  for round in rounds {
-    var minutes = [unreached; 8], expected: u32 = 0
-    for i, heading in Heading.all {
-      minutes[i] = round[i] else continue
-      next = Candidate { cell: from.cell.neighbor(heading), spell: 1, minute: minutes[i] }
-      if singly.improve(next) { expected |= u32(1) << i }
+  pages = areas.map(area => arrivals.add_page(area))
+  var expected = List.filled(3, [never_line; 4])
+  for _ in 0..20 {
+    i = rng.below(3)
+    edge = Edge.all[rng.below(4)]
+    var line = never_line
+    for k in 0..areas[i].length(edge) {
+      line[k] = rng.choice([u32(rng.below(end)), end - 1, never_minute]) else 0
+      expected[i][Int(edge)][k] = min(expected[i][Int(edge)][k], line[k])
     }
 
-    expect together.improve_around(from, minutes) == expected
-    for heading in Heading.all {
-      neighbor = from.cell.neighbor(heading)
-      expect together.in_cell(neighbor) == singly.in_cell(neighbor)
+    arrivals.lower(pages[i], areas[i], edge, line)
+  }
+
+  for i, area in areas {
+    for edge in Edge.all {
+      last = area.length(edge) - 1
+      expect arrivals.line(pages[i], area, edge) == expected[i][Int(edge)]
+      expect arrivals.minute(pages[i], area, edge, last) == expected[i][Int(edge)][last]
     }
   }
 }

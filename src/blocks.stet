@@ -23,6 +23,10 @@ pub fn Blocks.new(width: Side, height: Side, zone_cells: Side, tile_cells: Side)
   }
 }
 
+pub fn Blocks.longest_side(self) -> BlockSide {
+  Int((@columns + @rows).map(span => span.size).max() else 1)
+}
+
 pub fn Blocks.around(self, cell: Cell) -> Block {
   Block {
     column: u16(@columns.partition_point(span => span.first <= cell.x) - 1),
@@ -58,6 +62,19 @@ pub data Area { left: u16, top: u16, width: BlockSide, height: BlockSide }
 
 pub inline fn Area.has(self, cell: Cell) -> Bool {
   @left <= cell.x < @left + @width and @top <= cell.y < @top + @height
+}
+
+pub inline fn Area.corner(self) -> Cell { Cell { x: @left, y: @top } }
+
+// The cells of an edge from the number `first` to `last`.
+pub inline fn Area.along(self, edge: Edge, first: Int, last: Int) -> Area {
+  if edge.outward.dx == 0 {
+    top = if edge is :north { @top } else { u16(@top + @height - 1) }
+    Area { left: u16(@left + first), top, width: last + 1 - first, height: 1 }
+  } else {
+    left = if edge is :west { @left } else { u16(@left + @width - 1) }
+    Area { left, top: u16(@top + first), width: 1, height: last + 1 - first }
+  }
 }
 
 pub inline fn Area.length(self, edge: Edge) -> BlockSide {

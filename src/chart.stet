@@ -25,16 +25,7 @@ pub table Heading | dx: Step | dy: Step | degrees: u16 | label: Str {
   north_west      | -1       | -1       | 315          | "NW"
 }
 
-pub inline fn Cell.neighbor(self, heading: Heading) -> Cell {
-  Cell { x: u16(Int(@x) + heading.dx), y: u16(Int(@y) + heading.dy) }
-}
-
 pub fn Heading.is_diagonal(self) -> Bool { @dx != 0 and @dy != 0 }
-
-// Whether a column or a row has a neighbor on each side, and they have the same value as it has.
-pub inline fn is_amid_equals<T: Equal>(values: [T], at: Int) -> Bool {
-  0 < at < values.size - 1 and values[at - 1] == values[at] and values[at + 1] == values[at]
-}
 
 pub const patch_side = 64
 

@@ -2,7 +2,7 @@
 import masks
 import ./blocks { Block, Edge, Shore, lanes }
 import ./chart { Heading }
-import ./flood { Line, never_line }
+import ./flood { Line, first_from, never_line }
 import ./forecast { Minute }
 import ./paces { never_minute }
 import ./sea { Sea }
@@ -72,6 +72,8 @@ pub inline fn Crossing.new(edge: Edge, line: Line, shore: Shore) -> Crossing {
 
   Crossing { headings: [edge.outward, edge.lower, edge.higher], ready: [straight, lower, higher] }
 }
+
+pub inline fn Crossing.first_departure(self) -> Minute { first_from(@ready[0], 0) }
 
 // Lowers the minutes of the cells on the other side. Returns a bit for each one that fell.
 pub inline fn Crossing.sail(

@@ -177,9 +177,7 @@ inline fn record(row: Row, water: u64, now: Minute, window: u8, edit line: Line)
   improved != 0
 }
 
-pub inline fn later_than(line: Line, minute: Minute) -> u64 {
-  masks.bitmask_x64(k => line[k] > minute)
-}
+inline fn later_than(line: Line, minute: Minute) -> u64 { masks.bitmask_x64(k => line[k] > minute) }
 
 pub inline fn first_from(line: Line, from: Minute) -> Minute {
   var first = never_minute

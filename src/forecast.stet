@@ -4,7 +4,7 @@ import ./chart { Side }
 import ./packed_winds { PackedWinds }
 import ./ship { Wind }
 
-pub const max_minutes = 1_000_000  // Nearly two years. A thread's queue has a bucket for each.
+pub const max_minutes = 1_000_000  // Nearly two years.
 
 pub type Minute = u32 where it <= max_minutes
 pub type Count = Int where 1 <= it <= max_minutes
@@ -47,6 +47,10 @@ pub fn Forecast.wind_in_zone(self, zone: Int, period: Int) -> Wind {
   @winds.at(period * @zone_count() + zone)
 }
 
+pub fn Forecast.zone_at(self, x: Int, y: Int) -> Int {
+  y / @zone_cells * @columns + x / @zone_cells
+}
+
 pub fn Forecast.wind_at(self, x: Int, y: Int, minute: Int) -> Wind {
-  @wind_in_zone(y / @zone_cells * @columns + x / @zone_cells, minute / @period_minutes)
+  @wind_in_zone(@zone_at(x, y), minute / @period_minutes)
 }

@@ -21,7 +21,7 @@ type Command =
 
 data RouteOptions {
   threads: ThreadCount?,     // how many threads search, if not one for each core, up to 64
-  tile: Side = 32,           // the side of a square of cells that has one owner
+  tile: Side?,               // the side of a square of cells that has one owner, if not about 160
   mailbox: Capacity = 4096,  // how many candidates a mailbox holds
 }
 

@@ -3,7 +3,7 @@
 // This is Zobrist hashing over square tiles of cells. A move inside a tile needs no mail, and the
 // hash scatters the tiles, so that each thread has a share of wherever the search is busy.
 import random
-import ./chart { Cell, Side, is_amid_equals }
+import ./chart { Cell, Side }
 
 pub type ThreadCount = Int where 1 <= it <= 256
 pub type Thread = u8
@@ -24,11 +24,6 @@ pub inline fn Owners.of_cell(self, cell: Cell) -> Thread {
   claim result < @threads
 
   u8((Int(@column_keys[cell.x] ^ @row_keys[cell.y]) * @threads) >> 32)
-}
-
-// If this is true, the cell's eight neighbors have the same owner as it has.
-pub inline fn Owners.is_inside_tile(self, cell: Cell) -> Bool {
-  is_amid_equals(@column_keys, cell.x) and is_amid_equals(@row_keys, cell.y)
 }
 
 fn keys_by_tile(edit rng: random.Rng, cells: Side, tile_cells: Side) -> List<u32> {

@@ -5,14 +5,19 @@
 // Sending never waits. What doesn't fit stays in the sender's outbox, and the sender goes on
 // emptying its own mailbox, so two threads with full mailboxes always make room for each other.
 import tasks
-import ./moves { Candidate }
+import ./blocks { Edge }
+import ./flood { Line }
 import ./owners { Thread, ThreadCount }
+import ./sea { Place }
 
 pub type Capacity = Int where it >= 1
 
-pub data Letter { to: Thread, candidate: Candidate }
+// Candidates for the states on one edge. The cells that have none have `never_minute`.
+pub data Strip { place: Place, edge: Edge, minutes: Line }
 
-// What a thread says of its own search. `next_key` is the lowest key in its queue.
+pub data Letter { to: Thread, strip: Strip }
+
+// What a thread says of its own search. No key in its queue is lower than `next_key`.
 pub data Progress { deadline: Int, next_key: Int? }
 
 // What a thread is to do next. After `wait`, it sleeps until `is_called`, and then comes back.
@@ -23,7 +28,7 @@ pub type Order = work(deadline: Int) | wait | stop
 // full.
 type Activity = working | blocked(on: Thread) | idle
 
-type Desk { mailbox: List<Candidate> = [], activity: Activity = :working }
+type Desk { mailbox: List<Strip> = [], activity: Activity = :working }
 
 pub type PostOffice {
   capacity: Capacity,
@@ -65,7 +70,7 @@ pub fn PostOffice.exchange(
   me: Thread,
   progress: Progress,
   edit outbox: List<Letter>,
-  edit inbox: List<Candidate>,
+  edit inbox: List<Strip>,
 ) -> Order {
   require inbox.is_empty()
 
@@ -129,8 +134,8 @@ pub fn PostOffice.is_called(self, me: Thread) -> Bool {
   @is_closed or @desks[me].activity is :working
 }
 
-spec fn addressed_to(to: Int, letters: [Letter]) -> [Candidate] {
-  letters.filter(letter => letter.to == to).map(letter => letter.candidate)
+spec fn addressed_to(to: Int, letters: [Letter]) -> [Strip] {
+  letters.filter(letter => letter.to == to).map(letter => letter.strip)
 }
 
 spec fn has_cause_to_wait(desks: [Desk], capacity: Int, desk: Desk) -> Bool {
@@ -173,7 +178,7 @@ fn post(edit desks: [Desk], capacity: Capacity, edit outbox: List<Letter>) -> In
 
     letter = outbox[i]
     if desks[letter.to].mailbox.size < capacity {
-      desks[letter.to].mailbox.push(letter.candidate)
+      desks[letter.to].mailbox.push(letter.strip)
     } else {
       outbox[kept] = letter
       kept += 1

@@ -1,10 +1,11 @@
-import ./samples { cell }
+import ./blocks { Block }
 
-// A thread's side of the exchange. Each candidate is known by its minute.
+// A thread's side of the exchange. Each strip is known by its minute.
 type Clerk { me: Thread, outbox: List<Letter> = [], collected: List<u32> = [] }
 
 fn Clerk.write(edit self, to: Thread, minute: u32) {
-  @outbox.push(Letter { to, candidate: Candidate { cell: cell(0, 0), spell: 0, minute } })
+  place = Place { block: Block { column: 0, row: 0 }, closes: 100 }
+  @outbox.push(Letter { to, strip: Strip { place, edge: :north, minutes: [minute; 64] } })
 }
 
 fn Clerk.visit(
@@ -13,9 +14,9 @@ fn Clerk.visit(
   next_key: Int? = none,
   deadline: Int = 100,
 ) -> Order {
-  var inbox = List<Candidate>()
+  var inbox = List<Strip>()
   order = office.exchange(@me, Progress { deadline, next_key }, edit @outbox, edit inbox)
-  for candidate in inbox { @collected.push(candidate.minute) }
+  for strip in inbox { @collected.push(strip.minutes[0]) }
   order
 }
 

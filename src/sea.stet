@@ -1,10 +1,14 @@
 // The tables about a voyage that all threads share, and only read.
-import ./blocks { Block, Blocks }
-import ./chart { Side }
+import ./blocks { Area, Block, Blocks }
+import ./chart { Cell, Side }
 import ./estimate { Estimate }
+import ./forecast { Minute }
 import ./paces { Paces }
 import ./spells { Spells }
 import ./voyage { Voyage }
+
+// A block in one spell, which is known by the minute at which it closes.
+pub data Place { block: Block, closes: Minute }
 
 pub data Sea {
   voyage: read Voyage,
@@ -28,4 +32,19 @@ pub fn Sea.new(voyage: Voyage, tile_cells: Side) -> Sea {
 
 pub inline fn Sea.zone_of(self, block: Block) -> Size {
   Int(@blocks.rows[block.row].zone) * @voyage.forecast.columns + @blocks.columns[block.column].zone
+}
+
+// The start has to be open at minute 0.
+pub fn Sea.start_place(self) -> Place {
+  block = @blocks.around(@voyage.start)
+  Place { block, closes: @spells.at_or_after(@zone_of(block), 0).closes }
+}
+
+// The lowest estimate for any of these cells.
+pub inline fn Sea.minutes_from(self, area: Area) -> Int {
+  goal = @voyage.goal
+  @estimate.minutes_from(Cell {
+    x: u16(Int(goal.x).clamp(area.left, area.left + area.width - 1)),
+    y: u16(Int(goal.y).clamp(area.top, area.top + area.height - 1)),
+  })
 }

@@ -1,22 +1,25 @@
 // Hash-distributed A*: starts the threads, and runs each one's loop of work and mail.
 import cores
-import ./chart { Cell, Side }
-import ./estimate { Estimate }
-import ./moves { Candidate, Moves }
+import ./blocks { BlockSide }
+import ./chart { Side, max_side }
 import ./owners { Owners, ThreadCount }
-import ./post_office { Capacity, PostOffice }
+import ./paces { never_minute }
+import ./post_office { Capacity, PostOffice, Strip }
 import ./retrace
 import ./route { Route }
-import ./searcher { Searcher, Traffic }
+import ./sea { Sea }
+import ./searcher { Scratch, Searcher, Traffic }
 import ./voyage { Voyage }
 
 // These change how the work is shared out, and never the route.
 pub data Tuning {
   threads: ThreadCount,
-  tile_cells: Side,
-  mailbox_capacity: Capacity,
-  batch_size: Int = 256,  // candidates that a thread takes between two visits to the post office
+  tile_cells: Side?,           // if none, a tile is whole blocks, of about `usual_tile_cells`
+  mailbox_capacity: Capacity,  // in candidates
+  batch_size: Int = 8,         // places that a thread expands between two visits to the post office
 } where batch_size >= 1
+
+const usual_tile_cells = 160
 
 // `route` is none if the ship can't reach the goal before the forecast ends.
 pub data Outcome { route: Route?, traffic: List<Traffic> }
@@ -25,25 +28,35 @@ locked port Post = PostOffice { exchange, is_called }
 locked port Finished = Searchers { hand_in, take_all }
 
 pub fn find_route(voyage: Voyage, tuning: Tuning) -> Outcome {
-  moves = Moves(voyage)
-  owners = Owners(voyage.chart.width, voyage.chart.height, tuning.tile_cells, tuning.threads)
-  searchers = run_threads(voyage, moves, owners, tuning)
-  route = route_found(voyage, moves, cell => searchers[owners.of_cell(cell)].arrivals.in_cell(cell))
-  Outcome { route, traffic: searchers.map(searcher => searcher.traffic) }
+  sea = Sea(voyage, tuning.tile_cells else max_side)
+  tile_cells = tuning.tile_cells else usual_tile_cells
+  owners = Owners(voyage.chart.width, voyage.chart.height, tile_cells, tuning.threads)
+  searchers = run_threads(sea, owners, tuning)
+  Outcome {
+    route: route_found(sea, owners, searchers),
+    traffic: searchers.map(searcher => searcher.traffic),
+  }
 }
 
-fn run_threads(voyage: Voyage, moves: Moves, owners: Owners, tuning: Tuning) -> List<Searcher> {
-  estimate = Estimate(voyage.goal, moves.fastest_leg(false), moves.fastest_leg(true))
-  can_start = voyage.is_open(voyage.start.x, voyage.start.y, 0)
-  with Post = PostOffice(tuning.threads, tuning.mailbox_capacity, voyage.forecast.end()),
-      Finished = Searchers {} {
-    cores.each(tuning.threads, index => {
-      var searcher = Searcher(u8(index), voyage, estimate)
-      if can_start and owners.of_cell(voyage.start) == index {
-        searcher.offer(Candidate { cell: voyage.start, spell: 0, minute: 0 })
-      }
+// Returns how many candidates a letter may have, and how many letters a mailbox may.
+fn mail_limits(capacity: Capacity, longest_edge: BlockSide) -> (BlockSide, Capacity) {
+  // Full letters in a full mailbox stay within its capacity.
+  claim result.0 * result.1 <= capacity
 
-      work_until_stopped(edit searcher, moves, owners, tuning.batch_size)
+  letter_size = min(capacity, longest_edge)
+  (letter_size, capacity / letter_size)
+}
+
+fn run_threads(sea: Sea, owners: Owners, tuning: Tuning) -> List<Searcher> {
+  voyage = sea.voyage
+  can_start = voyage.is_open(voyage.start.x, voyage.start.y, 0)
+  starter = owners.of_cell(sea.blocks.area(sea.blocks.around(voyage.start)).corner())
+  (letter_size, letters) = mail_limits(tuning.mailbox_capacity, sea.blocks.longest_side())
+  with Post = PostOffice(tuning.threads, letters, voyage.forecast.end()), Finished = Searchers {} {
+    cores.each(tuning.threads, index => {
+      var searcher = Searcher(u8(index), sea, letter_size)
+      if can_start and index == starter { searcher.set_out(sea) }
+      work_until_stopped(edit searcher, sea, owners, tuning.batch_size)
       Finished.hand_in(searcher)
     })
 
@@ -51,21 +64,20 @@ fn run_threads(voyage: Voyage, moves: Moves, owners: Owners, tuning: Tuning) -> 
   }
 }
 
-fn work_until_stopped(edit searcher: Searcher, moves: Moves, owners: Owners, batch_size: Int) {
+fn work_until_stopped(edit searcher: Searcher, sea: Sea, owners: Owners, batch_size: Int) {
   me = searcher.me
-  var inbox = List<Candidate>()
+  var inbox = List<Strip>(), scratch = Scratch()
   loop {
     order = Post.exchange(me, searcher.progress(), edit searcher.outbox, edit inbox)
     if not searcher.outbox.is_empty() { searcher.traffic.full += 1 }
     match order {
       :work(deadline) => {
         searcher.lower_deadline(deadline)
-        searcher.traffic.received += inbox.size
-        for candidate in inbox { searcher.offer(candidate) }
+        searcher.receive(sea, inbox)
         inbox.clear()
 
         // A thread makes no more mail until the last batch's has gone, which bounds its outbox.
-        if searcher.outbox.is_empty() { searcher.expand(moves, owners, batch_size) }
+        if searcher.outbox.is_empty() { searcher.expand(sea, owners, edit scratch, batch_size) }
       }
       :wait => {
         searcher.traffic.waits += 1
@@ -77,10 +89,14 @@ fn work_until_stopped(edit searcher: Searcher, moves: Moves, owners: Owners, bat
   }
 }
 
-fn route_found(voyage: Voyage, moves: Moves, reached: fn(Cell) -> List<Candidate>) -> Route? {
-  last = try reached(voyage.goal).first()
-  legs = retrace.legs_to(voyage, moves, last, reached)
-  Route.checked(voyage, legs) else panic("the search found a route that breaks the rules")
+fn route_found(sea: Sea, owners: Owners, searchers: [Searcher]) -> Route? {
+  arrival = try searchers.map(searcher => searcher.arrival).min()
+  if arrival == never_minute { return none }
+  legs = retrace.legs_to(sea, arrival, place => {
+    searchers[owners.of_cell(sea.blocks.area(place.block).corner())].edges_of(sea, place)
+  })
+
+  Route.checked(sea.voyage, legs) else panic("the search found a route that breaks the rules")
 }
 
 // Brings the threads' results back to the main one.

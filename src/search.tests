@@ -53,11 +53,11 @@ test "several threads find the same route, and read all of their mail" (
   expect traffic.sum(thread => thread.sent) == traffic.sum(thread => thread.received)
 }
 
-// With tiles of one cell, no cell takes the quick path for the inside of a tile.
-test "on a chart of several blocks, the quick path makes the same candidates" (seed: u32) {
+// With tiles of one cell, each block is one cell, and no leg is left to the sweeps.
+test "on a chart of several blocks, the sweeps give the same route as single legs" (seed: u32) {
   voyage = random_voyage(seed, 45)
-  expect find_route(voyage, one_thread)
-    == find_route(voyage, Tuning { ..one_thread, tile_cells: 1 })
+  expect find_route(voyage, one_thread).route
+    == find_route(voyage, Tuning { ..one_thread, tile_cells: 1 }).route
 }
 
 // The best route leaves the straight line, so a slow candidate can reach the goal before it does.

@@ -1,15 +1,20 @@
 // One thread's part of A*: the states that it owns, and its priority queue of candidates for them.
+// The candidates for one block in one spell share a place in the queue, and are expanded together.
+import masks
 import ./arrivals { Arrivals }
-import ./bucket_queue { BucketQueue }
+import ./blocks { Area, BlockSide, Edge, lanes }
 import ./chart { Heading }
-import ./estimate { Estimate }
-import ./moves { ByHeading, Candidate, Moves, unreached }
+import ./crossings { Crossing, each_opening }
+import ./flood { Flood, Line, Task, first_from, never_line }
+import ./forecast { Minute }
 import ./owners { Owners, Thread }
-import ./post_office { Letter, Progress }
-import ./voyage { Voyage }
+import ./paces { never_minute }
+import ./post_office { Letter, Progress, Strip }
+import ./sea { Place, Sea }
+import ./timeline { Timeline }
 
 pub data Traffic {
-  expanded: Int = 0,  // candidates whose moves were tried
+  expanded: Int = 0,  // states whose moves were tried
   kept: Int = 0,      // new candidates for the thread's own states
   sent: Int = 0,      // new candidates for other threads
   received: Int = 0,
@@ -17,93 +22,295 @@ pub data Traffic {
   waits: Int = 0,  // times that it had to wait for another thread
 }
 
-// A candidate's *key* is the earliest that it could reach the goal. `deadline` is the best arrival
-// so far, or else the forecast's last minute, and candidates with later keys are dropped.
+// The last three fields are about the candidates that have come since it was last expanded.
+type Page {
+  place: Place,
+  at: Size,  // in `arrivals`
+  earliest: Minute = never_minute,
+  key: Minute = never_minute,
+  edges: [Bool; 4] = [false; 4],
+}
+
+type Entry { rank: Int, page: u32 }
+
+const timeline_count = 64
+
+// A candidate's *key* is no later than it could reach the goal. `deadline` is the best arrival so
+// far, or else the forecast's last minute, and candidates with later keys are dropped.
 pub type Searcher {
   pub readonly me: Thread,
-  estimate: Estimate,
+  letter_size: BlockSide,
   deadline: Int,
-  queue: BucketQueue<Candidate>,
-  pub readonly arrivals: Arrivals,
+  pub readonly arrival: Minute = never_minute,
+  queue: Heap<Entry> = Heap(),
+  numbers: Map<Place, u32> = Map(),
+  pages: List<Page> = [],
+  arrivals: Arrivals,
   pub outbox: List<Letter> = [],
   pub traffic: Traffic = Traffic {},
 }
 
-pub fn Searcher.new(me: Thread, voyage: Voyage, estimate: Estimate) -> Searcher {
-  Searcher {
-    me,
-    estimate,
-    deadline: Int(voyage.forecast.end()) - 1,
-    queue: BucketQueue<Candidate>.new(),
-    arrivals: Arrivals(voyage.chart.width, voyage.chart.height),
-  }
+// What a thread needs only while it searches. Neighboring zones get different timelines.
+pub type Scratch { flood: Box<Flood>, timelines: List<Timeline> }
+
+pub fn Scratch.new() -> Scratch {
+  Scratch { flood: Box.of(Flood()), timelines: List.filled(timeline_count, Timeline()) }
+}
+
+// A letter holds up to `letter_size` candidates.
+pub fn Searcher.new(me: Thread, sea: Sea, letter_size: BlockSide) -> Searcher {
+  end = sea.voyage.forecast.end()
+  Searcher { me, letter_size, deadline: Int(end) - 1, arrivals: Arrivals(end) }
+}
+
+// Queues the start, which has to be open at minute 0.
+pub fn Searcher.set_out(edit self, sea: Sea) {
+  place = sea.start_place()
+  page = @add_page(place, sea.blocks.area(place.block))
+  @enqueue(page, 0, sea.estimate.minutes_from(sea.voyage.start))
 }
 
 pub fn Searcher.progress(self) -> Progress {
-  Progress { deadline: @deadline, next_key: @queue.lowest_key().map(key => Int(key)) }
+  Progress { deadline: @deadline, next_key: @queue.peek().map(entry => entry.rank >> minute_bits) }
 }
 
 pub fn Searcher.lower_deadline(edit self, deadline: Int) { @deadline = min(@deadline, deadline) }
 
-// Takes a candidate for one of this thread's states. A state that was already expanded is queued
-// again if this reaches it earlier, which happens when the better candidate was in the mail.
-pub inline fn Searcher.offer(edit self, candidate: Candidate) {
-  if @arrivals.improve(candidate) { @enqueue(candidate) }
+// The earliest minutes that are known on a place's edges.
+pub simd fn Searcher.edges_of(self, sea: Sea, place: Place) -> [Line; 4]? {
+  page = @pages[try @numbers.get(place)]
+  var edges = [never_line; 4]
+  for edge in Edge.all {
+    edges[Int(edge)] = @arrivals.line(page.at, sea.blocks.area(place.block), edge)
+  }
+
+  edges
 }
 
-inline fn Searcher.enqueue(edit self, candidate: Candidate) {
-  key = @key_of(candidate)
-  if key > @deadline { return }
-  if candidate.cell == @estimate.goal { @deadline = key }
-  @queue.push(u32(key), candidate)
-}
-
-// Takes up to `count` of the best candidates from the queue, and tries their moves.
-pub simd fn Searcher.expand(edit self, moves: Moves, owners: Owners, count: Int) {
-  for _ in 0..count {
-    candidate = @queue.pop_up_to(@deadline) else return
-
-    // An earlier candidate for the same state may have come since this one was queued.
-    if not @arrivals.has(candidate) { continue }
-    @traffic.expanded += 1
-    is_inside = arrivals.is_inside_block(candidate.cell) and owners.is_inside_tile(candidate.cell)
-    if is_inside and moves.next_in_zone(candidate) is some(minutes) {
-      @offer_around(candidate, minutes)
-    } else {
-      @expand_on_edge(moves, owners, candidate)
+// Takes mail for this thread's states. A place that was already expanded is queued again if this
+// reaches it earlier, which happens when the better candidate was in the mail.
+pub simd fn Searcher.receive(edit self, sea: Sea, strips: [Strip]) {
+  for strip in strips {
+    @traffic.received += masks.bitmask_x64(k => strip.minutes[k] != never_minute).count_ones()
+    place = strip.place
+    page = @page_number(place)
+    known = @known(sea, page, strip.edge)
+    improved = masks.bitmask_x64(k => strip.minutes[k] < known[k])
+    if improved != 0 {
+      @keep(sea, place, page, strip.edge, only(strip.minutes, improved), improved)
     }
   }
 }
 
-// Most cells have their neighbors in the same zone, tile and block, and so take this path.
-inline fn Searcher.offer_around(edit self, from: Candidate, minutes: ByHeading) {
-  @traffic.kept += minutes.count(minute => minute != unreached)
-  var improved = @arrivals.improve_around(from, minutes)
-  while improved != 0 {
-    i = improved.trailing_zeros()
-    improved &= improved - 1
-    @enqueue(Candidate {
-      cell: from.cell.neighbor(Heading.all[i]),
-      spell: from.spell,
-      minute: minutes[i],
-    })
+// Takes up to `count` of the best places from the queue, and tries all moves from their states.
+pub fn Searcher.expand(edit self, sea: Sea, owners: Owners, edit scratch: Scratch, count: Int) {
+  var left = count
+  while left > 0 and @queue.pop(is_before) is some(entry) {
+    page = @pages[entry.page]
+    if page.key > @deadline or rank_of(page) != entry.rank { continue }
+    @pages[entry.page] = Page { place: page.place, at: page.at }
+    block = page.place.block
+    slot = (8 * Int(sea.blocks.rows[block.row].zone) + sea.blocks.columns[block.column].zone)
+      % timeline_count
+    @expand_page(sea, owners, page, edit scratch.flood.value, edit scratch.timelines[slot])
+    left -= 1
   }
 }
 
-fn Searcher.expand_on_edge(edit self, moves: Moves, owners: Owners, from: Candidate) {
-  moves.each_next(from, next => @deliver(next, owners.of_cell(next.cell)))
-}
+simd fn Searcher.expand_page(
+  edit self,
+  sea: Sea,
+  owners: Owners,
+  page: Page,
+  edit flood: Flood,
+  edit timeline: Timeline,
+) {
+  Place { block, closes } = page.place
+  area = sea.blocks.area(block)
+  goal = sea.voyage.goal
+  var edges = [never_line; 4]
+  for i in 0..4 { edges[i] = @arrivals.line(page.at, area, Edge.all[i]) }
+  task = Task {
+    block,
+    from: page.earliest,
+    until: min(closes, @too_late_in(sea, area)),
+    has_start: page.earliest == 0,
+    keeps_all: area.has(goal),
+  }
 
-inline fn Searcher.deliver(edit self, candidate: Candidate, to: Thread) {
-  if to == @me {
-    @traffic.kept += 1
-    @offer(candidate)
-  } else if @key_of(candidate) <= @deadline {
-    @traffic.sent += 1
-    @outbox.push(Letter { to, candidate })
+  outcome = flood.run(sea, task, edit timeline, edit edges)
+  @traffic.expanded += outcome.cells
+  @traffic.kept += outcome.cells
+  if area.has(goal) {
+    @arrival = min(@arrival, flood.minutes[goal.y - area.top][goal.x - area.left])
+    @lower_deadline(@arrival)
+  }
+
+  for edge in Edge.all {
+    i = Int(edge)
+    if not (outcome.improved[i] or page.edges[i]) { continue }
+    @arrivals.lower(page.at, area, edge, edges[i])
+
+    // Moves from the earlier minutes have been tried before.
+    fresh = only(edges[i], masks.bitmask_x64(k => edges[i][k] >= page.earliest))
+    @leave_by_edge(sea, owners, page.place, flood, edge, fresh, edit timeline)
+    if edge.outward.dx != 0 { continue }
+    for (heading, minute) in [(edge.lower, fresh[0]), (edge.higher, fresh[area.width - 1])] {
+      if minute != never_minute and flood.shore.can_leave_corner(heading, area) {
+        @leave_by_corner(sea, owners, page.place, edge, heading, minute, edit timeline)
+      }
+    }
   }
 }
 
-inline fn Searcher.key_of(self, candidate: Candidate) -> Int {
-  Int(candidate.minute) + @estimate.minutes_from(candidate.cell)
+inline fn Searcher.leave_by_edge(
+  edit self,
+  sea: Sea,
+  owners: Owners,
+  from: Place,
+  flood: Flood,
+  edge: Edge,
+  line: Line,
+  edit timeline: Timeline,
+) {
+  crossing = Crossing(edge, line, flood.shore)
+  first = crossing.first_departure()
+  if first == never_minute { return }
+  block = from.block.neighbor(edge.outward)
+  area = sea.blocks.area(block)
+  owner = owners.of_cell(area.corner())
+  until = min(from.closes, @too_late_in(sea, area))
+  each_opening(sea, from.block, edge.outward, first, until, opening => {
+    place = Place { block, closes: opening.closes }
+    page = if owner == @me { @page_number(place) } else { none }
+    var minutes = @known(sea, page, edge.opposite())
+    improved = crossing.sail(sea, opening, edit timeline, edit minutes)
+    if improved != 0 {
+      @deliver(sea, owner, place, page, edge.opposite(), only(minutes, improved), improved)
+    }
+  })
+}
+
+inline fn Searcher.leave_by_corner(
+  edit self,
+  sea: Sea,
+  owners: Owners,
+  from: Place,
+  edge: Edge,
+  heading: Heading,
+  minute: Minute,
+  edit timeline: Timeline,
+) {
+  block = from.block.neighbor(heading)
+  area = sea.blocks.area(block)
+  owner = owners.of_cell(area.corner())
+  lane = if heading.dx > 0 { 0 } else { area.width - 1 }
+  until = min(from.closes, @too_late_in(sea, area))
+  each_opening(sea, from.block, heading, minute, until, opening => {
+    place = Place { block, closes: opening.closes }
+    page = if owner == @me { @page_number(place) } else { none }
+    known = page.map(number => @arrivals.minute(@pages[number].at, area, edge.opposite(), lane))
+      else never_minute
+    arrival = crossings.sail_from_corner(sea, heading, opening, edit timeline, known)
+    if arrival < known {
+      cells = u64(1) << lane
+      @deliver(sea, owner, place, page, edge.opposite(), only([arrival; lanes], cells), cells)
+    }
+  })
+}
+
+// `line` has a candidate for each of the bits in `cells`.
+simd fn Searcher.deliver(
+  edit self,
+  sea: Sea,
+  owner: Thread,
+  place: Place,
+  page: u32?,
+  edge: Edge,
+  line: Line,
+  cells: u64,
+) {
+  if owner == @me {
+    @traffic.kept += cells.count_ones()
+    return @keep(sea, place, page, edge, line, cells)
+  }
+
+  @traffic.sent += cells.count_ones()
+  var left = cells
+  while left != 0 {
+    first = masks.first_set_bit(left)
+    sent = left & ((u64.max_value() >> (lanes - @letter_size)) <<% first)
+    strip = Strip { place, edge, minutes: only(line, sent) }
+    @outbox.push(Letter { to: owner, strip })
+    left ^= sent
+  }
+}
+
+// Records candidates that are all earlier than what was known.
+inline fn Searcher.keep(
+  edit self,
+  sea: Sea,
+  place: Place,
+  known_page: u32?,
+  edge: Edge,
+  line: Line,
+  cells: u64,
+) {
+  area = sea.blocks.area(place.block)
+  page = known_page else @add_page(place, area)
+  @arrivals.lower(@pages[page].at, area, edge, line)
+  @pages[page].edges[Int(edge)] = true
+  earliest = first_from(line, 0)
+  stretch = area.along(edge, masks.first_set_bit(cells), cells.bit_width() - 1)
+  @enqueue(page, earliest, earliest + sea.minutes_from(stretch))
+}
+
+inline fn Searcher.enqueue(edit self, number: u32, earliest: Minute, key: Int) {
+  edit page = @pages[number]
+  before = if page.key <= @deadline { rank_of(page) } else { -1 }
+  page.earliest = min(page.earliest, earliest)
+  page.key = u32(min(key, page.key))
+  if page.key <= @deadline and rank_of(page) != before {
+    @queue.push(Entry { rank: rank_of(page), page: number }, is_before)
+  }
+}
+
+const minute_bits = 20
+const key_bits = 5
+
+// Only a key's highest bits count, and then the earlier minute goes first. In the order of exact
+// keys, most blocks would come before a neighbor that leads into them, and be expanded again.
+inline fn rank_of(page: Page) -> Int {
+  dropped = max(page.key.bit_width() - key_bits, 0)
+  (Int(page.key) >> dropped << dropped << minute_bits) + page.earliest
+}
+
+fn is_before(a: Entry, b: Entry) -> Bool { a.rank < b.rank }
+
+// From this minute on, none of these cells leads to the goal by the deadline.
+inline fn Searcher.too_late_in(self, sea: Sea, area: Area) -> Minute {
+  u32(max(@deadline + 1 - sea.minutes_from(area), 0))
+}
+
+inline fn Searcher.page_number(self, place: Place) -> u32? { try @numbers.get(place) }
+
+inline fn Searcher.known(self, sea: Sea, number: u32?, edge: Edge) -> Line {
+  page = @pages[number else return never_line]
+  @arrivals.line(page.at, sea.blocks.area(page.place.block), edge)
+}
+
+fn Searcher.add_page(edit self, place: Place, area: Area) -> u32 {
+  number = u32(@pages.size)
+  @numbers[place] = number
+  @pages.push(Page { place, at: @arrivals.add_page(area) })
+  number
+}
+
+inline fn only(line: Line, cells: u64) -> Line {
+  var kept = never_line
+  for k in 0..lanes {
+    kept[k] = if (cells >> k) & 1 != 0 { line[k] } else { never_minute }
+  }
+
+  kept
 }
