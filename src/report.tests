@@ -1,3 +1,6 @@
+import random
+import ./chart { Heading }
+
 test "the traffic table has a row for each thread, and their sum" {
   traffic = [
     Traffic { expanded: 10, kept: 60, sent: 4, received: 6, full: 1, waits: 2 },
@@ -18,4 +21,38 @@ test "the traffic table has a row for each thread, and their sum" {
 
 test "a search that made no candidates mailed none" {
   expect traffic_text([Traffic {}]).ends_with("\nmail: 0 of 0 candidates (0.0%)\n")
+}
+
+fn plain_route_text(legs: [Leg]) -> Text {
+  var rows: List<List<Text>> = [["minute", "until", "move", "from", "to"]], now: u32 = 0
+  for leg in legs {
+    if leg.departure > now {
+      rows.push(["{now}", "{leg.departure}", "wait", "{leg.from}"])
+    }
+
+    rows.push(["{leg.departure}", "{leg.arrival}", leg.heading.label, "{leg.from}", "{leg.to}"])
+    now = leg.arrival
+  }
+
+  arrival = Int(now)
+  unicode.format_table(rows, [:right, :right])
+    + "\narrival: minute {arrival} ({arrival / 60} h {(arrival % 60).zero_pad(2)} min)\n"
+}
+
+test "a route's columns line up as a table's would" (seed: u32) {
+  var rng = random.new(seed), now: Minute = 0
+  legs = List.filled_by(rng.below(5), _ => {
+    departure = now + u32(rng.below(2) * rng.below(100))
+    now = departure + u32(1 + (rng.below(200_000) >> rng.below(18)))
+    ends = List.filled_by(4, _ => u16(rng.below(65_535) >> rng.below(17)))
+    Leg {
+      from: Cell { x: ends[0], y: ends[1] },
+      to: Cell { x: ends[2], y: ends[3] },
+      heading: Heading.all[rng.below(8)],
+      departure,
+      arrival: now,
+    }
+  })
+
+  expect route_text(legs) == plain_route_text(legs)
 }
