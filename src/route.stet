@@ -1,5 +1,6 @@
-// A route, and the check that every route passes before anyone sees it. The check goes minute by
-// minute, and shares none of the search's tables.
+// A route, and the check that every route passes before anyone sees it. The check shares none of
+// the search's tables.
+import parallel
 import ./chart { Cell, Heading }
 import ./forecast { Minute }
 import ./voyage { Voyage }
@@ -12,10 +13,10 @@ pub type Route { pub readonly legs: List<Leg> }
 
 // Returns none unless the ship can safely sail these legs from the start to the goal.
 pub fn Route.checked(voyage: Voyage, take legs: List<Leg>) -> Route? {
-  claim if result is some(route) { route.legs == old legs }
+  tested claim if result is some(route) { route.legs == old legs }
 
   // The legs join up, from the start to the goal, and none is quicker or slower than the ship.
-  claim if result is some(route) {
+  tested claim if result is some(route) {
     cell_after(voyage, route.legs, route.legs.size) == voyage.goal and every i, leg in route.legs {
       leg.from == cell_after(voyage, route.legs, i)
         and leg.departure >= minute_after(route.legs, i)
@@ -27,16 +28,17 @@ pub fn Route.checked(voyage: Voyage, take legs: List<Leg>) -> Route? {
   }
 
   // Wherever the ship is, at any minute, there is water and the wind is within its limit.
-  claim if result is some(route) {
+  tested claim if result is some(route) {
     is_harmless(voyage, voyage.start.x, voyage.start.y, 0)
       and every i, leg in route.legs { is_harmless_leg(voyage, minute_after(route.legs, i), leg) }
   }
 
   if not stays_open(voyage, voyage.start.x, voyage.start.y, 0, 0) { return none }
-  for i, leg in legs {
-    if not can_sail(voyage, cell_after(voyage, legs, i), minute_after(legs, i), leg) { return none }
-  }
+  verdicts = parallel.filled_by(legs.size, i => {
+    can_sail(voyage, cell_after(voyage, legs, i), minute_after(legs, i), legs[i])
+  })
 
+  if verdicts.has(false) { return none }
   if cell_after(voyage, legs, legs.size) != voyage.goal { return none }
   Route { legs }
 }
@@ -70,7 +72,7 @@ fn minute_after(legs: [Leg], count: Int) -> Minute {
 
 // Whether a ship that has been in `cell` from minute `since` can wait for this leg and sail it.
 fn can_sail(voyage: Voyage, cell: Cell, since: Minute, leg: Leg) -> Bool {
-  claim if result { is_harmless_leg(voyage, since, leg) }
+  tested claim if result { is_harmless_leg(voyage, since, leg) }
 
   Leg { from, to, heading, departure, arrival } = leg
   from == cell
@@ -85,9 +87,15 @@ fn can_sail(voyage: Voyage, cell: Cell, since: Minute, leg: Leg) -> Bool {
 }
 
 fn stays_open(voyage: Voyage, x: u16, y: u16, first: Minute, last: Minute) -> Bool {
-  claim if result {
+  tested claim if result {
     every minute in first..=last { is_harmless(voyage, x, y, minute) }
   }
 
-  every minute in Int(first)..=Int(last) { voyage.is_open(x, y, minute) }
+  forecast = voyage.forecast
+  zone = forecast.zone_at(x, y)
+  voyage.chart.is_water(x, y)
+    and last < forecast.end()
+    and every period in Int(first) / forecast.period_minutes..=Int(last) / forecast.period_minutes {
+      not voyage.ship.forbids(forecast.wind_in_zone(zone, period))
+    }
 }
