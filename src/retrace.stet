@@ -3,7 +3,7 @@
 //
 // Only states that can be on a best route match, and every search leaves those with the same
 // minutes. So the route doesn't depend on the order of the work, or on the blocks.
-import ./blocks { Area }
+import ./blocks { Area, Edge }
 import ./chart { Cell, Heading }
 import ./flood { Flood, Line, Task, first_from }
 import ./forecast { Minute }
@@ -12,11 +12,22 @@ import ./route { Leg }
 import ./sea { Place, Sea }
 import ./timeline { Timeline }
 
+// The search keeps only a block's edges, so each block on the route is flooded again.
+type Replay { area: Area, flood: Box<Flood>, timeline: Timeline, next_door: Timeline }
+
 // `edges_of` returns what the search found on a place's edges, if it got there.
 pub fn legs_to(sea: Sea, arrival: Minute, edges_of: fn(Place) -> [Line; 4]?) -> List<Leg> {
-  var legs = List<Leg>(), replays = Replays {}, to = sea.voyage.goal, minute = arrival
+  var legs = List<Leg>(), to = sea.voyage.goal, minute = arrival
+  var replay = Replay {
+    area: Area { left: 0, top: 0, width: 1, height: 1 },
+    flood: Box.of(Flood()),
+    timeline: Timeline(),
+    next_door: Timeline(),
+  }
+
   while minute > 0 {
-    (leg, reached) = step_back(sea, edit replays, to, minute, edges_of)
+    if legs.is_empty() or not replay.area.has(to) { replay.enter(sea, to, minute, edges_of) }
+    (leg, reached) = replay.step_back(sea, to, minute, edges_of)
     legs.push(leg)
     to = leg.from
     minute = reached
@@ -26,27 +37,74 @@ pub fn legs_to(sea: Sea, arrival: Minute, edges_of: fn(Place) -> [Line; 4]?) -> 
   legs
 }
 
-// Returns the leg that ends in this state, and the minute at which its first cell was reached.
-fn step_back(
+// Floods the cell's block, up to the minute at which the route is there.
+fn Replay.enter(
+  edit self,
   sea: Sea,
-  edit replays: Replays,
+  cell: Cell,
+  minute: Minute,
+  edges_of: fn(Place) -> [Line; 4]?,
+) {
+  place = place_of(sea, cell, minute) else panic("the route is in allowed weather")
+  var edges = edges_of(place) else panic("the search reached each state on the route")
+  has_start = place == sea.start_place()
+  from = if has_start { 0 } else { first_on(edges) }
+  task = Task { block: place.block, from, until: minute + 1, has_start, keeps_all: true }
+  @area = sea.blocks.area(place.block)
+  _ = @flood.value.run(sea, task, edit @timeline, edit edges)
+}
+
+simd fn first_on(edges: [Line; 4]) -> Minute {
+  var first = never_minute
+  for line in edges { first = min(first, first_from(line, 0)) }
+  first
+}
+
+// Returns the leg that ends in this state, and the minute at which its first cell was reached.
+fn Replay.step_back(
+  edit self,
+  sea: Sea,
   to: Cell,
   arrival: Minute,
   edges_of: fn(Place) -> [Line; 4]?,
 ) -> (Leg, Minute) {
   for heading in Heading.all {
-    x = Int(to.x) - heading.dx
-    y = Int(to.y) - heading.dy
-    if not sea.voyage.chart.is_water(x, y) { continue }
-    from = Cell { x: u16(x), y: u16(y) }
-    edit replay = replays.all[replays.find(sea, from, arrival, edges_of) else continue]
-    reached = replay.flood.value.minutes[y - replay.area.top][x - replay.area.left]
-    departure = replay.latest_departure(sea, heading, reached, arrival) else continue
-    leg = Leg { from, to, heading, departure, arrival }
-    if is_clear(sea, leg) { return (leg, reached) }
+    x = u16.of(Int(to.x) - heading.dx) else continue
+    y = u16.of(Int(to.y) - heading.dy) else continue
+    from = Cell { x, y }
+    if @area.has(from) {
+      reached = @flood.value.minutes[y - @area.top][x - @area.left]
+      departure = latest_departure(sea, edit @timeline, heading, reached, arrival) else continue
+      if (@flood.value.shore.can_leave(y - @area.top, heading) >> (x - @area.left)) & 1 == 1 {
+        return (Leg { from, to, heading, departure, arrival }, reached)
+      }
+    } else if sea.voyage.chart.is_water(x, y) {
+      place = place_of(sea, from, arrival) else continue
+      reached = on_edge(edges_of(place) else continue, sea.blocks.area(place.block), from)
+      if reached >= arrival { continue }
+      @next_door.turn_to(sea, sea.zone_of(place.block), reached)
+      departure = latest_departure(sea, edit @next_door, heading, reached, arrival) else continue
+      leg = Leg { from, to, heading, departure, arrival }
+      if is_clear(sea, leg) { return (leg, reached) }
+    }
   }
 
   panic("every state but the first comes from a neighbor")
+}
+
+// Returns none if the cell's weather is forbidden at this minute.
+fn place_of(sea: Sea, cell: Cell, minute: Minute) -> Place? {
+  block = sea.blocks.around(cell)
+  spell = sea.spells.at_or_after(sea.zone_of(block), minute)
+  if spell.opens <= minute { Place { block, closes: spell.closes } } else { none }
+}
+
+fn on_edge(edges: [Line; 4], area: Area, cell: Cell) -> Minute {
+  x = cell.x - area.left
+  y = cell.y - area.top
+  if y == 0 { return edges[Int(Edge.north)][x] }
+  if y == area.height - 1 { return edges[Int(Edge.south)][x] }
+  edges[Int(if x == 0 { Edge.west } else { Edge.east })][y]
 }
 
 // Whether the leg's other cells are water, and stay open while it lasts.
@@ -58,71 +116,21 @@ fn is_clear(sea: Sea, leg: Leg) -> Bool {
   })
 }
 
-// The search keeps only a block's edges, so the block is flooded again for the states inside it.
-type Replay { area: Area, opens: Minute, flood: Box<Flood>, timeline: Timeline }
-
 // If several departures give this arrival, the latest is safe whenever any of them is.
-fn Replay.latest_departure(
-  edit self,
+inline fn latest_departure(
   sea: Sea,
+  edit timeline: Timeline,
   heading: Heading,
   reached: Minute,
   arrival: Minute,
 ) -> Minute? {
   var latest: Minute? = none, now = reached
   while now < arrival {
-    run = @timeline.run_at(sea, now)
+    run = timeline.run_at(sea, now)
     departure = Int(arrival) - sea.paces.all[run.pace].legs[Int(heading)]
     if now <= departure < run.until { latest = u32(departure) }
     now = run.until
   }
 
   latest
-}
-
-// A cell's neighbors are in up to four blocks.
-const max_replays = 5
-
-// The latest replays. They stay useful because the minutes that are asked about only go down.
-type Replays { all: List<Replay> = [], oldest: Size = 0 }
-
-// Finds or makes the replay that has this cell in the spell that includes this minute.
-fn Replays.find(
-  edit self,
-  sea: Sea,
-  cell: Cell,
-  minute: Minute,
-  edges_of: fn(Place) -> [Line; 4]?,
-) -> Int? {
-  if @all.find_where(replay => replay.area.has(cell) and replay.opens <= minute) is some(index) {
-    return index
-  }
-
-  block = sea.blocks.around(cell)
-  spell = sea.spells.at_or_after(sea.zone_of(block), minute)
-  if spell.opens > minute { return none }
-  place = Place { block, closes: spell.closes }
-  var edges = try edges_of(place)
-  has_start = place == sea.start_place()
-  from = if has_start {
-    0
-  } else {
-    edges.map(line => first_from(line, 0)).min() else never_minute
-  }
-
-  if from >= minute { return none }
-
-  area = sea.blocks.area(block)
-  index = @oldest
-  @oldest = (index + 1) % max_replays
-  if index == @all.size {
-    @all.push(Replay { area, opens: 0, flood: Box.of(Flood()), timeline: Timeline() })
-  }
-
-  edit replay = @all[index]
-  replay.area = area
-  replay.opens = spell.opens
-  task = Task { block, from, until: minute, has_start, keeps_all: true }
-  _ = replay.flood.value.run(sea, task, edit replay.timeline, edit edges)
-  index
 }
