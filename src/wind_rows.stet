@@ -1,6 +1,8 @@
 // Reads a forecast's rows of winds, 64 bytes at a time.
+import arrays
 import masks
 import cpu/filters
+import cpu/simd
 import ./chart { Side }
 import ./packed_winds { Piece, group_size }
 import ./ship { Wind }
@@ -24,10 +26,10 @@ pub type WindRows {
   columns: Side,
   lookups: Lookups?,
 
-  // The numbers in the row that is being read.
-  hundreds: List<u8>,
+  // For each number in the row that is being read, its last two digits, and its *tag*. That's the
+  // byte after it, plus 64 times its hundreds.
   rests: List<u8>,
-  knots: List<u8>,
+  tags: List<u8>,
 
   unpacked: List<u8>,  // only the first `unpacked_count` are kinds
   unpacked_count: Size = 0,
@@ -38,13 +40,12 @@ pub type WindRows {
 pub fn can_pack(kinds: WindKinds) -> Bool { kinds.examples.size <= 256 }
 
 pub fn WindRows.new(columns: Side, kinds: WindKinds) -> WindRows {
-  numbers = List.filled(columns + 2 * lanes, u8(0))
+  numbers = List.filled(2 * columns + 2 * lanes, u8(0))
   WindRows {
     columns,
     lookups: if can_pack(kinds) { lookups_for(kinds) } else { none },
-    hundreds: numbers,
     rests: numbers,
-    knots: numbers,
+    tags: numbers,
     unpacked: List.filled(pack_after + columns + lanes, 0),
   }
 }
@@ -53,25 +54,51 @@ pub fn WindRows.new(columns: Side, kinds: WindKinds) -> WindRows {
 // adds nothing, unless the line is just the right number of winds below 100 knots, with single
 // spaces between them. The byte before the line has to be a line feed.
 pub simd fn WindRows.read(edit self, text: [u8], at: Size) -> Size? {
-  end = try split(text, at, @columns, edit @hundreds, edit @rests, edit @knots)
+  end = try split(text, at, 2 * @columns, edit @rests, edit @tags)
   line_feed = if text[end] == '\r' { end + 1 } else { end }
-  if text[line_feed] != '\n' or not @has_only_bearings() { return none }
+  if text[line_feed] != '\n' or @tags[2 * @columns - 1] != text[end] { return none }
 
-  if @lookups is some(lookups) {
-    for first in 0..@columns by lanes {
-      kinds = lookups.kinds(row_at(@hundreds, first), row_at(@rests, first), row_at(@knots, first))
+  var wrong: u64 = 0
+  listed_before = @listed.size
+  for first in 0..@columns by lanes {
+    (degrees, knots) = pairs_at(@rests, 2 * first)
+    (slashes, spaces) = pairs_at(@tags, 2 * first)
+    var hundreds: Row = [0; lanes]
+    for k in 0..lanes { hundreds[k] = slashes[k] / 64 }
+
+    count = min(@columns - first, lanes)
+    in_row = u64.max_value() >> (lanes - count)
+    wrong |= in_row & masks.bitmask_x64(k => {
+      (slashes[k] % 64 != '/')
+        | (max(degrees[k], knots[k]) > 99)
+        | ((hundreds[k] == 3) & (degrees[k] > 60))
+    })
+
+    before_last = if first + lanes < @columns { in_row } else { in_row >> 1 }
+    wrong |= before_last & masks.bitmask_x64(k => spaces[k] != ' ')
+
+    if @lookups is some(lookups) {
+      kinds = lookups.kinds(hundreds, degrees, knots)
       edit target = @unpacked[@unpacked_count + first..][..lanes]
       for k in 0..lanes { target[k] = kinds[k] }
-    }
-
-    @count_row(lookups.forbidden)
-  } else {
-    for i in 0..@columns {
-      @listed.push(Wind { from: 100 * u16(@hundreds[i]) + @rests[i], knots: @knots[i] })
+    } else if wrong == 0 {
+      list_winds(hundreds, degrees, knots, count, edit @listed)
     }
   }
 
+  if wrong != 0 {
+    @listed.truncate(listed_before)
+    return none
+  }
+
+  if @lookups is some(lookups) { @count_row(lookups.forbidden) }
   line_feed + 1
+}
+
+fn list_winds(hundreds: Row, degrees: Row, knots: Row, count: Int, edit listed: List<Wind>) {
+  for k in 0..count {
+    listed.push(Wind { from: 100 * u16(hundreds[k]) + degrees[k], knots: knots[k] })
+  }
 }
 
 // Adds a row that was read some other way.
@@ -99,83 +126,60 @@ inline fn WindRows.count_row(edit self, forbidden: u8) {
   @unpacked.copy_items(packed, 0, @unpacked_count)
 }
 
-inline fn WindRows.has_only_bearings(self) -> Bool {
-  var too_high: u64 = 0
-  for first in 0..@columns by lanes {
-    hundreds = row_at(@hundreds, first)
-    rests = row_at(@rests, first)
-    too_high |= masks.bitmask_x64(k => (hundreds[k] > 3) | ((hundreds[k] == 3) & (rests[k] > 60)))
-      & (u64.max_value() >> max(first + lanes - @columns, 0))
-  }
-
-  too_high == 0
-}
-
 const tens: [u8; 16] = [0, 10, 20, 30, 40, 50, 60, 70, 80, 90, 0, 0, 0, 0, 0, 0]
 
-// Stores the numbers of `count` winds, and returns where they end. In each mask, bit k stands for
-// the byte at `at + k`. A number is picked up at the slash or the space that follows it.
-inline fn split(
-  text: [u8],
-  start: Size,
-  count: Side,
-  edit hundreds: [u8],
-  edit rests: [u8],
-  edit knots: [u8],
-) -> Size? {
-  var at = start, directions = 0, strengths = 0
-  var digits_before: u64 = 0, was_in_knots: u64 = 0, wrong: u64 = 0
-  while directions <= count and strengths <= count {
+// A shuffle looks up each 16 lanes in a table of their own, and gives 0 for an index of 128 or
+// more. More than three hundreds make a tag that no separator has.
+const tens_by_digit: Row = arrays.filled_by(k => tens[k % 16])
+const tags_by_digit: Row = arrays.filled_by(k => u8(min(k % 16 * 64, 255)))
+
+// Stores a number for each separator, up to the first byte that can't be in a row. Returns where
+// that is, if there were `count` numbers of up to three digits. An empty one gets a rest above 99.
+inline fn split(text: [u8], start: Size, count: Size, edit rests: [u8], edit tags: [u8]) -> Size? {
+  var at = start, found = 0, digits_before: u64 = 0
+  while found < count {
     bytes = text[at - 3..at + lanes]
-    digits = masks.bitmask_x64(k => bytes[k + 3] -% '0' <= 9)
-    all_slashes = masks.bitmask_x64(k => bytes[k + 3] == '/')
-    all_spaces = masks.bitmask_x64(k => bytes[k + 3] == ' ')
 
-    // The first other byte ends the row, and counts as a space.
-    others = ~(digits | all_slashes | all_spaces)
-    in_row = others ^ (others -% 1)
-    slashes = all_slashes & in_row
-    spaces = (all_spaces | others) & in_row
-
-    // The subtraction sets the bits from each slash up to the next space, if the two alternate.
-    in_knots = spaces -% slashes -% was_in_knots
-    wrong |= (in_knots ^ (in_knots <<% 1 | was_in_knots) ^ (slashes | spaces)) & in_row
-    wrong |= slashes & ~in_knots
-
-    // A direction has from one to three digits, and the knots have one or two.
-    after_one = digits <<% 1 | digits_before >> 63
-    after_two = after_one & (digits <<% 2 | digits_before >> 62)
-    after_three = after_two & (digits <<% 3 | digits_before >> 61)
-    wrong |= ((slashes | spaces) & ~after_one) | (after_three & ~all_slashes & in_row)
-
-    // A separator is below '0', and so adds nothing. Lanes that wrap hold no number's end.
-    var last_two: Row = [0; lanes], third: Row = [0; lanes]
+    // Each lane reads the digits before its own byte. A separator wraps to 128 or more.
+    var second: Row = [0; lanes], third: Row = [0; lanes]
     for k in 0..lanes {
-      last_two[k] = tens[Int(bytes[k + 1].saturating_sub('0') & 15)] +% (bytes[k + 2] -% '0')
-      third[k] = if bytes[k + 1] >= '0' { bytes[k].saturating_sub('0') } else { 0 }
+      second[k] = bytes[k + 1] -% '0'
+      third[k] = (bytes[k] -% '0') | (second[k] & 128)
     }
 
-    _ = filters.append_selected_u8(third, slashes, edit hundreds, directions)
-    directions = filters.append_selected_u8(last_two, slashes, edit rests, directions)
-    strengths = filters.append_selected_u8(last_two, spaces, edit knots, strengths)
+    var rest = simd.shuffle_u8x64(tens_by_digit, second)
+    var tag = simd.shuffle_u8x64(tags_by_digit, third)
+    for k in 0..lanes {
+      rest[k] = rest[k].saturating_add(bytes[k + 2] -% '0')
+      tag[k] = tag[k].saturating_add(bytes[k + 3])
+    }
+
+    digits = masks.bitmask_x64(k => bytes[k + 3] >= '0')
+    pairs = digits & (digits <<% 1 | digits_before >> 63)
+    fourth_digits = pairs & (pairs <<% 2 | (digits_before & digits_before <<% 1) >> 62)
+    others = masks.bitmask_x64(k => bytes[k + 3] -% ' ' > '9' - ' ') | fourth_digits
+    _ = filters.append_selected_u8(rest, ~digits, edit rests, found)
+    next = filters.append_selected_u8(tag, ~digits, edit tags, found)
     if others != 0 {
-      is_whole = wrong == 0 and directions == count and strengths == count
-      return if is_whole { at + others.trailing_zeros() } else { none }
+      found += (~digits & (others ^ (others - 1))).count_ones()
+      return if found == count { at + others.trailing_zeros() } else { none }
     }
 
+    found = next
     digits_before = digits
-    was_in_knots = in_knots >> 63
     at += lanes
   }
 
   none
 }
 
-inline fn row_at(bytes: [u8], at: Size) -> Row {
-  part = bytes[at..at + lanes]
-  var row: Row = [0; lanes]
-  for k in 0..lanes { row[k] = part[k] }
-  row
+// Deals 128 bytes into two rows, in turn.
+inline fn pairs_at(bytes: [u8], at: Size) -> (Row, Row) {
+  part = bytes[at..at + 2 * lanes]
+  var firsts: Row = [0; lanes], seconds: Row = [0; lanes]
+  for k in 0..lanes { firsts[k] = part[2 * k] }
+  for k in 0..lanes { seconds[k] = part[2 * k + 1] }
+  (firsts, seconds)
 }
 
 // Lanes past the end of a row hold any numbers, and get any kinds.
