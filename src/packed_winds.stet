@@ -11,7 +11,9 @@ pub const group_size = 64
 type Group { low_bits: u32, high_bits: u32, start: u32 }
 
 // A bit for each forbidden wind in the group that begins at `index`.
-type Forbidden { index: Int, bits: u64 }
+type Forbidden { index: Size, bits: u64 }
+
+const signpost_gap = 1024
 
 // A part of the list, which one thread can build by itself.
 pub type Piece {
@@ -19,6 +21,7 @@ pub type Piece {
   groups: List<Group> = [],
   kinds: List<u8> = [],
   forbidden: List<Forbidden> = [],
+  forbidden_before: List<u32> = [],  // how many of those precede every 1024th wind
   highest_allowed: u8 = 0,
 }
 
@@ -51,6 +54,7 @@ pub simd fn Piece.add(edit self, kinds: [u8], forbidden_kind: u8) {
     })
 
     end = filters.append_selected_u8(row, begins, edit @kinds, end)
+    if (@size + at) % signpost_gap == 0 { @forbidden_before.push(u32(@forbidden.size)) }
     bits = masks.bitmask_x64(k => row[k] == forbidden_kind)
     if bits != 0 { @forbidden.push(Forbidden { index: @size + at, bits }) }
     for k in 0..group_size {
@@ -73,6 +77,7 @@ fn padded(kinds: [u8]) -> [u8; group_size] {
 pub fn Piece.shrink_to_fit(edit self) {
   @groups.shrink_to_fit()
   @kinds.shrink_to_fit()
+  @forbidden.shrink_to_fit()
 }
 
 inline fn Piece.kind_at(self, index: Size) -> u8 {
@@ -82,10 +87,8 @@ inline fn Piece.kind_at(self, index: Size) -> u8 {
   @kinds[Int(group.start) + runs - 1]
 }
 
-const signpost_gap = 4096
-
 // `starts` has the index of each piece's first wind, and then the size. `signposts` has the piece
-// that holds every 4096th wind.
+// that holds every 1024th wind.
 pub type PackedWinds {
   pub readonly examples: List<Wind>,
   pub readonly size: Size,
@@ -122,10 +125,11 @@ pub inline fn PackedWinds.each_forbidden(self, from: Size, to: Size, visit: fn(I
   for number in @piece_with(from)..@pieces.size {
     start = @starts[number]
     if start >= to { return }
-    groups = @pieces[number].forbidden[..]
-    for group in groups[groups.partition_point(g => start + g.index + group_size <= from)..] {
+    piece = @pieces[number]
+    skipped = piece.forbidden_before.get(max(from - start, 0) / signpost_gap) else 0
+    for group in piece.forbidden[skipped..] {
       if start + group.index >= to { return }
-      visit(start + group.index, group.bits)
+      if start + group.index + group_size > from { visit(start + group.index, group.bits) }
     }
   }
 }
