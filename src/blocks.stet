@@ -151,6 +151,14 @@ pub simd fn Shore.survey(edit self, chart: Chart, area: Area) {
   ]
 }
 
+pub inline fn Shore.water_cells(self, area: Area) -> Int {
+  if @is_open {
+    area.width * area.height
+  } else {
+    @rows[..area.height].sum(row => row.count_ones())
+  }
+}
+
 // Bit x is set if columns x and x + 1 are water, both in row y and in the one above. A diagonal leg
 // needs such a square.
 pub inline fn Shore.squares_above(self, y: Int) -> u64 {

@@ -1,6 +1,7 @@
 // Works out a block's states in one spell, from the minutes at which its edges were reached. It
 // goes through time in windows, each of which has one pace and is short enough to count in bytes.
 import masks
+import cpu/simd512
 import ./blocks { Area, Block, Edge, Shore, lanes }
 import ./chart { Heading }
 import ./forecast { Minute }
@@ -18,11 +19,6 @@ pub const never_line: Line = [never_minute; lanes]
 // The minutes from `from` up to `until` have to be in one spell.
 pub data Task { block: Block, from: Minute, until: Minute, has_start: Bool, keeps_all: Bool }
 
-pub data Outcome {
-  improved: [Bool; 4],  // for each edge
-  cells: Int,           // how many were reached
-}
-
 // A thread's scratch space.
 pub type Flood {
   ready: Grid = [far_row; lanes],
@@ -37,14 +33,15 @@ pub type Flood {
 pub fn Flood.new() -> Flood { Flood {} }
 
 // Lowers the minutes in `edges` to the earliest that are possible. Those before `task.from` have to
-// be so already.
+// be so already. Returns for each edge whether any fell.
 pub simd fn Flood.run(
   edit self,
   sea: Sea,
   task: Task,
   edit timeline: Timeline,
   edit edges: [Line; 4],
-) -> Outcome {
+) -> [Bool; 4] {
+  simd512.enable()
   area = sea.blocks.area(task.block)
   @begin(sea, task, area)
   timeline.turn_to(sea, sea.zone_of(task.block), task.from)
@@ -58,17 +55,24 @@ pub simd fn Flood.run(
     var seeds = [far_row; 4]
     for i in 0..4 { seeds[i] = counted_from(edges[i], now) }
     if @long_legs.are_used { @long_legs.arrive(now, area, edit @ready) }
-    sweeps.spread(@ready, seeds, pace, @shore, area, edit @reached)
+    is_blank = now == task.from and not task.has_start
+    sweeps.spread(@ready, is_blank, seeds, pace, @shore, area, edit @reached)
 
     var unsettled: u64 = 0
     for i, row in edges_of(@reached, area) {
-      improved[i] |= record(row, @shore.inside[i], now, window, edit edges[i])
-      unsettled |= @shore.inside[i] & later_than(edges[i], end)
+      sooner = @shore.inside[i] & earlier(row, earliest(seeds[i], [window; lanes]))
+      if sooner != 0 {
+        record(row, sooner, now, edit edges[i])
+        improved[i] = true
+      }
+
+      unsettled |= @shore.inside[i] & ~earlier(row, [window; lanes])
     }
 
     if task.keeps_all {
       for y in 0..area.height {
-        _ = record(@reached[y], @shore.rows[y], now, window, edit @minutes[y])
+        cells = @shore.rows[y] & earlier(@reached[y], [window; lanes])
+        record(@reached[y], cells, now, edit @minutes[y])
       }
     }
 
@@ -77,10 +81,7 @@ pub simd fn Flood.run(
       next = @next_window(pace, area, edges, now, window, run.until)
     }
 
-    if next >= task.until {
-      return Outcome { improved, cells: @count_reached(area, window) }
-    }
-
+    if next >= task.until { return improved }
     now = next
   }
 }
@@ -138,15 +139,6 @@ inline fn Flood.has_more_water(self, area: Area) -> Bool {
   found != 0
 }
 
-inline fn Flood.count_reached(self, area: Area, window: u8) -> Int {
-  var count = 0
-  for y in 0..area.height {
-    count += (earlier(@reached[y], [window; lanes]) & @shore.rows[y]).count_ones()
-  }
-
-  count
-}
-
 inline fn edges_of(grid: Grid, area: Area) -> [Row; 4] {
   var rows = [grid[0], far_row, grid[area.height - 1], far_row]
   for y in 0..area.height {
@@ -157,27 +149,19 @@ inline fn edges_of(grid: Grid, area: Area) -> [Row; 4] {
   rows
 }
 
-// A ship can wait, so an earlier minute counts as 0.
-inline fn counted_from(line: Line, now: Minute) -> Row {
+// A ship can wait, so an earlier minute counts as 0. `never_minute` is past the end of any window.
+pub inline fn counted_from(line: Line, now: Minute) -> Row {
   var row = far_row
-  for k in 0..lanes {
-    row[k] = if line[k] == never_minute { far } else { u8(min(line[k].saturating_sub(now), far)) }
-  }
-
+  for k in 0..lanes { row[k] = u8(min(max(line[k], now) - now, far)) }
   row
 }
 
-// Lowers the line to the water cells' minutes that are in the window. Returns whether any fell.
-inline fn record(row: Row, water: u64, now: Minute, window: u8, edit line: Line) -> Bool {
-  improved = water & earlier(row, [window; lanes]) & masks.bitmask_x64(k => now + row[k] < line[k])
+// Lowers these cells of the line to their minutes in the row, which count from `now`.
+pub inline fn record(row: Row, cells: u64, now: Minute, edit line: Line) {
   for k in 0..lanes {
-    line[k] = if (improved >> k) & 1 != 0 { min(now + row[k], line[k]) } else { line[k] }
+    line[k] = if (cells >> k) & 1 != 0 { min(now + row[k], line[k]) } else { line[k] }
   }
-
-  improved != 0
 }
-
-inline fn later_than(line: Line, minute: Minute) -> u64 { masks.bitmask_x64(k => line[k] > minute) }
 
 pub inline fn first_from(line: Line, from: Minute) -> Minute {
   var first = never_minute

@@ -35,10 +35,10 @@ test "it prints the route and the traffic, for a file or for standard input" wit
   stdout = headland_route + """
 
     thread  expanded  kept  sent  received  full  waits
-         0        80   101     0         0     0      0
-       all        80   101     0         0     0      0
+         0        82   103     0         0     0      0
+       all        82   103     0         0     0      0
 
-    mail: 0 of 101 candidates (0.0%)
+    mail: 0 of 103 candidates (0.0%)
 
     """
   with_tool(() => {
@@ -75,10 +75,10 @@ test "it exits with 1 if there is no route" with scenarios {
           no route reaches the goal before the forecast ends
 
           thread  expanded  kept  sent  received  full  waits
-               0        26    34     0         0     0      0
-             all        26    34     0         0     0      0
+               0        37    45     0         0     0      0
+             all        37    45     0         0     0      0
 
-          mail: 0 of 34 candidates (0.0%)
+          mail: 0 of 45 candidates (0.0%)
 
           """,
       }

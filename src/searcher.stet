@@ -14,7 +14,7 @@ import ./sea { Place, Sea }
 import ./timeline { Timeline }
 
 pub data Traffic {
-  expanded: Int = 0,  // states whose moves were tried
+  expanded: Int = 0,  // cells of the blocks that were flooded
   kept: Int = 0,      // new candidates for the thread's own states
   sent: Int = 0,      // new candidates for other threads
   received: Int = 0,
@@ -138,9 +138,10 @@ simd fn Searcher.expand_page(
     keeps_all: area.has(goal),
   }
 
-  outcome = flood.run(sea, task, edit timeline, edit edges)
-  @traffic.expanded += outcome.cells
-  @traffic.kept += outcome.cells
+  improved = flood.run(sea, task, edit timeline, edit edges)
+  cells = flood.shore.water_cells(area)
+  @traffic.expanded += cells
+  @traffic.kept += cells
   if area.has(goal) {
     @arrival = min(@arrival, flood.minutes[goal.y - area.top][goal.x - area.left])
     @lower_deadline(@arrival)
@@ -148,7 +149,7 @@ simd fn Searcher.expand_page(
 
   for edge in Edge.all {
     i = Int(edge)
-    if not (outcome.improved[i] or page.edges[i]) { continue }
+    if not (improved[i] or page.edges[i]) { continue }
     @arrivals.lower(page.at, area, edge, edges[i])
 
     // Moves from the earlier minutes have been tried before.

@@ -1,6 +1,7 @@
 // Finds the earliest minute for every cell of a block in a steady wind, a row of cells at a time.
 // Minutes are bytes that count from the start of a window of time, and stop at `far`.
 import masks
+import cpu/simd512
 import ./blocks { Area, Edge, Shore, lanes }
 import ./paces { Pace, far, max_short_leg }
 
@@ -10,9 +11,10 @@ pub type Grid = [Row; lanes]
 pub const far_row: Row = [far; lanes]
 
 // Sets `reached` to the earliest minutes for a ship that can leave cells at the minutes in `ready`,
-// and each edge's cells at those in `seeds`.
+// and each edge's cells at those in `seeds`. It's quicker if told that all of `ready` is far.
 pub inline fn spread(
   ready: Grid,
+  is_blank: Bool,
   seeds: [Row; 4],
   pace: Pace,
   shore: Shore,
@@ -20,7 +22,7 @@ pub inline fn spread(
   edit reached: Grid,
 ) {
   if shore.is_open {
-    spread_in_open(ready, seeds, pace, area, edit reached)
+    spread_in_open(ready, is_blank, seeds, pace, area, edit reached)
   } else {
     spread_near_land(ready, seeds, pace, shore, area, edit reached)
   }
@@ -29,7 +31,14 @@ pub inline fn spread(
 // With shortcuts, a quickest way through open water needs only three neighboring headings, in any
 // order. So it can go along its row first, and then only south or only north. For the same reason,
 // it gains nothing by straying into the lanes past the block's width.
-simd fn spread_in_open(ready: Grid, seeds: [Row; 4], pace: Pace, area: Area, edit reached: Grid) {
+inline fn spread_in_open(
+  ready: Grid,
+  is_blank: Bool,
+  seeds: [Row; 4],
+  pace: Pace,
+  area: Area,
+  edit reached: Grid,
+) {
   Area { width, height, .. } = area
   [north, north_east, _, south_east, south, south_west, _, north_west] = pace.shortcuts
   in_block = u64.max_value() >> (lanes - width)
@@ -37,23 +46,45 @@ simd fn spread_in_open(ready: Grid, seeds: [Row; 4], pace: Pace, area: Area, edi
   var westward = far_row
   for x in 0..lanes { westward[x] = pace.westward[lanes - width + x] }
 
-  var last = far_row
-  for y in 0..height {
-    var row = copy ready[y]
-    if y == 0 { row = earliest(row, seeds[Int(Edge.north)]) }
-    if y == height - 1 { row = earliest(row, seeds[Int(Edge.south)]) }
-    if earlier(moved(row, 1), row) & in_block != 0 { row = along(row, pace, 1) }
-    if earlier(moved(row, -1), row) & in_block != 0 { row = along(row, pace, -1) }
-    row = earliest(row, after(eastward, seeds[Int(Edge.west)][y]))
-    row = earliest(row, after(westward, seeds[Int(Edge.east)][y]))
-    last = next_row(row, last, south_west, south, south_east)
-    reached[y] = last
+  top = along_both_ways(earliest(ready[0], seeds[Int(Edge.north)]), pace, in_block)
+  bottom = along_both_ways(earliest(ready[height - 1], seeds[Int(Edge.south)]), pace, in_block)
+  var last = earliest(top, from_ends(seeds, 0, eastward, westward))
+  reached[0] = last
+  if is_blank {
+    for y in 1..height {
+      last = next_row(from_ends(seeds, y, eastward, westward), last, south_west, south, south_east)
+      reached[y] = last
+    }
+  } else {
+    for y in 1..height {
+      row = earliest(
+        along_both_ways(ready[y], pace, in_block),
+        from_ends(seeds, y, eastward, westward),
+      )
+      last = next_row(row, last, south_west, south, south_east)
+      reached[y] = last
+    }
   }
 
+  last = earliest(last, bottom)
+  reached[height - 1] = last
   for y in reverse 0..height - 1 {
     last = next_row(reached[y], last, north_west, north, north_east)
     reached[y] = last
   }
+}
+
+// Sails along a row from the seeds at its two ends.
+inline fn from_ends(seeds: [Row; 4], y: Int, eastward: Row, westward: Row) -> Row {
+  earliest(after(eastward, seeds[Int(Edge.west)][y]), after(westward, seeds[Int(Edge.east)][y]))
+}
+
+// Sailing one way can't help unless some cell is earlier than the next one that way.
+inline fn along_both_ways(start: Row, pace: Pace, in_block: u64) -> Row {
+  var row = copy start
+  if earlier(moved(start, 1), start) & in_block != 0 { row = along(row, pace, 1) }
+  if earlier(moved(start, -1), start) & in_block != 0 { row = along(row, pace, -1) }
+  row
 }
 
 inline fn next_row(row: Row, last: Row, to_west: u8, straight: u8, to_east: u8) -> Row {
@@ -83,6 +114,7 @@ simd fn spread_near_land(
   area: Area,
   edit reached: Grid,
 ) {
+  simd512.enable()
   Area { width, height, .. } = area
   for y in 0..height {
     var row = copy ready[y]

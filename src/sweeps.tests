@@ -95,7 +95,8 @@ fn Scene.cells_of(self, grid: Grid) -> List<List<u8>> {
 test "the sweeps find what single legs do" (seed: u32) {
   scene = random_scene(seed)
   var reached = [far_row; lanes]
-  spread(scene.ready, scene.seeds, scene.pace, scene.shore(), scene.area, edit reached)
+  is_blank = scene.ready == [far_row; lanes]
+  spread(scene.ready, is_blank, scene.seeds, scene.pace, scene.shore(), scene.area, edit reached)
   expect scene.cells_of(reached) == scene.cells_of(scene.plain_spread())
 }
 
