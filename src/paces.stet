@@ -3,6 +3,7 @@ import arrays
 import ./blocks { lanes }
 import ./chart { Heading }
 import ./forecast { Minute, Winds, max_minutes }
+import ./packed_winds { batch_size }
 import ./ship { Wind }
 import ./voyage { Voyage }
 import ./wind_kinds { WindKinds }
@@ -95,11 +96,28 @@ pub fn Paces.new(voyage: Voyage) -> Paces {
   Paces { kinds, numbers, all: found.keys().map(legs => Pace(legs)) }
 }
 
-pub inline fn Paces.number_at(self, winds: Winds, index: Size) -> u32 {
+// The paces of `count` winds, `stride` apart.
+pub inline fn Paces.numbers_at(
+  self,
+  winds: Winds,
+  first: Size,
+  stride: Size,
+  count: Int,
+) -> [u32; batch_size] {
+  require 1 <= count <= batch_size
+
+  var numbers = [u32(0); batch_size]
   match winds {
-    :listed(listed) => @numbers[@kinds.of(listed[index])]
-    :packed(packed) => @numbers[packed.kind_at(index)]
+    :listed(listed) => {
+      for i in 0..count { numbers[i] = @numbers[@kinds.of(listed[first + i * stride])] }
+    }
+    :packed(packed) => {
+      kinds = packed.kinds_at(first, stride, count)
+      for i in 0..count { numbers[i] = @numbers[kinds[i]] }
+    }
   }
+
+  numbers
 }
 
 // No leg takes fewer minutes than this, among the diagonal ones or among the others.

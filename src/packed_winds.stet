@@ -80,11 +80,12 @@ pub fn Piece.shrink_to_fit(edit self) {
   @forbidden.shrink_to_fit()
 }
 
-inline fn Piece.kind_at(self, index: Size) -> u8 {
+// Where in `kinds` this wind is.
+inline fn Piece.run_of(self, index: Size) -> Int {
   group = @groups[index / group_size]
   begins = u64(group.high_bits) << 32 | group.low_bits
   runs = (begins <<% (group_size - 1 - index % group_size)).count_ones()
-  @kinds[Int(group.start) + runs - 1]
+  Int(group.start) + runs - 1
 }
 
 // `starts` has the index of each piece's first wind, and then the size. `signposts` has the piece
@@ -111,7 +112,36 @@ pub fn PackedWinds.new(take examples: List<Wind>, take pieces: List<Piece>) -> P
 
 pub inline fn PackedWinds.kind_at(self, index: Size) -> u8 {
   number = @piece_with(index)
-  @pieces[number].kind_at(index - @starts[number])
+  piece = @pieces[number]
+  piece.kinds[piece.run_of(index - @starts[number])]
+}
+
+pub const batch_size = 8
+
+// The kinds of `count` winds, `stride` apart. All of their groups are read before any of their
+// runs, so that the waits for memory overlap.
+pub inline fn PackedWinds.kinds_at(
+  self,
+  first: Size,
+  stride: Size,
+  count: Int,
+) -> [u8; batch_size] {
+  require 1 <= count <= batch_size
+
+  var numbers = [0; batch_size], places = [0; batch_size], kinds = [u8(0); batch_size]
+  for i in 0..count {
+    numbers[i] = @piece_with(first + i * stride)
+    places[i] = first + i * stride - @starts[numbers[i]]
+    @pieces[numbers[i]].groups.prefetch(places[i] / group_size)
+  }
+
+  for i in 0..count {
+    places[i] = @pieces[numbers[i]].run_of(places[i])
+    @pieces[numbers[i]].kinds.prefetch(places[i])
+  }
+
+  for i in 0..count { kinds[i] = @pieces[numbers[i]].kinds[places[i]] }
+  kinds
 }
 
 // No allowed wind in the list has a higher kind.

@@ -28,6 +28,11 @@ test "every kind reads back" (seed: u8) {
   kinds = parts.flatten()
   packed = pack(parts)
   expect List.filled_by(packed.size, index => packed.kind_at(index)) == kinds
+  if kinds.size > 70 {
+    stride = (kinds.size - 2) / 7
+    expect packed.kinds_at(1, stride, 8)[..] == List.filled_by(8, i => kinds[1 + i * stride])
+  }
+
   expect packed.highest_allowed() == (kinds.filter(kind => kind != forbidden_kind).max() else 0)
 }
 

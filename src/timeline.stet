@@ -2,17 +2,22 @@
 // search sees each zone for just a few of its periods.
 import ./chart { Heading }
 import ./forecast { Minute }
+import ./packed_winds { batch_size }
 import ./paces { never_minute }
 import ./sea { Sea }
 
 // Periods with the same pace, up to the minute before `until`.
 pub data Run { pace: u32, until: Minute }
 
+const no_pace = u32.max_value()
+
 pub type Timeline {
   zone: Int = -1,
   begins: Minute = 0,
   runs: List<Run> = [],
   next_period: Size = 0,
+  open_pace: u32 = 0,  // of the periods that have been read since the last run
+
   current: Size = 0,  // the run that was last asked for
 
   // For each heading, the last stretch of time in which it was found that it can't be sailed.
@@ -31,6 +36,7 @@ pub inline fn Timeline.turn_to(edit self, sea: Sea, zone: Size, minute: Minute) 
   period_minutes = u32(sea.voyage.forecast.period_minutes)
   @zone = zone
   @next_period = minute / period_minutes
+  @open_pace = no_pace
   @begins = minute - minute % period_minutes
   @runs.clear()
   @current = 0
@@ -73,16 +79,24 @@ pub fn Timeline.next_chance(
   @stalled_until[i]
 }
 
+// Adds at least one run. Each period's wind is likely to miss the cache, so several are asked for
+// at once.
 simd fn Timeline.extend(edit self, sea: Sea) {
   forecast = sea.voyage.forecast
   zones = forecast.zone_count()
-  pace = sea.paces.number_at(forecast.winds, @next_period * zones + @zone)
-  var period = @next_period + 1
-  while period < forecast.periods
-      and sea.paces.number_at(forecast.winds, period * zones + @zone) == pace {
-    period += 1
+  runs_before = @runs.size
+  while @runs.size == runs_before and @next_period < forecast.periods {
+    count = min(batch_size, forecast.periods - @next_period)
+    paces = sea.paces.numbers_at(forecast.winds, @next_period * zones + @zone, zones, count)
+    if @open_pace == no_pace { @open_pace = paces[0] }
+    for i in 0..count {
+      if paces[i] == @open_pace { continue }
+      @runs.push(Run { pace: @open_pace, until: u32((@next_period + i) * forecast.period_minutes) })
+      @open_pace = paces[i]
+    }
+
+    @next_period += count
   }
 
-  @next_period = period
-  @runs.push(Run { pace, until: u32(period * forecast.period_minutes) })
+  if @runs.size == runs_before { @runs.push(Run { pace: @open_pace, until: forecast.end() }) }
 }
