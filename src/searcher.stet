@@ -9,6 +9,7 @@ import ./flood { Flood, Line, Task, first_from, never_line }
 import ./forecast { Minute }
 import ./owners { Owners, Thread }
 import ./paces { never_minute }
+import ./page_numbers { PageNumbers }
 import ./post_office { Letter, Progress, Strip }
 import ./sea { Place, Sea }
 import ./timeline { Timeline }
@@ -43,7 +44,7 @@ pub type Searcher {
   deadline: Int,
   pub readonly arrival: Minute = never_minute,
   queue: Heap<Entry> = Heap(),
-  numbers: Map<Place, u32> = Map(),
+  numbers: PageNumbers,
   pages: List<Page> = [],
   arrivals: Arrivals,
   pub outbox: List<Letter> = [],
@@ -60,7 +61,13 @@ pub fn Scratch.new() -> Scratch {
 // A letter holds up to `letter_size` candidates.
 pub fn Searcher.new(me: Thread, sea: Sea, letter_size: BlockSide) -> Searcher {
   end = sea.voyage.forecast.end()
-  Searcher { me, letter_size, deadline: Int(end) - 1, arrivals: Arrivals(end) }
+  Searcher {
+    me,
+    letter_size,
+    deadline: Int(end) - 1,
+    numbers: PageNumbers(sea.blocks),
+    arrivals: Arrivals(end),
+  }
 }
 
 // Queues the start, which has to be open at minute 0.
@@ -93,7 +100,7 @@ pub simd fn Searcher.receive(edit self, sea: Sea, strips: [Strip]) {
   for strip in strips {
     @traffic.received += masks.bitmask_x64(k => strip.minutes[k] != never_minute).count_ones()
     place = strip.place
-    page = @page_number(place)
+    page = @numbers.get(place)
     known = @known(sea, page, strip.edge)
     improved = masks.bitmask_x64(k => strip.minutes[k] < known[k])
     if improved != 0 {
@@ -183,7 +190,7 @@ inline fn Searcher.leave_by_edge(
   until = min(from.closes, @too_late_in(sea, area))
   each_opening(sea, from.block, edge.outward, first, until, opening => {
     place = Place { block, closes: opening.closes }
-    page = if owner == @me { @page_number(place) } else { none }
+    page = if owner == @me { @numbers.get(place) } else { none }
     var minutes = @known(sea, page, edge.opposite())
     improved = crossing.sail(sea, opening, edit timeline, edit minutes)
     if improved != 0 {
@@ -209,7 +216,7 @@ inline fn Searcher.leave_by_corner(
   until = min(from.closes, @too_late_in(sea, area))
   each_opening(sea, from.block, heading, minute, until, opening => {
     place = Place { block, closes: opening.closes }
-    page = if owner == @me { @page_number(place) } else { none }
+    page = if owner == @me { @numbers.get(place) } else { none }
     known = page.map(number => @arrivals.minute(@pages[number].at, area, edge.opposite(), lane))
       else never_minute
     arrival = crossings.sail_from_corner(sea, heading, opening, edit timeline, known)
@@ -293,8 +300,6 @@ inline fn Searcher.too_late_in(self, sea: Sea, area: Area) -> Minute {
   u32(max(@deadline + 1 - sea.minutes_from(area), 0))
 }
 
-inline fn Searcher.page_number(self, place: Place) -> u32? { try @numbers.get(place) }
-
 inline fn Searcher.known(self, sea: Sea, number: u32?, edge: Edge) -> Line {
   page = @pages[number else return never_line]
   @arrivals.line(page.at, sea.blocks.area(page.place.block), edge)
@@ -302,7 +307,7 @@ inline fn Searcher.known(self, sea: Sea, number: u32?, edge: Edge) -> Line {
 
 fn Searcher.add_page(edit self, place: Place, area: Area) -> u32 {
   number = u32(@pages.size)
-  @numbers[place] = number
+  @numbers.add(place, number)
   @pages.push(Page { place, at: @arrivals.add_page(area) })
   number
 }
