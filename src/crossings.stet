@@ -2,7 +2,7 @@
 import masks
 import ./blocks { Block, Edge, Shore, lanes }
 import ./chart { Heading }
-import ./flood { Line, first_from, never_line }
+import ./flood { Line, never_line }
 import ./forecast { Minute }
 import ./paces { never_minute }
 import ./sea { Sea }
@@ -23,9 +23,10 @@ pub inline fn each_opening(
   visit: fn(Opening),
 ) {
   target = block.neighbor(heading)
+  zone = sea.zone_of(target)
   var now = from
   while now < until {
-    spell = sea.spells.at_or_after(sea.zone_of(target), now)
+    spell = sea.spells.at_or_after(zone, now)
     var opens = max(now, spell.opens), closes = spell.closes
     if heading.is_diagonal() {
       one = sea.spells.at_or_after(sea.zone_of(Block { ..block, row: target.row }), now)
@@ -46,12 +47,12 @@ pub inline fn each_opening(
 // each cell on the other side.
 pub type Crossing { headings: [Heading; 3], ready: [Line; 3] }
 
-// `line` has the minutes from which a ship can leave the edge's cells.
-pub inline fn Crossing.new(edge: Edge, line: Line, shore: Shore) -> Crossing {
+// `line` has the minutes from which a ship can leave the edge's cells. Only `cells` are used.
+pub inline fn Crossing.new(edge: Edge, line: Line, cells: u64, shore: Shore) -> Crossing {
   clear = shore.inside[Int(edge)] & shore.outside[Int(edge)]
   var straight = never_line, lower = never_line, higher = never_line
   for k in 0..lanes {
-    straight[k] = if (clear >> k) & 1 != 0 { line[k] } else { never_minute }
+    straight[k] = if ((clear & cells) >> k) & 1 != 0 { line[k] } else { never_minute }
   }
 
   for k in 0..lanes {
@@ -73,8 +74,6 @@ pub inline fn Crossing.new(edge: Edge, line: Line, shore: Shore) -> Crossing {
   Crossing { headings: [edge.outward, edge.lower, edge.higher], ready: [straight, lower, higher] }
 }
 
-pub inline fn Crossing.first_departure(self) -> Minute { first_from(@ready[0], 0) }
-
 // Lowers the minutes of the cells on the other side. Returns a bit for each one that fell.
 pub inline fn Crossing.sail(
   self,
@@ -83,37 +82,63 @@ pub inline fn Crossing.sail(
   edit timeline: Timeline,
   edit known: Line,
 ) -> u64 {
-  var best = never_line, now = opening.from
+  var best = never_line, now = opening.from, improved: u64 = 0
   for k in 0..lanes { best[k] = min(known[k], opening.until) }
-  loop {
-    var next = opening.until
-    for way in 0..3 {
-      if next == now { break }
-      limit = min(next, last_useful(@ready[way], best, now, sea.estimate.side))
-      if limit <= now { continue }
-      chance = timeline.next_chance(sea, @headings[way], now, limit)
-      if chance < limit { next = chance }
+  var is_stalled = false
+  while @can_improve(best, now, sea.estimate.side) {
+    if is_stalled {
+      now = @next_chance(sea, best, now, edit timeline)
+      if now >= opening.until { break }
     }
 
-    if next >= opening.until { break }
-    run = timeline.run_at(sea, next)
+    run = timeline.run_at(sea, now)
+    legs = sea.paces.all[run.pace].legs
+    is_stalled = false
     for way in 0..3 {
-      minutes = sea.paces.all[run.pace].legs[Int(@headings[way])]
+      minutes = legs[Int(@headings[way])]
+      is_stalled |= minutes == never_minute
       for k in 0..lanes {
-        arrival = min(best[k], max(@ready[way][k], next) + minutes)
+        arrival = min(best[k], max(@ready[way][k], now) + minutes)
         best[k] = if @ready[way][k] < run.until { arrival } else { best[k] }
       }
     }
 
+    improved = masks.bitmask_x64(k => best[k] < min(known[k], opening.until))
     now = run.until
   }
 
-  improved = masks.bitmask_x64(k => best[k] < min(known[k], opening.until))
   for k in 0..lanes {
     known[k] = if (improved >> k) & 1 != 0 { best[k] } else { known[k] }
   }
 
   improved
+}
+
+// Whether the fastest leg of all would improve on `best`, if it began at `now` or later.
+inline fn Crossing.can_improve(self, best: Line, now: Minute, fastest_leg: u32) -> Bool {
+  masks.bitmask_x64(k => {
+    max(min(@ready[0][k], min(@ready[1][k], @ready[2][k])), now) + min(fastest_leg, never_minute)
+      < best[k]
+  }) != 0
+}
+
+// The first minute from `now` on at which the ship can sail a way that might improve on `best`.
+inline fn Crossing.next_chance(
+  self,
+  sea: Sea,
+  best: Line,
+  now: Minute,
+  edit timeline: Timeline,
+) -> Minute {
+  var next = never_minute
+  for way in 0..3 {
+    limit = min(next, last_useful(@ready[way], best, now, sea.estimate.side))
+    if limit <= now { continue }
+    chance = timeline.next_chance(sea, @headings[way], now, limit)
+    if chance < limit { next = chance }
+  }
+
+  next
 }
 
 // No leg that begins at or after the returned minute can improve on `best`.

@@ -15,7 +15,7 @@ fn moves_from_start(rows: [Str], periods: [Str], minute: Minute) -> Text {
     if shore.outside[Int(edge)] == 0 { continue }
     each_opening(sea, block, edge.outward, minute, closes, opening => {
       var known = never_line
-      if Crossing(edge, line, shore).sail(sea, opening, edit timeline, edit known) != 0 {
+      if Crossing(edge, line, 1, shore).sail(sea, opening, edit timeline, edit known) != 0 {
         found.push("{edge.outward.label} to {opening.closes} at {known[0]}")
       }
     })

@@ -2,7 +2,7 @@
 import ./chart { Cell, Heading }
 
 // No leg along a cell's side is quicker than `side` minutes, and none across it than `diagonal`.
-pub type Estimate { pub readonly goal: Cell, pub readonly side: u32, diagonal: u32 }
+pub type Estimate { pub readonly goal: Cell, pub readonly side: u32, pub readonly diagonal: u32 }
   where side <= diagonal <= 2 * Int(side)
 
 pub fn Estimate.new(goal: Cell, fastest_side: u32, fastest_diagonal: u32) -> Estimate {

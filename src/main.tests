@@ -35,10 +35,10 @@ test "it prints the route and the traffic, for a file or for standard input" wit
   stdout = headland_route + """
 
     thread  expanded  kept  sent  received  full  waits
-         0        82   103     0         0     0      0
-       all        82   103     0         0     0      0
+         0        82   104     0         0     0      0
+       all        82   104     0         0     0      0
 
-    mail: 0 of 103 candidates (0.0%)
+    mail: 0 of 104 candidates (0.0%)
 
     """
   with_tool(() => {

@@ -1,8 +1,9 @@
 // One thread's part of A*: the states that it owns, and its priority queue of candidates for them.
 // The candidates for one block in one spell share a place in the queue, and are expanded together.
 import masks
+import cpu/simd512
 import ./arrivals { Arrivals }
-import ./blocks { Area, BlockSide, Edge, lanes }
+import ./blocks { Area, Block, BlockSide, Edge, lanes }
 import ./chart { Heading }
 import ./crossings { Crossing, each_opening }
 import ./flood { Flood, Line, Task, first_from, never_line }
@@ -132,6 +133,7 @@ simd fn Searcher.expand_page(
   edit flood: Flood,
   edit timeline: Timeline,
 ) {
+  simd512.enable()
   Place { block, closes } = page.place
   area = sea.blocks.area(block)
   goal = sea.voyage.goal
@@ -154,18 +156,24 @@ simd fn Searcher.expand_page(
     @lower_deadline(@arrival)
   }
 
+  // A leg out of the block ends at most a diagonal nearer to the goal than the block is.
+  until = u32(min(closes, Int(@too_late_in(sea, area)) + sea.estimate.diagonal))
   for edge in Edge.all {
     i = Int(edge)
     if not (improved[i] or page.edges[i]) { continue }
     @arrivals.lower(page.at, area, edge, edges[i])
 
     // Moves from the earlier minutes have been tried before.
-    fresh = only(edges[i], masks.bitmask_x64(k => edges[i][k] >= page.earliest))
-    @leave_by_edge(sea, owners, page.place, flood, edge, fresh, edit timeline)
+    fresh = masks.bitmask_x64(k => edges[i][k] >= page.earliest)
+    if fresh & flood.shore.inside[i] & flood.shore.outside[i] != 0 {
+      crossing = Crossing(edge, edges[i], fresh, flood.shore)
+      @leave_by_edge(sea, owners, block, edge, crossing, page.earliest, until, edit timeline)
+    }
+
     if edge.outward.dx != 0 { continue }
-    for (heading, minute) in [(edge.lower, fresh[0]), (edge.higher, fresh[area.width - 1])] {
-      if minute != never_minute and flood.shore.can_leave_corner(heading, area) {
-        @leave_by_corner(sea, owners, page.place, edge, heading, minute, edit timeline)
+    for (heading, minute) in [(edge.lower, edges[i][0]), (edge.higher, edges[i][area.width - 1])] {
+      if page.earliest <= minute < until and flood.shore.can_leave_corner(heading, area) {
+        @leave_by_corner(sea, owners, block, edge, heading, minute, until, edit timeline)
       }
     }
   }
@@ -175,20 +183,16 @@ inline fn Searcher.leave_by_edge(
   edit self,
   sea: Sea,
   owners: Owners,
-  from: Place,
-  flood: Flood,
+  from: Block,
   edge: Edge,
-  line: Line,
+  crossing: Crossing,
+  first: Minute,
+  until: Minute,
   edit timeline: Timeline,
 ) {
-  crossing = Crossing(edge, line, flood.shore)
-  first = crossing.first_departure()
-  if first == never_minute { return }
-  block = from.block.neighbor(edge.outward)
-  area = sea.blocks.area(block)
-  owner = owners.of_cell(area.corner())
-  until = min(from.closes, @too_late_in(sea, area))
-  each_opening(sea, from.block, edge.outward, first, until, opening => {
+  block = from.neighbor(edge.outward)
+  owner = owners.of_cell(sea.blocks.area(block).corner())
+  each_opening(sea, from, edge.outward, first, until, opening => {
     place = Place { block, closes: opening.closes }
     page = if owner == @me { @numbers.get(place) } else { none }
     var minutes = @known(sea, page, edge.opposite())
@@ -203,18 +207,18 @@ inline fn Searcher.leave_by_corner(
   edit self,
   sea: Sea,
   owners: Owners,
-  from: Place,
+  from: Block,
   edge: Edge,
   heading: Heading,
   minute: Minute,
+  until: Minute,
   edit timeline: Timeline,
 ) {
-  block = from.block.neighbor(heading)
+  block = from.neighbor(heading)
   area = sea.blocks.area(block)
   owner = owners.of_cell(area.corner())
   lane = if heading.dx > 0 { 0 } else { area.width - 1 }
-  until = min(from.closes, @too_late_in(sea, area))
-  each_opening(sea, from.block, heading, minute, until, opening => {
+  each_opening(sea, from, heading, minute, until, opening => {
     place = Place { block, closes: opening.closes }
     page = if owner == @me { @numbers.get(place) } else { none }
     known = page.map(number => @arrivals.minute(@pages[number].at, area, edge.opposite(), lane))
@@ -238,6 +242,7 @@ simd fn Searcher.deliver(
   line: Line,
   cells: u64,
 ) {
+  simd512.enable()
   if owner == @me {
     @traffic.kept += cells.count_ones()
     return @keep(sea, place, page, edge, line, cells)

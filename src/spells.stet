@@ -33,7 +33,13 @@ pub inline fn Spells.at_or_after(self, zone: Size, minute: Minute) -> Spell {
   if minute >= @end { return Spell { opens: @end, closes: @end } }
   slab = @slabs[zone / slab_zones]
   changes = slab.changes[slab.starts[zone % slab_zones]..slab.starts[zone % slab_zones + 1]]
-  next = changes.partition_point(change => change <= minute).round_up(2)
+  if changes.is_empty() { return Spell { opens: 0, closes: @end } }
+  next = if minute < changes[0] {
+    0
+  } else {
+    changes.partition_point(change => change <= minute).round_up(2)
+  }
+
   Spell {
     opens: if next == 0 { 0 } else { changes.get(next - 1) else @end },
     closes: changes.get(next) else @end,
