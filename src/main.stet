@@ -20,8 +20,8 @@ type Command =
   | invent(InventOptions)  // print a made-up voyage
 
 data RouteOptions {
-  threads: ThreadCount?,     // how many threads search, if not one for each core, up to 64
-  tile: Side?,               // the side of a square of cells that has one owner, if not about 160
+  threads: ThreadCount?,  // how many threads search, if not one for each core, up to 64
+  tile: Side?,  // the side of a square of cells that has one owner, if not to suit the chart
   mailbox: Capacity = 4096,  // how many candidates a mailbox holds
 }
 

@@ -1,7 +1,7 @@
 // Hash-distributed A*: starts the threads, and runs each one's loop of work and mail.
 import cores
 import ./blocks { BlockSide }
-import ./chart { Side, max_side }
+import ./chart { Chart, Side, max_side }
 import ./owners { Owners, ThreadCount }
 import ./paces { never_minute }
 import ./post_office { Capacity, PostOffice, Strip }
@@ -19,7 +19,9 @@ pub data Tuning {
   batch_size: Int = 8,         // places that a thread expands between two visits to the post office
 } where batch_size >= 1
 
-const usual_tile_cells = 160
+// Blocks near another thread's tile often come too early, and are expanded again, so tiles are
+// large.
+fn usual_tile_cells(chart: Chart) -> Side { max(max(chart.width, chart.height) / 20, 64) }
 
 // `route` is none if the ship can't reach the goal before the forecast ends.
 pub data Outcome { route: Route?, traffic: List<Traffic> }
@@ -29,8 +31,8 @@ locked port Finished = Searchers { hand_in, take_all }
 
 pub fn find_route(voyage: Voyage, tuning: Tuning) -> Outcome {
   sea = Sea(voyage, tuning.tile_cells else max_side)
-  tile_cells = tuning.tile_cells else usual_tile_cells
-  owners = Owners(voyage.chart.width, voyage.chart.height, tile_cells, tuning.threads)
+  tile_cells = tuning.tile_cells else usual_tile_cells(voyage.chart)
+  owners = Owners(tile_cells, tuning.threads)
   searchers = run_threads(sea, owners, tuning)
   Outcome {
     route: route_found(sea, owners, searchers),

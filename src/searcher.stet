@@ -289,7 +289,7 @@ inline fn Searcher.enqueue(edit self, number: u32, earliest: Minute, key: Int) {
 }
 
 const minute_bits = 20
-const key_bits = 5
+const key_bits = 6
 
 // Only a key's highest bits count, and then the earlier minute goes first. In the order of exact
 // keys, most blocks would come before a neighbor that leads into them, and be expanded again.
