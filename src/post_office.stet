@@ -6,14 +6,16 @@
 // emptying its own mailbox, so two threads with full mailboxes always make room for each other.
 import tasks
 import ./blocks { Edge }
-import ./flood { Line }
+import ./forecast { Minute }
 import ./owners { Thread, ThreadCount }
 import ./sea { Place }
+import ./sweeps { Row }
 
 pub type Capacity = Int where it >= 1
 
-// Candidates for the states on one edge. The cells that have none have `never_minute`.
-pub data Strip { place: Place, edge: Edge, minutes: Line }
+// Candidates for the states on one edge. Their minutes count from `first`, and cells that have no
+// candidate are far.
+pub data Strip { place: Place, edge: Edge, first: Minute, minutes: Row }
 
 pub data Letter { to: Thread, strip: Strip }
 

@@ -5,7 +5,7 @@ type Clerk { me: Thread, outbox: List<Letter> = [], collected: List<u32> = [] }
 
 fn Clerk.write(edit self, to: Thread, minute: u32) {
   place = Place { block: Block { column: 0, row: 0 }, closes: 100 }
-  @outbox.push(Letter { to, strip: Strip { place, edge: :north, minutes: [minute; 64] } })
+  @outbox.push(Letter { to, strip: Strip { place, edge: :north, first: minute, minutes: [0; 64] } })
 }
 
 fn Clerk.visit(
@@ -16,7 +16,7 @@ fn Clerk.visit(
 ) -> Order {
   var inbox = List<Strip>()
   order = office.exchange(@me, Progress { deadline, next_key }, edit @outbox, edit inbox)
-  for strip in inbox { @collected.push(strip.minutes[0]) }
+  for strip in inbox { @collected.push(strip.first) }
   order
 }
 

@@ -6,13 +6,14 @@ import ./arrivals { Arrivals }
 import ./blocks { Area, Block, BlockSide, Edge, lanes }
 import ./chart { Heading }
 import ./crossings { Crossing, each_opening }
-import ./flood { Flood, Line, Task, first_from, never_line }
+import ./flood { Flood, Line, Task, counted_from, first_from, never_line, record }
 import ./forecast { Minute }
 import ./owners { Owners, Thread }
 import ./paces { never_minute }
 import ./page_numbers { PageNumbers }
 import ./post_office { Letter, Progress, Strip }
 import ./sea { Place, Sea }
+import ./sweeps { earlier, far_row }
 import ./timeline { Timeline }
 
 pub data Traffic {
@@ -98,15 +99,17 @@ pub simd fn Searcher.edges_of(self, sea: Sea, place: Place) -> [Line; 4]? {
 // Takes mail for this thread's states. A place that was already expanded is queued again if this
 // reaches it earlier, which happens when the better candidate was in the mail.
 pub simd fn Searcher.receive(edit self, sea: Sea, strips: [Strip]) {
-  for strip in strips {
-    @traffic.received += masks.bitmask_x64(k => strip.minutes[k] != never_minute).count_ones()
-    place = strip.place
+  simd512.enable()
+  for Strip { place, edge, first, minutes } in strips {
+    cells = earlier(minutes, far_row)
+    @traffic.received += cells.count_ones()
     page = @numbers.get(place)
-    known = @known(sea, page, strip.edge)
-    improved = masks.bitmask_x64(k => strip.minutes[k] < known[k])
-    if improved != 0 {
-      @keep(sea, place, page, strip.edge, only(strip.minutes, improved), improved)
-    }
+    known = @known(sea, page, edge)
+    improved = cells & masks.bitmask_x64(k => first + minutes[k] < known[k])
+    if improved == 0 { continue }
+    var line = never_line
+    record(minutes, improved, first, edit line)
+    @keep(sea, place, page, edge, line, improved)
   }
 }
 
@@ -248,12 +251,15 @@ simd fn Searcher.deliver(
     return @keep(sea, place, page, edge, line, cells)
   }
 
+  // A letter has a limit on its number of candidates, and on how far apart their minutes are.
   @traffic.sent += cells.count_ones()
   var left = cells
   while left != 0 {
-    first = masks.first_set_bit(left)
-    sent = left & ((u64.max_value() >> (lanes - @letter_size)) <<% first)
-    strip = Strip { place, edge, minutes: only(line, sent) }
+    first = first_from(only(line, left), 0)
+    minutes = counted_from(only(line, left), first)
+    near = left & earlier(minutes, far_row)
+    sent = near & ((u64.max_value() >> (lanes - @letter_size)) <<% masks.first_set_bit(near))
+    strip = Strip { place, edge, first, minutes: sweeps.only(minutes, sent) }
     @outbox.push(Letter { to: owner, strip })
     left ^= sent
   }

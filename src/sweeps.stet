@@ -260,7 +260,7 @@ inline fn sooner(from: Row, minutes: u8) -> Row {
 }
 
 // The lanes whose bits aren't set become far.
-inline fn only(from: Row, bits: u64) -> Row {
+pub inline fn only(from: Row, bits: u64) -> Row {
   var row = far_row
   for x in 0..lanes {
     row[x] = if (bits >> x) & 1 != 0 { from[x] } else { far }
