@@ -6,13 +6,18 @@ import ./flood { Line, never_line }
 import ./forecast { Minute }
 import ./paces { never_minute }
 
+// Memory is taken a chunk at a time, and never moved. A chunk ends with a spare line, so that any
+// edge can be read as a whole one.
+const chunk_size = 8192
+
+type Chunks<T> = List<Box<[T; chunk_size + lanes]>>
+
 // Forecasts of up to 45 days need half of the memory.
-type Minutes = narrow(List<u16>) | wide(List<Minute>)
+type Minutes = narrow(Chunks<u16>) | wide(Chunks<Minute>)
 
 const narrow_never = u16.max_value()
 
-// A page is known by where it begins in `minutes`. Its edges follow one another there, and the list
-// ends with a spare line, so that any edge can be read as a whole one.
+// A page is known by where it begins in `minutes`. Its edges follow one another there.
 pub type Arrivals { minutes: Minutes, size: Size = 0 }
 
 pub fn Arrivals.new(forecast_end: Minute) -> Arrivals {
@@ -20,14 +25,17 @@ pub fn Arrivals.new(forecast_end: Minute) -> Arrivals {
 }
 
 pub fn Arrivals.add_page(edit self, area: Area) -> Size {
-  page = @size
-  @size += 2 * (area.width + area.height)
-  match edit @minutes {
-    :narrow(minutes) => minutes.grow_to(@size + lanes, narrow_never)
-    :wide(minutes) => minutes.grow_to(@size + lanes, never_minute)
+  page_size = 2 * (area.width + area.height)
+  if @size + page_size > @size.round_up(chunk_size) {
+    @size = @size.round_up(chunk_size)
+    match edit @minutes {
+      :narrow(chunks) => chunks.push(Box.of([narrow_never; chunk_size + lanes]))
+      :wide(chunks) => chunks.push(Box.of([never_minute; chunk_size + lanes]))
+    }
   }
 
-  page
+  @size += page_size
+  @size - page_size
 }
 
 pub inline fn Arrivals.line(self, page: Size, area: Area, edge: Edge) -> Line {
@@ -35,15 +43,15 @@ pub inline fn Arrivals.line(self, page: Size, area: Area, edge: Edge) -> Line {
   cells = u64.max_value() >> (lanes - area.length(edge))
   var line = never_line
   match @minutes {
-    :narrow(minutes) => {
-      stored = minutes[at..at + lanes]
+    :narrow(chunks) => {
+      stored = chunks[at / chunk_size].value[at % chunk_size..][..lanes]
       known = cells & masks.bitmask_x64(k => stored[k] != narrow_never)
       for k in 0..lanes {
         line[k] = if (known >> k) & 1 != 0 { u32(stored[k]) } else { never_minute }
       }
     }
-    :wide(minutes) => {
-      stored = minutes[at..at + lanes]
+    :wide(chunks) => {
+      stored = chunks[at / chunk_size].value[at % chunk_size..][..lanes]
       for k in 0..lanes {
         line[k] = if (cells >> k) & 1 != 0 { stored[k] } else { never_minute }
       }
@@ -57,25 +65,28 @@ pub inline fn Arrivals.line(self, page: Size, area: Area, edge: Edge) -> Line {
 pub inline fn Arrivals.lower(edit self, page: Size, area: Area, edge: Edge, line: Line) {
   at = page + start_of(area, edge)
   match edit @minutes {
-    :narrow(minutes) => {
-      edit stored = minutes[at..at + lanes]
+    :narrow(chunks) => {
+      edit stored = chunks[at / chunk_size].value[at % chunk_size..][..lanes]
       for k in 0..lanes { stored[k] = min(stored[k], u16(min(line[k], narrow_never))) }
     }
-    :wide(minutes) => {
-      edit stored = minutes[at..at + lanes]
+    :wide(chunks) => {
+      edit stored = chunks[at / chunk_size].value[at % chunk_size..][..lanes]
       for k in 0..lanes { stored[k] = min(stored[k], line[k]) }
     }
   }
 }
 
-pub inline fn Arrivals.minute(self, page: Size, area: Area, edge: Edge, lane: Int) -> Minute {
+pub inline fn Arrivals.minute(self, page: Size, area: Area, edge: Edge, lane: Size) -> Minute {
   at = page + start_of(area, edge) + lane
   match @minutes {
-    :narrow(minutes) => if minutes[at] == narrow_never { never_minute } else { u32(minutes[at]) }
-    :wide(minutes) => minutes[at]
+    :narrow(chunks) => {
+      stored = chunks[at / chunk_size].value[at % chunk_size]
+      if stored == narrow_never { never_minute } else { u32(stored) }
+    }
+    :wide(chunks) => chunks[at / chunk_size].value[at % chunk_size]
   }
 }
 
-inline fn start_of(area: Area, edge: Edge) -> Int {
+inline fn start_of(area: Area, edge: Edge) -> Size {
   Int(edge) / 2 * (area.width + area.height) + Int(edge) % 2 * area.width
 }

@@ -11,7 +11,12 @@ test "each edge of each page keeps its own earliest minutes" (seed: u32) {
     height: rng.between(1, 62),
   })
 
-  pages = areas.map(area => arrivals.add_page(area))
+  // The pages in between take these into other chunks.
+  pages = areas.map(area => {
+    for _ in 0..rng.below(100) { _ = arrivals.add_page(area) }
+    arrivals.add_page(area)
+  })
+
   var expected = List.filled(3, [never_line; 4])
   for _ in 0..20 {
     i = rng.below(3)

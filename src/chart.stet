@@ -35,9 +35,15 @@ pub type Bits = [u64; patch_side]
 // Most of an ocean is far from any coast, and takes no memory this way.
 pub type Patch = water | land | coast(Box<Bits>)
 
-pub fn Patch.of(bits: Bits) -> Patch {
-  if bits == [u64.max_value(); patch_side] { return :water }
-  if bits == [0; patch_side] { :land } else { :coast(Box.of(bits)) }
+pub simd fn Patch.of(bits: Bits) -> Patch {
+  var in_all = u64.max_value(), in_any: u64 = 0
+  for row in bits {
+    in_all &= row
+    in_any |= row
+  }
+
+  if in_all == u64.max_value() { return :water }
+  if in_any == 0 { :land } else { :coast(Box.of(bits)) }
 }
 
 inline fn Patch.row(self, y: Int) -> u64 {

@@ -16,7 +16,7 @@ import ./wind_rows { WindRows, margin }
 pub type Source = file(io.File) | memory(List<u8>)
 
 // A thread takes a part of the file at a time, and reads it in windows that stay in its cache.
-pub data Portions { part_bytes: Int = 2 << 20, window_bytes: Int = 128 << 10 }
+pub data Portions { part_bytes: Int = 2 << 20, window_bytes: Int = 64 << 10 }
   where part_bytes >= 1, window_bytes >= 1
 
 // The settings before the chart, and those after it, each have to fit in this many bytes.
