@@ -2,94 +2,84 @@
 // and neighbors of the same kind are stored once. Smooth weather takes about 3 bits for each wind.
 import masks
 import cpu/filters
+import cpu/simd
 import ./ship { Wind }
 
-pub const group_size = 64
+const group_size = 64
+const piece_groups = 1024
+pub const piece_size = piece_groups * group_size
 
-// A bit is set for each of a group's winds that begins a run. The runs' kinds are at `start`.
-// The bits are in two halves, since a u64 would add four bytes of padding.
-type Group { low_bits: u32, high_bits: u32, start: u32 }
+// The first eight bytes have a bit for each of a group's winds that begins a run. The last two say
+// where the runs' kinds are.
+type Group = [u8; 10]
 
-// A bit for each forbidden wind in the group that begins at `index`.
-type Forbidden { index: Size, bits: u64 }
-
-const signpost_gap = 1024
-
-// A part of the list, which one thread can build by itself.
+// A part of the list. Its `kinds` end with a spare group, so that any group's can be read whole.
 pub type Piece {
-  pub readonly size: Size = 0,
-  groups: List<Group> = [],
-  kinds: List<u8> = [],
-  forbidden: List<Forbidden> = [],
-  forbidden_before: List<u32> = [],  // how many of those precede every 1024th wind
-  highest_allowed: u8 = 0,
+  size: Size,
+  groups: List<Group>,
+  kinds: List<u8>,
+  has_forbidden: [u64; piece_groups / 64],  // a bit for each group
+  highest_allowed: u8,
 }
 
-pub fn Piece.new() -> Piece { Piece {} }
+// Packs the first `size` kinds, and leaves `kinds` in any state.
+pub simd fn Piece.pack(edit kinds: [u8], size: Size, forbidden_kind: u8) -> Piece {
+  require size <= piece_size, size.round_up(group_size) + group_size <= kinds.size
 
-// Only the last call may add a part of a group.
-pub simd fn Piece.add(edit self, kinds: [u8], forbidden_kind: u8) {
-  require @size % group_size == 0
-
-  var end = @kinds.size, highest = [u8(0); group_size]
-  @kinds.grow_by(kinds.size + group_size, 0)
-  for at in 0..kinds.size by group_size {
-    var row = [u8(0); group_size]
-    if at + group_size <= kinds.size {
-      for k in 0..group_size { row[k] = kinds[at + k] }
-    } else {
-      row = padded(kinds[at..])
-    }
-
-    var before = [u8(0); group_size]
+  // Kind 0 is a calm, which is never forbidden.
+  kinds[size..size.round_up(group_size)].fill(0)
+  var groups = List<Group>.filled(size.ceil_div(group_size), [0; 10]), end = 0
+  var has_forbidden = [u64(0); piece_groups / 64], highest = [u8(0); group_size]
+  for number, edit group in groups {
+    var row = [u8(0); group_size], before = [u8(0); group_size]
+    for k in 0..group_size { row[k] = kinds[number * group_size + k] }
     for k in 0..group_size {
       before[k] = if k > 0 { row[k - 1] } else { 0 }
     }
 
     begins = masks.bitmask_x64(k => row[k] != before[k]) | 1
-    @groups.push(Group {
-      low_bits: u32(begins & 0xffff_ffff),
-      high_bits: u32(begins >> 32),
-      start: u32(end),
-    })
+    group.store_le64(0, begins)
+    group.store_le16(8, u16(end))
 
-    end = filters.append_selected_u8(row, begins, edit @kinds, end)
-    if (@size + at) % signpost_gap == 0 { @forbidden_before.push(u32(@forbidden.size)) }
-    bits = masks.bitmask_x64(k => row[k] == forbidden_kind)
-    if bits != 0 { @forbidden.push(Forbidden { index: @size + at, bits }) }
+    // The runs never get ahead of the groups that have been read.
+    end = filters.append_selected_u8(row, begins, edit kinds, end)
+    forbidden = masks.bitmask_x64(k => row[k] == forbidden_kind)
+    has_forbidden[number / 64] |= u64(Int(forbidden != 0)) << (number % 64)
     for k in 0..group_size {
       highest[k] = if row[k] == forbidden_kind { highest[k] } else { max(highest[k], row[k]) }
     }
   }
 
-  @kinds.truncate(end)
-  @size += kinds.size
-  for kind in highest { @highest_allowed = max(@highest_allowed, kind) }
-}
-
-// Kind 0 is a calm, which is never forbidden.
-fn padded(kinds: [u8]) -> [u8; group_size] {
-  var row = [u8(0); group_size]
-  row[..kinds.size].copy_from(kinds)
-  row
-}
-
-pub fn Piece.shrink_to_fit(edit self) {
-  @groups.shrink_to_fit()
-  @kinds.shrink_to_fit()
-  @forbidden.shrink_to_fit()
+  Piece {
+    size,
+    groups,
+    kinds: copy kinds[..end + group_size],
+    has_forbidden,
+    highest_allowed: highest.max() else 0,
+  }
 }
 
 // Where in `kinds` this wind is.
 inline fn Piece.run_of(self, index: Size) -> Int {
   group = @groups[index / group_size]
-  begins = u64(group.high_bits) << 32 | group.low_bits
-  runs = (begins <<% (group_size - 1 - index % group_size)).count_ones()
-  Int(group.start) + runs - 1
+  runs = (group.load_le64(0) <<% (group_size - 1 - index % group_size)).count_ones()
+  Int(group.load_le16(8)) + runs - 1
 }
 
+// A bit for each of a group's winds that is of this kind.
+inline fn Piece.winds_of(self, number: Size, kind: u8) -> u64 {
+  begins = @groups[number].load_le64(0)
+  kinds = @kinds[@groups[number].load_le16(8)..][..group_size]
+  runs = masks.bitmask_x64(k => kinds[k] == kind)
+
+  // Subtracting the bit at which a run begins from the next run's sets the bits in between.
+  simd.deposit_bits(runs <<% 1, begins) -% simd.deposit_bits(runs, begins)
+}
+
+const signpost_gap = 4096
+
 // `starts` has the index of each piece's first wind, and then the size. `signposts` has the piece
-// that holds every 1024th wind.
+// that holds every 4096th wind.
 pub type PackedWinds {
   pub readonly examples: List<Wind>,
   pub readonly size: Size,
@@ -98,7 +88,7 @@ pub type PackedWinds {
   signposts: List<u32>,
 }
 
-// `examples` has a wind of each kind.
+// `examples` has a wind of each kind, and the forbidden kind is the last.
 pub fn PackedWinds.new(take examples: List<Wind>, take pieces: List<Piece>) -> PackedWinds {
   var starts: List<Size> = [0], signposts = List<u32>(), size: Size = 0
   for number, piece in pieces {
@@ -156,10 +146,15 @@ pub inline fn PackedWinds.each_forbidden(self, from: Size, to: Size, visit: fn(I
     start = @starts[number]
     if start >= to { return }
     piece = @pieces[number]
-    skipped = piece.forbidden_before.get(max(from - start, 0) / signpost_gap) else 0
-    for group in piece.forbidden[skipped..] {
-      if start + group.index >= to { return }
-      if start + group.index + group_size > from { visit(start + group.index, group.bits) }
+    first = max(from - start, 0) / group_size
+    end = min(to - start, piece.size).ceil_div(group_size)
+    for word in first / 64..end.ceil_div(64) {
+      var left = piece.has_forbidden[word] & (u64.max_value() <<% max(first - 64 * word, 0))
+      while left != 0 and 64 * word + masks.first_set_bit(left) < end {
+        group = 64 * word + masks.first_set_bit(left)
+        visit(start + group * group_size, piece.winds_of(group, u8(@examples.size - 1)))
+        left = masks.clear_first_set_bit(left)
+      }
     }
   }
 }

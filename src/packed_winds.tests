@@ -15,12 +15,16 @@ fn random_parts(seed: Int) -> List<List<u8>> {
 
 fn pack(parts: [List<u8>]) -> PackedWinds {
   pieces = parts.map(part => {
-    var piece = Piece()
-    for kinds in part.chunks(2 * group_size) { piece.add(kinds, forbidden_kind) }
-    piece
+    var kinds = part + List.filled(2 * group_size, forbidden_kind)
+    Piece.pack(edit kinds, part.size, forbidden_kind)
   })
 
-  PackedWinds([], pieces)
+  PackedWinds(List.filled(forbidden_kind + 1, Wind { from: 0, knots: 0 }), pieces)
+}
+
+test "a full piece has room for as many runs as winds" {
+  packed = pack([List.filled_by(piece_size, index => u8(index % 10))])
+  for index in piece_size - 200..piece_size { expect packed.kind_at(index) == index % 10 }
 }
 
 test "every kind reads back" (seed: u8) {

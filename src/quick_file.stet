@@ -80,7 +80,7 @@ fn read_chart(
   parts = cores.map(List.filled_by(height.ceil_div(part_rows), i => i * part_rows), first => {
     var window = List.filled(min(window_rows, patch_side) * stride + patch_side, u8(0))
     var band = List<Bits>.filled(width.ceil_div(patch_side), [0; patch_side])
-    var patches = List<Patch>()
+    var found = List<Patch>()
     for top in first..min(first + part_rows, height) by patch_side {
       rows = min(patch_side, height - top)
       for y in 0..rows by window_rows {
@@ -91,14 +91,16 @@ fn read_chart(
 
       for edit bits in band {
         bits[rows..].fill(0)
-        patches.push(Patch.of(bits))
+        found.push(Patch.of(bits))
       }
     }
 
-    patches
+    found
   })
 
-  (Chart { width, height, patches: parts.flatten() }, at + height * stride)
+  var patches = List<Patch>()
+  for part in take parts { patches.append(part) }
+  (Chart { width, height, patches }, at + height * stride)
 }
 
 // Sets `count` rows of a band of patches, from row `first` on. Returns false for any other text.
@@ -129,7 +131,7 @@ simd fn read_chart_rows(
 type Mark { minute: u32?, rows_before: u32 }
 
 // The lines that begin in one range of the forecast's bytes.
-type Part { marks: List<Mark>, rows: Int, piece: Piece, listed: List<Wind> }
+type Part { marks: List<Mark>, rows: Int, pieces: List<Piece>, listed: List<Wind> }
 
 fn read_parts(
   source: Source,
@@ -142,7 +144,10 @@ fn read_parts(
   part_bytes = min(portions.part_bytes, max((size - at) / 8, portions.window_bytes))
   starts = List.filled_by(max(size - at, 0).ceil_div(part_bytes), i => at + i * part_bytes)
   cores.map(starts, start => {
-    var winds = WindRows(columns, kinds), marks = List<Mark>(), rows: u32 = 0
+    // A wind takes at least four bytes, and the last row may run on past the part.
+    var winds = WindRows(columns, kinds, part_bytes / 4 + columns)
+    var marks = List<Mark>()
+    var rows: u32 = 0
     each_line(source, portions, start, min(start + part_bytes, size), (window, line_start) => {
       if winds.read(window, line_start) is some(next) {
         rows += 1
@@ -164,8 +169,8 @@ fn read_parts(
       line_start + bytes.size + 1
     })
 
-    (piece, listed) = winds.finish()
-    Part { marks, rows, piece, listed }
+    (pieces, listed) = winds.finish()
+    Part { marks, rows, pieces, listed }
   })
 }
 
@@ -230,7 +235,7 @@ fn join(take parts: List<Part>, kinds: WindKinds) -> Winds {
   listed.reserve(parts.sum(part => part.listed.size))
   for part in take parts {
     listed.extend(part.listed)
-    pieces.push(take part.piece)
+    pieces.append(take part.pieces)
   }
 
   if wind_rows.can_pack(kinds) {

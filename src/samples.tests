@@ -102,9 +102,8 @@ pub fn fine_ship() -> Ship {
 pub fn packed(forecast: Forecast, ship: Ship) -> Forecast {
   kinds = WindKinds(ship)
   pieces = forecast.winds.list().chunks(100).list().map(winds => {
-    var piece = Piece()
-    piece.add(winds.map(wind => u8(kinds.of(wind))), u8(kinds.forbidden()))
-    piece
+    var row = winds.map(wind => u8(kinds.of(wind))) + List.filled(128, u8(0))
+    Piece.pack(edit row, winds.size, u8(kinds.forbidden()))
   })
 
   Forecast { ..forecast, winds: :packed(PackedWinds(kinds.examples, pieces)) }

@@ -4,7 +4,7 @@ import masks
 import cpu/filters
 import cpu/simd
 import ./chart { Side }
-import ./packed_winds { Piece, group_size }
+import ./packed_winds { Piece, piece_size }
 import ./ship { Wind }
 import ./wind_kinds { WindKinds }
 
@@ -12,7 +12,6 @@ import ./wind_kinds { WindKinds }
 pub const margin = 64
 
 const lanes = 64
-const pack_after = 4096
 
 type Row = [u8; lanes]
 
@@ -21,7 +20,7 @@ type Row = [u8; lanes]
 // number of them, and adds 10 degrees to the rest.
 type Lookups { by_knots: [Row; 2], by_rest: [Row; 2], by_hundreds: [u8; 16], forbidden: u8 }
 
-// Collects winds in `piece` if their kinds fit in a byte, and otherwise in `listed`.
+// Collects winds in `pieces` if their kinds fit in a byte, and otherwise in `listed`.
 pub type WindRows {
   columns: Side,
   lookups: Lookups?,
@@ -33,20 +32,21 @@ pub type WindRows {
 
   unpacked: List<u8>,  // only the first `unpacked_count` are kinds
   unpacked_count: Size = 0,
-  piece: Piece = Piece(),
+  pieces: List<Piece> = [],
   listed: List<Wind> = [],
 }
 
 pub fn can_pack(kinds: WindKinds) -> Bool { kinds.examples.size <= 256 }
 
-pub fn WindRows.new(columns: Side, kinds: WindKinds) -> WindRows {
+// At most `most_winds` will be added.
+pub fn WindRows.new(columns: Side, kinds: WindKinds, most_winds: Size) -> WindRows {
   numbers = List.filled(2 * columns + 2 * lanes, u8(0))
   WindRows {
     columns,
     lookups: if can_pack(kinds) { lookups_for(kinds) } else { none },
     rests: numbers,
     tags: numbers,
-    unpacked: List.filled(pack_after + columns + lanes, 0),
+    unpacked: List.filled(min(most_winds, piece_size) + columns + 2 * lanes, 0),
   }
 }
 
@@ -111,19 +111,19 @@ pub fn WindRows.add(edit self, winds: [Wind], kinds: WindKinds) {
 }
 
 // One of the two is empty.
-pub fn WindRows.finish(take self) -> (Piece, List<Wind>) {
-  if @lookups is some(lookups) { @piece.add(@unpacked[..@unpacked_count], lookups.forbidden) }
-  @piece.shrink_to_fit()
-  (take @piece, take @listed)
+pub fn WindRows.finish(take self) -> (List<Piece>, List<Wind>) {
+  if @lookups is some(lookups) { @pack(lookups.forbidden) }
+  (take @pieces, take @listed)
 }
 
 inline fn WindRows.count_row(edit self, forbidden: u8) {
   @unpacked_count += @columns
-  if @unpacked_count < pack_after { return }
-  packed = @unpacked_count.round_down(group_size)
-  @piece.add(@unpacked[..packed], forbidden)
-  @unpacked_count -= packed
-  @unpacked.copy_items(packed, 0, @unpacked_count)
+  if @unpacked_count + @columns > piece_size { @pack(forbidden) }
+}
+
+fn WindRows.pack(edit self, forbidden: u8) {
+  @pieces.push(Piece.pack(edit @unpacked, @unpacked_count, forbidden))
+  @unpacked_count = 0
 }
 
 const tens: [u8; 16] = [0, 10, 20, 30, 40, 50, 60, 70, 80, 90, 0, 0, 0, 0, 0, 0]

@@ -7,11 +7,11 @@ import ./ship { Ship }
 // Reads one line, and returns its winds. The packed ones are examples of their kinds.
 fn read_line(kinds: WindKinds, columns: Side, line: [u8]) -> List<Wind>? {
   text = concat(["1".repeat(margin), "\n", line, "\n", "1/".repeat(margin)])
-  var rows = WindRows(columns, kinds)
+  var rows = WindRows(columns, kinds, columns)
   next = try rows.read(text, margin + 1)
   expect next == margin + line.size + 2
-  (piece, listed) = rows.finish()
-  packed = PackedWinds(kinds.examples, [piece])
+  (pieces, listed) = rows.finish()
+  packed = PackedWinds(kinds.examples, pieces)
   listed + List.filled_by(packed.size, index => packed.examples[packed.kind_at(index)])
 }
 
