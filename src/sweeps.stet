@@ -48,29 +48,33 @@ inline fn spread_in_open(
 
   top = along_both_ways(earliest(ready[0], seeds[Int(Edge.north)]), pace, in_block)
   bottom = along_both_ways(earliest(ready[height - 1], seeds[Int(Edge.south)]), pace, in_block)
-  var last = earliest(top, from_ends(seeds, 0, eastward, westward))
-  reached[0] = last
-  if is_blank {
-    for y in 1..height {
-      last = next_row(from_ends(seeds, y, eastward, westward), last, south_west, south, south_east)
-      reached[y] = last
+  var down = earliest(top, from_ends(seeds, 0, eastward, westward))
+  var up = earliest(bottom, from_ends(seeds, height - 1, eastward, westward))
+  reached[0] = down
+  reached[height - 1] = up
+
+  // Each row waits for the one before, so the two sweeps run side by side, and pass in the middle.
+  for y in 1..height.ceil_div(2) {
+    z = height - 1 - y
+    var upper = from_ends(seeds, y, eastward, westward)
+    var lower = from_ends(seeds, z, eastward, westward)
+    if not is_blank {
+      upper = earliest(upper, along_both_ways(ready[y], pace, in_block))
+      lower = earliest(lower, along_both_ways(ready[z], pace, in_block))
     }
-  } else {
-    for y in 1..height {
-      row = earliest(
-        along_both_ways(ready[y], pace, in_block),
-        from_ends(seeds, y, eastward, westward),
-      )
-      last = next_row(row, last, south_west, south, south_east)
-      reached[y] = last
-    }
+
+    down = next_row(upper, down, south_west, south, south_east)
+    up = next_row(lower, up, north_west, north, north_east)
+    reached[y] = down
+    reached[z] = if y == z { earliest(down, up) } else { up }
   }
 
-  last = earliest(last, bottom)
-  reached[height - 1] = last
-  for y in reverse 0..height - 1 {
-    last = next_row(reached[y], last, north_west, north, north_east)
-    reached[y] = last
+  for z in height.ceil_div(2)..height {
+    y = height - 1 - z
+    down = next_row(reached[z], down, south_west, south, south_east)
+    up = next_row(reached[y], up, north_west, north, north_east)
+    reached[z] = down
+    reached[y] = up
   }
 }
 
