@@ -136,7 +136,9 @@ const tags_by_digit: Row = arrays.filled_by(k => u8(min(k % 16 * 64, 255)))
 // Stores a number for each separator, up to the first byte that can't be in a row. Returns where
 // that is, if there were `count` numbers of up to three digits. An empty one gets a rest above 99.
 inline fn split(text: [u8], start: Size, count: Size, edit rests: [u8], edit tags: [u8]) -> Size? {
-  var at = start, found = 0, digits_before: u64 = 0
+  require start >= 3, count + lanes <= rests.size, count + lanes <= tags.size
+
+  var at = start, found: Size = 0
   while found < count {
     bytes = text[at - 3..at + lanes]
 
@@ -154,19 +156,20 @@ inline fn split(text: [u8], start: Size, count: Size, edit rests: [u8], edit tag
       tag[k] = tag[k].saturating_add(bytes[k + 3])
     }
 
-    digits = masks.bitmask_x64(k => bytes[k + 3] >= '0')
-    pairs = digits & (digits <<% 1 | digits_before >> 63)
-    fourth_digits = pairs & (pairs <<% 2 | (digits_before & digits_before <<% 1) >> 62)
-    others = masks.bitmask_x64(k => bytes[k + 3] -% ' ' > '9' - ' ') | fourth_digits
-    _ = filters.append_selected_u8(rest, ~digits, edit rests, found)
-    next = filters.append_selected_u8(tag, ~digits, edit tags, found)
+    separators = masks.bitmask_x64(k => bytes[k + 3] < '0')
+    others = masks.bitmask_x64(k => {
+      is_fourth_digit = third[k] | (bytes[k + 2] -% '0') | (bytes[k + 3] -% '0') < 128
+      is_fourth_digit | (bytes[k + 3] -% ' ' > '9' - ' ')
+    })
+
+    _ = filters.append_selected_u8(rest, separators, edit rests, found)
+    next = filters.append_selected_u8(tag, separators, edit tags, found)
     if others != 0 {
-      found += (~digits & (others ^ (others - 1))).count_ones()
+      found += (separators & (others ^ (others - 1))).count_ones()
       return if found == count { at + others.trailing_zeros() } else { none }
     }
 
     found = next
-    digits_before = digits
     at += lanes
   }
 
