@@ -3,6 +3,8 @@
 import ./ship { Wind }
 import ./voyage { Voyage }
 
+const turns = [(0, -1), (1, -1), (1, 0), (1, 1), (0, 1), (-1, 1), (-1, 0), (-1, -1)]
+
 pub fn earliest_arrival(voyage: Voyage) -> Int? {
   goal = (Int(voyage.goal.x), Int(voyage.goal.y))
   positions(voyage, until_goal: true).find_where(cells => cells.has(goal))
@@ -18,21 +20,64 @@ pub fn positions(voyage: Voyage, until_goal: Bool = false) -> List<Set<(Int, Int
     if until_goal and reached[minute].has((Int(voyage.goal.x), Int(voyage.goal.y))) { break }
     for (x, y) in copy reached[minute] {
       reached[minute + 1].add((x, y))
-      for turn, (dx, dy) in [(0, -1), (1, -1), (1, 0), (1, 1), (0, 1), (-1, 1), (-1, 0), (-1, -1)] {
+      for turn, (dx, dy) in turns {
         arrival = minute + (leg_minutes(voyage, x, y, minute, turn * 45) else continue)
-        is_safe = every t in minute..=arrival {
-          is_open(voyage, x, y, t)
-            and is_open(voyage, x + dx, y, t)
-            and is_open(voyage, x, y + dy, t)
-            and is_open(voyage, x + dx, y + dy, t)
-        }
-
-        if is_safe { reached[arrival].add((x + dx, y + dy)) }
+        if is_safe(voyage, x, y, dx, dy, minute, arrival) { reached[arrival].add((x + dx, y + dy)) }
       }
     }
   }
 
   reached
+}
+
+// A leg's first cell, and the minutes at which it begins and ends.
+pub data Step { x: Int, y: Int, departure: Int, arrival: Int }
+
+// Of the best routes, the one that the program prints. Going back from the goal, it takes the first
+// heading that fits, leaves as late as it can, and has reached that cell as early as it can.
+pub fn route(voyage: Voyage) -> List<Step>? {
+  reached = positions(voyage, until_goal: true)
+  var x = Int(voyage.goal.x), y = Int(voyage.goal.y), steps = List<Step>()
+  var minute = try reached.find_where(cells => cells.has((x, y)))
+  while minute > 0 {
+    step = last_step(voyage, reached, x, y, minute)
+    steps.insert(0, step)
+    (x, y, minute) = (step.x, step.y, step.departure)
+    while minute > 0 and reached[minute - 1].has((x, y)) { minute -= 1 }
+  }
+
+  steps
+}
+
+fn last_step(
+  voyage: Voyage,
+  reached: [Set<(Int, Int)>],
+  to_x: Int,
+  to_y: Int,
+  arrival: Int,
+) -> Step {
+  for turn, (dx, dy) in turns {
+    x = to_x - dx
+    y = to_y - dy
+    for departure in reverse 0..arrival {
+      if not reached[departure].has((x, y)) { continue }
+      if leg_minutes(voyage, x, y, departure, turn * 45) == arrival - departure
+          and is_safe(voyage, x, y, dx, dy, departure, arrival) {
+        return Step { x, y, departure, arrival }
+      }
+    }
+  }
+
+  panic("some leg ends there")
+}
+
+fn is_safe(voyage: Voyage, x: Int, y: Int, dx: Int, dy: Int, departure: Int, arrival: Int) -> Bool {
+  every minute in departure..=arrival {
+    is_open(voyage, x, y, minute)
+      and is_open(voyage, x + dx, y, minute)
+      and is_open(voyage, x, y + dy, minute)
+      and is_open(voyage, x + dx, y + dy, minute)
+  }
 }
 
 fn wind_at(voyage: Voyage, x: Int, y: Int, minute: Int) -> Wind {

@@ -1,7 +1,8 @@
 // Small voyages that several modules' tests use.
 import random
 import ./chart { Cell, Chart }
-import ./forecast { Forecast }
+import ./forecast { Forecast, max_minutes }
+import ./invent
 import ./packed_winds { PackedWinds, Piece }
 import ./ship { Hundredths, Ship, SpeedRow, Wind }
 import ./voyage { Voyage }
@@ -107,4 +108,45 @@ pub fn packed(forecast: Forecast, ship: Ship) -> Forecast {
   })
 
   Forecast { ..forecast, winds: :packed(PackedWinds(kinds.examples, pieces)) }
+}
+
+// A voyage from end to end of a long strait, with wide zones and open water. Its legs take from a
+// minute to many hours, and its forecast may be as long as any can be.
+pub fn random_strait(seed: Int) -> Voyage {
+  var rng = random.new(seed)
+  long = rng.between(40, 140)
+  short = rng.between(1, 6)
+  (width, height) = if rng.below(2) == 0 { (long, short) } else { (short, long) }
+  land_percent = rng.choice([0, 0, 3, 10]) else 0
+  var water = List.filled_by(width * height, _ => rng.below(100) >= land_percent)
+  water[0] = true
+  water[water.size - 1] = true
+  ends: [Cell] = [cell(0, 0), cell(width - 1, height - 1)]
+  first = rng.below(2)
+
+  miles = rng.choice([10, 30, 300, 1500, 6000]) else 1
+  zone_cells = rng.choice([5, 20, 62, 70, 200]) else 1
+  columns = width.ceil_div(zone_cells)
+  rows = height.ceil_div(zone_cells)
+  periods = rng.between(2, 40)
+  winds = List.filled_by(periods * rows * columns, _ => Wind {
+    from: u16(rng.below(361)),
+    knots: u8(rng.between(5, 35)),
+  })
+
+  Voyage {
+    ship: invent.sloop(),
+    chart: Chart.of_cells(width, height, water),
+    cell_miles: Hundredths.units(miles),
+    forecast: Forecast {
+      zone_cells,
+      columns,
+      rows,
+      period_minutes: min(miles * long / 2, max_minutes) / periods,
+      periods,
+      winds: :listed(winds),
+    },
+    start: ends[first],
+    goal: ends[1 - first],
+  }
 }

@@ -1,5 +1,5 @@
-import ./plain
-import ./samples { drawn, random_voyage }
+import ./plain { Step }
+import ./samples { drawn, packed, random_strait, random_voyage }
 
 const one_thread = Tuning { threads: 1, tile_cells: 100, mailbox_capacity: 1 }
 
@@ -35,6 +35,20 @@ test "the arrival is the plain search's" (seed: u32) {
   }
 }
 
+test "the route is the plain search's, leg for leg" (seed: u32) {
+  for variant in 0..5 {
+    voyage = random_voyage(Int(seed) * 5 + variant, 8)
+    steps = find_route(voyage, one_thread).route?.legs.map(leg => Step {
+      x: leg.from.x,
+      y: leg.from.y,
+      departure: leg.departure,
+      arrival: leg.arrival,
+    })
+
+    expect steps == plain.route(voyage)
+  }
+}
+
 // With numbers this small, most moves are mailed and most mailboxes are full.
 type Few = Int where 1 <= it <= 4
 
@@ -58,6 +72,23 @@ test "on a chart of several blocks, the sweeps give the same route as single leg
   voyage = random_voyage(seed, 45)
   expect find_route(voyage, one_thread).route
     == find_route(voyage, Tuning { ..one_thread, tile_cells: 1 }).route
+}
+
+test "wide blocks, long legs and packed winds give the same route as single legs" (
+  seed: u32,
+  mailbox_capacity: Few,
+) {
+  voyage = random_strait(seed)
+  quick = Voyage { ..voyage, forecast: packed(voyage.forecast, voyage.ship) }
+  tuning = Tuning { threads: 2, tile_cells: none, mailbox_capacity }
+  expect find_route(quick, tuning).route
+    == find_route(voyage, Tuning { ..one_thread, tile_cells: 1 }).route
+}
+
+test mail_limits {
+  4096, 40 => (40, 102)
+  7, 40    => (7, 1)
+  1, 1     => (1, 1)
 }
 
 // The best route leaves the straight line, so a slow candidate can reach the goal before it does.

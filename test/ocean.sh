@@ -1,0 +1,23 @@
+#!/bin/sh
+# Runs the built program, $PROGRAM, on an ocean of 80 million cells, by each of its ways of reading.
+set -eu
+
+# The checksum is of the route that a search of one cell at a time found.
+expect_route() {
+  "$PROGRAM" route "$@" > out
+  [ "$(sed '/^arrival/q' out | cksum)" = "1446495197 414352" ] || { tail -n 12 out; exit 1; }
+}
+
+"$PROGRAM" invent --width 10000 --height 8000 > sea
+expect_route sea
+expect_route sea --threads 1
+cat sea | expect_route
+
+# A named pipe can only be opened once.
+mkfifo pipe
+cat sea > pipe &
+expect_route pipe
+
+# An indented row leaves the chart to the plain reader.
+sed '100s/^/ /' sea > indented
+expect_route indented
