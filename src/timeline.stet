@@ -29,15 +29,15 @@ pub fn Timeline.new() -> Timeline { Timeline {} }
 
 // Gets ready for questions about this minute and later ones.
 pub inline fn Timeline.turn_to(edit self, sea: Sea, zone: Size, minute: Minute) {
-  if zone == @zone and minute >= @begins and @runs.last() is some(last) and minute < last.until {
-    return
-  }
+  if zone == @zone and minute >= @begins { return }
 
+  // Going back in the same zone reads its periods again. Doubling their number keeps that rare.
   period_minutes = u32(sea.voyage.forecast.period_minutes)
+  already_read = if zone == @zone { @next_period - @begins / period_minutes } else { 0 }
   @zone = zone
-  @next_period = minute / period_minutes
+  @next_period = max(Int(minute / period_minutes) - already_read, 0)
   @open_pace = no_pace
-  @begins = minute - minute % period_minutes
+  @begins = u32(@next_period * period_minutes)
   @runs.clear()
   @current = 0
   @stalled_until = [0; 8]
@@ -46,13 +46,18 @@ pub inline fn Timeline.turn_to(edit self, sea: Sea, zone: Size, minute: Minute) 
 
 // The minute has to be in the forecast.
 pub inline fn Timeline.run_at(edit self, sea: Sea, minute: Minute) -> Run {
-  while @current > 0 and @runs[@current - 1].until > minute { @current -= 1 }
-  while @runs[@current].until <= minute {
-    @current += 1
-    if @current == @runs.size { @extend(sea) }
+  if @runs[@current].until <= minute or (@current > 0 and @runs[@current - 1].until > minute) {
+    @seek(sea, minute)
   }
 
   @runs[@current]
+}
+
+// Most often the next run is wanted.
+fn Timeline.seek(edit self, sea: Sea, minute: Minute) {
+  while @runs[@runs.size - 1].until <= minute { @extend(sea) }
+  is_next = @runs[@current].until <= minute and @runs[@current + 1].until > minute
+  @current = if is_next { @current + 1 } else { @runs.partition_point(run => run.until <= minute) }
 }
 
 // The first minute from `from` on at which the ship can leave on this heading. If that isn't before

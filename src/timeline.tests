@@ -25,3 +25,12 @@ test "it finds the next chance to sail a heading" {
   timeline.turn_to(sea, 1, 0)
   expect timeline.next_chance(sea, :east, 130, 360) == 360
 }
+
+test "it can go back to before where it began" {
+  sea = Sea(voyage, 9)
+  var timeline = Timeline()
+  for (minute, until) in [(300, 360), (250, 300), (0, 120), (130, 240)] {
+    timeline.turn_to(sea, 0, u32(minute))
+    expect timeline.run_at(sea, u32(minute)).until == until
+  }
+}
