@@ -43,14 +43,14 @@ pub fn Forecast.end(self) -> Minute { u32(@periods * @period_minutes) }
 
 pub fn Forecast.zone_count(self) -> Int { @rows * @columns }
 
-pub fn Forecast.wind_in_zone(self, zone: Int, period: Int) -> Wind {
-  @winds.at(period * @zone_count() + zone)
-}
-
 pub fn Forecast.zone_at(self, x: Int, y: Int) -> Int {
   y / @zone_cells * @columns + x / @zone_cells
 }
 
+pub fn Forecast.wind_in_period(self, x: Int, y: Int, period: Int) -> Wind {
+  @winds.at(period * @zone_count() + @zone_at(x, y))
+}
+
 pub fn Forecast.wind_at(self, x: Int, y: Int, minute: Int) -> Wind {
-  @wind_in_zone(@zone_at(x, y), minute / @period_minutes)
+  @wind_in_period(x, y, minute / @period_minutes)
 }

@@ -13,10 +13,10 @@ pub type Route { pub readonly legs: List<Leg> }
 
 // Returns none unless the ship can safely sail these legs from the start to the goal.
 pub fn Route.checked(voyage: Voyage, take legs: List<Leg>) -> Route? {
-  tested claim if result is some(route) { route.legs == old legs }
+  claim if result is some(route) { route.legs == old legs }
 
   // The legs join up, from the start to the goal, and none is quicker or slower than the ship.
-  tested claim if result is some(route) {
+  claim if result is some(route) {
     cell_after(voyage, route.legs, route.legs.size) == voyage.goal and every i, leg in route.legs {
       leg.from == cell_after(voyage, route.legs, i)
         and leg.departure >= minute_after(route.legs, i)
@@ -28,7 +28,7 @@ pub fn Route.checked(voyage: Voyage, take legs: List<Leg>) -> Route? {
   }
 
   // Wherever the ship is, at any minute, there is water and the wind is within its limit.
-  tested claim if result is some(route) {
+  claim if result is some(route) {
     is_harmless(voyage, voyage.start.x, voyage.start.y, 0)
       and every i, leg in route.legs { is_harmless_leg(voyage, minute_after(route.legs, i), leg) }
   }
@@ -59,7 +59,7 @@ spec fn is_harmless_leg(voyage: Voyage, since: Int, leg: Leg) -> Bool {
 spec fn is_harmless(voyage: Voyage, x: u16, y: u16, minute: Int) -> Bool {
   voyage.chart.is_water(x, y)
     and 0 <= minute < voyage.forecast.end()
-    and voyage.forecast.wind_at(x, y, minute).knots <= voyage.ship.wind_limit
+    and voyage.forecast.wind_in_period(x, y, minute / voyage.forecast.period_minutes).knots <= voyage.ship.wind_limit
 }
 
 fn cell_after(voyage: Voyage, legs: [Leg], count: Int) -> Cell {
@@ -72,7 +72,7 @@ fn minute_after(legs: [Leg], count: Int) -> Minute {
 
 // Whether a ship that has been in `cell` from minute `since` can wait for this leg and sail it.
 fn can_sail(voyage: Voyage, cell: Cell, since: Minute, leg: Leg) -> Bool {
-  tested claim if result { is_harmless_leg(voyage, since, leg) }
+  claim if result { is_harmless_leg(voyage, since, leg) }
 
   Leg { from, to, heading, departure, arrival } = leg
   from == cell
@@ -87,15 +87,14 @@ fn can_sail(voyage: Voyage, cell: Cell, since: Minute, leg: Leg) -> Bool {
 }
 
 fn stays_open(voyage: Voyage, x: u16, y: u16, first: Minute, last: Minute) -> Bool {
-  tested claim if result {
+  claim if result {
     every minute in first..=last { is_harmless(voyage, x, y, minute) }
   }
 
   forecast = voyage.forecast
-  zone = forecast.zone_at(x, y)
   voyage.chart.is_water(x, y)
     and last < forecast.end()
     and every period in Int(first) / forecast.period_minutes..=Int(last) / forecast.period_minutes {
-      not voyage.ship.forbids(forecast.wind_in_zone(zone, period))
+      not voyage.ship.forbids(forecast.wind_in_period(x, y, period))
     }
 }
