@@ -115,10 +115,9 @@ pub inline fn Crossing.sail(
 }
 
 // Whether the fastest leg of all would improve on `best`, if it began at `now` or later.
-inline fn Crossing.can_improve(self, best: Line, now: Minute, fastest_leg: u32) -> Bool {
+inline fn Crossing.can_improve(self, best: Line, now: Minute, fastest_leg: Minute) -> Bool {
   masks.bitmask_x64(k => {
-    max(min(@ready[0][k], min(@ready[1][k], @ready[2][k])), now) + min(fastest_leg, never_minute)
-      < best[k]
+    max(min(@ready[0][k], min(@ready[1][k], @ready[2][k])), now) + fastest_leg < best[k]
   }) != 0
 }
 
@@ -142,7 +141,7 @@ inline fn Crossing.next_chance(
 }
 
 // No leg that begins at or after the returned minute can improve on `best`.
-inline fn last_useful(ready: Line, best: Line, now: Minute, fastest_leg: u32) -> Minute {
+inline fn last_useful(ready: Line, best: Line, now: Minute, fastest_leg: Minute) -> Minute {
   var last: Minute = 0
   for k in 0..lanes {
     last =

@@ -1,16 +1,20 @@
 // The heuristic of A*: how long the rest of a voyage takes at the very least.
 import ./chart { Cell, Heading }
+import ./forecast { Minute }
 
 // No leg along a cell's side is quicker than `side` minutes, and none across it than `diagonal`.
-pub type Estimate { pub readonly goal: Cell, pub readonly side: u32, pub readonly diagonal: u32 }
-  where side <= diagonal <= 2 * Int(side)
+pub type Estimate {
+  pub readonly goal: Cell,
+  pub readonly side: Minute,
+  pub readonly diagonal: Minute,
+} where side <= diagonal <= 2 * Int(side)
 
-pub fn Estimate.new(goal: Cell, fastest_side: u32, fastest_diagonal: u32) -> Estimate {
+pub fn Estimate.new(goal: Cell, fastest_side: Minute, fastest_diagonal: Minute) -> Estimate {
   claim result.goal == goal and result.side <= fastest_side and result.diagonal <= fastest_diagonal
 
   // Diagonals can zigzag along a row, and two sides can replace a diagonal.
   side = min(fastest_side, fastest_diagonal)
-  Estimate { goal, side, diagonal: u32(min(Int(fastest_diagonal), 2 * Int(side))) }
+  Estimate { goal, side, diagonal: Minute(min(Int(fastest_diagonal), 2 * Int(side))) }
 }
 
 pub inline fn Estimate.minutes_from(self, cell: Cell) -> Int {

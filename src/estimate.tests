@@ -1,6 +1,6 @@
 import ./samples { cell }
 
-fn minutes_to_go(x: Int, y: Int, fastest_side: u32, fastest_diagonal: u32) -> Int {
+fn minutes_to_go(x: Int, y: Int, fastest_side: Minute, fastest_diagonal: Minute) -> Int {
   Estimate(cell(5, 5), fastest_side, fastest_diagonal).minutes_from(cell(x, y))
 }
 

@@ -1,5 +1,4 @@
 // How long the ship's legs take in each wind that the forecast has.
-import arrays
 import ./blocks { lanes }
 import ./chart { Heading }
 import ./forecast { Minute, Winds, max_minutes }
@@ -38,7 +37,12 @@ pub data Pace {
 }
 
 pub fn Pace.new(legs: Legs) -> Pace {
-  direct = arrays.map(legs, minutes => u8(min(minutes, far)))
+  var direct = [far; 8], short_legs = [far; 8]
+  for i, minutes in legs {
+    if minutes < far { direct[i] = u8(minutes) }
+    if minutes <= max_short_leg { short_legs[i] = u8(minutes) }
+  }
+
   shortcuts = find_shortcuts(direct)
   var eastward = [far; lanes], westward = [far; 2 * lanes]
   for cells in 0..lanes {
@@ -46,7 +50,6 @@ pub fn Pace.new(legs: Legs) -> Pace {
     westward[lanes - 1 - cells] = minutes_along_row(shortcuts, :west, cells)
   }
 
-  short_legs = arrays.map(direct, minutes => if minutes > max_short_leg { far } else { minutes })
   has_long_legs = legs.any(minutes => max_short_leg < minutes < never_minute)
   Pace { legs, direct, shortcuts, short_legs, has_long_legs, eastward, westward }
 }

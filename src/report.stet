@@ -8,7 +8,7 @@ import ./searcher { Traffic }
 
 pub fn text(outcome: Outcome) -> Text {
   var answer = match outcome.route {
-    some(route) => route_text(route.legs)
+    some(route) => route_text(route.legs, route.arrival())
     none => "no route reaches the goal before the forecast ends\n"
   }
 
@@ -17,8 +17,7 @@ pub fn text(outcome: Outcome) -> Text {
 }
 
 // A route can have 100,000 lines, so this lines up its columns without making a table first.
-fn route_text(legs: [Leg]) -> Text {
-  arrival = legs.last()?.arrival else 0
+fn route_text(legs: [Leg], arrival: Minute) -> Text {
   until_width = max("until".size, digits_in(arrival))
   var from_width = "from".size
   for leg in legs { from_width = max(from_width, width_of(leg.from)) }

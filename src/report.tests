@@ -54,5 +54,5 @@ test "a route's columns line up as a table's would" (seed: u32) {
     }
   })
 
-  expect route_text(legs) == plain_route_text(legs)
+  expect route_text(legs, now) == plain_route_text(legs)
 }

@@ -59,7 +59,8 @@ spec fn is_harmless_leg(voyage: Voyage, since: Int, leg: Leg) -> Bool {
 spec fn is_harmless(voyage: Voyage, x: u16, y: u16, minute: Int) -> Bool {
   voyage.chart.is_water(x, y)
     and 0 <= minute < voyage.forecast.end()
-    and voyage.forecast.wind_in_period(x, y, minute / voyage.forecast.period_minutes).knots <= voyage.ship.wind_limit
+    and voyage.forecast.wind_in_period(x, y, minute / voyage.forecast.period_minutes).knots
+      <= voyage.ship.wind_limit
 }
 
 fn cell_after(voyage: Voyage, legs: [Leg], count: Int) -> Cell {

@@ -1,5 +1,4 @@
 // Reads a forecast's rows of winds, 64 bytes at a time.
-import arrays
 import masks
 import cpu/filters
 import cpu/simd
@@ -130,8 +129,14 @@ const tens: [u8; 16] = [0, 10, 20, 30, 40, 50, 60, 70, 80, 90, 0, 0, 0, 0, 0, 0]
 
 // A shuffle looks up each 16 lanes in a table of their own, and gives 0 for an index of 128 or
 // more. More than three hundreds make a tag that no separator has.
-const tens_by_digit: Row = arrays.filled_by(k => tens[k % 16])
-const tags_by_digit: Row = arrays.filled_by(k => u8(min(k % 16 * 64, 255)))
+const tens_by_digit = shuffle_table(10)
+const tags_by_digit = shuffle_table(64)
+
+fn shuffle_table(unit: Int) -> Row {
+  var table: Row = [0; lanes]
+  for k in 0..lanes { table[k] = u8(min(k % 16 * unit, 255)) }
+  table
+}
 
 // Stores a number for each separator, up to the first byte that can't be in a row. Returns where
 // that is, if there were `count` numbers of up to three digits. An empty one gets a rest above 99.
