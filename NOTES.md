@@ -24,3 +24,6 @@ SPEC.md is a short brief, so these were decided here.
 - A ship that starts at its goal arrives at minute 0.
 - The voyage is over on arrival, so later weather at the goal doesn't matter.
 - The traffic is printed even if there is no route.
+- Of several equally early routes, the same one is always printed. Going back from the goal, it takes
+  the first heading that fits, clockwise from north.
+- A letter counts as full, so a mailbox may hold its mail back with fewer candidates than its limit.
