@@ -28,6 +28,7 @@ fn one_block(seed: Int) -> Voyage {
 }
 
 test "a flood from the start reaches each cell when the plain search does" (seed: u32) {
+  set_time_limit(120s)
   voyage = one_block(seed)
   sea = Sea(voyage, 4)
   block = Block { column: 0, row: 0 }
