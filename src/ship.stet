@@ -1,4 +1,5 @@
 // A ship's speed table, and how many minutes it takes to cross a cell.
+import ./chart { Heading }
 
 pub type Hundredths = Decimal(2)
 pub type Knots = Hundredths where 0 <= it <= 1000
@@ -25,15 +26,51 @@ pub fn rises_from_zero(steps: [u8]) -> Bool {
 pub fn Ship.forbids(self, wind: Wind) -> Bool { wind.knots > @wind_limit }
 
 pub fn Ship.speed(self, course: Bearing, wind: Wind) -> Knots {
+  claim never panics
+
+  // It's the table's entry in the last row and the last column that the wind reaches.
+  claim every row in 0..@rows.size {
+    every column in 0..@winds.size {
+      if @is_row_for(row, angle_between(course, wind.from)) and @is_column_for(column, wind.knots) {
+        result == @rows[row].speeds[column]
+      }
+    }
+  }
+
   angle = angle_between(course, wind.from)
-  row = @rows.last_where(row => row.angle <= angle) else panic("the first angle is 0")
+  row = @rows.find_last_where(row => row.angle <= angle) else panic("the first angle is 0")
   column = @winds.find_last_where(knots => knots <= wind.knots) else panic("the first wind is 0")
-  row.speeds[column]
+  @rows[row].speeds[column]
 }
 
-fn angle_between(a: Bearing, b: Bearing) -> Angle {
+spec fn Ship.is_row_for(self, row: Int, angle: Int) -> Bool {
+  0 <= row < @rows.size
+    and @rows[row].angle <= angle
+    and every later in row + 1..@rows.size { @rows[later].angle > angle }
+}
+
+spec fn Ship.is_column_for(self, column: Int, knots: Int) -> Bool {
+  0 <= column < @winds.size
+    and @winds[column] <= knots
+    and every later in column + 1..@winds.size { @winds[later] > knots }
+}
+
+pub fn angle_between(a: Bearing, b: Bearing) -> Angle {
+  // Turning by this much, to one side or the other, leads from one bearing to the other.
+  claim (a + result - b) % 360 == 0 or (a - result - b) % 360 == 0
+
   apart = (Int(a) - Int(b)).abs()
   u8(min(apart, 360 - apart))
+}
+
+// Two winds are the same to a ship if it forbids both, or else allows both and makes the same speed
+// in them on every heading.
+pub spec fn Ship.is_same_wind(self, a: Wind, b: Wind) -> Bool {
+  if a.knots > @wind_limit or b.knots > @wind_limit {
+    a.knots > @wind_limit and b.knots > @wind_limit
+  } else {
+    every heading: Heading { @speed(heading.degrees, a) == @speed(heading.degrees, b) }
+  }
 }
 
 // Whether `minutes` at `speed` cover a cell's side or its diagonal. Both distances are squared, so

@@ -1,47 +1,149 @@
 // A speed table only has steps, so most winds are the same to a ship as many others. A *kind* is a
 // set of winds that give the same speed on every heading. All forbidden winds are one kind.
-import ./ship { Bearing, Ship, Wind }
+import ./chart { Heading }
+import ./ship { Bearing, Ship, Wind, angle_between }
 
 // The headings are this far apart, so the steps in a wind's direction repeat at this angle.
 const heading_degrees = 45
 
 // A wind's kind is the sum of an entry in `by_knots` and one in `by_direction`, or else the last.
 pub type WindKinds {
+  pub readonly ship: Ship,
   pub readonly by_knots: List<u32>,
   pub readonly by_direction: List<u32>,
   pub readonly examples: List<Wind>,  // one of each kind
 }
+  claim @by_knots.size == 256 and @by_direction.size == 361 and @examples.size >= 2
 
-pub fn WindKinds.new(ship: Ship) -> WindKinds {
-  var sectors: List<Bearing> = [0], by_direction: List<u32> = [0]
-  for from in 1..=360 {
-    if begins_sector(ship, from) { sectors.push(u16(from)) }
-    by_direction.push(u32(sectors.size - 1))
+  // The last kind has the forbidden winds, and no others.
+  claim every knots in 0..256 {
+    every from in 0..361 {
+      (@by_knots[knots] + @by_direction[from] >= @examples.size - 1) == (knots > @ship.wind_limit)
+    }
   }
 
+  // Any wind is the same to the ship as the example of its kind.
+  claim every wind: Wind {
+    @ship.is_same_wind(
+      wind,
+      @examples[min(@by_knots[wind.knots] + @by_direction[wind.from], @examples.size - 1)],
+    )
+  }
+
+pub fn WindKinds.new(ship: Ship) -> WindKinds {
+  claim result.ship == ship
+
+  (sectors, by_direction) = find_sectors(ship)
   columns = ship.winds.filter(knots => knots <= ship.wind_limit)
-  var examples = columns.flat_map(knots => sectors.map(from => Wind { from, knots }))
-  examples.push(Wind { from: 0, knots: 255 })
-  by_knots = List.filled_by(256, knots => {
-    column = if knots > ship.wind_limit { columns.size } else { columns.count(k => k <= knots) - 1 }
-    u32(column * sectors.size)
+  var examples = List.filled_by(columns.size * sectors.size, kind => Wind {
+    from: sectors[kind % sectors.size],
+    knots: columns[kind / sectors.size],
   })
 
-  WindKinds { by_knots, by_direction, examples }
+  examples.push(Wind { from: 0, knots: 255 })
+  by_knots = List.filled_by(256, knots => u32(column_of(ship, columns, u8(knots)) * sectors.size))
+  prove every wind: Wind {
+    if wind.knots <= ship.wind_limit {
+      examples[by_knots[wind.knots] + by_direction[wind.from]] == Wind {
+        from: sectors[by_direction[wind.from]],
+        knots: columns[column_of(ship, columns, wind.knots)],
+      }
+    }
+  }
+
+  prove every wind: Wind {
+    ship.is_same_wind(
+      wind,
+      examples[min(by_knots[wind.knots] + by_direction[wind.from], examples.size - 1)],
+    )
+  } by {
+    same_steps_same_speed(
+      ship,
+      wind,
+      examples[min(by_knots[wind.knots] + by_direction[wind.from], examples.size - 1)],
+    )
+  }
+
+  WindKinds { ship, by_knots, by_direction, examples }
 }
 
 // If the ship's limit is 255 knots, no wind is of this kind.
 pub fn WindKinds.forbidden(self) -> Int { @examples.size - 1 }
 
 pub inline fn WindKinds.of(self, wind: Wind) -> Int {
+  claim never panics
+
   min(Int(@by_knots[wind.knots]) + @by_direction[wind.from], @forbidden())
+}
+
+// `columns` has the table's winds that are allowed. A forbidden wind comes after all of them.
+fn column_of(ship: Ship, columns: [u8], knots: u8) -> Size {
+  proved require columns == ship.winds.filter(first => first <= ship.wind_limit)
+  claim never panics
+  claim if knots > ship.wind_limit {
+    result == columns.size
+  } else {
+    result < columns.size
+      and columns[result] <= knots
+      and has_same_column(ship, knots, columns[result])
+  }
+
+  if knots > ship.wind_limit { return columns.size }
+  columns.find_last_where(first => first <= knots) else panic("the first wind is 0")
+}
+
+// Returns the first direction of each sector, and each direction's sector.
+fn find_sectors(ship: Ship) -> (List<Bearing>, List<u32>) {
+  claim 1 <= result.0.size <= 361 and result.1.size == 361
+  claim every from, sector in result.1 {
+    sector < result.0.size and has_same_rows(ship, u16(from), result.0[sector])
+  }
+
+  var sectors: List<Bearing> = [0], by_direction: List<u32> = [0]
+  for from in 1..361 {
+    invariant 1 <= sectors.size <= from and by_direction.size == from
+    invariant by_direction[from - 1] == sectors.size - 1
+    invariant every earlier, sector in by_direction {
+      sector < sectors.size and has_same_rows(ship, u16(earlier), sectors[sector])
+    }
+
+    if begins_sector(ship, from) { sectors.push(u16(from)) }
+    by_direction.push(u32(sectors.size - 1))
+  }
+
+  (sectors, by_direction)
 }
 
 // Whether some heading uses another row of the table in this wind than in one a degree before.
 fn begins_sector(ship: Ship, from: Int) -> Bool {
+  require 1 <= from <= 360
+  claim result or has_same_rows(ship, u16(from), u16(from - 1))
+
   ship.rows.any(row => {
     row.angle > 0
       and ((from - row.angle) % heading_degrees == 0
         or (from - 1 + row.angle) % heading_degrees == 0)
   })
+}
+
+// On every heading, winds from these two directions reach the same rows of the table.
+spec fn has_same_rows(ship: Ship, a: Bearing, b: Bearing) -> Bool {
+  every heading: Heading {
+    every row in ship.rows {
+      (row.angle <= angle_between(heading.degrees, a))
+        == (row.angle <= angle_between(heading.degrees, b))
+    }
+  }
+}
+
+spec fn has_same_column(ship: Ship, a: u8, b: u8) -> Bool {
+  every first in ship.winds { (first <= a) == (first <= b) }
+}
+
+proof fn same_steps_same_speed(ship: Ship, a: Wind, b: Wind) {
+  claim if has_same_rows(ship, a.from, b.from) and has_same_column(ship, a.knots, b.knots) {
+    every heading: Heading {
+      ship.speed(heading.degrees, a) == ship.speed(heading.degrees, b)
+    }
+  }
 }
