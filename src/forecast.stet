@@ -22,7 +22,7 @@ pub fn Winds.count(self) -> Size {
 pub fn Winds.at(self, index: Size) -> Wind {
   match self {
     :listed(winds) => winds[index]
-    :packed(winds) => winds.examples[winds.kind_at(index)]
+    :packed(winds) => winds.kinds.examples[winds.kind_at(index)]
   }
 }
 

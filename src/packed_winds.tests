@@ -1,6 +1,14 @@
 import random
+import ./ship { Ship, SpeedRow }
 
 const forbidden_kind: u8 = 9
+
+// To this ship, a wind's kind is its knots, up to the forbidden kind.
+const by_knots = WindKinds(Ship {
+  wind_limit: forbidden_kind - 1,
+  winds: List.filled_by(forbidden_kind, knots => u8(knots)),
+  rows: [SpeedRow { angle: 0, speeds: List.filled(forbidden_kind, 1) }],
+})
 
 // Runs of random lengths, cut into pieces that may be empty.
 fn random_parts(seed: Int) -> List<List<u8>> {
@@ -13,13 +21,14 @@ fn random_parts(seed: Int) -> List<List<u8>> {
   })
 }
 
-fn pack(parts: [List<u8>]) -> PackedWinds {
-  pieces = parts.map(part => {
-    var kinds = part + List.filled(2 * group_size, forbidden_kind)
-    Piece.pack(edit kinds, part.size, forbidden_kind)
-  })
+fn piece_of(part: [u8]) -> Piece {
+  var kinds = part + List.filled(2 * group_size, forbidden_kind)
+  winds = part.map(knots => Wind { from: 0, knots })
+  Piece.pack(edit kinds, part.size, forbidden_kind, proof_only(winds), proof_only(by_knots))
+}
 
-  PackedWinds(List.filled(forbidden_kind + 1, Wind { from: 0, knots: 0 }), pieces)
+fn pack(parts: [List<u8>]) -> PackedWinds {
+  PackedWinds(by_knots, parts.map(part => piece_of(part)))
 }
 
 test "a full piece has room for as many runs as winds" {

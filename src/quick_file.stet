@@ -140,6 +140,10 @@ fn read_parts(
   columns: Side,
   kinds: WindKinds,
 ) -> List<Part> {
+  claim if succeeds {
+    every part in result { is_packed_by(part.pieces, kinds) }
+  }
+
   size = source.size()
   part_bytes = min(portions.part_bytes, max((size - at) / 8, portions.window_bytes))
   starts = List.filled_by(max(size - at, 0).ceil_div(part_bytes), i => at + i * part_bytes)
@@ -149,6 +153,8 @@ fn read_parts(
     var marks = List<Mark>()
     var rows: u32 = 0
     each_line(source, portions, start, min(start + part_bytes, size), (window, line_start) => {
+      invariant winds.kinds == kinds
+
       if winds.read(window, line_start) is some(next) {
         rows += 1
         return next
@@ -230,19 +236,23 @@ fn count_periods(parts: [Part], rows: Side, period_minutes: Int) -> Int {
   periods
 }
 
+spec fn is_packed_by(pieces: [Piece], kinds: WindKinds) -> Bool {
+  every piece in pieces { piece.kinds == kinds }
+}
+
 fn join(take parts: List<Part>, kinds: WindKinds) -> Winds {
+  proved require every part in parts { is_packed_by(part.pieces, kinds) }
+
   var pieces = List<Piece>(), listed = List<Wind>()
   listed.reserve(parts.sum(part => part.listed.size))
   for part in take parts {
+    invariant is_packed_by(pieces, kinds)
+
     listed.extend(part.listed)
     pieces.append(take part.pieces)
   }
 
-  if wind_rows.can_pack(kinds) {
-    :packed(PackedWinds(kinds.examples, pieces))
-  } else {
-    :listed(listed)
-  }
+  if wind_rows.can_pack(kinds) { :packed(PackedWinds(kinds, pieces)) } else { :listed(listed) }
 }
 
 fn Source.size(self) -> Size {

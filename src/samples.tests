@@ -102,12 +102,13 @@ pub fn fine_ship() -> Ship {
 // The forecast as the quick reader leaves it, in pieces of 100 winds.
 pub fn packed(forecast: Forecast, ship: Ship) -> Forecast {
   kinds = WindKinds(ship)
-  pieces = forecast.winds.list().chunks(100).list().map(winds => {
-    var row = winds.map(wind => u8(kinds.of(wind))) + List.filled(128, u8(0))
-    Piece.pack(edit row, winds.size, u8(kinds.forbidden()))
-  })
+  pieces = forecast.winds.list().chunks(100).list().map(winds => piece_of(winds, kinds))
+  Forecast { ..forecast, winds: :packed(PackedWinds(kinds, pieces)) }
+}
 
-  Forecast { ..forecast, winds: :packed(PackedWinds(kinds.examples, pieces)) }
+fn piece_of(winds: [Wind], kinds: WindKinds) -> Piece {
+  var row = winds.map(wind => u8(kinds.of(wind))) + List.filled(128, u8(0))
+  Piece.pack(edit row, winds.size, u8(kinds.forbidden()), proof_only(winds), proof_only(kinds))
 }
 
 // A voyage from end to end of a long strait, with wide zones and open water. Its legs take from a

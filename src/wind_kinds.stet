@@ -22,6 +22,9 @@ pub type WindKinds {
     }
   }
 
+  // The sectors repeat every 90 degrees.
+  claim @by_direction[0] == 0 and repeats(@by_direction)
+
   // Any wind is the same to the ship as the example of its kind.
   claim every wind: Wind {
     @ship.is_same_wind(
@@ -95,6 +98,7 @@ fn column_of(ship: Ship, columns: [u8], knots: u8) -> Size {
 // Returns the first direction of each sector, and each direction's sector.
 fn find_sectors(ship: Ship) -> (List<Bearing>, List<u32>) {
   claim 1 <= result.0.size <= 361 and result.1.size == 361
+  claim result.1[0] == 0 and repeats(result.1)
   claim every from, sector in result.1 {
     sector < result.0.size and has_same_rows(ship, u16(from), result.0[sector])
   }
@@ -102,7 +106,11 @@ fn find_sectors(ship: Ship) -> (List<Bearing>, List<u32>) {
   var sectors: List<Bearing> = [0], by_direction: List<u32> = [0]
   for from in 1..361 {
     invariant 1 <= sectors.size <= from and by_direction.size == from
-    invariant by_direction[from - 1] == sectors.size - 1
+    invariant by_direction[0] == 0 and by_direction[from - 1] == sectors.size - 1
+    invariant every earlier in 1..from {
+      by_direction[earlier] == by_direction[earlier - 1] + Int(has_step_at(ship, earlier))
+    }
+
     invariant every earlier, sector in by_direction {
       sector < sectors.size and has_same_rows(ship, u16(earlier), sectors[sector])
     }
@@ -111,12 +119,24 @@ fn find_sectors(ship: Ship) -> (List<Bearing>, List<u32>) {
     by_direction.push(u32(sectors.size - 1))
   }
 
+  prove every from in 1..271 { has_step_at(ship, from + 90) == has_step_at(ship, from) }
+  prove every from in 0..271 {
+    by_direction[from + 90] == by_direction[from] + by_direction[90]
+  }
+
   (sectors, by_direction)
+}
+
+spec fn repeats(by_direction: [u32]) -> Bool {
+  by_direction.size == 361 and every from in 0..271 {
+    by_direction[from + 90] == by_direction[from] + by_direction[90]
+  }
 }
 
 // Whether some heading uses another row of the table in this wind than in one a degree before.
 fn begins_sector(ship: Ship, from: Int) -> Bool {
   require 1 <= from <= 360
+  claim result == has_step_at(ship, from)
   claim result or has_same_rows(ship, u16(from), u16(from - 1))
 
   ship.rows.any(row => {
@@ -124,6 +144,13 @@ fn begins_sector(ship: Ship, from: Int) -> Bool {
       and ((from - row.angle) % heading_degrees == 0
         or (from - 1 + row.angle) % heading_degrees == 0)
   })
+}
+
+spec fn has_step_at(ship: Ship, from: Int) -> Bool {
+  any row in ship.rows {
+    row.angle > 0
+      and ((from - row.angle).floor_mod(45) == 0 or (from - 1 + row.angle).floor_mod(45) == 0)
+  }
 }
 
 // On every heading, winds from these two directions reach the same rows of the table.

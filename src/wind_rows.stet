@@ -19,6 +19,22 @@ type Row = [u8; lanes]
 // number of them, and adds 10 degrees to the rest.
 type Lookups { by_knots: [Row; 2], by_rest: [Row; 2], by_hundreds: [u8; 16], forbidden: u8 }
 
+spec fn Lookups.are_for(self, kinds: WindKinds) -> Bool {
+  @forbidden == kinds.forbidden()
+    and (every i in 0..2 * lanes { @by_knots[i / lanes][i % lanes] == kinds.by_knots[i] })
+    and (every i in 0..2 * lanes { @by_rest[i / lanes][i % lanes] == kinds.by_direction[i] })
+    and every i in 0..4 { @by_hundreds[i] == kinds.by_direction[90 * i] }
+}
+
+// Whether these numbers are a wind that the vector code can read.
+spec fn is_wind(hundreds: u8, rest: u8, knots: u8) -> Bool {
+  rest < 100 and knots < 100 and 100 * hundreds + rest <= 360
+}
+
+spec fn wind_of(hundreds: u8, rest: u8, knots: u8) -> Wind {
+  Wind { from: u16(min(100 * hundreds + rest, 360)), knots }
+}
+
 // Collects winds in `pieces` if their kinds fit in a byte, and otherwise in `listed`.
 pub type WindRows {
   columns: Side,
@@ -33,12 +49,24 @@ pub type WindRows {
   unpacked_count: Size = 0,
   pieces: List<Piece> = [],
   listed: List<Wind> = [],
+
+  pub readonly kinds: ProofOnly<WindKinds>,
+  waiting: ProofOnly<List<Wind>> = proof_only([]),  // the winds whose kinds are in `unpacked`
+}
+  claim if @lookups is some(lookups) { lookups.are_for(@kinds) }
+  claim @waiting.size == @unpacked_count and are_kinds_of(@unpacked, @waiting, @kinds)
+  claim every piece in @pieces { piece.kinds == @kinds }
+
+spec fn are_kinds_of(unpacked: [u8], winds: [Wind], kinds: WindKinds) -> Bool {
+  winds.size <= unpacked.size and every i, wind in winds { unpacked[i] == kinds.of(wind) }
 }
 
 pub fn can_pack(kinds: WindKinds) -> Bool { kinds.examples.size <= 256 }
 
 // At most `most_winds` will be added.
 pub fn WindRows.new(columns: Side, kinds: WindKinds, most_winds: Size) -> WindRows {
+  claim result.kinds == kinds
+
   numbers = List.filled(2 * columns + 2 * lanes, u8(0))
   WindRows {
     columns,
@@ -46,6 +74,7 @@ pub fn WindRows.new(columns: Side, kinds: WindKinds, most_winds: Size) -> WindRo
     rests: numbers,
     tags: numbers,
     unpacked: List.filled(min(most_winds, piece_size) + columns + 2 * lanes, 0),
+    kinds: proof_only(kinds),
   }
 }
 
@@ -53,13 +82,21 @@ pub fn WindRows.new(columns: Side, kinds: WindKinds, most_winds: Size) -> WindRo
 // adds nothing, unless the line is just the right number of winds below 100 knots, with single
 // spaces between them. The byte before the line has to be a line feed.
 pub simd fn WindRows.read(edit self, text: [u8], at: Size) -> Size? {
+  claim @kinds == old @kinds
+
   end = try split(text, at, 2 * @columns, edit @rests, edit @tags)
   line_feed = if text[end] == '\r' { end + 1 } else { end }
   if text[line_feed] != '\n' or @tags[2 * @columns - 1] != text[end] { return none }
 
   var wrong: u64 = 0
   listed_before = @listed.size
+  var found: ProofOnly<List<Wind>> = proof_only([])
   for first in 0..@columns by lanes {
+    invariant found.size == min(first, @columns) and are_kinds_of(@unpacked, @waiting, @kinds)
+    invariant if wrong == 0 and @lookups is not none {
+      are_kinds_of(@unpacked, @waiting + found, @kinds)
+    }
+
     (degrees, knots) = pairs_at(@rests, 2 * first)
     (slashes, spaces) = pairs_at(@tags, 2 * first)
     var hundreds: Row = [0; lanes]
@@ -76,8 +113,14 @@ pub simd fn WindRows.read(edit self, text: [u8], at: Size) -> Size? {
     before_last = if first + lanes < @columns { in_row } else { in_row >> 1 }
     wrong |= before_last & masks.bitmask_x64(k => spaces[k] != ' ')
 
+    prove if wrong == 0 {
+      every k in 0..count { is_wind(hundreds[k], degrees[k], knots[k]) }
+    }
+
+    found =
+      proof_only(found + range_list(0, count).map(k => wind_of(hundreds[k], degrees[k], knots[k])))
     if @lookups is some(lookups) {
-      kinds = lookups.kinds(hundreds, degrees, knots)
+      kinds = lookups.kinds(hundreds, degrees, knots, @kinds)
       edit target = @unpacked[@unpacked_count + first..][..lanes]
       for k in 0..lanes { target[k] = kinds[k] }
     } else if wrong == 0 {
@@ -90,7 +133,7 @@ pub simd fn WindRows.read(edit self, text: [u8], at: Size) -> Size? {
     return none
   }
 
-  if @lookups is some(lookups) { @count_row(lookups.forbidden) }
+  if @lookups is some(lookups) { @count_row(lookups.forbidden, found) }
   line_feed + 1
 }
 
@@ -103,25 +146,38 @@ fn list_winds(hundreds: Row, degrees: Row, knots: Row, count: Int, edit listed: 
 // Adds a row that was read some other way.
 pub fn WindRows.add(edit self, winds: [Wind], kinds: WindKinds) {
   require winds.size == @columns
+  proved require kinds == @kinds
+  claim @kinds == old @kinds
 
   if @lookups is none { return @listed.extend(winds) }
   for i, wind in winds { @unpacked[@unpacked_count + i] = u8(kinds.of(wind)) }
-  @count_row(u8(kinds.forbidden()))
+  @count_row(u8(kinds.forbidden()), proof_only(winds))
 }
 
 // One of the two is empty.
 pub fn WindRows.finish(take self) -> (List<Piece>, List<Wind>) {
+  claim every piece in result.0 { piece.kinds == old @kinds }
+
   if @lookups is some(lookups) { @pack(lookups.forbidden) }
   (take @pieces, take @listed)
 }
 
-inline fn WindRows.count_row(edit self, forbidden: u8) {
+inline fn WindRows.count_row(edit self, forbidden: u8, row: ProofOnly<List<Wind>>) {
+  proved require forbidden == @kinds.forbidden()
+  proved require row.size == @columns and are_kinds_of(@unpacked, @waiting + row, @kinds)
+  claim @kinds == old @kinds
+
+  @waiting = proof_only(@waiting + row)
   @unpacked_count += @columns
   if @unpacked_count + @columns > piece_size { @pack(forbidden) }
 }
 
 fn WindRows.pack(edit self, forbidden: u8) {
-  @pieces.push(Piece.pack(edit @unpacked, @unpacked_count, forbidden))
+  proved require forbidden == @kinds.forbidden()
+  claim @kinds == old @kinds
+
+  @pieces.push(Piece.pack(edit @unpacked, @unpacked_count, forbidden, @waiting, @kinds))
+  @waiting = proof_only([])
   @unpacked_count = 0
 }
 
@@ -191,7 +247,20 @@ inline fn pairs_at(bytes: [u8], at: Size) -> (Row, Row) {
 }
 
 // Lanes past the end of a row hold any numbers, and get any kinds.
-inline fn Lookups.kinds(self, hundreds: Row, rests: Row, knots: Row) -> Row {
+inline fn Lookups.kinds(
+  self,
+  hundreds: Row,
+  rests: Row,
+  knots: Row,
+  plain: ProofOnly<WindKinds>,
+) -> Row {
+  proved require @are_for(plain)
+  claim every k in 0..lanes {
+    if is_wind(hundreds[k], rests[k], knots[k]) {
+      result[k] == plain.of(wind_of(hundreds[k], rests[k], knots[k]))
+    }
+  }
+
   var degrees: Row = [0; lanes], kinds: Row = [0; lanes]
   for k in 0..lanes {
     degrees[k] = rests[k].saturating_add(tens[Int(hundreds[k] & 15)])
@@ -209,6 +278,10 @@ inline fn Lookups.kinds(self, hundreds: Row, rests: Row, knots: Row) -> Row {
 }
 
 inline fn look_up(table: [Row; 2], indexes: Row) -> Row {
+  claim every k in 0..lanes {
+    if indexes[k] < 2 * lanes { result[k] == table[indexes[k] / lanes][indexes[k] % lanes] }
+  }
+
   low = table[0]
   high = table[1]
   var from_low: Row = [0; lanes], found: Row = [0; lanes]
@@ -222,6 +295,8 @@ inline fn look_up(table: [Row; 2], indexes: Row) -> Row {
 }
 
 fn lookups_for(kinds: WindKinds) -> Lookups {
+  claim result.are_for(kinds)
+
   var by_knots = [[u8(0); lanes]; 2], by_rest = [[u8(0); lanes]; 2], by_hundreds = [u8(0); 16]
   for i in 0..2 * lanes {
     by_knots[i / lanes][i % lanes] = u8(kinds.by_knots[i])

@@ -11,8 +11,8 @@ fn read_line(kinds: WindKinds, columns: Side, line: [u8]) -> List<Wind>? {
   next = try rows.read(text, margin + 1)
   expect next == margin + line.size + 2
   (pieces, listed) = rows.finish()
-  packed = PackedWinds(kinds.examples, pieces)
-  listed + List.filled_by(packed.size, index => packed.examples[packed.kind_at(index)])
+  packed = PackedWinds(kinds, pieces)
+  listed + List.filled_by(packed.size, index => kinds.examples[packed.kind_at(index)])
 }
 
 fn line_of(winds: [Wind]) -> Text { winds.map(wind => "{wind.from}/{wind.knots}").join(" ") }
