@@ -81,6 +81,8 @@ pub fn Chart.of_cells(width: Side, height: Side, water: [Bool]) -> Chart {
 
 // Whatever lies off the chart counts as land.
 pub fn Chart.is_water(self, x: Int, y: Int) -> Bool {
+  claim never panics
+
   0 <= x < @width
     and 0 <= y < @height
     and (@patch(x / patch_side, y / patch_side).row(y % patch_side) >> (x % patch_side)) & 1 == 1

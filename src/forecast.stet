@@ -2,7 +2,7 @@
 // periods, and each zone has one wind for each period.
 import ./chart { Side }
 import ./packed_winds { PackedWinds }
-import ./ship { Wind }
+import ./ship { Ship, Wind }
 
 pub const max_minutes = 1_000_000  // Nearly two years.
 
@@ -19,7 +19,29 @@ pub fn Winds.count(self) -> Size {
   }
 }
 
+// The winds as they were given, before any was packed.
+pub spec fn Winds.given(self) -> [Wind] {
+  match self {
+    :listed(winds) => winds
+    :packed(winds) => winds.given
+  }
+}
+
+// Packed winds only suit the ship that they were packed for.
+pub fn Winds.suit(self, ship: Ship) -> Bool {
+  match self {
+    :listed(_) => true
+    :packed(winds) => winds.kinds.ship == ship
+  }
+}
+
 pub fn Winds.at(self, index: Size) -> Wind {
+  claim index < @given().size
+  claim match self {
+    :listed(_) => result == @given()[index]
+    :packed(winds) => winds.kinds.ship.is_same_wind(@given()[index], result)
+  }
+
   match self {
     :listed(winds) => winds[index]
     :packed(winds) => winds.kinds.examples[winds.kind_at(index)]
@@ -49,8 +71,4 @@ pub fn Forecast.zone_at(self, x: Int, y: Int) -> Int {
 
 pub fn Forecast.wind_in_period(self, x: Int, y: Int, period: Int) -> Wind {
   @winds.at(period * @zone_count() + @zone_at(x, y))
-}
-
-pub fn Forecast.wind_at(self, x: Int, y: Int, minute: Int) -> Wind {
-  @wind_in_period(x, y, minute / @period_minutes)
 }

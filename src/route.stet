@@ -14,26 +14,9 @@ pub type Route { pub readonly legs: List<Leg> }
 // Returns none unless the ship can safely sail these legs from the start to the goal.
 pub fn Route.checked(voyage: Voyage, take legs: List<Leg>) -> Route? {
   claim if result is some(route) { route.legs == old legs }
+  claim (result is not none) == is_route(voyage, old legs)
 
-  // The legs join up, from the start to the goal, and none is quicker or slower than the ship.
-  claim if result is some(route) {
-    cell_after(voyage, route.legs, route.legs.size) == voyage.goal and every i, leg in route.legs {
-      leg.from == cell_after(voyage, route.legs, i)
-        and leg.departure >= minute_after(route.legs, i)
-        and leg.to.x - leg.from.x == leg.heading.dx
-        and leg.to.y - leg.from.y == leg.heading.dy
-        and voyage.leg_minutes(leg.from, leg.heading, leg.departure) is some(minutes)
-        and leg.arrival == leg.departure + minutes
-    }
-  }
-
-  // Wherever the ship is, at any minute, there is water and the wind is within its limit.
-  claim if result is some(route) {
-    is_harmless(voyage, voyage.start.x, voyage.start.y, 0)
-      and every i, leg in route.legs { is_harmless_leg(voyage, minute_after(route.legs, i), leg) }
-  }
-
-  if not stays_open(voyage, voyage.start.x, voyage.start.y, 0, 0) { return none }
+  if not voyage.is_open(voyage.start.x, voyage.start.y, 0) { return none }
   verdicts = parallel.filled_by(legs.size, i => {
     can_sail(voyage, cell_after(voyage, legs, i), minute_after(legs, i), legs[i])
   })
@@ -43,24 +26,45 @@ pub fn Route.checked(voyage: Voyage, take legs: List<Leg>) -> Route? {
   Route { legs }
 }
 
-pub fn Route.arrival(self) -> Minute { minute_after(@legs, @legs.size) }
+pub fn Route.arrival(self) -> Minute {
+  claim result == if @legs.last() is some(leg) { leg.arrival } else { 0 }
 
-// This covers the wait from minute `since`, and then all of the cells that the leg touches.
-spec fn is_harmless_leg(voyage: Voyage, since: Int, leg: Leg) -> Bool {
-  (every minute in since..=leg.departure { is_harmless(voyage, leg.from.x, leg.from.y, minute) })
-    and every minute in leg.departure..=leg.arrival {
-      is_harmless(voyage, leg.from.x, leg.from.y, minute)
-        and is_harmless(voyage, leg.from.x, leg.to.y, minute)
-        and is_harmless(voyage, leg.to.x, leg.from.y, minute)
-        and is_harmless(voyage, leg.to.x, leg.to.y, minute)
+  minute_after(@legs, @legs.size)
+}
+
+// The legs join up, from the start to the goal, and each keeps the rules.
+pub spec fn is_route(voyage: Voyage, legs: [Leg]) -> Bool {
+  voyage.is_harmless(voyage.start.x, voyage.start.y, 0)
+    and (legs.last()?.to else voyage.start) == voyage.goal
+    and every i, leg in legs {
+      if i == 0 {
+        leg.from == voyage.start and is_fair_wait(voyage, 0, leg)
+      } else {
+        leg.from == legs[i - 1].to and is_fair_wait(voyage, legs[i - 1].arrival, leg)
+      } and is_fair_leg(voyage, leg)
     }
 }
 
-spec fn is_harmless(voyage: Voyage, x: u16, y: u16, minute: Int) -> Bool {
-  voyage.chart.is_water(x, y)
-    and 0 <= minute < voyage.forecast.end()
-    and voyage.forecast.wind_in_period(x, y, minute / voyage.forecast.period_minutes).knots
-      <= voyage.ship.wind_limit
+// The ship can stay where the leg begins, from minute `since` until it leaves.
+pub spec fn is_fair_wait(voyage: Voyage, since: Int, leg: Leg) -> Bool {
+  since <= leg.departure
+    and every minute in since..=leg.departure { voyage.is_harmless(leg.from.x, leg.from.y, minute) }
+}
+
+// The leg is neither quicker nor slower than the ship. In all of the cells that it touches, at any
+// minute, there is water and the wind is within the ship's limit.
+pub spec fn is_fair_leg(voyage: Voyage, leg: Leg) -> Bool {
+  leg.to.x - leg.from.x == leg.heading.dx
+    and leg.to.y - leg.from.y == leg.heading.dy
+    and leg.departure < leg.arrival
+    and voyage.given_leg_minutes(leg.from, leg.heading, leg.departure) is some(minutes)
+    and leg.arrival == leg.departure + minutes
+    and every minute in leg.departure..=leg.arrival {
+      voyage.is_harmless(leg.from.x, leg.from.y, minute)
+        and voyage.is_harmless(leg.from.x, leg.to.y, minute)
+        and voyage.is_harmless(leg.to.x, leg.from.y, minute)
+        and voyage.is_harmless(leg.to.x, leg.to.y, minute)
+    }
 }
 
 fn cell_after(voyage: Voyage, legs: [Leg], count: Int) -> Cell {
@@ -73,29 +77,17 @@ fn minute_after(legs: [Leg], count: Int) -> Minute {
 
 // Whether a ship that has been in `cell` from minute `since` can wait for this leg and sail it.
 fn can_sail(voyage: Voyage, cell: Cell, since: Minute, leg: Leg) -> Bool {
-  claim if result { is_harmless_leg(voyage, since, leg) }
+  claim result
+    == (leg.from == cell and is_fair_wait(voyage, since, leg) and is_fair_leg(voyage, leg))
 
   Leg { from, to, heading, departure, arrival } = leg
   from == cell
     and Int(to.x) == Int(from.x) + heading.dx
     and Int(to.y) == Int(from.y) + heading.dy
     and since <= departure < arrival
-    and stays_open(voyage, from.x, from.y, since, arrival)
-    and stays_open(voyage, to.x, to.y, departure, arrival)
-    and stays_open(voyage, from.x, to.y, departure, arrival)
-    and stays_open(voyage, to.x, from.y, departure, arrival)
+    and voyage.stays_open(from.x, from.y, since, arrival)
+    and voyage.stays_open(to.x, to.y, departure, arrival)
+    and voyage.stays_open(from.x, to.y, departure, arrival)
+    and voyage.stays_open(to.x, from.y, departure, arrival)
     and voyage.leg_minutes(from, heading, departure) == Int(arrival) - departure
-}
-
-fn stays_open(voyage: Voyage, x: u16, y: u16, first: Minute, last: Minute) -> Bool {
-  claim if result {
-    every minute in first..=last { is_harmless(voyage, x, y, minute) }
-  }
-
-  forecast = voyage.forecast
-  voyage.chart.is_water(x, y)
-    and last < forecast.end()
-    and every period in Int(first) / forecast.period_minutes..=Int(last) / forecast.period_minutes {
-      not voyage.ship.forbids(forecast.wind_in_period(x, y, period))
-    }
 }

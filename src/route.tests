@@ -1,11 +1,16 @@
-import ./samples { cell, drawn }
+import ./samples { cell, drawn, packed }
 
 fn leg(x: Int, y: Int, heading: Heading, departure: Minute, arrival: Minute) -> Leg {
   Leg { from: cell(x, y), to: cell(x + heading.dx, y + heading.dy), heading, departure, arrival }
 }
 
+// The verdict has to be the same when the winds are packed.
 fn passes(rows: [Str], periods: [Str], legs: [Leg]) -> Bool {
-  Route.checked(drawn(rows, periods), legs) is not none
+  listed = drawn(rows, periods)
+  route = Route.checked(listed, legs)
+  expect Route.checked(Voyage { ..listed, forecast: packed(listed.forecast, listed.ship) }, legs)
+    == route
+  route is not none
 }
 
 test "a route with a wait passes, and arrives when its last leg does" {

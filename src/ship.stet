@@ -83,6 +83,8 @@ spec fn covers(minutes: Int, speed: Knots, side: Miles, is_diagonal: Bool) -> Bo
 
 // Returns none if the ship makes no way.
 pub fn minutes_to_cross(side: Miles, is_diagonal: Bool, speed: Knots) -> Int? {
+  claim never panics
+
   // The time is rounded up to a whole minute, and no further.
   claim (result is none) == (speed == 0)
   claim if result is some(minutes) {

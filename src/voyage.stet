@@ -1,7 +1,7 @@
 // The problem to solve, and its rules in their plainest form.
 import ./chart { Cell, Chart, Heading }
-import ./forecast { Forecast }
-import ./ship { Miles, Ship }
+import ./forecast { Forecast, Minute }
+import ./ship { Miles, Ship, Wind }
 
 // The ship is at `start` at minute 0.
 pub data Voyage {
@@ -14,18 +14,75 @@ pub data Voyage {
 }
   where forecast.columns == chart.width.ceil_div(forecast.zone_cells),
     forecast.rows == chart.height.ceil_div(forecast.zone_cells),
+    forecast.winds.suit(ship),
     chart.is_water(start.x, start.y),
     chart.is_water(goal.x, goal.y)
 
+// The wind that the forecast was given for a cell in a period, if it has one. The rules below are
+// about these winds, and not about the stand-ins that the program stores.
+pub spec fn Voyage.given_wind(self, x: Int, y: Int, period: Int) -> Wind? {
+  row = period * @forecast.rows + y / @forecast.zone_cells
+  @forecast.winds.given().get(row * @forecast.columns + x / @forecast.zone_cells)
+}
+
+// There is water in this cell, and at this minute its wind is known and within the ship's limit.
+pub spec fn Voyage.is_harmless(self, x: Int, y: Int, minute: Int) -> Bool {
+  @chart.is_water(x, y)
+    and 0 <= minute < @forecast.periods * @forecast.period_minutes
+    and @given_wind(x, y, minute / @forecast.period_minutes) is some(wind)
+    and wind.knots <= @ship.wind_limit
+}
+
+// How long the speed table says that a leg takes, if the ship can sail it at all.
+pub spec fn Voyage.given_leg_minutes(self, from: Cell, heading: Heading, departure: Int) -> Int? {
+  wind = try @given_wind(from.x, from.y, departure / @forecast.period_minutes)
+  ship.minutes_to_cross(@cell_miles, heading.is_diagonal(), @ship.speed(heading.degrees, wind))
+}
+
 // Whether the ship may be in a cell at a minute.
 pub fn Voyage.is_open(self, x: Int, y: Int, minute: Int) -> Bool {
+  claim result == @is_harmless(x, y, minute)
+
   @chart.is_water(x, y)
     and 0 <= minute < @forecast.end()
-    and not @ship.forbids(@forecast.wind_at(x, y, minute))
+    and not @ship.forbids(@wind_in_period(x, y, minute / @forecast.period_minutes))
+}
+
+// Whether it may be there at every minute from `first` to `last`.
+pub fn Voyage.stays_open(self, x: Int, y: Int, first: Minute, last: Minute) -> Bool {
+  require first <= last
+  claim result == every minute in first..=last { @is_harmless(x, y, minute) }
+
+  if not @chart.is_water(x, y) or last >= @forecast.end() { return false }
+  period_minutes = @forecast.period_minutes
+  for period in Int(first) / period_minutes..Int(last) / period_minutes + 1 {
+    invariant every minute in first..=last {
+      minute / period_minutes >= period or @is_harmless(x, y, minute)
+    }
+
+    if @ship.forbids(@wind_in_period(x, y, period)) {
+      spec during = max(period * period_minutes, first)
+      prove first <= during <= last and during / period_minutes == period
+      prove not @is_harmless(x, y, during)
+      return false
+    }
+  }
+
+  true
 }
 
 // How long it takes to reach the next cell, or none if the ship can't sail that way in this wind.
 pub fn Voyage.leg_minutes(self, from: Cell, heading: Heading, departure: Int) -> Int? {
-  speed = @ship.speed(heading.degrees, @forecast.wind_at(from.x, from.y, departure))
-  ship.minutes_to_cross(@cell_miles, heading.is_diagonal(), speed)
+  claim if @is_harmless(from.x, from.y, departure) {
+    result == @given_leg_minutes(from, heading, departure)
+  }
+
+  wind = @wind_in_period(from.x, from.y, departure / @forecast.period_minutes)
+  ship.minutes_to_cross(@cell_miles, heading.is_diagonal(), @ship.speed(heading.degrees, wind))
+}
+
+fn Voyage.wind_in_period(self, x: Int, y: Int, period: Int) -> Wind {
+  claim @given_wind(x, y, period) is some(given) and @ship.is_same_wind(given, result)
+
+  @forecast.wind_in_period(x, y, period)
 }

@@ -29,7 +29,7 @@ test "a leg's time comes from the wind where and when it begins" {
 test "the cells of a zone share its wind, and the last zone may be cut short" {
   by_cell = drawn(["..", ".."], ["wW e!"]).forecast
   by_zone = Forecast { ..by_cell, zone_cells: 3 }
-  expect by_zone.wind_at(2, 2, 0) == by_cell.wind_at(0, 0, 0)
-  expect by_zone.wind_at(3, 2, 0) == by_cell.wind_at(1, 0, 0)
-  expect by_zone.wind_at(2, 3, 0) == by_cell.wind_at(0, 1, 0)
+  expect by_zone.wind_in_period(2, 2, 0) == by_cell.wind_in_period(0, 0, 0)
+  expect by_zone.wind_in_period(3, 2, 0) == by_cell.wind_in_period(1, 0, 0)
+  expect by_zone.wind_in_period(2, 3, 0) == by_cell.wind_in_period(0, 1, 0)
 }
