@@ -151,6 +151,8 @@ inline fn edges_of(grid: Grid, area: Area) -> [Row; 4] {
 
 // A ship can wait, so an earlier minute counts as 0. `never_minute` is past the end of any window.
 pub inline fn counted_from(line: Line, now: Minute) -> Row {
+  claim every k in 0..lanes { result[k] == min(max(line[k] - now, 0), far) }
+
   var row = far_row
   for k in 0..lanes { row[k] = u8(min(max(line[k], now) - now, far)) }
   row
@@ -163,7 +165,24 @@ pub inline fn record(row: Row, cells: u64, now: Minute, edit line: Line) {
   }
 }
 
+// The cells whose bits aren't set are never reached.
+pub inline fn only(line: Line, cells: u64) -> Line {
+  claim every k in 0..lanes {
+    result[k] == if has_bit(cells, k) { line[k] } else { never_minute }
+  }
+
+  var kept = never_line
+  for k in 0..lanes {
+    kept[k] = if (cells >> k) & 1 != 0 { line[k] } else { never_minute }
+  }
+
+  kept
+}
+
 pub inline fn first_from(line: Line, from: Minute) -> Minute {
+  claim every minute in line { minute < from or result <= minute }
+  claim result == never_minute or (result >= from and line.has(result))
+
   var first = never_minute
   for k in 0..lanes {
     first = min(first, if line[k] >= from { line[k] } else { never_minute })

@@ -53,6 +53,9 @@ fn main() -> u8 {
 }
 
 fn print_route(file: cli.File?, options: RouteOptions) -> u8 {
+  // The limit that the post office keeps is the one that the user gave.
+  claim before post_office.PostOffice.new(_, limits, _) { limits.candidates == options.mailbox }
+
   voyage = read_voyage(file) catch e { return report_error(exit_bad_input, "{e}") }
   outcome = search.find_route(voyage, Tuning {
     threads: options.threads else min(cores.count(), max_default_threads),

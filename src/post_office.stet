@@ -4,20 +4,19 @@
 // A thread comes here once for each batch of work, and does all of its business under one lock.
 // Sending never waits. What doesn't fit stays in the sender's outbox, and the sender goes on
 // emptying its own mailbox, so two threads with full mailboxes always make room for each other.
+part outbox
+
+import masks
 import tasks
-import ./blocks { Edge }
+import ./blocks { BlockSide, Edge, lanes }
+import ./flood { Line, counted_from, first_from, only }
 import ./forecast { Minute }
 import ./owners { Thread, ThreadCount }
+import ./paces { far }
 import ./sea { Place }
-import ./sweeps { Row }
+import ./sweeps { Row, earlier, far_row }
 
 pub type Capacity = Int where it >= 1
-
-// Candidates for the states on one edge. Their minutes count from `first`, and cells that have no
-// candidate are far.
-pub data Strip { place: Place, edge: Edge, first: Minute, minutes: Row }
-
-pub data Letter { to: Thread, strip: Strip }
 
 // What a thread says of its own search. No key in its queue is lower than `next_key`.
 pub data Progress { deadline: Int, next_key: Int? }
@@ -33,14 +32,20 @@ type Activity = working | blocked(on: Thread) | idle
 type Desk { mailbox: List<Strip> = [], activity: Activity = :working }
 
 pub type PostOffice {
-  capacity: Capacity,
+  limits: MailLimits,
   desks: List<Desk>,
   deadline: Int,
   sent: Int = 0,
   received: Int = 0,
   is_closed: Bool = false,
 }
-  claim every desk in @desks { desk.mailbox.size <= @capacity }
+  // A mailbox never holds more candidates than its limit.
+  claim every desk in @desks {
+    desk.mailbox.sum(strip => strip.candidates()) <= @limits.candidates
+  }
+  claim every desk in @desks {
+    desk.mailbox.size <= @limits.letters and are_within(desk.mailbox, @limits.letter_size)
+  }
 
   // The two counts tell how much mail is in transit.
   claim @sent - @received == @desks.sum(desk => desk.mailbox.size)
@@ -54,7 +59,7 @@ pub type PostOffice {
   // needlessly.
   claim @is_closed or any desk in @desks { desk.activity is :working }
   claim every desk in @desks {
-    desk.activity is :working or has_cause_to_wait(@desks, @capacity, desk)
+    desk.activity is :working or has_cause_to_wait(@desks, @limits.letters, desk)
   }
 
 const bell = tasks.Notify.new()
@@ -62,8 +67,10 @@ const bell = tasks.Notify.new()
 // What wakes a thread that was told to wait.
 pub fn bell_of(thread: Thread) -> tasks.Notify { bell.derive(thread) }
 
-pub fn PostOffice.new(threads: ThreadCount, capacity: Capacity, deadline: Int) -> PostOffice {
-  PostOffice { capacity, desks: List.filled(threads, Desk {}), deadline }
+pub fn PostOffice.new(threads: ThreadCount, limits: MailLimits, deadline: Int) -> PostOffice {
+  claim result.limits == limits
+
+  PostOffice { limits, desks: List.filled(threads, Desk {}), deadline }
 }
 
 // Posts the letters that fit, and moves the thread's own mail to its inbox.
@@ -71,16 +78,17 @@ pub fn PostOffice.exchange(
   edit self,
   me: Thread,
   progress: Progress,
-  edit outbox: List<Letter>,
+  edit outbox: Outbox,
   edit inbox: List<Strip>,
 ) -> Order {
-  require inbox.is_empty()
+  require inbox.is_empty(), outbox.letter_size <= @limits.letter_size
+  claim @limits == old @limits
 
   // Every letter is still in the outbox, or else has reached the thread that it's for, just once.
   claim @desks.size == old @desks.size
   claim every to in 0..@desks.size {
-    (if to == me { inbox } else { [] }) + @desks[to].mailbox + addressed_to(to, outbox)
-      == (old @desks)[to].mailbox + addressed_to(to, old outbox)
+    (if to == me { inbox } else { [] }) + @desks[to].mailbox + addressed_to(to, outbox.letters)
+      == (old @desks)[to].mailbox + addressed_to(to, old outbox.letters)
   }
 
   // A thread only becomes idle on its own visit, and when it holds nothing that could still matter.
@@ -105,18 +113,24 @@ pub fn PostOffice.exchange(
 
   if @is_closed { return :stop }
   @deadline = min(@deadline, progress.deadline)
-  @sent += post(edit @desks, @capacity, edit outbox)
+  @sent += post(edit @desks, @limits.letters, edit outbox.letters)
   swap(edit inbox, edit @desks[me].mailbox)
   @received += inbox.size
 
   @desks[me].activity = if not inbox.is_empty() {
     :working
-  } else if outbox.first() is some(letter) {
+  } else if outbox.letters.first() is some(letter) {
     :blocked(letter.to)
   } else if progress.next_key is some(key) and key <= @deadline {
     :working
   } else {
     :idle
+  }
+
+  prove every desk in @desks {
+    desk.mailbox.sum(strip => strip.candidates()) <= @limits.candidates
+  } by {
+    full_letters_fit(desk.mailbox, @limits)
   }
 
   @is_closed = @sent == @received and @desks.all(desk => desk.activity is :idle)
@@ -125,7 +139,7 @@ pub fn PostOffice.exchange(
     return :stop
   }
 
-  call_back_to_work(edit @desks, @capacity)
+  call_back_to_work(edit @desks, @limits.letters)
 
   // A thread that has mail is working. If none has any, the counts agree and no mailbox is full.
   prove if (every desk in @desks { desk.mailbox.size == 0 }) { @sent == @received }
@@ -138,6 +152,10 @@ pub fn PostOffice.is_called(self, me: Thread) -> Bool {
 
 spec fn addressed_to(to: Int, letters: [Letter]) -> [Strip] {
   letters.filter(letter => letter.to == to).map(letter => letter.strip)
+}
+
+spec fn are_within(strips: [Strip], letter_size: Int) -> Bool {
+  every strip in strips { strip.candidates() <= letter_size }
 }
 
 spec fn has_cause_to_wait(desks: [Desk], capacity: Int, desk: Desk) -> Bool {
@@ -156,7 +174,13 @@ spec fn has_work(progress: Progress, deadline: Int) -> Bool {
 // Returns the number of letters that fitted. The others stay in the outbox.
 fn post(edit desks: [Desk], capacity: Capacity, edit outbox: List<Letter>) -> Int {
   claim desks.sum(desk => desk.mailbox.size) == (old desks).sum(desk => desk.mailbox.size) + result
-  claim every letter in outbox { letter.to < desks.size }
+  claim every letter in outbox { letter.to < desks.size and (old outbox).has(letter) }
+  claim every to in 0..desks.size {
+    every strip in desks[to].mailbox {
+      (old desks)[to].mailbox.has(strip) or any letter in old outbox { letter.strip == strip }
+    }
+  }
+
   claim every to in 0..desks.size {
     desks[to].activity == (old desks)[to].activity
       and desks[to].mailbox.size <= max(capacity, (old desks)[to].mailbox.size)
@@ -169,7 +193,13 @@ fn post(edit desks: [Desk], capacity: Capacity, edit outbox: List<Letter>) -> In
     invariant 0 <= kept <= i
       and outbox.size == (old outbox).size
       and outbox[i..] == (old outbox)[i..]
-    invariant every j in 0..kept { outbox[j].to < desks.size }
+    invariant every j in 0..kept { outbox[j].to < desks.size and (old outbox).has(outbox[j]) }
+    invariant every to in 0..desks.size {
+      every strip in desks[to].mailbox {
+        (old desks)[to].mailbox.has(strip) or any letter in old outbox { letter.strip == strip }
+      }
+    }
+
     invariant every to in 0..desks.size {
       desks[to].activity == (old desks)[to].activity
         and desks[to].mailbox.size <= max(capacity, (old desks)[to].mailbox.size)

@@ -1,11 +1,15 @@
 import ./blocks { Block }
 
-// A thread's side of the exchange. Each strip is known by its minute.
-type Clerk { me: Thread, outbox: List<Letter> = [], collected: List<u32> = [] }
+// Each letter has one candidate, so a mailbox holds this many letters.
+fn office_for_two(capacity: Capacity) -> PostOffice { PostOffice(2, MailLimits(capacity, 1), 100) }
 
-fn Clerk.write(edit self, to: Thread, minute: u32) {
-  place = Place { block: Block { column: 0, row: 0 }, closes: 100 }
-  @outbox.push(Letter { to, strip: Strip { place, edge: :north, first: minute, minutes: [0; 64] } })
+// A thread's side of the exchange. Each strip is known by its minute.
+type Clerk { me: Thread, outbox: Outbox = Outbox(MailLimits(1, 1)), collected: List<u32> = [] }
+
+const corner = Place { block: Block { column: 0, row: 0 }, closes: 100 }
+
+fn Clerk.write(edit self, to: Thread, minute: Minute) {
+  @outbox.write(to, corner, :north, [minute; lanes], 1)
 }
 
 fn Clerk.visit(
@@ -21,7 +25,7 @@ fn Clerk.visit(
 }
 
 test "it stays open while a letter is in a mailbox, and until its reader is done" {
-  var office = PostOffice(2, 4, 100), ann = Clerk { me: 0 }, bo = Clerk { me: 1 }
+  var office = office_for_two(4), ann = Clerk { me: 0 }, bo = Clerk { me: 1 }
   expect bo.visit(edit office) == :wait and not office.is_called(1)
 
   ann.write(1, 7)
@@ -34,15 +38,15 @@ test "it stays open while a letter is in a mailbox, and until its reader is done
 }
 
 test "two threads that fill each other's mailboxes both get through" {
-  var office = PostOffice(2, 1, 100), ann = Clerk { me: 0 }, bo = Clerk { me: 1 }
+  var office = office_for_two(1), ann = Clerk { me: 0 }, bo = Clerk { me: 1 }
   for minute in 1..=2 {
     ann.write(1, u32(minute))
     bo.write(0, u32(minute))
   }
 
-  expect ann.visit(edit office) == :wait and ann.outbox.size == 1
+  expect ann.visit(edit office) == :wait and ann.outbox.letters.size == 1
   expect bo.visit(edit office) == :work(100) and office.is_called(0)
-  expect bo.visit(edit office) == :wait and bo.outbox.size == 1
+  expect bo.visit(edit office) == :wait and bo.outbox.letters.size == 1
   expect ann.visit(edit office) == :work(100) and office.is_called(1)
   expect bo.visit(edit office) == :work(100)
   expect ann.visit(edit office) == :work(100)
@@ -50,8 +54,27 @@ test "two threads that fill each other's mailboxes both get through" {
 }
 
 test "one thread's arrival ends another's work on later keys, but not on a tie" {
-  var office = PostOffice(2, 4, 100), ann = Clerk { me: 0 }, bo = Clerk { me: 1 }
+  var office = office_for_two(4), ann = Clerk { me: 0 }, bo = Clerk { me: 1 }
   expect ann.visit(edit office, deadline: 50) == :wait
   expect bo.visit(edit office, next_key: 50) == :work(50)
   expect bo.visit(edit office, next_key: 51) == :stop
+}
+
+fn mail_limits(capacity: Capacity, longest_edge: BlockSide) -> (Int, Int) {
+  limits = MailLimits(capacity, longest_edge)
+  (limits.letter_size, limits.letters)
+}
+
+test mail_limits {
+  4096, 40 => (40, 102)
+  7, 40    => (7, 1)
+  1, 1     => (1, 1)
+}
+
+test "candidates that are too many, or too far apart in time, take several letters" {
+  var outbox = Outbox(MailLimits(3, 62)), line: Line = [10; lanes]
+  line[1] = 265
+  outbox.write(1, corner, :north, line, 0b1_1111)
+  expect outbox.letters.map(letter => (letter.strip.first, earlier(letter.strip.minutes, far_row)))
+    == [(10, 0b101), (10, 0b1_1000), (265, 0b10)]
 }

@@ -1,10 +1,9 @@
 // Hash-distributed A*: starts the threads, and runs each one's loop of work and mail.
 import cores
-import ./blocks { BlockSide }
 import ./chart { Chart, Side, max_side }
 import ./owners { Owners, ThreadCount }
 import ./paces { never_minute }
-import ./post_office { Capacity, PostOffice, Strip }
+import ./post_office { Capacity, MailLimits, PostOffice, Strip }
 import ./retrace
 import ./route { Route }
 import ./sea { Sea }
@@ -40,23 +39,14 @@ pub fn find_route(voyage: Voyage, tuning: Tuning) -> Outcome {
   }
 }
 
-// Returns how many candidates a letter may have, and how many letters a mailbox may.
-fn mail_limits(capacity: Capacity, longest_edge: BlockSide) -> (BlockSide, Capacity) {
-  // Full letters in a full mailbox stay within its capacity.
-  claim result.0 * result.1 <= capacity
-
-  letter_size = min(capacity, longest_edge)
-  (letter_size, capacity / letter_size)
-}
-
 fn run_threads(sea: Sea, owners: Owners, tuning: Tuning) -> List<Searcher> {
   voyage = sea.voyage
   can_start = voyage.is_open(voyage.start.x, voyage.start.y, 0)
   starter = owners.of_cell(sea.blocks.area(sea.blocks.around(voyage.start)).corner())
-  (letter_size, letters) = mail_limits(tuning.mailbox_capacity, sea.blocks.longest_side())
-  with Post = PostOffice(tuning.threads, letters, voyage.forecast.end()), Finished = Searchers {} {
+  limits = MailLimits(tuning.mailbox_capacity, sea.blocks.longest_side())
+  with Post = PostOffice(tuning.threads, limits, voyage.forecast.end()), Finished = Searchers {} {
     cores.each(tuning.threads, index => {
-      var searcher = Searcher(u8(index), sea, letter_size)
+      var searcher = Searcher(u8(index), sea, limits)
       if can_start and index == starter { searcher.set_out(sea) }
       work_until_stopped(edit searcher, sea, owners, tuning.batch_size)
       Finished.hand_in(searcher)

@@ -85,12 +85,6 @@ test "wide blocks, long legs and packed winds give the same route as single legs
     == find_route(voyage, Tuning { ..one_thread, tile_cells: 1 }).route
 }
 
-test mail_limits {
-  4096, 40 => (40, 102)
-  7, 40    => (7, 1)
-  1, 1     => (1, 1)
-}
-
 // The best route leaves the straight line, so a slow candidate can reach the goal before it does.
 // A deadlock fails this test too.
 test "in whatever order the threads run, they end with the best route" {

@@ -3,15 +3,15 @@
 import masks
 import cpu/simd512
 import ./arrivals { Arrivals }
-import ./blocks { Area, Block, BlockSide, Edge, lanes }
+import ./blocks { Area, Block, Edge, lanes }
 import ./chart { Heading }
 import ./crossings { Crossing, each_opening }
-import ./flood { Flood, Line, Task, counted_from, first_from, never_line, record }
+import ./flood { Flood, Line, Task, first_from, never_line, only, record }
 import ./forecast { Minute }
 import ./owners { Owners, Thread }
 import ./paces { never_minute }
 import ./page_numbers { PageNumbers }
-import ./post_office { Letter, Progress, Strip }
+import ./post_office { MailLimits, Outbox, Progress, Strip }
 import ./sea { Place, Sea }
 import ./sweeps { earlier, far_row }
 import ./timeline { Timeline }
@@ -42,14 +42,13 @@ const timeline_count = 64
 // far, or else the forecast's last minute, and candidates with later keys are dropped.
 pub type Searcher {
   pub readonly me: Thread,
-  letter_size: BlockSide,
   deadline: Int,
   pub readonly arrival: Minute = never_minute,
   queue: Heap<Entry> = Heap(),
   numbers: PageNumbers,
   pages: List<Page> = [],
   arrivals: Arrivals,
-  pub outbox: List<Letter> = [],
+  pub outbox: Outbox,
   pub traffic: Traffic = Traffic {},
 }
 
@@ -60,15 +59,14 @@ pub fn Scratch.new() -> Scratch {
   Scratch { flood: Box.of(Flood()), timelines: List.filled(timeline_count, Timeline()) }
 }
 
-// A letter holds up to `letter_size` candidates.
-pub fn Searcher.new(me: Thread, sea: Sea, letter_size: BlockSide) -> Searcher {
+pub fn Searcher.new(me: Thread, sea: Sea, limits: MailLimits) -> Searcher {
   end = sea.voyage.forecast.end()
   Searcher {
     me,
-    letter_size,
     deadline: Int(end) - 1,
     numbers: PageNumbers(sea.blocks),
     arrivals: Arrivals(end),
+    outbox: Outbox(limits),
   }
 }
 
@@ -251,18 +249,8 @@ simd fn Searcher.deliver(
     return @keep(sea, place, page, edge, line, cells)
   }
 
-  // A letter has a limit on its number of candidates, and on how far apart their minutes are.
   @traffic.sent += cells.count_ones()
-  var left = cells
-  while left != 0 {
-    first = first_from(only(line, left), 0)
-    minutes = counted_from(only(line, left), first)
-    near = left & earlier(minutes, far_row)
-    sent = near & ((u64.max_value() >> (lanes - @letter_size)) <<% masks.first_set_bit(near))
-    strip = Strip { place, edge, first, minutes: sweeps.only(minutes, sent) }
-    @outbox.push(Letter { to: owner, strip })
-    left ^= sent
-  }
+  @outbox.write(owner, place, edge, line, cells)
 }
 
 // Records candidates that are all earlier than what was known.
@@ -321,13 +309,4 @@ fn Searcher.add_page(edit self, place: Place, area: Area) -> u32 {
   @numbers.add(place, number)
   @pages.push(Page { place, at: @arrivals.add_page(area) })
   number
-}
-
-inline fn only(line: Line, cells: u64) -> Line {
-  var kept = never_line
-  for k in 0..lanes {
-    kept[k] = if (cells >> k) & 1 != 0 { line[k] } else { never_minute }
-  }
-
-  kept
 }
