@@ -18,7 +18,7 @@ import ./sweeps { Row, earlier, far_row }
 
 pub type Capacity = Int where it >= 1
 
-// What a thread says of its own search. No key in its queue is lower than `next_key`.
+// What a thread says of its own search. No key that could still matter is below `next_key`.
 pub data Progress { deadline: Int, next_key: Int? }
 
 // What a thread is to do next. After `wait`, it sleeps until `is_called`, and then comes back.
@@ -167,7 +167,7 @@ spec fn has_cause_to_wait(desks: [Desk], capacity: Int, desk: Desk) -> Bool {
     }
 }
 
-spec fn has_work(progress: Progress, deadline: Int) -> Bool {
+pub spec fn has_work(progress: Progress, deadline: Int) -> Bool {
   progress.next_key is some(key) and key <= deadline
 }
 

@@ -3,7 +3,7 @@ import cores
 import ./chart { Chart, Side, max_side }
 import ./owners { Owners, ThreadCount }
 import ./paces { never_minute }
-import ./post_office { Capacity, MailLimits, PostOffice, Strip }
+import ./post_office { Capacity, MailLimits, Order, PostOffice, Strip }
 import ./retrace
 import ./route { Route }
 import ./sea { Sea }
@@ -57,10 +57,13 @@ fn run_threads(sea: Sea, owners: Owners, tuning: Tuning) -> List<Searcher> {
 }
 
 fn work_until_stopped(edit searcher: Searcher, sea: Sea, owners: Owners, batch_size: Int) {
+  // A thread only stops when the post office tells it to.
+  claim last visit_post_office returned :stop
+
   me = searcher.me
   var inbox = List<Strip>(), scratch = Scratch()
   loop {
-    order = Post.exchange(me, searcher.progress(), edit searcher.outbox, edit inbox)
+    order = visit_post_office(edit searcher, edit inbox)
     if not searcher.outbox.is_empty() { searcher.traffic.full += 1 }
     match order {
       :work(deadline) => {
@@ -79,6 +82,15 @@ fn work_until_stopped(edit searcher: Searcher, sea: Sea, owners: Owners, batch_s
       :stop => return
     }
   }
+}
+
+fn visit_post_office(edit searcher: Searcher, edit inbox: List<Strip>) -> Order {
+  // A thread reports under its own name, and on its queue as that is now.
+  claim before Post.exchange(me, progress, _, _) {
+    me == old searcher.me and progress == (old searcher.queue).progress()
+  }
+
+  Post.exchange(searcher.me, searcher.queue.progress(), edit searcher.outbox, edit inbox)
 }
 
 fn route_found(sea: Sea, owners: Owners, searchers: [Searcher]) -> Route? {

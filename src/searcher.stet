@@ -1,5 +1,4 @@
 // One thread's part of A*: the states that it owns, and its priority queue of candidates for them.
-// The candidates for one block in one spell share a place in the queue, and are expanded together.
 import masks
 import cpu/simd512
 import ./arrivals { Arrivals }
@@ -11,7 +10,8 @@ import ./forecast { Minute }
 import ./owners { Owners, Thread }
 import ./paces { never_minute }
 import ./page_numbers { PageNumbers }
-import ./post_office { MailLimits, Outbox, Progress, Strip }
+import ./post_office { MailLimits, Outbox, Strip }
+import ./queue { Page, Queue }
 import ./sea { Place, Sea }
 import ./sweeps { earlier, far_row }
 import ./timeline { Timeline }
@@ -25,28 +25,13 @@ pub data Traffic {
   waits: Int = 0,  // times that it had to wait for another thread
 }
 
-// The last three fields are about the candidates that have come since it was last expanded.
-type Page {
-  place: Place,
-  at: Size,  // in `arrivals`
-  earliest: Minute = never_minute,
-  key: Minute = never_minute,
-  edges: [Bool; 4] = [false; 4],
-}
-
-type Entry { rank: Int, page: u32 }
-
 const timeline_count = 64
 
-// A candidate's *key* is no later than it could reach the goal. `deadline` is the best arrival so
-// far, or else the forecast's last minute, and candidates with later keys are dropped.
 pub type Searcher {
   pub readonly me: Thread,
-  deadline: Int,
   pub readonly arrival: Minute = never_minute,
-  queue: Heap<Entry> = Heap(),
+  pub readonly queue: Queue,
   numbers: PageNumbers,
-  pages: List<Page> = [],
   arrivals: Arrivals,
   pub outbox: Outbox,
   pub traffic: Traffic = Traffic {},
@@ -63,7 +48,7 @@ pub fn Searcher.new(me: Thread, sea: Sea, limits: MailLimits) -> Searcher {
   end = sea.voyage.forecast.end()
   Searcher {
     me,
-    deadline: Int(end) - 1,
+    queue: Queue(end),
     numbers: PageNumbers(sea.blocks),
     arrivals: Arrivals(end),
     outbox: Outbox(limits),
@@ -74,18 +59,14 @@ pub fn Searcher.new(me: Thread, sea: Sea, limits: MailLimits) -> Searcher {
 pub fn Searcher.set_out(edit self, sea: Sea) {
   place = sea.start_place()
   page = @add_page(place, sea.blocks.area(place.block))
-  @enqueue(page, 0, sea.estimate.minutes_from(sea.voyage.start))
+  @queue.offer(page, none, 0, sea.estimate.minutes_from(sea.voyage.start))
 }
 
-pub fn Searcher.progress(self) -> Progress {
-  Progress { deadline: @deadline, next_key: @queue.peek().map(entry => entry.rank >> minute_bits) }
-}
-
-pub fn Searcher.lower_deadline(edit self, deadline: Int) { @deadline = min(@deadline, deadline) }
+pub fn Searcher.lower_deadline(edit self, deadline: Int) { @queue.lower_deadline(deadline) }
 
 // The earliest minutes that are known on a place's edges.
 pub simd fn Searcher.edges_of(self, sea: Sea, place: Place) -> [Line; 4]? {
-  page = @pages[try @numbers.get(place)]
+  page = @queue.pages[try @numbers.get(place)]
   var edges = [never_line; 4]
   for edge in Edge.all {
     edges[Int(edge)] = @arrivals.line(page.at, sea.blocks.area(place.block), edge)
@@ -114,10 +95,7 @@ pub simd fn Searcher.receive(edit self, sea: Sea, strips: [Strip]) {
 // Takes up to `count` of the best places from the queue, and tries all moves from their states.
 pub fn Searcher.expand(edit self, sea: Sea, owners: Owners, edit scratch: Scratch, count: Int) {
   var left = count
-  while left > 0 and @queue.pop(is_before) is some(entry) {
-    page = @pages[entry.page]
-    if page.key > @deadline or rank_of(page) != entry.rank { continue }
-    @pages[entry.page] = Page { place: page.place, at: page.at }
+  while left > 0 and @queue.pop() is some(page) {
     block = page.place.block
     slot = (8 * Int(sea.blocks.rows[block.row].zone) + sea.blocks.columns[block.column].zone)
       % timeline_count
@@ -222,8 +200,9 @@ inline fn Searcher.leave_by_corner(
   each_opening(sea, from, heading, minute, until, opening => {
     place = Place { block, closes: opening.closes }
     page = if owner == @me { @numbers.get(place) } else { none }
-    known = page.map(number => @arrivals.minute(@pages[number].at, area, edge.opposite(), lane))
-      else never_minute
+    known = page.map(
+      number => @arrivals.minute(@queue.pages[number].at, area, edge.opposite(), lane)
+    ) else never_minute
     arrival = crossings.sail_from_corner(sea, heading, opening, edit timeline, known)
     if arrival < known {
       cells = u64(1) << lane
@@ -265,48 +244,24 @@ inline fn Searcher.keep(
 ) {
   area = sea.blocks.area(place.block)
   page = known_page else @add_page(place, area)
-  @arrivals.lower(@pages[page].at, area, edge, line)
-  @pages[page].edges[Int(edge)] = true
+  @arrivals.lower(@queue.pages[page].at, area, edge, line)
   earliest = first_from(line, 0)
   stretch = area.along(edge, masks.first_set_bit(cells), cells.bit_width() - 1)
-  @enqueue(page, earliest, earliest + sea.minutes_from(stretch))
+  @queue.offer(page, edge, earliest, earliest + sea.minutes_from(stretch))
 }
-
-inline fn Searcher.enqueue(edit self, number: u32, earliest: Minute, key: Int) {
-  edit page = @pages[number]
-  before = if page.key <= @deadline { rank_of(page) } else { -1 }
-  page.earliest = min(page.earliest, earliest)
-  page.key = u32(min(key, page.key))
-  if page.key <= @deadline and rank_of(page) != before {
-    @queue.push(Entry { rank: rank_of(page), page: number }, is_before)
-  }
-}
-
-const minute_bits = 20
-const key_bits = 6
-
-// Only a key's highest bits count, and then the earlier minute goes first. In the order of exact
-// keys, most blocks would come before a neighbor that leads into them, and be expanded again.
-inline fn rank_of(page: Page) -> Int {
-  dropped = max(page.key.bit_width() - key_bits, 0)
-  (Int(page.key) >> dropped << dropped << minute_bits) + page.earliest
-}
-
-fn is_before(a: Entry, b: Entry) -> Bool { a.rank < b.rank }
 
 // From this minute on, none of these cells leads to the goal by the deadline.
 inline fn Searcher.too_late_in(self, sea: Sea, area: Area) -> Minute {
-  u32(max(@deadline + 1 - sea.minutes_from(area), 0))
+  u32(max(@queue.deadline + 1 - sea.minutes_from(area), 0))
 }
 
 inline fn Searcher.known(self, sea: Sea, number: u32?, edge: Edge) -> Line {
-  page = @pages[number else return never_line]
+  page = @queue.pages[number else return never_line]
   @arrivals.line(page.at, sea.blocks.area(page.place.block), edge)
 }
 
 fn Searcher.add_page(edit self, place: Place, area: Area) -> u32 {
-  number = u32(@pages.size)
+  number = @queue.add_page(place, @arrivals.add_page(area))
   @numbers.add(place, number)
-  @pages.push(Page { place, at: @arrivals.add_page(area) })
   number
 }
