@@ -14,13 +14,59 @@ pub data Span { first: u16, size: u8, zone: u16 } where 1 <= size <= max_block_s
 
 pub data Block { column: u16, row: u16 }
 
-pub type Blocks { pub readonly columns: List<Span>, pub readonly rows: List<Span> }
+pub type Blocks {
+  pub readonly width: Side,
+  pub readonly height: Side,
+  pub readonly zone_cells: Side,
+  pub readonly tile_cells: Side,
+  pub readonly columns: List<Span>,
+  pub readonly rows: List<Span>,
+}
+  claim are_end_to_end(@columns, @width) and are_end_to_end(@rows, @height)
+  claim every span in @columns { is_unbroken(span, @zone_cells, @tile_cells) }
+  claim every span in @rows { is_unbroken(span, @zone_cells, @tile_cells) }
+
+// The spans cover these cells, with no gap and no overlap.
+spec fn are_end_to_end(spans: [Span], cells: Int) -> Bool {
+  spans.size <= cells
+    and end_of(spans, spans.size) == cells
+    and (every i, span in spans { span.first == end_of(spans, i) })
+    and every later in 0..=spans.size {
+      every i in 0..later { end_of(spans, i + 1) <= end_of(spans, later) }
+    }
+}
+
+spec fn end_of(spans: [Span], count: Int) -> Int {
+  if 0 < count <= spans.size { spans[count - 1].first + spans[count - 1].size } else { 0 }
+}
+
+// All of the span's cells are in its zone, and in one tile.
+spec fn is_unbroken(span: Span, zone_cells: Side, tile_cells: Side) -> Bool {
+  every cell in span.first..span.first + span.size {
+    cell / zone_cells == span.zone and cell / tile_cells == span.first / tile_cells
+  }
+}
 
 pub fn Blocks.new(width: Side, height: Side, zone_cells: Side, tile_cells: Side) -> Blocks {
+  claim result.width == width and result.height == height
+  claim result.zone_cells == zone_cells and result.tile_cells == tile_cells
+
   Blocks {
+    width,
+    height,
+    zone_cells,
+    tile_cells,
     columns: spans(width, zone_cells, tile_cells),
     rows: spans(height, zone_cells, tile_cells),
   }
+}
+
+// Whether there is such a block, and the cell is in it.
+pub spec fn Blocks.holds(self, block: Block, cell: Cell) -> Bool {
+  @columns.get(block.column) is some(across)
+    and @rows.get(block.row) is some(down)
+    and across.first <= cell.x < across.first + across.size
+    and down.first <= cell.y < down.first + down.size
 }
 
 pub fn Blocks.longest_side(self) -> BlockSide {
@@ -28,6 +74,11 @@ pub fn Blocks.longest_side(self) -> BlockSide {
 }
 
 pub fn Blocks.around(self, cell: Cell) -> Block {
+  // Each cell of the chart lies in exactly one block, and no other cell lies in any.
+  claim every block: Block {
+    @holds(block, cell) == (block == result and cell.x < @width and cell.y < @height)
+  }
+
   Block {
     column: u16(@columns.partition_point(span => span.first <= cell.x) - 1),
     row: u16(@rows.partition_point(span => span.first <= cell.y) - 1),
@@ -35,6 +86,8 @@ pub fn Blocks.around(self, cell: Cell) -> Block {
 }
 
 pub inline fn Blocks.area(self, block: Block) -> Area {
+  claim every cell: Cell { result.has(cell) == @holds(block, cell) }
+
   across = @columns[block.column]
   down = @rows[block.row]
   Area { left: across.first, top: down.first, width: across.size, height: down.size }
@@ -46,15 +99,29 @@ pub inline fn Block.neighbor(self, heading: Heading) -> Block {
 
 // Between two edges of zones or tiles, the blocks are about equally long.
 fn spans(cells: Side, zone_cells: Side, tile_cells: Side) -> List<Span> {
+  claim are_end_to_end(result, cells)
+  claim every span in result { is_unbroken(span, zone_cells, tile_cells) }
+
   var found = List<Span>(), first = 0
   while first < cells {
+    invariant first <= cells and are_end_to_end(found, first)
+    invariant every span in found { is_unbroken(span, zone_cells, tile_cells) }
+
     end = min(cells, min((first + 1).round_up(zone_cells), (first + 1).round_up(tile_cells)))
     size = (end - first).ceil_div((end - first).ceil_div(max_block_side))
+    prove 1 <= size <= end - first
+    proof share_a_step(first, size, zone_cells)
+    proof share_a_step(first, size, tile_cells)
     found.push(Span { first: u16(first), size: u8(size), zone: u16(first / zone_cells) })
     first += size
   }
 
   found
+}
+
+proof fn share_a_step(first: Int, size: Int, step: Side) {
+  require 0 <= first < 1 << 16, first + size <= (first + 1).round_up(step)
+  claim every cell in first..first + size { cell / step == first / step }
 }
 
 // The cells of a block.

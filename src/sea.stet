@@ -10,15 +10,19 @@ import ./voyage { Voyage }
 // A block in one spell, which is known by the minute at which it closes.
 pub data Place { block: Block, closes: Minute }
 
-pub data Sea {
-  voyage: read Voyage,
-  blocks: Blocks,
-  spells: Spells,
-  paces: Paces,
-  estimate: Estimate,
+pub type Sea {
+  pub readonly voyage: read Voyage,
+  pub readonly blocks: Blocks,
+  pub readonly spells: Spells,
+  pub readonly paces: Paces,
+  pub readonly estimate: Estimate,
 }
+  claim @blocks.width == @voyage.chart.width and @blocks.height == @voyage.chart.height
+  claim @blocks.zone_cells == @voyage.forecast.zone_cells
 
 pub fn Sea.new(voyage: Voyage, tile_cells: Side) -> Sea {
+  claim result.blocks.tile_cells == tile_cells
+
   Voyage { chart, forecast, .. } = voyage
   paces = Paces(voyage)
   Sea {
@@ -31,6 +35,11 @@ pub fn Sea.new(voyage: Voyage, tile_cells: Side) -> Sea {
 }
 
 pub inline fn Sea.zone_of(self, block: Block) -> Size {
+  // All of a block's cells have the same weather.
+  claim every cell: Cell {
+    if @blocks.holds(block, cell) { result == @voyage.forecast.zone_at(cell.x, cell.y) }
+  }
+
   Int(@blocks.rows[block.row].zone) * @voyage.forecast.columns + @blocks.columns[block.column].zone
 }
 

@@ -29,6 +29,14 @@ locked port Post = PostOffice { exchange, is_called }
 locked port Finished = Searchers { hand_in, take_all }
 
 pub fn find_route(voyage: Voyage, tuning: Tuning) -> Outcome {
+  // The owners are the threads that run, and the blocks are cut to fit a tile that the user chose.
+  claim before run_threads(sea, owners, _) {
+    owners.threads == tuning.threads
+      and if tuning.tile_cells is some(side) {
+        owners.tile_cells == side and sea.blocks.tile_cells == side
+      }
+  }
+
   sea = Sea(voyage, tuning.tile_cells else max_side)
   tile_cells = tuning.tile_cells else usual_tile_cells(voyage.chart)
   owners = Owners(tile_cells, tuning.threads)
@@ -42,13 +50,13 @@ pub fn find_route(voyage: Voyage, tuning: Tuning) -> Outcome {
 fn run_threads(sea: Sea, owners: Owners, tuning: Tuning) -> List<Searcher> {
   voyage = sea.voyage
   can_start = voyage.is_open(voyage.start.x, voyage.start.y, 0)
-  starter = owners.of_cell(sea.blocks.area(sea.blocks.around(voyage.start)).corner())
+  starter = owners.of_block(sea.blocks, sea.blocks.around(voyage.start))
   limits = MailLimits(tuning.mailbox_capacity, sea.blocks.longest_side())
   with Post = PostOffice(tuning.threads, limits, voyage.forecast.end()), Finished = Searchers {} {
     cores.each(tuning.threads, index => {
-      var searcher = Searcher(u8(index), sea, limits)
+      var searcher = Searcher(u8(index), owners, sea, limits)
       if can_start and index == starter { searcher.set_out(sea) }
-      work_until_stopped(edit searcher, sea, owners, tuning.batch_size)
+      work_until_stopped(edit searcher, sea, tuning.batch_size)
       Finished.hand_in(searcher)
     })
 
@@ -56,7 +64,7 @@ fn run_threads(sea: Sea, owners: Owners, tuning: Tuning) -> List<Searcher> {
   }
 }
 
-fn work_until_stopped(edit searcher: Searcher, sea: Sea, owners: Owners, batch_size: Int) {
+fn work_until_stopped(edit searcher: Searcher, sea: Sea, batch_size: Int) {
   // A thread only stops when the post office tells it to.
   claim last visit_post_office returned :stop
 
@@ -72,7 +80,7 @@ fn work_until_stopped(edit searcher: Searcher, sea: Sea, owners: Owners, batch_s
         inbox.clear()
 
         // A thread makes no more mail until the last batch's has gone, which bounds its outbox.
-        if searcher.outbox.is_empty() { searcher.expand(sea, owners, edit scratch, batch_size) }
+        if searcher.outbox.is_empty() { searcher.expand(sea, edit scratch, batch_size) }
       }
       :wait => {
         searcher.traffic.waits += 1
@@ -97,7 +105,7 @@ fn route_found(sea: Sea, owners: Owners, searchers: [Searcher]) -> Route? {
   arrival = try searchers.map(searcher => searcher.arrival).min()
   if arrival == never_minute { return none }
   legs = retrace.legs_to(sea, arrival, place => {
-    searchers[owners.of_cell(sea.blocks.area(place.block).corner())].edges_of(sea, place)
+    searchers[owners.of_block(sea.blocks, place.block)].edges_of(sea, place)
   })
 
   Route.checked(sea.voyage, legs) else panic("the search found a route that breaks the rules")

@@ -29,6 +29,7 @@ const timeline_count = 64
 
 pub type Searcher {
   pub readonly me: Thread,
+  owners: Owners,
   pub readonly arrival: Minute = never_minute,
   pub readonly queue: Queue,
   numbers: PageNumbers,
@@ -44,10 +45,11 @@ pub fn Scratch.new() -> Scratch {
   Scratch { flood: Box.of(Flood()), timelines: List.filled(timeline_count, Timeline()) }
 }
 
-pub fn Searcher.new(me: Thread, sea: Sea, limits: MailLimits) -> Searcher {
+pub fn Searcher.new(me: Thread, owners: Owners, sea: Sea, limits: MailLimits) -> Searcher {
   end = sea.voyage.forecast.end()
   Searcher {
     me,
+    owners,
     queue: Queue(end),
     numbers: PageNumbers(sea.blocks),
     arrivals: Arrivals(end),
@@ -58,7 +60,7 @@ pub fn Searcher.new(me: Thread, sea: Sea, limits: MailLimits) -> Searcher {
 // Queues the start, which has to be open at minute 0.
 pub fn Searcher.set_out(edit self, sea: Sea) {
   place = sea.start_place()
-  page = @add_page(place, sea.blocks.area(place.block))
+  page = @add_page(sea, place)
   @queue.offer(page, none, 0, sea.estimate.minutes_from(sea.voyage.start))
 }
 
@@ -93,13 +95,13 @@ pub simd fn Searcher.receive(edit self, sea: Sea, strips: [Strip]) {
 }
 
 // Takes up to `count` of the best places from the queue, and tries all moves from their states.
-pub fn Searcher.expand(edit self, sea: Sea, owners: Owners, edit scratch: Scratch, count: Int) {
+pub fn Searcher.expand(edit self, sea: Sea, edit scratch: Scratch, count: Int) {
   var left = count
   while left > 0 and @queue.pop() is some(page) {
     block = page.place.block
     slot = (8 * Int(sea.blocks.rows[block.row].zone) + sea.blocks.columns[block.column].zone)
       % timeline_count
-    @expand_page(sea, owners, page, edit scratch.flood.value, edit scratch.timelines[slot])
+    @expand_page(sea, page, edit scratch.flood.value, edit scratch.timelines[slot])
     left -= 1
   }
 }
@@ -107,7 +109,6 @@ pub fn Searcher.expand(edit self, sea: Sea, owners: Owners, edit scratch: Scratc
 simd fn Searcher.expand_page(
   edit self,
   sea: Sea,
-  owners: Owners,
   page: Page,
   edit flood: Flood,
   edit timeline: Timeline,
@@ -146,13 +147,13 @@ simd fn Searcher.expand_page(
     fresh = masks.bitmask_x64(k => edges[i][k] >= page.earliest)
     if fresh & flood.shore.inside[i] & flood.shore.outside[i] != 0 {
       crossing = Crossing(edge, edges[i], fresh, flood.shore)
-      @leave_by_edge(sea, owners, block, edge, crossing, page.earliest, until, edit timeline)
+      @leave_by_edge(sea, block, edge, crossing, page.earliest, until, edit timeline)
     }
 
     if edge.outward.dx != 0 { continue }
     for (heading, minute) in [(edge.lower, edges[i][0]), (edge.higher, edges[i][area.width - 1])] {
       if page.earliest <= minute < until and flood.shore.can_leave_corner(heading, area) {
-        @leave_by_corner(sea, owners, block, edge, heading, minute, until, edit timeline)
+        @leave_by_corner(sea, block, edge, heading, minute, until, edit timeline)
       }
     }
   }
@@ -161,7 +162,6 @@ simd fn Searcher.expand_page(
 inline fn Searcher.leave_by_edge(
   edit self,
   sea: Sea,
-  owners: Owners,
   from: Block,
   edge: Edge,
   crossing: Crossing,
@@ -170,7 +170,7 @@ inline fn Searcher.leave_by_edge(
   edit timeline: Timeline,
 ) {
   block = from.neighbor(edge.outward)
-  owner = owners.of_cell(sea.blocks.area(block).corner())
+  owner = @owners.of_block(sea.blocks, block)
   each_opening(sea, from, edge.outward, first, until, opening => {
     place = Place { block, closes: opening.closes }
     page = if owner == @me { @numbers.get(place) } else { none }
@@ -185,7 +185,6 @@ inline fn Searcher.leave_by_edge(
 inline fn Searcher.leave_by_corner(
   edit self,
   sea: Sea,
-  owners: Owners,
   from: Block,
   edge: Edge,
   heading: Heading,
@@ -195,7 +194,7 @@ inline fn Searcher.leave_by_corner(
 ) {
   block = from.neighbor(heading)
   area = sea.blocks.area(block)
-  owner = owners.of_cell(area.corner())
+  owner = @owners.of_block(sea.blocks, block)
   lane = if heading.dx > 0 { 0 } else { area.width - 1 }
   each_opening(sea, from, heading, minute, until, opening => {
     place = Place { block, closes: opening.closes }
@@ -243,7 +242,7 @@ inline fn Searcher.keep(
   cells: u64,
 ) {
   area = sea.blocks.area(place.block)
-  page = known_page else @add_page(place, area)
+  page = known_page else @add_page(sea, place)
   @arrivals.lower(@queue.pages[page].at, area, edge, line)
   earliest = first_from(line, 0)
   stretch = area.along(edge, masks.first_set_bit(cells), cells.bit_width() - 1)
@@ -260,8 +259,11 @@ inline fn Searcher.known(self, sea: Sea, number: u32?, edge: Edge) -> Line {
   @arrivals.line(page.at, sea.blocks.area(page.place.block), edge)
 }
 
-fn Searcher.add_page(edit self, place: Place, area: Area) -> u32 {
-  number = @queue.add_page(place, @arrivals.add_page(area))
+fn Searcher.add_page(edit self, sea: Sea, place: Place) -> u32 {
+  // A thread only keeps the states that it owns, so mail that went astray can't pass unnoticed.
+  require @owners.of_block(sea.blocks, place.block) == @me
+
+  number = @queue.add_page(place, @arrivals.add_page(sea.blocks.area(place.block)))
   @numbers.add(place, number)
   number
 }
