@@ -133,6 +133,16 @@ pub inline fn Area.has(self, cell: Cell) -> Bool {
 
 pub inline fn Area.corner(self) -> Cell { Cell { x: @left, y: @top } }
 
+// Whether this is the cell with that number on one of the edges.
+pub spec fn Area.is_on_edge(self, edge: Edge, number: Int, cell: Cell) -> Bool {
+  match edge {
+    :north => cell.x == @left + number and cell.y == @top
+    :east => cell.x == @left + @width - 1 and cell.y == @top + number
+    :south => cell.x == @left + number and cell.y == @top + @height - 1
+    :west => cell.x == @left and cell.y == @top + number
+  }
+}
+
 // The cells of an edge from the number `first` to `last`.
 pub inline fn Area.along(self, edge: Edge, first: Int, last: Int) -> Area {
   if edge.outward.dx == 0 {

@@ -18,6 +18,7 @@ pub fn Estimate.new(goal: Cell, fastest_side: Minute, fastest_diagonal: Minute) 
 }
 
 pub inline fn Estimate.minutes_from(self, cell: Cell) -> Int {
+  claim never panics
   claim result >= 0
   claim if cell == @goal { result == 0 }
 
@@ -26,8 +27,7 @@ pub inline fn Estimate.minutes_from(self, cell: Cell) -> Int {
   max(across, down) * @side + min(across, down) * (@diagonal - @side)
 }
 
-// One leg lowers the estimate by no more than the leg takes. The estimate is 0 at the goal, so it's
-// never too high, and the search may drop a candidate that can't arrive in time by it.
+// One leg lowers the estimate by no more than the leg takes.
 pub proof fn is_consistent(estimate: Estimate, from: Cell, heading: Heading, to: Cell) {
   require to.x - from.x == heading.dx, to.y - from.y == heading.dy
   claim estimate.minutes_from(from) - estimate.minutes_from(to)

@@ -37,6 +37,8 @@ pub data Pace {
 }
 
 pub fn Pace.new(legs: Legs) -> Pace {
+  claim result.legs == legs
+
   var direct = [far; 8], short_legs = [far; 8]
   for i, minutes in legs {
     if minutes < far { direct[i] = u8(minutes) }
@@ -87,30 +89,74 @@ fn minutes_along_row(shortcuts: [u8; 8], heading: Heading, cells: Size) -> u8 {
 // Winds with the same legs share a pace. `numbers` has a pace's number for each kind of wind.
 pub type Paces { kinds: WindKinds, numbers: List<u32>, pub readonly all: List<Pace> }
 
-pub fn Paces.new(voyage: Voyage) -> Paces {
-  kinds = WindKinds(voyage.ship)
-  highest = highest_allowed(voyage.forecast.winds, kinds)
-  var found = Map<Legs, u32>()
-  numbers = List.filled_by(kinds.examples.size, kind => {
-    legs = if kind <= highest { legs_in(voyage, kinds.examples[kind]) } else { [never_minute; 8] }
-    found.get_or_insert(legs, u32(found.size))
-  })
-
-  Paces { kinds, numbers, all: found.keys().map(legs => Pace(legs)) }
+// Each allowed wind that the forecast was given has a pace, whose legs are the ship's in that wind.
+pub spec fn Paces.are_for(self, voyage: Voyage) -> Bool {
+  are_kinds_for(@kinds, voyage) and every wind in voyage.forecast.winds.given() {
+    if wind.knots <= voyage.ship.wind_limit {
+      @numbers.get(@kinds.of(wind)) is some(number) and @has_legs(number, voyage, wind)
+    }
+  }
 }
 
-// The paces of `count` winds, `stride` apart.
+pub spec fn Paces.has_legs(self, number: Int, voyage: Voyage, wind: Wind) -> Bool {
+  0 <= number < @all.size and are_legs_in(@all[number].legs, voyage, wind)
+}
+
+spec fn are_legs_in(legs: Legs, voyage: Voyage, wind: Wind) -> Bool {
+  every heading: Heading {
+    legs[Int(heading)] == min(voyage.minutes_in(wind, heading) else never_minute, never_minute)
+  }
+}
+
+spec fn are_kinds_for(kinds: WindKinds, voyage: Voyage) -> Bool {
+  kinds.ship == voyage.ship
+    and if voyage.forecast.winds is :packed(packed) { kinds == packed.kinds } else { true }
+}
+
+pub fn Paces.new(voyage: Voyage) -> Paces {
+  claim result.are_for(voyage)
+
+  kinds: WindKinds = match voyage.forecast.winds {
+    :listed(_) => WindKinds(voyage.ship)
+    :packed(packed) => copy packed.kinds
+  }
+
+  highest = highest_allowed(voyage.forecast.winds, kinds)
+  var found = Map<Legs, u32>(), numbers = List<u32>(), all = List<Pace>()
+  for kind, example in kinds.examples {
+    invariant numbers.size == kind
+    invariant every legs, number in found { number < all.size and all[number].legs == legs }
+    invariant every earlier, number in numbers {
+      number < all.size
+        and (earlier > highest or are_legs_in(all[number].legs, voyage, kinds.examples[earlier]))
+    }
+
+    legs: Legs = if kind <= highest { legs_in(voyage, example) } else { [never_minute; 8] }
+    number = found.get_or_insert(legs, u32(all.size))
+    if number == all.size { all.push(Pace(legs)) }
+    numbers.push(number)
+  }
+
+  Paces { kinds, numbers, all }
+}
+
+// The paces of `count` of the voyage's winds, `stride` apart.
 pub inline fn Paces.numbers_at(
   self,
-  winds: Winds,
+  voyage: Voyage,
   first: Size,
   stride: Size,
   count: Int,
 ) -> [u32; batch_size] {
   require 1 <= count <= batch_size
+  proved require @are_for(voyage)
+  claim every i in 0..count {
+    voyage.forecast.winds.given().get(first + i * stride) is some(wind)
+      and (wind.knots > voyage.ship.wind_limit or @has_legs(result[i], voyage, wind))
+  }
 
   var numbers = [u32(0); batch_size]
-  match winds {
+  match voyage.forecast.winds {
     :listed(listed) => {
       for i in 0..count { numbers[i] = @numbers[@kinds.of(listed[first + i * stride])] }
     }
@@ -125,6 +171,12 @@ pub inline fn Paces.numbers_at(
 
 // No leg takes fewer minutes than this, among the diagonal ones or among the others.
 pub fn Paces.fastest_leg(self, is_diagonal: Bool) -> Minute {
+  claim every pace in @all {
+    every heading: Heading {
+      if heading.is_diagonal() == is_diagonal { result <= pace.legs[Int(heading)] }
+    }
+  }
+
   var fastest = never_minute
   for pace in @all {
     for heading in Heading.all {
@@ -137,6 +189,11 @@ pub fn Paces.fastest_leg(self, is_diagonal: Bool) -> Minute {
 
 // Stronger winds have higher kinds. Leaving out those that never blow improves A*'s estimate.
 fn highest_allowed(winds: Winds, kinds: WindKinds) -> Int {
+  proved require if winds is :packed(packed) { kinds == packed.kinds }
+  claim every wind in winds.given() {
+    kinds.of(wind) == kinds.forbidden() or kinds.of(wind) <= result
+  }
+
   match winds {
     :packed(packed) => packed.highest_allowed()
     :listed(listed) => {
@@ -151,6 +208,8 @@ fn highest_allowed(winds: Winds, kinds: WindKinds) -> Int {
 }
 
 fn legs_in(voyage: Voyage, wind: Wind) -> Legs {
+  claim are_legs_in(result, voyage, wind)
+
   var legs: Legs = [never_minute; 8]
   for heading in Heading.all {
     speed = voyage.ship.speed(heading.degrees, wind)

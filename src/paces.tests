@@ -3,8 +3,9 @@ import ./samples { drawn, packed }
 test "each wind has the ship's legs, and a gale has none" {
   listed = drawn(["..."], ["w!e"])
   forecast = each(listed.forecast, packed(listed.forecast, listed.ship))
-  paces = Paces(Voyage { ..listed, forecast })
-  legs = paces.numbers_at(forecast.winds, 0, 1, 3).map(number => paces.all[number].legs)
+  voyage = Voyage { ..listed, forecast }
+  paces = Paces(voyage)
+  legs = paces.numbers_at(voyage, 0, 1, 3).map(number => paces.all[number].legs)
   expect legs[0] == [20, 29, 20, 29, 20, 29, never_minute, 29]
   expect legs[1] == [never_minute; 8]
   expect legs[2] == [20, 29, never_minute, 29, 20, 29, 20, 29]

@@ -8,6 +8,10 @@ import ./voyage { Voyage }
 // A move to a neighboring cell. Between two legs, the ship waits where it is.
 pub data Leg { from: Cell, to: Cell, heading: Heading, departure: Minute, arrival: Minute }
 
+pub spec fn Leg.is_step(self) -> Bool {
+  @to.x - @from.x == @heading.dx and @to.y - @from.y == @heading.dy
+}
+
 // Only `Route.checked` makes one.
 pub type Route { pub readonly legs: List<Leg> }
 
@@ -54,8 +58,7 @@ pub spec fn is_fair_wait(voyage: Voyage, since: Int, leg: Leg) -> Bool {
 // The leg is neither quicker nor slower than the ship. In all of the cells that it touches, at any
 // minute, there is water and the wind is within the ship's limit.
 pub spec fn is_fair_leg(voyage: Voyage, leg: Leg) -> Bool {
-  leg.to.x - leg.from.x == leg.heading.dx
-    and leg.to.y - leg.from.y == leg.heading.dy
+  leg.is_step()
     and leg.departure < leg.arrival
     and voyage.given_leg_minutes(leg.from, leg.heading, leg.departure) is some(minutes)
     and leg.arrival == leg.departure + minutes

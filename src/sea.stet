@@ -1,9 +1,12 @@
 // The tables about a voyage that all threads share, and only read.
-import ./blocks { Area, Block, Blocks }
-import ./chart { Cell, Side }
+import masks
+import ./blocks { Area, Block, Blocks, Edge, lanes }
+import ./chart { Cell, Heading, Side }
 import ./estimate { Estimate }
+import ./flood { Line, first_from }
 import ./forecast { Minute }
 import ./paces { Paces }
+import ./route { Leg, is_route }
 import ./spells { Spells }
 import ./voyage { Voyage }
 
@@ -19,6 +22,17 @@ pub type Sea {
 }
   claim @blocks.width == @voyage.chart.width and @blocks.height == @voyage.chart.height
   claim @blocks.zone_cells == @voyage.forecast.zone_cells
+  claim @paces.are_for(@voyage) and @estimate.goal == @voyage.goal
+
+  // In no allowed wind of the forecast is a leg quicker than the estimate takes it to be.
+  claim every wind in @voyage.forecast.winds.given() {
+    every heading: Heading {
+      if wind.knots <= @voyage.ship.wind_limit
+          and @voyage.minutes_in(wind, heading) is some(minutes) {
+        minutes >= if heading.is_diagonal() { @estimate.diagonal } else { @estimate.side }
+      }
+    }
+  }
 
 pub fn Sea.new(voyage: Voyage, tile_cells: Side) -> Sea {
   claim result.blocks.tile_cells == tile_cells
@@ -51,9 +65,65 @@ pub fn Sea.start_place(self) -> Place {
 
 // The lowest estimate for any of these cells.
 pub inline fn Sea.minutes_from(self, area: Area) -> Int {
+  claim result >= 0
+  claim every cell: Cell {
+    if area.has(cell) { result <= @estimate.minutes_from(cell) }
+  }
+
   goal = @voyage.goal
   @estimate.minutes_from(Cell {
     x: u16(Int(goal.x).clamp(area.left, area.left + area.width - 1)),
     y: u16(Int(goal.y).clamp(area.top, area.top + area.height - 1)),
   })
+}
+
+// The first minute of some candidates on an edge, and their key. `line` has one for each of the
+// bits in `cells`.
+pub inline fn Sea.rate(self, area: Area, edge: Edge, line: Line, cells: u64) -> (Minute, Int) {
+  // The key is no higher than any one candidate's minute and estimate.
+  claim every lane in 0..lanes {
+    every cell: Cell {
+      if has_bit(cells, lane) and area.is_on_edge(edge, lane, cell) {
+        result.0 <= line[lane] and result.1 <= line[lane] + @estimate.minutes_from(cell)
+      }
+    }
+  }
+
+  prove every lane in 0..64 { not has_bit(cells, lane) or lane < cells.bit_width() }
+  earliest = first_from(line, 0)
+  stretch = area.along(edge, masks.first_set_bit(cells), cells.bit_width() - 1)
+  (earliest, earliest + @minutes_from(stretch))
+}
+
+// From this minute on, none of these cells leads to the goal by the deadline.
+pub inline fn Sea.too_late_in(self, area: Area, deadline: Int) -> Minute {
+  claim every cell: Cell {
+    if area.has(cell) { result + @estimate.minutes_from(cell) > deadline }
+  }
+
+  u32(max(deadline + 1 - @minutes_from(area), 0))
+}
+
+// The same for the cells next to them, which are at most a diagonal nearer to the goal.
+pub inline fn Sea.too_late_beside(self, area: Area, deadline: Int) -> Int {
+  claim every leg: Leg {
+    if area.has(leg.from) and leg.is_step() { result + @estimate.minutes_from(leg.to) > deadline }
+  } by {
+    if leg.is_step() {
+      estimate.is_consistent(@estimate, leg.from, leg.heading, leg.to)
+    }
+  }
+
+  Int(@too_late_in(area, deadline)) + @estimate.diagonal
+}
+
+// The estimate is never too high. From the start of any leg, a fair route takes at least that long
+// to arrive, so a candidate whose key is past the deadline is on no route that could match it.
+pub proof fn never_overestimates(sea: Sea, legs: [Leg], i: Int) {
+  require is_route(sea.voyage, legs), 0 <= i < legs.size
+  decreases legs.size - i
+  claim legs[i].departure + sea.estimate.minutes_from(legs[i].from) <= legs[legs.size - 1].arrival
+
+  estimate.is_consistent(sea.estimate, legs[i].from, legs[i].heading, legs[i].to)
+  if i + 1 < legs.size { never_overestimates(sea, legs, i + 1) }
 }

@@ -122,7 +122,7 @@ simd fn Searcher.expand_page(
   task = Task {
     block,
     from: page.earliest,
-    until: min(closes, @too_late_in(sea, area)),
+    until: min(closes, sea.too_late_in(area, @queue.deadline)),
     has_start: page.earliest == 0,
     keeps_all: area.has(goal),
   }
@@ -136,8 +136,7 @@ simd fn Searcher.expand_page(
     @lower_deadline(@arrival)
   }
 
-  // A leg out of the block ends at most a diagonal nearer to the goal than the block is.
-  until = u32(min(closes, Int(@too_late_in(sea, area)) + sea.estimate.diagonal))
+  until = u32(min(closes, sea.too_late_beside(area, @queue.deadline)))
   for edge in Edge.all {
     i = Int(edge)
     if not (improved[i] or page.edges[i]) { continue }
@@ -244,14 +243,8 @@ inline fn Searcher.keep(
   area = sea.blocks.area(place.block)
   page = known_page else @add_page(sea, place)
   @arrivals.lower(@queue.pages[page].at, area, edge, line)
-  earliest = first_from(line, 0)
-  stretch = area.along(edge, masks.first_set_bit(cells), cells.bit_width() - 1)
-  @queue.offer(page, edge, earliest, earliest + sea.minutes_from(stretch))
-}
-
-// From this minute on, none of these cells leads to the goal by the deadline.
-inline fn Searcher.too_late_in(self, sea: Sea, area: Area) -> Minute {
-  u32(max(@queue.deadline + 1 - sea.minutes_from(area), 0))
+  (earliest, key) = sea.rate(area, edge, line, cells)
+  @queue.offer(page, edge, earliest, key)
 }
 
 inline fn Searcher.known(self, sea: Sea, number: u32?, edge: Edge) -> Line {

@@ -92,7 +92,7 @@ simd fn Timeline.extend(edit self, sea: Sea) {
   runs_before = @runs.size
   while @runs.size == runs_before and @next_period < forecast.periods {
     count = min(batch_size, forecast.periods - @next_period)
-    paces = sea.paces.numbers_at(forecast.winds, @next_period * zones + @zone, zones, count)
+    paces = sea.paces.numbers_at(sea.voyage, @next_period * zones + @zone, zones, count)
     if @open_pace == no_pace { @open_pace = paces[0] }
     for i in 0..count {
       if paces[i] == @open_pace { continue }

@@ -35,7 +35,10 @@ pub spec fn Voyage.is_harmless(self, x: Int, y: Int, minute: Int) -> Bool {
 
 // How long the speed table says that a leg takes, if the ship can sail it at all.
 pub spec fn Voyage.given_leg_minutes(self, from: Cell, heading: Heading, departure: Int) -> Int? {
-  wind = try @given_wind(from.x, from.y, departure / @forecast.period_minutes)
+  @minutes_in(try @given_wind(from.x, from.y, departure / @forecast.period_minutes), heading)
+}
+
+pub spec fn Voyage.minutes_in(self, wind: Wind, heading: Heading) -> Int? {
   ship.minutes_to_cross(@cell_miles, heading.is_diagonal(), @ship.speed(heading.degrees, wind))
 }
 
