@@ -63,6 +63,14 @@ pub data Forecast {
 // The first minute that the forecast doesn't cover.
 pub fn Forecast.end(self) -> Minute { u32(@periods * @period_minutes) }
 
+// The minute at which the period after this minute's begins.
+pub fn Forecast.next_period(self, minute: Minute) -> Minute {
+  claim result > minute
+  claim every later in minute..result { later / @period_minutes == minute / @period_minutes }
+
+  u32((minute / @period_minutes + 1) * @period_minutes)
+}
+
 pub fn Forecast.zone_count(self) -> Int { @rows * @columns }
 
 pub fn Forecast.zone_at(self, x: Int, y: Int) -> Int {

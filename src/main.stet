@@ -3,6 +3,7 @@ import cli
 import cores
 import io
 import system
+import ./audit
 import ./chart { Side }
 import ./invent
 import ./owners { ThreadCount }
@@ -23,6 +24,7 @@ data RouteOptions {
   threads: ThreadCount?,  // how many threads search, if not one for each core, up to 64
   tile: Side?,  // the side of a square of cells that has one owner, if not to suit the chart
   mailbox: Capacity = 4096,  // how many candidates a mailbox holds
+  verify: Bool,  // also check, slowly, that no route is earlier, or that there is none
 }
 
 data InventOptions {
@@ -62,6 +64,10 @@ fn print_route(file: cli.File?, options: RouteOptions) -> u8 {
     tile_cells: options.tile,
     mailbox_capacity: options.mailbox,
   })
+
+  if options.verify and not audit.confirms(voyage, outcome.route) {
+    panic("it couldn't be confirmed that the search missed no better route")
+  }
 
   print(report.text(outcome), if outcome.route is none { exit_no_route } else { 0 })
 }

@@ -48,7 +48,7 @@ test "it prints the route and the traffic, for a file or for standard input" wit
 }
 
 test "the options change the traffic, and not the route" with scenarios {
-  options = each("", "--threads 3 --tile 2", "--threads 8 --tile 1 --mailbox 1")
+  options = each("", "--threads 3 --tile 2", "--threads 8 --tile 1 --mailbox 1", "--verify")
   with_tool(() => {
     result = run_command("route headland.txt {options}")
     expect result.exit_code == 0 and result.stdout.starts_with(headland_route)
@@ -64,9 +64,10 @@ test "it refuses options that are out of range" with scenarios {
 }
 
 test "it exits with 1 if there is no route" with scenarios {
+  options = each("", "--verify")
   with_tool(() => {
     expect run_command(
-      "route --threads 1",
+      "route --threads 1 {options}",
       input: headland.replace("wind-limit 34", "wind-limit 20"),
     )
       == CommandResult {

@@ -31,10 +31,12 @@ pub fn Route.checked(voyage: Voyage, take legs: List<Leg>) -> Route? {
 }
 
 pub fn Route.arrival(self) -> Minute {
-  claim result == if @legs.last() is some(leg) { leg.arrival } else { 0 }
+  claim result == arrival_of(@legs)
 
   minute_after(@legs, @legs.size)
 }
+
+pub spec fn arrival_of(legs: [Leg]) -> Int { legs.last()?.arrival else 0 }
 
 // The legs join up, from the start to the goal, and each keeps the rules.
 pub spec fn is_route(voyage: Voyage, legs: [Leg]) -> Bool {

@@ -6,7 +6,7 @@ import ./estimate { Estimate }
 import ./flood { Line, first_from }
 import ./forecast { Minute }
 import ./paces { Paces }
-import ./route { Leg, is_route }
+import ./route { Leg, arrival_of, is_route }
 import ./spells { Spells }
 import ./voyage { Voyage }
 
@@ -122,7 +122,7 @@ pub inline fn Sea.too_late_beside(self, area: Area, deadline: Int) -> Int {
 pub proof fn never_overestimates(sea: Sea, legs: [Leg], i: Int) {
   require is_route(sea.voyage, legs), 0 <= i < legs.size
   decreases legs.size - i
-  claim legs[i].departure + sea.estimate.minutes_from(legs[i].from) <= legs[legs.size - 1].arrival
+  claim legs[i].departure + sea.estimate.minutes_from(legs[i].from) <= arrival_of(legs)
 
   estimate.is_consistent(sea.estimate, legs[i].from, legs[i].heading, legs[i].to)
   if i + 1 < legs.size { never_overestimates(sea, legs, i + 1) }

@@ -1,0 +1,307 @@
+// Shows that no route arrives earlier than the search's, or that there is none.
+//
+// A plain search lists each *stay* that the ship can make before that minute. It needs no proof,
+// since a proved check then shows that no wait and no leg leads out of those stays, and that none
+// of them is at the goal. This goes one cell at a time, and is far slower than the real search.
+import parallel
+import ./chart { Cell, Heading }
+import ./forecast { Minute }
+import ./route { Leg, Route, arrival_of, is_fair_leg, is_route }
+import ./spells { Spells }
+import ./voyage { Voyage }
+
+// Whether it can be shown that this route is the earliest, or with none, that there is no route.
+pub fn confirms(voyage: Voyage, route: Route?) -> Bool {
+  claim if result {
+    every legs: List<Leg> {
+      if is_route(voyage, legs) {
+        route is some(best) and arrival_of(best.legs) <= arrival_of(legs)
+      }
+    }
+  }
+
+  none_arrives_before(voyage, route?.arrival() else voyage.forecast.end())
+}
+
+fn none_arrives_before(voyage: Voyage, limit: Minute) -> Bool {
+  claim if result {
+    every legs: List<Leg> {
+      if is_route(voyage, legs) { arrival_of(legs) >= limit }
+    }
+  }
+
+  limit == 0
+    or not voyage.is_open(voyage.start.x, voyage.start.y, 0)
+    or is_barrier(voyage, limit, explore(voyage, limit))
+}
+
+// The ship may be in a cell from the minute `from` up to `until`.
+type Stay { cell: Cell, from: Minute, until: Minute, next: u32 }
+
+const no_stay = u32.max_value()
+
+// Each cell's stays are linked by `next`, from its entry in `firsts`.
+type Stays { width: Int, firsts: List<u32>, all: List<Stay> = [] }
+
+spec fn Stays.cover(self, cell: Cell, minute: Int) -> Bool {
+  any stay in @all { stay.cell == cell and stay.from <= minute < stay.until }
+}
+
+fn Stays.find(self, cell: Cell, minute: Int) -> Stay? {
+  claim if result is some(stay) {
+    @all.has(stay) and stay.cell == cell and stay.from <= minute < stay.until
+  }
+
+  var at = @firsts[cell.y * @width + cell.x]
+  while at != no_stay {
+    stay = @all[at]
+    if stay.cell == cell and stay.from <= minute < stay.until { return stay }
+    at = stay.next
+  }
+
+  none
+}
+
+// Whether these stays hold the start, and keep the ship from the goal until the limit.
+fn is_barrier(voyage: Voyage, limit: Minute, stays: Stays) -> Bool {
+  claim if result {
+    every legs: List<Leg> {
+      if is_route(voyage, legs) { arrival_of(legs) >= limit }
+    }
+  }
+
+  if stays.find(voyage.start, 0) is none { return false }
+  verdicts =
+    parallel.filled_by(stays.all.size, i => is_dead_end(voyage, limit, stays, stays.all[i]))
+  if verdicts.has(false) { return false }
+  prove are_sealed(voyage, limit, stays)
+  prove every stay in stays.all {
+    stay.cell != voyage.goal and has_no_way_out(voyage, limit, stays, stay)
+  }
+
+  prove every legs: List<Leg> {
+    if is_route(voyage, legs) { arrival_of(legs) >= limit }
+  } by {
+    if arrival_of(legs) < limit { stays_inside(voyage, limit, stays, legs, legs.size) }
+  }
+
+  true
+}
+
+fn is_dead_end(voyage: Voyage, limit: Minute, stays: Stays, stay: Stay) -> Bool {
+  claim if result { stay.cell != voyage.goal and is_sealed(voyage, limit, stay) }
+  claim if result and are_sealed(voyage, limit, stays) {
+    has_no_way_out(voyage, limit, stays, stay)
+  }
+
+  stay.cell != voyage.goal
+    and (stay.until >= limit or not voyage.is_open(stay.cell.x, stay.cell.y, stay.until))
+    and Heading.all.all(heading => way_out(voyage, limit, stays, stay, heading) is none)
+}
+
+// The ship can't wait past the stay's end.
+spec fn is_sealed(voyage: Voyage, limit: Int, stay: Stay) -> Bool {
+  stay.until >= limit or not voyage.is_harmless(stay.cell.x, stay.cell.y, stay.until)
+}
+
+spec fn are_sealed(voyage: Voyage, limit: Int, stays: Stays) -> Bool {
+  every stay in stays.all { is_sealed(voyage, limit, stay) }
+}
+
+// The ship can sail this leg from the stay, and end it before the limit.
+spec fn leaves(voyage: Voyage, limit: Int, stay: Stay, leg: Leg) -> Bool {
+  leg.from == stay.cell
+    and stay.from <= leg.departure < stay.until
+    and leg.arrival < limit
+    and is_fair_leg(voyage, leg)
+}
+
+spec fn has_no_way_out(voyage: Voyage, limit: Int, stays: Stays, stay: Stay) -> Bool {
+  every leg: Leg {
+    if leaves(voyage, limit, stay, leg) { stays.cover(leg.to, leg.arrival) }
+  }
+}
+
+// Finds the first leg on this heading that leaves the stay, and ends outside of all the stays.
+fn way_out(voyage: Voyage, limit: Minute, stays: Stays, stay: Stay, heading: Heading) -> Leg? {
+  claim if result is none and are_sealed(voyage, limit, stays) {
+    every leg: Leg {
+      if leg.heading == heading and leaves(voyage, limit, stay, leg) {
+        stays.cover(leg.to, leg.arrival)
+      }
+    }
+  }
+
+  from = stay.cell
+  to = Cell { x: try u16.of(Int(from.x) + heading.dx), y: try u16.of(Int(from.y) + heading.dy) }
+  chart = voyage.chart
+  if not (chart.is_water(to.x, to.y)
+      and chart.is_water(from.x, to.y)
+      and chart.is_water(to.x, from.y)) {
+    return none
+  }
+
+  var now = stay.from
+  while now < stay.until {
+    invariant if are_sealed(voyage, limit, stays) {
+      every leg: Leg {
+        if leg.heading == heading and leaves(voyage, limit, stay, leg) and leg.departure < now {
+          stays.cover(leg.to, leg.arrival)
+        }
+      }
+    }
+
+    // If the ship can be there a minute from now, no leg adds anything until that stay is over.
+    if stays.find(to, Int(now) + 1) is some(known) {
+      now = known.until
+      continue
+    }
+
+    // The wind is steady for a period, so a later leg in this one adds nothing to the first.
+    leg = first_leg(voyage, limit, from, to, heading, now)
+    if leg is some(first) and stays.find(to, first.arrival) is none { return first }
+    prove every later: Leg {
+      if is_later_in_period(voyage, limit, later, from, heading, now)
+          and are_sealed(voyage, limit, stays) {
+        stays.cover(later.to, later.arrival)
+      }
+    }
+
+    now = voyage.forecast.next_period(now)
+  }
+
+  none
+}
+
+spec fn is_later_in_period(
+  voyage: Voyage,
+  limit: Int,
+  leg: Leg,
+  from: Cell,
+  heading: Heading,
+  now: Int,
+) -> Bool {
+  leg.from == from
+    and leg.heading == heading
+    and now <= leg.departure
+    and leg.departure / voyage.forecast.period_minutes == now / voyage.forecast.period_minutes
+    and leg.arrival < limit
+    and is_fair_leg(voyage, leg)
+}
+
+// The leg that leaves now, if the ship can sail it and end it before the limit.
+fn first_leg(
+  voyage: Voyage,
+  limit: Minute,
+  from: Cell,
+  to: Cell,
+  heading: Heading,
+  now: Minute,
+) -> Leg? {
+  proved require to.x - from.x == heading.dx and to.y - from.y == heading.dy
+  claim every later: Leg {
+    if is_later_in_period(voyage, limit, later, from, heading, now) {
+      result is some(first)
+        and first.arrival <= later.arrival
+        and every minute in first.arrival..=later.arrival { voyage.is_harmless(to.x, to.y, minute) }
+    }
+  }
+
+  prove every later: Leg {
+    if is_later_in_period(voyage, limit, later, from, heading, now) {
+      voyage.is_harmless(from.x, from.y, now)
+        and voyage.given_leg_minutes(from, heading, now) == later.arrival - later.departure
+        and every minute in now..=later.arrival {
+          voyage.is_harmless(from.x, from.y, minute)
+            and voyage.is_harmless(from.x, to.y, minute)
+            and voyage.is_harmless(to.x, from.y, minute)
+            and voyage.is_harmless(to.x, to.y, minute)
+        }
+    }
+  } by {
+    prove every minute in now..=later.departure {
+      minute / voyage.forecast.period_minutes == later.departure / voyage.forecast.period_minutes
+    }
+  }
+
+  end = now + try voyage.leg_minutes(from, heading, now)
+  if end >= limit { return none }
+  arrival = u32(end)
+  is_clear = voyage.stays_open(from.x, from.y, now, arrival)
+    and voyage.stays_open(to.x, to.y, now, arrival)
+    and (not heading.is_diagonal()
+      or (voyage.stays_open(from.x, to.y, now, arrival)
+        and voyage.stays_open(to.x, from.y, now, arrival)))
+  if is_clear { Leg { from, to, heading, departure: now, arrival } } else { none }
+}
+
+// A route that ends before the limit is in one of the stays after each of its legs.
+proof fn stays_inside(voyage: Voyage, limit: Int, stays: Stays, legs: [Leg], count: Int) {
+  require is_route(voyage, legs),
+    0 <= count <= legs.size,
+    count == 0 or legs[count - 1].arrival < limit
+  require stays.cover(voyage.start, 0), are_sealed(voyage, limit, stays)
+  require every stay in stays.all { has_no_way_out(voyage, limit, stays, stay) }
+  decreases count
+  claim if count == 0 {
+    stays.cover(voyage.start, 0)
+  } else {
+    stays.cover(legs[count - 1].to, legs[count - 1].arrival)
+  }
+
+  if count > 0 {
+    stays_inside(voyage, limit, stays, legs, count - 1)
+    prove stays.cover(legs[count - 1].from, legs[count - 1].departure)
+  }
+}
+
+type Entry { minute: Minute, stay: u32 }
+
+// Dijkstra's search, which stops early if it reaches the goal.
+fn explore(voyage: Voyage, limit: Minute) -> Stays {
+  Voyage { chart, forecast, .. } = voyage
+  spells = Spells(forecast, voyage.ship)
+  var stays = Stays { width: chart.width, firsts: List.filled(chart.width * chart.height, no_stay) }
+  var queue = Heap<Entry>()
+  reach(voyage, spells, limit, voyage.start, 0, edit stays, edit queue)
+  while queue.pop(is_before) is some(entry) {
+    stay = copy stays.all[entry.stay]
+    if stay.from != entry.minute { continue }
+    if stay.cell == voyage.goal { break }
+    for heading in Heading.all {
+      var rest = copy stay
+      while way_out(voyage, limit, stays, rest, heading) is some(leg) {
+        reach(voyage, spells, limit, leg.to, leg.arrival, edit stays, edit queue)
+        rest.from = forecast.next_period(leg.departure)
+      }
+    }
+  }
+
+  stays
+}
+
+// Adds a stay that begins at this minute, or else moves the start of the one in the same spell.
+fn reach(
+  voyage: Voyage,
+  spells: Spells,
+  limit: Minute,
+  cell: Cell,
+  minute: Minute,
+  edit stays: Stays,
+  edit queue: Heap<Entry>,
+) {
+  until = min(spells.at_or_after(voyage.forecast.zone_at(cell.x, cell.y), minute).closes, limit)
+  edit first = stays.firsts[cell.y * stays.width + cell.x]
+  var at = first
+  while at != no_stay and stays.all[at].until != until { at = stays.all[at].next }
+  if at == no_stay {
+    at = u32(stays.all.size)
+    stays.all.push(Stay { cell, from: minute, until, next: first })
+    first = at
+  }
+
+  stays.all[at].from = minute
+  queue.push(Entry { minute, stay: at }, is_before)
+}
+
+fn is_before(a: Entry, b: Entry) -> Bool { a.minute < b.minute }

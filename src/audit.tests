@@ -1,0 +1,30 @@
+import ./plain
+import ./samples { drawn, packed, random_voyage }
+
+test "it rules out each minute before the plain search's arrival, and no later one" (seed: u32) {
+  for variant in 0..4 {
+    listed = random_voyage(Int(seed) * 4 + variant, 6)
+    voyage = Voyage { ..listed, forecast: packed(listed.forecast, listed.ship) }
+    end = voyage.forecast.end()
+    arrival = plain.earliest_arrival(listed)
+    expect none_arrives_before(voyage, u32(arrival else end))
+    expect none_arrives_before(voyage, end) == (arrival is none)
+    if arrival is some(minute) { expect not none_arrives_before(voyage, u32(minute + 1)) }
+  }
+}
+
+test "it refuses a fair route that's a minute late, and a false report of no route" {
+  voyage = drawn([".."], ["ww"])
+  leg = Leg { from: voyage.start, to: voyage.goal, heading: :east, departure: 0, arrival: 20 }
+  late = Route.checked(voyage, [Leg { ..leg, departure: 1, arrival: 21 }])
+  expect confirms(voyage, Route.checked(voyage, [leg]))
+  expect late is not none and not confirms(voyage, late)
+  expect not confirms(voyage, none)
+}
+
+test "it confirms that land, a headwind, a gale at the start or the forecast's end leaves no route" {
+  expect confirms(drawn([".#."], ["www"]), none)
+  expect confirms(drawn([".."], ["ee"]), none)
+  expect confirms(drawn(["."], ["!", "w"]), none)
+  expect confirms(drawn(["...."], ["wwww"]), none)
+}
