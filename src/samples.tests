@@ -111,6 +111,43 @@ fn piece_of(winds: [Wind], kinds: WindKinds) -> Piece {
   Piece.pack(edit row, winds.size, u8(kinds.forbidden()), proof_only(winds), proof_only(kinds))
 }
 
+// A voyage on a chart of several wide blocks each way, with a few islets and gales.
+pub fn random_ocean(seed: Int) -> Voyage {
+  var rng = random.new(seed)
+  width = rng.between(60, 75)
+  height = rng.between(60, 75)
+  land_per_thousand = rng.choice([0, 1, 100]) else 0
+  var water = List.filled_by(width * height, _ => rng.below(1000) >= land_per_thousand)
+  ends = List.filled_by(2, _ => cell(rng.below(width), rng.below(height)))
+  for end in ends { water[Int(end.y) * width + end.x] = true }
+
+  miles = rng.choice([10, 300, 3000]) else 1
+  zone_cells = rng.choice([20, 62, 200]) else 1
+  columns = width.ceil_div(zone_cells)
+  rows = height.ceil_div(zone_cells)
+  periods = rng.between(2, 12)
+  winds = List.filled_by(periods * rows * columns, _ => Wind {
+    from: u16(rng.below(361)),
+    knots: u8(rng.between(5, 37)),
+  })
+
+  Voyage {
+    ship: invent.sloop(),
+    chart: Chart.of_cells(width, height, water),
+    cell_miles: Hundredths.units(miles),
+    forecast: Forecast {
+      zone_cells,
+      columns,
+      rows,
+      period_minutes: 15 * miles / periods,
+      periods,
+      winds: :listed(winds),
+    },
+    start: ends[0],
+    goal: ends[1],
+  }
+}
+
 // A voyage from end to end of a long strait, with wide zones and open water. Its legs take from a
 // minute to many hours, and its forecast may be as long as any can be.
 pub fn random_strait(seed: Int) -> Voyage {

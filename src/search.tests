@@ -1,5 +1,6 @@
+import ./audit
 import ./plain { Step }
-import ./samples { drawn, packed, random_strait, random_voyage }
+import ./samples { drawn, packed, random_ocean, random_strait, random_voyage }
 
 const one_thread = Tuning { threads: 1, tile_cells: 100, mailbox_capacity: 1 }
 
@@ -83,6 +84,29 @@ test "wide blocks, long legs and packed winds give the same route as single legs
   tuning = Tuning { threads: 2, tile_cells: none, mailbox_capacity }
   expect find_route(quick, tuning).route
     == find_route(voyage, Tuning { ..one_thread, tile_cells: 1 }).route
+}
+
+// The search gets packed winds, and the audit those that were given.
+fn is_confirmed(voyage: Voyage, tuning: Tuning) -> Bool {
+  quick = Voyage { ..voyage, forecast: packed(voyage.forecast, voyage.ship) }
+  audit.confirms(voyage, find_route(quick, tuning).route)
+}
+
+test "along a strait, the audit finds no earlier route" (seed: u32, threads: Few) {
+  expect is_confirmed(random_strait(seed), Tuning {
+    threads,
+    tile_cells: none,
+    mailbox_capacity: 9,
+  })
+}
+
+test "across wide blocks, the audit finds no earlier route" (seed: u32, threads: Few) {
+  set_time_limit(120s)
+  expect is_confirmed(random_ocean(seed), Tuning {
+    threads,
+    tile_cells: none,
+    mailbox_capacity: 99,
+  })
 }
 
 // The best route leaves the straight line, so a slow candidate can reach the goal before it does.
