@@ -10,15 +10,17 @@ import ./route { Leg, Route, arrival_of, is_fair_leg, is_route }
 import ./spells { Spells }
 import ./voyage { Voyage }
 
-// Whether it can be shown that this route is the earliest, or with none, that there is no route.
-pub fn confirms(voyage: Voyage, route: Route?) -> Bool {
-  claim if result {
-    every legs: List<Leg> {
-      if is_route(voyage, legs) {
-        route is some(best) and arrival_of(best.legs) <= arrival_of(legs)
-      }
+// No fair route arrives earlier than this one. If there is none, then no route is fair.
+pub spec fn is_best(voyage: Voyage, route: Route?) -> Bool {
+  every legs: List<Leg> {
+    if is_route(voyage, legs) {
+      route is some(best) and arrival_of(best.legs) <= arrival_of(legs)
     }
   }
+}
+
+pub fn confirms(voyage: Voyage, route: Route?) -> Bool {
+  claim if result { is_best(voyage, route) }
 
   none_arrives_before(voyage, route?.arrival() else voyage.forecast.end())
 }

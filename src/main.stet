@@ -10,6 +10,7 @@ import ./owners { ThreadCount }
 import ./post_office { Capacity }
 import ./quick_file { Source }
 import ./report
+import ./route { is_route }
 import ./search { Tuning }
 import ./voyage { Voyage }
 import ./voyage_file
@@ -57,6 +58,20 @@ fn main() -> u8 {
 fn print_route(file: cli.File?, options: RouteOptions) -> u8 {
   // The limit that the post office keeps is the one that the user gave.
   claim before post_office.PostOffice.new(_, limits, _) { limits.candidates == options.mailbox }
+
+  // If it exits with 0 or 1, it has printed the search's answer for the voyage that it read. Any
+  // route in that is fair, and with --verify, no fair route arrives earlier or was missed.
+  claim if result == 0 or result == exit_no_route {
+    any read_voyage(_) returned voyage {
+      any search.find_route(_, _) returned outcome {
+        io.printed() is some(output)
+          and report.begins_with_answer(output, outcome.route)
+          and (result == 0) == (outcome.route is some(found) and is_route(voyage, found.legs))
+          and (result == exit_no_route) == (outcome.route is none)
+          and (not options.verify or audit.is_best(voyage, outcome.route))
+      }
+    }
+  }
 
   voyage = read_voyage(file) catch e { return report_error(exit_bad_input, "{e}") }
   outcome = search.find_route(voyage, Tuning {

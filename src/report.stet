@@ -2,56 +2,158 @@
 import unicode
 import ./chart { Cell }
 import ./forecast { Minute }
-import ./route { Leg }
+import ./route { Leg, Route, arrival_of }
 import ./search { Outcome }
 import ./searcher { Traffic }
 
 pub fn text(outcome: Outcome) -> Text {
+  claim begins_with_answer(result, outcome.route)
+
   var answer = match outcome.route {
     some(route) => route_text(route.legs, route.arrival())
-    none => "no route reaches the goal before the forecast ends\n"
+    none => no_route
   }
 
   answer.add("\n{traffic_text(outcome.traffic)}")
   answer
 }
 
+const no_route = "no route reaches the goal before the forecast ends\n"
+
+pub spec fn begins_with_answer(output: [u8], route: Route?) -> Bool {
+  match route {
+    some(found) => any widths: Widths { listing(found.legs, widths).is_prefix_of(output) }
+    none => no_route.bytes.is_prefix_of(output)
+  }
+}
+
+// The sizes of the two columns that vary.
+data Widths { until: Int, from: Int }
+
+// A route as it should be printed.
+spec fn listing(legs: [Leg], widths: Widths) -> [u8] {
+  heading_row(widths) + rows_for(legs, widths) + last_lines(arrival_of(legs))
+}
+
+// A row for each leg, after one for the wait before it, if there is one.
+spec fn rows_for(legs: [Leg], widths: Widths) -> [u8] {
+  leg = legs.last() else return []
+  earlier = legs[..legs.size - 1]
+  rows_for(earlier, widths) + wait_row(arrival_of(earlier), leg, widths) + leg_row(leg, widths)
+}
+
+spec fn wait_row(since: Int, leg: Leg, widths: Widths) -> [u8] {
+  if leg.departure <= since { return [] }
+  times(since, leg.departure, widths) + "wait  " + spelled(leg.from) + "\n"
+}
+
+spec fn leg_row(leg: Leg, widths: Widths) -> [u8] {
+  times(leg.departure, leg.arrival, widths)
+    + on_left(leg.heading.label, 4)
+    + on_left(spelled(leg.from), widths.from)
+    + spelled(leg.to)
+    + "\n"
+}
+
+spec fn heading_row(widths: Widths) -> [u8] {
+  "minute  " + on_right("until", widths.until) + "move  " + on_left("from", widths.from) + "to\n"
+}
+
+spec fn last_lines(arrival: Int) -> [u8] {
+  "\narrival: minute "
+    + signed_decimal(arrival)
+    + " ("
+    + signed_decimal(arrival / 60)
+    + " h "
+    + zero_padded(arrival % 60, 2)
+    + " min)\n"
+}
+
+spec fn times(minute: Int, until: Int, widths: Widths) -> [u8] {
+  on_right(signed_decimal(minute), 6) + on_right(signed_decimal(until), widths.until)
+}
+
+spec fn spelled(cell: Cell) -> [u8] { signed_decimal(cell.x) + "," + signed_decimal(cell.y) }
+
+// A field in its column, and the gap before the next.
+spec fn on_left(field: [u8], width: Int) -> [u8] { field + blanks(width - field.size) + "  " }
+spec fn on_right(field: [u8], width: Int) -> [u8] { blanks(width - field.size) + field + "  " }
+spec fn blanks(count: Int) -> [u8] { repeated_byte(' ', max(count, 0)) }
+
 // A route can have 100,000 lines, so this lines up its columns without making a table first.
 fn route_text(legs: [Leg], arrival: Minute) -> Text {
-  until_width = max("until".size, digits_in(arrival))
-  var from_width = "from".size
-  for leg in legs { from_width = max(from_width, width_of(leg.from)) }
+  proved require arrival == arrival_of(legs)
+  claim any widths: Widths { result == listing(legs, widths) }
 
-  var lines = "minute  {"until".pad_start(until_width)}  move  {"from".pad_end(from_width)}  to\n"
+  widths = widths_for(legs)
+  var lines = "minute  {spaces(widths.until - 5)}until  move  from{spaces(widths.from - 4)}  to\n"
   var now: Minute = 0
-  lines.reserve(legs.size * (20 + until_width + 2 * from_width) + 1000)
-  for Leg { from, to, heading, departure, arrival: until } in legs {
-    if departure > now {
-      add_times(edit lines, now, departure, until_width)
-      lines.add("wait  {from.x},{from.y}\n")
-    }
+  lines.reserve(legs.size * (20 + widths.until + 2 * widths.from) + 1000)
+  for i, leg in legs {
+    invariant now == arrival_of(legs[..i])
+    invariant lines == heading_row(widths) + rows_for(legs[..i], widths)
 
-    add_times(edit lines, departure, until, until_width)
-    lines.add(heading.label)
-    lines.add("{spaces[..6 - heading.label.size]}{from.x},{from.y}")
-    lines.add("{spaces[..from_width - width_of(from) + 2]}{to.x},{to.y}\n")
-    now = until
+    add_wait(edit lines, now, leg, widths)
+    add_leg(edit lines, leg, widths)
+    now = leg.arrival
   }
 
   lines.add("\narrival: minute {arrival} ({arrival / 60} h {(arrival % 60).zero_pad(2)} min)\n")
+  prove lines == listing(legs, widths)
   lines
 }
 
-const spaces = "             "
-
-fn add_times(edit lines: Text, minute: Minute, until: Minute, until_width: Int) {
-  lines.add("{spaces[.."minute".size - digits_in(minute)]}{minute}")
-  lines.add("{spaces[..until_width - digits_in(until) + 2]}{until}  ")
+fn widths_for(legs: [Leg]) -> Widths {
+  var widths = Widths { until: "until".size, from: "from".size }
+  if legs.last() is some(last) { widths.until = max(widths.until, digits_in(last.arrival)) }
+  for leg in legs { widths.from = max(widths.from, width_of(leg.from)) }
+  widths
 }
 
-fn width_of(cell: Cell) -> Int { digits_in(cell.x) + 1 + digits_in(cell.y) }
+inline fn add_wait(edit lines: Text, since: Minute, leg: Leg, widths: Widths) {
+  claim lines == old lines + wait_row(since, leg, widths)
 
-fn digits_in(number: u32) -> Int { max(number, 1).ilog10() + 1 }
+  if leg.departure > since {
+    add_times(edit lines, since, leg.departure, widths)
+    lines.add("wait  {leg.from.x},{leg.from.y}\n")
+  }
+}
+
+inline fn add_leg(edit lines: Text, leg: Leg, widths: Widths) {
+  claim lines == old lines + leg_row(leg, widths)
+
+  Leg { from, to, heading, .. } = leg
+  add_times(edit lines, leg.departure, leg.arrival, widths)
+  lines.add("{heading.label}{spaces(4 - heading.label.size)}  {from.x},{from.y}")
+  lines.add("{spaces(widths.from - width_of(from))}  {to.x},{to.y}\n")
+}
+
+fn add_times(edit lines: Text, minute: Minute, until: Minute, widths: Widths) {
+  claim lines == old lines + times(minute, until, widths)
+
+  lines.add("{spaces("minute".size - digits_in(minute))}{minute}  ")
+  lines.add("{spaces(widths.until - digits_in(until))}{until}  ")
+}
+
+const most_spaces = "             "
+
+inline fn spaces(count: Int) -> Str {
+  claim result == blanks(count)
+
+  most_spaces[..count]
+}
+
+fn width_of(cell: Cell) -> Int {
+  claim result == spelled(cell).size
+
+  digits_in(cell.x) + 1 + digits_in(cell.y)
+}
+
+fn digits_in(number: Minute) -> Int {
+  claim result == signed_decimal(number).size
+
+  max(number, 1).ilog10() + 1
+}
 
 fn traffic_text(threads: [Traffic]) -> Text {
   var rows: List<List<Text>> = [["thread", "expanded", "kept", "sent", "received", "full", "waits"]]

@@ -56,3 +56,22 @@ test "a route's columns line up as a table's would" (seed: u32) {
 
   expect route_text(legs, now) == plain_route_text(legs)
 }
+
+test "the widest minutes and cells fit their columns" {
+  near = Cell { x: 9, y: 0 }
+  far = Cell { x: 65_534, y: 65_534 }
+  legs = [
+    Leg { from: near, to: far, heading: :south_east, departure: 0, arrival: 1 },
+    Leg { from: far, to: near, heading: :north, departure: 999_998, arrival: 999_999 },
+  ]
+
+  expect route_text(legs, 999_999) == """
+    minute   until  move  from         to
+         0       1  SE    9,0          65534,65534
+         1  999998  wait  65534,65534
+    999998  999999  N     65534,65534  9,0
+
+    arrival: minute 999999 (16666 h 39 min)
+
+    """
+}

@@ -35,7 +35,7 @@ pub type Sea {
   }
 
 pub fn Sea.new(voyage: Voyage, tile_cells: Side) -> Sea {
-  claim result.blocks.tile_cells == tile_cells
+  claim identical(result.voyage, voyage) and result.blocks.tile_cells == tile_cells
 
   Voyage { chart, forecast, .. } = voyage
   paces = Paces(voyage)

@@ -5,7 +5,7 @@ import ./owners { Owners, ThreadCount }
 import ./paces { never_minute }
 import ./post_office { Capacity, MailLimits, Order, PostOffice, Strip }
 import ./retrace
-import ./route { Route }
+import ./route { Route, is_route }
 import ./sea { Sea }
 import ./searcher { Scratch, Searcher, Traffic }
 import ./voyage { Voyage }
@@ -29,6 +29,8 @@ locked port Post = PostOffice { exchange, is_called }
 locked port Finished = Searchers { hand_in, take_all }
 
 pub fn find_route(voyage: Voyage, tuning: Tuning) -> Outcome {
+  claim if result.route is some(found) { is_route(voyage, found.legs) }
+
   // The owners are the threads that run, and the blocks are cut to fit a tile that the user chose.
   claim before run_threads(sea, owners, _) {
     owners.threads == tuning.threads
@@ -102,6 +104,8 @@ fn visit_post_office(edit searcher: Searcher, edit inbox: List<Strip>) -> Order 
 }
 
 fn route_found(sea: Sea, owners: Owners, searchers: [Searcher]) -> Route? {
+  claim if result is some(found) { is_route(sea.voyage, found.legs) }
+
   arrival = try searchers.map(searcher => searcher.arrival).min()
   if arrival == never_minute { return none }
   legs = retrace.legs_to(sea, arrival, place => {
