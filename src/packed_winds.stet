@@ -119,7 +119,8 @@ inline fn add_runs(row: [u8; group_size], edit group: Group, edit runs: [u8], at
   end
 }
 
-inline fn append_selected(row: [u8; group_size], bits: u64, edit out: [u8], at: Size) -> Size {
+// Writes the lanes whose bits are set, from `at` on, and returns where they end.
+pub inline fn append_selected(row: [u8; group_size], bits: u64, edit out: [u8], at: Size) -> Size {
   claim result == at + count_ones(bits, 64) and at + group_size <= out.size
   claim every i in 0..out.size { at <= i < at + group_size or out[i] == (old out)[i] }
   claim every k in 0..64 {

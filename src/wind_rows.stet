@@ -1,9 +1,10 @@
 // Reads a forecast's rows of winds, 64 bytes at a time.
+part proofs/wind_rows
+
 import masks
-import cpu/filters
 import cpu/simd
 import ./chart { Side }
-import ./packed_winds { Piece, piece_size }
+import ./packed_winds { Piece, append_selected, piece_size }
 import ./ship { Wind }
 import ./wind_kinds { WindKinds }
 
@@ -26,15 +27,6 @@ spec fn Lookups.are_for(self, kinds: WindKinds) -> Bool {
     and every i in 0..4 { @by_hundreds[i] == kinds.by_direction[90 * i] }
 }
 
-// Whether these numbers are a wind that the vector code can read.
-spec fn is_wind(hundreds: u8, rest: u8, knots: u8) -> Bool {
-  rest < 100 and knots < 100 and 100 * hundreds + rest <= 360
-}
-
-spec fn wind_of(hundreds: u8, rest: u8, knots: u8) -> Wind {
-  Wind { from: u16(min(100 * hundreds + rest, 360)), knots }
-}
-
 // Collects winds in `pieces` if their kinds fit in a byte, and otherwise in `listed`.
 pub type WindRows {
   columns: Side,
@@ -53,9 +45,18 @@ pub type WindRows {
   pub readonly kinds: ProofOnly<WindKinds>,
   waiting: ProofOnly<List<Wind>> = proof_only([]),  // the winds whose kinds are in `unpacked`
 }
-  claim if @lookups is some(lookups) { lookups.are_for(@kinds) }
+  claim match @lookups {
+    some(lookups) => lookups.are_for(@kinds) and @listed.is_empty()
+    none => @pieces.is_empty()
+  }
+
   claim @waiting.size == @unpacked_count and are_kinds_of(@unpacked, @waiting, @kinds)
   claim every piece in @pieces { piece.kinds == @kinds }
+
+// The winds that have been added so far.
+pub spec fn WindRows.given(self) -> [Wind] {
+  if @lookups is none { @listed } else { @pieces.flat_map(piece => piece.given) + @waiting }
+}
 
 spec fn are_kinds_of(unpacked: [u8], winds: [Wind], kinds: WindKinds) -> Bool {
   winds.size <= unpacked.size and every i, wind in winds { unpacked[i] == kinds.of(wind) }
@@ -65,7 +66,7 @@ pub fn can_pack(kinds: WindKinds) -> Bool { kinds.examples.size <= 256 }
 
 // At most `most_winds` will be added.
 pub fn WindRows.new(columns: Side, kinds: WindKinds, most_winds: Size) -> WindRows {
-  claim result.kinds == kinds
+  claim result.kinds == kinds and result.given().is_empty()
 
   numbers = List.filled(2 * columns + 2 * lanes, u8(0))
   WindRows {
@@ -82,7 +83,17 @@ pub fn WindRows.new(columns: Side, kinds: WindKinds, most_winds: Size) -> WindRo
 // adds nothing, unless the line is just the right number of winds below 100 knots, with single
 // spaces between them. The byte before the line has to be a line feed.
 pub simd fn WindRows.read(edit self, text: [u8], at: Size) -> Size? {
+  require text[at - 1] == '\n'
   claim @kinds == old @kinds
+
+  // The winds that it adds are those that the line spells.
+  spec before = (old self).given()
+  claim match result {
+    some(next) => @given().size == before.size + @columns
+      and before.is_prefix_of(@given())
+      and is_line_of(text, at, next, @given()[before.size..])
+    none => @given() == before
+  }
 
   end = try split(text, at, 2 * @columns, edit @rests, edit @tags)
   line_feed = if text[end] == '\r' { end + 1 } else { end }
@@ -93,30 +104,23 @@ pub simd fn WindRows.read(edit self, text: [u8], at: Size) -> Size? {
   var found: ProofOnly<List<Wind>> = proof_only([])
   for first in 0..@columns by lanes {
     invariant found.size == min(first, @columns) and are_kinds_of(@unpacked, @waiting, @kinds)
+    invariant identical(@pieces, old @pieces)
     invariant if wrong == 0 and @lookups is not none {
       are_kinds_of(@unpacked, @waiting + found, @kinds)
     }
 
-    (degrees, knots) = pairs_at(@rests, 2 * first)
-    (slashes, spaces) = pairs_at(@tags, 2 * first)
-    var hundreds: Row = [0; lanes]
-    for k in 0..lanes { hundreds[k] = slashes[k] / 64 }
-
-    count = min(@columns - first, lanes)
-    in_row = u64.max_value() >> (lanes - count)
-    wrong |= in_row & masks.bitmask_x64(k => {
-      (slashes[k] % 64 != '/')
-        | (max(degrees[k], knots[k]) > 99)
-        | ((hundreds[k] == 3) & (degrees[k] > 60))
-    })
-
-    before_last = if first + lanes < @columns { in_row } else { in_row >> 1 }
-    wrong |= before_last & masks.bitmask_x64(k => spaces[k] != ' ')
-
-    prove if wrong == 0 {
-      every k in 0..count { is_wind(hundreds[k], degrees[k], knots[k]) }
+    invariant @listed.size >= listed_before and @listed[..listed_before] == old @listed
+    invariant if @lookups is none {
+      wrong != 0 or @listed == old @listed + found
+    } else {
+      @listed.is_empty()
     }
 
+    invariant wrong != 0 or every i, wind in found { is_pair(@rests, @tags, @columns, i, wind) }
+
+    count = min(@columns - first, lanes)
+    (hundreds, degrees, knots, mistakes) = winds_at(@rests, @tags, @columns, first)
+    wrong |= mistakes
     found =
       proof_only(found + range_list(0, count).map(k => wind_of(hundreds[k], degrees[k], knots[k])))
     if @lookups is some(lookups) {
@@ -133,11 +137,114 @@ pub simd fn WindRows.read(edit self, text: [u8], at: Size) -> Size? {
     return none
   }
 
+  prove found.size == @columns
+  prove every i, wind in found { is_pair(@rests, @tags, found.size, i, wind) }
+  proof pairs_make_row(text, at, end, @rests, @tags, found)
+  prove identical(@pieces, old @pieces) and @waiting == old @waiting and @lookups == old @lookups
+  prove @given() == if @lookups is none { before + found } else { before }
   if @lookups is some(lookups) { @count_row(lookups.forbidden, found) }
+  prove @given() == before + found and @given()[before.size..] == found
   line_feed + 1
 }
 
+// Whether the text from `start` up to `next` is a line with just these winds.
+spec fn is_line_of(text: [u8], start: Int, next: Int, winds: [Wind]) -> Bool {
+  text.get(next - 1) == '\n'
+    and (is_row_of(text, start, next - 1, winds)
+      or (text.get(next - 2) == '\r' and is_row_of(text, start, next - 2, winds)))
+}
+
+// Each separator ends a number. In turn, those are a direction before a slash, and its knots before
+// a space or the row's end.
+spec fn is_row_of(text: [u8], start: Int, end: Int, winds: [Wind]) -> Bool {
+  is_plain(text, start, end)
+    and end < text.size
+    and separators_in(text, start, end + 1) == 2 * winds.size
+    and every at in start..end + 1 {
+      text[at] >= '0' or ends_number(text, at, end, separators_in(text, start, at), winds)
+    }
+}
+
+spec fn ends_number(text: [u8], at: Int, end: Int, index: Int, winds: [Wind]) -> Bool {
+  is_digit_at(text, at - 1)
+    and winds.get(index / 2) is some(wind)
+    and if index % 2 == 0 {
+      text.get(at) == '/' and number_before(text, at) == wind.from
+    } else {
+      (text.get(at) == ' ' or at == end) and number_before(text, at) == wind.knots
+    }
+}
+
+// Up to here, there are only separators and numbers of up to three digits.
+spec fn is_plain(text: [u8], start: Int, end: Int) -> Bool {
+  0 < start <= end <= text.size and text[start - 1] == '\n' and every at in start..end {
+    text[at] <= '9'
+      and not (is_digit_at(text, at)
+        and is_digit_at(text, at - 1)
+        and is_digit_at(text, at - 2)
+        and is_digit_at(text, at - 3))
+  }
+}
+
+// How many separators there are from `start` up to `end`.
+spec fn separators_in(text: [u8], start: Int, end: Int) -> Int {
+  decreases end - start
+  claim 0 <= result <= max(end - start, 0)
+
+  if end <= start { return 0 }
+  separators_in(text, start, end - 1) + Int(text.get(end - 1) is some(byte) and byte < '0')
+}
+
+// The value of the digits that end just before this position.
+spec fn number_before(text: [u8], at: Int) -> Int {
+  decreases at
+
+  if is_digit_at(text, at - 1) { 10 * number_before(text, at - 1) + text[at - 1] - '0' } else { 0 }
+}
+
+spec fn is_digit_at(text: [u8], at: Int) -> Bool { 0 <= at < text.size and '0' <= text[at] <= '9' }
+
+// Takes up to 64 winds from a row's numbers, as their hundreds of degrees, other degrees and knots.
+// It also returns a bit for each that isn't a wind.
+inline fn winds_at(rests: [u8], tags: [u8], columns: Side, first: Size) -> (Row, Row, Row, u64) {
+  proved require first < columns
+  claim result.3 != 0 or every k in 0..min(columns - first, lanes) {
+    is_wind(result.0[k], result.1[k], result.2[k])
+      and is_pair(rests, tags, columns, first + k, wind_of(result.0[k], result.1[k], result.2[k]))
+  }
+
+  (degrees, knots) = pairs_at(rests, 2 * first)
+  (slashes, spaces) = pairs_at(tags, 2 * first)
+  var hundreds: Row = [0; lanes]
+  for k in 0..lanes { hundreds[k] = slashes[k] / 64 }
+
+  in_row = u64.max_value() >> (lanes - min(columns - first, lanes))
+  bad_numbers = masks.bitmask_x64(k => {
+    (slashes[k] % 64 != '/')
+      | (max(degrees[k], knots[k]) > 99)
+      | ((hundreds[k] == 3) & (degrees[k] > 60))
+  })
+
+  before_last = if first + lanes < columns { in_row } else { in_row >> 1 }
+  bad_gaps = masks.bitmask_x64(k => spaces[k] != ' ')
+  mistakes = (in_row & bad_numbers) | (before_last & bad_gaps)
+  prove every k in 0..64 { has_bit(in_row, k) == (first + k < columns) }
+  prove every k in 0..64 { has_bit(before_last, k) == (first + k + 1 < columns) }
+  prove every k in 0..64 {
+    has_bit(mistakes, k)
+      == ((has_bit(in_row, k) and has_bit(bad_numbers, k))
+        or (has_bit(before_last, k) and has_bit(bad_gaps, k)))
+  }
+
+  (hundreds, degrees, knots, mistakes)
+}
+
 fn list_winds(hundreds: Row, degrees: Row, knots: Row, count: Int, edit listed: List<Wind>) {
+  proved require 0 <= count <= lanes
+    and every k in 0..count { is_wind(hundreds[k], degrees[k], knots[k]) }
+  claim listed
+    == old listed + range_list(0, count).map(k => wind_of(hundreds[k], degrees[k], knots[k]))
+
   for k in 0..count {
     listed.push(Wind { from: 100 * u16(hundreds[k]) + degrees[k], knots: knots[k] })
   }
@@ -147,7 +254,7 @@ fn list_winds(hundreds: Row, degrees: Row, knots: Row, count: Int, edit listed: 
 pub fn WindRows.add(edit self, winds: [Wind], kinds: WindKinds) {
   require winds.size == @columns
   proved require kinds == @kinds
-  claim @kinds == old @kinds
+  claim @kinds == old @kinds and @given() == (old self).given() + winds
 
   if @lookups is none { return @listed.extend(winds) }
   for i, wind in winds { @unpacked[@unpacked_count + i] = u8(kinds.of(wind)) }
@@ -156,6 +263,7 @@ pub fn WindRows.add(edit self, winds: [Wind], kinds: WindKinds) {
 
 // One of the two is empty.
 pub fn WindRows.finish(take self) -> (List<Piece>, List<Wind>) {
+  claim result.0.flat_map(piece => piece.given) + result.1 == (old self).given()
   claim every piece in result.0 { piece.kinds == old @kinds }
 
   if @lookups is some(lookups) { @pack(lookups.forbidden) }
@@ -165,7 +273,8 @@ pub fn WindRows.finish(take self) -> (List<Piece>, List<Wind>) {
 inline fn WindRows.count_row(edit self, forbidden: u8, row: ProofOnly<List<Wind>>) {
   proved require forbidden == @kinds.forbidden()
   proved require row.size == @columns and are_kinds_of(@unpacked, @waiting + row, @kinds)
-  claim @kinds == old @kinds
+  proved require @lookups is not none
+  claim @kinds == old @kinds and @columns == old @columns and @given() == (old self).given() + row
 
   @waiting = proof_only(@waiting + row)
   @unpacked_count += @columns
@@ -173,8 +282,8 @@ inline fn WindRows.count_row(edit self, forbidden: u8, row: ProofOnly<List<Wind>
 }
 
 fn WindRows.pack(edit self, forbidden: u8) {
-  proved require forbidden == @kinds.forbidden()
-  claim @kinds == old @kinds
+  proved require forbidden == @kinds.forbidden() and @lookups is not none
+  claim @kinds == old @kinds and @given() == (old self).given() and @waiting.is_empty()
 
   @pieces.push(Piece.pack(edit @unpacked, @unpacked_count, forbidden, @waiting, @kinds))
   @waiting = proof_only([])
@@ -198,34 +307,45 @@ fn shuffle_table(unit: Int) -> Row {
 // that is, if there were `count` numbers of up to three digits. An empty one gets a rest above 99.
 inline fn split(text: [u8], start: Size, count: Size, edit rests: [u8], edit tags: [u8]) -> Size? {
   require start >= 3, count + lanes <= rests.size, count + lanes <= tags.size
+  proved require start <= text.size and text[start - 1] == '\n'
+  claim if result is some(end) {
+    is_plain(text, start, end)
+      and separators_in(text, start, end + 1) == count
+      and are_split(text, start, end + 1, rests, tags)
+  }
 
   var at = start, found: Size = 0
   while found < count {
-    bytes = text[at - 3..at + lanes]
+    invariant is_plain(text, start, at) and found == separators_in(text, start, at)
+    invariant are_split(text, start, at, rests, tags)
 
-    // Each lane reads the digits before its own byte. A separator wraps to 128 or more.
-    var second: Row = [0; lanes], third: Row = [0; lanes]
-    for k in 0..lanes {
-      second[k] = bytes[k + 1] -% '0'
-      third[k] = (bytes[k] -% '0') | (second[k] & 128)
+    (rest, tag, separators, others) = scan(text, at)
+    _ = append_selected(rest, separators, edit rests, found)
+    next = append_selected(tag, separators, edit tags, found)
+    prove every k in 0..65 {
+      separators_in(text, start, at + k) == found + count_ones(separators, k)
+    } by {
+      separators_add_up(text, start, at, at + k)
+      bits_count_separators(text, at, separators, k)
     }
 
-    var rest = simd.shuffle_u8x64(tens_by_digit, second)
-    var tag = simd.shuffle_u8x64(tags_by_digit, third)
-    for k in 0..lanes {
-      rest[k] = rest[k].saturating_add(bytes[k + 2] -% '0')
-      tag[k] = tag[k].saturating_add(bytes[k + 3])
+    prove every earlier in start..at {
+      if text[earlier] < '0' { separators_in(text, start, earlier) < found }
+    } by {
+      separators_add_up(text, start, earlier + 1, at)
     }
 
-    separators = masks.bitmask_x64(k => bytes[k + 3] < '0')
-    others = masks.bitmask_x64(k => {
-      is_fourth_digit = third[k] | (bytes[k + 2] -% '0') | (bytes[k + 3] -% '0') < 128
-      is_fourth_digit | (bytes[k + 3] -% ' ' > '9' - ' ')
-    })
+    spec plain = masks.first_set_bit(others)
+    prove is_plain(text, start, at + plain)
+    prove every k in 0..min(plain + 1, 64) {
+      if text[at + k] < '0' { is_number_at(text, at + k, rest[k], tag[k]) }
+    } by {
+      if text[at + k] < '0' { digits_make_number(text, start, at + k, rest[k], tag[k]) }
+    }
 
-    _ = filters.append_selected_u8(rest, separators, edit rests, found)
-    next = filters.append_selected_u8(tag, separators, edit tags, found)
+    prove are_split(text, start, at + min(plain + 1, 64), rests, tags)
     if others != 0 {
+      proof ones_through_first(separators, others, plain)
       found += (separators & (others ^ (others - 1))).count_ones()
       return if found == count { at + others.trailing_zeros() } else { none }
     }
@@ -237,8 +357,63 @@ inline fn split(text: [u8], start: Size, count: Size, edit rests: [u8], edit tag
   none
 }
 
+// For each of the 64 bytes from `at` on, the rest and the tag of the digits before it. Then a bit
+// for each separator, and one for each byte that can't be in a row.
+inline fn scan(text: [u8], at: Size) -> (Row, Row, u64, u64) {
+  require at >= 3
+  claim at + lanes <= text.size
+  claim every k in 0..lanes { result.0[k] == rest_at(text, at + k) }
+  claim every k in 0..lanes { result.1[k] == tag_at(text, at + k) }
+  claim every k in 0..lanes { has_bit(result.2, k) == (text[at + k] < '0') }
+  claim every k in 0..lanes {
+    has_bit(result.3, k)
+      or (text[at + k] <= '9'
+        and not (is_digit_at(text, at + k)
+          and is_digit_at(text, at + k - 1)
+          and is_digit_at(text, at + k - 2)
+          and is_digit_at(text, at + k - 3)))
+  }
+
+  bytes = text[at - 3..at + lanes]
+
+  // Each lane reads the digits before its own byte. A separator wraps to 128 or more.
+  var second: Row = [0; lanes], third: Row = [0; lanes]
+  for k in 0..lanes {
+    second[k] = bytes[k + 1] -% '0'
+    third[k] = (bytes[k] -% '0') | (second[k] & 128)
+  }
+
+  var rest = simd.shuffle_u8x64(tens_by_digit, second)
+  var tag = simd.shuffle_u8x64(tags_by_digit, third)
+  prove every k in 0..lanes {
+    rest[k] == if second[k] < 128 { second[k] % 16 * 10 } else { 0 }
+  }
+
+  prove every k in 0..lanes {
+    tag[k] == if third[k] < 128 { min(third[k] % 16 * 64, 255) } else { 0 }
+  }
+
+  for k in 0..lanes {
+    rest[k] = rest[k].saturating_add(bytes[k + 2] -% '0')
+    tag[k] = tag[k].saturating_add(bytes[k + 3])
+  }
+
+  separators = masks.bitmask_x64(k => bytes[k + 3] < '0')
+  others = masks.bitmask_x64(k => {
+    is_fourth_digit = third[k] | (bytes[k + 2] -% '0') | (bytes[k + 3] -% '0') < 128
+    is_fourth_digit | (bytes[k + 3] -% ' ' > '9' - ' ')
+  })
+
+  (rest, tag, separators, others)
+}
+
 // Deals 128 bytes into two rows, in turn.
 inline fn pairs_at(bytes: [u8], at: Size) -> (Row, Row) {
+  claim at + 2 * lanes <= bytes.size
+  claim every k in 0..lanes {
+    result.0[k] == bytes[at + 2 * k] and result.1[k] == bytes[at + 2 * k + 1]
+  }
+
   part = bytes[at..at + 2 * lanes]
   var firsts: Row = [0; lanes], seconds: Row = [0; lanes]
   for k in 0..lanes { firsts[k] = part[2 * k] }
