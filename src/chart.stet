@@ -1,4 +1,5 @@
 // The sea as a grid of square cells, each of water or land.
+import masks
 import parallel
 
 pub const max_side = 65_535  // A coordinate has 16 bits, which keeps the mail small.
@@ -36,8 +37,13 @@ pub type Bits = [u64; patch_side]
 pub type Patch = water | land | coast(Box<Bits>)
 
 pub simd fn Patch.of(bits: Bits) -> Patch {
+  claim every y in 0..patch_side { result.row(y) == bits[y] }
+
   var in_all = u64.max_value(), in_any: u64 = 0
-  for row in bits {
+  for y, row in bits {
+    invariant in_all != u64.max_value() or every above in 0..y { bits[above] == u64.max_value() }
+    invariant in_any != 0 or every above in 0..y { bits[above] == 0 }
+
     in_all &= row
     in_any |= row
   }
@@ -61,22 +67,47 @@ pub data Chart { width: Side, height: Side, patches: List<Patch> }
 // `water` has a row after a row, from the north.
 pub fn Chart.of_cells(width: Side, height: Side, water: [Bool]) -> Chart {
   require water.size == width * height
+  claim result.width == width and result.height == height
+  claim every y in 0..height {
+    every x in 0..width { result.is_water(x, y) == water[y * width + x] }
+  }
 
   across = width.ceil_div(patch_side)
   patches = parallel.filled_by(across * height.ceil_div(patch_side), index => {
-    left = index % across * patch_side
-    top = index / across * patch_side
-    var bits: Bits = [0; patch_side]
-    for y in 0..min(patch_side, height - top) {
-      for x in 0..min(patch_side, width - left) {
-        bits[y] |= u64(Int(water[(top + y) * width + left + x])) << x
+    patch_of_cells(width, height, water, index % across * patch_side, index / across * patch_side)
+  })
+
+  prove every y in 0..height {
+    every x in 0..width {
+      index = y / patch_side * across + x / patch_side
+      index < patches.size and index % across == x / patch_side and index / across == y / patch_side
+    }
+  }
+
+  Chart { width, height, patches }
+}
+
+fn patch_of_cells(width: Side, height: Side, water: [Bool], left: Size, top: Size) -> Patch {
+  require water.size == width * height
+  claim never panics
+  claim every y in top..min(top + patch_side, height) {
+    every x in left..min(left + patch_side, width) {
+      has_bit(result.row(y - top), x - left) == water[y * width + x]
+    }
+  }
+
+  var bits: Bits = [0; patch_side]
+  for y in 0..min(patch_side, height - top) {
+    invariant every above in 0..y {
+      every x in 0..min(patch_side, width - left) {
+        has_bit(bits[above], x) == water[(top + above) * width + left + x]
       }
     }
 
-    Patch.of(bits)
-  })
+    bits[y] = masks.bitmask_x64(x => left + x < width and water[(top + y) * width + left + x])
+  }
 
-  Chart { width, height, patches }
+  Patch.of(bits)
 }
 
 // Whatever lies off the chart counts as land.

@@ -112,11 +112,29 @@ simd fn read_chart_rows(
   count: Int,
   edit band: [Bits],
 ) -> Bool {
+  // Only a dot on the chart is read as water, and each one is.
+  claim every column, bits in band {
+    every y in 0..count {
+      is_water_in(window, y * (width + ending.size), width, column, bits.get(first + y) else 0)
+    }
+  }
+
   stride = width + ending.size
   var wrong: u64 = 0
   for column, edit bits in band {
+    invariant every earlier in 0..column {
+      every y in 0..count {
+        is_water_in(window, y * stride, width, earlier, band[earlier].get(first + y) else 0)
+      }
+    }
+
     on_chart = u64.max_value() >> max((column + 1) * patch_side - width, 0)
+    prove every k in 0..64 { has_bit(on_chart, k) == (column * patch_side + k < width) }
     for y in 0..count {
+      invariant every above in 0..y {
+        is_water_in(window, above * stride, width, column, bits.get(first + above) else 0)
+      }
+
       cells = window[y * stride + column * patch_side..][..patch_side]
       water = masks.bitmask_x64(k => cells[k] == '.')
       wrong |= ~(water | masks.bitmask_x64(k => cells[k] == '#')) & on_chart
@@ -125,6 +143,14 @@ simd fn read_chart_rows(
   }
 
   wrong == 0 and every y in 0..count { window[y * stride + width..].starts_with(ending) }
+}
+
+// Whether `water` has the dots in one column of patches, for the row whose text begins at `row`.
+spec fn is_water_in(window: [u8], row: Int, width: Side, column: Int, water: u64) -> Bool {
+  every k in 0..patch_side {
+    x = column * patch_side + k
+    has_bit(water, k) == (x < width and window.get(row + x) == '.')
+  }
 }
 
 // A `minute` line, or with no minute the `end` line, and how many of its part's rows precede it.
