@@ -28,3 +28,19 @@ test "it confirms that land, a headwind, a gale at the start or the forecast's e
   expect confirms(drawn(["."], ["!", "w"]), none)
   expect confirms(drawn(["...."], ["wwww"]), none)
 }
+
+test "the check refuses a list of stays from which any one is missing, or that ends one too soon" {
+  voyage = drawn(["...", "..."], ["www www"])
+  whole = explore(voyage, 49)
+  expect whole.all.size == 5 and is_barrier(voyage, 49, whole)
+
+  var damaged = copy whole
+  edit stay = damaged.all[each(0..5)]
+  match each(0..3) {
+    0 => damaged.firsts[stay.cell.y * damaged.width + stay.cell.x] = no_stay
+    1 => stay.from += 1
+    else => stay.until -= 1
+  }
+
+  expect not is_barrier(voyage, 49, damaged)
+}

@@ -63,3 +63,8 @@ test "it finds the forbidden winds in any range" (seed: u8, skipped: u16, size: 
 
   expect found == List.filled_by(to - from, i => from + i).filter(i => kinds[i] == forbidden_kind)
 }
+
+test "two lists are equal if they have the same kinds, however they are cut into pieces" {
+  expect pack([[1, 2], [2]]) == pack([[1], [], [2, 2]])
+  expect pack([[1, 2]]) != pack([each([1, 3], [1], [1, 2, 2])])
+}

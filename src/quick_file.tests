@@ -1,6 +1,6 @@
 import random
 import ./invent
-import ./samples { fine_ship, random_voyage }
+import ./samples { drawn, fine_ship, random_voyage }
 
 const headland: [u8] = embed "../examples/headland.txt"
 
@@ -49,6 +49,26 @@ test "it reads a forecast with comments, odd spacing, signs and hurricanes" {
   text = headland.replace("\nminute ", "\n\n// é\n\tminute  +").replace("/41", "/141 ")
   voyage = quickly(text, tiny(each(0..5)))
   expect text.contains("/141 ") and voyage is not none and voyage == plainly(text)
+}
+
+test "it keeps the winds in order when they can't be packed, and some rows are oddly spaced" {
+  voyage = Voyage { ..random_voyage(3, 9), ship: fine_ship() }
+  text = voyage_file.format(voyage).replace("\n9", "\n +9")
+  expect text.contains("\n +9") and read(:memory(copy text.bytes), tiny(each(0, 199))) == voyage
+}
+
+test "it keeps the winds in order when one part of the file fills several pieces" {
+  var rng = random.new(1)
+  small = drawn([".".repeat(250)], ["w".repeat(250)])
+  periods = packed_winds.piece_size / 250 + 2
+  winds =
+    List.filled_by(periods * 250, _ => Wind { from: u16(rng.below(361)), knots: u8(rng.below(40)) })
+  voyage = Voyage {
+    ..small,
+    forecast: Forecast { ..small.forecast, periods, winds: :listed(winds) },
+  }
+
+  expect quickly(voyage_file.format(voyage), Portions { window_bytes: 1 << 20 }) == by_kinds(voyage)
 }
 
 test "it refuses a file that's cut short anywhere, or has more after its end" {
