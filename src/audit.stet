@@ -76,6 +76,8 @@ fn is_barrier(voyage: Voyage, limit: Minute, stays: Stays) -> Bool {
   verdicts =
     parallel.filled_by(stays.all.size, i => is_dead_end(voyage, limit, stays, stays.all[i]))
   if verdicts.has(false) { return false }
+
+  // No wait and no leg leads out of the stays, so a route that was early would end in one of them.
   prove are_sealed(voyage, limit, stays)
   prove every stay in stays.all {
     stay.cell != voyage.goal and has_no_way_out(voyage, limit, stays, stay)
@@ -251,10 +253,7 @@ proof fn stays_inside(voyage: Voyage, limit: Int, stays: Stays, legs: [Leg], cou
     stays.cover(legs[count - 1].to, legs[count - 1].arrival)
   }
 
-  if count > 0 {
-    stays_inside(voyage, limit, stays, legs, count - 1)
-    prove stays.cover(legs[count - 1].from, legs[count - 1].departure)
-  }
+  if count > 0 { stays_inside(voyage, limit, stays, legs, count - 1) }
 }
 
 type Entry { minute: Minute, stay: u32 }

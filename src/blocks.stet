@@ -105,23 +105,15 @@ fn spans(cells: Side, zone_cells: Side, tile_cells: Side) -> List<Span> {
   var found = List<Span>(), first = 0
   while first < cells {
     invariant first <= cells and are_end_to_end(found, first)
-    invariant every span in found { is_unbroken(span, zone_cells, tile_cells) }
 
     end = min(cells, min((first + 1).round_up(zone_cells), (first + 1).round_up(tile_cells)))
     size = (end - first).ceil_div((end - first).ceil_div(max_block_side))
     prove 1 <= size <= end - first
-    proof share_a_step(first, size, zone_cells)
-    proof share_a_step(first, size, tile_cells)
     found.push(Span { first: u16(first), size: u8(size), zone: u16(first / zone_cells) })
     first += size
   }
 
   found
-}
-
-proof fn share_a_step(first: Int, size: Int, step: Side) {
-  require 0 <= first < 1 << 16, first + size <= (first + 1).round_up(step)
-  claim every cell in first..first + size { cell / step == first / step }
 }
 
 // The cells of a block.

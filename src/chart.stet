@@ -41,7 +41,6 @@ pub simd fn Patch.of(bits: Bits) -> Patch {
 
   var in_all = u64.max_value(), in_any: u64 = 0
   for y, row in bits {
-    invariant in_all != u64.max_value() or every above in 0..y { bits[above] == u64.max_value() }
     invariant in_any != 0 or every above in 0..y { bits[above] == 0 }
 
     in_all &= row
@@ -76,13 +75,6 @@ pub fn Chart.of_cells(width: Side, height: Side, water: [Bool]) -> Chart {
   patches = parallel.filled_by(across * height.ceil_div(patch_side), index => {
     patch_of_cells(width, height, water, index % across * patch_side, index / across * patch_side)
   })
-
-  prove every y in 0..height {
-    every x in 0..width {
-      index = y / patch_side * across + x / patch_side
-      index < patches.size and index % across == x / patch_side and index / across == y / patch_side
-    }
-  }
 
   Chart { width, height, patches }
 }

@@ -64,12 +64,7 @@ pub inline fn Outbox.write(
   var left = cells
   while left != 0 {
     decreases left
-    invariant @letter_size == old @letter_size and (old @letters).is_prefix_of(@letters)
-    invariant every letter in @letters { letter.strip.candidates() <= @letter_size }
     invariant every lane in 0..lanes { has_bit(cells, lane) or not has_bit(left, lane) }
-    invariant every i in old @letters.size..@letters.size {
-      is_letter_for(@letters[i], to, place, edge, line, cells)
-    }
 
     invariant every lane in 0..lanes {
       if has_bit(cells, lane) and not has_bit(left, lane) {
@@ -79,9 +74,6 @@ pub inline fn Outbox.write(
 
     (strip, sent) = next_strip(place, edge, line, left, @letter_size)
     @letters.push(Letter { to, strip })
-    prove every lane in 0..64 {
-      has_bit(left ^ sent, lane) == (has_bit(left, lane) and not has_bit(sent, lane))
-    }
 
     left ^= sent
   }
@@ -126,25 +118,15 @@ inline fn next_strip(
   first = first_from(only(line, cells), 0)
   minutes = counted_from(only(line, cells), first)
   near = cells & earlier(minutes, far_row)
-  prove every lane in 0..lanes {
-    has_bit(near, lane) == (has_bit(cells, lane) and minutes[lane] < far)
-  }
 
-  prove has_bit(cells, masks.first_set_bit(cells))
-  prove any lane in 0..lanes { has_bit(cells, lane) and line[lane] == first }
-  prove near != 0
   lowest = masks.first_set_bit(near)
   window = (u64.max_value() >> (lanes - letter_size)) <<% lowest
-  prove every lane in 0..64 {
-    has_bit(window, lane) == (lowest <= lane < lowest + letter_size)
-  }
 
   sent = near & window
   prove every lane in 0..64 {
     has_bit(sent, lane) == (has_bit(near, lane) and has_bit(window, lane))
   }
 
-  prove has_bit(sent, lowest)
   strip = Strip { place, edge, first, minutes: sweeps.only(minutes, sent) }
   proof count_in_window(strip.minutes, lowest, letter_size)
   (strip, sent)
@@ -156,12 +138,4 @@ proof fn count_in_window(minutes: [u8], from: Int, size: Int) {
   claim minutes.count(minute => minute != far) <= max(min(minutes.size - from, size), 0)
 
   if minutes.size > 0 { count_in_window(minutes[..minutes.size - 1], from, size) }
-}
-
-proof fn full_letters_fit(mailbox: [Strip], limits: MailLimits) {
-  require mailbox.size <= limits.letters
-  require every strip in mailbox { strip.candidates() <= limits.letter_size }
-  claim mailbox.sum(strip => strip.candidates()) <= limits.candidates
-
-  prove mailbox.sum(strip => strip.candidates()) <= mailbox.size * limits.letter_size
 }

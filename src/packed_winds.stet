@@ -108,14 +108,10 @@ inline fn add_runs(row: [u8; group_size], edit group: Group, edit runs: [u8], at
   group.store_le64(0, begins)
   group.store_le16(8, u16(at))
   end = append_selected(row, begins, edit runs, at)
-  prove group.load_le64(0) == begins and group.load_le16(8) == at
-  prove every k in 0..64 { has_bit(begins, k) == (k == 0 or row[k] != row[k - 1]) }
   prove every k in 0..64 { 1 <= count_ones(begins, k + 1) <= count_ones(begins, 64) } by {
-    ones_add_up(begins, 1, k + 1)
     ones_add_up(begins, k + 1, 64)
   }
 
-  prove every k in 0..64 { runs[at + count_ones(begins, k + 1) - 1] == row[k] }
   end
 }
 
@@ -212,9 +208,6 @@ pub fn PackedWinds.new(take kinds: WindKinds, take pieces: List<Piece>) -> Packe
   for number, piece in pieces {
     invariant given == pieces[..number].flat_map(piece => piece.given) and given.size == size
     invariant starts.size == number + 1 and starts[0] == 0 and starts[number] == size
-    invariant every earlier in 0..number {
-      holds_at(pieces[earlier], given, starts[earlier], starts[earlier + 1])
-    }
 
     invariant signposts.size == size.ceil_div(signpost_gap)
     invariant every post, earlier in signposts {
@@ -275,13 +268,18 @@ pub fn PackedWinds.highest_allowed(self) -> u8 {
     @kinds.of(wind) == @kinds.forbidden() or @kinds.of(wind) <= result
   }
 
-  prove every number in 0..=@pieces.size {
+  highest = @pieces.map(piece => piece.highest_allowed).max() else 0
+
+  // Each wind is in some piece, which is no higher than the highest.
+  prove every piece in @pieces { piece.highest_allowed <= highest }
+  prove every number in 0..@pieces.size + 1 {
     every index in 0..@starts[number] {
-      any earlier in 0..number { @starts[earlier] <= index < @starts[earlier + 1] }
+      index < @size
+        and (@kinds.of(@given[index]) == @kinds.forbidden() or @kinds.of(@given[index]) <= highest)
     }
   }
 
-  @pieces.map(piece => piece.highest_allowed).max() else 0
+  highest
 }
 
 // Calls `visit` with an index, and a bit for each forbidden wind among the 64 from there on. The

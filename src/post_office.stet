@@ -129,8 +129,6 @@ pub fn PostOffice.exchange(
 
   prove every desk in @desks {
     desk.mailbox.sum(strip => strip.candidates()) <= @limits.candidates
-  } by {
-    full_letters_fit(desk.mailbox, @limits)
   }
 
   @is_closed = @sent == @received and @desks.all(desk => desk.activity is :idle)

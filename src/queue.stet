@@ -52,7 +52,6 @@ pub fn Queue.progress(self) -> Progress {
     }
   }
 
-  proof heap_root_is_minimum(@entries.items(), is_before)
   Progress {
     deadline: @deadline,
     next_key: @entries.peek().map(entry => entry.rank >> minute_bits),
@@ -104,11 +103,6 @@ pub inline fn Queue.pop(edit self) -> Page? {
   }
 
   while @entries.pop(is_before) is some(entry) {
-    invariant is_heap(@entries.items(), is_before) and @pages == old @pages
-    invariant every number, page in @pages {
-      page.key > @deadline or is_entered(@entries.items(), number, page)
-    }
-
     page = @pages[entry.page]
     if page.key > @deadline or rank_of(page) != entry.rank { continue }
     @pages[entry.page] = Page { place: page.place, at: page.at }

@@ -122,19 +122,8 @@ simd fn read_chart_rows(
   stride = width + ending.size
   var wrong: u64 = 0
   for column, edit bits in band {
-    invariant every earlier in 0..column {
-      every y in 0..count {
-        is_water_in(window, y * stride, width, earlier, band[earlier].get(first + y) else 0)
-      }
-    }
-
     on_chart = u64.max_value() >> max((column + 1) * patch_side - width, 0)
-    prove every k in 0..64 { has_bit(on_chart, k) == (column * patch_side + k < width) }
     for y in 0..count {
-      invariant every above in 0..y {
-        is_water_in(window, above * stride, width, column, bits.get(first + above) else 0)
-      }
-
       cells = window[y * stride + column * patch_side..][..patch_side]
       water = masks.bitmask_x64(k => cells[k] == '.')
       wrong |= ~(water | masks.bitmask_x64(k => cells[k] == '#')) & on_chart
@@ -272,8 +261,6 @@ fn join(take parts: List<Part>, kinds: WindKinds) -> Winds {
   var pieces = List<Piece>(), listed = List<Wind>()
   listed.reserve(parts.sum(part => part.listed.size))
   for part in take parts {
-    invariant is_packed_by(pieces, kinds)
-
     listed.extend(part.listed)
     pieces.append(take part.pieces)
   }

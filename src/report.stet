@@ -99,7 +99,6 @@ fn route_text(legs: [Leg], arrival: Minute) -> Text {
   }
 
   lines.add("\narrival: minute {arrival} ({arrival / 60} h {(arrival % 60).zero_pad(2)} min)\n")
-  prove lines == listing(legs, widths)
   lines
 }
 

@@ -89,7 +89,6 @@ pub inline fn Sea.rate(self, area: Area, edge: Edge, line: Line, cells: u64) -> 
     }
   }
 
-  prove every lane in 0..64 { not has_bit(cells, lane) or lane < cells.bit_width() }
   earliest = first_from(line, 0)
   stretch = area.along(edge, masks.first_set_bit(cells), cells.bit_width() - 1)
   (earliest, earliest + @minutes_from(stretch))

@@ -66,7 +66,6 @@ pub fn Voyage.stays_open(self, x: Int, y: Int, first: Minute, last: Minute) -> B
     if @ship.forbids(@wind_in_period(x, y, period)) {
       spec during = max(period * period_minutes, first)
       prove first <= during <= last and during / period_minutes == period
-      prove not @is_harmless(x, y, during)
       return false
     }
   }

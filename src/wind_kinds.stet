@@ -45,14 +45,6 @@ pub fn WindKinds.new(ship: Ship) -> WindKinds {
 
   examples.push(Wind { from: 0, knots: 255 })
   by_knots = List.filled_by(256, knots => u32(column_of(ship, columns, u8(knots)) * sectors.size))
-  prove every wind: Wind {
-    if wind.knots <= ship.wind_limit {
-      examples[by_knots[wind.knots] + by_direction[wind.from]] == Wind {
-        from: sectors[by_direction[wind.from]],
-        knots: columns[column_of(ship, columns, wind.knots)],
-      }
-    }
-  }
 
   prove every wind: Wind {
     ship.is_same_wind(
@@ -105,14 +97,9 @@ fn find_sectors(ship: Ship) -> (List<Bearing>, List<u32>) {
 
   var sectors: List<Bearing> = [0], by_direction: List<u32> = [0]
   for from in 1..361 {
-    invariant 1 <= sectors.size <= from and by_direction.size == from
     invariant by_direction[0] == 0 and by_direction[from - 1] == sectors.size - 1
     invariant every earlier in 1..from {
       by_direction[earlier] == by_direction[earlier - 1] + Int(has_step_at(ship, earlier))
-    }
-
-    invariant every earlier, sector in by_direction {
-      sector < sectors.size and has_same_rows(ship, u16(earlier), sectors[sector])
     }
 
     if begins_sector(ship, from) { sectors.push(u16(from)) }

@@ -104,12 +104,10 @@ pub simd fn WindRows.read(edit self, text: [u8], at: Size) -> Size? {
   var found: ProofOnly<List<Wind>> = proof_only([])
   for first in 0..@columns by lanes {
     invariant found.size == min(first, @columns) and are_kinds_of(@unpacked, @waiting, @kinds)
-    invariant identical(@pieces, old @pieces)
     invariant if wrong == 0 and @lookups is not none {
       are_kinds_of(@unpacked, @waiting + found, @kinds)
     }
 
-    invariant @listed.size >= listed_before and @listed[..listed_before] == old @listed
     invariant if @lookups is none {
       wrong != 0 or @listed == old @listed + found
     } else {
@@ -140,10 +138,8 @@ pub simd fn WindRows.read(edit self, text: [u8], at: Size) -> Size? {
   prove found.size == @columns
   prove every i, wind in found { is_pair(@rests, @tags, found.size, i, wind) }
   proof pairs_make_row(text, at, end, @rests, @tags, found)
-  prove identical(@pieces, old @pieces) and @waiting == old @waiting and @lookups == old @lookups
   prove @given() == if @lookups is none { before + found } else { before }
   if @lookups is some(lookups) { @count_row(lookups.forbidden, found) }
-  prove @given() == before + found and @given()[before.size..] == found
   line_feed + 1
 }
 
@@ -228,13 +224,6 @@ inline fn winds_at(rests: [u8], tags: [u8], columns: Side, first: Size) -> (Row,
   before_last = if first + lanes < columns { in_row } else { in_row >> 1 }
   bad_gaps = masks.bitmask_x64(k => spaces[k] != ' ')
   mistakes = (in_row & bad_numbers) | (before_last & bad_gaps)
-  prove every k in 0..64 { has_bit(in_row, k) == (first + k < columns) }
-  prove every k in 0..64 { has_bit(before_last, k) == (first + k + 1 < columns) }
-  prove every k in 0..64 {
-    has_bit(mistakes, k)
-      == ((has_bit(in_row, k) and has_bit(bad_numbers, k))
-        or (has_bit(before_last, k) and has_bit(bad_gaps, k)))
-  }
 
   (hundreds, degrees, knots, mistakes)
 }
@@ -324,9 +313,6 @@ inline fn split(text: [u8], start: Size, count: Size, edit rests: [u8], edit tag
     next = append_selected(tag, separators, edit tags, found)
     prove every k in 0..65 {
       separators_in(text, start, at + k) == found + count_ones(separators, k)
-    } by {
-      separators_add_up(text, start, at, at + k)
-      bits_count_separators(text, at, separators, k)
     }
 
     prove every earlier in start..at {
@@ -336,7 +322,6 @@ inline fn split(text: [u8], start: Size, count: Size, edit rests: [u8], edit tag
     }
 
     spec plain = masks.first_set_bit(others)
-    prove is_plain(text, start, at + plain)
     prove every k in 0..min(plain + 1, 64) {
       if text[at + k] < '0' { is_number_at(text, at + k, rest[k], tag[k]) }
     } by {

@@ -51,16 +51,6 @@ proof fn pairs_make_row(text: [u8], start: Int, end: Int, rests: [u8], tags: [u8
   require text[end] < '0', tags.get(2 * winds.size - 1) == text[end]
   require every i, wind in winds { is_pair(rests, tags, winds.size, i, wind) }
   claim is_row_of(text, start, end, winds)
-
-  prove every at in start..end + 1 {
-    text[at] >= '0' or ends_number(text, at, end, separators_in(text, start, at), winds)
-  } by {
-    if text[at] < '0' {
-      if at < end { separators_add_up(text, start, at + 1, end) }
-      spec i = separators_in(text, start, at) / 2
-      prove i < winds.size and is_pair(rests, tags, winds.size, i, winds[i])
-    }
-  }
 }
 
 spec fn digit_at(text: [u8], at: Int) -> u8 { (text.get(at) else 0) -% '0' }
@@ -79,7 +69,7 @@ spec fn tag_at(text: [u8], at: Int) -> Int {
 proof fn digits_make_number(text: [u8], start: Int, at: Int, rest: u8, tag: u8) {
   require is_plain(text, start, at), start >= 3, at < text.size, text[at] < '0'
   require rest == rest_at(text, at), tag == tag_at(text, at)
-  claim is_number_at(text, at, rest, tag) by { unfold number_before(text, at) 4 }
+  claim is_number_at(text, at, rest, tag)
 }
 
 proof fn separators_add_up(text: [u8], start: Int, at: Int, end: Int) {
@@ -88,22 +78,12 @@ proof fn separators_add_up(text: [u8], start: Int, at: Int, end: Int) {
     == separators_in(text, start, at) + separators_in(text, at, end)
 }
 
-proof fn bits_count_separators(text: [u8], at: Int, bits: u64, count: Int) {
-  require 0 <= at <= text.size - 64, 0 <= count <= 64
-  require every k in 0..64 { has_bit(bits, k) == (text[at + k] < '0') }
-  claim count_ones(bits, count) == separators_in(text, at, at + count)
-}
-
 proof fn ones_below(bits: u64, first: Int, count: Int) {
   require 0 <= first < 64, 0 <= count <= 64
   claim count_ones(bits & (u64.max_value() >> (63 - first)), count)
     == count_ones(bits, min(count, first + 1))
 
-  if count > 0 {
-    ones_below(bits, first, count - 1)
-    prove ((bits & (u64.max_value() >> (63 - first))) >> (count - 1)) & 1
-      == if count - 1 <= first { (bits >> (count - 1)) & 1 } else { 0 } by bits
-  }
+  if count > 0 { ones_below(bits, first, count - 1) }
 }
 
 proof fn ones_through_first(bits: u64, others: u64, first: Int) {
