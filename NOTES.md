@@ -10,6 +10,8 @@ SPEC.md is a short brief, so these were decided here.
 - **When is the ship in a cell?** From the minute that a leg begins to the minute that it ends, both
   included, the ship counts as being in every cell that the leg touches. A diagonal leg touches four.
 - **Which wind sets a leg's speed?** The one in the cell that it leaves, at the minute that it leaves.
+- **Should every run check that its arrival is the earliest?** No, only one with `--verify`. The
+  check is thousands of times slower than the search on a large ocean.
 
 ## Rules that always hold
 1. The arrival is the earliest possible, to the minute, and so the same as a single thread finds.
