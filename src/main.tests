@@ -1,5 +1,6 @@
 // These tests run the real main on a simulated machine.
-import server/scenarios { CommandResult, run_command, start_command }
+import sim
+import server/scenarios { CommandResult, run_command, start_command, wait, write_file }
 
 const headland: [u8] = embed "../examples/headland.txt"
 
@@ -98,6 +99,44 @@ test "it exits with 2 for input that it can't use" with scenarios {
       == refusal("line 1: the input ends where `wind-limit` should follow")
     expect run_command("route", input: headland.replace("goal 10,1", "goal 6,1"))
       == refusal("line 22: the goal is on land")
+  })
+}
+
+// Routes a file that another program rewrites just before one of the tool's file operations.
+// Returns none if the tool made fewer than that.
+fn route_while_rewritten(before: [u8], after: [u8], operation: Int) -> CommandResult? {
+  write_file("sea", before)
+  wait(1s)  // A change only shows if the disk's clock has moved on.
+  (result, rewrite) = sim.pause_at_file_operation(
+    operation,
+    1m,
+    () => run_command("route sea --threads 1"),
+    _ => write_file("sea", after),
+  )
+
+  if rewrite is none { none } else { result }
+}
+
+const most_operations = 30
+
+test "a file that's emptied while it's read is bad input" with scenarios {
+  operation = each(1..=most_operations)
+  with_tool(() => {
+    result = route_while_rewritten(headland, [], operation) else return
+    expect operation < most_operations
+    expect result.stdout.starts_with(headland_route)
+      or result == refusal("line 1: the input ends where `wind-limit` should follow")
+  })
+}
+
+// Neither has a route, but the first one's ship would find one in the second one's winds.
+test "a file that's rewritten while it's read isn't mixed with the new one" with scenarios {
+  before = headland.replace("270/14 270/16", "270/44 270/16")
+  after = headland.replace("wind-limit 34", "wind-limit 10")
+  operation = each(1..=most_operations)
+  with_tool(() => {
+    result = route_while_rewritten(before, after, operation) else return
+    expect operation < most_operations and result.exit_code == 1
   })
 }
 
