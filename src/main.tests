@@ -1,6 +1,7 @@
 // These tests run the real main on a simulated machine.
 import sim
 import server/scenarios { CommandResult, run_command, start_command, wait, write_file }
+import ./samples { random_voyage }
 
 const headland: [u8] = embed "../examples/headland.txt"
 
@@ -137,6 +138,35 @@ test "a file that's rewritten while it's read isn't mixed with the new one" with
   with_tool(() => {
     result = route_while_rewritten(before, after, operation) else return
     expect operation < most_operations and result.exit_code == 1
+  })
+}
+
+// An indented chart is for the plain reader, and a cut file is one that's still being written.
+type Version = whole | indented | cut
+
+fn version_of(seed: Int, version: Version) -> List<u8> {
+  text = voyage_file.format(random_voyage(seed, 3))
+  match version {
+    :whole => copy text.bytes
+    :indented => text.replace("\n.", "\n .").into_bytes()
+    :cut => copy text.bytes[..seed % text.size]
+  }
+}
+
+test "however a file changes during a run, the answer is for one of its versions" (
+  seed: u32,
+  first: Version,
+  second: Version,
+) with scenarios {
+  before = version_of(seed, first)
+  after = version_of(Int(seed) + 1, second)
+  with_tool(() => {
+    answers = [before, after].map(input => run_command("route --threads 1", input))
+    var operation = 1
+    while route_while_rewritten(before, after, operation) is some(result) {
+      expect answers.has(result)
+      operation += 1
+    }
   })
 }
 
