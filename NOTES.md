@@ -23,6 +23,9 @@ SPEC.md is a short brief, so these were decided here.
 
 ## Other rules
 - A start or a goal on land is bad input. A start in forbidden weather at minute 0 has no route.
+- A file that changes while it's read is read again, and is bad input if it keeps changing. A change
+  shows in the file's size and time, so writing over old bytes can go unseen if it was already under
+  way. Emptying the file first, or renaming a new one over it, is safe.
 - A ship that starts at its goal arrives at minute 0.
 - The voyage is over on arrival, so later weather at the goal doesn't matter.
 - The traffic is printed even if there is no route.

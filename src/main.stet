@@ -8,7 +8,7 @@ import ./chart { Side }
 import ./invent
 import ./owners { ThreadCount }
 import ./post_office { Capacity }
-import ./quick_file { Source }
+import ./quick_file
 import ./report
 import ./route { is_route }
 import ./search { Tuning }
@@ -95,18 +95,23 @@ BadInput is Shown {
 
 // A plain file is read in place. Anything else can only be read once, and so is kept in memory.
 fn read_voyage(file: cli.File?) -> Voyage {
-  if file is some(named) and read_in_place(named) is some(voyage) { return voyage }
-  source = Source.memory(io.reader_or_stdin(file?.path()).read_all())
-  if quick_file.read(source) is some(voyage) { return voyage }
+  if open_plain_file(file) is some(opened) {
+    // If the file changes meanwhile, the first gives up and the second starts again.
+    return quick_file.read(:file(opened)) else parse(opened.read_all())
+  }
 
-  :memory(input) = source else panic("it was just read")
-  text = input.utf8() else fail BadInput { message: "the input isn't UTF-8" }
-  voyage_file.parse(text) catch e { fail BadInput { message: "line {e.line}: {e.message}" } }
+  input = io.reader_or_stdin(file?.path()).read_all()
+  quick_file.read(:memory(input)) else parse(input)
 }
 
-fn read_in_place(file: cli.File) -> Voyage? {
-  if (io.stat(file.path()) catch _ { none })?.kind != :file { return none }
-  quick_file.read(:file(io.open(file.path()) catch _ { return none }))
+fn open_plain_file(file: cli.File?) -> io.File? {
+  named = file else return io.open_stdin()
+  if io.stat(named.path())?.kind == :file { io.open(named.path()) } else { none }
+}
+
+fn parse(input: [u8]) -> Voyage {
+  text = input.utf8() else fail BadInput { message: "the input isn't UTF-8" }
+  voyage_file.parse(text) catch e { fail BadInput { message: "line {e.line}: {e.message}" } }
 }
 
 fn print(text: Str, exit_code: u8) -> u8 {

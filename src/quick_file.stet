@@ -1,6 +1,6 @@
 // Reads a voyage on all cores, a window at a time, without ever holding its text. It gives up on
-// any mistake, and on a chart whose rows aren't evenly spaced. voyage_file.parse then has the last
-// word.
+// any mistake, on a chart whose rows aren't evenly spaced, and on a file that changes meanwhile.
+// voyage_file.parse then has the last word.
 import cores
 import io
 import masks
@@ -13,7 +13,7 @@ import ./voyage_file { Reader }
 import ./wind_kinds { WindKinds }
 import ./wind_rows { WindRows, margin }
 
-pub type Source = file(io.File) | memory(List<u8>)
+pub type Source = file(read io.File) | memory([u8])
 
 // A thread takes a part of the file at a time, and reads it in windows that stay in its cache.
 pub data Portions { part_bytes: Int = 2 << 20, window_bytes: Int = 64 << 10 }
@@ -25,7 +25,12 @@ const settings_bytes = 16 << 10
 type Unusual {}
 
 pub fn read(source: Source, portions: Portions = Portions {}) -> Voyage? {
-  read_or_fail(source, portions) catch _ { none }
+  match source {
+    :file(file) => file.fail_if_changed(() => read_or_fail(source, portions))
+    :memory(_) => read_or_fail(source, portions)
+  } catch _ {
+    none
+  }
 }
 
 fn read_or_fail(source: Source, portions: Portions) -> Voyage {
@@ -205,6 +210,7 @@ inline fn each_line<E>(
   read: fn([u8], Size) -> Size fails E,
 ) {
   size = source.size()
+  if size < end { fail Unusual {} }  // The file has shrunk.
   var window = List.filled(min(portions.window_bytes, size - start) + 2 * margin + 2, u8(0))
 
   // Each window begins at a line feed, except that the first may begin inside a line.

@@ -17,7 +17,7 @@ fn by_kinds(voyage: Voyage) -> Voyage {
 }
 
 fn quickly(text: [u8], portions: Portions) -> Voyage? {
-  by_kinds(try read(:memory(copy text), portions))
+  by_kinds(try read(:memory(text), portions))
 }
 
 fn plainly(text: [u8]) -> Voyage? {
@@ -54,7 +54,7 @@ test "it reads a forecast with comments, odd spacing, signs and hurricanes" {
 test "it keeps the winds in order when they can't be packed, and some rows are oddly spaced" {
   voyage = Voyage { ..random_voyage(3, 9), ship: fine_ship() }
   text = voyage_file.format(voyage).replace("\n9", "\n +9")
-  expect text.contains("\n +9") and read(:memory(copy text.bytes), tiny(each(0, 199))) == voyage
+  expect text.contains("\n +9") and read(:memory(text), tiny(each(0, 199))) == voyage
 }
 
 test "it keeps the winds in order when one part of the file fills several pieces" {

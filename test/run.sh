@@ -21,6 +21,14 @@ expect_text() {
 expect_exit 0 "$PROGRAM" route "$(dirname "$0")/../examples/headland.txt"
 expect_text out 'arrival: minute 506 (8 h 26 min)'
 
+# Standard input that comes from a file is read in place, by either reader.
+cp "$(dirname "$0")/../examples/headland.txt" sea
+sed 's/^/ /' sea > indented
+for file in sea indented; do
+  expect_exit 0 "$PROGRAM" route < "$file"
+  expect_text out 'arrival: minute 506 (8 h 26 min)'
+done
+
 expect_exit 2 "$PROGRAM" route missing
 expect_text err 'no such file or folder'
 
