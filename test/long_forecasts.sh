@@ -66,3 +66,19 @@ answer --threads 1 | grep -q '^arrival'
 # Each cell is reached in very many spells.
 voyage pond gales 200000
 answer --verify | grep -q '^no route'
+
+# Any chart in any weather is quick, however the work is shared out, and has the same answer.
+for chart in pond bay channel; do
+  for weather in steady gusts gales; do
+    # Each of the channel's 2,000 cells is reached in each spell, a tack at a time.
+    if [ "$chart $weather" = "channel gales" ]; then periods=2500; else periods=100000; fi
+    voyage $chart $weather $periods
+    answer --threads 1 > expected
+    for options in "--threads 3" "--threads 2 --tile 62 --mailbox 62" --verify; do
+      # The check does have to try each cell in each period, so it only gets the smallest chart.
+      [ "$options" != --verify ] || [ $chart = pond ] || continue
+      answer $options > found
+      cmp expected found || { echo "$about: route $options gives another answer"; exit 1; }
+    done
+  done
+done
