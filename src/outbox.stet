@@ -29,13 +29,34 @@ pub fn MailLimits.new(candidates: Capacity, longest_edge: BlockSide) -> MailLimi
   MailLimits { candidates, letter_size, letters: candidates / letter_size }
 }
 
-pub type Outbox { letter_size: BlockSide, pub readonly letters: List<Letter> = [] }
+// The first `posted` of the letters have gone. They're only dropped once all have, so that posting
+// a few doesn't move the rest.
+pub type Outbox {
+  letter_size: BlockSide,
+  pub readonly letters: List<Letter> = [],
+  posted: Size = 0,
+}
+  claim @posted <= @letters.size
+
   // No letter is overfull.
   claim every letter in @letters { letter.strip.candidates() <= @letter_size }
 
 pub fn Outbox.new(limits: MailLimits) -> Outbox { Outbox { letter_size: limits.letter_size } }
 
-pub fn Outbox.is_empty(self) -> Bool { @letters.is_empty() }
+pub fn Outbox.waiting(self) -> [Letter] { @letters[@posted..] }
+
+pub fn Outbox.is_empty(self) -> Bool { @posted == @letters.size }
+
+fn Outbox.remove_first(edit self, count: Size) {
+  proved require count <= @waiting().size
+  claim @waiting() == (old self).waiting()[count..]
+
+  @posted += count
+  if @is_empty() {
+    @letters.clear()
+    @posted = 0
+  }
+}
 
 // `line` has a candidate for each of the bits in `cells`. They may take several letters, since a
 // letter has a limit on its number of candidates, and on how far apart their minutes are.
@@ -48,7 +69,7 @@ pub inline fn Outbox.write(
   cells: u64,
 ) {
   claim terminates
-  claim (old @letters).is_prefix_of(@letters)
+  claim (old @letters).is_prefix_of(@letters) and @posted == old @posted
 
   // The new letters have all of these candidates, and no others.
   claim every i in old @letters.size..@letters.size {

@@ -73,7 +73,7 @@ pub fn PostOffice.new(threads: ThreadCount, limits: MailLimits, deadline: Int) -
   PostOffice { limits, desks: List.filled(threads, Desk {}), deadline }
 }
 
-// Posts the letters that fit, and moves the thread's own mail to its inbox.
+// Posts letters for as long as they fit, and moves the thread's own mail to its inbox.
 pub fn PostOffice.exchange(
   edit self,
   me: Thread,
@@ -87,8 +87,8 @@ pub fn PostOffice.exchange(
   // Every letter is still in the outbox, or else has reached the thread that it's for, just once.
   claim @desks.size == old @desks.size
   claim every to in 0..@desks.size {
-    (if to == me { inbox } else { [] }) + @desks[to].mailbox + addressed_to(to, outbox.letters)
-      == (old @desks)[to].mailbox + addressed_to(to, old outbox.letters)
+    (if to == me { inbox } else { [] }) + @desks[to].mailbox + addressed_to(to, outbox.waiting())
+      == (old @desks)[to].mailbox + addressed_to(to, (old outbox).waiting())
   }
 
   // A thread only becomes idle on its own visit, and when it holds nothing that could still matter.
@@ -113,13 +113,15 @@ pub fn PostOffice.exchange(
 
   if @is_closed { return :stop }
   @deadline = min(@deadline, progress.deadline)
-  @sent += post(edit @desks, @limits.letters, edit outbox.letters)
+  posted = post(edit @desks, @limits.letters, outbox.waiting())
+  outbox.remove_first(posted)
+  @sent += posted
   swap(edit inbox, edit @desks[me].mailbox)
   @received += inbox.size
 
   @desks[me].activity = if not inbox.is_empty() {
     :working
-  } else if outbox.letters.first() is some(letter) {
+  } else if outbox.waiting().first() is some(letter) {
     :blocked(letter.to)
   } else if progress.next_key is some(key) and key <= @deadline {
     :working
@@ -169,55 +171,33 @@ pub spec fn has_work(progress: Progress, deadline: Int) -> Bool {
   progress.next_key is some(key) and key <= deadline
 }
 
-// Returns the number of letters that fitted. The others stay in the outbox.
-fn post(edit desks: [Desk], capacity: Capacity, edit outbox: List<Letter>) -> Int {
+// Returns the number of letters before the first that doesn't fit. Looking for later ones that do
+// would go through a long outbox on every visit, while the other threads wait for the lock.
+fn post(edit desks: [Desk], capacity: Capacity, letters: [Letter]) -> Size {
   claim desks.sum(desk => desk.mailbox.size) == (old desks).sum(desk => desk.mailbox.size) + result
-  claim every letter in outbox { letter.to < desks.size and (old outbox).has(letter) }
+  claim result <= letters.size
+  claim if letters.get(result) is some(next) {
+    next.to < desks.size and desks[next.to].mailbox.size >= capacity
+  }
+
   claim every to in 0..desks.size {
     every strip in desks[to].mailbox {
-      (old desks)[to].mailbox.has(strip) or any letter in old outbox { letter.strip == strip }
+      (old desks)[to].mailbox.has(strip) or any letter in letters { letter.strip == strip }
     }
   }
 
   claim every to in 0..desks.size {
     desks[to].activity == (old desks)[to].activity
       and desks[to].mailbox.size <= max(capacity, (old desks)[to].mailbox.size)
-      and desks[to].mailbox + addressed_to(to, outbox)
-        == (old desks)[to].mailbox + addressed_to(to, old outbox)
+      and desks[to].mailbox == (old desks)[to].mailbox + addressed_to(to, letters[..result])
   }
 
-  var kept = 0
-  for i in 0..outbox.size {
-    invariant 0 <= kept <= i
-      and outbox.size == (old outbox).size
-      and outbox[i..] == (old outbox)[i..]
-    invariant every j in 0..kept { outbox[j].to < desks.size and (old outbox).has(outbox[j]) }
-    invariant every to in 0..desks.size {
-      every strip in desks[to].mailbox {
-        (old desks)[to].mailbox.has(strip) or any letter in old outbox { letter.strip == strip }
-      }
-    }
-
-    invariant every to in 0..desks.size {
-      desks[to].activity == (old desks)[to].activity
-        and desks[to].mailbox.size <= max(capacity, (old desks)[to].mailbox.size)
-        and (desks[to].mailbox.size >= capacity or addressed_to(to, outbox[..kept]).is_empty())
-        and desks[to].mailbox + addressed_to(to, outbox[..kept])
-          == (old desks)[to].mailbox + addressed_to(to, (old outbox)[..i])
-    }
-
-    letter = outbox[i]
-    if desks[letter.to].mailbox.size < capacity {
-      desks[letter.to].mailbox.push(letter.strip)
-    } else {
-      outbox[kept] = letter
-      kept += 1
-    }
+  for posted, letter in letters {
+    if desks[letter.to].mailbox.size >= capacity { return posted }
+    desks[letter.to].mailbox.push(letter.strip)
   }
 
-  posted = outbox.size - kept
-  outbox.truncate(kept)
-  posted
+  letters.size
 }
 
 fn call_back_to_work(edit desks: [Desk], capacity: Capacity) {

@@ -44,13 +44,25 @@ test "two threads that fill each other's mailboxes both get through" {
     bo.write(0, u32(minute))
   }
 
-  expect ann.visit(edit office) == :wait and ann.outbox.letters.size == 1
+  expect ann.visit(edit office) == :wait and ann.outbox.waiting().size == 1
   expect bo.visit(edit office) == :work(100) and office.is_called(0)
-  expect bo.visit(edit office) == :wait and bo.outbox.letters.size == 1
+  expect bo.visit(edit office) == :wait and bo.outbox.waiting().size == 1
   expect ann.visit(edit office) == :work(100) and office.is_called(1)
   expect bo.visit(edit office) == :work(100)
   expect ann.visit(edit office) == :work(100)
   expect ann.collected == [1, 2] and bo.collected == [1, 2]
+}
+
+test "letters go in the order that they were written, even if more are added meanwhile" {
+  var office = office_for_two(2), ann = Clerk { me: 0 }, bo = Clerk { me: 1 }
+  for minute in 1..=3 { ann.write(1, u32(minute)) }
+  expect ann.visit(edit office) == :wait and ann.outbox.waiting().size == 1
+
+  ann.write(1, 4)
+  _ = bo.visit(edit office)
+  _ = ann.visit(edit office)
+  _ = bo.visit(edit office)
+  expect bo.collected == [1, 2, 3, 4] and ann.outbox.letters.is_empty()
 }
 
 test "one thread's arrival ends another's work on later keys, but not on a tie" {
