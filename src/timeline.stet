@@ -6,10 +6,12 @@ import ./packed_winds { batch_size }
 import ./paces { never_minute }
 import ./sea { Sea }
 
-// Periods with the same pace, up to the minute before `until`.
+// Periods with the same pace, up to the minute before `until`. The next run may have that pace too.
 pub data Run { pace: u32, until: Minute }
 
 const no_pace = u32.max_value()
+
+const min_periods_ahead = 64
 
 pub type Timeline {
   zone: Int = -1,
@@ -33,7 +35,7 @@ pub inline fn Timeline.turn_to(edit self, sea: Sea, zone: Size, minute: Minute) 
 
   // Going back in the same zone reads its periods again. Doubling their number keeps that rare.
   period_minutes = u32(sea.voyage.forecast.period_minutes)
-  already_read = if zone == @zone { @next_period - @begins / period_minutes } else { 0 }
+  already_read = if zone == @zone { @periods_read(sea) } else { 0 }
   @zone = zone
   @next_period = max(Int(minute / period_minutes) - already_read, 0)
   @open_pace = no_pace
@@ -84,14 +86,15 @@ pub fn Timeline.next_chance(
   @stalled_until[i]
 }
 
-// Adds at least one run. Each period's wind is likely to miss the cache, so several are asked for
-// at once.
+// Adds at least one run. In a steady wind, it stops once the periods that it has read have doubled.
+// Each period's wind is likely to miss the cache, so several are asked for at once.
 simd fn Timeline.extend(edit self, sea: Sea) {
   forecast = sea.voyage.forecast
   zones = forecast.zone_count()
   runs_before = @runs.size
-  while @runs.size == runs_before and @next_period < forecast.periods {
-    count = min(batch_size, forecast.periods - @next_period)
+  end = min(@next_period + max(@periods_read(sea), min_periods_ahead), forecast.periods)
+  while @runs.size == runs_before and @next_period < end {
+    count = min(batch_size, end - @next_period)
     paces = sea.paces.numbers_at(sea.voyage, @next_period * zones + @zone, zones, count)
     if @open_pace == no_pace { @open_pace = paces[0] }
     for i in 0..count {
@@ -103,5 +106,12 @@ simd fn Timeline.extend(edit self, sea: Sea) {
     @next_period += count
   }
 
-  if @runs.size == runs_before { @runs.push(Run { pace: @open_pace, until: forecast.end() }) }
+  if @runs.size == runs_before {
+    @runs.push(Run { pace: @open_pace, until: u32(end * forecast.period_minutes) })
+    @open_pace = no_pace
+  }
+}
+
+inline fn Timeline.periods_read(self, sea: Sea) -> Int {
+  @next_period - @begins / u32(sea.voyage.forecast.period_minutes)
 }

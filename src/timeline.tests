@@ -34,3 +34,13 @@ test "it can go back to before where it began" {
     expect timeline.run_at(sea, u32(minute)).until == until
   }
 }
+
+test "it doesn't read a steady wind much further than it's asked" {
+  steady = drawn(["."], List<Str>.filled(1000, "w"))
+  sea = Sea(steady, 9)
+  var timeline = Timeline()
+  timeline.turn_to(sea, 0, 600)
+  for (period, until) in [(10, 74), (74, 138), (300, 522), (999, 1000)] {
+    expect timeline.run_at(sea, u32(60 * period)).until == 60 * until
+  }
+}
