@@ -78,7 +78,7 @@ pub simd fn Flood.run(
 
     var next = never_minute
     if end < task.until and (unsettled != 0 or task.keeps_all) {
-      next = @next_window(pace, area, edges, now, window, run.until)
+      next = @next_window(sea, pace, area, edges, now, window, run.until, task.until, edit timeline)
     }
 
     if next >= task.until { return improved }
@@ -99,15 +99,19 @@ inline fn Flood.begin(edit self, sea: Sea, task: Task, area: Area) {
   }
 }
 
-// Gets ready for the next window in which anything can happen, and returns when it begins.
+// Gets ready for the next window in which anything can happen, and returns when it begins. If that
+// isn't before `until`, it may return any minute from `until` on.
 inline fn Flood.next_window(
   edit self,
+  sea: Sea,
   pace: Pace,
   area: Area,
   edges: [Line; 4],
   now: Minute,
   window: u8,
   pace_changes: Minute,
+  until: Minute,
+  edit timeline: Timeline,
 ) -> Minute {
   end = now + window
   if pace.has_long_legs {
@@ -115,28 +119,32 @@ inline fn Flood.next_window(
   }
 
   if sweeps.carry_over(@reached, window, pace, @shore, area, edit @ready) { return end }
-  var next = if @has_more_water(area) { pace_changes } else { never_minute }
+  var next = until
   for edge in edges { next = min(next, first_from(edge, end)) }
   if @long_legs.are_used {
     for y in 0..area.height { next = min(next, first_from(@long_legs.ends[y], end)) }
   }
 
+  // A new pace only matters if the ship can then sail a heading that leads somewhere new.
+  for heading in Heading.all {
+    if pace_changes < next and @has_more_water(area, heading) {
+      next = min(next, timeline.next_chance(sea, heading, pace_changes, next))
+    }
+  }
+
   next
 }
 
-// Whether a cell that the ship can be in has a neighbor that it could still reach. A diagonal
-// neighbor needs water on both sides, and so needs no test of its own.
-inline fn Flood.has_more_water(self, area: Area) -> Bool {
-  var found: u64 = 0, above: u64 = 0, left_above: u64 = 0
+// Whether a leg on this heading leads from a cell that the ship can be in to one that it can't yet.
+inline fn Flood.has_more_water(self, area: Area, heading: Heading) -> Bool {
   for y in 0..area.height {
-    here = earlier(@ready[y], far_row)
-    left = @shore.rows[y] & ~here
-    found |= (left & (above | here <<% 1 | here >> 1)) | (left_above & here)
-    above = here
-    left_above = left
+    leaving = earlier(@ready[y], far_row) & @shore.can_leave(y, heading)
+    if leaving == 0 { continue }
+    ends = if heading.dx < 0 { leaving >> 1 } else { leaving <<% heading.dx }
+    if ends & ~earlier(@ready[y + heading.dy], far_row) != 0 { return true }
   }
 
-  found != 0
+  false
 }
 
 inline fn edges_of(grid: Grid, area: Area) -> [Row; 4] {
