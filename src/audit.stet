@@ -7,7 +7,7 @@ import parallel
 import ./chart { Cell, Heading }
 import ./forecast { Minute }
 import ./route { Leg, Route, arrival_of, is_fair_leg, is_route }
-import ./spells { Spells }
+import ./spells { Spell, Spells }
 import ./voyage { Voyage }
 
 // No fair route arrives earlier than this one. If there is none, then no route is fair.
@@ -37,13 +37,20 @@ fn none_arrives_before(voyage: Voyage, limit: Minute) -> Bool {
     or is_barrier(voyage, limit, explore(voyage, limit))
 }
 
-// The ship may be in a cell from the minute `from` up to `until`.
-type Stay { cell: Cell, from: Minute, until: Minute, next: u32 }
+// The ship may be in a cell from the minute `from` up to `until`, in a spell that began at `opens`.
+type Stay { cell: Cell, opens: Minute, from: Minute, until: Minute }
 
 const no_stay = u32.max_value()
 
-// Each cell's stays are linked by `next`, from its entry in `firsts`.
-type Stays { width: Int, firsts: List<u32>, all: List<Stay> = [] }
+// A cell has at most one stay in each spell. The number of its first is in `firsts`, and those of
+// any others are in `others`, by their `opens`.
+type Stays {
+  voyage: read Voyage,
+  spells: Spells,
+  firsts: List<u32>,
+  others: Map<(Cell, Minute), u32> = Map(),
+  all: List<Stay> = [],
+}
 
 spec fn Stays.cover(self, cell: Cell, minute: Int) -> Bool {
   any stay in @all { stay.cell == cell and stay.from <= minute < stay.until }
@@ -54,14 +61,20 @@ fn Stays.find(self, cell: Cell, minute: Int) -> Stay? {
     @all.has(stay) and stay.cell == cell and stay.from <= minute < stay.until
   }
 
-  var at = @firsts[cell.y * @width + cell.x]
-  while at != no_stay {
-    stay = @all[at]
-    if stay.cell == cell and stay.from <= minute < stay.until { return stay }
-    at = stay.next
-  }
+  stay = @all[try @number_at(cell, u32(minute))]
+  if stay.cell == cell and stay.from <= minute < stay.until { stay } else { none }
+}
 
-  none
+// The cell's stay in the spell that has this minute, even if it begins later.
+fn Stays.number_at(self, cell: Cell, minute: Minute) -> u32? {
+  first = @firsts[cell.y * @voyage.chart.width + cell.x]
+  if first == no_stay { return none }
+  if @all[first].opens <= minute < @all[first].until { return first }
+  try @others.get((cell, @spell_at(cell, minute).opens))
+}
+
+fn Stays.spell_at(self, cell: Cell, minute: Minute) -> Spell {
+  @spells.at_or_after(@voyage.forecast.zone_at(cell.x, cell.y), minute)
 }
 
 // Whether these stays hold the start, and keep the ship from the goal until the limit.
@@ -261,10 +274,14 @@ type Entry { minute: Minute, stay: u32 }
 // Dijkstra's search, which stops early if it reaches the goal.
 fn explore(voyage: Voyage, limit: Minute) -> Stays {
   Voyage { chart, forecast, .. } = voyage
-  spells = Spells(forecast, voyage.ship)
-  var stays = Stays { width: chart.width, firsts: List.filled(chart.width * chart.height, no_stay) }
+  var stays = Stays {
+    voyage,
+    spells: Spells(forecast, voyage.ship),
+    firsts: List.filled(chart.width * chart.height, no_stay),
+  }
+
   var queue = Heap<Entry>()
-  reach(voyage, spells, limit, voyage.start, 0, edit stays, edit queue)
+  stays.reach(voyage.start, 0, limit, edit queue)
   while queue.pop(is_before) is some(entry) {
     stay = copy stays.all[entry.stay]
     if stay.from != entry.minute { continue }
@@ -272,7 +289,7 @@ fn explore(voyage: Voyage, limit: Minute) -> Stays {
     for heading in Heading.all {
       var rest = copy stay
       while way_out(voyage, limit, stays, rest, heading) is some(leg) {
-        reach(voyage, spells, limit, leg.to, leg.arrival, edit stays, edit queue)
+        stays.reach(leg.to, leg.arrival, limit, edit queue)
         rest.from = forecast.next_period(leg.departure)
       }
     }
@@ -282,27 +299,19 @@ fn explore(voyage: Voyage, limit: Minute) -> Stays {
 }
 
 // Adds a stay that begins at this minute, or else moves the start of the one in the same spell.
-fn reach(
-  voyage: Voyage,
-  spells: Spells,
-  limit: Minute,
-  cell: Cell,
-  minute: Minute,
-  edit stays: Stays,
-  edit queue: Heap<Entry>,
-) {
-  until = min(spells.at_or_after(voyage.forecast.zone_at(cell.x, cell.y), minute).closes, limit)
-  edit first = stays.firsts[cell.y * stays.width + cell.x]
-  var at = first
-  while at != no_stay and stays.all[at].until != until { at = stays.all[at].next }
-  if at == no_stay {
-    at = u32(stays.all.size)
-    stays.all.push(Stay { cell, from: minute, until, next: first })
-    first = at
-  }
+fn Stays.reach(edit self, cell: Cell, minute: Minute, limit: Minute, edit queue: Heap<Entry>) {
+  number = @number_at(cell, minute) else @add(cell, minute, limit)
+  @all[number].from = minute
+  queue.push(Entry { minute, stay: number }, is_before)
+}
 
-  stays.all[at].from = minute
-  queue.push(Entry { minute, stay: at }, is_before)
+fn Stays.add(edit self, cell: Cell, from: Minute, limit: Minute) -> u32 {
+  Spell { opens, closes } = @spell_at(cell, from)
+  number = u32(@all.size)
+  @all.push(Stay { cell, opens, from, until: min(closes, limit) })
+  edit first = @firsts[cell.y * @voyage.chart.width + cell.x]
+  if first == no_stay { first = number } else { @others[(cell, opens)] = number }
+  number
 }
 
 fn is_before(a: Entry, b: Entry) -> Bool { a.minute < b.minute }

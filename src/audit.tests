@@ -37,7 +37,7 @@ test "the check refuses a list of stays from which any one is missing, or that e
   var damaged = copy whole
   edit stay = damaged.all[each(0..5)]
   match each(0..3) {
-    0 => damaged.firsts[stay.cell.y * damaged.width + stay.cell.x] = no_stay
+    0 => damaged.firsts[stay.cell.y * voyage.chart.width + stay.cell.x] = no_stay
     1 => stay.from += 1
     else => stay.until -= 1
   }
