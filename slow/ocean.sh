@@ -1,6 +1,6 @@
 #!/bin/sh
 # Runs the built program, $PROGRAM, with --verify on the ocean of test/ocean.sh, in an empty folder.
-# It takes a few minutes, and 2 GB of memory.
+# It takes a few minutes, and 3 GB of memory.
 set -eu
 
 "$PROGRAM" invent --width 10000 --height 8000 > sea
