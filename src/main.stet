@@ -26,6 +26,7 @@ data RouteOptions {
   tile: Side?,  // the side of a square of cells that has one owner, if not to suit the chart
   mailbox: Capacity = 4096,  // how many candidates a mailbox holds
   verify: Bool,  // also check, slowly, that no route is earlier, or that there is none
+  no_traffic: Bool,  // print only the route, or that there is none
 }
 
 data InventOptions {
@@ -65,7 +66,7 @@ fn print_route(file: cli.File?, options: RouteOptions) -> u8 {
     any read_voyage(_) returned voyage {
       any search.find_route(_, _) returned outcome {
         io.printed() is some(output)
-          and report.begins_with_answer(output, outcome.route)
+          and report.shows_answer(output, outcome.route, not options.no_traffic)
           and (result == 0) == (outcome.route is some(found) and is_route(voyage, found.legs))
           and (result == exit_no_route) == (outcome.route is none)
           and (not options.verify or audit.is_best(voyage, outcome.route))
@@ -84,7 +85,8 @@ fn print_route(file: cli.File?, options: RouteOptions) -> u8 {
     panic("it couldn't be confirmed that the search missed no better route")
   }
 
-  print(report.text(outcome), if outcome.route is none { exit_no_route } else { 0 })
+  text = report.text(outcome, has_traffic: not options.no_traffic)
+  print(text, if outcome.route is none { exit_no_route } else { 0 })
 }
 
 type BadInput { message: Text }

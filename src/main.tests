@@ -29,6 +29,8 @@ const headland_route = """
 
   """
 
+const no_route = "no route reaches the goal before the forecast ends\n"
+
 fn with_tool(scene: fn()) {
   scenarios.run(main, autostart: false, files: [("headland.txt", headland)], scene)
 }
@@ -85,6 +87,16 @@ test "it exits with 1 if there is no route" with scenarios {
 
           """,
       }
+  })
+}
+
+test "with --no-traffic, the output ends with the arrival or the lack of one" with scenarios {
+  stormy = headland.replace("wind-limit 34", "wind-limit 20")
+  with_tool(() => {
+    expect run_command("route headland.txt --no-traffic")
+      == CommandResult { stdout: headland_route }
+    expect run_command("route --no-traffic", input: stormy)
+      == CommandResult { exit_code: 1, stdout: no_route }
   })
 }
 

@@ -6,25 +6,30 @@ import ./route { Leg, Route, arrival_of }
 import ./search { Outcome }
 import ./searcher { Traffic }
 
-pub fn text(outcome: Outcome) -> Text {
-  claim begins_with_answer(result, outcome.route)
+pub fn text(outcome: Outcome, has_traffic: Bool) -> Text {
+  claim shows_answer(result, outcome.route, has_traffic)
 
   var answer = match outcome.route {
     some(route) => route_text(route.legs, route.arrival())
     none => no_route
   }
 
-  answer.add("\n{traffic_text(outcome.traffic)}")
+  if has_traffic { answer.add("\n{traffic_text(outcome.traffic)}") }
   answer
 }
 
 const no_route = "no route reaches the goal before the forecast ends\n"
 
-pub spec fn begins_with_answer(output: [u8], route: Route?) -> Bool {
+// The output begins with the answer, and without the traffic it has nothing else.
+pub spec fn shows_answer(output: [u8], route: Route?, has_traffic: Bool) -> Bool {
   match route {
-    some(found) => any widths: Widths { listing(found.legs, widths).is_prefix_of(output) }
-    none => no_route.bytes.is_prefix_of(output)
+    some(found) => any widths: Widths { shows(output, listing(found.legs, widths), has_traffic) }
+    none => shows(output, no_route.bytes, has_traffic)
   }
+}
+
+spec fn shows(output: [u8], answer: [u8], has_traffic: Bool) -> Bool {
+  answer.is_prefix_of(output) and (has_traffic or output.size == answer.size)
 }
 
 // The sizes of the two columns that vary.
