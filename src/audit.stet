@@ -149,6 +149,7 @@ fn way_out(voyage: Voyage, limit: Minute, stays: Stays, stay: Stay, heading: Hea
     }
   }
 
+  if not voyage.ship.steers(heading) { return none }
   from = stay.cell
   to = Cell { x: try u16.of(Int(from.x) + heading.dx), y: try u16.of(Int(from.y) + heading.dy) }
   chart = voyage.chart

@@ -13,20 +13,70 @@ Cell is Shown {
   fn text(self) -> Text { "{@x},{@y}" }
 }
 
-type Step = Int where -1 <= it <= 1
+pub const max_reach = 3  // No leg goes more cells than this along either axis.
 
-pub table Heading | dx: Step | dy: Step | degrees: u16 | label: Str {
-  north           | 0        | -1       | 0            | "N"
-  north_east      | 1        | -1       | 45           | "NE"
-  east            | 1        | 0        | 90           | "E"
-  south_east      | 1        | 1        | 135          | "SE"
-  south           | 0        | 1        | 180          | "S"
-  south_west      | -1       | 1        | 225          | "SW"
-  west            | -1       | 0        | 270          | "W"
-  north_west      | -1       | -1       | 315          | "NW"
+pub type Step = Int where -max_reach <= it <= max_reach
+
+// Degrees clockwise from north. A speed table and a forecast only have whole degrees, and two
+// decimals are enough to put each heading between the same two of those as its true course.
+pub type Course = Degrees where 0 <= it <= 360
+pub type Degrees = Decimal(2)
+
+pub type HeadingCount = Int where it == 8 or it == 16 or it == 32, "has to be 8, 16 or 32"
+
+// A ship steers on the first 8 or 16 of these, or on all. Each is named after a point of the
+// compass that's close to it. Those past the first 8 are *leaps*, which end beyond the neighboring
+// cells.
+pub table Heading     | dx: Step | dy: Step | course: Course | letters: Str | digits: Str {
+  north               | 0        | -1       | 0              | "N"          | "000"
+  north_east          | 1        | -1       | 45             | "NE"         | "045"
+  east                | 1        | 0        | 90             | "E"          | "090"
+  south_east          | 1        | 1        | 135            | "SE"         | "135"
+  south               | 0        | 1        | 180            | "S"          | "180"
+  south_west          | -1       | 1        | 225            | "SW"         | "225"
+  west                | -1       | 0        | 270            | "W"          | "270"
+  north_west          | -1       | -1       | 315            | "NW"         | "315"
+  north_north_east    | 1        | -2       | 26.57          | ""           | "027"
+  east_north_east     | 2        | -1       | 63.43          | ""           | "063"
+  east_south_east     | 2        | 1        | 116.57         | ""           | "117"
+  south_south_east    | 1        | 2        | 153.43         | ""           | "153"
+  south_south_west    | -1       | 2        | 206.57         | ""           | "207"
+  west_south_west     | -2       | 1        | 243.43         | ""           | "243"
+  west_north_west     | -2       | -1       | 296.57         | ""           | "297"
+  north_north_west    | -1       | -2       | 333.43         | ""           | "333"
+  north_by_east       | 1        | -3       | 18.43          | ""           | "018"
+  north_east_by_north | 2        | -3       | 33.69          | ""           | "034"
+  north_east_by_east  | 3        | -2       | 56.31          | ""           | "056"
+  east_by_north       | 3        | -1       | 71.57          | ""           | "072"
+  east_by_south       | 3        | 1        | 108.43         | ""           | "108"
+  south_east_by_east  | 3        | 2        | 123.69         | ""           | "124"
+  south_east_by_south | 2        | 3        | 146.31         | ""           | "146"
+  south_by_east       | 1        | 3        | 161.57         | ""           | "162"
+  south_by_west       | -1       | 3        | 198.43         | ""           | "198"
+  south_west_by_south | -2       | 3        | 213.69         | ""           | "214"
+  south_west_by_west  | -3       | 2        | 236.31         | ""           | "236"
+  west_by_south       | -3       | 1        | 251.57         | ""           | "252"
+  west_by_north       | -3       | -1       | 288.43         | ""           | "288"
+  north_west_by_west  | -3       | -2       | 303.69         | ""           | "304"
+  north_west_by_north | -2       | -3       | 326.31         | ""           | "326"
+  north_by_west       | -1       | -3       | 341.57         | ""           | "342"
 }
 
+pub const eight_headings: [Heading; 8] = [
+  :north,
+  :north_east,
+  :east,
+  :south_east,
+  :south,
+  :south_west,
+  :west,
+  :north_west,
+]
+
 pub fn Heading.is_diagonal(self) -> Bool { @dx != 0 and @dy != 0 }
+
+// In cells.
+pub fn Heading.squared_length(self) -> Int { @dx * @dx + @dy * @dy }
 
 pub const patch_side = 64
 

@@ -16,7 +16,7 @@ fn moves_from_start(rows: [Str], periods: [Str], minute: Minute) -> Text {
     each_opening(sea, block, edge.outward, minute, closes, opening => {
       var known = never_line
       if Crossing(edge, line, 1, shore).sail(sea, opening, edit timeline, edit known) != 0 {
-        found.push("{edge.outward.label} to {opening.closes} at {known[0]}")
+        found.push("{edge.outward.letters} to {opening.closes} at {known[0]}")
       }
     })
   }

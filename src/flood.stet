@@ -3,7 +3,7 @@
 import masks
 import cpu/simd512
 import ./blocks { Area, Block, Edge, Shore, lanes }
-import ./chart { Heading }
+import ./chart { Heading, eight_headings }
 import ./forecast { Minute }
 import ./paces { Pace, far, max_short_leg, never_minute }
 import ./sea { Sea }
@@ -126,7 +126,7 @@ inline fn Flood.next_window(
   }
 
   // A new pace only matters if the ship can then sail a heading that leads somewhere new.
-  for heading in Heading.all {
+  for heading in eight_headings {
     if pace_changes < next and @has_more_water(area, heading) {
       next = min(next, timeline.next_chance(sea, heading, pace_changes, next))
     }
@@ -227,7 +227,7 @@ simd fn LongLegs.depart(
     leaving = earlier(reached[y], [window; lanes]) & shore.rows[y] & ~@departed[y]
     if leaving == 0 { continue }
     @departed[y] |= leaving
-    for heading in Heading.all {
+    for heading in eight_headings {
       minutes = pace.legs[Int(heading)]
       if minutes <= max_short_leg { continue }
       var cells = leaving & shore.can_leave(y, heading)

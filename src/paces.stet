@@ -19,10 +19,11 @@ pub const far: u8 = 255
 pub const max_short_leg: u8 = 127
 
 // Minutes for each heading.
-pub type Legs = [Minute; 8]
+pub type Legs = [Minute; 32]
 
-// The legs in one wind, and what follows from them. In a square of four water cells, several legs
-// may reach a neighbor sooner than one, as when the ship tacks. `shortcuts` has the best way.
+// The legs in one wind, and what follows from the first eight. In a square of four water cells,
+// several legs may reach a neighbor sooner than one, as when the ship tacks. `shortcuts` has the
+// best way.
 pub data Pace {
   legs: Legs,
   direct: [u8; 8],
@@ -40,7 +41,7 @@ pub fn Pace.new(legs: Legs) -> Pace {
   claim result.legs == legs
 
   var direct = [far; 8], short_legs = [far; 8]
-  for i, minutes in legs {
+  for i, minutes in legs[..8] {
     if minutes < far { direct[i] = u8(minutes) }
     if minutes <= max_short_leg { short_legs[i] = u8(minutes) }
   }
@@ -131,7 +132,7 @@ pub fn Paces.new(voyage: Voyage) -> Paces {
         and (earlier > highest or are_legs_in(all[number].legs, voyage, kinds.examples[earlier]))
     }
 
-    legs: Legs = if kind <= highest { legs_in(voyage, example) } else { [never_minute; 8] }
+    legs: Legs = if kind <= highest { legs_in(voyage, example) } else { [never_minute; 32] }
     number = found.get_or_insert(legs, u32(all.size))
     if number == all.size { all.push(Pace(legs)) }
     numbers.push(number)
@@ -210,10 +211,11 @@ fn highest_allowed(winds: Winds, kinds: WindKinds) -> Int {
 fn legs_in(voyage: Voyage, wind: Wind) -> Legs {
   claim are_legs_in(result, voyage, wind)
 
-  var legs: Legs = [never_minute; 8]
+  var legs: Legs = [never_minute; 32]
   for heading in Heading.all {
-    speed = voyage.ship.speed(heading.degrees, wind)
-    if ship.minutes_to_cross(voyage.cell_miles, heading.is_diagonal(), speed) is some(minutes) {
+    if not voyage.ship.steers(heading) { continue }
+    speed = voyage.ship.speed(heading.course, wind)
+    if ship.minutes_to_cross(voyage.cell_miles, heading, speed) is some(minutes) {
       legs[Int(heading)] = u32(min(minutes, never_minute))
     }
   }

@@ -1,4 +1,11 @@
+import ./chart { eight_headings }
 import ./samples { drawn, packed }
+
+fn only_eight(minutes: [Minute; 8]) -> Legs {
+  var legs: Legs = [never_minute; 32]
+  legs[..8].copy_from(minutes)
+  legs
+}
 
 test "each wind has the ship's legs, and a gale has none" {
   listed = drawn(["..."], ["w!e"])
@@ -6,9 +13,9 @@ test "each wind has the ship's legs, and a gale has none" {
   voyage = Voyage { ..listed, forecast }
   paces = Paces(voyage)
   legs = paces.numbers_at(voyage, 0, 1, 3).map(number => paces.all[number].legs)
-  expect legs[0] == [20, 29, 20, 29, 20, 29, never_minute, 29]
-  expect legs[1] == [never_minute; 8]
-  expect legs[2] == [20, 29, never_minute, 29, 20, 29, 20, 29]
+  expect legs[0] == only_eight([20, 29, 20, 29, 20, 29, never_minute, 29])
+  expect legs[1] == [never_minute; 32]
+  expect legs[2] == only_eight([20, 29, never_minute, 29, 20, 29, 20, 29])
 }
 
 test "the fastest leg leaves out winds that are stronger than any in the forecast" {
@@ -18,7 +25,7 @@ test "the fastest leg leaves out winds that are stronger than any in the forecas
 }
 
 test "a ship that can't head into the wind tacks" {
-  pace = Pace([20, 29, never_minute, 29, 20, 29, 20, 29])
+  pace = Pace(only_eight([20, 29, never_minute, 29, 20, 29, 20, 29]))
   expect pace.shortcuts == [20, 29, 49, 29, 20, 29, 20, 29]
   expect pace.eastward[..5] == [0, 49, 58, 107, 116] and pace.eastward[9] == far
   expect pace.westward[lanes - 3..lanes + 1] == [40, 20, 0, far]
@@ -26,9 +33,10 @@ test "a ship that can't head into the wind tacks" {
 
 test "no two shortcuts make a quicker one" (direct: [u8; 8]) {
   best = find_shortcuts(direct)
-  for a in Heading.all {
-    for b in Heading.all {
-      both = Heading.all.first_where(c => c.dx == a.dx + b.dx and c.dy == a.dy + b.dy) else continue
+  for a in eight_headings {
+    for b in eight_headings {
+      both =
+        eight_headings.first_where(c => c.dx == a.dx + b.dx and c.dy == a.dy + b.dy) else continue
       expect best[Int(both)] <= Int(best[Int(a)]) + best[Int(b)]
     }
   }

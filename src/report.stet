@@ -54,7 +54,7 @@ spec fn wait_row(since: Int, leg: Leg, widths: Widths) -> [u8] {
 
 spec fn leg_row(leg: Leg, widths: Widths) -> [u8] {
   times(leg.departure, leg.arrival, widths)
-    + on_left(leg.heading.label, 4)
+    + on_left(leg.heading.letters, 4)
     + on_left(spelled(leg.from), widths.from)
     + spelled(leg.to)
     + "\n"
@@ -128,7 +128,7 @@ inline fn add_leg(edit lines: Text, leg: Leg, widths: Widths) {
 
   Leg { from, to, heading, .. } = leg
   add_times(edit lines, leg.departure, leg.arrival, widths)
-  lines.add("{heading.label}{spaces(4 - heading.label.size)}  {from.x},{from.y}")
+  lines.add("{heading.letters}{spaces(4 - heading.letters.size)}  {from.x},{from.y}")
   lines.add("{spaces(widths.from - width_of(from))}  {to.x},{to.y}\n")
 }
 

@@ -30,7 +30,7 @@ fn plain_route_text(legs: [Leg]) -> Text {
       rows.push(["{now}", "{leg.departure}", "wait", "{leg.from}"])
     }
 
-    rows.push(["{leg.departure}", "{leg.arrival}", leg.heading.label, "{leg.from}", "{leg.to}"])
+    rows.push(["{leg.departure}", "{leg.arrival}", leg.heading.letters, "{leg.from}", "{leg.to}"])
     now = leg.arrival
   }
 

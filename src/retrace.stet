@@ -4,7 +4,7 @@
 // Only states that can be on a best route match, and every search leaves those with the same
 // minutes. So the route doesn't depend on the order of the work, or on the blocks.
 import ./blocks { Area, Edge }
-import ./chart { Cell, Heading }
+import ./chart { Cell, Heading, eight_headings }
 import ./flood { Flood, Line, Task, first_from }
 import ./forecast { Minute }
 import ./paces { never_minute }
@@ -68,7 +68,7 @@ fn Replay.step_back(
   arrival: Minute,
   edges_of: fn(Place) -> [Line; 4]?,
 ) -> (Leg, Minute) {
-  for heading in Heading.all {
+  for heading in eight_headings {
     x = u16.of(Int(to.x) - heading.dx) else continue
     y = u16.of(Int(to.y) - heading.dy) else continue
     from = Cell { x, y }

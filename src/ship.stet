@@ -1,5 +1,5 @@
-// A ship's speed table, and how many minutes it takes to cross a cell.
-import ./chart { Heading }
+// A ship's speed table, and how many minutes a leg takes.
+import ./chart { Course, Heading, HeadingCount }
 
 pub type Hundredths = Decimal(2)
 pub type Knots = Hundredths where 0 <= it <= 1000
@@ -14,7 +14,7 @@ pub data Wind { from: Bearing, knots: u8 }
 pub data SpeedRow { angle: Angle, speeds: List<Knots> }
 
 // Each of `winds` heads a column, which applies from that many knots up to the next column's.
-pub data Ship { wind_limit: u8, winds: List<u8>, rows: List<SpeedRow> }
+pub data Ship { wind_limit: u8, winds: List<u8>, rows: List<SpeedRow>, headings: HeadingCount = 8 }
   where rises_from_zero(winds), "the table's winds have to start at 0 and rise",
     rises_from_zero(rows.map(row => row.angle)), "the table's angles have to start at 0 and rise",
     rows.all(row => row.speeds.size == winds.size), "each row needs a speed for each wind"
@@ -25,7 +25,9 @@ pub fn rises_from_zero(steps: [u8]) -> Bool {
 
 pub fn Ship.forbids(self, wind: Wind) -> Bool { wind.knots > @wind_limit }
 
-pub fn Ship.speed(self, course: Bearing, wind: Wind) -> Knots {
+pub fn Ship.steers(self, heading: Heading) -> Bool { Int(heading) < @headings }
+
+pub fn Ship.speed(self, course: Course, wind: Wind) -> Knots {
   claim never panics
 
   // It's the table's entry in the last row and the last column that the wind reaches.
@@ -55,46 +57,55 @@ spec fn Ship.is_column_for(self, column: Int, knots: Int) -> Bool {
     and every later in column + 1..@winds.size { @winds[later] > knots }
 }
 
-pub fn angle_between(a: Bearing, b: Bearing) -> Angle {
-  // Turning by this much, to one side or the other, leads from one bearing to the other.
-  claim (a + result - b) % 360 == 0 or (a - result - b) % 360 == 0
+// Only whole degrees count, since an angle of 44.57 hasn't reached a row for 45.
+pub fn angle_between(course: Course, bearing: Bearing) -> Angle {
+  // It's the smaller of the two turns that lead from one to the other, rounded down.
+  spec turn = (100 * bearing - course.units).floor_mod(36_000)
+  claim 100 * result <= min(turn, 36_000 - turn) < 100 * (result + 1)
 
-  apart = (Int(a) - Int(b)).abs()
-  u8(min(apart, 360 - apart))
+  apart = (course.units - 100 * Int(bearing)).abs()
+  u8(min(apart, 36_000 - apart) / 100)
 }
 
 // Two winds are the same to a ship if it forbids both, or else allows both and makes the same speed
-// in them on every heading.
+// in them on every heading that it steers.
 pub spec fn Ship.is_same_wind(self, a: Wind, b: Wind) -> Bool {
   if a.knots > @wind_limit or b.knots > @wind_limit {
     a.knots > @wind_limit and b.knots > @wind_limit
   } else {
-    every heading: Heading { @speed(heading.degrees, a) == @speed(heading.degrees, b) }
+    every heading: Heading {
+      if @steers(heading) { @speed(heading.course, a) == @speed(heading.course, b) }
+    }
   }
 }
 
-// Whether `minutes` at `speed` cover a cell's side or its diagonal. Both distances are squared, so
-// that the square root of 2 is exact.
-spec fn covers(minutes: Int, speed: Knots, side: Miles, is_diagonal: Bool) -> Bool {
+// Whether `minutes` at `speed` cover a leg on this heading. Both distances are squared, so that
+// the leg's length is exact.
+spec fn covers(minutes: Int, speed: Knots, side: Miles, heading: Heading) -> Bool {
   sailed = minutes * speed.units
   needed = 60 * side.units
-  sailed * sailed >= needed * needed * if is_diagonal { 2 } else { 1 }
+  sailed * sailed >= needed * needed * (heading.dx * heading.dx + heading.dy * heading.dy)
 }
 
 // Returns none if the ship makes no way.
-pub fn minutes_to_cross(side: Miles, is_diagonal: Bool, speed: Knots) -> Int? {
+pub fn minutes_to_cross(side: Miles, heading: Heading, speed: Knots) -> Int? {
   claim never panics
 
   // The time is rounded up to a whole minute, and no further.
   claim (result is none) == (speed == 0)
   claim if result is some(minutes) {
     minutes >= 1
-      and covers(minutes, speed, side, is_diagonal)
-      and not covers(minutes - 1, speed, side, is_diagonal)
+      and covers(minutes, speed, side, heading)
+      and not covers(minutes - 1, speed, side, heading)
   }
 
   if speed == 0 { return none }
   straight = 60 * side.units
-  distance = if is_diagonal { (2 * straight * straight - 1).isqrt() + 1 } else { straight }
+  distance = if heading.is_diagonal() {
+    (heading.squared_length() * straight * straight - 1).isqrt() + 1
+  } else {
+    straight
+  }
+
   distance.ceil_div(speed.units)
 }

@@ -1,5 +1,5 @@
 import random
-import ./chart { Chart, Heading }
+import ./chart { Chart, eight_headings }
 import ./paces { Legs, never_minute }
 
 // A block that is a whole chart, with a few cells from which the ship can leave.
@@ -13,8 +13,8 @@ fn random_scene(seed: Int) -> Scene {
   water = List.filled_by(width * height, _ => rng.below(100) >= land_percent)
   chart = Chart.of_cells(width, height, water)
   longest = rng.choice([2, 9, 40, 300]) else 1
-  var legs: Legs = [never_minute; 8]
-  for edit minutes in legs {
+  var legs: Legs = [never_minute; 32]
+  for edit minutes in legs[..8] {
     if rng.below(3) > 0 { minutes = u32(rng.between(1, longest)) }
   }
 
@@ -42,7 +42,7 @@ fn random_scene(seed: Int) -> Scene {
 
 // Calls `visit` for each leg from a cell that is clear of land, with where it ends and its minutes.
 fn Scene.each_leg(self, x: Int, y: Int, visit: fn(Int, Int, Int)) {
-  for heading in Heading.all {
+  for heading in eight_headings {
     to_x = x + heading.dx
     to_y = y + heading.dy
     if @chart.is_water(to_x, to_y) and @chart.is_water(x, to_y) and @chart.is_water(to_x, y) {

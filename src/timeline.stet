@@ -23,8 +23,8 @@ pub type Timeline {
   current: Size = 0,  // the run that was last asked for
 
   // For each heading, the last stretch of time in which it was found that it can't be sailed.
-  stalled_from: [Minute; 8] = [0; 8],
-  stalled_until: [Minute; 8] = [0; 8],
+  stalled_from: [Minute; 32] = [0; 32],
+  stalled_until: [Minute; 32] = [0; 32],
 }
 
 pub fn Timeline.new() -> Timeline { Timeline {} }
@@ -42,7 +42,7 @@ pub inline fn Timeline.turn_to(edit self, sea: Sea, zone: Size, minute: Minute) 
   @begins = u32(@next_period * period_minutes)
   @runs.clear()
   @current = 0
-  @stalled_until = [0; 8]
+  @stalled_until = [0; 32]
   @extend(sea)
 }
 

@@ -39,7 +39,8 @@ pub spec fn Voyage.given_leg_minutes(self, from: Cell, heading: Heading, departu
 }
 
 pub spec fn Voyage.minutes_in(self, wind: Wind, heading: Heading) -> Int? {
-  ship.minutes_to_cross(@cell_miles, heading.is_diagonal(), @ship.speed(heading.degrees, wind))
+  if not @ship.steers(heading) { return none }
+  ship.minutes_to_cross(@cell_miles, heading, @ship.speed(heading.course, wind))
 }
 
 // Whether the ship may be in a cell at a minute.
@@ -73,14 +74,15 @@ pub fn Voyage.stays_open(self, x: Int, y: Int, first: Minute, last: Minute) -> B
   true
 }
 
-// How long it takes to reach the next cell, or none if the ship can't sail that way in this wind.
+// How long a leg takes, or none if the ship can't sail that way in this wind.
 pub fn Voyage.leg_minutes(self, from: Cell, heading: Heading, departure: Int) -> Int? {
   claim if @is_harmless(from.x, from.y, departure) {
     result == @given_leg_minutes(from, heading, departure)
   }
 
+  if not @ship.steers(heading) { return none }
   wind = @wind_in_period(from.x, from.y, departure / @forecast.period_minutes)
-  ship.minutes_to_cross(@cell_miles, heading.is_diagonal(), @ship.speed(heading.degrees, wind))
+  ship.minutes_to_cross(@cell_miles, heading, @ship.speed(heading.course, wind))
 }
 
 fn Voyage.wind_in_period(self, x: Int, y: Int, period: Int) -> Wind {

@@ -1,10 +1,8 @@
 // A speed table only has steps, so most winds are the same to a ship as many others. A *kind* is a
-// set of winds that give the same speed on every heading. All forbidden winds are one kind.
+// set of winds that give the same speed on every heading that it steers. All forbidden winds are
+// one kind.
 import ./chart { Heading }
-import ./ship { Bearing, Ship, Wind, angle_between }
-
-// The headings are this far apart, so the steps in a wind's direction repeat at this angle.
-const heading_degrees = 45
+import ./ship { Angle, Bearing, Ship, Wind, angle_between }
 
 // A wind's kind is the sum of an entry in `by_knots` and one in `by_direction`, or else the last.
 pub type WindKinds {
@@ -128,24 +126,34 @@ fn begins_sector(ship: Ship, from: Int) -> Bool {
 
   ship.rows.any(row => {
     row.angle > 0
-      and ((from - row.angle) % heading_degrees == 0
-        or (from - 1 + row.angle) % heading_degrees == 0)
+      and Heading.all.any(heading => ship.steers(heading) and is_step(heading, row.angle, from))
   })
 }
 
 spec fn has_step_at(ship: Ship, from: Int) -> Bool {
   any row in ship.rows {
     row.angle > 0
-      and ((from - row.angle).floor_mod(45) == 0 or (from - 1 + row.angle).floor_mod(45) == 0)
+      and any heading: Heading { ship.steers(heading) and is_step(heading, row.angle, from) }
   }
 }
 
-// On every heading, winds from these two directions reach the same rows of the table.
+// Whether a wind that veers to this direction passes that angle off the bow, on either side. The
+// headings repeat every 90 degrees, so this also answers for the three at right angles to this one.
+fn is_step(heading: Heading, angle: Angle, from: Int) -> Bool {
+  course = heading.course.units
+  (from - angle - course.ceil_div(100)).floor_mod(90) == 0
+    or (from - 1 + angle - course / 100).floor_mod(90) == 0
+}
+
+// On every heading that it steers, winds from these two directions reach the same rows of the
+// table.
 spec fn has_same_rows(ship: Ship, a: Bearing, b: Bearing) -> Bool {
   every heading: Heading {
     every row in ship.rows {
-      (row.angle <= angle_between(heading.degrees, a))
-        == (row.angle <= angle_between(heading.degrees, b))
+      if ship.steers(heading) {
+        (row.angle <= angle_between(heading.course, a))
+          == (row.angle <= angle_between(heading.course, b))
+      }
     }
   }
 }
@@ -157,7 +165,9 @@ spec fn has_same_column(ship: Ship, a: u8, b: u8) -> Bool {
 proof fn same_steps_same_speed(ship: Ship, a: Wind, b: Wind) {
   claim if has_same_rows(ship, a.from, b.from) and has_same_column(ship, a.knots, b.knots) {
     every heading: Heading {
-      ship.speed(heading.degrees, a) == ship.speed(heading.degrees, b)
+      if ship.steers(heading) {
+        ship.speed(heading.course, a) == ship.speed(heading.course, b)
+      }
     }
   }
 }

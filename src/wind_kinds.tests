@@ -1,4 +1,4 @@
-import ./chart { Heading }
+import ./chart { Heading, HeadingCount }
 import ./ship { Hundredths, SpeedRow }
 
 // Every entry of the table has a speed of its own.
@@ -13,7 +13,9 @@ fn ship_with(wind_limit: u8, winds: [u8], angles: [u8]) -> Ship {
 
 fn is_same_to(ship: Ship, a: Wind, b: Wind) -> Bool {
   if ship.forbids(a) or ship.forbids(b) { return ship.forbids(a) == ship.forbids(b) }
-  Heading.all.all(heading => ship.speed(heading.degrees, a) == ship.speed(heading.degrees, b))
+  Heading.all[..ship.headings].all(
+    heading => ship.speed(heading.course, a) == ship.speed(heading.course, b)
+  )
 }
 
 test "from every direction, a wind is the same to the ship as the example of its kind" (
@@ -21,7 +23,8 @@ test "from every direction, a wind is the same to the ship as the example of its
   gap: u8,
 ) {
   angle = 1 + first % 90
-  ship = ship_with(30, [0, 10], [0, angle, angle + 1 + gap % 89, 180])
+  headings: HeadingCount = each(8, 16, 32)
+  ship = Ship { ..ship_with(30, [0, 10], [0, angle, angle + 1 + gap % 89, 180]), headings }
   kinds = WindKinds(ship)
   for from in 0..=360 {
     wind = Wind { from: u16(from), knots: 12 }
