@@ -113,7 +113,8 @@ fn is_dead_end(voyage: Voyage, limit: Minute, stays: Stays, stay: Stay) -> Bool 
 
   stay.cell != voyage.goal
     and (stay.until >= limit or not voyage.is_open(stay.cell.x, stay.cell.y, stay.until))
-    and Heading.all.all(heading => way_out(voyage, limit, stays, stay, heading) is none)
+    and voyage.ship.all_headings()
+      .all(heading => way_out(voyage, limit, stays, stay, heading) is none)
 }
 
 // The ship can't wait past the stay's end.
@@ -149,13 +150,9 @@ fn way_out(voyage: Voyage, limit: Minute, stays: Stays, stay: Stay, heading: Hea
     }
   }
 
-  if not voyage.ship.steers(heading) { return none }
   from = stay.cell
   to = Cell { x: try u16.of(Int(from.x) + heading.dx), y: try u16.of(Int(from.y) + heading.dy) }
-  chart = voyage.chart
-  if not (chart.is_water(to.x, to.y)
-      and chart.is_water(from.x, to.y)
-      and chart.is_water(to.x, from.y)) {
+  if not heading.touches_only((x, y) => voyage.chart.is_water(Int(from.x) + x, Int(from.y) + y)) {
     return none
   }
 
@@ -229,12 +226,7 @@ fn first_leg(
     if is_later_in_period(voyage, limit, later, from, heading, now) {
       voyage.is_harmless(from.x, from.y, now)
         and voyage.given_leg_minutes(from, heading, now) == later.arrival - later.departure
-        and every minute in now..=later.arrival {
-          voyage.is_harmless(from.x, from.y, minute)
-            and voyage.is_harmless(from.x, to.y, minute)
-            and voyage.is_harmless(to.x, from.y, minute)
-            and voyage.is_harmless(to.x, to.y, minute)
-        }
+        and every minute in now..=later.arrival { voyage.is_clear(from, heading, minute) }
     }
   } by {
     prove every minute in now..=later.departure {
@@ -245,11 +237,7 @@ fn first_leg(
   end = now + try voyage.leg_minutes(from, heading, now)
   if end >= limit { return none }
   arrival = u32(end)
-  is_clear = voyage.stays_open(from.x, from.y, now, arrival)
-    and voyage.stays_open(to.x, to.y, now, arrival)
-    and (not heading.is_diagonal()
-      or (voyage.stays_open(from.x, to.y, now, arrival)
-        and voyage.stays_open(to.x, from.y, now, arrival)))
+  is_clear = voyage.stays_clear(from, heading, now, arrival)
   if is_clear { Leg { from, to, heading, departure: now, arrival } } else { none }
 }
 
@@ -287,7 +275,7 @@ fn explore(voyage: Voyage, limit: Minute) -> Stays {
     stay = copy stays.all[entry.stay]
     if stay.from != entry.minute { continue }
     if stay.cell == voyage.goal { break }
-    for heading in Heading.all {
+    for heading in voyage.ship.all_headings() {
       var rest = copy stay
       while way_out(voyage, limit, stays, rest, heading) is some(leg) {
         stays.reach(leg.to, leg.arrival, limit, edit queue)

@@ -1,5 +1,5 @@
 import ./plain
-import ./samples { drawn, packed, random_voyage }
+import ./samples { as_read, drawn, packed, random_voyage, steered, veered }
 
 test "it rules out each minute before the plain search's arrival, and no later one" (seed: u32) {
   for variant in 0..4 {
@@ -11,6 +11,27 @@ test "it rules out each minute before the plain search's arrival, and no later o
     expect none_arrives_before(voyage, end) == (arrival is none)
     if arrival is some(minute) { expect not none_arrives_before(voyage, u32(minute + 1)) }
   }
+}
+
+test "it does so on 16 and 32 headings too, in winds from any direction" (seed: u32) {
+  listed = steered(veered(random_voyage(seed, 6), seed), each(16, 32))
+  voyage = as_read(listed)
+  end = voyage.forecast.end()
+  arrival = plain.earliest_arrival(listed)
+  expect none_arrives_before(voyage, u32(arrival else end))
+  if arrival is some(minute) { expect not none_arrives_before(voyage, u32(minute + 1)) }
+}
+
+test "it judges a route by the ship's own headings" {
+  voyage = drawn(["...", "..."], ["www www"])
+  corner = Cell { x: 1, y: 0 }
+  legs = [
+    Leg { from: voyage.start, to: corner, heading: :east, departure: 0, arrival: 20 },
+    Leg { from: corner, to: voyage.goal, heading: :south_east, departure: 20, arrival: 49 },
+  ]
+
+  expect confirms(voyage, Route.checked(voyage, legs))
+  expect not confirms(steered(voyage, 16), Route.checked(steered(voyage, 16), legs))
 }
 
 test "it refuses a fair route that's a minute late, and a false report of no route" {

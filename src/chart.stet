@@ -78,6 +78,24 @@ pub fn Heading.is_diagonal(self) -> Bool { @dx != 0 and @dy != 0 }
 // In cells.
 pub fn Heading.squared_length(self) -> Int { @dx * @dx + @dy * @dy }
 
+// Whether a leg's line meets a cell, even just at a corner. The cell counts from the leg's first.
+pub fn Heading.touches(self, x: Int, y: Int) -> Bool {
+  min(@dx, 0) <= x <= max(@dx, 0)
+    and min(@dy, 0) <= y <= max(@dy, 0)
+    and 2 * (@dx * y - @dy * x).abs() <= @dx.abs() + @dy.abs()
+}
+
+// Whether this is true of each cell that a leg touches.
+pub inline fn Heading.touches_only(self, is_fine: fn(Step, Step) -> Bool) -> Bool {
+  for y in min(@dy, 0)..max(@dy, 0) + 1 {
+    for x in min(@dx, 0)..max(@dx, 0) + 1 {
+      if @touches(x, y) and not is_fine(x, y) { return false }
+    }
+  }
+
+  true
+}
+
 pub const patch_side = 64
 
 // A square of cells as a word for each row, whose bit x is set if column x is water.

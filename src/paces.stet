@@ -212,8 +212,7 @@ fn legs_in(voyage: Voyage, wind: Wind) -> Legs {
   claim are_legs_in(result, voyage, wind)
 
   var legs: Legs = [never_minute; 32]
-  for heading in Heading.all {
-    if not voyage.ship.steers(heading) { continue }
+  for heading in voyage.ship.all_headings() {
     speed = voyage.ship.speed(heading.course, wind)
     if ship.minutes_to_cross(voyage.cell_miles, heading, speed) is some(minutes) {
       legs[Int(heading)] = u32(min(minutes, never_minute))

@@ -3,7 +3,42 @@
 import ./ship { Wind }
 import ./voyage { Voyage }
 
-const turns = [(0, -1), (1, -1), (1, 0), (1, 1), (0, 1), (-1, 1), (-1, 0), (-1, -1)]
+// A kind of leg, as the cells that it touches. It ends in the last.
+data Turn { dx: Int, dy: Int, course: F64, touched: List<(Int, Int)> }
+
+const shapes: List<List<(Int, Int)>> = [
+  [(0, 0), (1, 0)],
+  [(0, 0), (1, 0), (0, 1), (1, 1)],
+  [(0, 0), (1, 0), (1, 1), (2, 1)],
+  [(0, 0), (1, 0), (2, 0), (1, 1), (2, 1), (3, 1)],
+  [(0, 0), (1, 0), (1, 1), (2, 1), (2, 2), (3, 2)],
+]
+
+const turns = Map.of_pairs([(8, turns_of(2)), (16, turns_of(3)), (32, turns_of(5))])
+
+// The first few shapes, turned and mirrored in all ways, clockwise from north.
+fn turns_of(count: Int) -> List<Turn> {
+  var found = List<Turn>()
+  for shape in shapes[..count] {
+    for way in 0..8 {
+      (east, south) = (1 - way % 2 * 2, 1 - way / 2 % 2 * 2)
+      touched =
+        shape.map(((x, y)) => if way < 4 { (east * x, south * y) } else { (east * y, south * x) })
+      (dx, dy) = touched[touched.size - 1]
+      degrees = F64(dx).atan2(F64(-dy)).to_degrees()
+      found.push(Turn {
+        dx,
+        dy,
+        course: if degrees < 0.0 { degrees + 360.0 } else { degrees },
+        touched,
+      })
+    }
+  }
+
+  found.sort_by(turn => turn.course)
+  found.dedup_by(turn => (turn.dx, turn.dy))
+  found
+}
 
 pub fn earliest_arrival(voyage: Voyage) -> Int? {
   goal = (Int(voyage.goal.x), Int(voyage.goal.y))
@@ -20,9 +55,12 @@ pub fn positions(voyage: Voyage, until_goal: Bool = false) -> List<Set<(Int, Int
     if until_goal and reached[minute].has((Int(voyage.goal.x), Int(voyage.goal.y))) { break }
     for (x, y) in copy reached[minute] {
       reached[minute + 1].add((x, y))
-      for turn, (dx, dy) in turns {
-        arrival = minute + (leg_minutes(voyage, x, y, minute, turn * 45) else continue)
-        if is_safe(voyage, x, y, dx, dy, minute, arrival) { reached[arrival].add((x + dx, y + dy)) }
+      for turn in turns[voyage.ship.headings] {
+        if not voyage.chart.is_water(x + turn.dx, y + turn.dy) { continue }
+        arrival = minute + (leg_minutes(voyage, x, y, minute, turn) else continue)
+        if is_safe(voyage, x, y, turn, minute, arrival) {
+          reached[arrival].add((x + turn.dx, y + turn.dy))
+        }
       }
     }
   }
@@ -56,13 +94,13 @@ fn last_step(
   to_y: Int,
   arrival: Int,
 ) -> Step {
-  for turn, (dx, dy) in turns {
-    x = to_x - dx
-    y = to_y - dy
+  for turn in turns[voyage.ship.headings] {
+    x = to_x - turn.dx
+    y = to_y - turn.dy
     for departure in reverse 0..arrival {
       if not reached[departure].has((x, y)) { continue }
-      if leg_minutes(voyage, x, y, departure, turn * 45) == arrival - departure
-          and is_safe(voyage, x, y, dx, dy, departure, arrival) {
+      if leg_minutes(voyage, x, y, departure, turn) == arrival - departure
+          and is_safe(voyage, x, y, turn, departure, arrival) {
         return Step { x, y, departure, arrival }
       }
     }
@@ -71,12 +109,9 @@ fn last_step(
   panic("some leg ends there")
 }
 
-fn is_safe(voyage: Voyage, x: Int, y: Int, dx: Int, dy: Int, departure: Int, arrival: Int) -> Bool {
+fn is_safe(voyage: Voyage, x: Int, y: Int, turn: Turn, departure: Int, arrival: Int) -> Bool {
   every minute in departure..=arrival {
-    is_open(voyage, x, y, minute)
-      and is_open(voyage, x + dx, y, minute)
-      and is_open(voyage, x, y + dy, minute)
-      and is_open(voyage, x + dx, y + dy, minute)
+    turn.touched.all(((dx, dy)) => is_open(voyage, x + dx, y + dy, minute))
   }
 }
 
@@ -93,16 +128,16 @@ fn is_open(voyage: Voyage, x: Int, y: Int, minute: Int) -> Bool {
     and wind_at(voyage, x, y, minute).knots <= voyage.ship.wind_limit
 }
 
-fn leg_minutes(voyage: Voyage, x: Int, y: Int, minute: Int, course: Int) -> Int? {
+fn leg_minutes(voyage: Voyage, x: Int, y: Int, minute: Int, turn: Turn) -> Int? {
   wind = wind_at(voyage, x, y, minute)
-  clockwise = (course - wind.from).floor_mod(360)
-  angle = if clockwise > 180 { 360 - clockwise } else { clockwise }
-  row = voyage.ship.rows.count(row => row.angle <= angle) - 1
+  apart = (turn.course - F64(wind.from)).abs()
+  angle = if apart > 180.0 { 360.0 - apart } else { apart }
+  row = voyage.ship.rows.count(row => F64(row.angle) <= angle) - 1
   column = voyage.ship.winds.count(knots => knots <= wind.knots) - 1
   speed = voyage.ship.rows[row].speeds[column].units
   if speed == 0 { return none }
 
-  squared_distance = (60 * voyage.cell_miles.units).pow(2) * if course % 90 == 0 { 1 } else { 2 }
+  squared_distance = (60 * voyage.cell_miles.units).pow(2) * (turn.dx.pow(2) + turn.dy.pow(2))
   var minutes = 1
   while (minutes * speed).pow(2) < squared_distance { minutes += 1 }
   minutes

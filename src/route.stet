@@ -5,7 +5,8 @@ import ./chart { Cell, Heading }
 import ./forecast { Minute }
 import ./voyage { Voyage }
 
-// A move to a neighboring cell. Between two legs, the ship waits where it is.
+// A straight move from one cell's center to another's. Between two legs, the ship waits where it
+// is.
 pub data Leg { from: Cell, to: Cell, heading: Heading, departure: Minute, arrival: Minute }
 
 pub spec fn Leg.is_step(self) -> Bool {
@@ -57,18 +58,15 @@ pub spec fn is_fair_wait(voyage: Voyage, since: Int, leg: Leg) -> Bool {
     and every minute in since..=leg.departure { voyage.is_harmless(leg.from.x, leg.from.y, minute) }
 }
 
-// The leg is neither quicker nor slower than the ship. In all of the cells that it touches, at any
-// minute, there is water and the wind is within the ship's limit.
+// The ship steers the leg's heading, and takes just that long. In all of the cells that the leg
+// touches, at any minute, there is water and the wind is within the ship's limit.
 pub spec fn is_fair_leg(voyage: Voyage, leg: Leg) -> Bool {
   leg.is_step()
     and leg.departure < leg.arrival
     and voyage.given_leg_minutes(leg.from, leg.heading, leg.departure) is some(minutes)
     and leg.arrival == leg.departure + minutes
     and every minute in leg.departure..=leg.arrival {
-      voyage.is_harmless(leg.from.x, leg.from.y, minute)
-        and voyage.is_harmless(leg.from.x, leg.to.y, minute)
-        and voyage.is_harmless(leg.to.x, leg.from.y, minute)
-        and voyage.is_harmless(leg.to.x, leg.to.y, minute)
+      voyage.is_clear(leg.from, leg.heading, minute)
     }
 }
 
@@ -90,9 +88,7 @@ fn can_sail(voyage: Voyage, cell: Cell, since: Minute, leg: Leg) -> Bool {
     and Int(to.x) == Int(from.x) + heading.dx
     and Int(to.y) == Int(from.y) + heading.dy
     and since <= departure < arrival
-    and voyage.stays_open(from.x, from.y, since, arrival)
-    and voyage.stays_open(to.x, to.y, departure, arrival)
-    and voyage.stays_open(from.x, to.y, departure, arrival)
-    and voyage.stays_open(to.x, from.y, departure, arrival)
+    and voyage.stays_open(from.x, from.y, since, departure)
+    and voyage.stays_clear(from, heading, departure, arrival)
     and voyage.leg_minutes(from, heading, departure) == Int(arrival) - departure
 }

@@ -1,12 +1,13 @@
-import ./samples { cell, drawn, packed }
+import ./chart { HeadingCount }
+import ./samples { cell, drawn, packed, steered }
 
 fn leg(x: Int, y: Int, heading: Heading, departure: Minute, arrival: Minute) -> Leg {
   Leg { from: cell(x, y), to: cell(x + heading.dx, y + heading.dy), heading, departure, arrival }
 }
 
 // The verdict has to be the same when the winds are packed.
-fn passes(rows: [Str], periods: [Str], legs: [Leg]) -> Bool {
-  listed = drawn(rows, periods)
+fn passes(rows: [Str], periods: [Str], legs: [Leg], headings: HeadingCount = 8) -> Bool {
+  listed = steered(drawn(rows, periods), headings)
   route = Route.checked(listed, legs)
   expect Route.checked(Voyage { ..listed, forecast: packed(listed.forecast, listed.ship) }, legs)
     == route
@@ -55,4 +56,38 @@ test "a diagonal can't cut the corner of land or of a gale" {
   expect not passes([".#", ".."], ["ww ww"], legs)
   expect not passes(["..", "#."], ["ww ww"], legs)
   expect not passes(["..", ".."], [each("w! ww", "ww !w")], legs)
+}
+
+test "a leap has to be on one of the ship's headings" {
+  headings: HeadingCount = each(8, 16, 32)
+  expect passes(["...", "..."], ["www www"], [leg(0, 0, :east_south_east, 0, 45)], headings)
+    == (headings >= 16)
+  expect passes(["....", "...."], ["WWWW WWWW"], [leg(0, 0, :east_by_south, 0, 32)], headings)
+    == (headings == 32)
+}
+
+// The cells that each leap touches are drawn as dots.
+test "land or a gale stops a leap in just the cells that it touches" {
+  (touched, leap): (List<Text>, Leg) = each(
+    (["..#", "#.."], leg(0, 0, :east_south_east, 0, 23)),
+    (["...#", "#..."], leg(0, 0, :east_by_south, 0, 32)),
+    (["..##", "#..#", "##.."], leg(0, 0, :south_east_by_east, 0, 37)),
+  )
+
+  rows = touched.map(row => row[..])
+  cells = rows.join("")
+  expect passes(rows, [cells.replace(".", "W").replace("#", "!")], [leap], 32)
+
+  water = rows.map(row => ".".repeat(row.size))
+  for at in 1..cells.size {
+    gale = "W".repeat(at) + "!" + "W".repeat(cells.size - 1 - at)
+    expect passes(water.map(row => row[..]), [gale], [leap], 32) == (cells[at] == '#')
+    if at == cells.size - 1 { break }
+
+    var land = copy water
+    land[at / rows[0].size] =
+      gale.replace("W", ".").replace("!", "#")[at - at % rows[0].size..][..rows[0].size]
+    expect passes(land.map(row => row[..]), ["W".repeat(cells.size)], [leap], 32)
+      == (cells[at] == '#')
+  }
 }

@@ -1,12 +1,13 @@
 // Small voyages that several modules' tests use.
 import random
-import ./chart { Cell, Chart }
+import ./chart { Cell, Chart, HeadingCount }
 import ./forecast { Forecast, max_minutes }
 import ./invent
 import ./packed_winds { PackedWinds, Piece }
 import ./ship { Hundredths, Ship, SpeedRow, Wind }
 import ./voyage { Voyage }
 import ./wind_kinds { WindKinds }
+import ./wind_rows
 
 pub fn cell(x: Int, y: Int) -> Cell { Cell { x: u16(x), y: u16(y) } }
 
@@ -43,6 +44,20 @@ pub fn drawn(rows: [Str], periods: [Str]) -> Voyage {
     start: cell(0, 0),
     goal: cell(width - 1, height - 1),
   }
+}
+
+// The same voyage, on so many headings. Its winds have to be listed.
+pub fn steered(voyage: Voyage, headings: HeadingCount) -> Voyage {
+  Voyage { ..voyage, ship: Ship { ..voyage.ship, headings } }
+}
+
+// The same voyage, with each wind turned by a few degrees.
+pub fn veered(voyage: Voyage, seed: Int) -> Voyage {
+  var rng = random.new(seed)
+  winds = voyage.forecast.winds.list()
+    .map(wind => Wind { ..wind, from: u16((wind.from + rng.below(15)) % 361) })
+
+  Voyage { ..voyage, forecast: Forecast { ..voyage.forecast, winds: :listed(winds) } }
 }
 
 // A voyage with scattered land, gales and calms, whose legs take from 1 to 9 minutes. That's
@@ -104,6 +119,12 @@ pub fn packed(forecast: Forecast, ship: Ship) -> Forecast {
   kinds = WindKinds(ship)
   pieces = forecast.winds.list().chunks(100).list().map(winds => piece_of(winds, kinds))
   Forecast { ..forecast, winds: :packed(PackedWinds(kinds, pieces)) }
+}
+
+// The voyage as the quick reader leaves it, which only packs winds of few enough kinds.
+pub fn as_read(voyage: Voyage) -> Voyage {
+  if not wind_rows.can_pack(WindKinds(voyage.ship)) { return voyage }
+  Voyage { ..voyage, forecast: packed(voyage.forecast, voyage.ship) }
 }
 
 fn piece_of(winds: [Wind], kinds: WindKinds) -> Piece {

@@ -27,6 +27,12 @@ pub fn Ship.forbids(self, wind: Wind) -> Bool { wind.knots > @wind_limit }
 
 pub fn Ship.steers(self, heading: Heading) -> Bool { Int(heading) < @headings }
 
+pub fn Ship.all_headings(self) -> [Heading] {
+  claim every heading: Heading { result.has(heading) == @steers(heading) }
+
+  Heading.all[..@headings]
+}
+
 pub fn Ship.speed(self, course: Course, wind: Wind) -> Knots {
   claim never panics
 

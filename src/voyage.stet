@@ -1,5 +1,5 @@
 // The problem to solve, and its rules in their plainest form.
-import ./chart { Cell, Chart, Heading }
+import ./chart { Cell, Chart, Heading, Step }
 import ./forecast { Forecast, Minute }
 import ./ship { Miles, Ship, Wind }
 
@@ -31,6 +31,15 @@ pub spec fn Voyage.is_harmless(self, x: Int, y: Int, minute: Int) -> Bool {
     and 0 <= minute < @forecast.periods * @forecast.period_minutes
     and @given_wind(x, y, minute / @forecast.period_minutes) is some(wind)
     and wind.knots <= @ship.wind_limit
+}
+
+// That's so of each cell that a leg touches.
+pub spec fn Voyage.is_clear(self, from: Cell, heading: Heading, minute: Int) -> Bool {
+  every x: Step {
+    every y: Step {
+      if heading.touches(x, y) { @is_harmless(from.x + x, from.y + y, minute) }
+    }
+  }
 }
 
 // How long the speed table says that a leg takes, if the ship can sail it at all.
@@ -72,6 +81,14 @@ pub fn Voyage.stays_open(self, x: Int, y: Int, first: Minute, last: Minute) -> B
   }
 
   true
+}
+
+// Whether it may be in each cell that a leg touches, at every minute from `first` to `last`.
+pub fn Voyage.stays_clear(self, from: Cell, heading: Heading, first: Minute, last: Minute) -> Bool {
+  require first <= last
+  claim result == every minute in first..=last { @is_clear(from, heading, minute) }
+
+  heading.touches_only((x, y) => @stays_open(Int(from.x) + x, Int(from.y) + y, first, last))
 }
 
 // How long a leg takes, or none if the ship can't sail that way in this wind.

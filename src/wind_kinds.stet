@@ -125,8 +125,7 @@ fn begins_sector(ship: Ship, from: Int) -> Bool {
   claim result or has_same_rows(ship, u16(from), u16(from - 1))
 
   ship.rows.any(row => {
-    row.angle > 0
-      and Heading.all.any(heading => ship.steers(heading) and is_step(heading, row.angle, from))
+    row.angle > 0 and ship.all_headings().any(heading => is_step(heading, row.angle, from))
   })
 }
 
