@@ -15,6 +15,7 @@ Cell is Shown {
 
 pub const max_reach = 3  // No leg goes more cells than this along either axis.
 
+pub type Reach = Int where 1 <= it <= max_reach
 pub type Step = Int where -max_reach <= it <= max_reach
 
 // Degrees clockwise from north. A speed table and a forecast only have whole degrees, and two
@@ -74,6 +75,10 @@ pub const eight_headings: [Heading; 8] = [
 ]
 
 pub fn Heading.is_diagonal(self) -> Bool { @dx != 0 and @dy != 0 }
+
+// How many cells a leg goes along the axis that it follows most, and along the other.
+pub fn Heading.reach(self) -> Int { max(@dx.abs(), @dy.abs()) }
+pub fn Heading.drift(self) -> Int { min(@dx.abs(), @dy.abs()) }
 
 // In cells.
 pub fn Heading.squared_length(self) -> Int { @dx * @dx + @dy * @dy }

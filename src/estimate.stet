@@ -1,20 +1,39 @@
 // The heuristic of A*: how long the rest of a voyage takes at the very least.
 import ./chart { Cell, Heading }
-import ./forecast { Minute }
+import ./forecast { Minute, max_minutes }
 
-// No leg along a cell's side is quicker than `side` minutes, and none across it than `diagonal`.
+// No leg is quicker than `side` minutes for each cell that it passes along a row or a column, and
+// `diagonal` for each that it passes along both.
 pub type Estimate {
   pub readonly goal: Cell,
   pub readonly side: Minute,
   pub readonly diagonal: Minute,
 } where side <= diagonal <= 2 * Int(side)
 
-pub fn Estimate.new(goal: Cell, fastest_side: Minute, fastest_diagonal: Minute) -> Estimate {
-  claim result.goal == goal and result.side <= fastest_side and result.diagonal <= fastest_diagonal
+// `fastest` has the fewest minutes that a leg takes, for each of the first few headings.
+pub fn Estimate.new(goal: Cell, fastest: [Minute]) -> Estimate {
+  claim result.goal == goal
+  claim every heading: Heading {
+    if fastest.get(Int(heading)) is some(minutes) { result.minutes_for(heading) <= minutes }
+  }
 
-  // Diagonals can zigzag along a row, and two sides can replace a diagonal.
-  side = min(fastest_side, fastest_diagonal)
-  Estimate { goal, side, diagonal: Minute(min(Int(fastest_diagonal), 2 * Int(side))) }
+  // Diagonals and leaps can zigzag along a row, and two sides can replace a diagonal.
+  var side = Int(max_minutes)
+  for i, minutes in fastest { side = min(side, minutes / Heading.all[i].reach()) }
+  var extra = side
+  for i, minutes in fastest {
+    heading = Heading.all[i]
+    if heading.is_diagonal() {
+      extra = min(extra, (minutes - heading.reach() * side) / heading.drift())
+    }
+  }
+
+  Estimate { goal, side: u32(side), diagonal: u32(side + extra) }
+}
+
+// A leap counts as the sides and diagonals that lead to the same cell.
+pub fn Estimate.minutes_for(self, heading: Heading) -> Int {
+  heading.reach() * @side + heading.drift() * (@diagonal - @side)
 }
 
 pub inline fn Estimate.minutes_from(self, cell: Cell) -> Int {
@@ -30,6 +49,5 @@ pub inline fn Estimate.minutes_from(self, cell: Cell) -> Int {
 // One leg lowers the estimate by no more than the leg takes.
 pub proof fn is_consistent(estimate: Estimate, from: Cell, heading: Heading, to: Cell) {
   require to.x - from.x == heading.dx, to.y - from.y == heading.dy
-  claim estimate.minutes_from(from) - estimate.minutes_from(to)
-    <= if heading.is_diagonal() { estimate.diagonal } else { estimate.side }
+  claim estimate.minutes_from(from) - estimate.minutes_from(to) <= estimate.minutes_for(heading)
 }

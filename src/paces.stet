@@ -170,19 +170,15 @@ pub inline fn Paces.numbers_at(
   numbers
 }
 
-// No leg takes fewer minutes than this, among the diagonal ones or among the others.
-pub fn Paces.fastest_leg(self, is_diagonal: Bool) -> Minute {
+// No leg on a heading takes fewer minutes than this.
+pub fn Paces.fastest_legs(self) -> Legs {
   claim every pace in @all {
-    every heading: Heading {
-      if heading.is_diagonal() == is_diagonal { result <= pace.legs[Int(heading)] }
-    }
+    every i, minutes in pace.legs { result[i] <= minutes }
   }
 
-  var fastest = never_minute
+  var fastest: Legs = [never_minute; 32]
   for pace in @all {
-    for heading in Heading.all {
-      if heading.is_diagonal() == is_diagonal { fastest = min(fastest, pace.legs[Int(heading)]) }
-    }
+    for i, minutes in pace.legs { fastest[i] = min(fastest[i], minutes) }
   }
 
   fastest

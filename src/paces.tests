@@ -19,9 +19,9 @@ test "each wind has the ship's legs, and a gale has none" {
 }
 
 test "the fastest leg leaves out winds that are stronger than any in the forecast" {
-  expect Paces(drawn([".."], ["w!"])).fastest_leg(false) == 20
-  expect Paces(drawn([".."], ["wW"])).fastest_leg(false) == 10
-  expect Paces(drawn([".."], ["wW"])).fastest_leg(true) == 15
+  expect Paces(drawn([".."], ["w!"])).fastest_legs()[Int(Heading.east)] == 20
+  expect Paces(drawn([".."], ["wW"])).fastest_legs()[Int(Heading.east)] == 10
+  expect Paces(drawn([".."], ["wW"])).fastest_legs()[Int(Heading.north_east)] == 15
 }
 
 test "a ship that can't head into the wind tacks" {

@@ -29,7 +29,7 @@ pub type Sea {
     every heading: Heading {
       if wind.knots <= @voyage.ship.wind_limit
           and @voyage.minutes_in(wind, heading) is some(minutes) {
-        minutes >= if heading.is_diagonal() { @estimate.diagonal } else { @estimate.side }
+        minutes >= @estimate.minutes_for(heading)
       }
     }
   }
@@ -43,7 +43,7 @@ pub fn Sea.new(voyage: Voyage, tile_cells: Side) -> Sea {
     voyage,
     blocks: Blocks(chart.width, chart.height, forecast.zone_cells, tile_cells),
     spells: Spells(forecast, voyage.ship),
-    estimate: Estimate(voyage.goal, paces.fastest_leg(false), paces.fastest_leg(true)),
+    estimate: Estimate(voyage.goal, paces.fastest_legs()[..voyage.ship.headings]),
     paces,
   }
 }
@@ -103,17 +103,19 @@ pub inline fn Sea.too_late_in(self, area: Area, deadline: Int) -> Minute {
   u32(max(deadline + 1 - @minutes_from(area), 0))
 }
 
-// The same for the cells next to them, which are at most a diagonal nearer to the goal.
+// The same for the cells that are a leg away, and so at most a few diagonals nearer to the goal.
 pub inline fn Sea.too_late_beside(self, area: Area, deadline: Int) -> Int {
   claim every leg: Leg {
-    if area.has(leg.from) and leg.is_step() { result + @estimate.minutes_from(leg.to) > deadline }
+    if area.has(leg.from) and leg.is_step() and @voyage.ship.steers(leg.heading) {
+      result + @estimate.minutes_from(leg.to) > deadline
+    }
   } by {
     if leg.is_step() {
       estimate.is_consistent(@estimate, leg.from, leg.heading, leg.to)
     }
   }
 
-  Int(@too_late_in(area, deadline)) + @estimate.diagonal
+  Int(@too_late_in(area, deadline)) + @voyage.ship.reach() * @estimate.diagonal
 }
 
 // The estimate is never too high. From the start of any leg, a fair route takes at least that long

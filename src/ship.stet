@@ -1,5 +1,5 @@
 // A ship's speed table, and how many minutes a leg takes.
-import ./chart { Course, Heading, HeadingCount }
+import ./chart { Course, Heading, HeadingCount, Reach }
 
 pub type Hundredths = Decimal(2)
 pub type Knots = Hundredths where 0 <= it <= 1000
@@ -31,6 +31,19 @@ pub fn Ship.all_headings(self) -> [Heading] {
   claim every heading: Heading { result.has(heading) == @steers(heading) }
 
   Heading.all[..@headings]
+}
+
+// How many cells the ship's longest legs go along an axis.
+pub fn Ship.reach(self) -> Reach {
+  claim every heading: Heading {
+    if @steers(heading) { heading.reach() <= result }
+  }
+
+  match @headings {
+    8 => 1
+    16 => 2
+    else => 3
+  }
 }
 
 pub fn Ship.speed(self, course: Course, wind: Wind) -> Knots {
