@@ -1,13 +1,14 @@
-// The earliest minute that is known for each state on a block's edge. The states inside a block
-// follow from those, and aren't kept. A *page* has one block's edges in one spell.
+// The earliest minute that is known for each state on a block's rims. The states inside a block
+// follow from those, and aren't kept. A *page* has one block's rims in one spell.
 import masks
-import ./blocks { Area, Edge, lanes }
+import ./blocks { Area, Rim, lanes }
+import ./chart { Reach }
 import ./flood { Line, never_line }
 import ./forecast { Minute }
 import ./paces { never_minute }
 
 // Memory is taken a chunk at a time, and never moved. A chunk ends with a spare line, so that any
-// edge can be read as a whole one.
+// rim can be read as a whole one.
 const chunk_size = 8192
 
 type Chunks<T> = List<Box<[T; chunk_size + lanes]>>
@@ -17,15 +18,15 @@ type Minutes = narrow(Chunks<u16>) | wide(Chunks<Minute>)
 
 const narrow_never = u16.max_value()
 
-// A page is known by where it begins in `minutes`. Its edges follow one another there.
+// A page is known by where it begins in `minutes`. Its rims follow one another there.
 pub type Arrivals { minutes: Minutes, size: Size = 0 }
 
 pub fn Arrivals.new(forecast_end: Minute) -> Arrivals {
   Arrivals { minutes: if forecast_end <= narrow_never { :narrow([]) } else { :wide([]) } }
 }
 
-pub fn Arrivals.add_page(edit self, area: Area) -> Size {
-  page_size = 2 * (area.width + area.height)
+pub fn Arrivals.add_page(edit self, area: Area, reach: Reach) -> Size {
+  page_size = reach * 2 * (area.width + area.height)
   if @size + page_size > @size.round_up(chunk_size) {
     @size = @size.round_up(chunk_size)
     match edit @minutes {
@@ -38,9 +39,9 @@ pub fn Arrivals.add_page(edit self, area: Area) -> Size {
   @size - page_size
 }
 
-pub inline fn Arrivals.line(self, page: Size, area: Area, edge: Edge) -> Line {
-  at = page + start_of(area, edge)
-  cells = u64.max_value() >> (lanes - area.length(edge))
+pub inline fn Arrivals.line(self, page: Size, area: Area, rim: Rim) -> Line {
+  at = page + start_of(area, rim)
+  cells = u64.max_value() >> (lanes - area.length(rim.edge))
   var line = never_line
   match @minutes {
     :narrow(chunks) => {
@@ -61,9 +62,9 @@ pub inline fn Arrivals.line(self, page: Size, area: Area, edge: Edge) -> Line {
   line
 }
 
-// The lanes past the edge's length have to be `never_minute`.
-pub inline fn Arrivals.lower(edit self, page: Size, area: Area, edge: Edge, line: Line) {
-  at = page + start_of(area, edge)
+// The lanes past the rim's length have to be `never_minute`.
+pub inline fn Arrivals.lower(edit self, page: Size, area: Area, rim: Rim, line: Line) {
+  at = page + start_of(area, rim)
   match edit @minutes {
     :narrow(chunks) => {
       edit stored = chunks[at / chunk_size].value[at % chunk_size..][..lanes]
@@ -76,8 +77,8 @@ pub inline fn Arrivals.lower(edit self, page: Size, area: Area, edge: Edge, line
   }
 }
 
-pub inline fn Arrivals.minute(self, page: Size, area: Area, edge: Edge, lane: Size) -> Minute {
-  at = page + start_of(area, edge) + lane
+pub inline fn Arrivals.minute(self, page: Size, area: Area, rim: Rim, lane: Size) -> Minute {
+  at = page + start_of(area, rim) + lane
   match @minutes {
     :narrow(chunks) => {
       stored = chunks[at / chunk_size].value[at % chunk_size]
@@ -87,6 +88,7 @@ pub inline fn Arrivals.minute(self, page: Size, area: Area, edge: Edge, lane: Si
   }
 }
 
-inline fn start_of(area: Area, edge: Edge) -> Size {
-  Int(edge) / 2 * (area.width + area.height) + Int(edge) % 2 * area.width
+inline fn start_of(area: Area, rim: Rim) -> Size {
+  i = 4 * Int(rim.depth) + Int(rim.edge)
+  i / 2 * (area.width + area.height) + i % 2 * area.width
 }

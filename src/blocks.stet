@@ -1,7 +1,7 @@
 // Cuts the chart into the rectangles that the search takes whole. A *block* lies in one zone and
 // one tile, so all of its cells have the same weather and the same owner.
 import masks
-import ./chart { Cell, Chart, Heading, Side }
+import ./chart { Cell, Chart, Heading, Side, max_reach }
 
 // A row of a block and a cell on each side of it fit in a word, and in a vector of bytes.
 pub const lanes = 64
@@ -150,6 +150,43 @@ pub inline fn Area.length(self, edge: Edge) -> BlockSide {
   if edge.outward.dx == 0 { @width } else { @height }
 }
 
+// How many lines of cells there are from this edge to the opposite one.
+pub inline fn Area.depth(self, edge: Edge) -> BlockSide {
+  if edge.outward.dx == 0 { @height } else { @width }
+}
+
+// The cells that are left if the rim becomes the edge.
+pub inline fn Area.within(self, rim: Rim) -> Area {
+  Rim { edge, depth } = rim
+  match edge {
+    :north => Area { ..self, top: @top + u16(depth), height: @height - depth }
+    :east => Area { ..self, width: @width - depth }
+    :south => Area { ..self, height: @height - depth }
+    :west => Area { ..self, left: @left + u16(depth), width: @width - depth }
+  }
+}
+
+// The column and the row of the cell with this number, `depth` cells in from an edge. They count
+// from the area's corner, and a negative depth lies outside.
+pub inline fn Area.offset(self, edge: Edge, depth: Int, number: Int) -> (Int, Int) {
+  match edge {
+    :north => (number, depth)
+    :east => (@width - 1 - depth, number)
+    :south => (number, @height - 1 - depth)
+    :west => (depth, number)
+  }
+}
+
+// The rim that has this end of a leg whose other end is outside, and its number there.
+pub inline fn Area.rim_with(self, cell: Cell, outside: Cell) -> (Rim, Size) {
+  x = cell.x - @left
+  y = cell.y - @top
+  if outside.y < @top { return (Rim { edge: :north, depth: u8(y) }, x) }
+  if outside.y >= @top + @height { return (Rim { edge: :south, depth: u8(@height - 1 - y) }, x) }
+  if outside.x < @left { return (Rim { edge: :west, depth: u8(x) }, y) }
+  (Rim { edge: :east, depth: u8(@width - 1 - x) }, y)
+}
+
 // A block's outermost cells on one side, numbered from the west or the north. A ship leaves them
 // straight outward, or by a diagonal to a cell with a lower or a higher number.
 pub table Edge | outward: Heading | lower: Heading | higher: Heading {
@@ -160,6 +197,12 @@ pub table Edge | outward: Heading | lower: Heading | higher: Heading {
 }
 
 pub inline fn Edge.opposite(self) -> Edge { Edge.all[(Int(self) + 2) % 4] }
+
+// A line of a block's cells, which runs along an edge and is `depth` cells in from it. A leg into
+// or out of a block has an end on a rim, and only a leap has one that's past the edge itself.
+pub data Rim { edge: Edge, depth: Depth = 0 }
+
+pub type Depth = u8 where it < max_reach
 
 // Where the water is in a block and next to it. Each word has a bit for each cell.
 pub type Shore {

@@ -73,3 +73,18 @@ test "a survey agrees with the chart" {
     }
   }
 }
+
+test "a leg that leaves an area has its end on a rim" {
+  area = Area { left: 5, top: 7, width: each(1, 2, 5), height: each(1, 4) }
+  for at in 0..area.width * area.height {
+    offset = (at % area.width, at / area.width)
+    inside = cell(area.left + offset.0, area.top + offset.1)
+    for heading in Heading.all {
+      outside = cell(inside.x + heading.dx, inside.y + heading.dy)
+      if area.has(outside) { continue }
+      (rim, number) = area.rim_with(inside, outside)
+      expect rim.depth < heading.reach() and area.offset(rim.edge, rim.depth, number) == offset
+      expect area.within(rim).along(rim.edge, number, number).corner() == inside
+    }
+  }
+}

@@ -1,13 +1,13 @@
 // Candidates as they travel between threads, and the letters that a thread has yet to post.
 part of post_office
 
-// Candidates for the states on one edge. Their minutes count from `first`, and cells that have no
+// Candidates for the states on one rim. Their minutes count from `first`, and cells that have no
 // candidate are far.
-pub data Strip { place: Place, edge: Edge, first: Minute, minutes: Row }
+pub data Strip { place: Place, rim: Rim, first: Minute, minutes: Row }
 
 pub spec fn Strip.candidates(self) -> Int { @minutes.count(minute => minute != far) }
 
-// Whether the strip has a candidate that reaches this cell of its edge at this minute.
+// Whether the strip has a candidate that reaches this cell of its rim at this minute.
 pub spec fn Strip.offers(self, lane: Int, minute: Int) -> Bool {
   0 <= lane < lanes and @minutes[lane] != far and @first + @minutes[lane] == minute
 }
@@ -60,20 +60,13 @@ fn Outbox.remove_first(edit self, count: Size) {
 
 // `line` has a candidate for each of the bits in `cells`. They may take several letters, since a
 // letter has a limit on its number of candidates, and on how far apart their minutes are.
-pub inline fn Outbox.write(
-  edit self,
-  to: Thread,
-  place: Place,
-  edge: Edge,
-  line: Line,
-  cells: u64,
-) {
+pub inline fn Outbox.write(edit self, to: Thread, place: Place, rim: Rim, line: Line, cells: u64) {
   claim terminates
   claim (old @letters).is_prefix_of(@letters) and @posted == old @posted
 
   // The new letters have all of these candidates, and no others.
   claim every i in old @letters.size..@letters.size {
-    is_letter_for(@letters[i], to, place, edge, line, cells)
+    is_letter_for(@letters[i], to, place, rim, line, cells)
   }
 
   claim every lane in 0..lanes {
@@ -93,7 +86,7 @@ pub inline fn Outbox.write(
       }
     }
 
-    (strip, sent) = next_strip(place, edge, line, left, @letter_size)
+    (strip, sent) = next_strip(place, rim, line, left, @letter_size)
     @letters.push(Letter { to, strip })
 
     left ^= sent
@@ -104,13 +97,13 @@ spec fn is_letter_for(
   letter: Letter,
   to: Thread,
   place: Place,
-  edge: Edge,
+  rim: Rim,
   line: Line,
   cells: u64,
 ) -> Bool {
   letter.to == to
     and letter.strip.place == place
-    and letter.strip.edge == edge
+    and letter.strip.rim == rim
     and every lane in 0..lanes {
       letter.strip.minutes[lane] == far
         or (has_bit(cells, lane) and letter.strip.offers(lane, line[lane]))
@@ -120,13 +113,13 @@ spec fn is_letter_for(
 // Returns a strip with some of these cells' candidates, and a bit for each that it has.
 inline fn next_strip(
   place: Place,
-  edge: Edge,
+  rim: Rim,
   line: Line,
   cells: u64,
   letter_size: BlockSide,
 ) -> (Strip, u64) {
   proved require cells != 0
-  claim result.0.place == place and result.0.edge == edge and result.0.candidates() <= letter_size
+  claim result.0.place == place and result.0.rim == rim and result.0.candidates() <= letter_size
   claim result.1 != 0 and result.1 & cells == result.1
   claim every lane in 0..lanes {
     if has_bit(result.1, lane) {
@@ -148,7 +141,7 @@ inline fn next_strip(
     has_bit(sent, lane) == (has_bit(near, lane) and has_bit(window, lane))
   }
 
-  strip = Strip { place, edge, first, minutes: sweeps.only(minutes, sent) }
+  strip = Strip { place, rim, first, minutes: sweeps.only(minutes, sent) }
   proof count_in_window(strip.minutes, lowest, letter_size)
   (strip, sent)
 }

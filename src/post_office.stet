@@ -8,7 +8,7 @@ part outbox
 
 import masks
 import tasks
-import ./blocks { BlockSide, Edge, lanes }
+import ./blocks { BlockSide, Rim, lanes }
 import ./flood { Line, counted_from, first_from, only }
 import ./forecast { Minute }
 import ./owners { Thread, ThreadCount }

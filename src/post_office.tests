@@ -9,7 +9,7 @@ type Clerk { me: Thread, outbox: Outbox = Outbox(MailLimits(1, 1)), collected: L
 const corner = Place { block: Block { column: 0, row: 0 }, closes: 100 }
 
 fn Clerk.write(edit self, to: Thread, minute: Minute) {
-  @outbox.write(to, corner, :north, [minute; lanes], 1)
+  @outbox.write(to, corner, Rim { edge: :north }, [minute; lanes], 1)
 }
 
 fn Clerk.visit(
@@ -86,7 +86,7 @@ test mail_limits {
 test "candidates that are too many, or too far apart in time, take several letters" {
   var outbox = Outbox(MailLimits(3, 62)), line: Line = [10; lanes]
   line[1] = 265
-  outbox.write(1, corner, :north, line, 0b1_1111)
+  outbox.write(1, corner, Rim { edge: :north }, line, 0b1_1111)
   expect outbox.letters.map(letter => (letter.strip.first, earlier(letter.strip.minutes, far_row)))
     == [(10, 0b101), (10, 0b1_1000), (265, 0b10)]
 }

@@ -2,7 +2,7 @@
 import masks
 import cpu/simd512
 import ./arrivals { Arrivals }
-import ./blocks { Area, Block, Edge, lanes }
+import ./blocks { Area, Block, Edge, Rim, lanes }
 import ./chart { Heading }
 import ./crossings { Crossing, each_opening }
 import ./flood { Flood, Line, Task, first_from, never_line, only, record }
@@ -71,7 +71,7 @@ pub simd fn Searcher.edges_of(self, sea: Sea, place: Place) -> [Line; 4]? {
   page = @queue.pages[try @numbers.get(place)]
   var edges = [never_line; 4]
   for edge in Edge.all {
-    edges[Int(edge)] = @arrivals.line(page.at, sea.blocks.area(place.block), edge)
+    edges[Int(edge)] = @arrivals.line(page.at, sea.blocks.area(place.block), Rim { edge })
   }
 
   edges
@@ -81,16 +81,16 @@ pub simd fn Searcher.edges_of(self, sea: Sea, place: Place) -> [Line; 4]? {
 // reaches it earlier, which happens when the better candidate was in the mail.
 pub simd fn Searcher.receive(edit self, sea: Sea, strips: [Strip]) {
   simd512.enable()
-  for Strip { place, edge, first, minutes } in strips {
+  for Strip { place, rim, first, minutes } in strips {
     cells = earlier(minutes, far_row)
     @traffic.received += cells.count_ones()
     page = @numbers.get(place)
-    known = @known(sea, page, edge)
+    known = @known(sea, page, rim)
     improved = cells & masks.bitmask_x64(k => first + minutes[k] < known[k])
     if improved == 0 { continue }
     var line = never_line
     record(minutes, improved, first, edit line)
-    @keep(sea, place, page, edge, line, improved)
+    @keep(sea, place, page, rim, line, improved)
   }
 }
 
@@ -118,7 +118,10 @@ simd fn Searcher.expand_page(
   area = sea.blocks.area(block)
   goal = sea.voyage.goal
   var edges = [never_line; 4]
-  for i in 0..4 { edges[i] = @arrivals.line(page.at, area, Edge.all[i]) }
+  for i in 0..4 {
+    edges[i] = @arrivals.line(page.at, area, Rim { edge: Edge.all[i] })
+  }
+
   task = Task {
     block,
     from: page.earliest,
@@ -140,7 +143,7 @@ simd fn Searcher.expand_page(
   for edge in Edge.all {
     i = Int(edge)
     if not (improved[i] or page.edges[i]) { continue }
-    @arrivals.lower(page.at, area, edge, edges[i])
+    @arrivals.lower(page.at, area, Rim { edge }, edges[i])
 
     // Moves from the earlier minutes have been tried before.
     fresh = masks.bitmask_x64(k => edges[i][k] >= page.earliest)
@@ -170,13 +173,14 @@ inline fn Searcher.leave_by_edge(
 ) {
   block = from.neighbor(edge.outward)
   owner = @owners.of_block(sea.blocks, block)
+  rim = Rim { edge: edge.opposite() }
   each_opening(sea, from, edge.outward, first, until, opening => {
     place = Place { block, closes: opening.closes }
     page = if owner == @me { @numbers.get(place) } else { none }
-    var minutes = @known(sea, page, edge.opposite())
+    var minutes = @known(sea, page, rim)
     improved = crossing.sail(sea, opening, edit timeline, edit minutes)
     if improved != 0 {
-      @deliver(sea, owner, place, page, edge.opposite(), only(minutes, improved), improved)
+      @deliver(sea, owner, place, page, rim, only(minutes, improved), improved)
     }
   })
 }
@@ -194,17 +198,17 @@ inline fn Searcher.leave_by_corner(
   block = from.neighbor(heading)
   area = sea.blocks.area(block)
   owner = @owners.of_block(sea.blocks, block)
+  rim = Rim { edge: edge.opposite() }
   lane = if heading.dx > 0 { 0 } else { area.width - 1 }
   each_opening(sea, from, heading, minute, until, opening => {
     place = Place { block, closes: opening.closes }
     page = if owner == @me { @numbers.get(place) } else { none }
-    known = page.map(
-      number => @arrivals.minute(@queue.pages[number].at, area, edge.opposite(), lane)
-    ) else never_minute
+    known = page.map(number => @arrivals.minute(@queue.pages[number].at, area, rim, lane))
+      else never_minute
     arrival = crossings.sail_from_corner(sea, heading, opening, edit timeline, known)
     if arrival < known {
       cells = u64(1) << lane
-      @deliver(sea, owner, place, page, edge.opposite(), only([arrival; lanes], cells), cells)
+      @deliver(sea, owner, place, page, rim, only([arrival; lanes], cells), cells)
     }
   })
 }
@@ -216,18 +220,18 @@ simd fn Searcher.deliver(
   owner: Thread,
   place: Place,
   page: u32?,
-  edge: Edge,
+  rim: Rim,
   line: Line,
   cells: u64,
 ) {
   simd512.enable()
   if owner == @me {
     @traffic.kept += cells.count_ones()
-    return @keep(sea, place, page, edge, line, cells)
+    return @keep(sea, place, page, rim, line, cells)
   }
 
   @traffic.sent += cells.count_ones()
-  @outbox.write(owner, place, edge, line, cells)
+  @outbox.write(owner, place, rim, line, cells)
 }
 
 // Records candidates that are all earlier than what was known.
@@ -236,27 +240,28 @@ inline fn Searcher.keep(
   sea: Sea,
   place: Place,
   known_page: u32?,
-  edge: Edge,
+  rim: Rim,
   line: Line,
   cells: u64,
 ) {
   area = sea.blocks.area(place.block)
   page = known_page else @add_page(sea, place)
-  @arrivals.lower(@queue.pages[page].at, area, edge, line)
-  (earliest, key) = sea.rate(area, edge, line, cells)
-  @queue.offer(page, edge, earliest, key)
+  @arrivals.lower(@queue.pages[page].at, area, rim, line)
+  (earliest, key) = sea.rate(area.within(rim), rim.edge, line, cells)
+  @queue.offer(page, rim.edge, earliest, key)
 }
 
-inline fn Searcher.known(self, sea: Sea, number: u32?, edge: Edge) -> Line {
+inline fn Searcher.known(self, sea: Sea, number: u32?, rim: Rim) -> Line {
   page = @queue.pages[number else return never_line]
-  @arrivals.line(page.at, sea.blocks.area(page.place.block), edge)
+  @arrivals.line(page.at, sea.blocks.area(page.place.block), rim)
 }
 
 fn Searcher.add_page(edit self, sea: Sea, place: Place) -> u32 {
   // A thread only keeps the states that it owns, so mail that went astray can't pass unnoticed.
   require @owners.of_block(sea.blocks, place.block) == @me
 
-  number = @queue.add_page(place, @arrivals.add_page(sea.blocks.area(place.block)))
+  at = @arrivals.add_page(sea.blocks.area(place.block), sea.voyage.ship.reach())
+  number = @queue.add_page(place, at)
   @numbers.add(place, number)
   number
 }
