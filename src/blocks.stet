@@ -5,7 +5,7 @@ import ./chart { Cell, Chart, Heading, Side, max_reach }
 
 // A row of a block and a cell on each side of it fit in a word, and in a vector of bytes.
 pub const lanes = 64
-const max_block_side = lanes - 2
+pub const max_block_side = lanes - 2
 
 pub type BlockSide = Int where 1 <= it <= max_block_side
 
@@ -47,7 +47,13 @@ spec fn is_unbroken(span: Span, zone_cells: Side, tile_cells: Side) -> Bool {
   }
 }
 
-pub fn Blocks.new(width: Side, height: Side, zone_cells: Side, tile_cells: Side) -> Blocks {
+pub fn Blocks.new(
+  width: Side,
+  height: Side,
+  zone_cells: Side,
+  tile_cells: Side,
+  longest: BlockSide = max_block_side,
+) -> Blocks {
   claim result.width == width and result.height == height
   claim result.zone_cells == zone_cells and result.tile_cells == tile_cells
 
@@ -56,8 +62,8 @@ pub fn Blocks.new(width: Side, height: Side, zone_cells: Side, tile_cells: Side)
     height,
     zone_cells,
     tile_cells,
-    columns: spans(width, zone_cells, tile_cells),
-    rows: spans(height, zone_cells, tile_cells),
+    columns: spans(width, zone_cells, tile_cells, longest),
+    rows: spans(height, zone_cells, tile_cells, longest),
   }
 }
 
@@ -98,7 +104,7 @@ pub inline fn Block.neighbor(self, heading: Heading) -> Block {
 }
 
 // Between two edges of zones or tiles, the blocks are about equally long.
-fn spans(cells: Side, zone_cells: Side, tile_cells: Side) -> List<Span> {
+fn spans(cells: Side, zone_cells: Side, tile_cells: Side, longest: BlockSide) -> List<Span> {
   claim are_end_to_end(result, cells)
   claim every span in result { is_unbroken(span, zone_cells, tile_cells) }
 
@@ -107,7 +113,7 @@ fn spans(cells: Side, zone_cells: Side, tile_cells: Side) -> List<Span> {
     invariant first <= cells and are_end_to_end(found, first)
 
     end = min(cells, min((first + 1).round_up(zone_cells), (first + 1).round_up(tile_cells)))
-    size = (end - first).ceil_div((end - first).ceil_div(max_block_side))
+    size = (end - first).ceil_div((end - first).ceil_div(longest))
     prove 1 <= size <= end - first
     found.push(Span { first: u16(first), size: u8(size), zone: u16(first / zone_cells) })
     first += size

@@ -2,7 +2,7 @@ import random
 import ./samples { cell }
 
 fn sizes(cells: Side, zone_cells: Side, tile_cells: Side) -> List<u8> {
-  spans(cells, zone_cells, tile_cells).map(span => span.size)
+  spans(cells, zone_cells, tile_cells, max_block_side).map(span => span.size)
 }
 
 test sizes {

@@ -1,31 +1,5 @@
-import random
-import ./forecast { Forecast }
 import ./plain
-import ./samples { random_voyage }
-import ./ship { Hundredths, Wind }
-import ./voyage { Voyage }
-
-// A voyage in one zone, with no gales. Its legs take up to 9, 170 or 850 minutes.
-fn one_block(seed: Int) -> Voyage {
-  var rng = random.new(seed)
-  small = random_voyage(seed, 4)
-  (miles, minutes) = rng.choice([(10, 40), (200, 600), (1000, 900)]) else (1, 1)
-  period_minutes = rng.choice([1, 7, minutes / 4, minutes]) else 1
-  periods = minutes / period_minutes
-  winds = List.filled_by(periods, _ => Wind { from: u16(rng.below(360)), knots: u8(rng.below(25)) })
-  Voyage {
-    ..small,
-    cell_miles: Hundredths.units(miles),
-    forecast: Forecast {
-      zone_cells: 4,
-      columns: 1,
-      rows: 1,
-      period_minutes,
-      periods,
-      winds: :listed(winds),
-    },
-  }
-}
+import ./samples { one_block }
 
 test "a flood from the start reaches each cell when the plain search does" (seed: u32) {
   set_time_limit(120s)

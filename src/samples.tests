@@ -101,6 +101,28 @@ fn random_forecast(edit rng: random.Rng, width: Int, height: Int, minutes: Int) 
   Forecast { zone_cells, columns, rows, period_minutes, periods, winds: :listed(winds) }
 }
 
+// A voyage in one zone, with no gales. Its legs take up to 9, 170 or 850 minutes.
+pub fn one_block(seed: Int) -> Voyage {
+  var rng = random.new(seed)
+  small = random_voyage(seed, 4)
+  (miles, minutes) = rng.choice([(10, 40), (200, 600), (1000, 900)]) else (1, 1)
+  period_minutes = rng.choice([1, 7, minutes / 4, minutes]) else 1
+  periods = minutes / period_minutes
+  winds = List.filled_by(periods, _ => Wind { from: u16(rng.below(360)), knots: u8(rng.below(25)) })
+  Voyage {
+    ..small,
+    cell_miles: Hundredths.units(miles),
+    forecast: Forecast {
+      zone_cells: 4,
+      columns: 1,
+      rows: 1,
+      period_minutes,
+      periods,
+      winds: :listed(winds),
+    },
+  }
+}
+
 // Its table tells too many winds apart for them to be packed.
 pub fn fine_ship() -> Ship {
   angles: [u8] = [0, 33, 52, 61, 75, 110, 144]

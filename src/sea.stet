@@ -1,11 +1,12 @@
 // The tables about a voyage that all threads share, and only read.
 import masks
-import ./blocks { Area, Block, Blocks, Edge, lanes }
+import ./blocks { Area, Block, Blocks, Edge, lanes, max_block_side }
 import ./chart { Cell, Heading, Side }
 import ./estimate { Estimate }
 import ./flood { Line, first_from }
 import ./forecast { Minute }
-import ./paces { Paces }
+import ./leaps { max_leap_block_side }
+import ./paces { Legs, Paces }
 import ./route { Leg, arrival_of, is_route }
 import ./spells { Spells }
 import ./voyage { Voyage }
@@ -18,6 +19,7 @@ pub type Sea {
   pub readonly blocks: Blocks,
   pub readonly spells: Spells,
   pub readonly paces: Paces,
+  pub readonly fastest: Legs,  // on each heading, in any of the paces
   pub readonly estimate: Estimate,
 }
   claim @blocks.width == @voyage.chart.width and @blocks.height == @voyage.chart.height
@@ -39,12 +41,15 @@ pub fn Sea.new(voyage: Voyage, tile_cells: Side) -> Sea {
 
   Voyage { chart, forecast, .. } = voyage
   paces = Paces(voyage)
+  fastest = paces.fastest_legs()
+  longest = if voyage.ship.can_leap() { max_leap_block_side } else { max_block_side }
   Sea {
     voyage,
-    blocks: Blocks(chart.width, chart.height, forecast.zone_cells, tile_cells),
+    blocks: Blocks(chart.width, chart.height, forecast.zone_cells, tile_cells, longest),
     spells: Spells(forecast, voyage.ship),
-    estimate: Estimate(voyage.goal, paces.fastest_legs()[..voyage.ship.headings]),
+    estimate: Estimate(voyage.goal, fastest[..voyage.ship.headings]),
     paces,
+    fastest,
   }
 }
 

@@ -33,6 +33,8 @@ pub fn Ship.all_headings(self) -> [Heading] {
   Heading.all[..@headings]
 }
 
+pub fn Ship.can_leap(self) -> Bool { @headings > 8 }
+
 // How many cells the ship's longest legs go along an axis.
 pub fn Ship.reach(self) -> Reach {
   claim every heading: Heading {

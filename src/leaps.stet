@@ -1,0 +1,250 @@
+// Works out a block's states in one spell, for a ship of 16 or 32 headings. The sweeps only know
+// the eight neighbors, so this is Dijkstra's search, which takes each cell once.
+import masks
+import cpu/simd512
+import ./blocks { Area, BlockSide, Edge, Rim, lanes }
+import ./chart { Cell, Chart, Heading, Reach, max_reach }
+import ./flood { Line, Lines, Task, first_from, never_line, only }
+import ./forecast { Minute }
+import ./paces { Legs, never_minute }
+import ./sea { Sea }
+import ./timeline { Timeline }
+
+// A leg from any of a block's cells ends in the block or in this margin around it.
+const margin = max_reach
+
+pub const max_leap_block_side: BlockSide = lanes - 2 * margin
+
+// A column or a row of the block, counted from the outside of its margin.
+type Inside = Int where margin <= it < lanes - margin
+
+// The minutes on a block's rims, by their depth and their edge.
+pub type Rims = [[Line; 4]; max_reach]
+
+pub const never_rims: Rims = [[never_line; 4]; max_reach]
+
+// For each heading, the cells that a leg touches. Each byte is a row of the square around its
+// start.
+const footprints: [u64; 32] = {
+  var all = [u64(0); 32]
+  for i, heading in Heading.all {
+    for bit in 0..64 {
+      if heading.touches(bit % 8 - margin, bit / 8 - margin) { all[i] |= u64(1) << bit }
+    }
+  }
+
+  all
+}
+
+// A thread's scratch space. Its grids have the block and the margin, whose minutes mean nothing.
+pub type LeapFlood {
+  area: Area = Area { left: 0, top: 0, width: 1, height: 1 },
+  minutes: Lines = [never_line; lanes],
+  water: [u64; lanes] = [0; lanes],
+  is_open: Bool = false,                 // there's no land in the block or the margin
+  unsettled: [u64; lanes] = [0; lanes],  // the cells whose legs haven't been tried
+}
+
+pub fn LeapFlood.new() -> LeapFlood { LeapFlood {} }
+
+// Lowers the minutes in `rims` to the earliest that are possible. Those before `task.from` have to
+// be so already. Returns for each edge whether any of its rims' fell.
+pub simd fn LeapFlood.run(
+  edit self,
+  sea: Sea,
+  task: Task,
+  edit timeline: Timeline,
+  edit rims: Rims,
+) -> [Bool; 4] {
+  simd512.enable()
+  reach = sea.voyage.ship.reach()
+  @begin(sea, task, rims)
+  timeline.turn_to(sea, sea.zone_of(task.block), task.from)
+  var now = task.from
+  while now < task.until {
+    run = timeline.run_at(sea, now)
+    legs = sea.paces.all[run.pace].legs
+    end = min(run.until, task.until)
+    waited = arrivals_from(sea, end, task.until, edit timeline)
+
+    // No leg can improve on a cell that's reached within the quickest leg's time from now.
+    quickest = legs.min() else never_minute
+    while now < end {
+      next = u32(min(Int(now) + quickest, end))
+      now = if @settle_before(next, legs, waited, task.until) { next } else { @first_unsettled() }
+      if not task.keeps_all and @are_rims_settled(reach) { return @lower(reach, edit rims) }
+    }
+
+    now = @first_unsettled()
+  }
+
+  @lower(reach, edit rims)
+}
+
+// A cell's earliest minute from `task.from` on, after a task that `keeps_all`.
+pub fn LeapFlood.minute_at(self, cell: Cell) -> Minute {
+  @minutes[margin + cell.y - @area.top][margin + cell.x - @area.left]
+}
+
+pub fn LeapFlood.water_cells(self) -> Int {
+  @water[margin..margin + @area.height].sum(row => (row & @columns()).count_ones())
+}
+
+inline fn LeapFlood.columns(self) -> u64 { (u64.max_value() >> (lanes - @area.width)) << margin }
+
+inline fn LeapFlood.begin(edit self, sea: Sea, task: Task, rims: Rims) {
+  area = sea.blocks.area(task.block)
+  @area = area
+  @survey(sea.voyage.chart)
+  for y in 0..area.height { @minutes[margin + y] = never_line }
+  each_rim(area, sea.voyage.ship.reach(), rim => {
+    for number in 0..area.length(rim.edge) {
+      (x, y) = area.offset(rim.edge, rim.depth, number)
+      edit minute = @minutes[margin + y][margin + x]
+      minute = min(minute, rims[rim.depth][Int(rim.edge)][number])
+    }
+  })
+
+  start = sea.voyage.start
+  if task.has_start {
+    @minutes[margin + start.y - area.top][margin + start.x - area.left] = 0
+  }
+
+  for y in margin..margin + area.height {
+    @unsettled[y] = @water[y] & @columns() & ~before(@minutes[y], task.from)
+  }
+}
+
+inline fn LeapFlood.survey(edit self, chart: Chart) {
+  rows = @area.height + 2 * margin
+  chart.copy_rows(Int(@area.left) - margin, Int(@area.top) - margin, edit @water[..rows])
+  across = u64.max_value() >> (lanes - @area.width - 2 * margin)
+  @is_open = @water[..rows].all(row => row & across == across)
+}
+
+// Tries the legs from each cell that's reached before `end`, and returns whether there was any. A
+// leg takes its minutes in `legs`, or else the ship waits for another wind, and arrives as in
+// `waited`.
+inline fn LeapFlood.settle_before(
+  edit self,
+  end: Minute,
+  legs: Legs,
+  waited: Legs,
+  until: Minute,
+) -> Bool {
+  var has_any = false
+  for y in margin..margin + @area.height {
+    if @unsettled[y] == 0 { continue }
+    var cells = @unsettled[y] & before(@minutes[y], end)
+    @unsettled[y] ^= cells
+    has_any |= cells != 0
+    while cells != 0 {
+      @depart(masks.first_set_bit(cells), y, legs, waited, until)
+      cells = masks.clear_first_set_bit(cells)
+    }
+  }
+
+  has_any
+}
+
+inline fn LeapFlood.depart(
+  edit self,
+  x: Inside,
+  y: Inside,
+  legs: Legs,
+  waited: Legs,
+  until: Minute,
+) {
+  minute = @minutes[y][x]
+  clear = @clear_headings(x, y)
+  var arrivals: Legs = [never_minute; 32]
+  for i in 0..32 {
+    arrival = min(minute + legs[i], waited[i])
+    arrivals[i] = if ((clear >> i) & 1 != 0) & (arrival < until) { arrival } else { never_minute }
+  }
+
+  for i in 0..32 {
+    edit end = @minutes[y + Heading.all[i].dy][x + Heading.all[i].dx]
+    end = min(end, arrivals[i])
+  }
+}
+
+// A bit for each heading on which a leg from this cell touches no land.
+inline fn LeapFlood.clear_headings(self, x: Inside, y: Inside) -> u32 {
+  if @is_open { return u32.max_value() }
+  var around: u64 = 0
+  for row in 0..2 * margin + 1 {
+    around |= ((@water[y - margin + row] >> (x - margin)) & 0xff) << (8 * row)
+  }
+
+  masks.bitmask_x32(i => footprints[i] & ~around == 0)
+}
+
+inline fn LeapFlood.first_unsettled(self) -> Minute {
+  var first = never_minute
+  for y in margin..margin + @area.height {
+    if @unsettled[y] != 0 {
+      first = min(first, first_from(only(@minutes[y], @unsettled[y]), 0))
+    }
+  }
+
+  first
+}
+
+inline fn LeapFlood.are_rims_settled(self, reach: Reach) -> Bool {
+  middle = (@columns() << reach) & (@columns() >> reach)
+  every y in 0..@area.height {
+    @unsettled[margin + y]
+        & (if reach <= y < @area.height - reach { ~middle } else { u64.max_value() })
+      == 0
+  }
+}
+
+inline fn LeapFlood.lower(self, reach: Reach, edit rims: Rims) -> [Bool; 4] {
+  var improved = [false; 4]
+  each_rim(@area, reach, rim => {
+    for number in 0..@area.length(rim.edge) {
+      (x, y) = @area.offset(rim.edge, rim.depth, number)
+      edit known = rims[rim.depth][Int(rim.edge)][number]
+      improved[Int(rim.edge)] |= @minutes[margin + y][margin + x] < known
+      known = @minutes[margin + y][margin + x]
+    }
+  })
+
+  improved
+}
+
+// A narrow block has fewer rims than a leg could reach.
+pub inline fn each_rim(area: Area, reach: Reach, visit: fn(Rim)) {
+  for edge in Edge.all {
+    for depth in 0..min(reach, area.depth(edge)) { visit(Rim { edge, depth: u8(depth) }) }
+  }
+}
+
+inline fn before(line: Line, end: Minute) -> u64 { masks.bitmask_x64(k => line[k] < end) }
+
+// For each heading, the earliest that a leg can end if it begins at `from` or later, or `until` if
+// that's no later.
+simd fn arrivals_from(sea: Sea, from: Minute, until: Minute, edit timeline: Timeline) -> Legs {
+  simd512.enable()
+  var best: Legs = [until; 32], now = from
+  loop {
+    hopeful = masks.bitmask_x32(i => now + sea.fastest[i] < best[i])
+    if hopeful == 0 { return best }
+    run = timeline.run_at(sea, now)
+    legs = sea.paces.all[run.pace].legs
+    for i in 0..32 { best[i] = min(best[i], now + legs[i]) }
+    now = run.until
+    if hopeful & masks.bitmask_x32(i => legs[i] != never_minute) != 0 { continue }
+
+    // The ship can't sail any heading that might still improve, so skip ahead to when it can.
+    var next = until
+    for i, heading in Heading.all {
+      if (hopeful >> i) & 1 != 0 {
+        next = min(next, timeline.next_chance(sea, heading, now, next))
+      }
+    }
+
+    now = next
+  }
+}
