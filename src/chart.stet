@@ -74,6 +74,11 @@ pub const eight_headings: [Heading; 8] = [
   :north_west,
 ]
 
+// Where a leg ends, which has to be on the chart.
+pub fn Cell.after(self, heading: Heading) -> Cell {
+  Cell { x: u16(Int(@x) + heading.dx), y: u16(Int(@y) + heading.dy) }
+}
+
 pub fn Heading.is_diagonal(self) -> Bool { @dx != 0 and @dy != 0 }
 
 // How many cells a leg goes along the axis that it follows most, and along the other.

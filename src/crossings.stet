@@ -1,7 +1,7 @@
 // The legs that take a ship from one block into the next.
 import masks
 import ./blocks { Block, Edge, Shore, lanes }
-import ./chart { Heading }
+import ./chart { Cell, Heading }
 import ./flood { Line, never_line }
 import ./forecast { Minute }
 import ./paces { never_minute }
@@ -12,27 +12,55 @@ import ./timeline { Timeline }
 // before `until`. They end in the spell that `closes` then.
 pub data Opening { from: Minute, until: Minute, closes: Minute }
 
-// Calls `visit` for each opening from `from` up to `until`, for a leg from a block to its neighbor.
-// The caller sees to it that the block itself is open.
+// The way into a block, past any other zones that a leg touches. A leg has at most four cells
+// between its ends.
+pub type Passage { pub readonly block: Block, beside: [Size; 4] = [0; 4], beside_count: Size = 0 }
+
+// For a leg from a block to its neighbor.
+pub inline fn Passage.toward(sea: Sea, from: Block, heading: Heading) -> Passage {
+  block = from.neighbor(heading)
+  if not heading.is_diagonal() { return Passage { block } }
+  one = sea.zone_of(Block { ..from, row: block.row })
+  other = sea.zone_of(Block { ..block, row: from.row })
+  Passage { block, beside: [one, other, 0, 0], beside_count: 2 }
+}
+
+// For any leg that stays on the chart.
+pub fn Passage.of_leg(sea: Sea, from: Cell, heading: Heading) -> Passage {
+  forecast = sea.voyage.forecast
+  var passage = Passage { block: sea.blocks.around(from.after(heading)) }
+  ends = [forecast.zone_at(from.x, from.y), sea.zone_of(passage.block)]
+  for y in min(heading.dy, 0)..=max(heading.dy, 0) {
+    for x in min(heading.dx, 0)..=max(heading.dx, 0) {
+      if not heading.touches(x, y) { continue }
+      zone = forecast.zone_at(Int(from.x) + x, Int(from.y) + y)
+      if ends.has(zone) { continue }
+      passage.beside[passage.beside_count] = zone
+      passage.beside_count += 1
+    }
+  }
+
+  passage
+}
+
+// Calls `visit` for each of a passage's openings from `from` up to `until`. The caller sees to it
+// that the block which the ship leaves is open.
 pub inline fn each_opening(
   sea: Sea,
-  block: Block,
-  heading: Heading,
+  passage: Passage,
   from: Minute,
   until: Minute,
   visit: fn(Opening),
 ) {
-  target = block.neighbor(heading)
-  zone = sea.zone_of(target)
+  zone = sea.zone_of(passage.block)
   var now = from
   while now < until {
     spell = sea.spells.at_or_after(zone, now)
     var opens = max(now, spell.opens), closes = spell.closes
-    if heading.is_diagonal() {
-      one = sea.spells.at_or_after(sea.zone_of(Block { ..block, row: target.row }), now)
-      other = sea.spells.at_or_after(sea.zone_of(Block { ..target, row: block.row }), now)
-      opens = max(opens, max(one.opens, other.opens))
-      closes = min(closes, min(one.closes, other.closes))
+    for other in passage.beside[..passage.beside_count] {
+      beside = sea.spells.at_or_after(other, now)
+      opens = max(opens, beside.opens)
+      closes = min(closes, beside.closes)
     }
 
     if opens < min(closes, until) {
@@ -43,12 +71,13 @@ pub inline fn each_opening(
   }
 }
 
-// The three ways across an edge. For each, `ready` has the minute from which a ship can leave for
-// each cell on the other side.
-pub type Crossing { headings: [Heading; 3], ready: [Line; 3] }
+// The ways across an edge to one line of cells. For each, `ready` has the minute from which a ship
+// can leave for each of those cells.
+pub data Crossing<ways> { headings: [Heading; ways], ready: [Line; ways] }
 
-// `line` has the minutes from which a ship can leave the edge's cells. Only `cells` are used.
-pub inline fn Crossing.new(edge: Edge, line: Line, cells: u64, shore: Shore) -> Crossing {
+// The three ways to the next cells. `line` has the minutes from which a ship can leave the edge's
+// cells. Only `cells` are used.
+pub inline fn across(edge: Edge, line: Line, cells: u64, shore: Shore) -> Crossing<3> {
   clear = shore.inside[Int(edge)] & shore.outside[Int(edge)]
   var straight = never_line, lower = never_line, higher = never_line
   for k in 0..lanes {
@@ -94,7 +123,7 @@ pub inline fn Crossing.sail(
     run = timeline.run_at(sea, now)
     legs = sea.paces.all[run.pace].legs
     is_stalled = false
-    for way in 0..3 {
+    for way in 0..ways {
       minutes = legs[Int(@headings[way])]
       is_stalled |= minutes == never_minute
       for k in 0..lanes {
@@ -116,9 +145,12 @@ pub inline fn Crossing.sail(
 
 // Whether the fastest leg of all would improve on `best`, if it began at `now` or later.
 inline fn Crossing.can_improve(self, best: Line, now: Minute, fastest_leg: Minute) -> Bool {
-  masks.bitmask_x64(k => {
-    max(min(@ready[0][k], min(@ready[1][k], @ready[2][k])), now) + fastest_leg < best[k]
-  }) != 0
+  var first = never_line
+  for way in 0..ways {
+    for k in 0..lanes { first[k] = min(first[k], @ready[way][k]) }
+  }
+
+  masks.bitmask_x64(k => max(first[k], now) + fastest_leg < best[k]) != 0
 }
 
 // The first minute from `now` on at which the ship can sail a way that might improve on `best`.
@@ -130,7 +162,7 @@ inline fn Crossing.next_chance(
   edit timeline: Timeline,
 ) -> Minute {
   var next = never_minute
-  for way in 0..3 {
+  for way in 0..ways {
     limit = min(next, last_useful(@ready[way], best, now, sea.estimate.side))
     if limit <= now { continue }
     chance = timeline.next_chance(sea, @headings[way], now, limit)
@@ -151,7 +183,7 @@ inline fn last_useful(ready: Line, best: Line, now: Minute, fastest_leg: Minute)
   last
 }
 
-// The earliest that a diagonal out of a corner can end, or `known` if that's no later.
+// The earliest that a leg out of a corner can end, or `known` if that's no later.
 pub inline fn sail_from_corner(
   sea: Sea,
   heading: Heading,

@@ -13,16 +13,16 @@ fn moves_from_start(rows: [Str], periods: [Str], minute: Minute) -> Text {
   line[0] = minute
   for edge in Edge.all {
     if shore.outside[Int(edge)] == 0 { continue }
-    each_opening(sea, block, edge.outward, minute, closes, opening => {
+    each_opening(sea, Passage.toward(sea, block, edge.outward), minute, closes, opening => {
       var known = never_line
-      if Crossing(edge, line, 1, shore).sail(sea, opening, edit timeline, edit known) != 0 {
+      if across(edge, line, 1, shore).sail(sea, opening, edit timeline, edit known) != 0 {
         found.push("{edge.outward.letters} to {opening.closes} at {known[0]}")
       }
     })
   }
 
   if shore.can_leave_corner(:south_east, sea.blocks.area(block)) {
-    each_opening(sea, block, :south_east, minute, closes, opening => {
+    each_opening(sea, Passage.toward(sea, block, :south_east), minute, closes, opening => {
       arrival = sail_from_corner(sea, :south_east, opening, edit timeline, never_minute)
       if arrival != never_minute { found.push("SE to {opening.closes} at {arrival}") }
     })
@@ -61,4 +61,20 @@ test "a leg has to end before its cells close" {
 test "a diagonal waits for a gale beside it to pass" {
   expect moves_from_start(["..", ".."], ["w! ww", "ww ww"], 0)
     == "E to 120 at 80; S to 120 at 20; SE to 120 at 89"
+}
+
+test "a leap's openings depend on the zones that it touches, and on no others" {
+  (periods, opens): (List<Text>, List<Minute>) = each(
+    (["ww! !ww", "ww! !ww", "ww! !ww"], [0]),
+    (["w!w www", "www www", "www www"], [60]),
+    (["www www", "www w!w", "www www"], [0, 120]),
+    (["w!w www", "www w!w", "www ww!"], []),
+  )
+
+  voyage = drawn(["...", "..."], periods.map(period => period[..]))
+  sea = Sea(voyage, 1)
+  passage = Passage.of_leg(sea, voyage.start, :east_south_east)
+  var found = List<Minute>()
+  each_opening(sea, passage, 0, 180, opening => found.push(opening.from))
+  expect passage.block == Block { column: 2, row: 1 } and found == opens
 }

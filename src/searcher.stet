@@ -4,7 +4,7 @@ import cpu/simd512
 import ./arrivals { Arrivals }
 import ./blocks { Area, Block, Edge, Rim, lanes }
 import ./chart { Heading }
-import ./crossings { Crossing, each_opening }
+import ./crossings { Crossing, Passage, each_opening }
 import ./flood { Flood, Line, Task, first_from, never_line, only, record }
 import ./forecast { Minute }
 import ./owners { Owners, Thread }
@@ -145,36 +145,41 @@ simd fn Searcher.expand_page(
     if not (improved[i] or page.edges[i]) { continue }
     @arrivals.lower(page.at, area, Rim { edge }, edges[i])
 
+    facing = Rim { edge: edge.opposite() }
+
     // Moves from the earlier minutes have been tried before.
     fresh = masks.bitmask_x64(k => edges[i][k] >= page.earliest)
     if fresh & flood.shore.inside[i] & flood.shore.outside[i] != 0 {
-      crossing = Crossing(edge, edges[i], fresh, flood.shore)
-      @leave_by_edge(sea, block, edge, crossing, page.earliest, until, edit timeline)
+      crossing = crossings.across(edge, edges[i], fresh, flood.shore)
+      passage = Passage.toward(sea, block, edge.outward)
+      @leave_by_edge(sea, passage, facing, crossing, page.earliest, until, edit timeline)
     }
 
     if edge.outward.dx != 0 { continue }
     for (heading, minute) in [(edge.lower, edges[i][0]), (edge.higher, edges[i][area.width - 1])] {
       if page.earliest <= minute < until and flood.shore.can_leave_corner(heading, area) {
-        @leave_by_corner(sea, block, edge, heading, minute, until, edit timeline)
+        passage = Passage.toward(sea, block, heading)
+        lane = if heading.dx > 0 { 0 } else { sea.blocks.area(passage.block).width - 1 }
+        @leave_by_corner(sea, passage, facing, lane, heading, minute, until, edit timeline)
       }
     }
   }
 }
 
-inline fn Searcher.leave_by_edge(
+// The legs end on this rim of the passage's block.
+inline fn Searcher.leave_by_edge<ways>(
   edit self,
   sea: Sea,
-  from: Block,
-  edge: Edge,
-  crossing: Crossing,
+  passage: Passage,
+  rim: Rim,
+  crossing: Crossing<ways>,
   first: Minute,
   until: Minute,
   edit timeline: Timeline,
 ) {
-  block = from.neighbor(edge.outward)
+  block = passage.block
   owner = @owners.of_block(sea.blocks, block)
-  rim = Rim { edge: edge.opposite() }
-  each_opening(sea, from, edge.outward, first, until, opening => {
+  each_opening(sea, passage, first, until, opening => {
     place = Place { block, closes: opening.closes }
     page = if owner == @me { @numbers.get(place) } else { none }
     var minutes = @known(sea, page, rim)
@@ -188,19 +193,18 @@ inline fn Searcher.leave_by_edge(
 inline fn Searcher.leave_by_corner(
   edit self,
   sea: Sea,
-  from: Block,
-  edge: Edge,
+  passage: Passage,
+  rim: Rim,
+  lane: Size,
   heading: Heading,
   minute: Minute,
   until: Minute,
   edit timeline: Timeline,
 ) {
-  block = from.neighbor(heading)
+  block = passage.block
   area = sea.blocks.area(block)
   owner = @owners.of_block(sea.blocks, block)
-  rim = Rim { edge: edge.opposite() }
-  lane = if heading.dx > 0 { 0 } else { area.width - 1 }
-  each_opening(sea, from, heading, minute, until, opening => {
+  each_opening(sea, passage, minute, until, opening => {
     place = Place { block, closes: opening.closes }
     page = if owner == @me { @numbers.get(place) } else { none }
     known = page.map(number => @arrivals.minute(@queue.pages[number].at, area, rim, lane))
