@@ -183,6 +183,12 @@ pub inline fn Area.offset(self, edge: Edge, depth: Int, number: Int) -> (Int, In
   }
 }
 
+// That cell, which has to be on the chart.
+pub inline fn Area.cell_at(self, edge: Edge, depth: Int, number: Int) -> Cell {
+  (x, y) = @offset(edge, depth, number)
+  Cell { x: u16(Int(@left) + x), y: u16(Int(@top) + y) }
+}
+
 // The rim that has this end of a leg whose other end is outside, and its number there.
 pub inline fn Area.rim_with(self, cell: Cell, outside: Cell) -> (Rim, Size) {
   x = cell.x - @left

@@ -88,11 +88,15 @@ pub fn Heading.drift(self) -> Int { min(@dx.abs(), @dy.abs()) }
 // In cells.
 pub fn Heading.squared_length(self) -> Int { @dx * @dx + @dy * @dy }
 
-// Whether a leg's line meets a cell, even just at a corner. The cell counts from the leg's first.
-pub fn Heading.touches(self, x: Int, y: Int) -> Bool {
-  min(@dx, 0) <= x <= max(@dx, 0)
-    and min(@dy, 0) <= y <= max(@dy, 0)
-    and 2 * (@dx * y - @dy * x).abs() <= @dx.abs() + @dy.abs()
+// Whether a leg touches a cell, which counts from the leg's first.
+pub fn Heading.touches(self, x: Int, y: Int) -> Bool { line_meets(@dx, @dy, x, y) }
+
+// Whether the line from the center of cell 0,0 to that of dx,dy meets cell x,y, even just at a
+// corner.
+pub fn line_meets(dx: Step, dy: Step, x: Int, y: Int) -> Bool {
+  min(dx, 0) <= x <= max(dx, 0)
+    and min(dy, 0) <= y <= max(dy, 0)
+    and 2 * (dx * y - dy * x).abs() <= dx.abs() + dy.abs()
 }
 
 // Whether this is true of each cell that a leg touches.

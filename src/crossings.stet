@@ -1,7 +1,7 @@
 // The legs that take a ship from one block into the next.
 import masks
 import ./blocks { Block, Edge, Shore, lanes }
-import ./chart { Cell, Heading }
+import ./chart { Cell, Heading, line_meets }
 import ./flood { Line, never_line }
 import ./forecast { Minute }
 import ./paces { never_minute }
@@ -25,14 +25,16 @@ pub inline fn Passage.toward(sea: Sea, from: Block, heading: Heading) -> Passage
   Passage { block, beside: [one, other, 0, 0], beside_count: 2 }
 }
 
-// For any leg that stays on the chart.
-pub fn Passage.of_leg(sea: Sea, from: Cell, heading: Heading) -> Passage {
+// For a straight line between two cells that are within a leg's reach.
+pub fn Passage.between(sea: Sea, from: Cell, to: Cell) -> Passage {
   forecast = sea.voyage.forecast
-  var passage = Passage { block: sea.blocks.around(from.after(heading)) }
+  var passage = Passage { block: sea.blocks.around(to) }
   ends = [forecast.zone_at(from.x, from.y), sea.zone_of(passage.block)]
-  for y in min(heading.dy, 0)..=max(heading.dy, 0) {
-    for x in min(heading.dx, 0)..=max(heading.dx, 0) {
-      if not heading.touches(x, y) { continue }
+  dx = Int(to.x) - from.x
+  dy = Int(to.y) - from.y
+  for y in min(dy, 0)..=max(dy, 0) {
+    for x in min(dx, 0)..=max(dx, 0) {
+      if not line_meets(dx, dy, x, y) { continue }
       zone = forecast.zone_at(Int(from.x) + x, Int(from.y) + y)
       if ends.has(zone) { continue }
       passage.beside[passage.beside_count] = zone

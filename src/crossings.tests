@@ -73,7 +73,7 @@ test "a leap's openings depend on the zones that it touches, and on no others" {
 
   voyage = drawn(["...", "..."], periods.map(period => period[..]))
   sea = Sea(voyage, 1)
-  passage = Passage.of_leg(sea, voyage.start, :east_south_east)
+  passage = Passage.between(sea, voyage.start, voyage.goal)
   var found = List<Minute>()
   each_opening(sea, passage, 0, 180, opening => found.push(opening.from))
   expect passage.block == Block { column: 2, row: 1 } and found == opens

@@ -4,10 +4,12 @@ import masks
 import cpu/simd512
 import ./blocks { Area, BlockSide, Edge, Rim, lanes }
 import ./chart { Cell, Chart, Heading, Reach, max_reach }
+import ./crossings { Crossing }
 import ./flood { Line, Lines, Task, first_from, never_line, only }
 import ./forecast { Minute }
 import ./paces { Legs, never_minute }
 import ./sea { Sea }
+import ./ship { Ship }
 import ./timeline { Timeline }
 
 // A leg from any of a block's cells ends in the block or in this margin around it.
@@ -38,7 +40,7 @@ const footprints: [u64; 32] = {
 
 // A thread's scratch space. Its grids have the block and the margin, whose minutes mean nothing.
 pub type LeapFlood {
-  area: Area = Area { left: 0, top: 0, width: 1, height: 1 },
+  pub readonly area: Area = Area { left: 0, top: 0, width: 1, height: 1 },
   minutes: Lines = [never_line; lanes],
   water: [u64; lanes] = [0; lanes],
   is_open: Bool = false,                 // there's no land in the block or the margin
@@ -81,9 +83,50 @@ pub simd fn LeapFlood.run(
   @lower(reach, edit rims)
 }
 
-// A cell's earliest minute from `task.from` on, after a task that `keeps_all`.
-pub fn LeapFlood.minute_at(self, cell: Cell) -> Minute {
+// A cell's earliest minute from `task.from` on, if it's on a rim or the task `keeps_all`.
+pub inline fn LeapFlood.minute_at(self, cell: Cell) -> Minute {
   @minutes[margin + cell.y - @area.top][margin + cell.x - @area.left]
+}
+
+// Whether a leg from one of the block's cells touches no land.
+pub inline fn LeapFlood.is_clear(self, from: Cell, heading: Heading) -> Bool {
+  clear = @clear_headings(margin + from.x - @area.left, margin + from.y - @area.top)
+  (clear >> Int(heading)) & 1 != 0
+}
+
+// This many of the 32 headings lead out across an edge.
+const most_ways = 15
+
+// The legs that end in the line of cells that faces an edge, with `gap` lines in between, from the
+// cells that were reached at `first` or later. Returns none if there aren't any.
+pub inline fn LeapFlood.crossing(
+  self,
+  ship: Ship,
+  edge: Edge,
+  gap: Int,
+  first: Minute,
+) -> Crossing<most_ways>? {
+  var crossing = Crossing { headings: [Heading.north; most_ways], ready: [never_line; most_ways] }
+  var way = 0, has_any = false
+  length = @area.length(edge)
+  for heading in ship.all_headings() {
+    depth = heading.dx * edge.outward.dx + heading.dy * edge.outward.dy - 1 - gap
+    if not 0 <= depth < @area.depth(edge) { continue }
+    sideways = if edge.outward.dx == 0 { heading.dx } else { heading.dy }
+    for number in max(-sideways, 0)..min(length - sideways, length) {
+      from = @area.cell_at(edge, depth, number)
+      minute = @minute_at(from)
+      if first <= minute < never_minute and @is_clear(from, heading) {
+        crossing.ready[way][number + sideways] = minute
+        has_any = true
+      }
+    }
+
+    crossing.headings[way] = heading
+    way += 1
+  }
+
+  if has_any { crossing } else { none }
 }
 
 pub fn LeapFlood.water_cells(self) -> Int {

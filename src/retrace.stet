@@ -1,33 +1,38 @@
 // Recovers the route from a finished search. Candidates don't say where they came from, which keeps
-// them small, so this looks for a neighbor that leads to each one.
+// them small, so this looks for a state that leads to each one.
 //
 // Only states that can be on a best route match, and every search leaves those with the same
 // minutes. So the route doesn't depend on the order of the work, or on the blocks.
-import ./blocks { Area, Edge }
-import ./chart { Cell, Heading, eight_headings }
-import ./flood { Flood, Line, Task, first_from }
+import ./blocks { Area }
+import ./chart { Cell, Heading }
+import ./flood { Flood, Task, first_from }
 import ./forecast { Minute }
+import ./leaps { LeapFlood, Rims }
 import ./paces { never_minute }
 import ./route { Leg }
 import ./sea { Place, Sea }
 import ./timeline { Timeline }
 
-// The search keeps only a block's edges, so each block on the route is flooded again.
-type Replay { area: Area, flood: Box<Flood>, timeline: Timeline, next_door: Timeline }
+// The search keeps only a block's rims, so each block on the route is flooded again.
+type Replay { area: Area, flood: AnyFlood, timeline: Timeline, next_door: Timeline }
 
-// `edges_of` returns what the search found on a place's edges, if it got there.
-pub fn legs_to(sea: Sea, arrival: Minute, edges_of: fn(Place) -> [Line; 4]?) -> List<Leg> {
+type AnyFlood = sweeps(Box<Flood>) | leaps(Box<LeapFlood>)
+
+// `rims_of` returns what the search found on a place's rims, if it got there.
+pub fn legs_to(sea: Sea, arrival: Minute, rims_of: fn(Place) -> Rims?) -> List<Leg> {
+  ship = sea.voyage.ship
+  clockwise = ship.all_headings().sorted_by(heading => heading.course)
   var legs = List<Leg>(), to = sea.voyage.goal, minute = arrival
   var replay = Replay {
     area: Area { left: 0, top: 0, width: 1, height: 1 },
-    flood: Box.of(Flood()),
+    flood: if ship.can_leap() { :leaps(Box.of(LeapFlood())) } else { :sweeps(Box.of(Flood())) },
     timeline: Timeline(),
     next_door: Timeline(),
   }
 
   while minute > 0 {
-    if legs.is_empty() or not replay.area.has(to) { replay.enter(sea, to, minute, edges_of) }
-    (leg, reached) = replay.step_back(sea, to, minute, edges_of)
+    if legs.is_empty() or not replay.area.has(to) { replay.enter(sea, to, minute, rims_of) }
+    (leg, reached) = replay.step_back(sea, clockwise, to, minute, rims_of)
     legs.push(leg)
     to = leg.from
     minute = reached
@@ -38,25 +43,42 @@ pub fn legs_to(sea: Sea, arrival: Minute, edges_of: fn(Place) -> [Line; 4]?) -> 
 }
 
 // Floods the cell's block, up to the minute at which the route is there.
-fn Replay.enter(
-  edit self,
-  sea: Sea,
-  cell: Cell,
-  minute: Minute,
-  edges_of: fn(Place) -> [Line; 4]?,
-) {
+fn Replay.enter(edit self, sea: Sea, cell: Cell, minute: Minute, rims_of: fn(Place) -> Rims?) {
   place = place_of(sea, cell, minute) else panic("the route is in allowed weather")
-  var edges = edges_of(place) else panic("the search reached each state on the route")
+  var rims = rims_of(place) else panic("the search reached each state on the route")
   has_start = place == sea.start_place()
-  from = if has_start { 0 } else { first_on(edges) }
+  from = if has_start { 0 } else { first_on(rims) }
   task = Task { block: place.block, from, until: minute + 1, has_start, keeps_all: true }
   @area = sea.blocks.area(place.block)
-  _ = @flood.value.run(sea, task, edit @timeline, edit edges)
+  _ = match edit @flood {
+    :sweeps(flood) => flood.value.run(sea, task, edit @timeline, edit rims[0])
+    :leaps(flood) => flood.value.run(sea, task, edit @timeline, edit rims)
+  }
 }
 
-simd fn first_on(edges: [Line; 4]) -> Minute {
+// When one of the block's cells was reached, if a leg from it on this heading is clear of land.
+inline fn Replay.ready_for(self, from: Cell, heading: Heading) -> Minute? {
+  match @flood {
+    :sweeps(flood) => {
+      x = from.x - @area.left
+      y = from.y - @area.top
+      can_leave = (flood.value.shore.can_leave(y, heading) >> x) & 1 == 1
+      if can_leave { flood.value.minutes[y][x] } else { none }
+    }
+    :leaps(flood) => if flood.value.is_clear(from, heading) {
+      flood.value.minute_at(from)
+    } else {
+      none
+    }
+  }
+}
+
+simd fn first_on(rims: Rims) -> Minute {
   var first = never_minute
-  for line in edges { first = min(first, first_from(line, 0)) }
+  for edges in rims {
+    for line in edges { first = min(first, first_from(line, 0)) }
+  }
+
   first
 }
 
@@ -64,23 +86,24 @@ simd fn first_on(edges: [Line; 4]) -> Minute {
 fn Replay.step_back(
   edit self,
   sea: Sea,
+  headings: [Heading],
   to: Cell,
   arrival: Minute,
-  edges_of: fn(Place) -> [Line; 4]?,
+  rims_of: fn(Place) -> Rims?,
 ) -> (Leg, Minute) {
-  for heading in eight_headings {
+  for heading in headings {
     x = u16.of(Int(to.x) - heading.dx) else continue
     y = u16.of(Int(to.y) - heading.dy) else continue
     from = Cell { x, y }
     if @area.has(from) {
-      reached = @flood.value.minutes[y - @area.top][x - @area.left]
+      reached = @ready_for(from, heading) else continue
       departure = latest_departure(sea, edit @timeline, heading, reached, arrival) else continue
-      if (@flood.value.shore.can_leave(y - @area.top, heading) >> (x - @area.left)) & 1 == 1 {
-        return (Leg { from, to, heading, departure, arrival }, reached)
-      }
+      return (Leg { from, to, heading, departure, arrival }, reached)
     } else if sea.voyage.chart.is_water(x, y) {
       place = place_of(sea, from, arrival) else continue
-      reached = on_edge(edges_of(place) else continue, sea.blocks.area(place.block), from)
+      rims = rims_of(place) else continue
+      (rim, number) = sea.blocks.area(place.block).rim_with(from, to)
+      reached = rims[rim.depth][Int(rim.edge)][number]
       if reached >= arrival { continue }
       @next_door.turn_to(sea, sea.zone_of(place.block), reached)
       departure = latest_departure(sea, edit @next_door, heading, reached, arrival) else continue
@@ -89,7 +112,7 @@ fn Replay.step_back(
     }
   }
 
-  panic("every state but the first comes from a neighbor")
+  panic("every state but the first comes from another")
 }
 
 // Returns none if the cell's weather is forbidden at this minute.
@@ -99,20 +122,14 @@ fn place_of(sea: Sea, cell: Cell, minute: Minute) -> Place? {
   if spell.opens <= minute { Place { block, closes: spell.closes } } else { none }
 }
 
-fn on_edge(edges: [Line; 4], area: Area, cell: Cell) -> Minute {
-  x = cell.x - area.left
-  y = cell.y - area.top
-  if y == 0 { return edges[Int(Edge.north)][x] }
-  if y == area.height - 1 { return edges[Int(Edge.south)][x] }
-  edges[Int(if x == 0 { Edge.west } else { Edge.east })][y]
-}
-
-// Whether the leg's other cells are water, and stay open while it lasts.
+// Whether the leg's cells are water, and stay open while it lasts.
 fn is_clear(sea: Sea, leg: Leg) -> Bool {
-  Leg { from, to, departure, arrival, .. } = leg
-  [to, Cell { x: from.x, y: to.y }, Cell { x: to.x, y: from.y }].all(cell => {
-    spell = sea.spells.at_or_after(sea.voyage.forecast.zone_at(cell.x, cell.y), arrival)
-    spell.opens <= departure and sea.voyage.chart.is_water(cell.x, cell.y)
+  Leg { from, heading, departure, arrival, .. } = leg
+  heading.touches_only((dx, dy) => {
+    x = Int(from.x) + dx
+    y = Int(from.y) + dy
+    spell = sea.spells.at_or_after(sea.voyage.forecast.zone_at(x, y), arrival)
+    spell.opens <= departure and sea.voyage.chart.is_water(x, y)
   })
 }
 

@@ -109,7 +109,7 @@ fn route_found(sea: Sea, owners: Owners, searchers: [Searcher]) -> Route? {
   arrival = try searchers.map(searcher => searcher.arrival).min()
   if arrival == never_minute { return none }
   legs = retrace.legs_to(sea, arrival, place => {
-    searchers[owners.of_block(sea.blocks, place.block)].edges_of(sea, place)
+    searchers[owners.of_block(sea.blocks, place.block)].rims_of(sea, place)
   })
 
   Route.checked(sea.voyage, legs) else panic("the search found a route that breaks the rules")

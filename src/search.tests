@@ -1,6 +1,9 @@
 import ./audit
+import ./chart { HeadingCount }
 import ./plain { Step }
-import ./samples { drawn, packed, random_ocean, random_strait, random_voyage }
+import ./samples {
+  as_read, drawn, packed, random_ocean, random_strait, random_voyage, steered, veered,
+}
 
 const one_thread = Tuning { threads: 1, tile_cells: 100, mailbox_capacity: 1 }
 
@@ -36,17 +39,19 @@ test "the arrival is the plain search's" (seed: u32) {
   }
 }
 
+fn steps_of(route: Route?) -> List<Step>? {
+  route?.legs.map(leg => Step {
+    x: leg.from.x,
+    y: leg.from.y,
+    departure: leg.departure,
+    arrival: leg.arrival,
+  })
+}
+
 test "the route is the plain search's, leg for leg" (seed: u32) {
   for variant in 0..5 {
     voyage = random_voyage(Int(seed) * 5 + variant, 8)
-    steps = find_route(voyage, one_thread).route?.legs.map(leg => Step {
-      x: leg.from.x,
-      y: leg.from.y,
-      departure: leg.departure,
-      arrival: leg.arrival,
-    })
-
-    expect steps == plain.route(voyage)
+    expect steps_of(find_route(voyage, one_thread).route) == plain.route(voyage)
   }
 }
 
@@ -130,4 +135,51 @@ test "in whatever order the threads run, they agree with the plain search" (seed
   tuning = Tuning { threads: 3, tile_cells: 1, mailbox_capacity: 1, batch_size: 2 }
   outcome = simulate(only: [], () => find_route(voyage, tuning))
   expect outcome.route?.arrival() == plain.earliest_arrival(voyage)
+}
+
+fn with_leaps(voyage: Voyage, seed: u32) -> Voyage {
+  steered(veered(voyage, seed), if seed % 3 == 0 { 16 } else { 32 })
+}
+
+test "with leaps, the route is the plain search's, however the work is shared out" (
+  seed: u32,
+  threads: Few,
+  tile_cells: Few,
+  mailbox_capacity: Few,
+) {
+  set_time_limit(120s)
+  voyage = with_leaps(random_voyage(seed, 9), seed)
+  Outcome { route, traffic } =
+    find_route(as_read(voyage), Tuning { threads, tile_cells, mailbox_capacity })
+  expect steps_of(route) == plain.route(voyage)
+  expect traffic.sum(thread => thread.sent) == traffic.sum(thread => thread.received)
+}
+
+test "with leaps, wide blocks give the same route as narrow ones, and none is earlier" (
+  seed: u32,
+  threads: Few,
+  tile_cells: Few,
+) {
+  set_time_limit(120s)
+  voyage = with_leaps(random_strait(seed), seed)
+  route = find_route(voyage, Tuning { threads, tile_cells: none, mailbox_capacity: 9 }).route
+  expect route == find_route(voyage, Tuning { ..one_thread, tile_cells: 1 + tile_cells }).route
+  expect audit.confirms(voyage, route)
+}
+
+test "more headings never give a later arrival, or lose a route" (seed: u32) {
+  voyage = veered(random_voyage(seed, 12), seed)
+  counts: [HeadingCount] = [32, 16, 8]
+  expect counts
+    .map(headings => {
+      find_route(steered(voyage, headings), one_thread).route?.arrival() else never_minute
+    })
+    .is_sorted()
+}
+
+test "in whatever order the threads run, their leaps make the plain search's route" (seed: u32) {
+  voyage = with_leaps(random_voyage(seed, 5), seed)
+  tuning = Tuning { threads: 3, tile_cells: 1, mailbox_capacity: 1, batch_size: 2 }
+  outcome = simulate(only: [], () => find_route(voyage, tuning))
+  expect steps_of(outcome.route) == plain.route(voyage)
 }

@@ -1,4 +1,6 @@
 // One thread's part of A*: the states that it owns, and its priority queue of candidates for them.
+part leaping
+
 import masks
 import cpu/simd512
 import ./arrivals { Arrivals }
@@ -7,6 +9,7 @@ import ./chart { Heading }
 import ./crossings { Crossing, Passage, each_opening }
 import ./flood { Flood, Line, Task, first_from, never_line, only, record }
 import ./forecast { Minute }
+import ./leaps { LeapFlood, Rims, each_rim, never_rims }
 import ./owners { Owners, Thread }
 import ./paces { never_minute }
 import ./page_numbers { PageNumbers }
@@ -39,10 +42,14 @@ pub type Searcher {
 }
 
 // What a thread needs only while it searches. Neighboring zones get different timelines.
-pub type Scratch { flood: Box<Flood>, timelines: List<Timeline> }
+pub type Scratch { flood: Box<Flood>, leap_flood: Box<LeapFlood>, timelines: List<Timeline> }
 
 pub fn Scratch.new() -> Scratch {
-  Scratch { flood: Box.of(Flood()), timelines: List.filled(timeline_count, Timeline()) }
+  Scratch {
+    flood: Box.of(Flood()),
+    leap_flood: Box.of(LeapFlood()),
+    timelines: List.filled(timeline_count, Timeline()),
+  }
 }
 
 pub fn Searcher.new(me: Thread, owners: Owners, sea: Sea, limits: MailLimits) -> Searcher {
@@ -66,15 +73,19 @@ pub fn Searcher.set_out(edit self, sea: Sea) {
 
 pub fn Searcher.lower_deadline(edit self, deadline: Int) { @queue.lower_deadline(deadline) }
 
-// The earliest minutes that are known on a place's edges.
-pub simd fn Searcher.edges_of(self, sea: Sea, place: Place) -> [Line; 4]? {
-  page = @queue.pages[try @numbers.get(place)]
-  var edges = [never_line; 4]
-  for edge in Edge.all {
-    edges[Int(edge)] = @arrivals.line(page.at, sea.blocks.area(place.block), Rim { edge })
-  }
+// The earliest minutes that are known on a place's rims.
+pub simd fn Searcher.rims_of(self, sea: Sea, place: Place) -> Rims? {
+  @rims_on(sea, @queue.pages[try @numbers.get(place)])
+}
 
-  edges
+inline fn Searcher.rims_on(self, sea: Sea, page: Page) -> Rims {
+  area = sea.blocks.area(page.place.block)
+  var rims = never_rims
+  each_rim(area, sea.voyage.ship.reach(), rim => {
+    rims[rim.depth][Int(rim.edge)] = @arrivals.line(page.at, area, rim)
+  })
+
+  rims
 }
 
 // Takes mail for this thread's states. A place that was already expanded is queued again if this
@@ -101,7 +112,12 @@ pub fn Searcher.expand(edit self, sea: Sea, edit scratch: Scratch, count: Int) {
     block = page.place.block
     slot = (8 * Int(sea.blocks.rows[block.row].zone) + sea.blocks.columns[block.column].zone)
       % timeline_count
-    @expand_page(sea, page, edit scratch.flood.value, edit scratch.timelines[slot])
+    if sea.voyage.ship.can_leap() {
+      @expand_with_leaps(sea, page, edit scratch.leap_flood.value, edit scratch.timelines[slot])
+    } else {
+      @expand_page(sea, page, edit scratch.flood.value, edit scratch.timelines[slot])
+    }
+
     left -= 1
   }
 }
@@ -122,21 +138,10 @@ simd fn Searcher.expand_page(
     edges[i] = @arrivals.line(page.at, area, Rim { edge: Edge.all[i] })
   }
 
-  task = Task {
-    block,
-    from: page.earliest,
-    until: min(closes, sea.too_late_in(area, @queue.deadline)),
-    has_start: page.earliest == 0,
-    keeps_all: area.has(goal),
-  }
-
-  improved = flood.run(sea, task, edit timeline, edit edges)
-  cells = flood.shore.water_cells(area)
-  @traffic.expanded += cells
-  @traffic.kept += cells
+  improved = flood.run(sea, @task_for(sea, page, area), edit timeline, edit edges)
+  @count_expanded(flood.shore.water_cells(area))
   if area.has(goal) {
-    @arrival = min(@arrival, flood.minutes[goal.y - area.top][goal.x - area.left])
-    @lower_deadline(@arrival)
+    @reach_goal(flood.minutes[goal.y - area.top][goal.x - area.left])
   }
 
   until = u32(min(closes, sea.too_late_beside(area, @queue.deadline)))
@@ -164,6 +169,26 @@ simd fn Searcher.expand_page(
       }
     }
   }
+}
+
+inline fn Searcher.task_for(self, sea: Sea, page: Page, area: Area) -> Task {
+  Task {
+    block: page.place.block,
+    from: page.earliest,
+    until: min(page.place.closes, sea.too_late_in(area, @queue.deadline)),
+    has_start: page.earliest == 0,
+    keeps_all: area.has(sea.voyage.goal),
+  }
+}
+
+inline fn Searcher.count_expanded(edit self, cells: Int) {
+  @traffic.expanded += cells
+  @traffic.kept += cells
+}
+
+inline fn Searcher.reach_goal(edit self, minute: Minute) {
+  @arrival = min(@arrival, minute)
+  @lower_deadline(@arrival)
 }
 
 // The legs end on this rim of the passage's block.
