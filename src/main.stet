@@ -4,7 +4,7 @@ import cores
 import io
 import system
 import ./audit
-import ./chart { Side }
+import ./chart { HeadingCount, Side }
 import ./invent
 import ./owners { ThreadCount }
 import ./post_office { Capacity }
@@ -22,6 +22,7 @@ type Command =
   | invent(InventOptions)  // print a made-up voyage
 
 data RouteOptions {
+  headings: HeadingCount = 8,  // how many headings the ship steers: 8, 16 or 32
   threads: ThreadCount?,  // how many threads search, if not one for each core, up to 64
   tile: Side?,  // the side of a square of cells that has one owner, if not to suit the chart
   mailbox: Capacity = 4096,  // how many candidates a mailbox holds
@@ -60,13 +61,15 @@ fn print_route(file: cli.File?, options: RouteOptions) -> u8 {
   // The limit that the post office keeps is the one that the user gave.
   claim before post_office.PostOffice.new(_, limits, _) { limits.candidates == options.mailbox }
 
-  // If it exits with 0 or 1, it has printed the search's answer for the voyage that it read. Any
-  // route in that is fair, and with --verify, no fair route arrives earlier or was missed.
+  // If it exits with 0 or 1, it has printed the search's answer for the voyage that it read, on the
+  // headings that were asked for. Any route in that is fair, and with --verify, no fair route
+  // arrives earlier or was missed.
   claim if result == 0 or result == exit_no_route {
-    any read_voyage(_) returned voyage {
+    any read_voyage(_, _) returned voyage {
       any search.find_route(_, _) returned outcome {
-        io.printed() is some(output)
-          and report.shows_answer(output, outcome.route, not options.no_traffic)
+        voyage.ship.headings == options.headings
+          and io.printed() is some(output)
+          and report.shows_answer(output, outcome.route, options.headings, not options.no_traffic)
           and (result == 0) == (outcome.route is some(found) and is_route(voyage, found.legs))
           and (result == exit_no_route) == (outcome.route is none)
           and (not options.verify or audit.is_best(voyage, outcome.route))
@@ -74,7 +77,10 @@ fn print_route(file: cli.File?, options: RouteOptions) -> u8 {
     }
   }
 
-  voyage = read_voyage(file) catch e { return report_error(exit_bad_input, "{e}") }
+  voyage = read_voyage(file, options.headings) catch e {
+    return report_error(exit_bad_input, "{e}")
+  }
+
   outcome = search.find_route(voyage, Tuning {
     threads: options.threads else min(cores.count(), max_default_threads),
     tile_cells: options.tile,
@@ -85,7 +91,7 @@ fn print_route(file: cli.File?, options: RouteOptions) -> u8 {
     panic("it couldn't be confirmed that the search missed no better route")
   }
 
-  text = report.text(outcome, has_traffic: not options.no_traffic)
+  text = report.text(outcome, options.headings, has_traffic: not options.no_traffic)
   print(text, if outcome.route is none { exit_no_route } else { 0 })
 }
 
@@ -96,14 +102,17 @@ BadInput is Shown {
 }
 
 // A plain file is read in place. Anything else can only be read once, and so is kept in memory.
-fn read_voyage(file: cli.File?) -> Voyage {
+fn read_voyage(file: cli.File?, headings: HeadingCount) -> Voyage {
+  claim if succeeds { result.ship.headings == headings }
+
   if open_plain_file(file) is some(opened) {
     // If the file changes meanwhile, the first gives up and the second starts again.
-    return quick_file.read(:file(opened)) else parse(opened.read_all())
+    return quick_file.read(:file(opened), headings: headings)
+      else parse(opened.read_all(), headings)
   }
 
   input = io.reader_or_stdin(file?.path()).read_all()
-  quick_file.read(:memory(input)) else parse(input)
+  quick_file.read(:memory(input), headings: headings) else parse(input, headings)
 }
 
 fn open_plain_file(file: cli.File?) -> io.File? {
@@ -111,9 +120,11 @@ fn open_plain_file(file: cli.File?) -> io.File? {
   if io.stat(named.path())?.kind == :file { io.open(named.path()) } else { none }
 }
 
-fn parse(input: [u8]) -> Voyage {
+fn parse(input: [u8], headings: HeadingCount) -> Voyage {
   text = input.utf8() else fail BadInput { message: "the input isn't UTF-8" }
-  voyage_file.parse(text) catch e { fail BadInput { message: "line {e.line}: {e.message}" } }
+  voyage_file.parse(text, headings) catch e {
+    fail BadInput { message: "line {e.line}: {e.message}" }
+  }
 }
 
 fn print(text: Str, exit_code: u8) -> u8 {

@@ -197,3 +197,232 @@ test "an invented voyage can be routed" with scenarios {
     expect run_command("route", input: invented.stdout).stdout.contains("\narrival: minute ")
   })
 }
+
+const to_windward = """
+  wind-limit 34
+  winds 0
+  angle 0 0
+  angle 40 6
+  cell-miles 10
+  chart 6 3
+  ......
+  ......
+  ......
+  start 0,2
+  goal 5,2
+  zone-cells 6
+  period-minutes 3000
+  minute 0
+  70/15
+  end
+
+  """
+
+test "on 16 headings, the ship makes better tacks" with scenarios {
+  stdout = """
+    minute  until  move  from  to
+         0    224  027   0,2   1,0
+       224    448  117   1,0   3,1
+       448    672  117   3,1   5,2
+
+    arrival: minute 672 (11 h 12 min)
+
+    """
+  with_tool(() => {
+    expect run_command("route --headings 16 --no-traffic", input: to_windward)
+      == CommandResult { stdout }
+  })
+}
+
+test "on 8 headings, it keeps its tacks and its letters" with scenarios {
+  stdout = """
+    minute  until  move  from  to
+         0    100  N     0,2   0,1
+       100    242  SE    0,1   1,2
+       242    342  N     1,2   1,1
+       342    484  SE    1,1   2,2
+       484    584  N     2,2   2,1
+       584    726  SE    2,1   3,2
+       726    826  N     3,2   3,1
+       826    968  SE    3,1   4,2
+       968   1068  N     4,2   4,1
+      1068   1210  SE    4,1   5,2
+
+    arrival: minute 1210 (20 h 10 min)
+
+    """
+  with_tool(() => {
+    expect run_command("route --headings 8 --no-traffic", input: to_windward)
+      == CommandResult { stdout }
+  })
+}
+
+test "on 32 headings, leaps pass between land that they don't touch" with scenarios {
+  input = """
+    wind-limit 34
+    winds 0
+    angle 0 6
+    cell-miles 1
+    chart 7 4
+    ...#..#
+    #....##
+    ##.....
+    ####...
+    start 0,0
+    goal 6,3
+    zone-cells 7
+    period-minutes 600
+    minute 0
+    0/10
+    end
+
+    """
+  stdout = """
+    minute  until  move  from  to
+         0     37  124   0,0   3,2
+        37     69  108   3,2   6,3
+
+    arrival: minute 69 (1 h 09 min)
+
+    """
+  with_tool(() => {
+    expect run_command("route --headings 32 --no-traffic --verify", input)
+      == CommandResult { stdout }
+  })
+}
+
+const past_corners = """
+  wind-limit 34
+  winds 0
+  angle 0 6
+  cell-miles 1
+  chart 4 2
+  ...#
+  #...
+  start 0,0
+  goal 3,1
+  zone-cells 4
+  period-minutes 33
+  minute 0
+  0/10
+  end
+
+  """
+
+test "a leap is rounded up only once" with scenarios {
+  stdout = """
+    minute  until  move  from  to
+         0     32  108   0,0   3,1
+
+    arrival: minute 32 (0 h 32 min)
+
+    """
+  with_tool(() => {
+    expect run_command("route --headings 32 --no-traffic", input: past_corners)
+      == CommandResult { stdout }
+  })
+}
+
+test "a leap can't touch land, even at a corner" with scenarios {
+  with_tool(() => {
+    expect run_command(
+      "route --headings 32 --no-traffic",
+      input: past_corners.replace("...#", "..##"),
+    ) == CommandResult { exit_code: 1, stdout: no_route }
+  })
+}
+
+test "the angle to the wind isn't rounded" with scenarios {
+  input = """
+    wind-limit 34
+    winds 0
+    angle 0 0
+    angle 45 6
+    cell-miles 1
+    chart 2 3
+    #.
+    ..
+    .#
+    start 0,2
+    goal 1,0
+    zone-cells 3
+    period-minutes 30
+    minute 0
+    342/15
+    minute 30
+    341/15
+    minute 60
+    341/15
+    end
+
+    """
+  stdout = """
+    minute  until  move  from  to
+         0     30  wait  0,2
+        30     53  027   0,2   1,0
+
+    arrival: minute 53 (0 h 53 min)
+
+    """
+  with_tool(() => {
+    expect run_command("route --headings 16 --no-traffic", input) == CommandResult { stdout }
+  })
+}
+
+test "a leap waits for a gale in a cell that it touches, and for no other" with scenarios {
+  input = """
+    wind-limit 34
+    winds 0
+    angle 0 0
+    angle 170 6
+    cell-miles 1
+    chart 3 2
+    ...
+    ...
+    start 0,0
+    goal 2,1
+    zone-cells 1
+    period-minutes 30
+    minute 0
+    297/10 297/10 297/40
+    297/40 297/40 297/10
+    minute 30
+    297/10 297/10 297/40
+    297/40 297/10 297/10
+    minute 60
+    297/10 297/10 297/40
+    297/40 297/10 297/10
+    end
+
+    """
+  stdout = """
+    minute  until  move  from  to
+         0     30  wait  0,0
+        30     53  117   0,0   2,1
+
+    arrival: minute 53 (0 h 53 min)
+
+    """
+  with_tool(() => {
+    expect run_command("route --headings 16 --no-traffic --threads 3 --tile 1 --mailbox 1", input)
+      == CommandResult { stdout }
+  })
+}
+
+test "any other number of headings is bad input" with scenarios {
+  headings = each("12", "0", "-8", "24", "64", "many")
+  with_tool(() => {
+    result = run_command("route --headings {headings}", input: to_windward)
+    expect result.exit_code == 2 and result.stdout == "" and result.stderr.contains("headings")
+  })
+}
+
+test "with more headings too, the options and the reader don't change the route" with scenarios {
+  route = "route --no-traffic --headings {each(16, 32)}"
+  options = each("--threads 3 --tile 2", "--threads 8 --tile 1 --mailbox 1", "--verify")
+  with_tool(() => {
+    expected = run_command("{route} headland.txt --threads 1")
+    expect expected.exit_code == 0 and expected.stdout != headland_route
+    expect run_command("{route} {options}", input: headland.replace("\n.", "\n .")) == expected
+  })
+}

@@ -4,7 +4,7 @@
 import cores
 import io
 import masks
-import ./chart { Bits, Chart, Patch, Side, patch_side }
+import ./chart { Bits, Chart, HeadingCount, Patch, Side, patch_side }
 import ./forecast { Forecast, Winds, max_minutes }
 import ./packed_winds { PackedWinds, Piece }
 import ./ship { Wind }
@@ -24,19 +24,27 @@ const settings_bytes = 16 << 10
 
 type Unusual {}
 
-pub fn read(source: Source, portions: Portions = Portions {}) -> Voyage? {
+pub fn read(
+  source: Source,
+  portions: Portions = Portions {},
+  headings: HeadingCount = 8,
+) -> Voyage? {
+  claim if result is some(voyage) { voyage.ship.headings == headings }
+
   match source {
-    :file(file) => file.fail_if_changed(() => read_or_fail(source, portions))
-    :memory(_) => read_or_fail(source, portions)
+    :file(file) => file.fail_if_changed(() => read_or_fail(source, portions, headings))
+    :memory(_) => read_or_fail(source, portions, headings)
   } catch _ {
     none
   }
 }
 
-fn read_or_fail(source: Source, portions: Portions) -> Voyage {
+fn read_or_fail(source: Source, portions: Portions, headings: HeadingCount) -> Voyage {
+  claim if succeeds { result.ship.headings == headings }
+
   head = source.lines_at(0)
   var reader = Reader(head)
-  ship = reader.ship()
+  ship = reader.ship(headings)
   cell_miles = reader.cell_miles()
   (width, height) = reader.chart_size()
   _ = reader.peek()

@@ -1,6 +1,7 @@
 import random
 import ./invent
-import ./samples { drawn, fine_ship, random_voyage }
+import ./samples { drawn, fine_ship, random_voyage, steered, veered }
+import ./ship { Ship, SpeedRow }
 
 const headland: [u8] = embed "../examples/headland.txt"
 
@@ -34,6 +35,20 @@ test "it reads what is written, whether or not the winds can be packed" (seed: u
   packable = random_voyage(seed, 9)
   for voyage in [packable, Voyage { ..packable, ship: fine_ship() }] {
     expect quickly(voyage_file.format(voyage), tiny(seed)) == by_kinds(voyage)
+  }
+}
+
+test "it keeps winds apart that differ on any of the ship's headings" (seed: u32) {
+  headings: HeadingCount = each(16, 32)
+  listed = steered(veered(random_voyage(seed, 9), seed), headings)
+
+  // With one column in the table, the winds can still be packed.
+  rows = listed.ship.rows[..3].map(row => SpeedRow { ..row, speeds: [row.speeds[0]] })
+  simple = Voyage { ..listed, ship: Ship { ..listed.ship, winds: [0], rows } }
+  for voyage in [listed, simple] {
+    found = read(:memory(voyage_file.format(voyage)), tiny(seed), headings) else panic("it's sound")
+    expect by_kinds(found) == by_kinds(voyage)
+    expect voyage == listed or found.forecast.winds is :packed(_)
   }
 }
 

@@ -1,16 +1,16 @@
 // What the route command prints.
 import unicode
-import ./chart { Cell }
+import ./chart { Cell, HeadingCount }
 import ./forecast { Minute }
 import ./route { Leg, Route, arrival_of }
 import ./search { Outcome }
 import ./searcher { Traffic }
 
-pub fn text(outcome: Outcome, has_traffic: Bool) -> Text {
-  claim shows_answer(result, outcome.route, has_traffic)
+pub fn text(outcome: Outcome, headings: HeadingCount, has_traffic: Bool) -> Text {
+  claim shows_answer(result, outcome.route, headings, has_traffic)
 
   var answer = match outcome.route {
-    some(route) => route_text(route.legs, route.arrival())
+    some(route) => route_text(route.legs, route.arrival(), headings)
     none => no_route
   }
 
@@ -21,9 +21,16 @@ pub fn text(outcome: Outcome, has_traffic: Bool) -> Text {
 const no_route = "no route reaches the goal before the forecast ends\n"
 
 // The output begins with the answer, and without the traffic it has nothing else.
-pub spec fn shows_answer(output: [u8], route: Route?, has_traffic: Bool) -> Bool {
+pub spec fn shows_answer(
+  output: [u8],
+  route: Route?,
+  headings: HeadingCount,
+  has_traffic: Bool,
+) -> Bool {
   match route {
-    some(found) => any widths: Widths { shows(output, listing(found.legs, widths), has_traffic) }
+    some(found) => any widths: Widths {
+      shows(output, listing(found.legs, headings, widths), has_traffic)
+    }
     none => shows(output, no_route.bytes, has_traffic)
   }
 }
@@ -36,15 +43,17 @@ spec fn shows(output: [u8], answer: [u8], has_traffic: Bool) -> Bool {
 data Widths { until: Int, from: Int }
 
 // A route as it should be printed.
-spec fn listing(legs: [Leg], widths: Widths) -> [u8] {
-  heading_row(widths) + rows_for(legs, widths) + last_lines(arrival_of(legs))
+spec fn listing(legs: [Leg], headings: HeadingCount, widths: Widths) -> [u8] {
+  heading_row(widths) + rows_for(legs, headings, widths) + last_lines(arrival_of(legs))
 }
 
 // A row for each leg, after one for the wait before it, if there is one.
-spec fn rows_for(legs: [Leg], widths: Widths) -> [u8] {
+spec fn rows_for(legs: [Leg], headings: HeadingCount, widths: Widths) -> [u8] {
   leg = legs.last() else return []
   earlier = legs[..legs.size - 1]
-  rows_for(earlier, widths) + wait_row(arrival_of(earlier), leg, widths) + leg_row(leg, widths)
+  rows_for(earlier, headings, widths)
+    + wait_row(arrival_of(earlier), leg, widths)
+    + leg_row(leg, headings, widths)
 }
 
 spec fn wait_row(since: Int, leg: Leg, widths: Widths) -> [u8] {
@@ -52,9 +61,9 @@ spec fn wait_row(since: Int, leg: Leg, widths: Widths) -> [u8] {
   times(since, leg.departure, widths) + "wait  " + spelled(leg.from) + "\n"
 }
 
-spec fn leg_row(leg: Leg, widths: Widths) -> [u8] {
+spec fn leg_row(leg: Leg, headings: HeadingCount, widths: Widths) -> [u8] {
   times(leg.departure, leg.arrival, widths)
-    + on_left(leg.heading.letters, 4)
+    + on_left(if headings == 8 { leg.heading.letters } else { leg.heading.digits }, 4)
     + on_left(spelled(leg.from), widths.from)
     + spelled(leg.to)
     + "\n"
@@ -86,9 +95,9 @@ spec fn on_right(field: [u8], width: Int) -> [u8] { blanks(width - field.size) +
 spec fn blanks(count: Int) -> [u8] { repeated_byte(' ', max(count, 0)) }
 
 // A route can have 100,000 lines, so this lines up its columns without making a table first.
-fn route_text(legs: [Leg], arrival: Minute) -> Text {
+fn route_text(legs: [Leg], arrival: Minute, headings: HeadingCount) -> Text {
   proved require arrival == arrival_of(legs)
-  claim any widths: Widths { result == listing(legs, widths) }
+  claim any widths: Widths { result == listing(legs, headings, widths) }
 
   widths = widths_for(legs)
   var lines = "minute  {spaces(widths.until - 5)}until  move  from{spaces(widths.from - 4)}  to\n"
@@ -96,10 +105,10 @@ fn route_text(legs: [Leg], arrival: Minute) -> Text {
   lines.reserve(legs.size * (20 + widths.until + 2 * widths.from) + 1000)
   for i, leg in legs {
     invariant now == arrival_of(legs[..i])
-    invariant lines == heading_row(widths) + rows_for(legs[..i], widths)
+    invariant lines == heading_row(widths) + rows_for(legs[..i], headings, widths)
 
     add_wait(edit lines, now, leg, widths)
-    add_leg(edit lines, leg, widths)
+    add_leg(edit lines, leg, headings, widths)
     now = leg.arrival
   }
 
@@ -123,12 +132,13 @@ inline fn add_wait(edit lines: Text, since: Minute, leg: Leg, widths: Widths) {
   }
 }
 
-inline fn add_leg(edit lines: Text, leg: Leg, widths: Widths) {
-  claim lines == old lines + leg_row(leg, widths)
+inline fn add_leg(edit lines: Text, leg: Leg, headings: HeadingCount, widths: Widths) {
+  claim lines == old lines + leg_row(leg, headings, widths)
 
   Leg { from, to, heading, .. } = leg
   add_times(edit lines, leg.departure, leg.arrival, widths)
-  lines.add("{heading.letters}{spaces(4 - heading.letters.size)}  {from.x},{from.y}")
+  move = if headings == 8 { heading.letters } else { heading.digits }
+  lines.add("{move}{spaces(4 - move.size)}  {from.x},{from.y}")
   lines.add("{spaces(widths.from - width_of(from))}  {to.x},{to.y}\n")
 }
 

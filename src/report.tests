@@ -6,7 +6,7 @@ test "the traffic table has a row for each thread, and their sum" {
     Traffic { expanded: 10, kept: 60, sent: 4, received: 6, full: 1, waits: 2 },
     Traffic { expanded: 5, kept: 10, sent: 6, received: 4, full: 0, waits: 3 },
   ]
-  expect text(Outcome { route: none, traffic }, has_traffic: true) == """
+  expect text(Outcome { route: none, traffic }, 8, has_traffic: true) == """
     no route reaches the goal before the forecast ends
 
     thread  expanded  kept  sent  received  full  waits
@@ -23,14 +23,16 @@ test "a search that made no candidates mailed none" {
   expect traffic_text([Traffic {}]).ends_with("\nmail: 0 of 0 candidates (0.0%)\n")
 }
 
-fn plain_route_text(legs: [Leg]) -> Text {
+fn plain_route_text(legs: [Leg], headings: HeadingCount) -> Text {
   var rows: List<List<Text>> = [["minute", "until", "move", "from", "to"]], now: u32 = 0
   for leg in legs {
     if leg.departure > now {
       rows.push(["{now}", "{leg.departure}", "wait", "{leg.from}"])
     }
 
-    rows.push(["{leg.departure}", "{leg.arrival}", leg.heading.letters, "{leg.from}", "{leg.to}"])
+    degrees = (leg.heading.course.units + 50) / 100
+    move: Text = if headings == 8 { leg.heading.letters } else { degrees.zero_pad(3) }
+    rows.push(["{leg.departure}", "{leg.arrival}", move, "{leg.from}", "{leg.to}"])
     now = leg.arrival
   }
 
@@ -40,6 +42,7 @@ fn plain_route_text(legs: [Leg]) -> Text {
 }
 
 test "a route's columns line up as a table's would" (seed: u32) {
+  headings: HeadingCount = each(8, 16, 32)
   var rng = random.new(seed), now: Minute = 0
   legs = List.filled_by(rng.below(5), _ => {
     departure = now + u32(rng.below(2) * rng.below(100))
@@ -48,13 +51,13 @@ test "a route's columns line up as a table's would" (seed: u32) {
     Leg {
       from: Cell { x: ends[0], y: ends[1] },
       to: Cell { x: ends[2], y: ends[3] },
-      heading: Heading.all[rng.below(8)],
+      heading: Heading.all[rng.below(headings)],
       departure,
       arrival: now,
     }
   })
 
-  expect route_text(legs, now) == plain_route_text(legs)
+  expect route_text(legs, now, headings) == plain_route_text(legs, headings)
 }
 
 test "the widest minutes and cells fit their columns" {
@@ -65,7 +68,7 @@ test "the widest minutes and cells fit their columns" {
     Leg { from: far, to: near, heading: :north, departure: 999_998, arrival: 999_999 },
   ]
 
-  expect route_text(legs, 999_999) == """
+  expect route_text(legs, 999_999, 8) == """
     minute   until  move  from         to
          0       1  SE    9,0          65534,65534
          1  999998  wait  65534,65534

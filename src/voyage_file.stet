@@ -1,5 +1,5 @@
 // Reads and writes a voyage as text. README.md describes the format.
-import ./chart { Cell, Chart, Side, max_side }
+import ./chart { Cell, Chart, HeadingCount, Side, max_side }
 import ./forecast { Count, Forecast, max_minutes }
 import ./ship { Hundredths, Knots, Miles, Ship, SpeedRow, Wind }
 import ./voyage { Voyage }
@@ -8,9 +8,12 @@ const chart_symbols = ascii_set(".#")
 
 pub data Mistake { line: Int, message: Text }
 
-pub fn parse(text: Str) -> Voyage {
+// The text doesn't say how many headings the ship steers.
+pub fn parse(text: Str, headings: HeadingCount = 8) -> Voyage {
+  claim if succeeds { result.ship.headings == headings }
+
   var reader = Reader(text)
-  ship = reader.ship()
+  ship = reader.ship(headings)
   cell_miles = reader.cell_miles()
   chart = reader.chart()
   start = reader.water_cell("start", chart)
@@ -65,7 +68,9 @@ pub type Reader { lines: List<Str>, pub readonly lines_read: Size = 0 }
 
 pub fn Reader.new(text: Str) -> Reader { Reader { lines: text.lines() } }
 
-pub fn Reader.ship(edit self) -> Ship {
+pub fn Reader.ship(edit self, headings: HeadingCount) -> Ship {
+  claim if succeeds { result.headings == headings }
+
   wind_limit = u8(@setting("wind-limit", 0, 255))
   winds = @after("winds").words().map(word => u8(@number(word, "a wind's knots", 0, 255)))
   if not ship.rises_from_zero(winds) { fail @mistake("the winds have to start at 0 and rise") }
@@ -84,7 +89,7 @@ pub fn Reader.ship(edit self) -> Ship {
     }
   }
 
-  Ship { wind_limit, winds, rows }
+  Ship { wind_limit, winds, rows, headings }
 }
 
 fn Reader.speed(self, word: Str) -> Knots {
