@@ -152,9 +152,7 @@ fn way_out(voyage: Voyage, limit: Minute, stays: Stays, stay: Stay, heading: Hea
 
   from = stay.cell
   to = Cell { x: try u16.of(Int(from.x) + heading.dx), y: try u16.of(Int(from.y) + heading.dy) }
-  if not heading.touches_only((x, y) => voyage.chart.is_water(Int(from.x) + x, Int(from.y) + y)) {
-    return none
-  }
+  if not voyage.chart.is_water(to.x, to.y) { return none }
 
   var now = stay.from
   while now < stay.until {
@@ -175,6 +173,9 @@ fn way_out(voyage: Voyage, limit: Minute, stays: Stays, stay: Stay, heading: Hea
     // The wind is steady for a period, so a later leg in this one adds nothing to the first.
     leg = first_leg(voyage, limit, from, to, heading, now)
     if leg is some(first) and stays.find(to, first.arrival) is none { return first }
+
+    // If it was land that ruled this leg out, it rules out all later ones too.
+    if leg is none and not voyage.is_afloat(from, heading) { return none }
     prove every later: Leg {
       if is_later_in_period(voyage, limit, later, from, heading, now)
           and are_sealed(voyage, limit, stays) {

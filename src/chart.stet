@@ -101,13 +101,9 @@ pub fn line_meets(dx: Step, dy: Step, x: Int, y: Int) -> Bool {
 
 // Whether this is true of each cell that a leg touches.
 pub inline fn Heading.touches_only(self, is_fine: fn(Step, Step) -> Bool) -> Bool {
-  for y in min(@dy, 0)..max(@dy, 0) + 1 {
-    for x in min(@dx, 0)..max(@dx, 0) + 1 {
-      if @touches(x, y) and not is_fine(x, y) { return false }
-    }
+  every y in min(@dy, 0)..=max(@dy, 0) {
+    every x in min(@dx, 0)..=max(@dx, 0) { not @touches(x, y) or is_fine(x, y) }
   }
-
-  true
 }
 
 pub const patch_side = 64

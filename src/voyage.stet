@@ -83,6 +83,13 @@ pub fn Voyage.stays_open(self, x: Int, y: Int, first: Minute, last: Minute) -> B
   true
 }
 
+// Whether each cell that a leg touches is water.
+pub fn Voyage.is_afloat(self, from: Cell, heading: Heading) -> Bool {
+  claim result or every minute: Int { not @is_clear(from, heading, minute) }
+
+  heading.touches_only((x, y) => @chart.is_water(Int(from.x) + x, Int(from.y) + y))
+}
+
 // Whether it may be in each cell that a leg touches, at every minute from `first` to `last`.
 pub fn Voyage.stays_clear(self, from: Cell, heading: Heading, first: Minute, last: Minute) -> Bool {
   require first <= last
