@@ -6,7 +6,7 @@
 import parallel
 import ./chart { Cell, Heading }
 import ./forecast { Minute }
-import ./route { Leg, Route, arrival_of, is_fair_leg, is_route }
+import ./route { Leg, Route, arrival_of, ends_in_time, has_more_headings, is_fair_leg, is_route }
 import ./spells { Spell, Spells }
 import ./voyage { Voyage }
 
@@ -19,8 +19,22 @@ pub spec fn is_best(voyage: Voyage, route: Route?) -> Bool {
   }
 }
 
+// With more headings, the best route is never later, and there is one if there was with fewer.
+pub proof fn is_never_worse(few: Voyage, many: Voyage, found: Route, best: Route?) {
+  require has_more_headings(few, many), is_route(few, found.legs), is_best(many, best)
+  claim best is some(better) and arrival_of(better.legs) <= arrival_of(found.legs)
+
+  route.stays_fair(few, many, found.legs)
+}
+
 pub fn confirms(voyage: Voyage, route: Route?) -> Bool {
   claim if result { is_best(voyage, route) }
+
+  prove every legs: List<Leg> {
+    if is_route(voyage, legs) { arrival_of(legs) < voyage.forecast.end() }
+  } by {
+    if is_route(voyage, legs) { ends_in_time(voyage, legs) }
+  }
 
   none_arrives_before(voyage, route?.arrival() else voyage.forecast.end())
 }
@@ -230,6 +244,8 @@ fn first_leg(
         and every minute in now..=later.arrival { voyage.is_clear(from, heading, minute) }
     }
   } by {
+    prove voyage.is_clear(from, heading, later.departure)
+    prove voyage.is_harmless(from.x, from.y, later.departure)
     prove every minute in now..=later.departure {
       minute / voyage.forecast.period_minutes == later.departure / voyage.forecast.period_minutes
     }

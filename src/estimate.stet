@@ -19,9 +19,20 @@ pub fn Estimate.new(goal: Cell, fastest: [Minute]) -> Estimate {
 
   // Diagonals and leaps can zigzag along a row, and two sides can replace a diagonal.
   var side = Int(max_minutes)
-  for i, minutes in fastest { side = min(side, minutes / Heading.all[i].reach()) }
+  for i, minutes in fastest {
+    invariant 0 <= side <= max_minutes
+    invariant every done in 0..i { Heading.all[done].reach() * side <= fastest[done] }
+
+    side = min(side, minutes / Heading.all[i].reach())
+  }
+
   var extra = side
   for i, minutes in fastest {
+    invariant 0 <= extra <= side
+    invariant every done in 0..i {
+      Heading.all[done].reach() * side + Heading.all[done].drift() * extra <= fastest[done]
+    }
+
     heading = Heading.all[i]
     if heading.is_diagonal() {
       extra = min(extra, (minutes - heading.reach() * side) / heading.drift())
@@ -50,4 +61,11 @@ pub inline fn Estimate.minutes_from(self, cell: Cell) -> Int {
 pub proof fn is_consistent(estimate: Estimate, from: Cell, heading: Heading, to: Cell) {
   require to.x - from.x == heading.dx, to.y - from.y == heading.dy
   claim estimate.minutes_from(from) - estimate.minutes_from(to) <= estimate.minutes_for(heading)
+}
+
+// A cell that's no further from the goal along either axis has no higher an estimate.
+pub proof fn is_lower_nearer(estimate: Estimate, near: Cell, other: Cell) {
+  require (Int(near.x) - estimate.goal.x).abs() <= (Int(other.x) - estimate.goal.x).abs()
+  require (Int(near.y) - estimate.goal.y).abs() <= (Int(other.y) - estimate.goal.y).abs()
+  claim estimate.minutes_from(near) <= estimate.minutes_from(other)
 }

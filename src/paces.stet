@@ -105,8 +105,12 @@ pub spec fn Paces.has_legs(self, number: Int, voyage: Voyage, wind: Wind) -> Boo
 
 spec fn are_legs_in(legs: Legs, voyage: Voyage, wind: Wind) -> Bool {
   every heading: Heading {
-    legs[Int(heading)] == min(voyage.minutes_in(wind, heading) else never_minute, never_minute)
+    legs[Int(heading)] == minutes_or_never(voyage, wind, heading)
   }
+}
+
+spec fn minutes_or_never(voyage: Voyage, wind: Wind, heading: Heading) -> Int {
+  min(voyage.minutes_in(wind, heading) else never_minute, never_minute)
 }
 
 spec fn are_kinds_for(kinds: WindKinds, voyage: Voyage) -> Bool {
@@ -208,7 +212,12 @@ fn legs_in(voyage: Voyage, wind: Wind) -> Legs {
   claim are_legs_in(result, voyage, wind)
 
   var legs: Legs = [never_minute; 32]
-  for heading in voyage.ship.all_headings() {
+  for i, heading in voyage.ship.all_headings() {
+    invariant every other: Heading {
+      legs[Int(other)]
+        == if Int(other) < i { minutes_or_never(voyage, wind, other) } else { never_minute }
+    }
+
     speed = voyage.ship.speed(heading.course, wind)
     if ship.minutes_to_cross(voyage.cell_miles, heading, speed) is some(minutes) {
       legs[Int(heading)] = u32(min(minutes, never_minute))

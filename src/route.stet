@@ -3,6 +3,7 @@
 import parallel
 import ./chart { Cell, Heading }
 import ./forecast { Minute }
+import ./ship { Wind }
 import ./voyage { Voyage }
 
 // A straight move from one cell's center to another's. Between two legs, the ship waits where it
@@ -91,4 +92,73 @@ fn can_sail(voyage: Voyage, cell: Cell, since: Minute, leg: Leg) -> Bool {
     and voyage.stays_open(from.x, from.y, since, departure)
     and voyage.stays_clear(from, heading, departure, arrival)
     and voyage.leg_minutes(from, heading, departure) == Int(arrival) - departure
+}
+
+// A route arrives before the forecast ends.
+pub proof fn ends_in_time(voyage: Voyage, legs: [Leg]) {
+  require is_route(voyage, legs)
+  claim arrival_of(legs) < voyage.forecast.periods * voyage.forecast.period_minutes
+
+  if legs.last() is some(leg) {
+    prove is_fair_leg(voyage, leg)
+    prove voyage.is_clear(leg.from, leg.heading, leg.arrival)
+  }
+}
+
+// The two voyages are the same, except that the second's ship may have more headings. Each may
+// store its winds in its own way.
+pub spec fn has_more_headings(few: Voyage, many: Voyage) -> Bool {
+  few.ship.headings <= many.ship.headings
+    and few.ship.wind_limit == many.ship.wind_limit
+    and identical(few.ship.winds, many.ship.winds)
+    and identical(few.ship.rows, many.ship.rows)
+    and identical(few.chart, many.chart)
+    and few.cell_miles == many.cell_miles
+    and few.start == many.start
+    and few.goal == many.goal
+    and few.forecast.zone_cells == many.forecast.zone_cells
+    and few.forecast.period_minutes == many.forecast.period_minutes
+    and few.forecast.periods == many.forecast.periods
+    and few.forecast.winds.given() == many.forecast.winds.given()
+}
+
+// More headings never lose a route.
+pub proof fn stays_fair(few: Voyage, many: Voyage, legs: [Leg]) {
+  require has_more_headings(few, many), is_route(few, legs)
+  claim is_route(many, legs)
+
+  prove every x: Int {
+    every y: Int {
+      every minute: Int {
+        few.is_harmless(x, y, minute) == many.is_harmless(x, y, minute)
+      }
+    }
+  }
+
+  prove every leg in legs { is_fair_leg(many, leg) } by { leg_stays_fair(few, many, leg) }
+}
+
+proof fn leg_stays_fair(few: Voyage, many: Voyage, leg: Leg) {
+  require has_more_headings(few, many), is_fair_leg(few, leg)
+  claim is_fair_leg(many, leg)
+
+  prove every x: Int {
+    every y: Int {
+      every minute: Int {
+        few.is_harmless(x, y, minute) == many.is_harmless(x, y, minute)
+      }
+    }
+  }
+
+  prove every minute in leg.departure..=leg.arrival {
+    many.is_clear(leg.from, leg.heading, minute)
+  } by {
+    prove few.is_clear(leg.from, leg.heading, minute)
+    unfold few.is_clear(leg.from, leg.heading, minute)
+    unfold many.is_clear(leg.from, leg.heading, minute)
+  }
+
+  prove every wind: Wind {
+    few.ship.speed(leg.heading.course, wind) == many.ship.speed(leg.heading.course, wind)
+  }
 }

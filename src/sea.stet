@@ -76,10 +76,20 @@ pub inline fn Sea.minutes_from(self, area: Area) -> Int {
   }
 
   goal = @voyage.goal
-  @estimate.minutes_from(Cell {
+  nearest = Cell {
     x: u16(Int(goal.x).clamp(area.left, area.left + area.width - 1)),
     y: u16(Int(goal.y).clamp(area.top, area.top + area.height - 1)),
-  })
+  }
+
+  prove every cell: Cell {
+    if area.has(cell) {
+      @estimate.minutes_from(nearest) <= @estimate.minutes_from(cell)
+    }
+  } by {
+    if area.has(cell) { estimate.is_lower_nearer(@estimate, nearest, cell) }
+  }
+
+  @estimate.minutes_from(nearest)
 }
 
 // The first minute of some candidates on an edge, and their key. `line` has one for each of the

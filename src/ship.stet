@@ -29,6 +29,7 @@ pub fn Ship.steers(self, heading: Heading) -> Bool { Int(heading) < @headings }
 
 pub fn Ship.all_headings(self) -> [Heading] {
   claim every heading: Heading { result.has(heading) == @steers(heading) }
+  claim result.size == @headings and every i, heading in result { Int(heading) == i }
 
   Heading.all[..@headings]
 }
@@ -114,10 +115,8 @@ pub fn minutes_to_cross(side: Miles, heading: Heading, speed: Knots) -> Int? {
 
   // The time is rounded up to a whole minute, and no further.
   claim (result is none) == (speed == 0)
-  claim if result is some(minutes) {
-    minutes >= 1
-      and covers(minutes, speed, side, heading)
-      and not covers(minutes - 1, speed, side, heading)
+  claim if result is some(time) {
+    time >= 1 and covers(time, speed, side, heading) and not covers(time - 1, speed, side, heading)
   }
 
   if speed == 0 { return none }
@@ -128,5 +127,18 @@ pub fn minutes_to_cross(side: Miles, heading: Heading, speed: Knots) -> Int? {
     straight
   }
 
-  distance.ceil_div(speed.units)
+  spec squared = straight * straight * heading.squared_length()
+  prove distance >= 1 and (distance - 1) * (distance - 1) < squared <= distance * distance by {
+    cases heading
+  }
+
+  minutes = distance.ceil_div(speed.units)
+  proof squares_rise((minutes - 1) * speed.units, distance - 1)
+  proof squares_rise(distance, minutes * speed.units)
+  minutes
+}
+
+proof fn squares_rise(low: Int, high: Int) {
+  require 0 <= low <= high
+  claim low * low <= high * high
 }

@@ -1,5 +1,5 @@
 // The problem to solve, and its rules in their plainest form.
-import ./chart { Cell, Chart, Heading, Step }
+import ./chart { Cell, Chart, Heading }
 import ./forecast { Forecast, Minute }
 import ./ship { Miles, Ship, Wind }
 
@@ -35,8 +35,17 @@ pub spec fn Voyage.is_harmless(self, x: Int, y: Int, minute: Int) -> Bool {
 
 // That's so of each cell that a leg touches.
 pub spec fn Voyage.is_clear(self, from: Cell, heading: Heading, minute: Int) -> Bool {
-  every x: Step {
-    every y: Step {
+  opaque
+
+  claim if result {
+    @is_harmless(from.x, from.y, minute)
+      and @is_harmless(from.x + heading.dx, from.y + heading.dy, minute)
+  } by {
+    prove heading.touches(0, 0) and heading.touches(heading.dx, heading.dy)
+  }
+
+  every y in min(heading.dy, 0)..=max(heading.dy, 0) {
+    every x in min(heading.dx, 0)..=max(heading.dx, 0) {
       if heading.touches(x, y) { @is_harmless(from.x + x, from.y + y, minute) }
     }
   }
@@ -95,7 +104,18 @@ pub fn Voyage.stays_clear(self, from: Cell, heading: Heading, first: Minute, las
   require first <= last
   claim result == every minute in first..=last { @is_clear(from, heading, minute) }
 
-  heading.touches_only((x, y) => @stays_open(Int(from.x) + x, Int(from.y) + y, first, last))
+  is_clear =
+    heading.touches_only((x, y) => @stays_open(Int(from.x) + x, Int(from.y) + y, first, last))
+  prove every minute in first..=last { not is_clear or @is_clear(from, heading, minute) } by {
+    unfold @is_clear(from, heading, minute)
+    prove every y in min(heading.dy, 0)..=max(heading.dy, 0) {
+      every x in min(heading.dx, 0)..=max(heading.dx, 0) {
+        if is_clear and heading.touches(x, y) { @is_harmless(from.x + x, from.y + y, minute) }
+      }
+    }
+  }
+
+  is_clear
 }
 
 // How long a leg takes, or none if the ship can't sail that way in this wind.
