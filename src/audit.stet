@@ -186,10 +186,16 @@ fn way_out(voyage: Voyage, limit: Minute, stays: Stays, stay: Stay, heading: Hea
 
     // The wind is steady for a period, so a later leg in this one adds nothing to the first.
     leg = first_leg(voyage, limit, from, to, heading, now)
-    if leg is some(first) and stays.find(to, first.arrival) is none { return first }
 
-    // If it was land that ruled this leg out, it rules out all later ones too.
-    if leg is none and not voyage.is_afloat(from, heading) { return none }
+    // Most legs end in a stay, which is far quicker to see than whether they're safe.
+    is_covered = leg is some(first) and stays.find(to, first.arrival) is not none
+    if not is_covered {
+      if leg is some(first) and voyage.stays_clear(from, heading, now, first.arrival) { return leg }
+
+      // Land would rule out all of the later legs too.
+      if not voyage.is_afloat(from, heading) { return none }
+    }
+
     prove every later: Leg {
       if is_later_in_period(voyage, limit, later, from, heading, now)
           and are_sealed(voyage, limit, stays) {
@@ -219,7 +225,7 @@ spec fn is_later_in_period(
     and is_fair_leg(voyage, leg)
 }
 
-// The leg that leaves now, if the ship can sail it and end it before the limit.
+// The leg that leaves now, if the wind lets the ship end it before the limit. It may not be safe.
 fn first_leg(
   voyage: Voyage,
   limit: Minute,
@@ -233,6 +239,7 @@ fn first_leg(
     if is_later_in_period(voyage, limit, later, from, heading, now) {
       result is some(first)
         and first.arrival <= later.arrival
+        and (every minute in now..=first.arrival { voyage.is_clear(from, heading, minute) })
         and every minute in first.arrival..=later.arrival { voyage.is_harmless(to.x, to.y, minute) }
     }
   }
@@ -253,9 +260,7 @@ fn first_leg(
 
   end = now + try voyage.leg_minutes(from, heading, now)
   if end >= limit { return none }
-  arrival = u32(end)
-  is_clear = voyage.stays_clear(from, heading, now, arrival)
-  if is_clear { Leg { from, to, heading, departure: now, arrival } } else { none }
+  Leg { from, to, heading, departure: now, arrival: u32(end) }
 }
 
 // A route that ends before the limit is in one of the stays after each of its legs.
