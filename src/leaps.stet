@@ -85,13 +85,18 @@ pub simd fn LeapFlood.run(
 
 // A cell's earliest minute from `task.from` on, if it's on a rim or the task `keeps_all`.
 pub inline fn LeapFlood.minute_at(self, cell: Cell) -> Minute {
-  @minutes[margin + cell.y - @area.top][margin + cell.x - @area.left]
+  (x, y) = @position_of(cell)
+  @minutes[y][x]
 }
 
 // Whether a leg from one of the block's cells touches no land.
 pub inline fn LeapFlood.is_clear(self, from: Cell, heading: Heading) -> Bool {
-  clear = @clear_headings(margin + from.x - @area.left, margin + from.y - @area.top)
-  (clear >> Int(heading)) & 1 != 0
+  (x, y) = @position_of(from)
+  (@clear_headings(x, y) >> Int(heading)) & 1 != 0
+}
+
+inline fn LeapFlood.position_of(self, cell: Cell) -> (Inside, Inside) {
+  (margin + Int(cell.x) - @area.left, margin + Int(cell.y) - @area.top)
 }
 
 // This many of the 32 headings lead out across an edge.
@@ -148,9 +153,9 @@ inline fn LeapFlood.begin(edit self, sea: Sea, task: Task, rims: Rims) {
     }
   })
 
-  start = sea.voyage.start
   if task.has_start {
-    @minutes[margin + start.y - area.top][margin + start.x - area.left] = 0
+    (x, y) = @position_of(sea.voyage.start)
+    @minutes[y][x] = 0
   }
 
   for y in margin..margin + area.height {

@@ -1,9 +1,11 @@
 import ./audit
 import ./chart { HeadingCount }
+import ./forecast { Forecast }
 import ./plain { Step }
 import ./samples {
-  as_read, drawn, packed, random_ocean, random_strait, random_voyage, steered, veered,
+  as_read, cell, drawn, packed, random_ocean, random_strait, random_voyage, steered, veered,
 }
+import ./ship { Wind }
 
 const one_thread = Tuning { threads: 1, tile_cells: 100, mailbox_capacity: 1 }
 
@@ -182,4 +184,25 @@ test "in whatever order the threads run, their leaps make the plain search's rou
   tuning = Tuning { threads: 3, tile_cells: 1, mailbox_capacity: 1, batch_size: 2 }
   outcome = simulate(only: [], () => find_route(voyage, tuning))
   expect steps_of(outcome.route) == plain.route(voyage)
+}
+
+test "a leap can begin or end in the last cells of the widest and the tallest chart" {
+  small = steered(drawn([".."], ["WW"]), 32)
+  (width, height) = each((max_side, 2), (2, max_side))
+  ends = [cell(width - 1, height - 1), cell(max(width - 4, 0), max(height - 4, 0))]
+  first = each(0, 1)
+  voyage = Voyage {
+    ..small,
+    chart: Chart.of_cells(width, height, List.filled(width * height, true)),
+    forecast: Forecast {
+      ..small.forecast,
+      zone_cells: max_side,
+      columns: 1,
+      winds: :listed([Wind { from: 45, knots: 20 }]),
+    },
+    start: ends[first],
+    goal: ends[1 - first],
+  }
+
+  expect find_route(voyage, one_thread).route?.arrival() == 32
 }

@@ -15,6 +15,13 @@ voyage() {
 }
 
 for size in "65535 3" "3 65535"; do
-  voyage $size | "$PROGRAM" route --threads 4 > out
+  voyage $size > sea
+  cat sea | "$PROGRAM" route --threads 4 > out
   grep -qx 'arrival: minute 65536 (1092 h 16 min)' out || { tail -n 12 out; exit 1; }
+
+  # Any leg that changes lanes costs a minute extra, and only 32 headings can change two at once.
+  "$PROGRAM" route sea --headings 16 > out
+  grep -qx 'arrival: minute 65536 (1092 h 16 min)' out || { tail -n 12 out; exit 1; }
+  "$PROGRAM" route sea --headings 32 > out
+  grep -qx 'arrival: minute 65535 (1092 h 15 min)' out || { tail -n 12 out; exit 1; }
 done
