@@ -9,20 +9,29 @@ answer() {
   sed '/^thread/,$d' out
 }
 
+never=1000000
 routes=0
 refusals=0
 for seed in $(seq "${FIRST_SEED:-1}" "${LAST_SEED:-120}"); do
   awk -v seed="$seed" -f "$(dirname "$0")/random_voyage.awk" > sea
-  answer sea --verify > verified
-  if grep -q '^arrival' verified; then routes=$((routes + 1)); else refusals=$((refusals + 1)); fi
 
   # An indented chart goes to the plain reader, which packs no winds.
   sed 's/^[.#]/ &/' sea > indented
-  answer indented --threads $((2 + seed % 3)) --tile $((2 + seed % 97)) --mailbox $((1 + seed % 70)) > other
-  cmp verified other || { echo "seed $seed: the routes differ"; exit 1; }
+  sharing="--threads $((2 + seed % 3)) --tile $((2 + seed % 97)) --mailbox $((1 + seed % 70))"
+  best=$never
+  for headings in 8 16 32; do
+    answer sea --headings $headings --verify > verified
+    answer indented --headings $headings $sharing > other
+    cmp verified other || { echo "seed $seed: the routes on $headings headings differ"; exit 1; }
+
+    arrival=$(awk '$1 == "arrival:" { print $3 }' verified)
+    [ "${arrival:-$never}" -le "$best" ] || { echo "seed $seed: $headings headings are worse"; exit 1; }
+    best=${arrival:-$never}
+    if [ -n "$arrival" ]; then routes=$((routes + 1)); else refusals=$((refusals + 1)); fi
+  done
 done
 
-[ "$routes" -gt 20 ] && [ "$refusals" -gt 20 ] || { echo "only $routes and $refusals"; exit 1; }
+[ "$routes" -gt 60 ] && [ "$refusals" -gt 60 ] || { echo "only $routes and $refusals"; exit 1; }
 
 # An ocean of 750,000 cells, and the same with a forecast that ends too soon.
 seed=invented
@@ -31,3 +40,4 @@ answer sea --verify | grep -q '^arrival'
 sed '/^minute 18000$/,$d' sea > short
 echo end >> short
 answer short --verify | grep -q '^no route'
+answer sea --headings 32 --verify | grep -q '^arrival'

@@ -82,3 +82,19 @@ for chart in pond bay channel; do
     done
   done
 done
+
+# The same holds with leaps, though each spell then costs more.
+for chart in pond bay channel; do
+  for weather in steady gusts gales; do
+    case "$chart $weather" in
+      "channel gales") periods=500 ;;
+      "bay gales") periods=20000 ;;
+      *) periods=100000 ;;
+    esac
+
+    voyage $chart $weather $periods
+    answer --headings 32 --threads 1 > expected
+    answer --headings 32 --threads 2 --tile 62 --mailbox 62 > found
+    cmp expected found || { echo "$about: 32 headings give two answers"; exit 1; }
+  done
+done

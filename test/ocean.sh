@@ -21,3 +21,7 @@ expect_route pipe
 # An indented row leaves the chart to the plain reader.
 sed '100s/^/ /' sea > indented
 expect_route indented
+
+# slow/ocean.sh confirms that no route on 32 headings is earlier than this one.
+"$PROGRAM" route sea --headings 32 --no-traffic > out
+[ "$(cksum < out)" = "3745333126 170721" ] || { tail -n 12 out; exit 1; }
