@@ -20,7 +20,6 @@ pub fn Estimate.new(goal: Cell, fastest: [Minute]) -> Estimate {
   // Diagonals and leaps can zigzag along a row, and two sides can replace a diagonal.
   var side = Int(max_minutes)
   for i, minutes in fastest {
-    invariant 0 <= side <= max_minutes
     invariant every done in 0..i { Heading.all[done].reach() * side <= fastest[done] }
 
     side = min(side, minutes / Heading.all[i].reach())
@@ -28,7 +27,6 @@ pub fn Estimate.new(goal: Cell, fastest: [Minute]) -> Estimate {
 
   var extra = side
   for i, minutes in fastest {
-    invariant 0 <= extra <= side
     invariant every done in 0..i {
       Heading.all[done].reach() * side + Heading.all[done].drift() * extra <= fastest[done]
     }

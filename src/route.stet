@@ -3,7 +3,6 @@
 import parallel
 import ./chart { Cell, Heading }
 import ./forecast { Minute }
-import ./ship { Wind }
 import ./voyage { Voyage }
 
 // A straight move from one cell's center to another's. Between two legs, the ship waits where it
@@ -99,10 +98,7 @@ pub proof fn ends_in_time(voyage: Voyage, legs: [Leg]) {
   require is_route(voyage, legs)
   claim arrival_of(legs) < voyage.forecast.periods * voyage.forecast.period_minutes
 
-  if legs.last() is some(leg) {
-    prove is_fair_leg(voyage, leg)
-    prove voyage.is_clear(leg.from, leg.heading, leg.arrival)
-  }
+  if legs.last() is some(leg) { prove voyage.is_clear(leg.from, leg.heading, leg.arrival) }
 }
 
 // The two voyages are the same, except that the second's ship may have more headings. Each may
@@ -155,10 +151,5 @@ proof fn leg_stays_fair(few: Voyage, many: Voyage, leg: Leg) {
   } by {
     prove few.is_clear(leg.from, leg.heading, minute)
     unfold few.is_clear(leg.from, leg.heading, minute)
-    unfold many.is_clear(leg.from, leg.heading, minute)
-  }
-
-  prove every wind: Wind {
-    few.ship.speed(leg.heading.course, wind) == many.ship.speed(leg.heading.course, wind)
   }
 }

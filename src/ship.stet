@@ -128,13 +128,10 @@ pub fn minutes_to_cross(side: Miles, heading: Heading, speed: Knots) -> Int? {
   }
 
   spec squared = straight * straight * heading.squared_length()
-  prove distance >= 1 and (distance - 1) * (distance - 1) < squared <= distance * distance by {
-    cases heading
-  }
+  prove distance >= 1 and (distance - 1) * (distance - 1) < squared <= distance * distance
 
   minutes = distance.ceil_div(speed.units)
   proof squares_rise((minutes - 1) * speed.units, distance - 1)
-  proof squares_rise(distance, minutes * speed.units)
   minutes
 }
 

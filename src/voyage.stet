@@ -108,11 +108,6 @@ pub fn Voyage.stays_clear(self, from: Cell, heading: Heading, first: Minute, las
     heading.touches_only((x, y) => @stays_open(Int(from.x) + x, Int(from.y) + y, first, last))
   prove every minute in first..=last { not is_clear or @is_clear(from, heading, minute) } by {
     unfold @is_clear(from, heading, minute)
-    prove every y in min(heading.dy, 0)..=max(heading.dy, 0) {
-      every x in min(heading.dx, 0)..=max(heading.dx, 0) {
-        if is_clear and heading.touches(x, y) { @is_harmless(from.x + x, from.y + y, minute) }
-      }
-    }
   }
 
   is_clear
