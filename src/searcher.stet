@@ -243,7 +243,7 @@ inline fn Searcher.leave_by_corner(
 }
 
 // `line` has a candidate for each of the bits in `cells`.
-simd fn Searcher.deliver(
+inline fn Searcher.deliver(
   edit self,
   sea: Sea,
   owner: Thread,
@@ -253,7 +253,6 @@ simd fn Searcher.deliver(
   line: Line,
   cells: u64,
 ) {
-  simd512.enable()
   if owner == @me {
     @traffic.kept += cells.count_ones()
     return @keep(sea, place, page, rim, line, cells)
