@@ -1,17 +1,27 @@
 # Notes
 
 ## Open questions
-None.
+- **Is a ship that waits for its berth sheltered from the weather?** The ticket says that an early ship
+  sails today's route and then waits at the goal. But a gale may reach the goal, or the forecast may
+  end, by the minute of `--berth`, and that wait would then break rule 2. Rule 2 was kept, so on just
+  those voyages:
+  - If a gale comes, the ship stays away from the goal, or leaves it, and comes in once the gale is
+    over. That can be later than the berth is free, and there is no route if it can't be done. This
+    goes for a ship that starts at its goal too.
+  - If the forecast ends at or before that minute, there is no route. So `--berth 1000000` is accepted,
+    but never has one.
 
 ## Rules that always hold
-1. The arrival is the earliest that the chosen headings allow, to the minute, on any number of threads.
-2. The route never touches land, or a cell while its weather is forbidden.
+1. The arrival is never before the berth is free. From then on, it's the earliest that the chosen
+   headings allow, to the minute, on any number of threads.
+2. The route never touches land, or a cell while its weather is forbidden, even as it waits for the berth.
 3. The ship can sail the route: each leg is on one of the chosen headings, and takes as long as its
    speed table says in the forecast's real wind.
 4. The search never ends while a candidate is still in the mail, and no mail is lost.
 5. A mailbox never holds more than its limit, and full mailboxes never stop the search for good.
 6. Every position and time belongs to exactly one thread, and neighboring cells mostly to the same one.
 7. More headings never give a later arrival, and never lose a route that fewer would find.
+8. `--threads`, `--tile`, `--mailbox` and `--verify` never change the route.
 
 ## Other rules
 - The ship may wait for any whole number of minutes, in any cell whose weather is allowed.
@@ -27,13 +37,17 @@ None.
 - The angle to the wind is from the true course, unrounded. One cell east and two north is about 26.57
   degrees, so a wind from 342 is 44.57 off the bow, and hasn't reached a row for 45.
 - A leg's exact time over its true length is rounded up to a minute, once.
-- Only a run with `--verify` checks that its arrival is the earliest, for the headings that it was given.
+- Only a run with `--verify` checks that its arrival is the earliest, for the headings and the berth
+  that it was given.
 - A start or a goal on land is bad input. A start in forbidden weather at minute 0 has no route.
 - A file that changes while it's read is read again, and is bad input if it keeps changing. A change
   shows in the file's size and time, so writing over old bytes can go unseen if it was already under
   way. Emptying the file first, or renaming a new one over it, is safe.
-- A ship that starts at its goal arrives at minute 0.
-- The voyage is over on arrival, so later weather at the goal doesn't matter.
+- The arrival is the first minute, from `--berth` on, at which the ship can be at the goal. The voyage is
+  then over, so later weather at the goal doesn't matter.
+- The ship reaches the goal as early as it can stay there until the berth is free. If that leaves a
+  wait, it's the route's last line.
+- A ship that starts at its goal, and can stay there until the berth is free, sails no leg.
 - The traffic is printed even if there is no route, unless `--no-traffic` is given.
 - Of several equally early routes, the same one is always printed. Going back from the goal, it takes
   the first heading that fits, with all of the chosen headings taken clockwise from north.
