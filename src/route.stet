@@ -13,12 +13,14 @@ pub spec fn Leg.is_step(self) -> Bool {
   @to.x - @from.x == @heading.dx and @to.y - @from.y == @heading.dy
 }
 
-// Only `Route.checked` makes one.
-pub type Route { pub readonly legs: List<Leg> }
+// After its legs, the ship waits at `goal` if the minute `berth` is still to come. Only
+// `Route.checked` makes one.
+pub type Route { pub readonly legs: List<Leg>, pub readonly goal: Cell, pub readonly berth: Minute }
 
-// Returns none unless the ship can safely sail these legs from the start to the goal.
+// Returns none unless the ship can safely sail these legs from the start to the goal, and stay
+// there until its berth is free.
 pub fn Route.checked(voyage: Voyage, take legs: List<Leg>) -> Route? {
-  claim if result is some(route) { route.legs == old legs }
+  claim if result is some(route) { route.legs == old legs and route.is_fair(voyage) }
   claim (result is not none) == is_route(voyage, old legs)
 
   if not voyage.is_open(voyage.start.x, voyage.start.y, 0) { return none }
@@ -28,19 +30,36 @@ pub fn Route.checked(voyage: Voyage, take legs: List<Leg>) -> Route? {
 
   if verdicts.has(false) { return none }
   if cell_after(voyage, legs, legs.size) != voyage.goal { return none }
-  Route { legs }
+  if not voyage.can_await_berth(minute_after(legs, legs.size)) { return none }
+  Route { legs, goal: voyage.goal, berth: voyage.berth }
 }
 
+pub spec fn Route.is_fair(self, voyage: Voyage) -> Bool {
+  is_route(voyage, @legs) and @goal == voyage.goal and @berth == voyage.berth
+}
+
+// When the ship reaches the goal, to stay.
 pub fn Route.arrival(self) -> Minute {
   claim result == arrival_of(@legs)
 
   minute_after(@legs, @legs.size)
 }
 
+// When it takes its berth, and the voyage is over. This is the arrival that's printed.
+pub fn Route.end(self) -> Minute {
+  claim result == max(arrival_of(@legs), @berth)
+
+  max(@arrival(), @berth)
+}
+
 pub spec fn arrival_of(legs: [Leg]) -> Int { legs.last()?.arrival else 0 }
 
-// The legs join up, from the start to the goal, and each keeps the rules.
 pub spec fn is_route(voyage: Voyage, legs: [Leg]) -> Bool {
+  reaches_goal(voyage, legs) and voyage.is_fair_stay(arrival_of(legs))
+}
+
+// The legs join up, from the start to the goal, and each keeps the rules.
+pub spec fn reaches_goal(voyage: Voyage, legs: [Leg]) -> Bool {
   voyage.is_harmless(voyage.start.x, voyage.start.y, 0)
     and (legs.last()?.to else voyage.start) == voyage.goal
     and every i, leg in legs {
@@ -112,6 +131,7 @@ pub spec fn has_more_headings(few: Voyage, many: Voyage) -> Bool {
     and few.cell_miles == many.cell_miles
     and few.start == many.start
     and few.goal == many.goal
+    and few.berth == many.berth
     and few.forecast.zone_cells == many.forecast.zone_cells
     and few.forecast.period_minutes == many.forecast.period_minutes
     and few.forecast.periods == many.forecast.periods

@@ -1,5 +1,5 @@
 import ./chart { HeadingCount }
-import ./samples { cell, drawn, packed, steered }
+import ./samples { berthed, cell, drawn, packed, steered }
 
 fn leg(x: Int, y: Int, heading: Heading, departure: Minute, arrival: Minute) -> Leg {
   Leg { from: cell(x, y), to: cell(x + heading.dx, y + heading.dy), heading, departure, arrival }
@@ -48,6 +48,23 @@ test "a leg can't begin until a gale has left the next cell" {
 
 test "the ship can't wait through a gale" {
   expect not passes([".."], ["ww", "!w", "ww"], [leg(0, 0, :east, 120, 140)])
+}
+
+fn end_with_berth(periods: [Str], berth: Int) -> Minute? {
+  Route.checked(berthed(drawn([".."], periods), berth), [leg(0, 0, :east, 0, 20)])?.end()
+}
+
+test "the voyage ends when the ship is at the goal and its berth is free" {
+  expect end_with_berth(["ww"], each(0, 19, 20)) == 20
+  expect end_with_berth(["ww"], 21) == 21
+  expect end_with_berth(["ww", "!w"], 119) == 119
+}
+
+test "the ship can't wait for its berth through a gale, into one, or past the forecast's end" {
+  expect end_with_berth(["ww", "w!", "ww"], 59) == 59
+  expect end_with_berth(["ww", "w!", "ww"], each(60, 119, 120, 179)) is none
+  expect end_with_berth(["ww"], each(60, 1_000_000)) is none
+  expect Route.checked(berthed(drawn(["."], ["w", "!", "w"]), 120), []) is none
 }
 
 test "a diagonal can't cut the corner of land or of a gale" {

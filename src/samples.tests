@@ -51,6 +51,9 @@ pub fn steered(voyage: Voyage, headings: HeadingCount) -> Voyage {
   Voyage { ..voyage, ship: Ship { ..voyage.ship, headings } }
 }
 
+// The same voyage, with a berth that's free from this minute on.
+pub fn berthed(voyage: Voyage, berth: Int) -> Voyage { Voyage { ..voyage, berth: u32(berth) } }
+
 // The same voyage, with each wind turned by a few degrees.
 pub fn veered(voyage: Voyage, seed: Int) -> Voyage {
   var rng = random.new(seed)

@@ -11,6 +11,7 @@ pub data Voyage {
   forecast: Forecast,
   start: Cell,
   goal: Cell,
+  berth: Minute = 0,  // the berth at the goal is free from this minute on
 }
   where forecast.columns == chart.width.ceil_div(forecast.zone_cells),
     forecast.rows == chart.height.ceil_div(forecast.zone_cells),
@@ -90,6 +91,17 @@ pub fn Voyage.stays_open(self, x: Int, y: Int, first: Minute, last: Minute) -> B
   }
 
   true
+}
+
+// A ship that reaches the goal at this minute can stay there until its berth is free.
+pub spec fn Voyage.is_fair_stay(self, since: Int) -> Bool {
+  since >= @berth or every minute in since..=@berth { @is_harmless(@goal.x, @goal.y, minute) }
+}
+
+pub fn Voyage.can_await_berth(self, since: Minute) -> Bool {
+  claim result == @is_fair_stay(since)
+
+  since >= @berth or @stays_open(@goal.x, @goal.y, since, @berth)
 }
 
 // Whether each cell that a leg touches is water.

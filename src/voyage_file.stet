@@ -28,7 +28,7 @@ pub fn parse(text: Str, headings: HeadingCount = 8) -> Voyage {
 }
 
 pub fn format(voyage: Voyage) -> Text {
-  Voyage { ship, chart, cell_miles, forecast, start, goal } = voyage
+  Voyage { ship, chart, cell_miles, forecast, start, goal, .. } = voyage
   var text = "wind-limit {ship.wind_limit}\nwinds {ship.winds.map(knots => "{knots}").join(" ")}\n"
   for row in ship.rows {
     text.add("angle {row.angle} {row.speeds.map(speed => "{speed}").join(" ")}\n")
