@@ -15,7 +15,7 @@ simd fn Searcher.expand_with_leaps(
   var rims = @rims_on(sea, page)
   improved = flood.run(sea, @task_for(sea, page, area), edit timeline, edit rims)
   @count_expanded(flood.water_cells())
-  if area.has(sea.voyage.goal) { @reach_goal(flood.minute_at(sea.voyage.goal)) }
+  if sea.has_berth(page.place) { @reach_goal(flood.minute_at(sea.voyage.goal)) }
   each_rim(area, reach, rim => {
     i = Int(rim.edge)
     if improved[i] { @arrivals.lower(page.at, area, rim, rims[rim.depth][i]) }

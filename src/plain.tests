@@ -41,8 +41,20 @@ fn turns_of(count: Int) -> List<Turn> {
 }
 
 pub fn earliest_arrival(voyage: Voyage) -> Int? {
-  goal = (Int(voyage.goal.x), Int(voyage.goal.y))
-  positions(voyage, until_goal: true).find_where(cells => cells.has(goal))
+  arrival_in(voyage, positions(voyage, until_goal: true))
+}
+
+// The first minute, from the berth's on, at which the ship can be at the goal.
+fn arrival_in(voyage: Voyage, reached: [Set<(Int, Int)>]) -> Int? {
+  for minute, cells in reached {
+    if is_over(voyage, cells, minute) { return minute }
+  }
+
+  none
+}
+
+fn is_over(voyage: Voyage, cells: Set<(Int, Int)>, minute: Int) -> Bool {
+  minute >= voyage.berth and cells.has((Int(voyage.goal.x), Int(voyage.goal.y)))
 }
 
 // Lists every cell that the ship can be in at each minute, from the first minute on.
@@ -52,7 +64,7 @@ pub fn positions(voyage: Voyage, until_goal: Bool = false) -> List<Set<(Int, Int
   reached[0].add((Int(voyage.start.x), Int(voyage.start.y)))
   for minute in 0..=end {
     reached[minute].retain(((x, y)) => is_open(voyage, x, y, minute))
-    if until_goal and reached[minute].has((Int(voyage.goal.x), Int(voyage.goal.y))) { break }
+    if until_goal and is_over(voyage, reached[minute], minute) { break }
     for (x, y) in copy reached[minute] {
       reached[minute + 1].add((x, y))
       for turn in turns[voyage.ship.headings] {
@@ -71,20 +83,19 @@ pub fn positions(voyage: Voyage, until_goal: Bool = false) -> List<Set<(Int, Int
 // A leg's first cell, and the minutes at which it begins and ends.
 pub data Step { x: Int, y: Int, departure: Int, arrival: Int }
 
-// Of the best routes, the one that the program prints. Going back from the goal, it takes the first
-// heading that fits, leaves as late as it can, and has reached that cell as early as it can.
+// Of the best routes, the one that the program prints. Going back from the arrival, it has reached
+// each cell as early as it can, by the first heading that fits, on which it left as late as it can.
 pub fn route(voyage: Voyage) -> List<Step>? {
   reached = positions(voyage, until_goal: true)
   var x = Int(voyage.goal.x), y = Int(voyage.goal.y), steps = List<Step>()
-  var minute = try reached.find_where(cells => cells.has((x, y)))
-  while minute > 0 {
+  var minute = try arrival_in(voyage, reached)
+  loop {
+    while minute > 0 and reached[minute - 1].has((x, y)) { minute -= 1 }
+    if minute == 0 { return steps }
     step = last_step(voyage, reached, x, y, minute)
     steps.insert(0, step)
     (x, y, minute) = (step.x, step.y, step.departure)
-    while minute > 0 and reached[minute - 1].has((x, y)) { minute -= 1 }
   }
-
-  steps
 }
 
 fn last_step(

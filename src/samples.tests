@@ -54,6 +54,12 @@ pub fn steered(voyage: Voyage, headings: HeadingCount) -> Voyage {
 // The same voyage, with a berth that's free from this minute on.
 pub fn berthed(voyage: Voyage, berth: Int) -> Voyage { Voyage { ..voyage, berth: u32(berth) } }
 
+// The same voyage, with a berth that's free at any time up to just after the forecast's end.
+pub fn with_random_berth(voyage: Voyage, seed: Int) -> Voyage {
+  var rng = random.new(seed + 1)
+  berthed(voyage, min(rng.between(0, voyage.forecast.end() + 1), max_minutes))
+}
+
 // The same voyage, with each wind turned by a few degrees.
 pub fn veered(voyage: Voyage, seed: Int) -> Voyage {
   var rng = random.new(seed)

@@ -68,6 +68,12 @@ pub fn Sea.start_place(self) -> Place {
   Place { block, closes: @spells.at_or_after(@zone_of(block), 0).closes }
 }
 
+// Whether the goal is in this place, and a ship that reaches it can stay until its berth is free.
+// In an earlier spell, the goal is a cell like any other.
+pub inline fn Sea.has_berth(self, place: Place) -> Bool {
+  @blocks.area(place.block).has(@voyage.goal) and place.closes > @voyage.berth
+}
+
 // The lowest estimate for any of these cells.
 pub inline fn Sea.minutes_from(self, area: Area) -> Int {
   claim result >= 0

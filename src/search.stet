@@ -5,7 +5,7 @@ import ./owners { Owners, ThreadCount }
 import ./paces { never_minute }
 import ./post_office { Capacity, MailLimits, Order, PostOffice, Strip }
 import ./retrace
-import ./route { Route, is_route }
+import ./route { Route }
 import ./sea { Sea }
 import ./searcher { Scratch, Searcher, Traffic }
 import ./voyage { Voyage }
@@ -22,14 +22,14 @@ pub data Tuning {
 // large.
 fn usual_tile_cells(chart: Chart) -> Side { max(max(chart.width, chart.height) / 20, 64) }
 
-// `route` is none if the ship can't reach the goal before the forecast ends.
+// `route` is none if the ship can't take its berth before the forecast ends.
 pub data Outcome { route: Route?, traffic: List<Traffic> }
 
 locked port Post = PostOffice { exchange, is_called }
 locked port Finished = Searchers { hand_in, take_all }
 
 pub fn find_route(voyage: Voyage, tuning: Tuning) -> Outcome {
-  claim if result.route is some(found) { is_route(voyage, found.legs) }
+  claim if result.route is some(found) { found.is_fair(voyage) }
 
   // The owners are the threads that run, and the blocks are cut to fit a tile that the user chose.
   claim before run_threads(sea, owners, _) {
@@ -104,7 +104,7 @@ fn visit_post_office(edit searcher: Searcher, edit inbox: List<Strip>) -> Order 
 }
 
 fn route_found(sea: Sea, owners: Owners, searchers: [Searcher]) -> Route? {
-  claim if result is some(found) { is_route(sea.voyage, found.legs) }
+  claim if result is some(found) { found.is_fair(sea.voyage) }
 
   arrival = try searchers.map(searcher => searcher.arrival).min()
   if arrival == never_minute { return none }

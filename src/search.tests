@@ -3,7 +3,8 @@ import ./chart { HeadingCount }
 import ./forecast { Forecast }
 import ./plain { Step }
 import ./samples {
-  as_read, cell, drawn, packed, random_ocean, random_strait, random_voyage, steered, veered,
+  as_read, berthed, cell, drawn, packed, random_ocean, random_strait, random_voyage, steered,
+  veered, with_random_berth,
 }
 import ./ship { Wind }
 
@@ -205,4 +206,76 @@ test "a leap can begin or end in the last cells of the widest and the tallest ch
   }
 
   expect find_route(voyage, one_thread).route?.arrival() == 32
+}
+
+// When the last leg ends, and when the voyage does.
+fn berthing(rows: [Str], periods: [Str], berth: Int) -> (Int, Int)? {
+  route = try find_route(berthed(drawn(rows, periods), berth), one_thread).route
+  (Int(route.arrival()), Int(route.end()))
+}
+
+test "an early ship waits for its berth, but only until the forecast's last minute" {
+  expect berthing([".."], ["ww"], 59) == (20, 59)
+  expect berthing([".."], ["ww"], each(60, 1_000_000)) is none
+}
+
+test "if a gale reaches the goal before the berth is free, the ship comes in after it" {
+  periods: [Str] = ["ww", "w!", "ww"]
+  expect berthing([".."], periods, 59) == (20, 59)
+  expect berthing([".."], periods, each(60, 120, 140)) == (140, 140)
+  expect berthing([".."], periods, 179) == (140, 179)
+  expect berthing([".."], ["ww", "w!"], 60) is none
+}
+
+test "a ship that starts at its goal has to leave it for a gale, if it can" {
+  expect berthing(["."], ["w", "!", "w"], 59) == (0, 59)
+  expect berthing(["."], ["w", "!", "w"], 150) is none
+
+  voyage = berthed(drawn([".", "."], ["w w", "! w", "w w"]), 150)
+  expect steps_of(find_route(Voyage { ..voyage, goal: voyage.start }, one_thread).route) == [
+    Step { x: 0, y: 0, departure: 0, arrival: 20 },
+    Step { x: 0, y: 1, departure: 120, arrival: 140 },
+  ]
+}
+
+test "the ship may pass through the goal on its way to shelter" {
+  voyage = berthed(drawn([".", ".", "."], ["w w w", "! ! w", "w w w"]), 70)
+  route = find_route(Voyage { ..voyage, goal: cell(0, 1) }, one_thread).route
+  expect route?.legs.map(leg => Int(leg.to.y)) == [1, 2, 1] and route?.end() == 140
+}
+
+test "with a berth, the route is the plain search's, however the work is shared out" (
+  seed: u32,
+  threads: Few,
+  tile_cells: Few,
+  mailbox_capacity: Few,
+) {
+  set_time_limit(120s)
+  small = with_random_berth(random_voyage(seed, 6), seed)
+  for voyage in [small, with_leaps(small, seed)] {
+    route = find_route(as_read(voyage), Tuning { threads, tile_cells, mailbox_capacity }).route
+    expect route?.end() == plain.earliest_arrival(voyage)
+    expect steps_of(route) == plain.route(voyage)
+  }
+}
+
+test "in whatever order the threads run, they take the berth when the plain search does" (
+  seed: u32,
+) {
+  voyage = with_random_berth(random_voyage(seed, 4), seed)
+  tuning = Tuning { threads: 3, tile_cells: 1, mailbox_capacity: 1, batch_size: 2 }
+  outcome = simulate(only: [], () => find_route(voyage, tuning))
+  expect steps_of(outcome.route) == plain.route(voyage)
+}
+
+test "a berth changes the legs only if the ship couldn't safely wait for it" (seed: u32) {
+  strait = random_strait(seed)
+  usual = find_route(strait, one_thread).route
+  voyage = with_random_berth(strait, seed)
+  route = find_route(voyage, one_thread).route
+  if usual is some(early) and not voyage.can_await_berth(early.arrival()) {
+    expect route is none or route is some(later) and later.arrival() > early.arrival()
+  } else {
+    expect route?.legs == usual?.legs
+  }
 }

@@ -140,7 +140,7 @@ simd fn Searcher.expand_page(
 
   improved = flood.run(sea, @task_for(sea, page, area), edit timeline, edit edges)
   @count_expanded(flood.shore.water_cells(area))
-  if area.has(goal) {
+  if sea.has_berth(page.place) {
     @reach_goal(flood.minutes[goal.y - area.top][goal.x - area.left])
   }
 
@@ -177,7 +177,7 @@ inline fn Searcher.task_for(self, sea: Sea, page: Page, area: Area) -> Task {
     from: page.earliest,
     until: min(page.place.closes, sea.too_late_in(area, @queue.deadline)),
     has_start: page.earliest == 0,
-    keeps_all: area.has(sea.voyage.goal),
+    keeps_all: sea.has_berth(page.place),
   }
 }
 
