@@ -2,7 +2,8 @@
 //
 // A plain search lists each *stay* that the ship can make before that minute. It needs no proof,
 // since a proved check then shows that no wait and no leg leads out of those stays, and that none
-// of them is at the goal. This goes one cell at a time, and is far slower than the real search.
+// of them lets the ship wait at the goal for its berth. This goes one cell at a time, and is far
+// slower than the real search.
 import parallel
 import ./chart { Cell, Heading }
 import ./forecast { Minute }
@@ -10,7 +11,7 @@ import ./route { Leg, Route, arrival_of, ends_in_time, has_more_headings, is_fai
 import ./spells { Spell, Spells }
 import ./voyage { Voyage }
 
-// No fair route arrives earlier than this one. If there is none, then no route is fair.
+// No fair route reaches the goal earlier than this one. If there is none, then no route is fair.
 pub spec fn is_best(voyage: Voyage, route: Route?) -> Bool {
   every legs: List<Leg> {
     if is_route(voyage, legs) {
@@ -91,7 +92,8 @@ fn Stays.spell_at(self, cell: Cell, minute: Minute) -> Spell {
   @spells.at_or_after(@voyage.forecast.zone_at(cell.x, cell.y), minute)
 }
 
-// Whether these stays hold the start, and keep the ship from the goal until the limit.
+// Whether these stays hold the start, and keep the ship from reaching the goal for good until the
+// limit.
 fn is_barrier(voyage: Voyage, limit: Minute, stays: Stays) -> Bool {
   claim if result {
     every legs: List<Leg> {
@@ -107,7 +109,7 @@ fn is_barrier(voyage: Voyage, limit: Minute, stays: Stays) -> Bool {
   // No wait and no leg leads out of the stays, so a route that was early would end in one of them.
   prove are_sealed(voyage, limit, stays)
   prove every stay in stays.all {
-    stay.cell != voyage.goal and has_no_way_out(voyage, limit, stays, stay)
+    not ends_voyage(voyage, stay) and has_no_way_out(voyage, limit, stays, stay)
   }
 
   prove every legs: List<Leg> {
@@ -120,15 +122,23 @@ fn is_barrier(voyage: Voyage, limit: Minute, stays: Stays) -> Bool {
 }
 
 fn is_dead_end(voyage: Voyage, limit: Minute, stays: Stays, stay: Stay) -> Bool {
-  claim if result { stay.cell != voyage.goal and is_sealed(voyage, limit, stay) }
+  claim if result {
+    not ends_voyage(voyage, stay) and is_sealed(voyage, limit, stay)
+  }
+
   claim if result and are_sealed(voyage, limit, stays) {
     has_no_way_out(voyage, limit, stays, stay)
   }
 
-  stay.cell != voyage.goal
+  not ends_voyage(voyage, stay)
     and (stay.until >= limit or not voyage.is_open(stay.cell.x, stay.cell.y, stay.until))
     and voyage.ship.all_headings()
       .all(heading => way_out(voyage, limit, stays, stay, heading) is none)
+}
+
+// Whether the stay is at the goal, and a ship that's there in its last minute can take its berth.
+fn ends_voyage(voyage: Voyage, stay: Stay) -> Bool {
+  stay.cell == voyage.goal and voyage.can_await_berth(stay.until - 1)
 }
 
 // The ship can't wait past the stay's end.
@@ -282,7 +292,7 @@ proof fn stays_inside(voyage: Voyage, limit: Int, stays: Stays, legs: [Leg], cou
 
 type Entry { minute: Minute, stay: u32 }
 
-// Dijkstra's search, which stops early if it reaches the goal.
+// Dijkstra's search, which stops early if it can end the voyage.
 fn explore(voyage: Voyage, limit: Minute) -> Stays {
   Voyage { chart, forecast, .. } = voyage
   var stays = Stays {
@@ -296,7 +306,7 @@ fn explore(voyage: Voyage, limit: Minute) -> Stays {
   while queue.pop(is_before) is some(entry) {
     stay = copy stays.all[entry.stay]
     if stay.from != entry.minute { continue }
-    if stay.cell == voyage.goal { break }
+    if ends_voyage(voyage, stay) { break }
     for heading in voyage.ship.all_headings() {
       var rest = copy stay
       while way_out(voyage, limit, stays, rest, heading) is some(leg) {

@@ -1,5 +1,7 @@
 import ./plain
-import ./samples { as_read, drawn, packed, random_voyage, steered, veered }
+import ./samples {
+  as_read, berthed, drawn, packed, random_voyage, steered, veered, with_random_berth,
+}
 
 test "it rules out each minute before the plain search's arrival, and no later one" (seed: u32) {
   for variant in 0..4 {
@@ -20,6 +22,23 @@ test "it does so on 16 and 32 headings too, in winds from any direction" (seed: 
   arrival = plain.earliest_arrival(listed)
   expect none_arrives_before(voyage, u32(arrival else end))
   if arrival is some(minute) { expect not none_arrives_before(voyage, u32(minute + 1)) }
+}
+
+test "with a berth, it does so for the end of the plain search's last leg" (seed: u32) {
+  listed = steered(with_random_berth(random_voyage(seed, 5), seed), each(8, 32))
+  voyage = as_read(listed)
+  arrival = plain.route(listed).map(steps => steps.last()?.arrival else 0)
+  expect none_arrives_before(voyage, u32(arrival else voyage.forecast.end()))
+  if arrival is some(minute) { expect not none_arrives_before(voyage, u32(minute + 1)) }
+}
+
+test "it judges a route by the berth that was asked for" {
+  stormy = drawn([".."], ["ww", "w!", "ww"])
+  legs = [Leg { from: stormy.start, to: stormy.goal, heading: :east, departure: 120, arrival: 140 }]
+  berth = each(0, 59, 60, 150, 179, 180)
+  voyage = berthed(stormy, berth)
+  expect confirms(voyage, Route.checked(voyage, legs)) == (berth >= 60)
+  expect confirms(voyage, none) == (berth == 180)
 }
 
 test "it judges a route by the ship's own headings" {

@@ -268,6 +268,11 @@ test "in whatever order the threads run, they take the berth when the plain sear
   expect steps_of(outcome.route) == plain.route(voyage)
 }
 
+test "along a strait with a berth, the audit finds no earlier route" (seed: u32, threads: Few) {
+  voyage = with_random_berth(random_strait(seed), seed)
+  expect is_confirmed(voyage, Tuning { threads, tile_cells: none, mailbox_capacity: 9 })
+}
+
 test "a berth changes the legs only if the ship couldn't safely wait for it" (seed: u32) {
   strait = random_strait(seed)
   usual = find_route(strait, one_thread).route
