@@ -10,7 +10,7 @@ pub fn text(outcome: Outcome, headings: HeadingCount, has_traffic: Bool) -> Text
   claim shows_answer(result, outcome.route, headings, has_traffic)
 
   var answer = match outcome.route {
-    some(route) => route_text(route.legs, route.arrival(), headings)
+    some(route) => route_text(route.legs, route.goal, route.end(), headings)
     none => no_route
   }
 
@@ -29,7 +29,8 @@ pub spec fn shows_answer(
 ) -> Bool {
   match route {
     some(found) => any widths: Widths {
-      shows(output, listing(found.legs, headings, widths), has_traffic)
+      end = max(arrival_of(found.legs), found.berth)
+      shows(output, listing(found.legs, found.goal, end, headings, widths), has_traffic)
     }
     none => shows(output, no_route.bytes, has_traffic)
   }
@@ -43,8 +44,11 @@ spec fn shows(output: [u8], answer: [u8], has_traffic: Bool) -> Bool {
 data Widths { until: Int, from: Int }
 
 // A route as it should be printed.
-spec fn listing(legs: [Leg], headings: HeadingCount, widths: Widths) -> [u8] {
-  heading_row(widths) + rows_for(legs, headings, widths) + last_lines(arrival_of(legs))
+spec fn listing(legs: [Leg], goal: Cell, end: Int, headings: HeadingCount, widths: Widths) -> [u8] {
+  heading_row(widths)
+    + rows_for(legs, headings, widths)
+    + wait_row(arrival_of(legs), end, goal, widths)
+    + last_lines(end)
 }
 
 // A row for each leg, after one for the wait before it, if there is one.
@@ -52,13 +56,13 @@ spec fn rows_for(legs: [Leg], headings: HeadingCount, widths: Widths) -> [u8] {
   leg = legs.last() else return []
   earlier = legs[..legs.size - 1]
   rows_for(earlier, headings, widths)
-    + wait_row(arrival_of(earlier), leg, widths)
+    + wait_row(arrival_of(earlier), leg.departure, leg.from, widths)
     + leg_row(leg, headings, widths)
 }
 
-spec fn wait_row(since: Int, leg: Leg, widths: Widths) -> [u8] {
-  if leg.departure <= since { return [] }
-  times(since, leg.departure, widths) + "wait  " + spelled(leg.from) + "\n"
+spec fn wait_row(since: Int, until: Int, cell: Cell, widths: Widths) -> [u8] {
+  if until <= since { return [] }
+  times(since, until, widths) + "wait  " + spelled(cell) + "\n"
 }
 
 spec fn leg_row(leg: Leg, headings: HeadingCount, widths: Widths) -> [u8] {
@@ -95,11 +99,10 @@ spec fn on_right(field: [u8], width: Int) -> [u8] { blanks(width - field.size) +
 spec fn blanks(count: Int) -> [u8] { repeated_byte(' ', max(count, 0)) }
 
 // A route can have 100,000 lines, so this lines up its columns without making a table first.
-fn route_text(legs: [Leg], arrival: Minute, headings: HeadingCount) -> Text {
-  proved require arrival == arrival_of(legs)
-  claim any widths: Widths { result == listing(legs, headings, widths) }
+fn route_text(legs: [Leg], goal: Cell, end: Minute, headings: HeadingCount) -> Text {
+  claim any widths: Widths { result == listing(legs, goal, end, headings, widths) }
 
-  widths = widths_for(legs)
+  widths = widths_for(legs, goal, end)
   var lines = "minute  {spaces(widths.until - 5)}until  move  from{spaces(widths.from - 4)}  to\n"
   var now: Minute = 0
   lines.reserve(legs.size * (20 + widths.until + 2 * widths.from) + 1000)
@@ -107,28 +110,29 @@ fn route_text(legs: [Leg], arrival: Minute, headings: HeadingCount) -> Text {
     invariant now == arrival_of(legs[..i])
     invariant lines == heading_row(widths) + rows_for(legs[..i], headings, widths)
 
-    add_wait(edit lines, now, leg, widths)
+    add_wait(edit lines, now, leg.departure, leg.from, widths)
     add_leg(edit lines, leg, headings, widths)
     now = leg.arrival
   }
 
-  lines.add("\narrival: minute {arrival} ({arrival / 60} h {(arrival % 60).zero_pad(2)} min)\n")
+  add_wait(edit lines, now, end, goal, widths)
+  lines.add("\narrival: minute {end} ({end / 60} h {(end % 60).zero_pad(2)} min)\n")
   lines
 }
 
-fn widths_for(legs: [Leg]) -> Widths {
-  var widths = Widths { until: "until".size, from: "from".size }
-  if legs.last() is some(last) { widths.until = max(widths.until, digits_in(last.arrival)) }
+fn widths_for(legs: [Leg], goal: Cell, end: Minute) -> Widths {
+  var widths = Widths { until: max("until".size, digits_in(end)), from: "from".size }
+  if end > (legs.last()?.arrival else 0) { widths.from = max(widths.from, width_of(goal)) }
   for leg in legs { widths.from = max(widths.from, width_of(leg.from)) }
   widths
 }
 
-inline fn add_wait(edit lines: Text, since: Minute, leg: Leg, widths: Widths) {
-  claim lines == old lines + wait_row(since, leg, widths)
+inline fn add_wait(edit lines: Text, since: Minute, until: Minute, cell: Cell, widths: Widths) {
+  claim lines == old lines + wait_row(since, until, cell, widths)
 
-  if leg.departure > since {
-    add_times(edit lines, since, leg.departure, widths)
-    lines.add("wait  {leg.from.x},{leg.from.y}\n")
+  if until > since {
+    add_times(edit lines, since, until, widths)
+    lines.add("wait  {cell.x},{cell.y}\n")
   }
 }
 

@@ -23,7 +23,7 @@ test "a search that made no candidates mailed none" {
   expect traffic_text([Traffic {}]).ends_with("\nmail: 0 of 0 candidates (0.0%)\n")
 }
 
-fn plain_route_text(legs: [Leg], headings: HeadingCount) -> Text {
+fn plain_route_text(legs: [Leg], goal: Cell, berth: Minute, headings: HeadingCount) -> Text {
   var rows: List<List<Text>> = [["minute", "until", "move", "from", "to"]], now: u32 = 0
   for leg in legs {
     if leg.departure > now {
@@ -36,7 +36,8 @@ fn plain_route_text(legs: [Leg], headings: HeadingCount) -> Text {
     now = leg.arrival
   }
 
-  arrival = Int(now)
+  if berth > now { rows.push(["{now}", "{berth}", "wait", "{goal}"]) }
+  arrival = Int(max(now, berth))
   unicode.format_table(rows, [:right, :right])
     + "\narrival: minute {arrival} ({arrival / 60} h {(arrival % 60).zero_pad(2)} min)\n"
 }
@@ -57,7 +58,11 @@ test "a route's columns line up as a table's would" (seed: u32) {
     }
   })
 
-  expect route_text(legs, now, headings) == plain_route_text(legs, headings)
+  goal = legs.last()?.to else Cell { x: u16(rng.below(1000)), y: u16(rng.below(100)) }
+  for berth in [0, u32(rng.below(1_000_000) >> rng.below(20))] {
+    expect route_text(legs, goal, max(now, berth), headings)
+      == plain_route_text(legs, goal, berth, headings)
+  }
 }
 
 test "the widest minutes and cells fit their columns" {
@@ -68,7 +73,7 @@ test "the widest minutes and cells fit their columns" {
     Leg { from: far, to: near, heading: :north, departure: 999_998, arrival: 999_999 },
   ]
 
-  expect route_text(legs, 999_999, 8) == """
+  expect route_text(legs, near, 999_999, 8) == """
     minute   until  move  from         to
          0       1  SE    9,0          65534,65534
          1  999998  wait  65534,65534
