@@ -5,12 +5,12 @@ import io
 import system
 import ./audit
 import ./chart { HeadingCount, Side }
+import ./forecast { max_minutes }
 import ./invent
 import ./owners { ThreadCount }
 import ./post_office { Capacity }
 import ./quick_file
 import ./report
-import ./route { is_route }
 import ./search { Tuning }
 import ./voyage { Voyage }
 import ./voyage_file
@@ -23,12 +23,16 @@ type Command =
 
 data RouteOptions {
   headings: HeadingCount = 8,  // how many headings the ship steers: 8, 16 or 32
+  berth: Berth = 0,  // the minute from which the berth at the goal is free
   threads: ThreadCount?,  // how many threads search, if not one for each core, up to 64
   tile: Side?,  // the side of a square of cells that has one owner, if not to suit the chart
   mailbox: Capacity = 4096,  // how many candidates a mailbox holds
   verify: Bool,  // also check, slowly, that no route is earlier, or that there is none
   no_traffic: Bool,  // print only the route, or that there is none
 }
+
+// With a `Minute`, the message for a negative number would give the range of a u32.
+type Berth = Int where 0 <= it <= max_minutes
 
 data InventOptions {
   width: Side = 200,   // cells from west to east
@@ -37,7 +41,7 @@ data InventOptions {
 }
 
 Command is cli.Cli
-RouteOptions is cli.Cli
+RouteOptions is cli.Cli { berth as "--berth MINUTE" }
 InventOptions is cli.Cli
 
 // Past this many threads, waking one of them was measured to cost far more.
@@ -62,24 +66,23 @@ fn print_route(file: cli.File?, options: RouteOptions) -> u8 {
   claim before post_office.PostOffice.new(_, limits, _) { limits.candidates == options.mailbox }
 
   // If it exits with 0 or 1, it has printed the search's answer for the voyage that it read, on the
-  // headings that were asked for. Any route in that is fair, and with --verify, no fair route
-  // arrives earlier or was missed.
+  // headings and with the berth that were asked for. Any route in that is fair, and with --verify,
+  // no fair route arrives earlier or was missed.
   claim if result == 0 or result == exit_no_route {
-    any read_voyage(_, _) returned voyage {
+    any voyage_for(_, _) returned voyage {
       any search.find_route(_, _) returned outcome {
         voyage.ship.headings == options.headings
+          and voyage.berth == options.berth
           and io.printed() is some(output)
           and report.shows_answer(output, outcome.route, options.headings, not options.no_traffic)
-          and (result == 0) == (outcome.route is some(found) and is_route(voyage, found.legs))
+          and (result == 0) == (outcome.route is some(found) and found.is_fair(voyage))
           and (result == exit_no_route) == (outcome.route is none)
           and (not options.verify or audit.is_best(voyage, outcome.route))
       }
     }
   }
 
-  voyage = read_voyage(file, options.headings) catch e {
-    return report_error(exit_bad_input, "{e}")
-  }
+  voyage = voyage_for(file, options) catch e { return report_error(exit_bad_input, "{e}") }
 
   outcome = search.find_route(voyage, Tuning {
     threads: options.threads else min(cores.count(), max_default_threads),
@@ -99,6 +102,10 @@ type BadInput { message: Text }
 
 BadInput is Shown {
   fn text(self) -> Text { @message }
+}
+
+fn voyage_for(file: cli.File?, options: RouteOptions) -> Voyage {
+  Voyage { ..read_voyage(file, options.headings), berth: u32(options.berth) }
 }
 
 // A plain file is read in place. Anything else can only be read once, and so is kept in memory.

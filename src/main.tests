@@ -426,3 +426,242 @@ test "with more headings too, the options and the reader don't change the route"
     expect run_command("{route} {options}", input: headland.replace("\n.", "\n .")) == expected
   })
 }
+
+const three_legs = """
+  wind-limit 34
+  winds 0
+  angle 0 6
+  cell-miles 1
+  chart 4 1
+  ....
+  start 0,0
+  goal 3,0
+  zone-cells 20
+  period-minutes 120
+  minute 0
+  0/10
+  end
+
+  """
+
+test "an early ship waits at the goal for its berth" with scenarios {
+  stdout = """
+    minute  until  move  from  to
+         0     10  E     0,0   1,0
+        10     20  E     1,0   2,0
+        20     30  E     2,0   3,0
+        30     45  wait  3,0
+
+    arrival: minute 45 (0 h 45 min)
+
+    """
+  with_tool(() => {
+    expect run_command("route --berth 45 --no-traffic", input: three_legs)
+      == CommandResult { stdout }
+  })
+}
+
+test "a ship that's just in time for its berth doesn't wait" with scenarios {
+  stdout = """
+    minute  until  move  from  to
+         0     10  E     0,0   1,0
+        10     20  E     1,0   2,0
+        20     30  E     2,0   3,0
+
+    arrival: minute 30 (0 h 30 min)
+
+    """
+  with_tool(() => {
+    expect run_command("route --berth 30 --no-traffic", input: three_legs)
+      == CommandResult { stdout }
+  })
+}
+
+test "a ship that's late for its berth sees no change" with scenarios {
+  input = """
+    wind-limit 34
+    winds 0
+    angle 0 0
+    angle 45 6
+    cell-miles 1
+    chart 4 1
+    ....
+    start 0,0
+    goal 3,0
+    zone-cells 20
+    period-minutes 40
+    minute 0
+    90/15
+    minute 40
+    0/15
+    minute 80
+    0/15
+    end
+
+    """
+  stdout = """
+    minute  until  move  from  to
+         0     40  wait  0,0
+        40     50  E     0,0   1,0
+        50     60  E     1,0   2,0
+        60     70  E     2,0   3,0
+
+    arrival: minute 70 (1 h 10 min)
+
+    """
+  with_tool(() => {
+    expect run_command("route --berth 50 --no-traffic --verify", input) == CommandResult { stdout }
+  })
+}
+
+test "a ship that starts at its goal has only the wait for its berth" with scenarios {
+  input = """
+    wind-limit 34
+    winds 0
+    angle 0 6
+    cell-miles 1
+    chart 2 1
+    ..
+    start 1,0
+    goal 1,0
+    zone-cells 20
+    period-minutes 120
+    minute 0
+    0/10
+    end
+
+    """
+  stdout = """
+    minute  until  move  from  to
+         0     90  wait  1,0
+
+    arrival: minute 90 (1 h 30 min)
+
+    """
+  with_tool(() => {
+    expect run_command("route --berth 90 --no-traffic --verify", input) == CommandResult { stdout }
+  })
+}
+
+test "a berth works with more headings, and with the other options" with scenarios {
+  input = """
+    wind-limit 34
+    winds 0
+    angle 0 6
+    cell-miles 1
+    chart 7 4
+    ...#..#
+    #....##
+    ##.....
+    ####...
+    start 0,0
+    goal 6,3
+    zone-cells 20
+    period-minutes 600
+    minute 0
+    0/10
+    end
+
+    """
+  stdout = """
+    minute  until  move  from  to
+         0     37  124   0,0   3,2
+        37     69  108   3,2   6,3
+        69    599  wait  6,3
+
+    arrival: minute 599 (9 h 59 min)
+
+    """
+  sharing = "--threads 3 --tile 1 --mailbox 1"
+  with_tool(() => {
+    expect run_command("route --berth 599 --headings 32 --no-traffic {sharing} --verify", input)
+      == CommandResult { stdout }
+  })
+}
+
+test "the columns widen to fit the wait for the berth" with scenarios {
+  input = """
+    wind-limit 34
+    winds 0
+    angle 0 6
+    cell-miles 1
+    chart 11 11
+    ...........
+    ...........
+    ...........
+    ...........
+    ...........
+    ...........
+    ...........
+    ...........
+    ...........
+    ...........
+    ...........
+    start 8,8
+    goal 10,10
+    zone-cells 20
+    period-minutes 200000
+    minute 0
+    0/10
+    end
+
+    """
+  stdout = """
+    minute   until  move  from   to
+         0      15  SE    8,8    9,9
+        15      30  SE    9,9    10,10
+        30  100000  wait  10,10
+
+    arrival: minute 100000 (1666 h 40 min)
+
+    """
+  with_tool(() => {
+    expect run_command("route --berth 100000 --no-traffic", input) == CommandResult { stdout }
+  })
+}
+
+test "with a berth, land still leaves no route" with scenarios {
+  input = three_legs.replace("chart 4 1\n....", "chart 3 1\n.#.").replace("goal 3,0", "goal 2,0")
+  with_tool(() => {
+    expect run_command("route --berth 45 --headings 16 --no-traffic", input)
+      == CommandResult { exit_code: 1, stdout: no_route }
+  })
+}
+
+test "a berth that isn't a whole number from 0 to a million is bad input" with scenarios {
+  berth = each("1000001", "-1", "4294967296", "4.5", "1e3", "noon", "")
+  with_tool(() => {
+    result = run_command("route --berth {berth}", input: three_legs)
+    expect result.exit_code == 2 and result.stdout == "" and result.stderr.contains("berth")
+  })
+}
+
+test "there is no route if the forecast ends before the berth is free" with scenarios {
+  options = "--berth {each(120, 1_000_000)} {each("", "--verify")}"
+  with_tool(() => {
+    expect run_command("route --no-traffic {options}", input: three_legs)
+      == CommandResult { exit_code: 1, stdout: no_route }
+  })
+}
+
+test "a ship waits out a gale at the goal elsewhere, and then waits for its berth" with scenarios {
+  input = three_legs
+    .replace("zone-cells 20", "zone-cells 3")
+    .replace("0/10\n", "0/10 0/10\nminute 120\n0/10 0/40\nminute 240\n0/10 0/10\n")
+  stdout = """
+    minute  until  move  from  to
+         0     10  E     0,0   1,0
+        10     20  E     1,0   2,0
+        20    240  wait  2,0
+       240    250  E     2,0   3,0
+       250    300  wait  3,0
+
+    arrival: minute 300 (5 h 00 min)
+
+    """
+  options = each("", "--verify", "--threads 3 --tile 1 --mailbox 1")
+  with_tool(() => {
+    expect run_command("route --berth 300 --no-traffic {options}", input)
+      == CommandResult { stdout }
+  })
+}
