@@ -51,7 +51,10 @@ pub fn find_route(voyage: Voyage, tuning: Tuning) -> Outcome {
 
 fn run_threads(sea: Sea, owners: Owners, tuning: Tuning) -> List<Searcher> {
   voyage = sea.voyage
-  can_start = voyage.is_open(voyage.start.x, voyage.start.y, 0)
+
+  // With a berth that's free only after the forecast, the whole sea would be searched in vain.
+  can_start =
+    voyage.is_open(voyage.start.x, voyage.start.y, 0) and voyage.berth < voyage.forecast.end()
   starter = owners.of_block(sea.blocks, sea.blocks.around(voyage.start))
   limits = MailLimits(tuning.mailbox_capacity, sea.blocks.longest_side())
   with Post = PostOffice(tuning.threads, limits, voyage.forecast.end()), Finished = Searchers {} {

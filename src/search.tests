@@ -219,6 +219,10 @@ test "an early ship waits for its berth, but only until the forecast's last minu
   expect berthing([".."], ["ww"], each(60, 1_000_000)) is none
 }
 
+test "nothing is searched for a berth that's free only after the forecast" {
+  expect find_route(berthed(drawn([".."], ["ww"]), 60), one_thread).traffic[0].expanded == 0
+}
+
 test "if a gale reaches the goal before the berth is free, the ship comes in after it" {
   periods: [Str] = ["ww", "w!", "ww"]
   expect berthing([".."], periods, 59) == (20, 59)
