@@ -9,9 +9,13 @@ answer() {
   sed '/^thread/,$d' out
 }
 
+legs() { awk 'NF == 5 { print $1, $2, $3, $4, $5 }' "$1"; }
+
 never=1000000
 routes=0
 refusals=0
+waits=0
+detours=0
 for seed in $(seq "${FIRST_SEED:-1}" "${LAST_SEED:-120}"); do
   awk -v seed="$seed" -f "$(dirname "$0")/random_voyage.awk" > sea
 
@@ -29,9 +33,28 @@ for seed in $(seq "${FIRST_SEED:-1}" "${LAST_SEED:-120}"); do
     best=${arrival:-$never}
     if [ -n "$arrival" ]; then routes=$((routes + 1)); else refusals=$((refusals + 1)); fi
   done
+
+  # A voyage that has a route gets berths between its arrival and the forecast's end. A gale at
+  # the goal then makes for a detour, or for no route.
+  headings=$((8 << seed % 3))
+  answer sea --headings $headings > usual
+  early=$(awk '$1 == "arrival:" { print $3 }' usual)
+  [ -n "$early" ] || continue
+  end=$(awk '$1 == "period-minutes" { each = $2 } $1 == "minute" { end += each } END { print end }' sea)
+  for berth in $((early + (end - early) / 8)) $(((early + end) / 2)) $((end - 1)); do
+    answer sea --headings $headings --berth $berth --verify > verified
+    answer indented --headings $headings --berth $berth $sharing > other
+    cmp verified other || { echo "seed $seed: the routes for the berth at $berth differ"; exit 1; }
+
+    arrival=$(awk '$1 == "arrival:" { print $3 }' verified)
+    [ "${arrival:-$never}" -ge $berth ] || { echo "seed $seed: it arrives before $berth"; exit 1; }
+    if [ -z "$arrival" ] || cmp -s usual verified; then continue; fi
+    if [ "$(legs usual)" = "$(legs verified)" ]; then waits=$((waits + 1)); else detours=$((detours + 1)); fi
+  done
 done
 
 [ "$routes" -gt 60 ] && [ "$refusals" -gt 60 ] || { echo "only $routes and $refusals"; exit 1; }
+[ "$waits" -gt 60 ] && [ "$detours" -gt 5 ] || { echo "only $waits waits and $detours detours"; exit 1; }
 
 # An ocean of 750,000 cells, and the same with a forecast that ends too soon.
 seed=invented

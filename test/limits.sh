@@ -24,4 +24,9 @@ for size in "65535 3" "3 65535"; do
   grep -qx 'arrival: minute 65536 (1092 h 16 min)' out || { tail -n 12 out; exit 1; }
   "$PROGRAM" route sea --headings 32 > out
   grep -qx 'arrival: minute 65535 (1092 h 15 min)' out || { tail -n 12 out; exit 1; }
+
+  # The longest wait for a berth lasts until the forecast's last minute.
+  "$PROGRAM" route sea --berth 999999 > out
+  grep -q '^ 65536  999999  wait  ' out || { tail -n 12 out; exit 1; }
+  grep -qx 'arrival: minute 999999 (16666 h 39 min)' out || { tail -n 12 out; exit 1; }
 done

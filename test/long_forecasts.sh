@@ -67,6 +67,14 @@ answer --threads 1 | grep -q '^arrival'
 voyage pond gales 200000
 answer --verify | grep -q '^no route'
 
+# With the goal just inside the gales, only the last of its spells lasts until the berth is free.
+sed 's/^goal .*/goal 3,0/' sea > moved
+mv moved sea
+answer --threads 1 --berth 999994 --verify > expected
+grep -qx '999993  999994  wait  3,0' expected
+answer --threads 3 --tile 1 --berth 999994 | cmp expected
+answer --headings 32 --berth 999994 | grep -q '^arrival: minute 999994 '
+
 # Any chart in any weather is quick, however the work is shared out, and has the same answer.
 for chart in pond bay channel; do
   for weather in steady gusts gales; do

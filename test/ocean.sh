@@ -22,6 +22,10 @@ expect_route pipe
 sed '100s/^/ /' sea > indented
 expect_route indented
 
+# A gale passes the goal before this berth is free. slow/ocean.sh confirms the route.
+"$PROGRAM" route sea --berth 30000 --no-traffic > out
+[ "$(cksum < out)" = "2820006855 420577" ] || { tail -n 12 out; exit 1; }
+
 # slow/ocean.sh confirms that no route on 32 headings is earlier than this one.
 "$PROGRAM" route sea --headings 32 --no-traffic > out
 [ "$(cksum < out)" = "3745333126 170721" ] || { tail -n 12 out; exit 1; }
