@@ -7,7 +7,9 @@
 import parallel
 import ./chart { Cell, Heading }
 import ./forecast { Minute }
-import ./route { Leg, Route, arrival_of, ends_in_time, has_more_headings, is_fair_leg, is_route }
+import ./route {
+  Leg, Route, arrival_of, ends_in_time, has_more_headings, is_at_goal, is_fair_leg, is_route,
+}
 import ./spells { Spell, Spells }
 import ./voyage { Voyage }
 
@@ -18,6 +20,16 @@ pub spec fn is_best(voyage: Voyage, route: Route?) -> Bool {
       route is some(best) and arrival_of(best.legs) <= arrival_of(legs)
     }
   }
+}
+
+// However the ship can be at the goal at a minute from its berth's on, the best route ends no
+// later.
+pub proof fn ends_first(voyage: Voyage, best: Route?, legs: List<Leg>, minute: Int) {
+  require is_best(voyage, best), best is none or best is some(found) and found.is_fair(voyage)
+  require is_at_goal(voyage, legs, minute), minute >= voyage.berth
+  claim best is some(found) and found.end() <= minute
+
+  prove is_route(voyage, legs)
 }
 
 // With more headings, the best route is never later, and there is one if there was with fewer.
@@ -109,7 +121,7 @@ fn is_barrier(voyage: Voyage, limit: Minute, stays: Stays) -> Bool {
   // No wait and no leg leads out of the stays, so a route that was early would end in one of them.
   prove are_sealed(voyage, limit, stays)
   prove every stay in stays.all {
-    not ends_voyage(voyage, stay) and has_no_way_out(voyage, limit, stays, stay)
+    has_no_berth(voyage, stay) and has_no_way_out(voyage, limit, stays, stay)
   }
 
   prove every legs: List<Leg> {
@@ -123,7 +135,7 @@ fn is_barrier(voyage: Voyage, limit: Minute, stays: Stays) -> Bool {
 
 fn is_dead_end(voyage: Voyage, limit: Minute, stays: Stays, stay: Stay) -> Bool {
   claim if result {
-    not ends_voyage(voyage, stay) and is_sealed(voyage, limit, stay)
+    has_no_berth(voyage, stay) and is_sealed(voyage, limit, stay)
   }
 
   claim if result and are_sealed(voyage, limit, stays) {
@@ -139,6 +151,10 @@ fn is_dead_end(voyage: Voyage, limit: Minute, stays: Stays, stay: Stay) -> Bool 
 // Whether the stay is at the goal, and a ship that's there in its last minute can take its berth.
 fn ends_voyage(voyage: Voyage, stay: Stay) -> Bool {
   stay.cell == voyage.goal and voyage.can_await_berth(stay.until - 1)
+}
+
+spec fn has_no_berth(voyage: Voyage, stay: Stay) -> Bool {
+  stay.cell != voyage.goal or not voyage.is_fair_stay(stay.until - 1)
 }
 
 // The ship can't wait past the stay's end.

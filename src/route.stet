@@ -120,6 +120,21 @@ pub proof fn ends_in_time(voyage: Voyage, legs: [Leg]) {
   if legs.last() is some(leg) { prove voyage.is_clear(leg.from, leg.heading, leg.arrival) }
 }
 
+// The ship has sailed these legs, and has been safe at the goal from then until this minute.
+pub spec fn is_at_goal(voyage: Voyage, legs: [Leg], minute: Int) -> Bool {
+  reaches_goal(voyage, legs)
+    and arrival_of(legs) <= minute
+    and every now in arrival_of(legs)..=minute {
+      voyage.is_harmless(voyage.goal.x, voyage.goal.y, now)
+    }
+}
+
+// The voyage never ends before the berth is free, or with a wait in a gale or past the forecast.
+pub proof fn ends_safely(voyage: Voyage, found: Route) {
+  require found.is_fair(voyage)
+  claim found.end() >= voyage.berth and is_at_goal(voyage, found.legs, found.end())
+}
+
 // The two voyages are the same, except that the second's ship may have more headings. Each may
 // store its winds in its own way.
 pub spec fn has_more_headings(few: Voyage, many: Voyage) -> Bool {
