@@ -28,8 +28,6 @@ pub proof fn ends_first(voyage: Voyage, best: Route?, legs: List<Leg>, minute: I
   require is_best(voyage, best), best is none or best is some(found) and found.is_fair(voyage)
   require is_at_goal(voyage, legs, minute), minute >= voyage.berth
   claim best is some(found) and found.end() <= minute
-
-  prove is_route(voyage, legs)
 }
 
 // With more headings, the best route is never later, and there is one if there was with fewer.
@@ -118,8 +116,10 @@ fn is_barrier(voyage: Voyage, limit: Minute, stays: Stays) -> Bool {
     parallel.filled_by(stays.all.size, i => is_dead_end(voyage, limit, stays, stays.all[i]))
   if verdicts.has(false) { return false }
 
-  // No wait and no leg leads out of the stays, so a route that was early would end in one of them.
+  // No wait leads out of the stays.
   prove are_sealed(voyage, limit, stays)
+
+  // Nor does a leg. So a route that was early would end in one of them, where it has no berth.
   prove every stay in stays.all {
     has_no_berth(voyage, stay) and has_no_way_out(voyage, limit, stays, stay)
   }

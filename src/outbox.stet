@@ -137,9 +137,6 @@ inline fn next_strip(
   window = (u64.max_value() >> (lanes - letter_size)) <<% lowest
 
   sent = near & window
-  prove every lane in 0..64 {
-    has_bit(sent, lane) == (has_bit(near, lane) and has_bit(window, lane))
-  }
 
   strip = Strip { place, rim, first, minutes: sweeps.only(minutes, sent) }
   proof count_in_window(strip.minutes, lowest, letter_size)
