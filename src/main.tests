@@ -636,14 +636,6 @@ test "a berth that isn't a whole number from 0 to a million is bad input" with s
   })
 }
 
-test "there is no route if the forecast ends before the berth is free" with scenarios {
-  options = "--berth {each(120, 1_000_000)} {each("", "--verify")}"
-  with_tool(() => {
-    expect run_command("route --no-traffic {options}", input: three_legs)
-      == CommandResult { exit_code: 1, stdout: no_route }
-  })
-}
-
 test "a ship waits out a gale at the goal elsewhere, and then waits for its berth" with scenarios {
   input = three_legs
     .replace("zone-cells 20", "zone-cells 3")
@@ -663,5 +655,97 @@ test "a ship waits out a gale at the goal elsewhere, and then waits for its bert
   with_tool(() => {
     expect run_command("route --berth 300 --no-traffic {options}", input)
       == CommandResult { stdout }
+  })
+}
+
+fn no_berth(berth: Int, reached: Int) -> CommandResult {
+  stdout = "no route takes the berth from minute {berth} on, though one reaches the goal at minute {reached}\n"
+  CommandResult { exit_code: 1, stdout }
+}
+
+test "no route takes a berth that's free only after the forecast" with scenarios {
+  berth = each(120, 1_000_000)
+  options = each("", "--verify")
+  with_tool(() => {
+    expect run_command("route --no-traffic --berth {berth} {options}", input: three_legs)
+      == no_berth(berth, 30)
+  })
+}
+
+test "no route takes a berth after a gale that the ship can't escape" with scenarios {
+  input = three_legs
+    .replace("period-minutes 120", "period-minutes 40")
+    .replace("0/10\n", "0/10\nminute 40\n0/40\nminute 80\n0/10\n")
+  with_tool(() => {
+    expect run_command("route --berth 90 --verify --no-traffic", input) == no_berth(90, 30)
+  })
+}
+
+test "a ship that can escape the gale takes its berth after it" with scenarios {
+  input = three_legs
+    .replace("zone-cells 20\nperiod-minutes 120", "zone-cells 3\nperiod-minutes 40")
+    .replace("0/10\n", "0/10 0/10\nminute 40\n0/10 0/40\nminute 80\n0/10 0/10\n")
+  stdout = """
+    minute  until  move  from  to
+         0     10  E     0,0   1,0
+        10     20  E     1,0   2,0
+        20     80  wait  2,0
+        80     90  E     2,0   3,0
+
+    arrival: minute 90 (1 h 30 min)
+
+    """
+  with_tool(() => {
+    expect run_command("route --berth 45 --verify --no-traffic", input) == CommandResult { stdout }
+  })
+}
+
+test "the minute at which the goal is reached is for the same headings" with scenarios {
+  input = three_legs
+    .replace("chart 4 1\n....", "chart 7 4\n...#..#\n#....##\n##.....\n####...")
+    .replace("goal 3,0", "goal 6,3")
+    .replace("zone-cells 20\nperiod-minutes 120", "zone-cells 7\nperiod-minutes 600")
+  options = "--headings 32 --threads 3 --tile 1 --mailbox 1 --verify --no-traffic"
+  with_tool(() => {
+    expect run_command("route --berth 1000000 {options}", input) == no_berth(1_000_000, 69)
+  })
+}
+
+test "a ship that starts at its goal reaches it at minute 0, unless a gale is there"
+    with scenarios {
+  at_goal = three_legs
+    .replace("chart 4 1\n....\nstart 0,0\ngoal 3,0", "chart 2 1\n..\nstart 1,0\ngoal 1,0")
+    .replace("period-minutes 120", "period-minutes 60")
+  route = "route --berth 60 --verify --no-traffic"
+  with_tool(() => {
+    expect run_command(route, input: at_goal.replace("0/10\n", "0/10\nminute 60\n0/40\n"))
+      == no_berth(60, 0)
+    expect run_command(route, input: at_goal.replace("0/10\n", "0/40\nminute 60\n0/10\n"))
+      == CommandResult { exit_code: 1, stdout: no_route }
+  })
+}
+
+test "if no route reaches the goal, it says so however late the berth is" with scenarios {
+  input = three_legs.replace("period-minutes 120", "period-minutes 30")
+  options = "--berth {each(29, 30, 500, 1_000_000)} {each("", "--verify")}"
+  with_tool(() => {
+    expect run_command("route --no-traffic {options}", input)
+      == CommandResult { exit_code: 1, stdout: no_route }
+  })
+}
+
+test "the traffic of the search for the berth follows the line about it" with scenarios {
+  stdout = no_berth(120, 30).stdout + """
+
+    thread  expanded  kept  sent  received  full  waits
+         0         0     0     0         0     0      0
+       all         0     0     0         0     0      0
+
+    mail: 0 of 0 candidates (0.0%)
+
+    """
+  with_tool(() => {
+    expect run_command("route --berth 120 --threads 1", input: three_legs)
+      == CommandResult { exit_code: 1, stdout }
   })
 }
