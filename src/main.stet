@@ -11,6 +11,7 @@ import ./owners { ThreadCount }
 import ./post_office { Capacity }
 import ./quick_file
 import ./report
+import ./route { Leg, reaches_goal }
 import ./search { Tuning }
 import ./voyage { Voyage }
 import ./voyage_file
@@ -79,6 +80,16 @@ fn print_route(file: cli.File?, options: RouteOptions) -> u8 {
           and (result == exit_no_route) == (outcome.route is none)
           and (not options.verify or audit.is_best(voyage, outcome.route))
       }
+    }
+  }
+
+  // With --verify, it says that no route reaches the goal only if none does, whatever the berth.
+  claim if result == exit_no_route and options.verify {
+    any voyage_for(_, _) returned voyage {
+      io.printed() is some(output)
+        and if report.no_route.bytes.is_prefix_of(output) {
+          every legs: List<Leg> { not reaches_goal(voyage, legs) }
+        }
     }
   }
 

@@ -1,7 +1,8 @@
 // These tests run the real main on a simulated machine.
 import sim
 import server/scenarios { CommandResult, run_command, start_command, wait, write_file }
-import ./samples { random_voyage }
+import ./plain
+import ./samples { random_voyage, steered, with_random_berth }
 
 const headland: [u8] = embed "../examples/headland.txt"
 
@@ -747,5 +748,24 @@ test "the traffic of the search for the berth follows the line about it" with sc
   with_tool(() => {
     expect run_command("route --berth 120 --threads 1", input: three_legs)
       == CommandResult { exit_code: 1, stdout }
+  })
+}
+
+test "whatever the berth, the last line says what the plain search finds" (seed: u32)
+    with scenarios {
+  set_time_limit(120s)
+  headings: HeadingCount = if seed % 2 == 0 { 8 } else { 32 }
+  usual = steered(random_voyage(seed, 4), headings)
+  voyage = with_random_berth(usual, seed)
+  route = "route --headings {headings} --berth {voyage.berth} --no-traffic --threads 1"
+  with_tool(() => {
+    result = run_command("{route} {each("", "--verify")}", input: voyage_file.format(voyage))
+    if plain.earliest_arrival(voyage) is some(arrival) {
+      expect result.exit_code == 0 and result.stdout.contains("\narrival: minute {arrival} ")
+    } else if plain.earliest_arrival(usual) is some(reached) {
+      expect result == no_berth(voyage.berth, reached)
+    } else {
+      expect result == CommandResult { exit_code: 1, stdout: no_route }
+    }
   })
 }

@@ -18,7 +18,7 @@ pub fn text(outcome: Outcome, headings: HeadingCount, has_traffic: Bool) -> Text
   answer
 }
 
-const no_route = "no route reaches the goal before the forecast ends\n"
+pub const no_route = "no route reaches the goal before the forecast ends\n"
 
 // The output begins with the answer, and without the traffic it has nothing else.
 pub spec fn shows_answer(
