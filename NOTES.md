@@ -1,15 +1,7 @@
 # Notes
 
 ## Open questions
-- **Is a ship that waits for its berth sheltered from the weather?** The ticket says that an early ship
-  sails today's route and then waits at the goal. But a gale may reach the goal, or the forecast may
-  end, by the minute of `--berth`, and that wait would then break rule 2. Rule 2 was kept, so on just
-  those voyages:
-  - If a gale comes, the ship stays away from the goal, or leaves it, and comes in once the gale is
-    over. That can be later than the berth is free, and there is no route if it can't be done. This
-    goes for a ship that starts at its goal too.
-  - If the forecast ends at or before that minute, there is no route. So `--berth 1000000` is accepted,
-    but never has one.
+None.
 
 ## Rules that always hold
 1. The arrival is never before the berth is free. From then on, it's the earliest that the chosen
@@ -22,6 +14,7 @@
 6. Every position and time belongs to exactly one thread, and neighboring cells mostly to the same one.
 7. More headings never give a later arrival, and never lose a route that fewer would find.
 8. `--threads`, `--tile`, `--mailbox` and `--verify` never change the route.
+9. It says that no route reaches the goal only if none does, whatever the berth.
 
 ## Other rules
 - The ship may wait for any whole number of minutes, in any cell whose weather is allowed.
@@ -47,8 +40,11 @@
   then over, so later weather at the goal doesn't matter.
 - The ship reaches the goal as early as it can stay there until the berth is free. If that leaves a
   wait, it's the route's last line.
+- A ship that waits for its berth isn't sheltered. If a gale comes first, it stays away from the goal,
+  or leaves it, and comes in once the gale is over. This goes for a ship that starts at its goal too.
 - A ship that starts at its goal, and can stay there until the berth is free, sails no leg.
-- The traffic is printed even if there is no route, unless `--no-traffic` is given.
+- The traffic is printed even if there is no route, unless `--no-traffic` is given. It's that of the
+  search for the berth that was asked for, and leaves out the second search, without the berth.
 - Of several equally early routes, the same one is always printed. Going back from the goal, it takes
   the first heading that fits, with all of the chosen headings taken clockwise from north.
 - A letter counts as full, so a mailbox may hold its mail back with fewer candidates than its limit.

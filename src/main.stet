@@ -3,7 +3,7 @@ import cli
 import cores
 import io
 import system
-import ./audit
+import ./answer
 import ./chart { HeadingCount, Side }
 import ./forecast { max_minutes }
 import ./invent
@@ -67,18 +67,18 @@ fn print_route(file: cli.File?, options: RouteOptions) -> u8 {
   claim before post_office.PostOffice.new(_, limits, _) { limits.candidates == options.mailbox }
 
   // If it exits with 0 or 1, it has printed the search's answer for the voyage that it read, on the
-  // headings and with the berth that were asked for. Any route in that is fair, and with --verify,
-  // no fair route arrives earlier or was missed.
+  // headings and with the berth that were asked for. The ship can do what that says, and with
+  // --verify, it can do no better.
   claim if result == 0 or result == exit_no_route {
     any voyage_for(_, _) returned voyage {
-      any search.find_route(_, _) returned outcome {
+      any answer.find(_, _, _) returned (said, _) {
         voyage.ship.headings == options.headings
           and voyage.berth == options.berth
           and io.printed() is some(output)
-          and report.shows_answer(output, outcome.route, options.headings, not options.no_traffic)
-          and (result == 0) == (outcome.route is some(found) and found.is_fair(voyage))
-          and (result == exit_no_route) == (outcome.route is none)
-          and (not options.verify or audit.is_best(voyage, outcome.route))
+          and report.shows_answer(output, said, options.headings, not options.no_traffic)
+          and (result == 0) == (said is :found(_))
+          and said.is_fair(voyage)
+          and (not options.verify or said.is_best(voyage))
       }
     }
   }
@@ -95,18 +95,15 @@ fn print_route(file: cli.File?, options: RouteOptions) -> u8 {
 
   voyage = voyage_for(file, options) catch e { return report_error(exit_bad_input, "{e}") }
 
-  outcome = search.find_route(voyage, Tuning {
+  tuning = Tuning {
     threads: options.threads else min(cores.count(), max_default_threads),
     tile_cells: options.tile,
     mailbox_capacity: options.mailbox,
-  })
-
-  if options.verify and not audit.confirms(voyage, outcome.route) {
-    panic("it couldn't be confirmed that the search missed no better route")
   }
 
-  text = report.text(outcome, options.headings, has_traffic: not options.no_traffic)
-  print(text, if outcome.route is none { exit_no_route } else { 0 })
+  (best, traffic) = answer.find(voyage, tuning, options.verify)
+  text = report.text(best, traffic, options.headings, has_traffic: not options.no_traffic)
+  print(text, if best is :found(_) { 0 } else { exit_no_route })
 }
 
 type BadInput { message: Text }

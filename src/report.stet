@@ -1,39 +1,56 @@
 // What the route command prints.
 import unicode
+import ./answer { Answer }
 import ./chart { Cell, HeadingCount }
 import ./forecast { Minute }
-import ./route { Leg, Route, arrival_of }
-import ./search { Outcome }
+import ./route { Leg, arrival_of }
 import ./searcher { Traffic }
 
-pub fn text(outcome: Outcome, headings: HeadingCount, has_traffic: Bool) -> Text {
-  claim shows_answer(result, outcome.route, headings, has_traffic)
+pub fn text(answer: Answer, traffic: [Traffic], headings: HeadingCount, has_traffic: Bool) -> Text {
+  claim shows_answer(result, answer, headings, has_traffic)
 
-  var answer = match outcome.route {
-    some(route) => route_text(route.legs, route.goal, route.end(), headings)
-    none => no_route
+  var lines = match answer {
+    :found(route) => route_text(route.legs, route.goal, route.end(), headings)
+    :no_berth(berth, reached) => no_berth_text(berth, reached)
+    :no_route => no_route
   }
 
-  if has_traffic { answer.add("\n{traffic_text(outcome.traffic)}") }
-  answer
+  if has_traffic { lines.add("\n{traffic_text(traffic)}") }
+  lines
 }
 
 pub const no_route = "no route reaches the goal before the forecast ends\n"
 
+fn no_berth_text(berth: Minute, reached: Minute) -> Text {
+  claim result == no_berth_line(berth, reached)
+
+  "no route takes the berth from minute {berth} on, "
+    + "though one reaches the goal at minute {reached}\n"
+}
+
 // The output begins with the answer, and without the traffic it has nothing else.
 pub spec fn shows_answer(
   output: [u8],
-  route: Route?,
+  answer: Answer,
   headings: HeadingCount,
   has_traffic: Bool,
 ) -> Bool {
-  match route {
-    some(found) => any widths: Widths {
-      end = max(arrival_of(found.legs), found.berth)
-      shows(output, listing(found.legs, found.goal, end, headings, widths), has_traffic)
+  match answer {
+    :found(route) => any widths: Widths {
+      end = max(arrival_of(route.legs), route.berth)
+      shows(output, listing(route.legs, route.goal, end, headings, widths), has_traffic)
     }
-    none => shows(output, no_route.bytes, has_traffic)
+    :no_berth(berth, reached) => shows(output, no_berth_line(berth, reached), has_traffic)
+    :no_route => shows(output, no_route.bytes, has_traffic)
   }
+}
+
+spec fn no_berth_line(berth: Int, reached: Int) -> [u8] {
+  "no route takes the berth from minute "
+    + signed_decimal(berth)
+    + " on, though one reaches the goal at minute "
+    + signed_decimal(reached)
+    + "\n"
 }
 
 spec fn shows(output: [u8], answer: [u8], has_traffic: Bool) -> Bool {

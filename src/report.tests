@@ -6,7 +6,7 @@ test "the traffic table has a row for each thread, and their sum" {
     Traffic { expanded: 10, kept: 60, sent: 4, received: 6, full: 1, waits: 2 },
     Traffic { expanded: 5, kept: 10, sent: 6, received: 4, full: 0, waits: 3 },
   ]
-  expect text(Outcome { route: none, traffic }, 8, has_traffic: true) == """
+  expect text(:no_route, traffic, 8, has_traffic: true) == """
     no route reaches the goal before the forecast ends
 
     thread  expanded  kept  sent  received  full  waits

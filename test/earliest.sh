@@ -48,6 +48,11 @@ for seed in $(seq "${FIRST_SEED:-1}" "${LAST_SEED:-120}"); do
 
     arrival=$(awk '$1 == "arrival:" { print $3 }' verified)
     [ "${arrival:-$never}" -ge $berth ] || { echo "seed $seed: it arrives before $berth"; exit 1; }
+    if [ -z "$arrival" ]; then
+      grep -qx "no route takes the berth from minute $berth on, though one reaches the goal at minute $early" verified ||
+        { echo "seed $seed: the reason for no route to the berth at $berth is wrong"; exit 1; }
+    fi
+
     if [ -z "$arrival" ] || cmp -s usual verified; then continue; fi
     if [ "$(legs usual)" = "$(legs verified)" ]; then waits=$((waits + 1)); else detours=$((detours + 1)); fi
   done
