@@ -769,3 +769,39 @@ test "whatever the berth, the last line says what the plain search finds" (seed:
     }
   })
 }
+
+test "the ship waits for one gust, whatever gales come after its arrival" with scenarios {
+  var input = """
+    wind-limit 34
+    winds 0 12
+    angle 0 0 0
+    angle 45 6 12
+    cell-miles 1
+    chart 2 3
+    #.
+    ..
+    .#
+    start 0,2
+    goal 1,0
+    zone-cells 3
+    period-minutes 1
+
+    """
+  for minute in 0..40 {
+    knots = if minute == 10 { 13 } else if minute >= 25 and minute % 2 == 1 { 40 } else { 11 }
+    input.add("minute {minute}\n90/{knots}\n")
+  }
+
+  stdout = """
+    minute  until  move  from  to
+         0     10  wait  0,2
+        10     22  027   0,2   1,0
+
+    arrival: minute 22 (0 h 22 min)
+
+    """
+  with_tool(() => {
+    expect run_command("route --headings 32 --verify --no-traffic", input: input + "end\n")
+      == CommandResult { stdout }
+  })
+}
