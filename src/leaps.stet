@@ -62,18 +62,19 @@ pub simd fn LeapFlood.run(
   reach = sea.voyage.ship.reach()
   @begin(sea, task, rims)
   timeline.turn_to(sea, sea.zone_of(task.block), task.from)
-  var now = task.from
+  var now = task.from, waits = Waits {}
   while now < task.until {
     run = timeline.run_at(sea, now)
     legs = sea.paces.all[run.pace].legs
     end = min(run.until, task.until)
-    waited = arrivals_from(sea, end, task.until, edit timeline)
+    waits.move_to(sea, end, task.until, edit timeline)
 
     // No leg can improve on a cell that's reached within the quickest leg's time from now.
     quickest = legs.min() else never_minute
     while now < end {
       next = u32(min(Int(now) + quickest, end))
-      now = if @settle_before(next, legs, waited, task.until) { next } else { @first_unsettled() }
+      has_any = @settle_before(next, legs, waits.arrivals, task.until)
+      now = if has_any { next } else { @first_unsettled() }
       if not task.keeps_all and @are_rims_settled(reach) { return @lower(reach, edit rims) }
     }
 
@@ -271,17 +272,31 @@ pub inline fn each_rim(area: Area, reach: Reach, visit: fn(Rim)) {
 
 inline fn before(line: Line, end: Minute) -> u64 { masks.bitmask_x64(k => line[k] < end) }
 
-// For each heading, the earliest that a leg can end if it begins at `from` or later, or `until` if
-// that's no later.
-simd fn arrivals_from(sea: Sea, from: Minute, until: Minute, edit timeline: Timeline) -> Legs {
+// For each heading, the leg that ends first if the ship waits for a later wind.
+type Waits { departures: Legs = [0; 32], arrivals: Legs = [0; 32] }
+
+// Finds the legs that begin at `from` or later, which only ever rises. A heading with none that
+// ends before `until` gets that as its arrival. A leg that's still to come stays the best, so a
+// wind that's weeks away is only looked for once.
+simd fn Waits.move_to(edit self, sea: Sea, from: Minute, until: Minute, edit timeline: Timeline) {
   simd512.enable()
-  var best: Legs = [until; 32], now = from
+  missed = masks.bitmask_x32(i => @departures[i] < from)
+  for i in 0..32 {
+    @arrivals[i] = if @departures[i] < from { until } else { @arrivals[i] }
+    @departures[i] = if @departures[i] < from { until } else { @departures[i] }
+  }
+
+  var now = from
   loop {
-    hopeful = masks.bitmask_x32(i => now + sea.fastest[i] < best[i])
-    if hopeful == 0 { return best }
+    hopeful = missed & masks.bitmask_x32(i => now + sea.fastest[i] < @arrivals[i])
+    if hopeful == 0 { return }
     run = timeline.run_at(sea, now)
     legs = sea.paces.all[run.pace].legs
-    for i in 0..32 { best[i] = min(best[i], now + legs[i]) }
+    for i in 0..32 {
+      @departures[i] = if now + legs[i] <= @arrivals[i] { now } else { @departures[i] }
+      @arrivals[i] = min(@arrivals[i], now + legs[i])
+    }
+
     now = run.until
     if hopeful & masks.bitmask_x32(i => legs[i] != never_minute) != 0 { continue }
 
