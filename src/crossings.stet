@@ -4,13 +4,15 @@ import ./blocks { Block, Edge, Shore, lanes }
 import ./chart { Cell, Heading, line_meets }
 import ./flood { Line, never_line }
 import ./forecast { Minute }
+import ./outlook { Outlook }
 import ./paces { never_minute }
 import ./sea { Sea }
 import ./timeline { Timeline }
 
 // A time in which the ship can enter another block: its legs may begin at `from`, and have to end
-// before `until`. They end in the spell that `closes` then.
-pub data Opening { from: Minute, until: Minute, closes: Minute }
+// before `until`. They end in the spell that `closes` then. Those that would begin at the `horizon`
+// or later can be put off.
+pub data Opening { from: Minute, until: Minute, closes: Minute, horizon: Minute }
 
 // The way into a block, past any other zones that a leg touches. A leg has at most four cells
 // between its ends.
@@ -45,18 +47,21 @@ pub fn Passage.between(sea: Sea, from: Cell, to: Cell) -> Passage {
   passage
 }
 
-// Calls `visit` for each of a passage's openings from `from` up to `until`. The caller sees to it
-// that the block which the ship leaves is open.
+// Calls `visit` for each of a passage's openings from `from` on, which returns whether it put off
+// any legs. Returns the first minute at which a leg that was put off could begin, or
+// `never_minute`. The caller sees to it that the block which the ship leaves is open.
 pub inline fn each_opening(
   sea: Sea,
   passage: Passage,
   from: Minute,
-  until: Minute,
-  visit: fn(Opening),
-) {
+  outlook: Outlook,
+  visit: fn(Opening) -> Bool,
+) -> Minute {
+  Outlook { horizon, until, .. } = outlook
   zone = sea.zone_of(passage.block)
   var now = from
   while now < until {
+    if now >= horizon { return now }
     spell = sea.spells.at_or_after(zone, now)
     var opens = max(now, spell.opens), closes = spell.closes
     for other in passage.beside[..passage.beside_count] {
@@ -65,12 +70,12 @@ pub inline fn each_opening(
       closes = min(closes, beside.closes)
     }
 
-    if opens < min(closes, until) {
-      visit(Opening { from: opens, until: min(closes, until), closes: spell.closes })
-    }
-
+    opening = Opening { from: opens, until: min(closes, until), closes: spell.closes, horizon }
+    if opens < opening.until and visit(opening) { return horizon }
     now = max(opens, closes)
   }
+
+  never_minute
 }
 
 // The ways across an edge to one line of cells. For each, `ready` has the minute from which a ship
@@ -105,22 +110,26 @@ pub inline fn across(edge: Edge, line: Line, cells: u64, shore: Shore) -> Crossi
   Crossing { headings: [edge.outward, edge.lower, edge.higher], ready: [straight, lower, higher] }
 }
 
-// Lowers the minutes of the cells on the other side. Returns a bit for each one that fell.
+// Lowers the minutes of the cells on the other side. Returns a bit for each one that fell, and
+// whether it put off any legs.
 pub inline fn Crossing.sail(
   self,
   sea: Sea,
   opening: Opening,
   edit timeline: Timeline,
   edit known: Line,
-) -> u64 {
+) -> (u64, Bool) {
   var best = never_line, now = opening.from, improved: u64 = 0
   for k in 0..lanes { best[k] = min(known[k], opening.until) }
-  var is_stalled = false
+  var is_stalled = false, has_put_off = false
   while @can_improve(best, now, sea.estimate.side) {
     if is_stalled {
-      now = @next_chance(sea, best, now, edit timeline)
+      now = @next_chance(sea, best, now, opening.horizon, edit timeline)
       if now >= opening.until { break }
     }
+
+    has_put_off = now >= opening.horizon
+    if has_put_off { break }
 
     run = timeline.run_at(sea, now)
     legs = sea.paces.all[run.pace].legs
@@ -142,7 +151,7 @@ pub inline fn Crossing.sail(
     known[k] = if (improved >> k) & 1 != 0 { best[k] } else { known[k] }
   }
 
-  improved
+  (improved, has_put_off)
 }
 
 // Whether the fastest leg of all would improve on `best`, if it began at `now` or later.
@@ -155,19 +164,21 @@ inline fn Crossing.can_improve(self, best: Line, now: Minute, fastest_leg: Minut
   masks.bitmask_x64(k => max(first[k], now) + fastest_leg < best[k]) != 0
 }
 
-// The first minute from `now` on at which the ship can sail a way that might improve on `best`.
+// The first minute from `now` on at which the ship can sail a way that might improve on `best`. If
+// that isn't before the horizon, it may return an earlier minute that isn't either.
 inline fn Crossing.next_chance(
   self,
   sea: Sea,
   best: Line,
   now: Minute,
+  horizon: Minute,
   edit timeline: Timeline,
 ) -> Minute {
   var next = never_minute
   for way in 0..ways {
     limit = min(next, last_useful(@ready[way], best, now, sea.estimate.side))
     if limit <= now { continue }
-    chance = timeline.next_chance(sea, @headings[way], now, limit)
+    chance = timeline.next_chance(sea, @headings[way], now, min(limit, horizon))
     if chance < limit { next = chance }
   }
 
@@ -185,22 +196,25 @@ inline fn last_useful(ready: Line, best: Line, now: Minute, fastest_leg: Minute)
   last
 }
 
-// The earliest that a leg out of a corner can end, or `known` if that's no later.
+// The earliest that a leg out of a corner can end, or `known` if that's no later, and whether it
+// put off any legs.
 pub inline fn sail_from_corner(
   sea: Sea,
   heading: Heading,
   opening: Opening,
   edit timeline: Timeline,
   known: Minute,
-) -> Minute {
-  var best = min(known, opening.until), now = opening.from
+) -> (Minute, Bool) {
+  var best = min(known, opening.until), now = opening.from, has_put_off = false
   while now + sea.estimate.side < best {
-    now = timeline.next_chance(sea, heading, now, best)
+    now = timeline.next_chance(sea, heading, now, min(best, opening.horizon))
     if now >= best { break }
+    has_put_off = now >= opening.horizon
+    if has_put_off { break }
     run = timeline.run_at(sea, now)
     best = min(best, now + sea.paces.all[run.pace].legs[Int(heading)])
     now = run.until
   }
 
-  if best < opening.until { best } else { known }
+  (if best < opening.until { best } else { known }, has_put_off)
 }

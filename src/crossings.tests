@@ -2,30 +2,47 @@ import ./samples { drawn }
 
 // Lists the moves from the first cell, which is a block of its own. Each has its heading, when its
 // spell closes, and its minute.
-fn moves_from_start(rows: [Str], periods: [Str], minute: Minute) -> Text {
+fn moves_from_start(
+  rows: [Str],
+  periods: [Str],
+  minute: Minute,
+  horizon: Minute = never_minute,
+) -> Text {
   voyage = drawn(rows, periods)
   sea = Sea(voyage, 1)
   block = Block { column: 0, row: 0 }
-  closes = sea.spells.at_or_after(0, minute).closes
+  outlook = Outlook { horizon, until: sea.spells.at_or_after(0, minute).closes }
   var shore = Shore(), timeline = Timeline(), found = List<Text>(), line = never_line
   shore.survey(voyage.chart, sea.blocks.area(block))
   timeline.turn_to(sea, 0, minute)
   line[0] = minute
   for edge in Edge.all {
     if shore.outside[Int(edge)] == 0 { continue }
-    each_opening(sea, Passage.toward(sea, block, edge.outward), minute, closes, opening => {
+    passage = Passage.toward(sea, block, edge.outward)
+    untried = each_opening(sea, passage, minute, outlook, opening => {
       var known = never_line
-      if across(edge, line, 1, shore).sail(sea, opening, edit timeline, edit known) != 0 {
+      (improved, has_put_off) =
+        across(edge, line, 1, shore).sail(sea, opening, edit timeline, edit known)
+      if improved != 0 {
         found.push("{edge.outward.letters} to {opening.closes} at {known[0]}")
       }
+
+      has_put_off
     })
+
+    if untried != never_minute { found.push("{edge.outward.letters} from {untried} on") }
   }
 
   if shore.can_leave_corner(:south_east, sea.blocks.area(block)) {
-    each_opening(sea, Passage.toward(sea, block, :south_east), minute, closes, opening => {
-      arrival = sail_from_corner(sea, :south_east, opening, edit timeline, never_minute)
+    passage = Passage.toward(sea, block, :south_east)
+    untried = each_opening(sea, passage, minute, outlook, opening => {
+      (arrival, has_put_off) =
+        sail_from_corner(sea, :south_east, opening, edit timeline, never_minute)
       if arrival != never_minute { found.push("SE to {opening.closes} at {arrival}") }
+      has_put_off
     })
+
+    if untried != never_minute { found.push("SE from {untried} on") }
   }
 
   found.join("; ")
@@ -75,6 +92,21 @@ test "a leap's openings depend on the zones that it touches, and on no others" {
   sea = Sea(voyage, 1)
   passage = Passage.between(sea, voyage.start, voyage.goal)
   var found = List<Minute>()
-  each_opening(sea, passage, 0, 180, opening => found.push(opening.from))
+  _ = each_opening(sea, passage, 0, Outlook { horizon: 180, until: 180 }, opening => {
+    found.push(opening.from)
+    false
+  })
+
   expect passage.block == Block { column: 2, row: 1 } and found == opens
+}
+
+test "legs from the horizon on are put off, if they could be of any use" {
+  expect moves_from_start(["..", ".."], ["ww ww", "WW WW"], 0, horizon: 60)
+    == "E to 120 at 20; S to 120 at 20; SE to 120 at 29"
+  expect moves_from_start([".."], ["ww", "WW"], 55, horizon: 60) == "E to 120 at 75; E from 60 on"
+  expect moves_from_start([".."], ["ee", "ee", "ww"], 0, horizon: 60) == "E from 60 on"
+  expect moves_from_start([".."], ["ww", "w!", "ww"], 0, horizon: 60)
+    == "E to 60 at 20; E from 60 on"
+  expect moves_from_start(["..", ".."], ["ww w!", "ww ww"], 0, horizon: 60)
+    == "E to 120 at 20; S to 120 at 20; SE from 60 on"
 }

@@ -25,6 +25,7 @@ pub type Flood {
   reached: Grid = [far_row; lanes],
   long_legs: LongLegs = LongLegs {},
   pub readonly shore: Shore = Shore(),
+  pub readonly is_cut_short: Bool = false,  // the task might have found more with a later `until`
 
   // Each cell's earliest minute from `from` on, after a task that `keeps_all`.
   pub readonly minutes: Lines = [never_line; lanes],
@@ -77,10 +78,15 @@ pub simd fn Flood.run(
     }
 
     var next = never_minute
-    if end < task.until and (unsettled != 0 or task.keeps_all) {
-      next = @next_window(sea, pace, area, edges, now, window, run.until, task.until, edit timeline)
+    if unsettled != 0 or task.keeps_all {
+      next = if end < task.until {
+        @next_window(sea, pace, area, edges, now, window, run.until, task.until, edit timeline)
+      } else {
+        end
+      }
     }
 
+    @is_cut_short = next != never_minute
     if next >= task.until { return improved }
     now = next
   }
@@ -100,7 +106,7 @@ inline fn Flood.begin(edit self, sea: Sea, task: Task, area: Area) {
 }
 
 // Gets ready for the next window in which anything can happen, and returns when it begins. If that
-// isn't before `until`, it may return any minute from `until` on.
+// isn't before `until`, it may return any minute from `until` on. With none, it's `never_minute`.
 inline fn Flood.next_window(
   edit self,
   sea: Sea,
@@ -119,7 +125,7 @@ inline fn Flood.next_window(
   }
 
   if sweeps.carry_over(@reached, window, pace, @shore, area, edit @ready) { return end }
-  var next = until
+  var next = never_minute
   for edge in edges { next = min(next, first_from(edge, end)) }
   if @long_legs.are_used {
     for y in 0..area.height { next = min(next, first_from(@long_legs.ends[y], end)) }
@@ -128,7 +134,7 @@ inline fn Flood.next_window(
   // A new pace only matters if the ship can then sail a heading that leads somewhere new.
   for heading in eight_headings {
     if pace_changes < next and @has_more_water(area, heading) {
-      next = min(next, timeline.next_chance(sea, heading, pace_changes, next))
+      next = min(next, timeline.next_chance(sea, heading, pace_changes, min(next, until)))
     }
   }
 

@@ -13,7 +13,8 @@ simd fn Searcher.expand_with_leaps(
   area = sea.blocks.area(page.place.block)
   reach = sea.voyage.ship.reach()
   var rims = @rims_on(sea, page)
-  improved = flood.run(sea, @task_for(sea, page, area), edit timeline, edit rims)
+  var outlook = Outlook(sea, page, area, @queue.deadline, @lookahead)
+  improved = flood.run(sea, @task_for(sea, page, area, outlook), edit timeline, edit rims)
   @count_expanded(flood.water_cells())
   if sea.has_berth(page.place) { @reach_goal(flood.minute_at(sea.voyage.goal)) }
   each_rim(area, reach, rim => {
@@ -23,20 +24,21 @@ simd fn Searcher.expand_with_leaps(
 
   // Moves from the minutes before the page's earliest have been tried before.
   first = page.earliest
-  until = u32(min(page.place.closes, sea.too_late_beside(area, @queue.deadline)))
   for edge in Edge.all {
     if not (improved[Int(edge)] or page.edges[Int(edge)]) { continue }
     for gap in 0..reach {
-      @leap_across(sea, flood, edge, gap, first, until, edit timeline)
+      @leap_across(sea, flood, edge, gap, first, edit outlook, edit timeline)
     }
 
     if edge.outward.dx != 0 { continue }
     for heading in sea.voyage.ship.all_headings() {
       if heading.dy.sign() == edge.outward.dy {
-        @leap_past_corner(sea, flood, heading, first, until, edit timeline)
+        @leap_past_corner(sea, flood, heading, first, edit outlook, edit timeline)
       }
     }
   }
+
+  if outlook.rest_of(sea, page, improved, flood.is_cut_short) is some(rest) { @queue.put_off(rest) }
 }
 
 // Tries the legs that end in the line of cells that faces an edge, with `gap` lines in between.
@@ -47,7 +49,7 @@ simd fn Searcher.leap_across(
   edge: Edge,
   gap: Int,
   first: Minute,
-  until: Minute,
+  edit outlook: Outlook,
   edit timeline: Timeline,
 ) {
   simd512.enable()
@@ -58,7 +60,7 @@ simd fn Searcher.leap_across(
   to = flood.area.cell_at(edge, -1 - gap, 0)
   passage = Passage.between(sea, from, to)
   (rim, _) = sea.blocks.area(passage.block).rim_with(to, from)
-  @leave_by_edge(sea, passage, rim, crossing, first, until, edit timeline)
+  @leave_by_edge(sea, passage, rim, crossing, first, edit outlook, edit timeline)
 }
 
 // Tries the legs on this heading that end outside of both the block's columns and its rows.
@@ -68,7 +70,7 @@ simd fn Searcher.leap_past_corner(
   flood: LeapFlood,
   heading: Heading,
   first: Minute,
-  until: Minute,
+  edit outlook: Outlook,
   edit timeline: Timeline,
 ) {
   simd512.enable()
@@ -78,11 +80,11 @@ simd fn Searcher.leap_past_corner(
     for inset in 0..min(heading.dx.abs(), area.width) {
       from = area.cell_at(edge, depth, if heading.dx < 0 { inset } else { area.width - 1 - inset })
       minute = flood.minute_at(from)
-      if not (first <= minute < until and flood.is_clear(from, heading)) { continue }
+      if not (first <= minute < outlook.until and flood.is_clear(from, heading)) { continue }
       to = from.after(heading)
       passage = Passage.between(sea, from, to)
       (rim, lane) = sea.blocks.area(passage.block).rim_with(to, from)
-      @leave_by_corner(sea, passage, rim, lane, heading, minute, until, edit timeline)
+      @leave_by_corner(sea, passage, rim, lane, heading, minute, edit outlook, edit timeline)
     }
   }
 }

@@ -43,8 +43,9 @@ pub type LeapFlood {
   pub readonly area: Area = Area { left: 0, top: 0, width: 1, height: 1 },
   minutes: Lines = [never_line; lanes],
   water: [u64; lanes] = [0; lanes],
-  is_open: Bool = false,                 // there's no land in the block or the margin
-  unsettled: [u64; lanes] = [0; lanes],  // the cells whose legs haven't been tried
+  is_open: Bool = false,                    // there's no land in the block or the margin
+  unsettled: [u64; lanes] = [0; lanes],     // the cells whose legs haven't been tried
+  pub readonly is_cut_short: Bool = false,  // the task might have found more with a later `until`
 }
 
 pub fn LeapFlood.new() -> LeapFlood { LeapFlood {} }
@@ -62,6 +63,7 @@ pub simd fn LeapFlood.run(
   reach = sea.voyage.ship.reach()
   @begin(sea, task, rims)
   timeline.turn_to(sea, sea.zone_of(task.block), task.from)
+  @is_cut_short = false
   var now = task.from, waits = Waits {}
   while now < task.until {
     run = timeline.run_at(sea, now)
@@ -81,6 +83,7 @@ pub simd fn LeapFlood.run(
     now = @first_unsettled()
   }
 
+  @is_cut_short = @first_unsettled() != never_minute or @has_more_water()
   @lower(reach, edit rims)
 }
 
@@ -238,6 +241,20 @@ inline fn LeapFlood.first_unsettled(self) -> Minute {
   }
 
   first
+}
+
+// Whether a settled cell is beside one that isn't. Any leg between two such cells passes such a
+// pair.
+inline fn LeapFlood.has_more_water(self) -> Bool {
+  var above: u64 = 0, settled_above: u64 = 0
+  for y in margin..margin + @area.height {
+    here = @unsettled[y]
+    settled = @water[y] & @columns() & ~here
+    if (settled & (above | here <<% 1 | here >> 1)) | (settled_above & here) != 0 { return true }
+    (above, settled_above) = (here, settled)
+  }
+
+  false
 }
 
 inline fn LeapFlood.are_rims_settled(self, reach: Reach) -> Bool {

@@ -6,13 +6,15 @@ import ./paces { never_minute }
 import ./post_office { Progress, has_work }
 import ./sea { Place }
 
-// The last three fields are about the candidates that have come since it was last expanded.
+// The fields after `at` are about the candidates that have come since it was last expanded, or else
+// about those whose later moves were put off.
 pub data Page {
   place: Place,
   at: Size,  // in the thread's `Arrivals`
   earliest: Minute = never_minute,
   key: Minute = never_minute,
   edges: [Bool; 4] = [false; 4],
+  is_flooded: Bool = false,  // only their legs out of the block are left
 }
 
 type Entry { rank: Int, page: u32 }
@@ -87,6 +89,17 @@ pub inline fn Queue.offer(edit self, number: u32, edge: Edge?, earliest: Minute,
   if page.key <= @deadline and rank_of(page) != before {
     @entries.push(Entry { rank: rank_of(page), page: number }, is_before)
   }
+}
+
+// Queues what's left of a page's expansion. It gets a page of its own, so that the place's new
+// candidates don't take it along before its time.
+pub fn Queue.put_off(edit self, rest: Page) {
+  claim @deadline == old @deadline
+  claim @pages == if rest.key <= @deadline { old @pages + [rest] } else { old @pages }
+
+  if rest.key > @deadline { return }
+  @entries.push(Entry { rank: rank_of(rest), page: u32(@pages.size) }, is_before)
+  @pages.push(rest)
 }
 
 // Takes the best page's candidates, if any could still matter.

@@ -1,6 +1,7 @@
 // Hash-distributed A*: starts the threads, and runs each one's loop of work and mail.
 import cores
 import ./chart { Chart, Side, max_side }
+import ./outlook { Lookahead }
 import ./owners { Owners, ThreadCount }
 import ./paces { never_minute }
 import ./post_office { Capacity, MailLimits, Order, PostOffice, Strip }
@@ -16,6 +17,7 @@ pub data Tuning {
   tile_cells: Side?,           // if none, a tile is whole blocks, of about `usual_tile_cells`
   mailbox_capacity: Capacity,  // in candidates
   batch_size: Int = 8,         // places that a thread expands between two visits to the post office
+  lookahead: Lookahead = Lookahead {},
 } where batch_size >= 1
 
 // Blocks near another thread's tile often come too early, and are expanded again, so tiles are
@@ -59,7 +61,7 @@ fn run_threads(sea: Sea, owners: Owners, tuning: Tuning) -> List<Searcher> {
   limits = MailLimits(tuning.mailbox_capacity, sea.blocks.longest_side())
   with Post = PostOffice(tuning.threads, limits, voyage.forecast.end()), Finished = Searchers {} {
     cores.each(tuning.threads, index => {
-      var searcher = Searcher(u8(index), owners, sea, limits)
+      var searcher = Searcher(u8(index), owners, sea, limits, tuning.lookahead)
       if can_start and index == starter { searcher.set_out(sea) }
       work_until_stopped(edit searcher, sea, tuning.batch_size)
       Finished.hand_in(searcher)

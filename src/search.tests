@@ -3,10 +3,12 @@ import ./chart { HeadingCount }
 import ./forecast { Forecast }
 import ./plain { Step }
 import ./samples {
-  as_read, berthed, cell, drawn, packed, random_ocean, random_strait, random_voyage, steered,
-  veered, with_random_berth,
+  as_read, berthed, cell, drawn, one_block, packed, random_ocean, random_strait, random_voyage,
+  steered, veered, with_random_berth,
 }
 import ./ship { Wind }
+
+const shortsighted = Lookahead { periods: 1 }
 
 const one_thread = Tuning { threads: 1, tile_cells: 100, mailbox_capacity: 1 }
 
@@ -287,4 +289,49 @@ test "a berth changes the legs only if the ship couldn't safely wait for it" (se
   } else {
     expect route?.legs == usual?.legs
   }
+}
+
+// With the goal next to the start, keys are low and horizons are near, though the way may be long.
+fn with_goal_nearby(voyage: Voyage) -> Voyage {
+  Voyage { chart, start, .. } = voyage
+  for (dx, dy) in [(2, 0), (-2, 0), (0, 2), (0, -2)] {
+    if chart.is_water(Int(start.x) + dx, Int(start.y) + dy) {
+      return Voyage { ..voyage, goal: cell(Int(start.x) + dx, Int(start.y) + dy) }
+    }
+  }
+
+  voyage
+}
+
+test "however little the threads look ahead, the route is the plain search's" (
+  seed: u32,
+  threads: Few,
+  tile_cells: Few,
+) {
+  set_time_limit(120s)
+  small = random_voyage(seed, 6)
+  tuning = Tuning { threads, tile_cells, mailbox_capacity: 2, lookahead: shortsighted }
+  for voyage in [small, with_random_berth(small, seed), with_leaps(small, seed)] {
+    expect steps_of(find_route(as_read(voyage), tuning).route) == plain.route(voyage)
+  }
+}
+
+test "in wide blocks and with long legs too, the lookahead doesn't change the route" (seed: u32) {
+  set_time_limit(120s)
+  strait = random_strait(seed)
+  for voyage in [strait, with_random_berth(with_goal_nearby(strait), seed), one_block(seed)] {
+    for each_way in [copy voyage, with_leaps(voyage, seed)] {
+      expect find_route(each_way, Tuning { ..one_thread, lookahead: shortsighted }).route
+        == find_route(each_way, one_thread).route
+    }
+  }
+}
+
+test "the ship waits for a wind or a spell that's far past its first horizon" {
+  lookahead = each(shortsighted, Lookahead {})
+  tuning = Tuning { ..one_thread, lookahead }
+  waiting = each("ee", "w!")
+  periods = List<Str>.filled(3000, waiting) + List<Str>.filled(9, "ww")
+  expect find_route(steered(drawn([".."], periods), each(8, 32)), tuning).route?.arrival()
+    == 3000 * 60 + 20
 }

@@ -10,6 +10,7 @@ import ./crossings { Crossing, Passage, each_opening }
 import ./flood { Flood, Line, Task, first_from, never_line, only, record }
 import ./forecast { Minute }
 import ./leaps { LeapFlood, Rims, each_rim, never_rims }
+import ./outlook { Lookahead, Outlook }
 import ./owners { Owners, Thread }
 import ./paces { never_minute }
 import ./page_numbers { PageNumbers }
@@ -33,6 +34,7 @@ const timeline_count = 64
 pub type Searcher {
   pub readonly me: Thread,
   owners: Owners,
+  lookahead: Lookahead,
   pub readonly arrival: Minute = never_minute,
   pub readonly queue: Queue,
   numbers: PageNumbers,
@@ -52,11 +54,18 @@ pub fn Scratch.new() -> Scratch {
   }
 }
 
-pub fn Searcher.new(me: Thread, owners: Owners, sea: Sea, limits: MailLimits) -> Searcher {
+pub fn Searcher.new(
+  me: Thread,
+  owners: Owners,
+  sea: Sea,
+  limits: MailLimits,
+  lookahead: Lookahead,
+) -> Searcher {
   end = sea.voyage.forecast.end()
   Searcher {
     me,
     owners,
+    lookahead,
     queue: Queue(end),
     numbers: PageNumbers(sea.blocks),
     arrivals: Arrivals(end),
@@ -105,7 +114,7 @@ pub simd fn Searcher.receive(edit self, sea: Sea, strips: [Strip]) {
   }
 }
 
-// Takes up to `count` of the best places from the queue, and tries all moves from their states.
+// Takes up to `count` of the best places from the queue, and tries the moves from their states.
 pub fn Searcher.expand(edit self, sea: Sea, edit scratch: Scratch, count: Int) {
   var left = count
   while left > 0 and @queue.pop() is some(page) {
@@ -130,7 +139,7 @@ simd fn Searcher.expand_page(
   edit timeline: Timeline,
 ) {
   simd512.enable()
-  Place { block, closes } = page.place
+  block = page.place.block
   area = sea.blocks.area(block)
   goal = sea.voyage.goal
   var edges = [never_line; 4]
@@ -138,13 +147,13 @@ simd fn Searcher.expand_page(
     edges[i] = @arrivals.line(page.at, area, Rim { edge: Edge.all[i] })
   }
 
-  improved = flood.run(sea, @task_for(sea, page, area), edit timeline, edit edges)
+  var outlook = Outlook(sea, page, area, @queue.deadline, @lookahead)
+  improved = flood.run(sea, @task_for(sea, page, area, outlook), edit timeline, edit edges)
   @count_expanded(flood.shore.water_cells(area))
   if sea.has_berth(page.place) {
     @reach_goal(flood.minutes[goal.y - area.top][goal.x - area.left])
   }
 
-  until = u32(min(closes, sea.too_late_beside(area, @queue.deadline)))
   for edge in Edge.all {
     i = Int(edge)
     if not (improved[i] or page.edges[i]) { continue }
@@ -157,25 +166,28 @@ simd fn Searcher.expand_page(
     if fresh & flood.shore.inside[i] & flood.shore.outside[i] != 0 {
       crossing = crossings.across(edge, edges[i], fresh, flood.shore)
       passage = Passage.toward(sea, block, edge.outward)
-      @leave_by_edge(sea, passage, facing, crossing, page.earliest, until, edit timeline)
+      @leave_by_edge(sea, passage, facing, crossing, page.earliest, edit outlook, edit timeline)
     }
 
     if edge.outward.dx != 0 { continue }
     for (heading, minute) in [(edge.lower, edges[i][0]), (edge.higher, edges[i][area.width - 1])] {
-      if page.earliest <= minute < until and flood.shore.can_leave_corner(heading, area) {
+      if page.earliest <= minute < outlook.until and flood.shore.can_leave_corner(heading, area) {
         passage = Passage.toward(sea, block, heading)
         lane = if heading.dx > 0 { 0 } else { sea.blocks.area(passage.block).width - 1 }
-        @leave_by_corner(sea, passage, facing, lane, heading, minute, until, edit timeline)
+        @leave_by_corner(sea, passage, facing, lane, heading, minute, edit outlook, edit timeline)
       }
     }
   }
+
+  if outlook.rest_of(sea, page, improved, flood.is_cut_short) is some(rest) { @queue.put_off(rest) }
 }
 
-inline fn Searcher.task_for(self, sea: Sea, page: Page, area: Area) -> Task {
+inline fn Searcher.task_for(self, sea: Sea, page: Page, area: Area, outlook: Outlook) -> Task {
+  end = if page.is_flooded { page.earliest } else { min(page.place.closes, outlook.horizon) }
   Task {
     block: page.place.block,
     from: page.earliest,
-    until: min(page.place.closes, sea.too_late_in(area, @queue.deadline)),
+    until: min(end, sea.too_late_in(area, @queue.deadline)),
     has_start: page.earliest == 0,
     keeps_all: sea.has_berth(page.place),
   }
@@ -199,20 +211,24 @@ inline fn Searcher.leave_by_edge<ways>(
   rim: Rim,
   crossing: Crossing<ways>,
   first: Minute,
-  until: Minute,
+  edit outlook: Outlook,
   edit timeline: Timeline,
 ) {
   block = passage.block
   owner = @owners.of_block(sea.blocks, block)
-  each_opening(sea, passage, first, until, opening => {
+  untried = each_opening(sea, passage, first, outlook, opening => {
     place = Place { block, closes: opening.closes }
     page = if owner == @me { @numbers.get(place) } else { none }
     var minutes = @known(sea, page, rim)
-    improved = crossing.sail(sea, opening, edit timeline, edit minutes)
+    (improved, has_put_off) = crossing.sail(sea, opening, edit timeline, edit minutes)
     if improved != 0 {
       @deliver(sea, owner, place, page, rim, only(minutes, improved), improved)
     }
+
+    has_put_off
   })
+
+  outlook.put_off(untried)
 }
 
 inline fn Searcher.leave_by_corner(
@@ -223,23 +239,27 @@ inline fn Searcher.leave_by_corner(
   lane: Size,
   heading: Heading,
   minute: Minute,
-  until: Minute,
+  edit outlook: Outlook,
   edit timeline: Timeline,
 ) {
   block = passage.block
   area = sea.blocks.area(block)
   owner = @owners.of_block(sea.blocks, block)
-  each_opening(sea, passage, minute, until, opening => {
+  untried = each_opening(sea, passage, minute, outlook, opening => {
     place = Place { block, closes: opening.closes }
     page = if owner == @me { @numbers.get(place) } else { none }
     known = page.map(number => @arrivals.minute(@queue.pages[number].at, area, rim, lane))
       else never_minute
-    arrival = crossings.sail_from_corner(sea, heading, opening, edit timeline, known)
+    (arrival, has_put_off) = crossings.sail_from_corner(sea, heading, opening, edit timeline, known)
     if arrival < known {
       cells = u64(1) << lane
       @deliver(sea, owner, place, page, rim, only([arrival; lanes], cells), cells)
     }
+
+    has_put_off
   })
+
+  outlook.put_off(untried)
 }
 
 // `line` has a candidate for each of the bits in `cells`.

@@ -11,7 +11,7 @@ test "no letter has more candidates than it may, and each is counted and address
   sea = Sea(voyage, 8)
   owners = Owners(8, 7)
   me = owners.of_block(sea.blocks, sea.blocks.around(voyage.start))
-  var searcher = Searcher(me, owners, sea, MailLimits(letter_size, 8))
+  var searcher = Searcher(me, owners, sea, MailLimits(letter_size, 8), Lookahead {})
   var scratch = Scratch()
   if voyage.is_open(voyage.start.x, voyage.start.y, 0) { searcher.set_out(sea) }
   searcher.expand(sea, edit scratch, 5)

@@ -1,0 +1,57 @@
+// How far ahead in time a thread looks when it expands a page.
+//
+// Until the goal is reached, the search can't know how much of the forecast matters. So it only
+// tries the moves that begin before a *horizon*. If there are more, the page goes back into the
+// queue with the key that the first of them would have, and is dropped if the ship arrives sooner.
+import ./blocks { Area }
+import ./forecast { Count, Minute }
+import ./paces { never_minute }
+import ./queue { Page }
+import ./sea { Sea }
+
+// Any values give the same route. With these, most searches put off nothing that they need later.
+pub data Lookahead {
+  periods: Count = 1024,  // the least that the horizon is ahead
+}
+
+pub data Outlook {
+  horizon: Minute,
+  until: Minute,                   // a leg out of the block has to end before this
+  untried: Minute = never_minute,  // the first that such a leg could begin, of those put off
+}
+
+// The horizon is as far ahead as the page's key is from minute 0. So it's never much further from
+// the arrival than the voyage is long, and a page that comes back has twice the key.
+pub inline fn Outlook.new(
+  sea: Sea,
+  page: Page,
+  area: Area,
+  deadline: Int,
+  lookahead: Lookahead,
+) -> Outlook {
+  due = page.key - sea.minutes_from(area)
+  ahead = max(page.key, lookahead.periods * sea.voyage.forecast.period_minutes)
+  Outlook {
+    horizon: u32(min(due + ahead, never_minute)),
+    until: u32(min(page.place.closes, sea.too_late_beside(area, deadline))),
+  }
+}
+
+pub inline fn Outlook.put_off(edit self, from: Minute) { @untried = min(@untried, from) }
+
+// What's left of a page once it has been expanded, with a flood that `improved` some of its edges.
+pub inline fn Outlook.rest_of(
+  self,
+  sea: Sea,
+  page: Page,
+  improved: [Bool; 4],
+  is_cut_short: Bool,
+) -> Page? {
+  is_flooded = page.is_flooded or not is_cut_short or page.place.closes <= @horizon
+  from = if is_flooded { @untried } else { min(@untried, @horizon) }
+  if from == never_minute { return none }
+  key = from + sea.minutes_from(sea.blocks.area(page.place.block))
+  var rest = Page { ..page, key: u32(min(key, never_minute)), is_flooded }
+  for i in 0..4 { rest.edges[i] |= improved[i] }
+  rest
+}
