@@ -57,11 +57,15 @@ pub inline fn each_opening(
   outlook: Outlook,
   visit: fn(Opening) -> Bool,
 ) -> Minute {
-  Outlook { horizon, until, .. } = outlook
+  Outlook { due, horizon, until, .. } = outlook
   zone = sea.zone_of(passage.block)
-  var now = from
+  var now = from, spare = Int(outlook.spare_openings)
   while now < until {
-    if now >= horizon { return now }
+    if now >= horizon or spare == 0 { return now }
+
+    // Each opening makes a page, so few are tried before they're due. Allowing one more for each
+    // that is due keeps a page from coming back often.
+    spare += if now <= due { 1 } else { -1 }
     spell = sea.spells.at_or_after(zone, now)
     var opens = max(now, spell.opens), closes = spell.closes
     for other in passage.beside[..passage.beside_count] {

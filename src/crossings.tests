@@ -1,5 +1,9 @@
 import ./samples { drawn }
 
+fn outlook_to(horizon: Minute, until: Minute) -> Outlook {
+  Outlook { due: 0, spare_openings: 8, horizon, until }
+}
+
 // Lists the moves from the first cell, which is a block of its own. Each has its heading, when its
 // spell closes, and its minute.
 fn moves_from_start(
@@ -11,7 +15,7 @@ fn moves_from_start(
   voyage = drawn(rows, periods)
   sea = Sea(voyage, 1)
   block = Block { column: 0, row: 0 }
-  outlook = Outlook { horizon, until: sea.spells.at_or_after(0, minute).closes }
+  outlook = outlook_to(horizon, sea.spells.at_or_after(0, minute).closes)
   var shore = Shore(), timeline = Timeline(), found = List<Text>(), line = never_line
   shore.survey(voyage.chart, sea.blocks.area(block))
   timeline.turn_to(sea, 0, minute)
@@ -92,7 +96,7 @@ test "a leap's openings depend on the zones that it touches, and on no others" {
   sea = Sea(voyage, 1)
   passage = Passage.between(sea, voyage.start, voyage.goal)
   var found = List<Minute>()
-  _ = each_opening(sea, passage, 0, Outlook { horizon: 180, until: 180 }, opening => {
+  _ = each_opening(sea, passage, 0, outlook_to(180, 180), opening => {
     found.push(opening.from)
     false
   })
@@ -109,4 +113,19 @@ test "legs from the horizon on are put off, if they could be of any use" {
     == "E to 60 at 20; E from 60 on"
   expect moves_from_start(["..", ".."], ["ww w!", "ww ww"], 0, horizon: 60)
     == "E to 120 at 20; S to 120 at 20; SE from 60 on"
+}
+
+test "past the openings that are due, it tries as many again and a few more" {
+  voyage =
+    drawn([".."], List<Str>.filled_by(100, period => if period % 2 == 0 { "ww" } else { "w!" }))
+  sea = Sea(voyage, 1)
+  passage = Passage.between(sea, voyage.start, voyage.goal)
+  (due, tried): (Minute, Int) = each((0, 1 + 1 + 8), (1200, 11 + 11 + 8))
+  var count = 0
+  untried = each_opening(sea, passage, 0, Outlook { ..outlook_to(6000, 6000), due }, _ => {
+    count += 1
+    false
+  })
+
+  expect count == tried and untried == 120 * tried - 60
 }

@@ -12,9 +12,12 @@ import ./sea { Sea }
 // Any values give the same route. With these, most searches put off nothing that they need later.
 pub data Lookahead {
   periods: Count = 1024,  // the least that the horizon is ahead
+  openings: Count = 8,    // the fewest into one block that are tried before they're due
 }
 
 pub data Outlook {
+  due: Minute,  // the search has got as far as the moves that begin now
+  spare_openings: Count,
   horizon: Minute,
   until: Minute,                   // a leg out of the block has to end before this
   untried: Minute = never_minute,  // the first that such a leg could begin, of those put off
@@ -32,6 +35,8 @@ pub inline fn Outlook.new(
   due = page.key - sea.minutes_from(area)
   ahead = max(page.key, lookahead.periods * sea.voyage.forecast.period_minutes)
   Outlook {
+    due: u32(due),
+    spare_openings: lookahead.openings,
     horizon: u32(min(due + ahead, never_minute)),
     until: u32(min(page.place.closes, sea.too_late_beside(area, deadline))),
   }

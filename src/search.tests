@@ -8,7 +8,7 @@ import ./samples {
 }
 import ./ship { Wind }
 
-const shortsighted = Lookahead { periods: 1 }
+const shortsighted = Lookahead { periods: 1, openings: 1 }
 
 const one_thread = Tuning { threads: 1, tile_cells: 100, mailbox_capacity: 1 }
 
