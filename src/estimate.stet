@@ -1,4 +1,5 @@
 // The heuristic of A*: how long the rest of a voyage takes at the very least.
+import ./blocks { Area }
 import ./chart { Cell, Heading }
 import ./forecast { Minute, max_minutes }
 
@@ -53,6 +54,27 @@ pub inline fn Estimate.minutes_from(self, cell: Cell) -> Int {
   across = (Int(cell.x) - @goal.x).abs()
   down = (Int(cell.y) - @goal.y).abs()
   max(across, down) * @side + min(across, down) * (@diagonal - @side)
+}
+
+// The lowest estimate for any of these cells.
+pub inline fn Estimate.lowest_in(self, area: Area) -> Int {
+  claim result >= 0
+  claim every cell: Cell {
+    if area.has(cell) { result <= @minutes_from(cell) }
+  }
+
+  nearest = Cell {
+    x: u16(Int(@goal.x).clamp(area.left, area.left + area.width - 1)),
+    y: u16(Int(@goal.y).clamp(area.top, area.top + area.height - 1)),
+  }
+
+  prove every cell: Cell {
+    if area.has(cell) { @minutes_from(nearest) <= @minutes_from(cell) }
+  } by {
+    if area.has(cell) { is_lower_nearer(self, nearest, cell) }
+  }
+
+  @minutes_from(nearest)
 }
 
 // One leg lowers the estimate by no more than the leg takes.

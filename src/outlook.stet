@@ -32,7 +32,7 @@ pub inline fn Outlook.new(
   deadline: Int,
   lookahead: Lookahead,
 ) -> Outlook {
-  due = page.key - sea.minutes_from(area)
+  due = page.key - sea.estimate.lowest_in(area)
   ahead = max(page.key, lookahead.periods * sea.voyage.forecast.period_minutes)
   Outlook {
     due: u32(due),
@@ -55,7 +55,7 @@ pub inline fn Outlook.rest_of(
   is_flooded = page.is_flooded or not is_cut_short or page.place.closes <= @horizon
   from = if is_flooded { @untried } else { min(@untried, @horizon) }
   if from == never_minute { return none }
-  key = from + sea.minutes_from(sea.blocks.area(page.place.block))
+  key = from + sea.estimate.lowest_in(sea.blocks.area(page.place.block))
   var rest = Page { ..page, key: u32(min(key, never_minute)), is_flooded }
   for i in 0..4 { rest.edges[i] |= improved[i] }
   rest

@@ -88,7 +88,7 @@ fn minutes_along_row(shortcuts: [u8; 8], heading: Heading, cells: Size) -> u8 {
 }
 
 // Winds with the same legs share a pace. `numbers` has a pace's number for each kind of wind.
-pub type Paces { kinds: WindKinds, numbers: List<u32>, pub readonly all: List<Pace> }
+pub type Paces { pub readonly kinds: WindKinds, numbers: List<u32>, pub readonly all: List<Pace> }
 
 // Each allowed wind that the forecast was given has a pace, whose legs are the ship's in that wind.
 pub spec fn Paces.are_for(self, voyage: Voyage) -> Bool {
@@ -174,15 +174,17 @@ pub inline fn Paces.numbers_at(
   numbers
 }
 
-// No leg on a heading takes fewer minutes than this.
-pub fn Paces.fastest_legs(self) -> Legs {
-  claim every pace in @all {
-    every i, minutes in pace.legs { result[i] <= minutes }
+// No leg on a heading takes fewer minutes than this, in a wind whose kind is `below` that one.
+pub fn Paces.fastest_legs(self, below: Size) -> Legs {
+  claim every kind, number in @numbers {
+    if kind < below {
+      every i, minutes in @all[number].legs { result[i] <= minutes }
+    }
   }
 
   var fastest: Legs = [never_minute; 32]
-  for pace in @all {
-    for i, minutes in pace.legs { fastest[i] = min(fastest[i], minutes) }
+  for number in @numbers[..below] {
+    for i, minutes in @all[number].legs { fastest[i] = min(fastest[i], minutes) }
   }
 
   fastest

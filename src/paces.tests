@@ -18,10 +18,15 @@ test "each wind has the ship's legs, and a gale has none" {
   expect legs[2] == only_eight([20, 29, never_minute, 29, 20, 29, 20, 29])
 }
 
+fn fastest_in(winds: Str) -> Legs {
+  paces = Paces(drawn([".."], [winds]))
+  paces.fastest_legs(below: paces.kinds.forbidden())
+}
+
 test "the fastest leg leaves out winds that are stronger than any in the forecast" {
-  expect Paces(drawn([".."], ["w!"])).fastest_legs()[Int(Heading.east)] == 20
-  expect Paces(drawn([".."], ["wW"])).fastest_legs()[Int(Heading.east)] == 10
-  expect Paces(drawn([".."], ["wW"])).fastest_legs()[Int(Heading.north_east)] == 15
+  expect fastest_in("w!")[Int(Heading.east)] == 20
+  expect fastest_in("wW")[Int(Heading.east)] == 10
+  expect fastest_in("wW")[Int(Heading.north_east)] == 15
 }
 
 test "a ship that can't head into the wind tacks" {

@@ -282,6 +282,23 @@ pub fn PackedWinds.highest_allowed(self) -> u8 {
   highest
 }
 
+// The index of the first allowed wind, from `from` on, of this kind or a higher one. If there is
+// none, the list's size.
+pub fn PackedWinds.first_reaching(self, kind: Int, from: Size) -> Size {
+  claim every index, wind in @given {
+    if from <= index < result { not kind <= @kinds.of(wind) < @kinds.forbidden() }
+  }
+
+  for number, piece in @pieces {
+    if piece.highest_allowed < kind { continue }
+    for index in max(from, @starts[number])..@starts[number + 1] {
+      if kind <= @kind_at(index) < @kinds.forbidden() { return index }
+    }
+  }
+
+  @size
+}
+
 // Calls `visit` with an index, and a bit for each forbidden wind among the 64 from there on. The
 // calls cover the winds from `from` up to `to`, and may cover others.
 pub inline fn PackedWinds.each_forbidden(self, from: Size, to: Size, visit: fn(Int, u64)) {

@@ -6,6 +6,7 @@ import ./estimate { Estimate }
 import ./flood { Line, first_from }
 import ./forecast { Minute }
 import ./leaps { max_leap_block_side }
+import ./lulls { Lull }
 import ./paces { Legs, Paces }
 import ./route { Leg, arrival_of, is_route }
 import ./spells { Spells }
@@ -21,10 +22,12 @@ pub type Sea {
   pub readonly paces: Paces,
   pub readonly fastest: Legs,  // on each heading, in any of the paces
   pub readonly estimate: Estimate,
+  lulls: List<Lull>,
 }
   claim @blocks.width == @voyage.chart.width and @blocks.height == @voyage.chart.height
   claim @blocks.zone_cells == @voyage.forecast.zone_cells
   claim @paces.are_for(@voyage) and @estimate.goal == @voyage.goal
+  claim every lull in @lulls { lull.is_for(@voyage) }
 
   // In no allowed wind of the forecast is a leg quicker than the estimate takes it to be.
   claim every wind in @voyage.forecast.winds.given() {
@@ -41,13 +44,15 @@ pub fn Sea.new(voyage: Voyage, tile_cells: Side) -> Sea {
 
   Voyage { chart, forecast, .. } = voyage
   paces = Paces(voyage)
-  fastest = paces.fastest_legs()
+  fastest = paces.fastest_legs(below: paces.kinds.forbidden())
+  overall = Estimate(voyage.goal, fastest[..voyage.ship.headings])
   longest = if voyage.ship.can_leap() { max_leap_block_side } else { max_block_side }
   Sea {
     voyage,
     blocks: Blocks(chart.width, chart.height, forecast.zone_cells, tile_cells, longest),
     spells: Spells(forecast, voyage.ship),
-    estimate: Estimate(voyage.goal, fastest[..voyage.ship.headings]),
+    estimate: overall,
+    lulls: lulls.find(voyage, paces, overall),
     paces,
     fastest,
   }
@@ -74,45 +79,35 @@ pub inline fn Sea.has_berth(self, place: Place) -> Bool {
   @blocks.area(place.block).has(@voyage.goal) and place.closes > @voyage.berth
 }
 
-// The lowest estimate for any of these cells.
-pub inline fn Sea.minutes_from(self, area: Area) -> Int {
-  claim result >= 0
-  claim every cell: Cell {
-    if area.has(cell) { result <= @estimate.minutes_from(cell) }
-  }
-
-  goal = @voyage.goal
-  nearest = Cell {
-    x: u16(Int(goal.x).clamp(area.left, area.left + area.width - 1)),
-    y: u16(Int(goal.y).clamp(area.top, area.top + area.height - 1)),
-  }
-
-  prove every cell: Cell {
-    if area.has(cell) {
-      @estimate.minutes_from(nearest) <= @estimate.minutes_from(cell)
-    }
-  } by {
-    if area.has(cell) { estimate.is_lower_nearer(@estimate, nearest, cell) }
-  }
-
-  @estimate.minutes_from(nearest)
-}
-
 // The first minute of some candidates on an edge, and their key. `line` has one for each of the
 // bits in `cells`.
 pub inline fn Sea.rate(self, area: Area, edge: Edge, line: Line, cells: u64) -> (Minute, Int) {
-  // The key is no higher than any one candidate's minute and estimate.
+  // The key isn't too high for any one of them.
   claim every lane in 0..lanes {
     every cell: Cell {
       if has_bit(cells, lane) and area.is_on_edge(edge, lane, cell) {
-        result.0 <= line[lane] and result.1 <= line[lane] + @estimate.minutes_from(cell)
+        result.0 <= line[lane] and @is_fair_key(result.1, line[lane], cell)
       }
     }
   }
 
   earliest = first_from(line, 0)
   stretch = area.along(edge, masks.first_set_bit(cells), cells.bit_width() - 1)
-  (earliest, earliest + @minutes_from(stretch))
+  var key = earliest + @estimate.lowest_in(stretch)
+  for lull in @lulls {
+    if lull.until <= key { continue }
+    key = max(key, min(earliest + lull.estimate.lowest_in(stretch), lull.until))
+    if key < lull.until { break }  // A longer lull has no higher an estimate.
+  }
+
+  (earliest, key)
+}
+
+// One of the estimates says that a ship in this cell at this minute can't arrive before the key.
+pub spec fn Sea.is_fair_key(self, key: Int, minute: Int, cell: Cell) -> Bool {
+  key <= minute + @estimate.minutes_from(cell) or any lull in @lulls {
+    key <= min(minute + lull.estimate.minutes_from(cell), lull.until)
+  }
 }
 
 // From this minute on, none of these cells leads to the goal by the deadline.
@@ -121,7 +116,7 @@ pub inline fn Sea.too_late_in(self, area: Area, deadline: Int) -> Minute {
     if area.has(cell) { result + @estimate.minutes_from(cell) > deadline }
   }
 
-  u32(max(deadline + 1 - @minutes_from(area), 0))
+  u32(max(deadline + 1 - @estimate.lowest_in(area), 0))
 }
 
 // The same for the cells that are a leg away, and so at most a few diagonals nearer to the goal.
@@ -148,4 +143,19 @@ pub proof fn never_overestimates(sea: Sea, legs: [Leg], i: Int) {
 
   estimate.is_consistent(sea.estimate, legs[i].from, legs[i].heading, legs[i].to)
   if i + 1 < legs.size { never_overestimates(sea, legs, i + 1) }
+}
+
+// Nor is a key that comes from a lull.
+pub proof fn no_key_is_too_high(sea: Sea, legs: [Leg], i: Int, key: Int) {
+  require is_route(sea.voyage, legs), 0 <= i < legs.size
+  require sea.is_fair_key(key, legs[i].departure, legs[i].from)
+  claim key <= arrival_of(legs)
+
+  never_overestimates(sea, legs, i)
+  prove every lull in sea.lulls {
+    min(legs[i].departure + lull.estimate.minutes_from(legs[i].from), lull.until)
+      <= arrival_of(legs)
+  } by {
+    lulls.never_overestimates(sea.voyage, lull, legs, i)
+  }
 }

@@ -1,3 +1,4 @@
+import random
 import ./audit
 import ./chart { HeadingCount }
 import ./forecast { Forecast }
@@ -334,4 +335,42 @@ test "the ship waits for a wind or a spell that's far past its first horizon" {
   periods = List<Str>.filled(3000, waiting) + List<Str>.filled(9, "ww")
   expect find_route(steered(drawn([".."], periods), each(8, 32)), tuning).route?.arrival()
     == 3000 * 60 + 20
+}
+
+// The same voyage, with no wind of 10 knots until some period, and none of 20 until a later one.
+fn with_lulls(voyage: Voyage, seed: Int) -> Voyage {
+  var rng = random.new(seed)
+  forecast = voyage.forecast
+  first = rng.below(forecast.periods)
+  second = rng.between(first, forecast.periods)
+  var winds = forecast.winds.list()
+  for index, edit wind in winds {
+    period = index / forecast.zone_count()
+    if period < second and not voyage.ship.forbids(wind) {
+      wind.knots %= if period < first { 10 } else { 20 }
+    }
+  }
+
+  Voyage { ..voyage, forecast: Forecast { ..forecast, winds: :listed(winds) } }
+}
+
+test "if the wind only gets strong later on, the route is still the plain search's" (
+  seed: u32,
+  tile_cells: Few,
+) {
+  set_time_limit(120s)
+  small = with_lulls(random_voyage(seed, 7), seed)
+  for voyage in [small, with_random_berth(small, seed), with_leaps(small, seed)] {
+    route = find_route(as_read(voyage), Tuning { ..one_thread, tile_cells }).route
+    expect steps_of(route) == plain.route(voyage)
+  }
+}
+
+test "along a strait in a wind that gets strong later on, the audit finds no earlier route" (
+  seed: u32,
+) {
+  expect is_confirmed(with_lulls(random_strait(seed), seed), Tuning {
+    ..one_thread,
+    lookahead: shortsighted,
+  })
 }
