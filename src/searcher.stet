@@ -127,8 +127,16 @@ pub fn Searcher.expand(edit self, sea: Sea, edit scratch: Scratch, count: Int) {
       @expand_page(sea, page, edit scratch.flood.value, edit scratch.timelines[slot])
     }
 
-    left -= 1
+    left -= weight_of(sea, block)
   }
+}
+
+// With leaps, a wide block takes so long, and makes so many letters, that it counts as several.
+// Otherwise the mailboxes fill up between visits to the post office, and hold the threads back.
+inline fn weight_of(sea: Sea, block: Block) -> Int {
+  if not sea.voyage.ship.can_leap() { return 1 }
+  area = sea.blocks.area(block)
+  (area.width * area.height).ceil_div(128)
 }
 
 simd fn Searcher.expand_page(
