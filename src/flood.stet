@@ -237,6 +237,11 @@ simd fn LongLegs.depart(
       minutes = pace.legs[Int(heading)]
       if minutes <= max_short_leg { continue }
       var cells = leaving & shore.can_leave(y, heading)
+      if cells == 0 { continue }
+
+      // Each new pace sends the ship out of every cell again, but most legs lead nowhere new.
+      known = earlier(reached[y + heading.dy], [window; lanes])
+      cells &= ~(if heading.dx < 0 { known <<% 1 } else { known >> heading.dx })
       while cells != 0 {
         x = masks.first_set_bit(cells)
         cells = masks.clear_first_set_bit(cells)
