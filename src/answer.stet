@@ -12,7 +12,7 @@ pub type Answer = found(Route) | no_berth(berth: Minute, reached: Minute) | no_r
 // The ship can do what the answer says that it can.
 pub spec fn Answer.is_fair(self, voyage: Voyage) -> Bool {
   match self {
-    :found(route) => route.is_fair(voyage)
+    :found(best) => best.is_fair(voyage)
     :no_berth(berth, reached) => berth == voyage.berth
       and any legs: List<Leg> { reaches_goal(voyage, legs) and arrival_of(legs) == reached }
     :no_route => true
@@ -22,7 +22,7 @@ pub spec fn Answer.is_fair(self, voyage: Voyage) -> Bool {
 // It can do no better.
 pub spec fn Answer.is_best(self, voyage: Voyage) -> Bool {
   match self {
-    :found(route) => audit.is_best(voyage, route)
+    :found(best) => audit.is_best(voyage, best)
     :no_berth(_, reached) => every legs: List<Leg> {
       not is_route(voyage, legs) and if reaches_goal(voyage, legs) { arrival_of(legs) >= reached }
     }
@@ -37,12 +37,17 @@ pub fn find(take voyage: Voyage, tuning: Tuning, verifies: Bool) -> (Answer, Lis
   // It doesn't hold back a route that a search found.
   claim last best_route returned outcome and (result.0 is :no_route) == (outcome.route is none)
 
-  Outcome { route, traffic } = take best_route(voyage, tuning, verifies)
-  if take route is some(found) { return (:found(found), traffic) }
+  Outcome { route: best, traffic } = take best_route(voyage, tuning, verifies)
+  if take best is some(found) { return (:found(found), traffic) }
   berth = voyage.berth
   if berth == 0 { return (:no_route, traffic) }
 
-  usual = best_route(Voyage { ..voyage, berth: 0 }, tuning, verifies).route
+  berthless = Voyage { ..voyage, berth: 0 }
+  usual = best_route(berthless, tuning, verifies).route
+  prove every legs: List<Leg> { reaches_goal(old voyage, legs) == is_route(berthless, legs) } by {
+    route.reaches_whatever_the_berth(old voyage, berthless, legs)
+  }
+
   (if usual is some(early) { :no_berth(berth, early.arrival()) } else { :no_route }, traffic)
 }
 

@@ -6,7 +6,7 @@ import ./chart { Heading }
 import ./estimate { Estimate }
 import ./forecast { Minute, Winds }
 import ./paces { Paces }
-import ./route { Leg, arrival_of, is_route }
+import ./route { Leg, arrival_of, is_fair_leg, is_route }
 import ./voyage { Voyage }
 import ./wind_kinds { WindKinds }
 
@@ -35,8 +35,25 @@ pub proof fn never_overestimates(voyage: Voyage, lull: Lull, legs: [Leg], i: Int
   claim min(legs[i].departure + lull.estimate.minutes_from(legs[i].from), lull.until)
     <= arrival_of(legs)
 
+  is_no_quicker(voyage, lull, legs[i])
   estimate.is_consistent(lull.estimate, legs[i].from, legs[i].heading, legs[i].to)
   if i + 1 < legs.size { never_overestimates(voyage, lull, legs, i + 1) }
+}
+
+proof fn is_no_quicker(voyage: Voyage, lull: Lull, leg: Leg) {
+  require lull.is_for(voyage), is_fair_leg(voyage, leg)
+  claim if leg.departure < lull.until {
+    leg.arrival - leg.departure >= lull.estimate.minutes_for(leg.heading)
+  }
+
+  forecast = voyage.forecast
+  period = leg.departure / forecast.period_minutes
+  row = leg.from.y / forecast.zone_cells
+  column = leg.from.x / forecast.zone_cells
+  prove voyage.is_clear(leg.from, leg.heading, leg.departure)
+  prove row < forecast.rows and column < forecast.columns
+  prove ((period * forecast.rows + row) * forecast.columns + column) / forecast.zone_count()
+    == period
 }
 
 // Leaves out those that add nothing to the `overall` estimate, which most often is all of them.
@@ -45,26 +62,43 @@ pub fn find(voyage: Voyage, paces: Paces, overall: Estimate) -> List<Lull> {
   claim every lull in result { lull.is_for(voyage) }
 
   Voyage { ship, forecast, .. } = voyage
-  var found = List<Lull>(), index: Size = 0
-  for knots in ship.winds[1..] {
-    kind = Int(paces.kinds.by_knots[knots])
+  var found = List<Lull>(), kind: Size = 0, index: Size = 0
+  for first_of_column in paces.kinds.by_knots {
+    invariant every lull in found { lull.is_for(voyage) }
+    invariant is_below(forecast.winds, paces.kinds, kind, 0, index)
+
+    if first_of_column <= kind { continue }
+    kind = first_of_column
     lighter = Estimate(voyage.goal, paces.fastest_legs(below: kind)[..ship.headings])
     if lighter == overall { break }
     index = first_reaching(forecast.winds, paces.kinds, kind, index)
     until = u32(index / forecast.zone_count() * forecast.period_minutes)
-    if until > overall.minutes_from(voyage.start) { found.push(Lull { until, estimate: lighter }) }
+    if until > overall.minutes_from(voyage.start) {
+      lull = Lull { until, estimate: lighter }
+      prove every early, _ in forecast.winds.given() {
+        early < index or early / forecast.zone_count() * forecast.period_minutes >= until
+      }
+
+      prove lull.is_for(voyage)
+      found.push(lull)
+    }
   }
 
   found
+}
+
+// Each allowed wind from one index up to another is of a lower kind than this.
+spec fn is_below(winds: Winds, kinds: WindKinds, kind: Int, from: Int, to: Int) -> Bool {
+  every index, wind in winds.given() {
+    if from <= index < to { not kind <= kinds.of(wind) < kinds.forbidden() }
+  }
 }
 
 // The index of the first allowed wind, from `from` on, of this kind or a higher one. If there is
 // none, the number of winds.
 fn first_reaching(winds: Winds, kinds: WindKinds, kind: Int, from: Size) -> Size {
   proved require if winds is :packed(packed) { kinds == packed.kinds }
-  claim every index, wind in winds.given() {
-    if from <= index < result { not kind <= kinds.of(wind) < kinds.forbidden() }
-  }
+  claim is_below(winds, kinds, kind, from, result)
 
   match winds {
     :packed(packed) => packed.first_reaching(kind, from)

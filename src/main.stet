@@ -103,6 +103,7 @@ fn print_route(file: cli.File?, options: RouteOptions) -> u8 {
 
   (best, traffic) = answer.find(voyage, tuning, options.verify)
   text = report.text(best, traffic, options.headings, has_traffic: not options.no_traffic)
+  proof report.says_no_route(text, best, options.headings, not options.no_traffic)
   print(text, if best is :found(_) { 0 } else { exit_no_route })
 }
 

@@ -45,6 +45,21 @@ pub spec fn shows_answer(
   }
 }
 
+// No other answer begins with that line.
+pub proof fn says_no_route(
+  output: [u8],
+  answer: Answer,
+  headings: HeadingCount,
+  has_traffic: Bool,
+) {
+  require shows_answer(output, answer, headings, has_traffic)
+  claim no_route.bytes.is_prefix_of(output) == (answer is :no_route)
+
+  prove if answer is :found(_) { output[0] == 'm' }
+  prove if answer is :no_berth(_, _) { output[9] == 't' }
+  prove no_route.bytes[0] == 'n' and no_route.bytes[9] == 'r'
+}
+
 spec fn no_berth_line(berth: Int, reached: Int) -> [u8] {
   "no route takes the berth from minute "
     + signed_decimal(berth)

@@ -188,3 +188,18 @@ proof fn leg_stays_fair(few: Voyage, many: Voyage, leg: Leg) {
     unfold few.is_clear(leg.from, leg.heading, minute)
   }
 }
+
+// A berth has no bearing on which legs reach the goal.
+pub proof fn reaches_whatever_the_berth(one: Voyage, other: Voyage, legs: [Leg]) {
+  require identical(other, Voyage { ..one, berth: other.berth })
+  claim reaches_goal(one, legs) == reaches_goal(other, legs)
+
+  prove every leg in legs {
+    every minute: Int {
+      one.is_clear(leg.from, leg.heading, minute) == other.is_clear(leg.from, leg.heading, minute)
+    }
+  } by {
+    unfold one.is_clear(leg.from, leg.heading, minute)
+    unfold other.is_clear(leg.from, leg.heading, minute)
+  }
+}

@@ -93,14 +93,26 @@ pub inline fn Sea.rate(self, area: Area, edge: Edge, line: Line, cells: u64) -> 
 
   earliest = first_from(line, 0)
   stretch = area.along(edge, masks.first_set_bit(cells), cells.bit_width() - 1)
-  var key = earliest + @estimate.lowest_in(stretch)
+  (earliest, @key_for(stretch, earliest))
+}
+
+inline fn Sea.key_for(self, area: Area, minute: Minute) -> Int {
+  claim every cell: Cell {
+    if area.has(cell) { @is_fair_key(result, minute, cell) }
+  }
+
+  var key = minute + @estimate.lowest_in(area)
   for lull in @lulls {
+    invariant every cell: Cell {
+      if area.has(cell) { @is_fair_key(key, minute, cell) }
+    }
+
     if lull.until <= key { continue }
-    key = max(key, min(earliest + lull.estimate.lowest_in(stretch), lull.until))
+    key = max(key, min(minute + lull.estimate.lowest_in(area), lull.until))
     if key < lull.until { break }  // A longer lull has no higher an estimate.
   }
 
-  (earliest, key)
+  key
 }
 
 // One of the estimates says that a ship in this cell at this minute can't arrive before the key.
