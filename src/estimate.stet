@@ -68,6 +68,7 @@ pub inline fn Estimate.lowest_in(self, area: Area) -> Int {
     y: u16(Int(@goal.y).clamp(area.top, area.top + area.height - 1)),
   }
 
+  // No cell of the area is nearer to the goal than that one, along either axis.
   prove every cell: Cell {
     if area.has(cell) { @minutes_from(nearest) <= @minutes_from(cell) }
   } by {

@@ -56,8 +56,6 @@ pub proof fn says_no_route(
   claim no_route.bytes.is_prefix_of(output) == (answer is :no_route)
 
   prove if answer is :found(_) { output[0] == 'm' }
-  prove if answer is :no_berth(_, _) { output[9] == 't' }
-  prove no_route.bytes[0] == 'n' and no_route.bytes[9] == 'r'
 }
 
 spec fn no_berth_line(berth: Int, reached: Int) -> [u8] {

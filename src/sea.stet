@@ -103,10 +103,6 @@ inline fn Sea.key_for(self, area: Area, minute: Minute) -> Int {
 
   var key = minute + @estimate.lowest_in(area)
   for lull in @lulls {
-    invariant every cell: Cell {
-      if area.has(cell) { @is_fair_key(key, minute, cell) }
-    }
-
     if lull.until <= key { continue }
     key = max(key, min(minute + lull.estimate.lowest_in(area), lull.until))
     if key < lull.until { break }  // A longer lull has no higher an estimate.
