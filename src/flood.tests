@@ -30,3 +30,24 @@ test "a flood from the start reaches each cell when the plain search does" (seed
   _ = flood.run(sea, Task { ..task, keeps_all: false }, edit timeline, edit quick)
   expect quick == edges
 }
+
+test "a flood that isn't cut short would find no more with more time" (seed: u32) {
+  voyage = one_block(seed)
+  sea = Sea(voyage, 4)
+  end = voyage.forecast.end()
+  task = Task {
+    block: Block { column: 0, row: 0 },
+    from: 0,
+    until: end,
+    has_start: true,
+    keeps_all: false,
+  }
+
+  var flood = Flood(), timeline = Timeline(), whole = [never_line; 4]
+  _ = flood.run(sea, task, edit timeline, edit whole)
+  for until in 1..Int(end) by end / 20 {
+    var edges = [never_line; 4]
+    _ = flood.run(sea, Task { ..task, until: u32(until) }, edit timeline, edit edges)
+    expect flood.is_cut_short or edges == whole
+  }
+}

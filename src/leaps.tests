@@ -32,3 +32,24 @@ test "a flood from the start reaches each cell when the plain search does" (seed
   _ = flood.run(sea, Task { ..task, keeps_all: false }, edit timeline, edit quick)
   expect quick == rims
 }
+
+test "a flood that isn't cut short would find no more with more time" (seed: u32) {
+  voyage = steered(one_block(seed), if seed % 3 == 0 { 16 } else { 32 })
+  sea = Sea(voyage, 4)
+  end = voyage.forecast.end()
+  task = Task {
+    block: Block { column: 0, row: 0 },
+    from: 0,
+    until: end,
+    has_start: true,
+    keeps_all: false,
+  }
+
+  var flood = LeapFlood(), timeline = Timeline(), whole = never_rims
+  _ = flood.run(sea, task, edit timeline, edit whole)
+  for until in 1..Int(end) by end / 20 {
+    var rims = never_rims
+    _ = flood.run(sea, Task { ..task, until: u32(until) }, edit timeline, edit rims)
+    expect flood.is_cut_short or rims == whole
+  }
+}

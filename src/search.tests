@@ -374,3 +374,9 @@ test "along a strait in a wind that gets strong later on, the audit finds no ear
     lookahead: shortsighted,
   })
 }
+
+test "the ship may need a neighbor's spell that comes after many others" {
+  periods = List<Str>.filled_by(60, period => if period % 2 == 0 { "ww!" } else { "w!!" }) + ["www"]
+  expect find_route(steered(drawn(["..."], periods), each(8, 16)), one_thread).route?.arrival()
+    == 60 * 60 + 40
+}
