@@ -75,7 +75,7 @@ pub simd fn LeapFlood.run(
     quickest = legs.min() else never_minute
     while now < end {
       next = u32(min(Int(now) + quickest, end))
-      has_any = @settle_before(next, legs, waits.arrivals, task.until)
+      has_any = @settle_before(next, legs, waits.arrivals)
       now = if has_any { next } else { @first_unsettled() }
       if not task.keeps_all and @are_rims_settled(reach) { return @lower(reach, edit rims) }
     }
@@ -83,7 +83,16 @@ pub simd fn LeapFlood.run(
     now = @first_unsettled()
   }
 
-  @is_cut_short = @first_unsettled() != never_minute or @has_more_water()
+  // A leg that couldn't end in time has left `task.until` in its cell, which only marks it.
+  @is_cut_short = now != never_minute
+  if @is_cut_short {
+    for edit row in @minutes[margin..margin + @area.height] {
+      row = only(row, before(row, task.until))
+    }
+
+    @seed(sea, task, rims)
+  }
+
   @lower(reach, edit rims)
 }
 
@@ -149,6 +158,14 @@ inline fn LeapFlood.begin(edit self, sea: Sea, task: Task, rims: Rims) {
   @area = area
   @survey(sea.voyage.chart)
   for y in 0..area.height { @minutes[margin + y] = never_line }
+  @seed(sea, task, rims)
+  for y in margin..margin + area.height {
+    @unsettled[y] = @water[y] & @columns() & ~before(@minutes[y], task.from)
+  }
+}
+
+inline fn LeapFlood.seed(edit self, sea: Sea, task: Task, rims: Rims) {
+  area = @area
   each_rim(area, sea.voyage.ship.reach(), rim => {
     for number in 0..area.length(rim.edge) {
       (x, y) = area.offset(rim.edge, rim.depth, number)
@@ -160,10 +177,6 @@ inline fn LeapFlood.begin(edit self, sea: Sea, task: Task, rims: Rims) {
   if task.has_start {
     (x, y) = @position_of(sea.voyage.start)
     @minutes[y][x] = 0
-  }
-
-  for y in margin..margin + area.height {
-    @unsettled[y] = @water[y] & @columns() & ~before(@minutes[y], task.from)
   }
 }
 
@@ -177,13 +190,7 @@ inline fn LeapFlood.survey(edit self, chart: Chart) {
 // Tries the legs from each cell that's reached before `end`, and returns whether there was any. A
 // leg takes its minutes in `legs`, or else the ship waits for another wind, and arrives as in
 // `waited`.
-inline fn LeapFlood.settle_before(
-  edit self,
-  end: Minute,
-  legs: Legs,
-  waited: Legs,
-  until: Minute,
-) -> Bool {
+inline fn LeapFlood.settle_before(edit self, end: Minute, legs: Legs, waited: Legs) -> Bool {
   var has_any = false
   for y in margin..margin + @area.height {
     if @unsettled[y] == 0 { continue }
@@ -191,7 +198,7 @@ inline fn LeapFlood.settle_before(
     @unsettled[y] ^= cells
     has_any |= cells != 0
     while cells != 0 {
-      @depart(masks.first_set_bit(cells), y, legs, waited, until)
+      @depart(masks.first_set_bit(cells), y, legs, waited)
       cells = masks.clear_first_set_bit(cells)
     }
   }
@@ -199,20 +206,13 @@ inline fn LeapFlood.settle_before(
   has_any
 }
 
-inline fn LeapFlood.depart(
-  edit self,
-  x: Inside,
-  y: Inside,
-  legs: Legs,
-  waited: Legs,
-  until: Minute,
-) {
+inline fn LeapFlood.depart(edit self, x: Inside, y: Inside, legs: Legs, waited: Legs) {
   minute = @minutes[y][x]
   clear = @clear_headings(x, y)
   var arrivals: Legs = [never_minute; 32]
   for i in 0..32 {
     arrival = min(minute + legs[i], waited[i])
-    arrivals[i] = if ((clear >> i) & 1 != 0) & (arrival < until) { arrival } else { never_minute }
+    arrivals[i] = if (clear >> i) & 1 != 0 { arrival } else { never_minute }
   }
 
   for i in 0..32 {
@@ -241,20 +241,6 @@ inline fn LeapFlood.first_unsettled(self) -> Minute {
   }
 
   first
-}
-
-// Whether a settled cell is beside one that isn't. Any leg between two such cells passes such a
-// pair.
-inline fn LeapFlood.has_more_water(self) -> Bool {
-  var above: u64 = 0, settled_above: u64 = 0
-  for y in margin..margin + @area.height {
-    here = @unsettled[y]
-    settled = @water[y] & @columns() & ~here
-    if (settled & (above | here <<% 1 | here >> 1)) | (settled_above & here) != 0 { return true }
-    (above, settled_above) = (here, settled)
-  }
-
-  false
 }
 
 inline fn LeapFlood.are_rims_settled(self, reach: Reach) -> Bool {
