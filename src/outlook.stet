@@ -12,7 +12,7 @@ import ./sea { Sea }
 // Any values give the same route. With these, most searches put off nothing that they need later.
 pub data Lookahead {
   periods: Count = 1024,  // the least that the horizon is ahead
-  openings: Count = 8,    // the fewest into one block that are tried before they're due
+  openings: Count = 16,   // the fewest into one block that are tried before they're due
 }
 
 pub data Outlook {
