@@ -39,9 +39,11 @@ pub fn find(take voyage: Voyage, tuning: Tuning, verifies: Bool) -> (Answer, Lis
 
   Outcome { route: best, traffic } = take best_route(voyage, tuning, verifies)
   if take best is some(found) { return (:found(found), traffic) }
-  berth = voyage.berth
-  if berth == 0 { return (:no_route, traffic) }
 
+  // If a ship could wait at the goal from minute 0 on, the berth wasn't what stopped it.
+  if voyage.can_await_berth(0) { return (:no_route, traffic) }
+
+  berth = voyage.berth
   berthless = Voyage { ..voyage, berth: 0 }
   usual = best_route(berthless, tuning, verifies).route
   prove every legs: List<Leg> { reaches_goal(old voyage, legs) == is_route(berthless, legs) } by {
