@@ -57,15 +57,14 @@ pub inline fn each_opening(
   outlook: Outlook,
   visit: fn(Opening) -> Bool,
 ) -> Minute {
-  Outlook { due, horizon, until, .. } = outlook
+  Outlook { resumes, due, horizon, until, .. } = outlook
   zone = sea.zone_of(passage.block)
-  var now = from, spare = Int(outlook.spare_openings)
+  var now = max(from, resumes), spare = outlook.spare_openings
   while now < until {
     if now >= horizon or spare == 0 { return now }
 
-    // Each opening makes a page, so few are tried before they're due. Allowing one more for each
-    // that is due keeps a page from coming back often.
-    spare += if now <= due { 1 } else { -1 }
+    // Each opening makes a page, so only a few are tried before they're due.
+    if now > due { spare -= 1 }
     spell = sea.spells.at_or_after(zone, now)
     var opens = max(now, spell.opens), closes = spell.closes
     for other in passage.beside[..passage.beside_count] {
@@ -75,7 +74,7 @@ pub inline fn each_opening(
     }
 
     opening = Opening { from: opens, until: min(closes, until), closes: spell.closes, horizon }
-    if opens < opening.until and visit(opening) { return horizon }
+    if opening.from < opening.until and visit(opening) { return horizon }
     now = max(opens, closes)
   }
 

@@ -115,12 +115,12 @@ test "legs from the horizon on are put off, if they could be of any use" {
     == "E to 120 at 20; S to 120 at 20; SE from 60 on"
 }
 
-test "past the openings that are due, it tries as many again and a few more" {
+test "past the openings that are due, it only tries a few" {
   voyage =
     drawn([".."], List<Str>.filled_by(100, period => if period % 2 == 0 { "ww" } else { "w!" }))
   sea = Sea(voyage, 1)
   passage = Passage.between(sea, voyage.start, voyage.goal)
-  (due, tried): (Minute, Int) = each((0, 1 + 1 + 8), (1200, 11 + 11 + 8))
+  (due, tried): (Minute, Int) = each((0, 1 + 8), (1200, 11 + 8))
   var count = 0
   untried = each_opening(sea, passage, 0, Outlook { ..outlook_to(6000, 6000), due }, _ => {
     count += 1
@@ -128,4 +128,17 @@ test "past the openings that are due, it tries as many again and a few more" {
   })
 
   expect count == tried and untried == 120 * tried - 60
+}
+
+test "a page that comes back only tries the legs that were put off" {
+  voyage = drawn([".."], ["ww", "w!", "ww", "w!", "ww"])
+  sea = Sea(voyage, 1)
+  passage = Passage.between(sea, voyage.start, voyage.goal)
+  var found = List<Minute>()
+  _ = each_opening(sea, passage, 0, Outlook { ..outlook_to(300, 300), resumes: 150 }, opening => {
+    found.push(opening.from)
+    false
+  })
+
+  expect found == [150, 240]
 }

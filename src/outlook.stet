@@ -16,8 +16,9 @@ pub data Lookahead {
 }
 
 pub data Outlook {
-  due: Minute,  // the search has got as far as the moves that begin now
-  spare_openings: Count,
+  resumes: Minute = 0,  // the legs out of the block that begin earlier have been tried
+  due: Minute,          // the search has got as far as the moves that begin now
+  spare_openings: Int,  // how many openings into one block are tried after that
   horizon: Minute,
   until: Minute,                   // a leg out of the block has to end before this
   untried: Minute = never_minute,  // the first that such a leg could begin, of those put off
@@ -25,6 +26,7 @@ pub data Outlook {
 
 // The horizon is as far ahead as the page's key is from minute 0. So it's never much further from
 // the arrival than the voyage is long, and a page that comes back has twice the key.
+// One that ran out of openings first comes back with twice as many.
 pub inline fn Outlook.new(
   sea: Sea,
   page: Page,
@@ -35,8 +37,9 @@ pub inline fn Outlook.new(
   due = page.key - sea.estimate.lowest_in(area)
   ahead = max(page.key, lookahead.periods * sea.voyage.forecast.period_minutes)
   Outlook {
+    resumes: page.resumes else 0,
     due: u32(due),
-    spare_openings: lookahead.openings,
+    spare_openings: lookahead.openings << page.returns,
     horizon: u32(min(due + ahead, never_minute)),
     until: u32(min(page.place.closes, sea.too_late_beside(area, deadline))),
   }
@@ -52,11 +55,17 @@ pub inline fn Outlook.rest_of(
   improved: [Bool; 4],
   is_cut_short: Bool,
 ) -> Page? {
-  is_flooded = page.is_flooded or not is_cut_short or page.place.closes <= @horizon
+  is_flooded = page.resumes is not none or not is_cut_short or page.place.closes <= @horizon
   from = if is_flooded { @untried } else { min(@untried, @horizon) }
   if from == never_minute { return none }
   key = from + sea.estimate.lowest_in(sea.blocks.area(page.place.block))
-  var rest = Page { ..page, key: u32(min(key, never_minute)), is_flooded }
+  var rest = Page {
+    ..page,
+    key: u32(min(key, never_minute)),
+    resumes: if is_flooded { from } else { none },
+    returns: page.returns + u8(Int(from < @horizon)),
+  }
+
   for i in 0..4 { rest.edges[i] |= improved[i] }
   rest
 }

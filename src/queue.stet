@@ -14,7 +14,10 @@ pub data Page {
   earliest: Minute = never_minute,
   key: Minute = never_minute,
   edges: [Bool; 4] = [false; 4],
-  is_flooded: Bool = false,  // only their legs out of the block are left
+
+  // If all that's left is their legs out of the block, the minute from which those begin.
+  resumes: Minute? = none,
+  returns: u8 = 0,  // how often it was put off for having too many openings
 }
 
 type Entry { rank: Int, page: u32 }

@@ -191,7 +191,7 @@ simd fn Searcher.expand_page(
 }
 
 inline fn Searcher.task_for(self, sea: Sea, page: Page, area: Area, outlook: Outlook) -> Task {
-  end = if page.is_flooded { page.earliest } else { min(page.place.closes, outlook.horizon) }
+  end = if page.resumes is none { min(page.place.closes, outlook.horizon) } else { page.earliest }
   Task {
     block: page.place.block,
     from: page.earliest,
