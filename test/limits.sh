@@ -29,4 +29,8 @@ for size in "65535 3" "3 65535"; do
   "$PROGRAM" route sea --berth 999999 > out
   grep -q '^ 65536  999999  wait  ' out || { tail -n 12 out; exit 1; }
   grep -qx 'arrival: minute 999999 (16666 h 39 min)' out || { tail -n 12 out; exit 1; }
+
+  # A minute later, no route takes it.
+  "$PROGRAM" route sea --berth 1000000 --no-traffic > out || [ $? = 1 ]
+  [ "$(cat out)" = "no route takes the berth from minute 1000000 on, though one reaches the goal at minute 65536" ]
 done
