@@ -15,6 +15,7 @@ None.
 7. More headings never give a later arrival, and never lose a route that fewer would find.
 8. `--threads`, `--tile`, `--mailbox` and `--verify` never change the route.
 9. It says that no route reaches the goal only if none does, whatever the berth.
+10. Weather after the day of arrival costs little more than the time to read it.
 
 ## Other rules
 - The ship may wait for any whole number of minutes, in any cell whose weather is allowed.
