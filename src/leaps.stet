@@ -50,8 +50,8 @@ pub type LeapFlood {
 
 pub fn LeapFlood.new() -> LeapFlood { LeapFlood {} }
 
-// Lowers the minutes in `rims` to the earliest that are possible. Those before `task.from` have to
-// be so already. Returns for each edge whether any of its rims' fell.
+// Lowers the minutes in `rims` to the earliest that are possible. It only finds those from
+// `task.from` up to `task.until`. Returns for each edge whether any of its rims' fell.
 pub simd fn LeapFlood.run(
   edit self,
   sea: Sea,
@@ -77,7 +77,7 @@ pub simd fn LeapFlood.run(
       next = u32(min(Int(now) + quickest, end))
       has_any = @settle_before(next, legs, waits.arrivals)
       now = if has_any { next } else { @first_unsettled() }
-      if not task.keeps_all and @are_rims_settled(reach) { return @lower(reach, edit rims) }
+      if not task.keeps_all and @are_rims_settled(reach) { return @lower(reach, task, edit rims) }
     }
 
     now = @first_unsettled()
@@ -93,7 +93,7 @@ pub simd fn LeapFlood.run(
     @seed(sea, task, rims)
   }
 
-  @lower(reach, edit rims)
+  @lower(reach, task, edit rims)
 }
 
 // A cell's earliest minute from `task.from` on, if it's on a rim or the task `keeps_all`.
@@ -252,14 +252,18 @@ inline fn LeapFlood.are_rims_settled(self, reach: Reach) -> Bool {
   }
 }
 
-inline fn LeapFlood.lower(self, reach: Reach, edit rims: Rims) -> [Bool; 4] {
+// Other minutes may be those of a candidate that's still queued, whose own flood has to pass them
+// on.
+inline fn LeapFlood.lower(self, reach: Reach, task: Task, edit rims: Rims) -> [Bool; 4] {
   var improved = [false; 4]
   each_rim(@area, reach, rim => {
     for number in 0..@area.length(rim.edge) {
       (x, y) = @area.offset(rim.edge, rim.depth, number)
       edit known = rims[rim.depth][Int(rim.edge)][number]
-      improved[Int(rim.edge)] |= @minutes[margin + y][margin + x] < known
-      known = @minutes[margin + y][margin + x]
+      minute = @minutes[margin + y][margin + x]
+      is_better = (task.from <= minute) & (minute < min(known, task.until))
+      improved[Int(rim.edge)] |= is_better
+      known = if is_better { minute } else { known }
     }
   })
 

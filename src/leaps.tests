@@ -1,6 +1,9 @@
 import ./blocks { Block }
+import ./forecast { Forecast }
 import ./plain
-import ./samples { cell, one_block, steered }
+import ./samples { cell, drawn, one_block, steered }
+import ./ship { Wind }
+import ./voyage { Voyage }
 
 test "a flood from the start reaches each cell when the plain search does" (seed: u32) {
   set_time_limit(120s)
@@ -52,4 +55,34 @@ test "a flood that isn't cut short would find no more with more time" (seed: u32
     _ = flood.run(sea, Task { ..task, until: u32(until) }, edit timeline, edit rims)
     expect flood.is_cut_short or rims == whole
   }
+}
+
+// A page that was put off may run while a new candidate is still queued. If it copied that to the
+// next edge, then the candidate's own flood would find that edge no better, and never leave by it.
+test "a flood only lowers the rims to minutes that are in its task" {
+  listed = steered(drawn(["....", "....", "....", "...."], ["w".repeat(16)]), 32)
+  forecast = Forecast {
+    ..listed.forecast,
+    zone_cells: 4,
+    columns: 1,
+    rows: 1,
+    winds: :listed([Wind { from: 0, knots: 10 }]),
+  }
+
+  voyage = Voyage { ..listed, forecast }
+  sea = Sea(voyage, 4)
+  (from, until): (Minute, Minute) = each((0, 0), (0, 10), (10, 11), (11, 60))
+  task = Task {
+    block: Block { column: 0, row: 0 },
+    from,
+    until,
+    has_start: false,
+    keeps_all: false,
+  }
+
+  var flood = LeapFlood(), timeline = Timeline(), rims = never_rims
+  rims[0][Int(Edge.north)][0] = 10
+  improved = flood.run(sea, task, edit timeline, edit rims)
+  expect improved[Int(Edge.west)] == (from <= 10 < until)
+  expect rims[0][Int(Edge.west)][0] == if from <= 10 < until { 10 } else { never_minute }
 }
