@@ -1,12 +1,13 @@
 # Notes
 
-## Open questions
-None.
-
 ## Rules that always hold
-1. The arrival is never before the berth is free. From then on, it's the earliest that the chosen
-   headings allow, to the minute, on any number of threads.
-2. The route never touches land, or a cell while its weather is forbidden, even as it waits for the berth.
+1. The arrival is the first minute, from `--berth` on, at which the ship can be at the goal on the chosen
+   headings, on any number of threads. The voyage is then over, so later weather doesn't matter. The ship
+   reaches the goal as early as it can stay there until the berth is free, and any wait for the berth is
+   the route's last line. So a ship that starts at its goal, and can stay there, sails no leg.
+2. The route never touches land, or a cell while its weather is forbidden. Nothing shelters a ship, even at
+   its start or as it waits for the berth. If a gale reaches the goal first, the ship stays away or leaves,
+   and comes in once the gale is over. A start in forbidden weather at minute 0 has no route.
 3. The ship can sail the route: each leg is on one of the chosen headings, and takes as long as its
    speed table says in the forecast's real wind.
 4. The search never ends while a candidate is still in the mail, and no mail is lost.
@@ -19,33 +20,23 @@ None.
 
 ## Other rules
 - The ship may wait for any whole number of minutes, in any cell whose weather is allowed.
-- Forbidden weather is wind above the ship's limit. The time after the forecast ends is forbidden too.
-- A leg touches every cell that its line meets, even just at a corner. From 0,0:
+- The time after the forecast ends counts as forbidden weather.
+- A leg touches every cell that its line meets, even just at a corner. From the minute that it begins to
+  the minute that it ends, both included, the ship counts as being in all of those cells, and in no
+  other. From 0,0:
   - to 1,1 it touches 0,0 1,0 0,1 1,1;
   - to 2,1 it touches 0,0 1,0 1,1 2,1;
   - to 3,1 it touches 0,0 1,0 2,0 1,1 2,1 3,1;
   - to 3,2 it touches 0,0 1,0 1,1 2,1 2,2 3,2.
-- From the minute that a leg begins to the minute that it ends, both included, the ship counts as being
-  in every cell that the leg touches, and in no other.
-- The wind in the cell that the ship leaves, at the minute that it leaves, sets the whole leg's speed.
+- The wind in the cell that the ship leaves, at the minute that it leaves, sets the whole leg's speed. The
+  exact time over the leg's true length is rounded up to a minute, once.
 - The angle to the wind is from the true course, unrounded. One cell east and two north is about 26.57
   degrees, so a wind from 342 is 44.57 off the bow, and hasn't reached a row for 45.
-- A leg's exact time over its true length is rounded up to a minute, once.
-- Only a run with `--verify` checks that its arrival is the earliest, for the headings and the berth
-  that it was given.
-- A start or a goal on land is bad input. A start in forbidden weather at minute 0 has no route.
-- A file that changes while it's read is read again, and is bad input if it keeps changing. A change
-  shows in the file's size and time, so writing over old bytes can go unseen if it was already under
-  way. Emptying the file first, or renaming a new one over it, is safe.
-- The arrival is the first minute, from `--berth` on, at which the ship can be at the goal. The voyage is
-  then over, so later weather at the goal doesn't matter.
-- The ship reaches the goal as early as it can stay there until the berth is free. If that leaves a
-  wait, it's the route's last line.
-- A ship that waits for its berth isn't sheltered. If a gale comes first, it stays away from the goal,
-  or leaves it, and comes in once the gale is over. This goes for a ship that starts at its goal too.
-- A ship that starts at its goal, and can stay there until the berth is free, sails no leg.
-- The traffic is printed even if there is no route, unless `--no-traffic` is given. It's that of the
-  search for the berth that was asked for, and leaves out the second search, without the berth.
 - Of several equally early routes, the same one is always printed. Going back from the goal, it takes
   the first heading that fits, with all of the chosen headings taken clockwise from north.
+- A start or a goal on land is bad input.
+- A file that changes while it's read is read again, and is bad input if it keeps changing. A change only
+  shows in the file's size and time.
+- The traffic is printed even if there is no route. It's that of the search for the berth that was asked
+  for, and leaves out the second search, without the berth.
 - A letter counts as full, so a mailbox may hold its mail back with fewer candidates than its limit.
