@@ -8,6 +8,7 @@ import ./outlook { Outlook }
 import ./paces { never_minute }
 import ./sea { Sea }
 import ./timeline { Timeline }
+import ./untried { Untried, nothing_untried }
 
 // A time in which the ship can enter another block: its legs may begin at `from`, and have to end
 // before `until`. They end in the spell that `closes` then. Those that would begin at the `horizon`
@@ -47,21 +48,21 @@ pub fn Passage.between(sea: Sea, from: Cell, to: Cell) -> Passage {
   passage
 }
 
-// Calls `visit` for each of a passage's openings from `from` on, which returns whether it put off
-// any legs. Returns the first minute at which a leg that was put off could begin, or
-// `never_minute`. The caller sees to it that the block which the ship leaves is open.
+// Calls `visit` for each of a passage's openings from `from` on, as far as the outlook goes.
+// Returns what that leaves untried, along with what `visit` did. The caller sees to it that the
+// block which the ship leaves is open.
 pub inline fn each_opening(
   sea: Sea,
   passage: Passage,
   from: Minute,
   outlook: Outlook,
-  visit: fn(Opening) -> Bool,
-) -> Minute {
+  visit: fn(Opening) -> Untried,
+) -> Untried {
   Outlook { resumes, due, horizon, until, .. } = outlook
   zone = sea.zone_of(passage.block)
   var now = max(from, resumes), spare = outlook.spare_openings
   while now < until {
-    if now >= horizon or spare == 0 { return now }
+    if now >= horizon or spare == 0 { return Untried { from: now } }
 
     // Each opening makes a page, so only a few are tried before they're due.
     if now > due { spare -= 1 }
@@ -74,11 +75,15 @@ pub inline fn each_opening(
     }
 
     opening = Opening { from: opens, until: min(closes, until), closes: spell.closes, horizon }
-    if opening.from < opening.until and visit(opening) { return horizon }
+    if opening.from < opening.until {
+      untried = visit(opening)
+      if untried != nothing_untried { return untried }
+    }
+
     now = max(opens, closes)
   }
 
-  never_minute
+  nothing_untried
 }
 
 // The ways across an edge to one line of cells. For each, `ready` has the minute from which a ship
@@ -114,25 +119,27 @@ pub inline fn across(edge: Edge, line: Line, cells: u64, shore: Shore) -> Crossi
 }
 
 // Lowers the minutes of the cells on the other side. Returns a bit for each one that fell, and
-// whether it put off any legs.
+// the legs that it left untried.
 pub inline fn Crossing.sail(
   self,
   sea: Sea,
   opening: Opening,
   edit timeline: Timeline,
   edit known: Line,
-) -> (u64, Bool) {
+) -> (u64, Untried) {
   var best = never_line, now = opening.from, improved: u64 = 0
   for k in 0..lanes { best[k] = min(known[k], opening.until) }
-  var is_stalled = false, has_put_off = false
+  var is_stalled = false, untried = nothing_untried
   while @can_improve(best, now, sea.estimate.side) {
     if is_stalled {
       now = @next_chance(sea, best, now, opening.horizon, edit timeline)
       if now >= opening.until { break }
     }
 
-    has_put_off = now >= opening.horizon
-    if has_put_off { break }
+    if now >= opening.horizon {
+      untried = Untried { from: opening.horizon }
+      break
+    }
 
     run = timeline.run_at(sea, now)
     legs = sea.paces.all[run.pace].legs
@@ -154,7 +161,7 @@ pub inline fn Crossing.sail(
     known[k] = if (improved >> k) & 1 != 0 { best[k] } else { known[k] }
   }
 
-  (improved, has_put_off)
+  (improved, untried)
 }
 
 // Whether the fastest leg of all would improve on `best`, if it began at `now` or later.
@@ -199,25 +206,28 @@ inline fn last_useful(ready: Line, best: Line, now: Minute, fastest_leg: Minute)
   last
 }
 
-// The earliest that a leg out of a corner can end, or `known` if that's no later, and whether it
-// put off any legs.
+// The earliest that a leg out of a corner can end, or `known` if that's no later, and the legs
+// that it left untried.
 pub inline fn sail_from_corner(
   sea: Sea,
   heading: Heading,
   opening: Opening,
   edit timeline: Timeline,
   known: Minute,
-) -> (Minute, Bool) {
-  var best = min(known, opening.until), now = opening.from, has_put_off = false
+) -> (Minute, Untried) {
+  var best = min(known, opening.until), now = opening.from, untried = nothing_untried
   while now + sea.estimate.side < best {
     now = timeline.next_chance(sea, heading, now, min(best, opening.horizon))
     if now >= best { break }
-    has_put_off = now >= opening.horizon
-    if has_put_off { break }
+    if now >= opening.horizon {
+      untried = Untried { from: opening.horizon }
+      break
+    }
+
     run = timeline.run_at(sea, now)
     best = min(best, now + sea.paces.all[run.pace].legs[Int(heading)])
     now = run.until
   }
 
-  (if best < opening.until { best } else { known }, has_put_off)
+  (if best < opening.until { best } else { known }, untried)
 }

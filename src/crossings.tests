@@ -25,28 +25,26 @@ fn moves_from_start(
     passage = Passage.toward(sea, block, edge.outward)
     untried = each_opening(sea, passage, minute, outlook, opening => {
       var known = never_line
-      (improved, has_put_off) =
-        across(edge, line, 1, shore).sail(sea, opening, edit timeline, edit known)
+      (improved, rest) = across(edge, line, 1, shore).sail(sea, opening, edit timeline, edit known)
       if improved != 0 {
         found.push("{edge.outward.letters} to {opening.closes} at {known[0]}")
       }
 
-      has_put_off
+      rest
     })
 
-    if untried != never_minute { found.push("{edge.outward.letters} from {untried} on") }
+    if untried != nothing_untried { found.push("{edge.outward.letters} from {untried.from} on") }
   }
 
   if shore.can_leave_corner(:south_east, sea.blocks.area(block)) {
     passage = Passage.toward(sea, block, :south_east)
     untried = each_opening(sea, passage, minute, outlook, opening => {
-      (arrival, has_put_off) =
-        sail_from_corner(sea, :south_east, opening, edit timeline, never_minute)
+      (arrival, rest) = sail_from_corner(sea, :south_east, opening, edit timeline, never_minute)
       if arrival != never_minute { found.push("SE to {opening.closes} at {arrival}") }
-      has_put_off
+      rest
     })
 
-    if untried != never_minute { found.push("SE from {untried} on") }
+    if untried != nothing_untried { found.push("SE from {untried.from} on") }
   }
 
   found.join("; ")
@@ -98,7 +96,7 @@ test "a leap's openings depend on the zones that it touches, and on no others" {
   var found = List<Minute>()
   _ = each_opening(sea, passage, 0, outlook_to(180, 180), opening => {
     found.push(opening.from)
-    false
+    nothing_untried
   })
 
   expect passage.block == Block { column: 2, row: 1 } and found == opens
@@ -124,10 +122,10 @@ test "past the openings that are due, it only tries a few" {
   var count = 0
   untried = each_opening(sea, passage, 0, Outlook { ..outlook_to(6000, 6000), due }, _ => {
     count += 1
-    false
+    nothing_untried
   })
 
-  expect count == tried and untried == 120 * tried - 60
+  expect count == tried and untried == Untried { from: u32(120 * tried - 60) }
 }
 
 test "a page that comes back only tries the legs that were put off" {
@@ -137,7 +135,7 @@ test "a page that comes back only tries the legs that were put off" {
   var found = List<Minute>()
   _ = each_opening(sea, passage, 0, Outlook { ..outlook_to(300, 300), resumes: 150 }, opening => {
     found.push(opening.from)
-    false
+    nothing_untried
   })
 
   expect found == [150, 240]

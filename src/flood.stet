@@ -9,6 +9,7 @@ import ./paces { Pace, far, max_short_leg, never_minute }
 import ./sea { Sea }
 import ./sweeps { Grid, Row, earlier, earliest, far_row }
 import ./timeline { Timeline }
+import ./untried { Untried, nothing_untried }
 
 // A minute for each cell in a row or along an edge.
 pub type Line = [Minute; lanes]
@@ -19,13 +20,18 @@ pub const never_line: Line = [never_minute; lanes]
 // The minutes from `from` up to `until` have to be in one spell.
 pub data Task { block: Block, from: Minute, until: Minute, has_start: Bool, keeps_all: Bool }
 
+// For each edge, whether a flood lowered any of its minutes. If it might have found more with a
+// later `until`, that's `untried`.
+pub data Flooded { improved: [Bool; 4], untried: Untried = nothing_untried }
+
+pub inline fn Task.rest(self) -> Untried { Untried { from: @until, needs_flood: true } }
+
 // A thread's scratch space.
 pub type Flood {
   ready: Grid = [far_row; lanes],
   reached: Grid = [far_row; lanes],
   long_legs: LongLegs = LongLegs {},
   pub readonly shore: Shore = Shore(),
-  pub readonly is_cut_short: Bool = false,  // the task might have found more with a later `until`
 
   // Each cell's earliest minute from `from` on, after a task that `keeps_all`.
   pub readonly minutes: Lines = [never_line; lanes],
@@ -34,18 +40,17 @@ pub type Flood {
 pub fn Flood.new() -> Flood { Flood {} }
 
 // Lowers the minutes in `edges` to the earliest that are possible. Those before `task.from` have to
-// be so already. Returns for each edge whether any fell.
+// be so already.
 pub simd fn Flood.run(
   edit self,
   sea: Sea,
   task: Task,
   edit timeline: Timeline,
   edit edges: [Line; 4],
-) -> [Bool; 4] {
+) -> Flooded {
   simd512.enable()
   area = sea.blocks.area(task.block)
-  @begin(sea, task, area)
-  timeline.turn_to(sea, sea.zone_of(task.block), task.from)
+  @load(sea, task, edit timeline)
   var now = task.from, improved = [false; 4]
   loop {
     run = timeline.run_at(sea, now)
@@ -86,13 +91,16 @@ pub simd fn Flood.run(
       }
     }
 
-    @is_cut_short = next != never_minute
-    if next >= task.until { return improved }
+    if next == never_minute { return Flooded { improved } }
+    if next >= task.until { return Flooded { improved, untried: task.rest() } }
     now = next
   }
 }
 
-inline fn Flood.begin(edit self, sea: Sea, task: Task, area: Area) {
+// Takes in the task's block, and tries no moves.
+pub inline fn Flood.load(edit self, sea: Sea, task: Task, edit timeline: Timeline) {
+  area = sea.blocks.area(task.block)
+  timeline.turn_to(sea, sea.zone_of(task.block), task.from)
   @shore.survey(sea.voyage.chart, area)
   @long_legs.are_used = false
   for y in 0..area.height { @ready[y] = far_row }

@@ -47,7 +47,8 @@ test "a flood that isn't cut short would find no more with more time" (seed: u32
   _ = flood.run(sea, task, edit timeline, edit whole)
   for until in 1..Int(end) by end / 20 {
     var edges = [never_line; 4]
-    _ = flood.run(sea, Task { ..task, until: u32(until) }, edit timeline, edit edges)
-    expect flood.is_cut_short or edges == whole
+    short = Task { ..task, until: u32(until) }
+    untried = flood.run(sea, short, edit timeline, edit edges).untried
+    expect untried == short.rest() or edges == whole
   }
 }

@@ -14,7 +14,15 @@ simd fn Searcher.expand_with_leaps(
   reach = sea.voyage.ship.reach()
   var rims = @rims_on(sea, page)
   var outlook = Outlook(sea, page, area, @queue.deadline, @lookahead)
-  improved = flood.run(sea, @task_for(sea, page, area, outlook), edit timeline, edit rims)
+  task = @task_for(sea, page, area, outlook)
+  improved = if page.untried.needs_flood {
+    outlook.take_note(page, flood.run(sea, task, edit timeline, edit rims))
+  } else {
+    // Only its legs out of the block are left, and those need to know the rims and the land.
+    flood.load(sea, task, edit timeline, rims)
+    [false; 4]
+  }
+
   @count_expanded(flood.water_cells())
   if sea.has_berth(page.place) { @reach_goal(flood.minute_at(sea.voyage.goal)) }
   each_rim(area, reach, rim => {
@@ -38,7 +46,7 @@ simd fn Searcher.expand_with_leaps(
     }
   }
 
-  if outlook.rest_of(sea, page, improved, flood.is_cut_short) is some(rest) { @queue.put_off(rest) }
+  if outlook.rest_of(sea, page, improved) is some(rest) { @queue.put_off(rest) }
 }
 
 // Tries the legs that end in the line of cells that faces an edge, with `gap` lines in between.

@@ -5,7 +5,7 @@ import cpu/simd512
 import ./blocks { Area, BlockSide, Edge, Rim, lanes }
 import ./chart { Cell, Chart, Heading, Reach, max_reach }
 import ./crossings { Crossing }
-import ./flood { Line, Lines, Task, first_from, never_line, only }
+import ./flood { Flooded, Line, Lines, Task, first_from, never_line, only }
 import ./forecast { Minute }
 import ./paces { Legs, never_minute }
 import ./sea { Sea }
@@ -43,27 +43,24 @@ pub type LeapFlood {
   pub readonly area: Area = Area { left: 0, top: 0, width: 1, height: 1 },
   minutes: Lines = [never_line; lanes],
   water: [u64; lanes] = [0; lanes],
-  is_open: Bool = false,                    // there's no land in the block or the margin
-  unsettled: [u64; lanes] = [0; lanes],     // the cells whose legs haven't been tried
-  pub readonly is_cut_short: Bool = false,  // the task might have found more with a later `until`
+  is_open: Bool = false,                 // there's no land in the block or the margin
+  unsettled: [u64; lanes] = [0; lanes],  // the cells whose legs haven't been tried
 }
 
 pub fn LeapFlood.new() -> LeapFlood { LeapFlood {} }
 
 // Lowers the minutes in `rims` to the earliest that are possible. It only finds those from
-// `task.from` up to `task.until`. Returns for each edge whether any of its rims' fell.
+// `task.from` up to `task.until`.
 pub simd fn LeapFlood.run(
   edit self,
   sea: Sea,
   task: Task,
   edit timeline: Timeline,
   edit rims: Rims,
-) -> [Bool; 4] {
+) -> Flooded {
   simd512.enable()
   reach = sea.voyage.ship.reach()
-  @begin(sea, task, rims)
-  timeline.turn_to(sea, sea.zone_of(task.block), task.from)
-  @is_cut_short = false
+  @load(sea, task, edit timeline, rims)
   var now = task.from, waits = Waits {}
   while now < task.until {
     run = timeline.run_at(sea, now)
@@ -77,23 +74,23 @@ pub simd fn LeapFlood.run(
       next = u32(min(Int(now) + quickest, end))
       has_any = @settle_before(next, legs, waits.arrivals)
       now = if has_any { next } else { @first_unsettled() }
-      if not task.keeps_all and @are_rims_settled(reach) { return @lower(reach, task, edit rims) }
+      if not task.keeps_all and @are_rims_settled(reach) {
+        return Flooded { improved: @lower(reach, task, edit rims) }
+      }
     }
 
     now = @first_unsettled()
   }
 
-  // A leg that couldn't end in time has left `task.until` in its cell, which only marks it.
-  @is_cut_short = now != never_minute
-  if @is_cut_short {
-    for edit row in @minutes[margin..margin + @area.height] {
-      row = only(row, before(row, task.until))
-    }
+  if now == never_minute { return Flooded { improved: @lower(reach, task, edit rims) } }
 
-    @seed(sea, task, rims)
+  // A leg that couldn't end in time has left `task.until` in its cell, which only marks it.
+  for edit row in @minutes[margin..margin + @area.height] {
+    row = only(row, before(row, task.until))
   }
 
-  @lower(reach, task, edit rims)
+  @seed(sea, task, rims)
+  Flooded { improved: @lower(reach, task, edit rims), untried: task.rest() }
 }
 
 // A cell's earliest minute from `task.from` on, if it's on a rim or the task `keeps_all`.
@@ -153,8 +150,10 @@ pub fn LeapFlood.water_cells(self) -> Int {
 
 inline fn LeapFlood.columns(self) -> u64 { (u64.max_value() >> (lanes - @area.width)) << margin }
 
-inline fn LeapFlood.begin(edit self, sea: Sea, task: Task, rims: Rims) {
+// Takes in the task's block and its rims, and tries no moves.
+pub inline fn LeapFlood.load(edit self, sea: Sea, task: Task, edit timeline: Timeline, rims: Rims) {
   area = sea.blocks.area(task.block)
+  timeline.turn_to(sea, sea.zone_of(task.block), task.from)
   @area = area
   @survey(sea.voyage.chart)
   for y in 0..area.height { @minutes[margin + y] = never_line }

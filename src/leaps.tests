@@ -52,8 +52,9 @@ test "a flood that isn't cut short would find no more with more time" (seed: u32
   _ = flood.run(sea, task, edit timeline, edit whole)
   for until in 1..Int(end) by end / 20 {
     var rims = never_rims
-    _ = flood.run(sea, Task { ..task, until: u32(until) }, edit timeline, edit rims)
-    expect flood.is_cut_short or rims == whole
+    short = Task { ..task, until: u32(until) }
+    untried = flood.run(sea, short, edit timeline, edit rims).untried
+    expect untried == short.rest() or rims == whole
   }
 }
 
@@ -82,7 +83,7 @@ test "a flood only lowers the rims to minutes that are in its task" {
 
   var flood = LeapFlood(), timeline = Timeline(), rims = never_rims
   rims[0][Int(Edge.north)][0] = 10
-  improved = flood.run(sea, task, edit timeline, edit rims)
+  improved = flood.run(sea, task, edit timeline, edit rims).improved
   expect improved[Int(Edge.west)] == (from <= 10 < until)
   expect rims[0][Int(Edge.west)][0] == if from <= 10 < until { 10 } else { never_minute }
 }

@@ -4,10 +4,12 @@
 // tries the moves that begin before a *horizon*. If there are more, the page goes back into the
 // queue with the key that the first of them would have, and is dropped if the ship arrives sooner.
 import ./blocks { Area }
+import ./flood { Flooded }
 import ./forecast { Count, Minute }
 import ./paces { never_minute }
 import ./queue { Page }
 import ./sea { Sea }
+import ./untried { Untried, nothing_untried }
 
 // Any values give the same route. With these, most searches put off nothing that they need later.
 pub data Lookahead {
@@ -20,8 +22,8 @@ pub data Outlook {
   due: Minute,          // the search has got as far as the moves that begin now
   spare_openings: Int,  // how many openings into one block are tried after that
   horizon: Minute,
-  until: Minute,                   // a leg out of the block has to end before this
-  untried: Minute = never_minute,  // the first that such a leg could begin, of those put off
+  until: Minute,                       // a leg out of the block has to end before this
+  untried: Untried = nothing_untried,  // what has been put off so far
 }
 
 // The horizon is as far ahead as the page's key is from minute 0. So it's never much further from
@@ -37,7 +39,8 @@ pub inline fn Outlook.new(
   due = page.key - sea.estimate.lowest_in(area)
   ahead = max(page.key, lookahead.periods * sea.voyage.forecast.period_minutes)
   Outlook {
-    resumes: page.resumes else 0,
+    // A flood keeps nothing but its rims. So one that was put off starts over, legs out and all.
+    resumes: if page.untried.needs_flood { 0 } else { page.untried.from },
     due: u32(due),
     spare_openings: lookahead.openings << page.returns,
     horizon: u32(min(due + ahead, never_minute)),
@@ -45,27 +48,23 @@ pub inline fn Outlook.new(
   }
 }
 
-pub inline fn Outlook.put_off(edit self, from: Minute) { @untried = min(@untried, from) }
-
 // What's left of a page once it has been expanded, with a flood that `improved` some of its edges.
-pub inline fn Outlook.rest_of(
-  self,
-  sea: Sea,
-  page: Page,
-  improved: [Bool; 4],
-  is_cut_short: Bool,
-) -> Page? {
-  is_flooded = page.resumes is not none or not is_cut_short or page.place.closes <= @horizon
-  from = if is_flooded { @untried } else { min(@untried, @horizon) }
-  if from == never_minute { return none }
-  key = from + sea.estimate.lowest_in(sea.blocks.area(page.place.block))
+pub inline fn Outlook.rest_of(self, sea: Sea, page: Page, improved: [Bool; 4]) -> Page? {
+  if @untried == nothing_untried { return none }
+  key = @untried.from + sea.estimate.lowest_in(sea.blocks.area(page.place.block))
   var rest = Page {
     ..page,
     key: u32(min(key, never_minute)),
-    resumes: if is_flooded { from } else { none },
-    returns: page.returns + u8(Int(from < @horizon)),
+    untried: @untried,
+    returns: page.returns + u8(Int(@untried.from < @horizon)),
   }
 
   for i in 0..4 { rest.edges[i] |= improved[i] }
   rest
+}
+
+// What a flood leaves is only put off if the spell goes on past the horizon.
+pub inline fn Outlook.take_note(edit self, page: Page, flooded: Flooded) -> [Bool; 4] {
+  if @horizon < page.place.closes { @untried.add(flooded.untried) }
+  flooded.improved
 }

@@ -5,6 +5,7 @@ import ./forecast { Minute }
 import ./paces { never_minute }
 import ./post_office { Progress, has_work }
 import ./sea { Place }
+import ./untried { Untried, all_untried }
 
 // The fields after `at` are about the candidates that have come since it was last expanded, or else
 // about those whose later moves were put off.
@@ -14,9 +15,7 @@ pub data Page {
   earliest: Minute = never_minute,
   key: Minute = never_minute,
   edges: [Bool; 4] = [false; 4],
-
-  // If all that's left is their legs out of the block, the minute from which those begin.
-  resumes: Minute? = none,
+  untried: Untried = all_untried,
   returns: u8 = 0,  // how often it was put off for having too many openings
 }
 

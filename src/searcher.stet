@@ -156,7 +156,15 @@ simd fn Searcher.expand_page(
   }
 
   var outlook = Outlook(sea, page, area, @queue.deadline, @lookahead)
-  improved = flood.run(sea, @task_for(sea, page, area, outlook), edit timeline, edit edges)
+  task = @task_for(sea, page, area, outlook)
+  improved = if page.untried.needs_flood {
+    outlook.take_note(page, flood.run(sea, task, edit timeline, edit edges))
+  } else {
+    // Only its legs out of the block are left, and those need to know the shore.
+    flood.load(sea, task, edit timeline)
+    [false; 4]
+  }
+
   @count_expanded(flood.shore.water_cells(area))
   if sea.has_berth(page.place) {
     @reach_goal(flood.minutes[goal.y - area.top][goal.x - area.left])
@@ -187,11 +195,11 @@ simd fn Searcher.expand_page(
     }
   }
 
-  if outlook.rest_of(sea, page, improved, flood.is_cut_short) is some(rest) { @queue.put_off(rest) }
+  if outlook.rest_of(sea, page, improved) is some(rest) { @queue.put_off(rest) }
 }
 
 inline fn Searcher.task_for(self, sea: Sea, page: Page, area: Area, outlook: Outlook) -> Task {
-  end = if page.resumes is none { min(page.place.closes, outlook.horizon) } else { page.earliest }
+  end = min(page.place.closes, outlook.horizon)
   Task {
     block: page.place.block,
     from: page.earliest,
@@ -224,19 +232,19 @@ inline fn Searcher.leave_by_edge<ways>(
 ) {
   block = passage.block
   owner = @owners.of_block(sea.blocks, block)
-  untried = each_opening(sea, passage, first, outlook, opening => {
+  rest = each_opening(sea, passage, first, outlook, opening => {
     place = Place { block, closes: opening.closes }
     page = if owner == @me { @numbers.get(place) } else { none }
     var minutes = @known(sea, page, rim)
-    (improved, has_put_off) = crossing.sail(sea, opening, edit timeline, edit minutes)
+    (improved, untried) = crossing.sail(sea, opening, edit timeline, edit minutes)
     if improved != 0 {
       @deliver(sea, owner, place, page, rim, only(minutes, improved), improved)
     }
 
-    has_put_off
+    untried
   })
 
-  outlook.put_off(untried)
+  outlook.untried.add(rest)
 }
 
 inline fn Searcher.leave_by_corner(
@@ -253,21 +261,21 @@ inline fn Searcher.leave_by_corner(
   block = passage.block
   area = sea.blocks.area(block)
   owner = @owners.of_block(sea.blocks, block)
-  untried = each_opening(sea, passage, minute, outlook, opening => {
+  rest = each_opening(sea, passage, minute, outlook, opening => {
     place = Place { block, closes: opening.closes }
     page = if owner == @me { @numbers.get(place) } else { none }
     known = page.map(number => @arrivals.minute(@queue.pages[number].at, area, rim, lane))
       else never_minute
-    (arrival, has_put_off) = crossings.sail_from_corner(sea, heading, opening, edit timeline, known)
+    (arrival, untried) = crossings.sail_from_corner(sea, heading, opening, edit timeline, known)
     if arrival < known {
       cells = u64(1) << lane
       @deliver(sea, owner, place, page, rim, only([arrival; lanes], cells), cells)
     }
 
-    has_put_off
+    untried
   })
 
-  outlook.put_off(untried)
+  outlook.untried.add(rest)
 }
 
 // `line` has a candidate for each of the bits in `cells`.
