@@ -1,5 +1,5 @@
 // The earliest minute that is known for each state on a block's rims. The states inside a block
-// follow from those, and aren't kept. A *page* has one block's rims in one spell.
+// follow from those, and aren't kept.
 import masks
 import ./blocks { Area, Rim, lanes }
 import ./chart { Reach }
@@ -18,16 +18,18 @@ type Minutes = narrow(Chunks<u16>) | wide(Chunks<Minute>)
 
 const narrow_never = u16.max_value()
 
-// A page is known by where it begins in `minutes`. Its rims follow one another there.
+// Where a place's rims begin in `minutes`. They follow one another there.
+pub type Offset = Size
+
 pub type Arrivals { minutes: Minutes, size: Size = 0 }
 
 pub fn Arrivals.new(forecast_end: Minute) -> Arrivals {
   Arrivals { minutes: if forecast_end <= narrow_never { :narrow([]) } else { :wide([]) } }
 }
 
-pub fn Arrivals.add_page(edit self, area: Area, reach: Reach) -> Size {
-  page_size = reach * 2 * (area.width + area.height)
-  if @size + page_size > @size.round_up(chunk_size) {
+pub fn Arrivals.add_place(edit self, area: Area, reach: Reach) -> Offset {
+  rim_cells = reach * 2 * (area.width + area.height)
+  if @size + rim_cells > @size.round_up(chunk_size) {
     @size = @size.round_up(chunk_size)
     match edit @minutes {
       :narrow(chunks) => chunks.push(Box.of([narrow_never; chunk_size + lanes]))
@@ -35,12 +37,12 @@ pub fn Arrivals.add_page(edit self, area: Area, reach: Reach) -> Size {
     }
   }
 
-  @size += page_size
-  @size - page_size
+  @size += rim_cells
+  @size - rim_cells
 }
 
-pub inline fn Arrivals.line(self, page: Size, area: Area, rim: Rim) -> Line {
-  at = page + start_of(area, rim)
+pub inline fn Arrivals.line(self, offset: Offset, area: Area, rim: Rim) -> Line {
+  at = offset + start_of(area, rim)
   cells = u64.max_value() >> (lanes - area.length(rim.edge))
   var line = never_line
   match @minutes {
@@ -63,8 +65,8 @@ pub inline fn Arrivals.line(self, page: Size, area: Area, rim: Rim) -> Line {
 }
 
 // The lanes past the rim's length have to be `never_minute`.
-pub inline fn Arrivals.lower(edit self, page: Size, area: Area, rim: Rim, line: Line) {
-  at = page + start_of(area, rim)
+pub inline fn Arrivals.lower(edit self, offset: Offset, area: Area, rim: Rim, line: Line) {
+  at = offset + start_of(area, rim)
   match edit @minutes {
     :narrow(chunks) => {
       edit stored = chunks[at / chunk_size].value[at % chunk_size..][..lanes]
@@ -77,8 +79,8 @@ pub inline fn Arrivals.lower(edit self, page: Size, area: Area, rim: Rim, line: 
   }
 }
 
-pub inline fn Arrivals.minute(self, page: Size, area: Area, rim: Rim, lane: Size) -> Minute {
-  at = page + start_of(area, rim) + lane
+pub inline fn Arrivals.minute(self, offset: Offset, area: Area, rim: Rim, lane: Size) -> Minute {
+  at = offset + start_of(area, rim) + lane
   match @minutes {
     :narrow(chunks) => {
       stored = chunks[at / chunk_size].value[at % chunk_size]

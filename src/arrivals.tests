@@ -1,7 +1,7 @@
 import random
 import ./blocks { Edge }
 
-test "each rim of each page keeps its own earliest minutes" (seed: u32) {
+test "each rim of each place keeps its own earliest minutes" (seed: u32) {
   var rng = random.new(seed)
   end = rng.choice([u32(100), 65_535, 65_536, never_minute]) else 1
   reach = rng.between(1, 3)
@@ -13,10 +13,10 @@ test "each rim of each page keeps its own earliest minutes" (seed: u32) {
     height: rng.between(1, 62),
   })
 
-  // The pages in between take these into other chunks.
-  pages = areas.map(area => {
-    for _ in 0..rng.below(100) { _ = arrivals.add_page(area, reach) }
-    arrivals.add_page(area, reach)
+  // The places in between take these into other chunks.
+  offsets = areas.map(area => {
+    for _ in 0..rng.below(100) { _ = arrivals.add_place(area, reach) }
+    arrivals.add_place(area, reach)
   })
 
   var expected = List.filled(3, [[never_line; 4]; 3])
@@ -30,15 +30,15 @@ test "each rim of each page keeps its own earliest minutes" (seed: u32) {
       expected[i][depth][Int(edge)][k] = min(expected[i][depth][Int(edge)][k], line[k])
     }
 
-    arrivals.lower(pages[i], areas[i], Rim { edge, depth }, line)
+    arrivals.lower(offsets[i], areas[i], Rim { edge, depth }, line)
   }
 
   for i, area in areas {
     for edge in Edge.all {
       last = area.length(edge) - 1
       for depth in 0..u8(reach) {
-        expect arrivals.line(pages[i], area, Rim { edge, depth }) == expected[i][depth][Int(edge)]
-        expect arrivals.minute(pages[i], area, Rim { edge, depth }, last)
+        expect arrivals.line(offsets[i], area, Rim { edge, depth }) == expected[i][depth][Int(edge)]
+        expect arrivals.minute(offsets[i], area, Rim { edge, depth }, last)
           == expected[i][depth][Int(edge)][last]
       }
     }

@@ -128,7 +128,7 @@ test "past the openings that are due, it only tries a few" {
   expect count == tried and untried == Untried { from: u32(120 * tried - 60) }
 }
 
-test "a page that comes back only tries the legs that were put off" {
+test "a job that comes back only tries the legs that were put off" {
   voyage = drawn([".."], ["ww", "w!", "ww", "w!", "ww"])
   sea = Sea(voyage, 1)
   passage = Passage.between(sea, voyage.start, voyage.goal)

@@ -5,18 +5,18 @@ part of searcher
 simd fn Searcher.expand_with_leaps(
   edit self,
   sea: Sea,
-  page: Page,
+  job: Job,
   edit flood: LeapFlood,
   edit timeline: Timeline,
 ) {
   simd512.enable()
-  area = sea.blocks.area(page.place.block)
+  area = sea.blocks.area(job.place.block)
   reach = sea.voyage.ship.reach()
-  var rims = @rims_on(sea, page)
-  var outlook = Outlook(sea, page, area, @queue.deadline, @lookahead)
-  task = @task_for(sea, page, area, outlook)
-  improved = if page.untried.needs_flood {
-    outlook.take_note(page, flood.run(sea, task, edit timeline, edit rims))
+  var rims = @rims_at(sea, job.offset, area)
+  var outlook = Outlook(sea, job, area, @queue.deadline, @lookahead)
+  task = @task_for(sea, job, area, outlook)
+  improved = if job.untried.needs_flood {
+    outlook.take_note(job, flood.run(sea, task, edit timeline, edit rims))
   } else {
     // Only its legs out of the block are left, and those need to know the rims and the land.
     flood.load(sea, task, edit timeline, rims)
@@ -24,16 +24,16 @@ simd fn Searcher.expand_with_leaps(
   }
 
   @count_expanded(flood.water_cells())
-  if sea.has_berth(page.place) { @reach_goal(flood.minute_at(sea.voyage.goal)) }
+  if sea.has_berth(job.place) { @reach_goal(flood.minute_at(sea.voyage.goal)) }
   each_rim(area, reach, rim => {
     i = Int(rim.edge)
-    if improved[i] { @arrivals.lower(page.at, area, rim, rims[rim.depth][i]) }
+    if improved[i] { @arrivals.lower(job.offset, area, rim, rims[rim.depth][i]) }
   })
 
-  // Moves from the minutes before the page's earliest have been tried before.
-  first = page.earliest
+  // Moves from the minutes before the job's earliest have been tried before.
+  first = job.candidates.earliest
   for edge in Edge.all {
-    if not (improved[Int(edge)] or page.edges[Int(edge)]) { continue }
+    if not (improved[Int(edge)] or job.candidates.edges[Int(edge)]) { continue }
     for gap in 0..reach {
       @leap_across(sea, flood, edge, gap, first, edit outlook, edit timeline)
     }
@@ -46,7 +46,7 @@ simd fn Searcher.expand_with_leaps(
     }
   }
 
-  if outlook.rest_of(sea, page, improved) is some(rest) { @queue.put_off(rest) }
+  if outlook.rest_of(sea, job, improved) is some(rest) { @queue.put_off(rest) }
 }
 
 // Tries the legs that end in the line of cells that faces an edge, with `gap` lines in between.

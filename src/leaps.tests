@@ -58,7 +58,7 @@ test "a flood that isn't cut short would find no more with more time" (seed: u32
   }
 }
 
-// A page that was put off may run while a new candidate is still queued. If it copied that to the
+// A job that was put off may run while a new candidate is still queued. If it copied that to the
 // next edge, then the candidate's own flood would find that edge no better, and never leave by it.
 test "a flood only lowers the rims to minutes that are in its task" {
   listed = steered(drawn(["....", "....", "....", "...."], ["w".repeat(16)]), 32)

@@ -1,13 +1,13 @@
-// How far ahead in time a thread looks when it expands a page.
+// How far ahead in time a thread looks when it does a job.
 //
 // Until the goal is reached, the search can't know how much of the forecast matters. So it only
-// tries the moves that begin before a *horizon*. If there are more, the page goes back into the
+// tries the moves that begin before a *horizon*. If there are more, the job goes back into the
 // queue with the key that the first of them would have, and is dropped if the ship arrives sooner.
 import ./blocks { Area }
 import ./flood { Flooded }
 import ./forecast { Count, Minute }
 import ./paces { never_minute }
-import ./queue { Page }
+import ./queue { Job }
 import ./sea { Sea }
 import ./untried { Untried, nothing_untried }
 
@@ -26,45 +26,45 @@ pub data Outlook {
   untried: Untried = nothing_untried,  // what has been put off so far
 }
 
-// The horizon is as far ahead as the page's key is from minute 0. So it's never much further from
-// the arrival than the voyage is long, and a page that comes back has twice the key.
+// The horizon is as far ahead as the job's key is from minute 0. So it's never much further from
+// the arrival than the voyage is long, and a job that comes back has twice the key.
 // One that ran out of openings first comes back with twice as many.
 pub inline fn Outlook.new(
   sea: Sea,
-  page: Page,
+  job: Job,
   area: Area,
   deadline: Int,
   lookahead: Lookahead,
 ) -> Outlook {
-  due = page.key - sea.estimate.lowest_in(area)
-  ahead = max(page.key, lookahead.periods * sea.voyage.forecast.period_minutes)
+  due = job.candidates.key - sea.estimate.lowest_in(area)
+  ahead = max(job.candidates.key, lookahead.periods * sea.voyage.forecast.period_minutes)
   Outlook {
     // A flood keeps nothing but its rims. So one that was put off starts over, legs out and all.
-    resumes: if page.untried.needs_flood { 0 } else { page.untried.from },
+    resumes: if job.untried.needs_flood { 0 } else { job.untried.from },
     due: u32(due),
-    spare_openings: lookahead.openings << page.returns,
+    spare_openings: lookahead.openings << job.returns,
     horizon: u32(min(due + ahead, never_minute)),
-    until: u32(min(page.place.closes, sea.too_late_beside(area, deadline))),
+    until: u32(min(job.place.closes, sea.too_late_beside(area, deadline))),
   }
 }
 
-// What's left of a page once it has been expanded, with a flood that `improved` some of its edges.
-pub inline fn Outlook.rest_of(self, sea: Sea, page: Page, improved: [Bool; 4]) -> Page? {
+// What's left of a job once it has been done, with a flood that `improved` some of its edges.
+pub inline fn Outlook.rest_of(self, sea: Sea, job: Job, improved: [Bool; 4]) -> Job? {
   if @untried == nothing_untried { return none }
-  key = @untried.from + sea.estimate.lowest_in(sea.blocks.area(page.place.block))
-  var rest = Page {
-    ..page,
-    key: u32(min(key, never_minute)),
+  key = @untried.from + sea.estimate.lowest_in(sea.blocks.area(job.place.block))
+  var rest = Job {
+    ..job,
     untried: @untried,
-    returns: page.returns + u8(Int(@untried.from < @horizon)),
+    returns: job.returns + u8(Int(@untried.from < @horizon)),
   }
 
-  for i in 0..4 { rest.edges[i] |= improved[i] }
+  rest.candidates.key = u32(min(key, never_minute))
+  for i in 0..4 { rest.candidates.edges[i] |= improved[i] }
   rest
 }
 
 // What a flood leaves is only put off if the spell goes on past the horizon.
-pub inline fn Outlook.take_note(edit self, page: Page, flooded: Flooded) -> [Bool; 4] {
-  if @horizon < page.place.closes { @untried.add(flooded.untried) }
+pub inline fn Outlook.take_note(edit self, job: Job, flooded: Flooded) -> [Bool; 4] {
+  if @horizon < job.place.closes { @untried.add(flooded.untried) }
   flooded.improved
 }

@@ -2,20 +2,21 @@
 // most often is its only one.
 import ./blocks { Block, Blocks }
 import ./forecast { Minute }
+import ./queue { PageNumber }
 import ./sea { Place }
 
 const shelf_side = 16
 const shelf_size = shelf_side * shelf_side
 
 // No spell closes at minute 0, so that marks an empty slot.
-type Slot { closes: Minute = 0, number: u32 = 0 }
+type Slot { closes: Minute = 0, number: PageNumber = 0 }
 
 // A shelf has the slots for a square of blocks. All squares share shelf 0 while they have no pages.
 pub type PageNumbers {
   shelves_across: Size,
   shelves: List<u32>,
   slots: List<Slot> = List.filled(shelf_size, Slot {}),
-  others: Map<Place, u32> = Map(),
+  others: Map<Place, PageNumber> = Map(),
 }
 
 pub fn PageNumbers.new(blocks: Blocks) -> PageNumbers {
@@ -24,14 +25,14 @@ pub fn PageNumbers.new(blocks: Blocks) -> PageNumbers {
   PageNumbers { shelves_across, shelves }
 }
 
-pub inline fn PageNumbers.get(self, place: Place) -> u32? {
+pub inline fn PageNumbers.get(self, place: Place) -> PageNumber? {
   slot = @slots[@slot_of(place.block)]
   if slot.closes == place.closes { return slot.number }
   if slot.closes == 0 { none } else { @other(place) }
 }
 
 // The place has to be new.
-pub fn PageNumbers.add(edit self, place: Place, number: u32) {
+pub fn PageNumbers.add(edit self, place: Place, number: PageNumber) {
   square = @square_of(place.block)
   if @shelves[square] == 0 {
     @shelves[square] = u32(@slots.size / shelf_size)
@@ -46,7 +47,7 @@ pub fn PageNumbers.add(edit self, place: Place, number: u32) {
   }
 }
 
-fn PageNumbers.other(self, place: Place) -> u32? { try @others.get(place) }
+fn PageNumbers.other(self, place: Place) -> PageNumber? { try @others.get(place) }
 
 inline fn PageNumbers.square_of(self, block: Block) -> Int {
   Int(block.row) / shelf_side * @shelves_across + block.column / shelf_side

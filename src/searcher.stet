@@ -3,7 +3,7 @@ part leaping
 
 import masks
 import cpu/simd512
-import ./arrivals { Arrivals }
+import ./arrivals { Arrivals, Offset }
 import ./blocks { Area, Block, Edge, Rim, lanes }
 import ./chart { Heading }
 import ./crossings { Crossing, Passage, each_opening }
@@ -15,7 +15,7 @@ import ./owners { Owners, Thread }
 import ./paces { never_minute }
 import ./page_numbers { PageNumbers }
 import ./post_office { MailLimits, Outbox, Strip }
-import ./queue { Page, Queue }
+import ./queue { Job, PageNumber, Queue }
 import ./sea { Place, Sea }
 import ./sweeps { earlier, far_row }
 import ./timeline { Timeline }
@@ -76,22 +76,21 @@ pub fn Searcher.new(
 // Queues the start, which has to be open at minute 0.
 pub fn Searcher.set_out(edit self, sea: Sea) {
   place = sea.start_place()
-  page = @add_page(sea, place)
-  @queue.offer(page, none, 0, sea.estimate.minutes_from(sea.voyage.start))
+  number = @add_page(sea, place)
+  @queue.offer(number, none, 0, sea.estimate.minutes_from(sea.voyage.start))
 }
 
 pub fn Searcher.lower_deadline(edit self, deadline: Int) { @queue.lower_deadline(deadline) }
 
 // The earliest minutes that are known on a place's rims.
 pub simd fn Searcher.rims_of(self, sea: Sea, place: Place) -> Rims? {
-  @rims_on(sea, @queue.pages[try @numbers.get(place)])
+  @rims_at(sea, @queue.pages[try @numbers.get(place)].offset, sea.blocks.area(place.block))
 }
 
-inline fn Searcher.rims_on(self, sea: Sea, page: Page) -> Rims {
-  area = sea.blocks.area(page.place.block)
+inline fn Searcher.rims_at(self, sea: Sea, offset: Offset, area: Area) -> Rims {
   var rims = never_rims
   each_rim(area, sea.voyage.ship.reach(), rim => {
-    rims[rim.depth][Int(rim.edge)] = @arrivals.line(page.at, area, rim)
+    rims[rim.depth][Int(rim.edge)] = @arrivals.line(offset, area, rim)
   })
 
   rims
@@ -104,27 +103,27 @@ pub simd fn Searcher.receive(edit self, sea: Sea, strips: [Strip]) {
   for Strip { place, rim, first, minutes } in strips {
     cells = earlier(minutes, far_row)
     @traffic.received += cells.count_ones()
-    page = @numbers.get(place)
-    known = @known(sea, page, rim)
+    number = @numbers.get(place)
+    known = @known(sea, number, rim)
     improved = cells & masks.bitmask_x64(k => first + minutes[k] < known[k])
     if improved == 0 { continue }
     var line = never_line
     record(minutes, improved, first, edit line)
-    @keep(sea, place, page, rim, line, improved)
+    @keep(sea, place, number, rim, line, improved)
   }
 }
 
 // Takes up to `count` of the best places from the queue, and tries the moves from their states.
 pub fn Searcher.expand(edit self, sea: Sea, edit scratch: Scratch, count: Int) {
   var left = count
-  while left > 0 and @queue.pop() is some(page) {
-    block = page.place.block
+  while left > 0 and @queue.pop() is some(job) {
+    block = job.place.block
     slot = (8 * Int(sea.blocks.rows[block.row].zone) + sea.blocks.columns[block.column].zone)
       % timeline_count
     if sea.voyage.ship.can_leap() {
-      @expand_with_leaps(sea, page, edit scratch.leap_flood.value, edit scratch.timelines[slot])
+      @expand_with_leaps(sea, job, edit scratch.leap_flood.value, edit scratch.timelines[slot])
     } else {
-      @expand_page(sea, page, edit scratch.flood.value, edit scratch.timelines[slot])
+      @expand_with_sweeps(sea, job, edit scratch.flood.value, edit scratch.timelines[slot])
     }
 
     left -= weight_of(sea, block)
@@ -139,26 +138,26 @@ inline fn weight_of(sea: Sea, block: Block) -> Int {
   (area.width * area.height).ceil_div(128)
 }
 
-simd fn Searcher.expand_page(
+simd fn Searcher.expand_with_sweeps(
   edit self,
   sea: Sea,
-  page: Page,
+  job: Job,
   edit flood: Flood,
   edit timeline: Timeline,
 ) {
   simd512.enable()
-  block = page.place.block
+  block = job.place.block
   area = sea.blocks.area(block)
   goal = sea.voyage.goal
   var edges = [never_line; 4]
   for i in 0..4 {
-    edges[i] = @arrivals.line(page.at, area, Rim { edge: Edge.all[i] })
+    edges[i] = @arrivals.line(job.offset, area, Rim { edge: Edge.all[i] })
   }
 
-  var outlook = Outlook(sea, page, area, @queue.deadline, @lookahead)
-  task = @task_for(sea, page, area, outlook)
-  improved = if page.untried.needs_flood {
-    outlook.take_note(page, flood.run(sea, task, edit timeline, edit edges))
+  var outlook = Outlook(sea, job, area, @queue.deadline, @lookahead)
+  task = @task_for(sea, job, area, outlook)
+  improved = if job.untried.needs_flood {
+    outlook.take_note(job, flood.run(sea, task, edit timeline, edit edges))
   } else {
     // Only its legs out of the block are left, and those need to know the shore.
     flood.load(sea, task, edit timeline)
@@ -166,28 +165,37 @@ simd fn Searcher.expand_page(
   }
 
   @count_expanded(flood.shore.water_cells(area))
-  if sea.has_berth(page.place) {
+  if sea.has_berth(job.place) {
     @reach_goal(flood.minutes[goal.y - area.top][goal.x - area.left])
   }
 
   for edge in Edge.all {
     i = Int(edge)
-    if not (improved[i] or page.edges[i]) { continue }
-    @arrivals.lower(page.at, area, Rim { edge }, edges[i])
+    if not (improved[i] or job.candidates.edges[i]) { continue }
+    @arrivals.lower(job.offset, area, Rim { edge }, edges[i])
 
     facing = Rim { edge: edge.opposite() }
 
     // Moves from the earlier minutes have been tried before.
-    fresh = masks.bitmask_x64(k => edges[i][k] >= page.earliest)
+    fresh = masks.bitmask_x64(k => edges[i][k] >= job.candidates.earliest)
     if fresh & flood.shore.inside[i] & flood.shore.outside[i] != 0 {
       crossing = crossings.across(edge, edges[i], fresh, flood.shore)
       passage = Passage.toward(sea, block, edge.outward)
-      @leave_by_edge(sea, passage, facing, crossing, page.earliest, edit outlook, edit timeline)
+      @leave_by_edge(
+        sea,
+        passage,
+        facing,
+        crossing,
+        job.candidates.earliest,
+        edit outlook,
+        edit timeline,
+      )
     }
 
     if edge.outward.dx != 0 { continue }
     for (heading, minute) in [(edge.lower, edges[i][0]), (edge.higher, edges[i][area.width - 1])] {
-      if page.earliest <= minute < outlook.until and flood.shore.can_leave_corner(heading, area) {
+      if job.candidates.earliest <= minute < outlook.until
+          and flood.shore.can_leave_corner(heading, area) {
         passage = Passage.toward(sea, block, heading)
         lane = if heading.dx > 0 { 0 } else { sea.blocks.area(passage.block).width - 1 }
         @leave_by_corner(sea, passage, facing, lane, heading, minute, edit outlook, edit timeline)
@@ -195,17 +203,17 @@ simd fn Searcher.expand_page(
     }
   }
 
-  if outlook.rest_of(sea, page, improved) is some(rest) { @queue.put_off(rest) }
+  if outlook.rest_of(sea, job, improved) is some(rest) { @queue.put_off(rest) }
 }
 
-inline fn Searcher.task_for(self, sea: Sea, page: Page, area: Area, outlook: Outlook) -> Task {
-  end = min(page.place.closes, outlook.horizon)
+inline fn Searcher.task_for(self, sea: Sea, job: Job, area: Area, outlook: Outlook) -> Task {
+  end = min(job.place.closes, outlook.horizon)
   Task {
-    block: page.place.block,
-    from: page.earliest,
+    block: job.place.block,
+    from: job.candidates.earliest,
     until: min(end, sea.too_late_in(area, @queue.deadline)),
-    has_start: page.earliest == 0,
-    keeps_all: sea.has_berth(page.place),
+    has_start: job.candidates.earliest == 0,
+    keeps_all: sea.has_berth(job.place),
   }
 }
 
@@ -234,11 +242,11 @@ inline fn Searcher.leave_by_edge<ways>(
   owner = @owners.of_block(sea.blocks, block)
   rest = each_opening(sea, passage, first, outlook, opening => {
     place = Place { block, closes: opening.closes }
-    page = if owner == @me { @numbers.get(place) } else { none }
-    var minutes = @known(sea, page, rim)
+    number = if owner == @me { @numbers.get(place) } else { none }
+    var minutes = @known(sea, number, rim)
     (improved, untried) = crossing.sail(sea, opening, edit timeline, edit minutes)
     if improved != 0 {
-      @deliver(sea, owner, place, page, rim, only(minutes, improved), improved)
+      @deliver(sea, owner, place, number, rim, only(minutes, improved), improved)
     }
 
     untried
@@ -263,13 +271,13 @@ inline fn Searcher.leave_by_corner(
   owner = @owners.of_block(sea.blocks, block)
   rest = each_opening(sea, passage, minute, outlook, opening => {
     place = Place { block, closes: opening.closes }
-    page = if owner == @me { @numbers.get(place) } else { none }
-    known = page.map(number => @arrivals.minute(@queue.pages[number].at, area, rim, lane))
+    number = if owner == @me { @numbers.get(place) } else { none }
+    known = number.map(found => @arrivals.minute(@queue.pages[found].offset, area, rim, lane))
       else never_minute
     (arrival, untried) = crossings.sail_from_corner(sea, heading, opening, edit timeline, known)
     if arrival < known {
       cells = u64(1) << lane
-      @deliver(sea, owner, place, page, rim, only([arrival; lanes], cells), cells)
+      @deliver(sea, owner, place, number, rim, only([arrival; lanes], cells), cells)
     }
 
     untried
@@ -284,14 +292,14 @@ inline fn Searcher.deliver(
   sea: Sea,
   owner: Thread,
   place: Place,
-  page: u32?,
+  number: PageNumber?,
   rim: Rim,
   line: Line,
   cells: u64,
 ) {
   if owner == @me {
     @traffic.kept += cells.count_ones()
-    return @keep(sea, place, page, rim, line, cells)
+    return @keep(sea, place, number, rim, line, cells)
   }
 
   @traffic.sent += cells.count_ones()
@@ -303,29 +311,29 @@ inline fn Searcher.keep(
   edit self,
   sea: Sea,
   place: Place,
-  known_page: u32?,
+  known_number: PageNumber?,
   rim: Rim,
   line: Line,
   cells: u64,
 ) {
   area = sea.blocks.area(place.block)
-  page = known_page else @add_page(sea, place)
-  @arrivals.lower(@queue.pages[page].at, area, rim, line)
+  number = known_number else @add_page(sea, place)
+  @arrivals.lower(@queue.pages[number].offset, area, rim, line)
   (earliest, key) = sea.rate(area.within(rim), rim.edge, line, cells)
-  @queue.offer(page, rim.edge, earliest, key)
+  @queue.offer(number, rim.edge, earliest, key)
 }
 
-inline fn Searcher.known(self, sea: Sea, number: u32?, rim: Rim) -> Line {
+inline fn Searcher.known(self, sea: Sea, number: PageNumber?, rim: Rim) -> Line {
   page = @queue.pages[number else return never_line]
-  @arrivals.line(page.at, sea.blocks.area(page.place.block), rim)
+  @arrivals.line(page.offset, sea.blocks.area(page.place.block), rim)
 }
 
-fn Searcher.add_page(edit self, sea: Sea, place: Place) -> u32 {
+fn Searcher.add_page(edit self, sea: Sea, place: Place) -> PageNumber {
   // A thread only keeps the states that it owns, so mail that went astray can't pass unnoticed.
   require @owners.of_block(sea.blocks, place.block) == @me
 
-  at = @arrivals.add_page(sea.blocks.area(place.block), sea.voyage.ship.reach())
-  number = @queue.add_page(place, at)
+  offset = @arrivals.add_place(sea.blocks.area(place.block), sea.voyage.ship.reach())
+  number = @queue.add_page(place, offset)
   @numbers.add(place, number)
   number
 }
