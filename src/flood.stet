@@ -3,7 +3,7 @@
 import masks
 import cpu/simd512
 import ./blocks { Area, Block, Edge, Shore, lanes }
-import ./chart { Heading, eight_headings }
+import ./chart { Cell, Heading, eight_headings }
 import ./forecast { Minute }
 import ./paces { Pace, far, max_short_leg, never_minute }
 import ./sea { Sea }
@@ -28,13 +28,12 @@ pub inline fn Task.rest(self) -> Untried { Untried { from: @until, needs_flood: 
 
 // A thread's scratch space.
 pub type Flood {
+  pub readonly area: Area = Area { left: 0, top: 0, width: 1, height: 1 },
   ready: Grid = [far_row; lanes],
   reached: Grid = [far_row; lanes],
   long_legs: LongLegs = LongLegs {},
   pub readonly shore: Shore = Shore(),
-
-  // Each cell's earliest minute from `from` on, after a task that `keeps_all`.
-  pub readonly minutes: Lines = [never_line; lanes],
+  minutes: Lines = [never_line; lanes],
 }
 
 pub fn Flood.new() -> Flood { Flood {} }
@@ -97,10 +96,21 @@ pub simd fn Flood.run(
   }
 }
 
+// A cell's earliest minute from `task.from` on, after a task that `keeps_all`.
+pub inline fn Flood.minute_at(self, cell: Cell) -> Minute {
+  @minutes[cell.y - @area.top][cell.x - @area.left]
+}
+
+// Whether a leg between two of the block's cells touches no land.
+pub inline fn Flood.is_clear(self, from: Cell, heading: Heading) -> Bool {
+  (@shore.can_leave(from.y - @area.top, heading) >> (from.x - @area.left)) & 1 == 1
+}
+
 // Takes in the task's block, and tries no moves.
 pub inline fn Flood.load(edit self, sea: Sea, task: Task, edit timeline: Timeline) {
   area = sea.blocks.area(task.block)
   timeline.turn_to(sea, sea.zone_of(task.block), task.from)
+  @area = area
   @shore.survey(sea.voyage.chart, area)
   @long_legs.are_used = false
   for y in 0..area.height { @ready[y] = far_row }

@@ -4,10 +4,9 @@
 // tries the moves that begin before a *horizon*. If there are more, the job goes back into the
 // queue with the key that the first of them would have, and is dropped if the ship arrives sooner.
 import ./blocks { Area }
-import ./flood { Flooded }
 import ./forecast { Count, Minute }
 import ./paces { never_minute }
-import ./queue { Job }
+import ./queue { Candidates, Job }
 import ./sea { Sea }
 import ./untried { Untried, nothing_untried }
 
@@ -18,9 +17,10 @@ pub data Lookahead {
 }
 
 pub data Outlook {
-  resumes: Minute = 0,  // the legs out of the block that begin earlier have been tried
-  due: Minute,          // the search has got as far as the moves that begin now
-  spare_openings: Int,  // how many openings into one block are tried after that
+  earliest: Minute = 0,  // the moves from cells that were reached earlier have been tried
+  resumes: Minute = 0,   // the legs out of the block that begin earlier have been tried
+  due: Minute,           // the search has got as far as the moves that begin now
+  spare_openings: Int,   // how many openings into one block are tried after that
   horizon: Minute,
   until: Minute,                       // a leg out of the block has to end before this
   untried: Untried = nothing_untried,  // what has been put off so far
@@ -39,6 +39,8 @@ pub inline fn Outlook.new(
   due = job.candidates.key - sea.estimate.lowest_in(area)
   ahead = max(job.candidates.key, lookahead.periods * sea.voyage.forecast.period_minutes)
   Outlook {
+    earliest: job.candidates.earliest,
+
     // A flood keeps nothing but its rims. So one that was put off starts over, legs out and all.
     resumes: if job.untried.needs_flood { 0 } else { job.untried.from },
     due: u32(due),
@@ -48,23 +50,17 @@ pub inline fn Outlook.new(
   }
 }
 
-// What's left of a job once it has been done, with a flood that `improved` some of its edges.
-pub inline fn Outlook.rest_of(self, sea: Sea, job: Job, improved: [Bool; 4]) -> Job? {
+// Whether the legs out of the block are worth trying from a cell that's reached at this minute.
+pub inline fn Outlook.covers(self, minute: Minute) -> Bool { @earliest <= minute < @until }
+
+// What's left of a job once it has been done. Its legs out begin on these `edges`.
+pub inline fn Outlook.rest_of(self, sea: Sea, job: Job, edges: [Bool; 4]) -> Job? {
   if @untried == nothing_untried { return none }
   key = @untried.from + sea.estimate.lowest_in(sea.blocks.area(job.place.block))
-  var rest = Job {
+  Job {
     ..job,
+    candidates: Candidates { earliest: @earliest, key: u32(min(key, never_minute)), edges },
     untried: @untried,
     returns: job.returns + u8(Int(@untried.from < @horizon)),
   }
-
-  rest.candidates.key = u32(min(key, never_minute))
-  for i in 0..4 { rest.candidates.edges[i] |= improved[i] }
-  rest
-}
-
-// What a flood leaves is only put off if the spell goes on past the horizon.
-pub inline fn Outlook.take_note(edit self, job: Job, flooded: Flooded) -> [Bool; 4] {
-  if @horizon < job.place.closes { @untried.add(flooded.untried) }
-  flooded.improved
 }

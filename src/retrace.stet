@@ -3,11 +3,12 @@
 //
 // Only states that can be on a best route match, and every search leaves those with the same
 // minutes. So the route doesn't depend on the order of the work, or on the blocks.
+import ./any_flood { AnyFlood }
 import ./blocks { Area }
 import ./chart { Cell, Heading }
-import ./flood { Flood, Task, first_from }
+import ./flood { Task, first_from }
 import ./forecast { Minute }
-import ./leaps { LeapFlood, Rims }
+import ./leaps { Rims }
 import ./paces { never_minute }
 import ./route { Leg }
 import ./sea { Place, Sea }
@@ -16,8 +17,6 @@ import ./timeline { Timeline }
 // The search keeps only a block's rims, so each block on the route is flooded again.
 type Replay { area: Area, flood: AnyFlood, timeline: Timeline, next_door: Timeline }
 
-type AnyFlood = sweeps(Box<Flood>) | leaps(Box<LeapFlood>)
-
 // `rims_of` returns what the search found on a place's rims, if it got there.
 pub fn legs_to(sea: Sea, arrival: Minute, rims_of: fn(Place) -> Rims?) -> List<Leg> {
   ship = sea.voyage.ship
@@ -25,7 +24,7 @@ pub fn legs_to(sea: Sea, arrival: Minute, rims_of: fn(Place) -> Rims?) -> List<L
   var legs = List<Leg>(), to = sea.voyage.goal, minute = arrival
   var replay = Replay {
     area: Area { left: 0, top: 0, width: 1, height: 1 },
-    flood: if ship.can_leap() { :leaps(Box.of(LeapFlood())) } else { :sweeps(Box.of(Flood())) },
+    flood: AnyFlood(ship),
     timeline: Timeline(),
     next_door: Timeline(),
   }
@@ -50,27 +49,7 @@ fn Replay.enter(edit self, sea: Sea, cell: Cell, minute: Minute, rims_of: fn(Pla
   from = if has_start { 0 } else { first_on(rims) }
   task = Task { block: place.block, from, until: minute + 1, has_start, keeps_all: true }
   @area = sea.blocks.area(place.block)
-  _ = match edit @flood {
-    :sweeps(flood) => flood.value.run(sea, task, edit @timeline, edit rims[0])
-    :leaps(flood) => flood.value.run(sea, task, edit @timeline, edit rims)
-  }
-}
-
-// When one of the block's cells was reached, if a leg from it on this heading is clear of land.
-inline fn Replay.ready_for(self, from: Cell, heading: Heading) -> Minute? {
-  match @flood {
-    :sweeps(flood) => {
-      x = from.x - @area.left
-      y = from.y - @area.top
-      can_leave = (flood.value.shore.can_leave(y, heading) >> x) & 1 == 1
-      if can_leave { flood.value.minutes[y][x] } else { none }
-    }
-    :leaps(flood) => if flood.value.is_clear(from, heading) {
-      flood.value.minute_at(from)
-    } else {
-      none
-    }
-  }
+  _ = @flood.run(sea, task, edit @timeline, edit rims)
 }
 
 simd fn first_on(rims: Rims) -> Minute {
@@ -96,7 +75,8 @@ fn Replay.step_back(
     y = u16.of(Int(to.y) - heading.dy) else continue
     from = Cell { x, y }
     if @area.has(from) {
-      reached = @ready_for(from, heading) else continue
+      if not @flood.is_clear(from, heading) { continue }
+      reached = @flood.minute_at(from)
       departure = latest_departure(sea, edit @timeline, heading, reached, arrival) else continue
       return (Leg { from, to, heading, departure, arrival }, reached)
     } else if sea.voyage.chart.is_water(x, y) {

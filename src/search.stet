@@ -76,7 +76,7 @@ fn work_until_stopped(edit searcher: Searcher, sea: Sea, batch_size: Int) {
   claim last visit_post_office returned :stop
 
   me = searcher.me
-  var inbox = List<Strip>(), scratch = Scratch()
+  var inbox = List<Strip>(), scratch = Scratch(sea.voyage.ship)
   loop {
     order = visit_post_office(edit searcher, edit inbox)
     if not searcher.outbox.is_empty() { searcher.traffic.full += 1 }

@@ -1,13 +1,14 @@
 // One thread's part of A*: the states that it owns, and its priority queue of candidates for them.
-part leaping
+part leaving
 
 import masks
 import cpu/simd512
+import ./any_flood { AnyFlood }
 import ./arrivals { Arrivals, Offset }
-import ./blocks { Area, Block, Edge, Rim, lanes }
+import ./blocks { Area, Block, Edge, Rim, Shore, lanes }
 import ./chart { Heading }
 import ./crossings { Crossing, Passage, each_opening }
-import ./flood { Flood, Line, Task, first_from, never_line, only, record }
+import ./flood { Flooded, Line, Task, first_from, never_line, only, record }
 import ./forecast { Minute }
 import ./leaps { LeapFlood, Rims, each_rim, never_rims }
 import ./outlook { Lookahead, Outlook }
@@ -17,6 +18,7 @@ import ./page_numbers { PageNumbers }
 import ./post_office { MailLimits, Outbox, Strip }
 import ./queue { Job, PageNumber, Queue }
 import ./sea { Place, Sea }
+import ./ship { Ship }
 import ./sweeps { earlier, far_row }
 import ./timeline { Timeline }
 
@@ -28,8 +30,6 @@ pub data Traffic {
   full: Int = 0,   // times that a full mailbox held some of its mail back
   waits: Int = 0,  // times that it had to wait for another thread
 }
-
-const timeline_count = 64
 
 pub type Searcher {
   pub readonly me: Thread,
@@ -43,15 +43,20 @@ pub type Searcher {
   pub traffic: Traffic = Traffic {},
 }
 
-// What a thread needs only while it searches. Neighboring zones get different timelines.
-pub type Scratch { flood: Box<Flood>, leap_flood: Box<LeapFlood>, timelines: List<Timeline> }
+// The zones in any square of this side get different timelines.
+const timeline_side = 8
+const timeline_count = timeline_side * timeline_side
 
-pub fn Scratch.new() -> Scratch {
-  Scratch {
-    flood: Box.of(Flood()),
-    leap_flood: Box.of(LeapFlood()),
-    timelines: List.filled(timeline_count, Timeline()),
-  }
+// What a thread needs only while it searches.
+pub type Scratch { flood: AnyFlood, timelines: List<Timeline> }
+
+pub fn Scratch.new(ship: Ship) -> Scratch {
+  Scratch { flood: AnyFlood(ship), timelines: List.filled(timeline_count, Timeline()) }
+}
+
+inline fn timeline_slot(sea: Sea, block: Block) -> Int {
+  row = Int(sea.blocks.rows[block.row].zone)
+  (timeline_side * row + sea.blocks.columns[block.column].zone) % timeline_count
 }
 
 pub fn Searcher.new(
@@ -113,108 +118,101 @@ pub simd fn Searcher.receive(edit self, sea: Sea, strips: [Strip]) {
   }
 }
 
-// Takes up to `count` of the best places from the queue, and tries the moves from their states.
-pub fn Searcher.expand(edit self, sea: Sea, edit scratch: Scratch, count: Int) {
-  var left = count
+// Does the best jobs in the queue, until their weights add up to `weight` or there are no more.
+pub fn Searcher.expand(edit self, sea: Sea, edit scratch: Scratch, weight: Int) {
+  var left = weight
   while left > 0 and @queue.pop() is some(job) {
-    block = job.place.block
-    slot = (8 * Int(sea.blocks.rows[block.row].zone) + sea.blocks.columns[block.column].zone)
-      % timeline_count
-    if sea.voyage.ship.can_leap() {
-      @expand_with_leaps(sea, job, edit scratch.leap_flood.value, edit scratch.timelines[slot])
-    } else {
-      @expand_with_sweeps(sea, job, edit scratch.flood.value, edit scratch.timelines[slot])
-    }
-
-    left -= weight_of(sea, block)
+    slot = timeline_slot(sea, job.place.block)
+    @do_job(sea, job, edit scratch.flood, edit scratch.timelines[slot])
+    left -= weight_of(sea, job.place.block)
   }
 }
+
+const cells_per_weight = 128
 
 // With leaps, a wide block takes so long, and makes so many letters, that it counts as several.
 // Otherwise the mailboxes fill up between visits to the post office, and hold the threads back.
 inline fn weight_of(sea: Sea, block: Block) -> Int {
   if not sea.voyage.ship.can_leap() { return 1 }
   area = sea.blocks.area(block)
-  (area.width * area.height).ceil_div(128)
+  (area.width * area.height).ceil_div(cells_per_weight)
 }
 
-simd fn Searcher.expand_with_sweeps(
+// Tries the moves inside a block and then the legs out of it, and puts off those that aren't due.
+simd fn Searcher.do_job(
   edit self,
   sea: Sea,
   job: Job,
-  edit flood: Flood,
+  edit flood: AnyFlood,
   edit timeline: Timeline,
 ) {
   simd512.enable()
-  block = job.place.block
-  area = sea.blocks.area(block)
-  goal = sea.voyage.goal
-  var edges = [never_line; 4]
-  for i in 0..4 {
-    edges[i] = @arrivals.line(job.offset, area, Rim { edge: Edge.all[i] })
-  }
-
+  area = sea.blocks.area(job.place.block)
   var outlook = Outlook(sea, job, area, @queue.deadline, @lookahead)
-  task = @task_for(sea, job, area, outlook)
-  improved = if job.untried.needs_flood {
-    outlook.take_note(job, flood.run(sea, task, edit timeline, edit edges))
-  } else {
-    // Only its legs out of the block are left, and those need to know the shore.
-    flood.load(sea, task, edit timeline)
-    [false; 4]
-  }
+  var rims = @rims_at(sea, job.offset, area)
+  improved = @flood_block(sea, job, edit flood, edit outlook, edit timeline, edit rims)
+  @count_expanded(flood.water_cells())
+  if sea.has_berth(job.place) { @reach_goal(flood.minute_at(sea.voyage.goal)) }
 
-  @count_expanded(flood.shore.water_cells(area))
-  if sea.has_berth(job.place) {
-    @reach_goal(flood.minutes[goal.y - area.top][goal.x - area.left])
-  }
-
+  var edges = job.candidates.edges
   for edge in Edge.all {
     i = Int(edge)
-    if not (improved[i] or job.candidates.edges[i]) { continue }
-    @arrivals.lower(job.offset, area, Rim { edge }, edges[i])
-
-    facing = Rim { edge: edge.opposite() }
-
-    // Moves from the earlier minutes have been tried before.
-    fresh = masks.bitmask_x64(k => edges[i][k] >= job.candidates.earliest)
-    if fresh & flood.shore.inside[i] & flood.shore.outside[i] != 0 {
-      crossing = crossings.across(edge, edges[i], fresh, flood.shore)
-      passage = Passage.toward(sea, block, edge.outward)
-      @leave_by_edge(
-        sea,
-        passage,
-        facing,
-        crossing,
-        job.candidates.earliest,
-        edit outlook,
-        edit timeline,
-      )
-    }
-
-    if edge.outward.dx != 0 { continue }
-    for (heading, minute) in [(edge.lower, edges[i][0]), (edge.higher, edges[i][area.width - 1])] {
-      if job.candidates.earliest <= minute < outlook.until
-          and flood.shore.can_leave_corner(heading, area) {
-        passage = Passage.toward(sea, block, heading)
-        lane = if heading.dx > 0 { 0 } else { sea.blocks.area(passage.block).width - 1 }
-        @leave_by_corner(sea, passage, facing, lane, heading, minute, edit outlook, edit timeline)
+    edges[i] |= improved[i]
+    if not edges[i] { continue }
+    match flood {
+      :sweeps(swept) => {
+        @step_out(
+          sea,
+          job.place.block,
+          swept.value.shore,
+          edge,
+          rims[0][i],
+          edit outlook,
+          edit timeline,
+        )
       }
+      :leaps(leapt) => @leap_out(sea, leapt.value, edge, edit outlook, edit timeline)
     }
   }
 
-  if outlook.rest_of(sea, job, improved) is some(rest) { @queue.put_off(rest) }
+  if outlook.rest_of(sea, job, edges) is some(rest) { @queue.put_off(rest) }
 }
 
-inline fn Searcher.task_for(self, sea: Sea, job: Job, area: Area, outlook: Outlook) -> Task {
-  end = min(job.place.closes, outlook.horizon)
-  Task {
-    block: job.place.block,
-    from: job.candidates.earliest,
-    until: min(end, sea.too_late_in(area, @queue.deadline)),
-    has_start: job.candidates.earliest == 0,
+// Lowers the job's rims, here and in `arrivals`. Returns for each edge whether any minute fell.
+inline fn Searcher.flood_block(
+  edit self,
+  sea: Sea,
+  job: Job,
+  edit flood: AnyFlood,
+  edit outlook: Outlook,
+  edit timeline: Timeline,
+  edit rims: Rims,
+) -> [Bool; 4] {
+  Place { block, closes } = job.place
+  area = sea.blocks.area(block)
+  task = Task {
+    block,
+    from: outlook.earliest,
+    until: min(min(closes, outlook.horizon), sea.too_late_in(area, @queue.deadline)),
+    has_start: outlook.earliest == 0,
     keeps_all: sea.has_berth(job.place),
   }
+
+  // If only the legs out are left, they still need the flood's view of the block and the land.
+  if not job.untried.needs_flood {
+    flood.load(sea, task, edit timeline, rims)
+    return [false; 4]
+  }
+
+  Flooded { improved, untried } = flood.run(sea, task, edit timeline, edit rims)
+  each_rim(area, sea.voyage.ship.reach(), rim => {
+    i = Int(rim.edge)
+    if improved[i] { @arrivals.lower(job.offset, area, rim, rims[rim.depth][i]) }
+  })
+
+  // A later job can only go on with it if the spell lasts past the horizon.
+  if outlook.horizon < closes { outlook.untried.add(untried) }
+  improved
 }
 
 inline fn Searcher.count_expanded(edit self, cells: Int) {
@@ -225,85 +223,6 @@ inline fn Searcher.count_expanded(edit self, cells: Int) {
 inline fn Searcher.reach_goal(edit self, minute: Minute) {
   @arrival = min(@arrival, minute)
   @lower_deadline(@arrival)
-}
-
-// The legs end on this rim of the passage's block.
-inline fn Searcher.leave_by_edge<ways>(
-  edit self,
-  sea: Sea,
-  passage: Passage,
-  rim: Rim,
-  crossing: Crossing<ways>,
-  first: Minute,
-  edit outlook: Outlook,
-  edit timeline: Timeline,
-) {
-  block = passage.block
-  owner = @owners.of_block(sea.blocks, block)
-  rest = each_opening(sea, passage, first, outlook, opening => {
-    place = Place { block, closes: opening.closes }
-    number = if owner == @me { @numbers.get(place) } else { none }
-    var minutes = @known(sea, number, rim)
-    (improved, untried) = crossing.sail(sea, opening, edit timeline, edit minutes)
-    if improved != 0 {
-      @deliver(sea, owner, place, number, rim, only(minutes, improved), improved)
-    }
-
-    untried
-  })
-
-  outlook.untried.add(rest)
-}
-
-inline fn Searcher.leave_by_corner(
-  edit self,
-  sea: Sea,
-  passage: Passage,
-  rim: Rim,
-  lane: Size,
-  heading: Heading,
-  minute: Minute,
-  edit outlook: Outlook,
-  edit timeline: Timeline,
-) {
-  block = passage.block
-  area = sea.blocks.area(block)
-  owner = @owners.of_block(sea.blocks, block)
-  rest = each_opening(sea, passage, minute, outlook, opening => {
-    place = Place { block, closes: opening.closes }
-    number = if owner == @me { @numbers.get(place) } else { none }
-    known = number.map(found => @arrivals.minute(@queue.pages[found].offset, area, rim, lane))
-      else never_minute
-    (arrival, untried) = crossings.sail_from_corner(sea, heading, opening, edit timeline, known)
-    if arrival < known {
-      cells = u64(1) << lane
-      @deliver(sea, owner, place, number, rim, only([arrival; lanes], cells), cells)
-    }
-
-    untried
-  })
-
-  outlook.untried.add(rest)
-}
-
-// `line` has a candidate for each of the bits in `cells`.
-inline fn Searcher.deliver(
-  edit self,
-  sea: Sea,
-  owner: Thread,
-  place: Place,
-  number: PageNumber?,
-  rim: Rim,
-  line: Line,
-  cells: u64,
-) {
-  if owner == @me {
-    @traffic.kept += cells.count_ones()
-    return @keep(sea, place, number, rim, line, cells)
-  }
-
-  @traffic.sent += cells.count_ones()
-  @outbox.write(owner, place, rim, line, cells)
 }
 
 // Records candidates that are all earlier than what was known.

@@ -12,7 +12,7 @@ test "no letter has more candidates than it may, and each is counted and address
   owners = Owners(8, 7)
   me = owners.of_block(sea.blocks, sea.blocks.around(voyage.start))
   var searcher = Searcher(me, owners, sea, MailLimits(letter_size, 8), Lookahead {})
-  var scratch = Scratch()
+  var scratch = Scratch(voyage.ship)
   if voyage.is_open(voyage.start.x, voyage.start.y, 0) { searcher.set_out(sea) }
   searcher.expand(sea, edit scratch, 5)
 

@@ -1,0 +1,179 @@
+// How a thread tries the legs out of a block that it has flooded.
+part of searcher
+
+// On 8 headings, tries the legs from an edge, whose cells have the minutes in `line`.
+inline fn Searcher.step_out(
+  edit self,
+  sea: Sea,
+  block: Block,
+  shore: Shore,
+  edge: Edge,
+  line: Line,
+  edit outlook: Outlook,
+  edit timeline: Timeline,
+) {
+  facing = Rim { edge: edge.opposite() }
+  fresh = masks.bitmask_x64(k => line[k] >= outlook.earliest)
+  if fresh & shore.inside[Int(edge)] & shore.outside[Int(edge)] != 0 {
+    crossing = crossings.across(edge, line, fresh, shore)
+    passage = Passage.toward(sea, block, edge.outward)
+    @leave_by_edge(sea, passage, facing, crossing, outlook.earliest, edit outlook, edit timeline)
+  }
+
+  // The corners go with the north edge and the south.
+  if edge.outward.dx != 0 { return }
+  area = sea.blocks.area(block)
+  for (heading, minute) in [(edge.lower, line[0]), (edge.higher, line[area.width - 1])] {
+    if outlook.covers(minute) and shore.can_leave_corner(heading, area) {
+      passage = Passage.toward(sea, block, heading)
+      lane = if heading.dx > 0 { 0 } else { sea.blocks.area(passage.block).width - 1 }
+      @leave_by_corner(sea, passage, facing, lane, heading, minute, edit outlook, edit timeline)
+    }
+  }
+}
+
+// The same on 16 or 32. A leap can end a few cells into the next block, or pass over a narrow one.
+inline fn Searcher.leap_out(
+  edit self,
+  sea: Sea,
+  flood: LeapFlood,
+  edge: Edge,
+  edit outlook: Outlook,
+  edit timeline: Timeline,
+) {
+  for gap in 0..sea.voyage.ship.reach() {
+    @leap_across(sea, flood, edge, gap, edit outlook, edit timeline)
+  }
+
+  if edge.outward.dx != 0 { return }
+  for heading in sea.voyage.ship.all_headings() {
+    if heading.dy.sign() == edge.outward.dy {
+      @leap_past_corner(sea, flood, heading, edit outlook, edit timeline)
+    }
+  }
+}
+
+// Tries the legs that end in the line of cells that faces an edge, with `gap` lines in between.
+simd fn Searcher.leap_across(
+  edit self,
+  sea: Sea,
+  flood: LeapFlood,
+  edge: Edge,
+  gap: Int,
+  edit outlook: Outlook,
+  edit timeline: Timeline,
+) {
+  simd512.enable()
+  crossing = flood.crossing(sea.voyage.ship, edge, gap, outlook.earliest) else return
+
+  // All of those legs pass the same zones as one that goes straight out from the edge's first cell.
+  from = flood.area.cell_at(edge, 0, 0)
+  to = flood.area.cell_at(edge, -1 - gap, 0)
+  passage = Passage.between(sea, from, to)
+  (rim, _) = sea.blocks.area(passage.block).rim_with(to, from)
+  @leave_by_edge(sea, passage, rim, crossing, outlook.earliest, edit outlook, edit timeline)
+}
+
+// Tries the legs on this heading that end outside of both the block's columns and its rows.
+simd fn Searcher.leap_past_corner(
+  edit self,
+  sea: Sea,
+  flood: LeapFlood,
+  heading: Heading,
+  edit outlook: Outlook,
+  edit timeline: Timeline,
+) {
+  simd512.enable()
+  area = flood.area
+  edge: Edge = if heading.dy < 0 { :north } else { :south }
+  for depth in 0..min(heading.dy.abs(), area.height) {
+    for inset in 0..min(heading.dx.abs(), area.width) {
+      from = area.cell_at(edge, depth, if heading.dx < 0 { inset } else { area.width - 1 - inset })
+      minute = flood.minute_at(from)
+      if not (outlook.covers(minute) and flood.is_clear(from, heading)) { continue }
+      to = from.after(heading)
+      passage = Passage.between(sea, from, to)
+      (rim, lane) = sea.blocks.area(passage.block).rim_with(to, from)
+      @leave_by_corner(sea, passage, rim, lane, heading, minute, edit outlook, edit timeline)
+    }
+  }
+}
+
+// The legs end on this rim of the passage's block.
+inline fn Searcher.leave_by_edge<ways>(
+  edit self,
+  sea: Sea,
+  passage: Passage,
+  rim: Rim,
+  crossing: Crossing<ways>,
+  first: Minute,
+  edit outlook: Outlook,
+  edit timeline: Timeline,
+) {
+  block = passage.block
+  owner = @owners.of_block(sea.blocks, block)
+  rest = each_opening(sea, passage, first, outlook, opening => {
+    place = Place { block, closes: opening.closes }
+    number = if owner == @me { @numbers.get(place) } else { none }
+    var minutes = @known(sea, number, rim)
+    (improved, untried) = crossing.sail(sea, opening, edit timeline, edit minutes)
+    if improved != 0 {
+      @deliver(sea, owner, place, number, rim, only(minutes, improved), improved)
+    }
+
+    untried
+  })
+
+  outlook.untried.add(rest)
+}
+
+inline fn Searcher.leave_by_corner(
+  edit self,
+  sea: Sea,
+  passage: Passage,
+  rim: Rim,
+  lane: Size,
+  heading: Heading,
+  minute: Minute,
+  edit outlook: Outlook,
+  edit timeline: Timeline,
+) {
+  block = passage.block
+  area = sea.blocks.area(block)
+  owner = @owners.of_block(sea.blocks, block)
+  rest = each_opening(sea, passage, minute, outlook, opening => {
+    place = Place { block, closes: opening.closes }
+    number = if owner == @me { @numbers.get(place) } else { none }
+    known = number.map(found => @arrivals.minute(@queue.pages[found].offset, area, rim, lane))
+      else never_minute
+    (arrival, untried) = crossings.sail_from_corner(sea, heading, opening, edit timeline, known)
+    if arrival < known {
+      cells = u64(1) << lane
+      @deliver(sea, owner, place, number, rim, only([arrival; lanes], cells), cells)
+    }
+
+    untried
+  })
+
+  outlook.untried.add(rest)
+}
+
+// `line` has a candidate for each of the bits in `cells`.
+inline fn Searcher.deliver(
+  edit self,
+  sea: Sea,
+  owner: Thread,
+  place: Place,
+  number: PageNumber?,
+  rim: Rim,
+  line: Line,
+  cells: u64,
+) {
+  if owner == @me {
+    @traffic.kept += cells.count_ones()
+    return @keep(sea, place, number, rim, line, cells)
+  }
+
+  @traffic.sent += cells.count_ones()
+  @outbox.write(owner, place, rim, line, cells)
+}
