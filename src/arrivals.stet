@@ -1,6 +1,5 @@
 // The earliest minute that is known for each state on a block's rims. The states inside a block
 // follow from those, and aren't kept.
-import masks
 import ./blocks { Area, Rim, lanes }
 import ./chart { Reach }
 import ./flood { Line, never_line }
@@ -43,20 +42,20 @@ pub fn Arrivals.add_place(edit self, area: Area, reach: Reach) -> Offset {
 
 pub inline fn Arrivals.line(self, offset: Offset, area: Area, rim: Rim) -> Line {
   at = offset + start_of(area, rim)
-  cells = u64.max_value() >> (lanes - area.length(rim.edge))
+  length = u32(area.length(rim.edge))
   var line = never_line
   match @minutes {
     :narrow(chunks) => {
       stored = chunks[at / chunk_size].value[at % chunk_size..][..lanes]
-      known = cells & masks.bitmask_x64(k => stored[k] != narrow_never)
       for k in 0..lanes {
-        line[k] = if (known >> k) & 1 != 0 { u32(stored[k]) } else { never_minute }
+        minute = u32(stored[k])
+        line[k] = if (u32(k) < length) & (minute != narrow_never) { minute } else { never_minute }
       }
     }
     :wide(chunks) => {
       stored = chunks[at / chunk_size].value[at % chunk_size..][..lanes]
       for k in 0..lanes {
-        line[k] = if (cells >> k) & 1 != 0 { stored[k] } else { never_minute }
+        line[k] = if u32(k) < length { stored[k] } else { never_minute }
       }
     }
   }
@@ -88,6 +87,17 @@ pub inline fn Arrivals.minute(self, offset: Offset, area: Area, rim: Rim, lane: 
     }
     :wide(chunks) => chunks[at / chunk_size].value[at % chunk_size]
   }
+}
+
+// What's known of one rim, which is nothing if its place has no `offset` here.
+pub data Known { arrivals: read Arrivals, offset: Offset?, area: Area, rim: Rim }
+
+pub inline fn Known.line(self) -> Line {
+  @arrivals.line(@offset else return never_line, @area, @rim)
+}
+
+pub inline fn Known.minute(self, lane: Size) -> Minute {
+  @arrivals.minute(@offset else return never_minute, @area, @rim, lane)
 }
 
 inline fn start_of(area: Area, rim: Rim) -> Size {

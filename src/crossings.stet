@@ -1,6 +1,7 @@
 // The legs that take a ship from one block into the next.
 import masks
-import ./blocks { Block, Edge, Shore, lanes }
+import ./arrivals { Known }
+import ./blocks { Block, Edge, Rim, Shore, lanes }
 import ./chart { Cell, Heading, line_meets }
 import ./flood { Line, never_line }
 import ./forecast { Minute }
@@ -15,24 +16,31 @@ import ./untried { Untried, nothing_untried }
 // or later can be put off.
 pub data Opening { from: Minute, until: Minute, closes: Minute, horizon: Minute }
 
-// The way into a block, past any other zones that a leg touches. A leg has at most four cells
-// between its ends.
-pub type Passage { pub readonly block: Block, beside: [Size; 4] = [0; 4], beside_count: Size = 0 }
+// The way to one of a block's rims, past any other zones that a leg touches. A leg has at most four
+// cells between its ends.
+pub type Passage {
+  pub readonly block: Block,
+  pub readonly rim: Rim,
+  beside: [Size; 4] = [0; 4],
+  beside_count: Size = 0,
+}
 
-// For a leg from a block to its neighbor.
-pub inline fn Passage.toward(sea: Sea, from: Block, heading: Heading) -> Passage {
+// For a leg from a block's edge to a neighbor.
+pub inline fn Passage.toward(sea: Sea, from: Block, edge: Edge, heading: Heading) -> Passage {
   block = from.neighbor(heading)
-  if not heading.is_diagonal() { return Passage { block } }
+  rim = Rim { edge: edge.opposite() }
+  if not heading.is_diagonal() { return Passage { block, rim } }
   one = sea.zone_of(Block { ..from, row: block.row })
   other = sea.zone_of(Block { ..block, row: from.row })
-  Passage { block, beside: [one, other, 0, 0], beside_count: 2 }
+  Passage { block, rim, beside: [one, other, 0, 0], beside_count: 2 }
 }
 
 // For a straight line between two cells that are within a leg's reach.
 pub fn Passage.between(sea: Sea, from: Cell, to: Cell) -> Passage {
   forecast = sea.voyage.forecast
-  var passage = Passage { block: sea.blocks.around(to) }
-  ends = [forecast.zone_at(from.x, from.y), sea.zone_of(passage.block)]
+  block = sea.blocks.around(to)
+  var passage = Passage { block, rim: sea.blocks.area(block).rim_with(to, from).0 }
+  ends = [forecast.zone_at(from.x, from.y), sea.zone_of(block)]
   dx = Int(to.x) - from.x
   dy = Int(to.y) - from.y
   for y in min(dy, 0)..=max(dy, 0) {
@@ -86,17 +94,31 @@ pub inline fn each_opening(
   nothing_untried
 }
 
-// The ways across an edge to one line of cells. For each, `ready` has the minute from which a ship
-// can leave for each of those cells.
-pub data Crossing<ways> { headings: [Heading; ways], ready: [Line; ways] }
+// New candidates for a rim: `line` has one for each of the bits in `cells`.
+pub data Sailed { line: Line, cells: u64, untried: Untried }
 
-// The three ways to the next cells. `line` has the minutes from which a ship can leave the edge's
-// cells. Only `cells` are used.
-pub inline fn across(edge: Edge, line: Line, cells: u64, shore: Shore) -> Crossing<3> {
+// Some legs out of a block that all take the same passage.
+pub trait Exit {
+  // None of them begins before this minute.
+  first(self) -> Minute
+
+  // Finds those that fit in an opening, and reach the passage's rim sooner than was known.
+  sail(self, sea: Sea, opening: Opening, edit timeline: Timeline, known: Known) -> Sailed
+}
+
+// The ways across an edge to one line of cells. For each, `ready` has the minute from which a ship
+// can leave for each of those cells. None of those is before `from`.
+pub data Crossing<ways> { from: Minute, headings: [Heading; ways], ready: [Line; ways] }
+
+// The three ways to the next cells, from those of the edge that were reached at `from` or later.
+// `line` has the edge's minutes. Returns none if land is in the way of them all.
+pub inline fn across(edge: Edge, line: Line, from: Minute, shore: Shore) -> Crossing<3>? {
   clear = shore.inside[Int(edge)] & shore.outside[Int(edge)]
+  cells = clear & masks.bitmask_x64(k => line[k] >= from)
+  if cells == 0 { return none }
   var straight = never_line, lower = never_line, higher = never_line
   for k in 0..lanes {
-    straight[k] = if ((clear & cells) >> k) & 1 != 0 { line[k] } else { never_minute }
+    straight[k] = if (cells >> k) & 1 != 0 { line[k] } else { never_minute }
   }
 
   for k in 0..lanes {
@@ -115,53 +137,56 @@ pub inline fn across(edge: Edge, line: Line, cells: u64, shore: Shore) -> Crossi
     higher[k] = if (clear >> k) & 1 != 0 { higher[k] } else { never_minute }
   }
 
-  Crossing { headings: [edge.outward, edge.lower, edge.higher], ready: [straight, lower, higher] }
+  Crossing {
+    from,
+    headings: [edge.outward, edge.lower, edge.higher],
+    ready: [straight, lower, higher],
+  }
 }
 
-// Lowers the minutes of the cells on the other side. Returns a bit for each one that fell, and
-// the legs that it left untried.
-pub inline fn Crossing.sail(
-  self,
-  sea: Sea,
-  opening: Opening,
-  edit timeline: Timeline,
-  edit known: Line,
-) -> (u64, Untried) {
-  var best = never_line, now = opening.from, improved: u64 = 0
-  for k in 0..lanes { best[k] = min(known[k], opening.until) }
-  var is_stalled = false, untried = nothing_untried
-  while @can_improve(best, now, sea.estimate.side) {
-    if is_stalled {
-      now = @next_chance(sea, best, now, opening.horizon, edit timeline)
-      if now >= opening.until { break }
-    }
+pub Crossing<ways> is Exit {
+  inline fn first(self) -> Minute { @from }
 
-    if now >= opening.horizon {
-      untried = Untried { from: opening.horizon }
-      break
-    }
-
-    run = timeline.run_at(sea, now)
-    legs = sea.paces.all[run.pace].legs
-    is_stalled = false
-    for way in 0..ways {
-      minutes = legs[Int(@headings[way])]
-      is_stalled |= minutes == never_minute
-      for k in 0..lanes {
-        arrival = min(best[k], max(@ready[way][k], now) + minutes)
-        best[k] = if @ready[way][k] < run.until { arrival } else { best[k] }
+  inline fn sail(
+    self,
+    sea: Sea,
+    opening: Opening,
+    edit timeline: Timeline,
+    known: Known,
+  ) -> Sailed {
+    before = known.line()
+    var best = never_line, now = opening.from, improved: u64 = 0
+    for k in 0..lanes { best[k] = min(before[k], opening.until) }
+    var is_stalled = false, untried = nothing_untried
+    while @can_improve(best, now, sea.estimate.side) {
+      if is_stalled {
+        now = @next_chance(sea, best, now, opening.horizon, edit timeline)
+        if now >= opening.until { break }
       }
+
+      if now >= opening.horizon {
+        untried = Untried { from: opening.horizon }
+        break
+      }
+
+      run = timeline.run_at(sea, now)
+      legs = sea.paces.all[run.pace].legs
+      is_stalled = false
+      for way in 0..ways {
+        minutes = legs[Int(@headings[way])]
+        is_stalled |= minutes == never_minute
+        for k in 0..lanes {
+          arrival = min(best[k], max(@ready[way][k], now) + minutes)
+          best[k] = if @ready[way][k] < run.until { arrival } else { best[k] }
+        }
+      }
+
+      improved = masks.bitmask_x64(k => best[k] < min(before[k], opening.until))
+      now = run.until
     }
 
-    improved = masks.bitmask_x64(k => best[k] < min(known[k], opening.until))
-    now = run.until
+    Sailed { line: best, cells: improved, untried }
   }
-
-  for k in 0..lanes {
-    known[k] = if (improved >> k) & 1 != 0 { best[k] } else { known[k] }
-  }
-
-  (improved, untried)
 }
 
 // Whether the fastest leg of all would improve on `best`, if it began at `now` or later.
@@ -206,28 +231,36 @@ inline fn last_useful(ready: Line, best: Line, now: Minute, fastest_leg: Minute)
   last
 }
 
-// The earliest that a leg out of a corner can end, or `known` if that's no later, and the legs
-// that it left untried.
-pub inline fn sail_from_corner(
-  sea: Sea,
-  heading: Heading,
-  opening: Opening,
-  edit timeline: Timeline,
-  known: Minute,
-) -> (Minute, Untried) {
-  var best = min(known, opening.until), now = opening.from, untried = nothing_untried
-  while now + sea.estimate.side < best {
-    now = timeline.next_chance(sea, heading, now, min(best, opening.horizon))
-    if now >= best { break }
-    if now >= opening.horizon {
-      untried = Untried { from: opening.horizon }
-      break
+// The one leg past a corner from a cell that's reached at the minute `ready`. It ends in the cell
+// with the number `lane`.
+pub data Corner { ready: Minute, heading: Heading, lane: Size }
+
+pub Corner is Exit {
+  inline fn first(self) -> Minute { @ready }
+
+  inline fn sail(
+    self,
+    sea: Sea,
+    opening: Opening,
+    edit timeline: Timeline,
+    known: Known,
+  ) -> Sailed {
+    to_beat = min(known.minute(@lane), opening.until)
+    var best = to_beat, now = opening.from, untried = nothing_untried
+    while now + sea.estimate.side < best {
+      now = timeline.next_chance(sea, @heading, now, min(best, opening.horizon))
+      if now >= best { break }
+      if now >= opening.horizon {
+        untried = Untried { from: opening.horizon }
+        break
+      }
+
+      run = timeline.run_at(sea, now)
+      best = min(best, now + sea.paces.all[run.pace].legs[Int(@heading)])
+      now = run.until
     }
 
-    run = timeline.run_at(sea, now)
-    best = min(best, now + sea.paces.all[run.pace].legs[Int(heading)])
-    now = run.until
+    cells = u64(Int(best < to_beat)) << @lane
+    Sailed { line: [best; lanes], cells, untried }
   }
-
-  (if best < opening.until { best } else { known }, untried)
 }

@@ -1,3 +1,4 @@
+import ./arrivals { Arrivals }
 import ./samples { drawn }
 
 fn outlook_to(horizon: Minute, until: Minute) -> Outlook {
@@ -21,33 +22,41 @@ fn moves_from_start(
   timeline.turn_to(sea, 0, minute)
   line[0] = minute
   for edge in Edge.all {
-    if shore.outside[Int(edge)] == 0 { continue }
-    passage = Passage.toward(sea, block, edge.outward)
-    untried = each_opening(sea, passage, minute, outlook, opening => {
-      var known = never_line
-      (improved, rest) = across(edge, line, 1, shore).sail(sea, opening, edit timeline, edit known)
-      if improved != 0 {
-        found.push("{edge.outward.letters} to {opening.closes} at {known[0]}")
-      }
-
-      rest
-    })
-
-    if untried != nothing_untried { found.push("{edge.outward.letters} from {untried.from} on") }
+    crossing = across(edge, line, minute, shore) else continue
+    found.append(moves_by(crossing, sea, edge, edge.outward, outlook, edit timeline))
   }
 
   if shore.can_leave_corner(:south_east, sea.blocks.area(block)) {
-    passage = Passage.toward(sea, block, :south_east)
-    untried = each_opening(sea, passage, minute, outlook, opening => {
-      (arrival, rest) = sail_from_corner(sea, :south_east, opening, edit timeline, never_minute)
-      if arrival != never_minute { found.push("SE to {opening.closes} at {arrival}") }
-      rest
-    })
-
-    if untried != nothing_untried { found.push("SE from {untried.from} on") }
+    corner = Corner { ready: minute, heading: :south_east, lane: 0 }
+    found.append(moves_by(corner, sea, :south, :south_east, outlook, edit timeline))
   }
 
   found.join("; ")
+}
+
+fn moves_by(
+  exit: any Exit,
+  sea: Sea,
+  edge: Edge,
+  heading: Heading,
+  outlook: Outlook,
+  edit timeline: Timeline,
+) -> List<Text> {
+  passage = Passage.toward(sea, Block { column: 0, row: 0 }, edge, heading)
+  arrivals = Arrivals(0)
+  nothing = Known { arrivals, offset: none, area: sea.blocks.area(passage.block), rim: passage.rim }
+  var found = List<Text>()
+  rest = each_opening(sea, passage, exit.first(), outlook, opening => {
+    Sailed { line, cells, untried } = exit.sail(sea, opening, edit timeline, nothing)
+    if cells != 0 {
+      found.push("{heading.letters} to {opening.closes} at {line[0]}")
+    }
+
+    untried
+  })
+
+  if rest != nothing_untried { found.push("{heading.letters} from {rest.from} on") }
+  found
 }
 
 test "moves stay on the chart, and clear of land and its corners" {

@@ -121,7 +121,12 @@ pub inline fn LeapFlood.crossing(
   gap: Int,
   first: Minute,
 ) -> Crossing<most_ways>? {
-  var crossing = Crossing { headings: [Heading.north; most_ways], ready: [never_line; most_ways] }
+  var crossing = Crossing {
+    from: first,
+    headings: [Heading.north; most_ways],
+    ready: [never_line; most_ways],
+  }
+
   var way = 0, has_any = false
   length = @area.length(edge)
   for heading in ship.all_headings() {

@@ -12,12 +12,14 @@ inline fn Searcher.step_out(
   edit outlook: Outlook,
   edit timeline: Timeline,
 ) {
-  facing = Rim { edge: edge.opposite() }
-  fresh = masks.bitmask_x64(k => line[k] >= outlook.earliest)
-  if fresh & shore.inside[Int(edge)] & shore.outside[Int(edge)] != 0 {
-    crossing = crossings.across(edge, line, fresh, shore)
-    passage = Passage.toward(sea, block, edge.outward)
-    @leave_by_edge(sea, passage, facing, crossing, outlook.earliest, edit outlook, edit timeline)
+  if crossings.across(edge, line, outlook.earliest, shore) is some(crossing) {
+    @leave(
+      sea,
+      Passage.toward(sea, block, edge, edge.outward),
+      crossing,
+      edit outlook,
+      edit timeline,
+    )
   }
 
   // The corners go with the north edge and the south.
@@ -25,9 +27,9 @@ inline fn Searcher.step_out(
   area = sea.blocks.area(block)
   for (heading, minute) in [(edge.lower, line[0]), (edge.higher, line[area.width - 1])] {
     if outlook.covers(minute) and shore.can_leave_corner(heading, area) {
-      passage = Passage.toward(sea, block, heading)
+      passage = Passage.toward(sea, block, edge, heading)
       lane = if heading.dx > 0 { 0 } else { sea.blocks.area(passage.block).width - 1 }
-      @leave_by_corner(sea, passage, facing, lane, heading, minute, edit outlook, edit timeline)
+      @leave(sea, passage, Corner { ready: minute, heading, lane }, edit outlook, edit timeline)
     }
   }
 }
@@ -69,9 +71,7 @@ simd fn Searcher.leap_across(
   // All of those legs pass the same zones as one that goes straight out from the edge's first cell.
   from = flood.area.cell_at(edge, 0, 0)
   to = flood.area.cell_at(edge, -1 - gap, 0)
-  passage = Passage.between(sea, from, to)
-  (rim, _) = sea.blocks.area(passage.block).rim_with(to, from)
-  @leave_by_edge(sea, passage, rim, crossing, outlook.earliest, edit outlook, edit timeline)
+  @leave(sea, Passage.between(sea, from, to), crossing, edit outlook, edit timeline)
 }
 
 // Tries the legs on this heading that end outside of both the block's columns and its rows.
@@ -93,87 +93,41 @@ simd fn Searcher.leap_past_corner(
       if not (outlook.covers(minute) and flood.is_clear(from, heading)) { continue }
       to = from.after(heading)
       passage = Passage.between(sea, from, to)
-      (rim, lane) = sea.blocks.area(passage.block).rim_with(to, from)
-      @leave_by_corner(sea, passage, rim, lane, heading, minute, edit outlook, edit timeline)
+      lane = to.x - sea.blocks.area(passage.block).left
+      @leave(sea, passage, Corner { ready: minute, heading, lane }, edit outlook, edit timeline)
     }
   }
 }
 
-// The legs end on this rim of the passage's block.
-inline fn Searcher.leave_by_edge<ways>(
+// Sails an exit's legs in each of the passage's openings. It keeps the candidates that they make,
+// or mails them to the thread that owns the next block.
+inline fn Searcher.leave(
   edit self,
   sea: Sea,
   passage: Passage,
-  rim: Rim,
-  crossing: Crossing<ways>,
-  first: Minute,
+  exit: any Exit,
   edit outlook: Outlook,
   edit timeline: Timeline,
 ) {
-  block = passage.block
-  owner = @owners.of_block(sea.blocks, block)
-  rest = each_opening(sea, passage, first, outlook, opening => {
-    place = Place { block, closes: opening.closes }
-    number = if owner == @me { @numbers.get(place) } else { none }
-    var minutes = @known(sea, number, rim)
-    (improved, untried) = crossing.sail(sea, opening, edit timeline, edit minutes)
-    if improved != 0 {
-      @deliver(sea, owner, place, number, rim, only(minutes, improved), improved)
-    }
-
-    untried
-  })
-
-  outlook.untried.add(rest)
-}
-
-inline fn Searcher.leave_by_corner(
-  edit self,
-  sea: Sea,
-  passage: Passage,
-  rim: Rim,
-  lane: Size,
-  heading: Heading,
-  minute: Minute,
-  edit outlook: Outlook,
-  edit timeline: Timeline,
-) {
-  block = passage.block
+  Passage { block, rim, .. } = passage
   area = sea.blocks.area(block)
   owner = @owners.of_block(sea.blocks, block)
-  rest = each_opening(sea, passage, minute, outlook, opening => {
+  rest = each_opening(sea, passage, exit.first(), outlook, opening => {
     place = Place { block, closes: opening.closes }
     number = if owner == @me { @numbers.get(place) } else { none }
-    known = number.map(found => @arrivals.minute(@queue.pages[found].offset, area, rim, lane))
-      else never_minute
-    (arrival, untried) = crossings.sail_from_corner(sea, heading, opening, edit timeline, known)
-    if arrival < known {
-      cells = u64(1) << lane
-      @deliver(sea, owner, place, number, rim, only([arrival; lanes], cells), cells)
+    Sailed { line, cells, untried } =
+      exit.sail(sea, opening, edit timeline, @known(number, area, rim))
+    if cells == 0 { return untried }
+    if owner == @me {
+      @traffic.kept += cells.count_ones()
+      @keep(sea, place, number, rim, only(line, cells), cells)
+    } else {
+      @traffic.sent += cells.count_ones()
+      @outbox.write(owner, place, rim, only(line, cells), cells)
     }
 
     untried
   })
 
   outlook.untried.add(rest)
-}
-
-// `line` has a candidate for each of the bits in `cells`.
-inline fn Searcher.deliver(
-  edit self,
-  sea: Sea,
-  owner: Thread,
-  place: Place,
-  number: PageNumber?,
-  rim: Rim,
-  line: Line,
-  cells: u64,
-) {
-  if owner == @me {
-    @traffic.kept += cells.count_ones()
-    return @keep(sea, place, number, rim, line, cells)
-  }
-
-  @traffic.sent += cells.count_ones()
-  @outbox.write(owner, place, rim, line, cells)
 }

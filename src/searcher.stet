@@ -4,10 +4,10 @@ part leaving
 import masks
 import cpu/simd512
 import ./any_flood { AnyFlood }
-import ./arrivals { Arrivals, Offset }
-import ./blocks { Area, Block, Edge, Rim, Shore, lanes }
+import ./arrivals { Arrivals, Known, Offset }
+import ./blocks { Area, Block, Edge, Rim, Shore }
 import ./chart { Heading }
-import ./crossings { Crossing, Passage, each_opening }
+import ./crossings { Corner, Exit, Passage, Sailed, each_opening }
 import ./flood { Flooded, Line, Task, first_from, never_line, only, record }
 import ./forecast { Minute }
 import ./leaps { LeapFlood, Rims, each_rim, never_rims }
@@ -48,10 +48,14 @@ const timeline_side = 8
 const timeline_count = timeline_side * timeline_side
 
 // What a thread needs only while it searches.
-pub type Scratch { flood: AnyFlood, timelines: List<Timeline> }
+pub type Scratch { flood: AnyFlood, rims: Box<Rims>, timelines: List<Timeline> }
 
 pub fn Scratch.new(ship: Ship) -> Scratch {
-  Scratch { flood: AnyFlood(ship), timelines: List.filled(timeline_count, Timeline()) }
+  Scratch {
+    flood: AnyFlood(ship),
+    rims: Box.of(never_rims),
+    timelines: List.filled(timeline_count, Timeline()),
+  }
 }
 
 inline fn timeline_slot(sea: Sea, block: Block) -> Int {
@@ -89,16 +93,17 @@ pub fn Searcher.lower_deadline(edit self, deadline: Int) { @queue.lower_deadline
 
 // The earliest minutes that are known on a place's rims.
 pub simd fn Searcher.rims_of(self, sea: Sea, place: Place) -> Rims? {
-  @rims_at(sea, @queue.pages[try @numbers.get(place)].offset, sea.blocks.area(place.block))
+  page = @queue.pages[try @numbers.get(place)]
+  var rims = never_rims
+  @read_rims(sea, page.offset, sea.blocks.area(place.block), edit rims)
+  rims
 }
 
-inline fn Searcher.rims_at(self, sea: Sea, offset: Offset, area: Area) -> Rims {
-  var rims = never_rims
+// It leaves alone the rims that this block doesn't have.
+inline fn Searcher.read_rims(self, sea: Sea, offset: Offset, area: Area, edit rims: Rims) {
   each_rim(area, sea.voyage.ship.reach(), rim => {
     rims[rim.depth][Int(rim.edge)] = @arrivals.line(offset, area, rim)
   })
-
-  rims
 }
 
 // Takes mail for this thread's states. A place that was already expanded is queued again if this
@@ -109,7 +114,7 @@ pub simd fn Searcher.receive(edit self, sea: Sea, strips: [Strip]) {
     cells = earlier(minutes, far_row)
     @traffic.received += cells.count_ones()
     number = @numbers.get(place)
-    known = @known(sea, number, rim)
+    known = @known(number, sea.blocks.area(place.block), rim).line()
     improved = cells & masks.bitmask_x64(k => first + minutes[k] < known[k])
     if improved == 0 { continue }
     var line = never_line
@@ -122,8 +127,7 @@ pub simd fn Searcher.receive(edit self, sea: Sea, strips: [Strip]) {
 pub fn Searcher.expand(edit self, sea: Sea, edit scratch: Scratch, weight: Int) {
   var left = weight
   while left > 0 and @queue.pop() is some(job) {
-    slot = timeline_slot(sea, job.place.block)
-    @do_job(sea, job, edit scratch.flood, edit scratch.timelines[slot])
+    @do_job(sea, job, edit scratch)
     left -= weight_of(sea, job.place.block)
   }
 }
@@ -139,17 +143,14 @@ inline fn weight_of(sea: Sea, block: Block) -> Int {
 }
 
 // Tries the moves inside a block and then the legs out of it, and puts off those that aren't due.
-simd fn Searcher.do_job(
-  edit self,
-  sea: Sea,
-  job: Job,
-  edit flood: AnyFlood,
-  edit timeline: Timeline,
-) {
+simd fn Searcher.do_job(edit self, sea: Sea, job: Job, edit scratch: Scratch) {
   simd512.enable()
+  edit flood = scratch.flood
+  edit rims = scratch.rims.value
+  edit timeline = scratch.timelines[timeline_slot(sea, job.place.block)]
   area = sea.blocks.area(job.place.block)
   var outlook = Outlook(sea, job, area, @queue.deadline, @lookahead)
-  var rims = @rims_at(sea, job.offset, area)
+  @read_rims(sea, job.offset, area, edit rims)
   improved = @flood_block(sea, job, edit flood, edit outlook, edit timeline, edit rims)
   @count_expanded(flood.water_cells())
   if sea.has_berth(job.place) { @reach_goal(flood.minute_at(sea.voyage.goal)) }
@@ -242,9 +243,8 @@ inline fn Searcher.keep(
   @queue.offer(number, rim.edge, earliest, key)
 }
 
-inline fn Searcher.known(self, sea: Sea, number: PageNumber?, rim: Rim) -> Line {
-  page = @queue.pages[number else return never_line]
-  @arrivals.line(page.offset, sea.blocks.area(page.place.block), rim)
+inline fn Searcher.known(self, number: PageNumber?, area: Area, rim: Rim) -> Known {
+  Known { arrivals: @arrivals, offset: number.map(found => @queue.pages[found].offset), area, rim }
 }
 
 fn Searcher.add_page(edit self, sea: Sea, place: Place) -> PageNumber {
