@@ -2,7 +2,8 @@
 import ./chart { Cell, Heading }
 import ./flood { Flood, Flooded, Task }
 import ./forecast { Minute }
-import ./leaps { LeapFlood, Rims }
+import ./leaps { LeapFlood }
+import ./lines { Rims }
 import ./sea { Sea }
 import ./ship { Ship }
 import ./timeline { Timeline }

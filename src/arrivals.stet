@@ -2,9 +2,8 @@
 // follow from those, and aren't kept.
 import ./blocks { Area, Rim, lanes }
 import ./chart { Reach }
-import ./flood { Line, never_line }
-import ./forecast { Minute }
-import ./paces { never_minute }
+import ./forecast { Minute, never_minute }
+import ./lines { Line, never_line }
 
 // Memory is taken a chunk at a time, and never moved. A chunk ends with a spare line, so that any
 // rim can be read as a whole one.

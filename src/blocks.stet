@@ -1,7 +1,7 @@
 // Cuts the chart into the rectangles that the search takes whole. A *block* lies in one zone and
 // one tile, so all of its cells have the same weather and the same owner.
 import masks
-import ./chart { Cell, Chart, Heading, Side, max_reach }
+import ./chart { Cell, Chart, Heading, Reach, Side, max_reach }
 
 // A row of a block and a cell on each side of it fit in a word, and in a vector of bytes.
 pub const lanes = 64
@@ -215,6 +215,13 @@ pub inline fn Edge.opposite(self) -> Edge { Edge.all[(Int(self) + 2) % 4] }
 pub data Rim { edge: Edge, depth: Depth = 0 }
 
 pub type Depth = u8 where it < max_reach
+
+// A narrow block has fewer rims than a leg could reach.
+pub inline fn each_rim(area: Area, reach: Reach, visit: fn(Rim)) {
+  for edge in Edge.all {
+    for depth in 0..min(reach, area.depth(edge)) { visit(Rim { edge, depth: u8(depth) }) }
+  }
+}
 
 // Where the water is in a block and next to it. Each word has a bit for each cell.
 pub type Shore {

@@ -3,10 +3,9 @@ import masks
 import ./arrivals { Known }
 import ./blocks { Block, Edge, Rim, Shore, lanes }
 import ./chart { Cell, Heading, line_meets }
-import ./flood { Line, never_line }
-import ./forecast { Minute }
+import ./forecast { Minute, never_minute }
+import ./lines { Line, never_line }
 import ./outlook { Outlook }
-import ./paces { never_minute }
 import ./sea { Sea }
 import ./timeline { Timeline }
 import ./untried { Untried, nothing_untried }

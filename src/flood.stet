@@ -4,18 +4,13 @@ import masks
 import cpu/simd512
 import ./blocks { Area, Block, Edge, Shore, lanes }
 import ./chart { Cell, Heading, eight_headings }
-import ./forecast { Minute }
-import ./paces { Pace, far, max_short_leg, never_minute }
+import ./forecast { Minute, never_minute }
+import ./lines { Line, Lines, counted_from, first_from, never_line, record }
+import ./paces { Pace, far, max_short_leg }
 import ./sea { Sea }
 import ./sweeps { Grid, Row, earlier, earliest, far_row }
 import ./timeline { Timeline }
 import ./untried { Untried, nothing_untried }
-
-// A minute for each cell in a row or along an edge.
-pub type Line = [Minute; lanes]
-pub type Lines = [Line; lanes]
-
-pub const never_line: Line = [never_minute; lanes]
 
 // The minutes from `from` up to `until` have to be in one spell.
 pub data Task { block: Block, from: Minute, until: Minute, has_start: Bool, keeps_all: Bool }
@@ -179,48 +174,6 @@ inline fn edges_of(grid: Grid, area: Area) -> [Row; 4] {
   }
 
   rows
-}
-
-// A ship can wait, so an earlier minute counts as 0. `never_minute` is past the end of any window.
-pub inline fn counted_from(line: Line, now: Minute) -> Row {
-  claim every k in 0..lanes { result[k] == min(max(line[k] - now, 0), far) }
-
-  var row = far_row
-  for k in 0..lanes { row[k] = u8(min(max(line[k], now) - now, far)) }
-  row
-}
-
-// Lowers these cells of the line to their minutes in the row, which count from `now`.
-pub inline fn record(row: Row, cells: u64, now: Minute, edit line: Line) {
-  for k in 0..lanes {
-    line[k] = if (cells >> k) & 1 != 0 { min(now + row[k], line[k]) } else { line[k] }
-  }
-}
-
-// The cells whose bits aren't set are never reached.
-pub inline fn only(line: Line, cells: u64) -> Line {
-  claim every k in 0..lanes {
-    result[k] == if has_bit(cells, k) { line[k] } else { never_minute }
-  }
-
-  var kept = never_line
-  for k in 0..lanes {
-    kept[k] = if (cells >> k) & 1 != 0 { line[k] } else { never_minute }
-  }
-
-  kept
-}
-
-pub inline fn first_from(line: Line, from: Minute) -> Minute {
-  claim every minute in line { minute < from or result <= minute }
-  claim result == never_minute or (result >= from and line.has(result))
-
-  var first = never_minute
-  for k in 0..lanes {
-    first = min(first, if line[k] >= from { line[k] } else { never_minute })
-  }
-
-  first
 }
 
 // The legs that are too long for `carry_over`, which are followed one at a time.

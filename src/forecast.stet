@@ -9,6 +9,10 @@ pub const max_minutes = 1_000_000  // Nearly two years.
 pub type Minute = u32 where it <= max_minutes
 pub type Count = Int where 1 <= it <= max_minutes
 
+// Stands for a state that hasn't been reached, and for a leg that can't be sailed. No forecast
+// covers this minute.
+pub const never_minute: Minute = max_minutes
+
 // A packed wind reads back as another of its kind, which is the same to the ship.
 pub type Winds = listed(List<Wind>) | packed(PackedWinds)
 

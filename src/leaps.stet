@@ -2,12 +2,13 @@
 // the eight neighbors, so this is Dijkstra's search, which takes each cell once.
 import masks
 import cpu/simd512
-import ./blocks { Area, BlockSide, Edge, Rim, lanes }
+import ./blocks { Area, BlockSide, Edge, each_rim, lanes }
 import ./chart { Cell, Chart, Heading, Reach, max_reach }
 import ./crossings { Crossing }
-import ./flood { Flooded, Line, Lines, Task, first_from, never_line, only }
-import ./forecast { Minute }
-import ./paces { Legs, never_minute }
+import ./flood { Flooded, Task }
+import ./forecast { Minute, never_minute }
+import ./lines { Lines, Rims, before, first_from, never_line, only }
+import ./paces { Legs }
 import ./sea { Sea }
 import ./ship { Ship }
 import ./timeline { Timeline }
@@ -19,11 +20,6 @@ pub const max_leap_block_side: BlockSide = lanes - 2 * margin
 
 // A column or a row of the block, counted from the outside of its margin.
 type Inside = Int where margin <= it < lanes - margin
-
-// The minutes on a block's rims, by their depth and their edge.
-pub type Rims = [[Line; 4]; max_reach]
-
-pub const never_rims: Rims = [[never_line; 4]; max_reach]
 
 // For each heading, the cells that a leg touches. Each byte is a row of the square around its
 // start.
@@ -273,15 +269,6 @@ inline fn LeapFlood.lower(self, reach: Reach, task: Task, edit rims: Rims) -> [B
 
   improved
 }
-
-// A narrow block has fewer rims than a leg could reach.
-pub inline fn each_rim(area: Area, reach: Reach, visit: fn(Rim)) {
-  for edge in Edge.all {
-    for depth in 0..min(reach, area.depth(edge)) { visit(Rim { edge, depth: u8(depth) }) }
-  }
-}
-
-inline fn before(line: Line, end: Minute) -> u64 { masks.bitmask_x64(k => line[k] < end) }
 
 // For each heading, the leg that ends first if the ship waits for a later wind.
 type Waits { departures: Legs = [0; 32], arrivals: Legs = [0; 32] }

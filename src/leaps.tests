@@ -1,5 +1,6 @@
 import ./blocks { Block }
 import ./forecast { Forecast }
+import ./lines { never_rims }
 import ./plain
 import ./samples { cell, drawn, one_block, steered }
 import ./ship { Wind }

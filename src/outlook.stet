@@ -4,8 +4,7 @@
 // tries the moves that begin before a *horizon*. If there are more, the job goes back into the
 // queue with the key that the first of them would have, and is dropped if the ship arrives sooner.
 import ./blocks { Area }
-import ./forecast { Count, Minute }
-import ./paces { never_minute }
+import ./forecast { Count, Minute, never_minute }
 import ./queue { Candidates, Job }
 import ./sea { Sea }
 import ./untried { Untried, nothing_untried }

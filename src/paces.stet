@@ -1,15 +1,11 @@
 // How long the ship's legs take in each wind that the forecast has.
 import ./blocks { lanes }
 import ./chart { Heading }
-import ./forecast { Minute, Winds, max_minutes }
+import ./forecast { Minute, Winds, never_minute }
 import ./packed_winds { batch_size }
 import ./ship { Wind }
 import ./voyage { Voyage }
 import ./wind_kinds { WindKinds }
-
-// Stands for a state that hasn't been reached, and for a leg that can't be sailed. No forecast
-// covers this minute.
-pub const never_minute: Minute = max_minutes
 
 // Inside a block, minutes are counted in a byte, from the start of a short window of time. This
 // stands for any later minute.

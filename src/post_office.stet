@@ -9,8 +9,8 @@ part outbox
 import masks
 import tasks
 import ./blocks { BlockSide, Rim, lanes }
-import ./flood { Line, counted_from, first_from, only }
 import ./forecast { Minute }
+import ./lines { Line, counted_from, first_from, only }
 import ./owners { Thread, ThreadCount }
 import ./paces { far }
 import ./sea { Place }

@@ -2,8 +2,7 @@
 // a *job*. A candidate's *key* is no later than it could reach the goal.
 import ./arrivals { Offset }
 import ./blocks { Edge }
-import ./forecast { Minute }
-import ./paces { never_minute }
+import ./forecast { Minute, never_minute }
 import ./post_office { Progress, has_work }
 import ./sea { Place }
 import ./untried { Untried, all_untried }

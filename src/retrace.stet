@@ -6,10 +6,9 @@
 import ./any_flood { AnyFlood }
 import ./blocks { Area }
 import ./chart { Cell, Heading }
-import ./flood { Task, first_from }
-import ./forecast { Minute }
-import ./leaps { Rims }
-import ./paces { never_minute }
+import ./flood { Task }
+import ./forecast { Minute, never_minute }
+import ./lines { Rims, first_from }
 import ./route { Leg }
 import ./sea { Place, Sea }
 import ./timeline { Timeline }

@@ -3,9 +3,9 @@ import masks
 import ./blocks { Area, Block, Blocks, Edge, lanes, max_block_side }
 import ./chart { Cell, Heading, Side }
 import ./estimate { Estimate }
-import ./flood { Line, first_from }
 import ./forecast { Minute }
 import ./leaps { max_leap_block_side }
+import ./lines { Line, first_from }
 import ./lulls { Lull }
 import ./paces { Legs, Paces }
 import ./route { Leg, arrival_of, is_route }

@@ -1,9 +1,9 @@
 // Hash-distributed A*: starts the threads, and runs each one's loop of work and mail.
 import cores
 import ./chart { Chart, Side, max_side }
+import ./forecast { never_minute }
 import ./outlook { Lookahead }
 import ./owners { Owners, ThreadCount }
-import ./paces { never_minute }
 import ./post_office { Capacity, MailLimits, Order, PostOffice, Strip }
 import ./retrace
 import ./route { Route }

@@ -5,15 +5,15 @@ import masks
 import cpu/simd512
 import ./any_flood { AnyFlood }
 import ./arrivals { Arrivals, Known, Offset }
-import ./blocks { Area, Block, Edge, Rim, Shore }
+import ./blocks { Area, Block, Edge, Rim, Shore, each_rim }
 import ./chart { Heading }
 import ./crossings { Corner, Exit, Passage, Sailed, each_opening }
-import ./flood { Flooded, Line, Task, first_from, never_line, only, record }
-import ./forecast { Minute }
-import ./leaps { LeapFlood, Rims, each_rim, never_rims }
+import ./flood { Flooded, Task }
+import ./forecast { Minute, never_minute }
+import ./leaps { LeapFlood }
+import ./lines { Line, Rims, never_line, never_rims, only, record }
 import ./outlook { Lookahead, Outlook }
 import ./owners { Owners, Thread }
-import ./paces { never_minute }
 import ./page_numbers { PageNumbers }
 import ./post_office { MailLimits, Outbox, Strip }
 import ./queue { Job, PageNumber, Queue }

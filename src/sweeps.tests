@@ -1,6 +1,7 @@
 import random
 import ./chart { Chart, eight_headings }
-import ./paces { Legs, never_minute }
+import ./forecast { never_minute }
+import ./paces { Legs }
 
 // A block that is a whole chart, with a few cells from which the ship can leave.
 type Scene { chart: Chart, area: Area, pace: Pace, ready: Grid, seeds: [Row; 4] }

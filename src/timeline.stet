@@ -1,9 +1,8 @@
 // One zone's paces through time. It's read from the forecast only as far as it's needed, since a
 // search sees each zone for just a few of its periods.
 import ./chart { Heading }
-import ./forecast { Minute }
+import ./forecast { Minute, never_minute }
 import ./packed_winds { batch_size }
-import ./paces { never_minute }
 import ./sea { Sea }
 
 // Periods with the same pace, up to the minute before `until`. The next run may have that pace too.

@@ -1,7 +1,6 @@
 // How every part of the search says that some of its work is left. outlook.stet decides when to
 // stop, and what becomes of the rest.
-import ./forecast { Minute }
-import ./paces { never_minute }
+import ./forecast { Minute, never_minute }
 
 // The moves of a place that haven't been tried. None of them begins before `from`. Unless it
 // `needs_flood`, they are all legs out of the block.
