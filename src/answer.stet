@@ -50,7 +50,7 @@ pub fn find(take voyage: Voyage, tuning: Tuning, verifies: Bool) -> (Answer, Lis
     route.reaches_whatever_the_berth(old voyage, berthless, legs)
   }
 
-  (if usual is some(early) { :no_berth(berth, early.arrival()) } else { :no_route }, traffic)
+  (if usual is some(early) { :no_berth(berth, early.reached()) } else { :no_route }, traffic)
 }
 
 fn best_route(voyage: Voyage, tuning: Tuning, verifies: Bool) -> Outcome {

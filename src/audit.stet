@@ -27,7 +27,7 @@ pub spec fn is_best(voyage: Voyage, route: Route?) -> Bool {
 pub proof fn ends_first(voyage: Voyage, best: Route?, legs: List<Leg>, minute: Int) {
   require is_best(voyage, best), best is none or best is some(found) and found.is_fair(voyage)
   require is_at_goal(voyage, legs, minute), minute >= voyage.berth
-  claim best is some(found) and found.end() <= minute
+  claim best is some(found) and found.arrival() <= minute
 }
 
 // With more headings, the best route is never later, and there is one if there was with fewer.
@@ -47,7 +47,7 @@ pub fn confirms(voyage: Voyage, route: Route?) -> Bool {
     if is_route(voyage, legs) { ends_in_time(voyage, legs) }
   }
 
-  none_arrives_before(voyage, route?.arrival() else voyage.forecast.end())
+  none_arrives_before(voyage, route?.reached() else voyage.forecast.end())
 }
 
 fn none_arrives_before(voyage: Voyage, limit: Minute) -> Bool {

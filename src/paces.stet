@@ -2,7 +2,7 @@
 import ./blocks { lanes }
 import ./chart { Heading }
 import ./forecast { Minute, Winds, never_minute }
-import ./packed_winds { batch_size }
+import ./packed_winds { winds_at_once }
 import ./ship { Wind }
 import ./voyage { Voyage }
 import ./wind_kinds { WindKinds }
@@ -148,15 +148,15 @@ pub inline fn Paces.numbers_at(
   first: Size,
   stride: Size,
   count: Int,
-) -> [u32; batch_size] {
-  require 1 <= count <= batch_size
+) -> [u32; winds_at_once] {
+  require 1 <= count <= winds_at_once
   proved require @are_for(voyage)
   claim every i in 0..count {
     voyage.forecast.winds.given().get(first + i * stride) is some(wind)
       and (wind.knots > voyage.ship.wind_limit or @has_legs(result[i], voyage, wind))
   }
 
-  var numbers = [u32(0); batch_size]
+  var numbers = [u32(0); winds_at_once]
   match voyage.forecast.winds {
     :listed(listed) => {
       for i in 0..count { numbers[i] = @numbers[@kinds.of(listed[first + i * stride])] }

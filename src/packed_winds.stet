@@ -231,7 +231,7 @@ pub inline fn PackedWinds.kind_at(self, index: Size) -> u8 {
   piece.runs[piece.run_of(index - @starts[number])]
 }
 
-pub const batch_size = 8
+pub const winds_at_once = 8  // the most that `kinds_at` looks up in one call
 
 // The kinds of `count` winds, `stride` apart. All of their groups are read before any of their
 // runs, so that the waits for memory overlap.
@@ -240,13 +240,13 @@ pub inline fn PackedWinds.kinds_at(
   first: Size,
   stride: Size,
   count: Int,
-) -> [u8; batch_size] {
-  require 1 <= count <= batch_size
+) -> [u8; winds_at_once] {
+  require 1 <= count <= winds_at_once
   claim every i in 0..count {
     first + i * stride < @size and result[i] == @kinds.of(@given[first + i * stride])
   }
 
-  var numbers = [0; batch_size], places = [0; batch_size], kinds = [u8(0); batch_size]
+  var numbers = [0; winds_at_once], places = [0; winds_at_once], kinds = [u8(0); winds_at_once]
   for i in 0..count {
     numbers[i] = @piece_with(first + i * stride)
     places[i] = first + i * stride - @starts[numbers[i]]

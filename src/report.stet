@@ -10,7 +10,7 @@ pub fn text(answer: Answer, traffic: [Traffic], headings: HeadingCount, has_traf
   claim shows_answer(result, answer, headings, has_traffic)
 
   var lines = match answer {
-    :found(route) => route_text(route.legs, route.goal, route.end(), headings)
+    :found(route) => route_text(route.legs, route.goal, route.arrival(), headings)
     :no_berth(berth, reached) => no_berth_text(berth, reached)
     :no_route => no_route
   }
@@ -37,8 +37,8 @@ pub spec fn shows_answer(
 ) -> Bool {
   match answer {
     :found(route) => any widths: Widths {
-      end = max(arrival_of(route.legs), route.berth)
-      shows(output, listing(route.legs, route.goal, end, headings, widths), has_traffic)
+      arrival = max(arrival_of(route.legs), route.berth)
+      shows(output, listing(route.legs, route.goal, arrival, headings, widths), has_traffic)
     }
     :no_berth(berth, reached) => shows(output, no_berth_line(berth, reached), has_traffic)
     :no_route => shows(output, no_route.bytes, has_traffic)
@@ -74,11 +74,17 @@ spec fn shows(output: [u8], answer: [u8], has_traffic: Bool) -> Bool {
 data Widths { until: Int, from: Int }
 
 // A route as it should be printed.
-spec fn listing(legs: [Leg], goal: Cell, end: Int, headings: HeadingCount, widths: Widths) -> [u8] {
+spec fn listing(
+  legs: [Leg],
+  goal: Cell,
+  arrival: Int,
+  headings: HeadingCount,
+  widths: Widths,
+) -> [u8] {
   heading_row(widths)
     + rows_for(legs, headings, widths)
-    + wait_row(arrival_of(legs), end, goal, widths)
-    + last_lines(end)
+    + wait_row(arrival_of(legs), arrival, goal, widths)
+    + last_lines(arrival)
 }
 
 // A row for each leg, after one for the wait before it, if there is one.
@@ -129,10 +135,10 @@ spec fn on_right(field: [u8], width: Int) -> [u8] { blanks(width - field.size) +
 spec fn blanks(count: Int) -> [u8] { repeated_byte(' ', max(count, 0)) }
 
 // A route can have 100,000 lines, so this lines up its columns without making a table first.
-fn route_text(legs: [Leg], goal: Cell, end: Minute, headings: HeadingCount) -> Text {
-  claim any widths: Widths { result == listing(legs, goal, end, headings, widths) }
+fn route_text(legs: [Leg], goal: Cell, arrival: Minute, headings: HeadingCount) -> Text {
+  claim any widths: Widths { result == listing(legs, goal, arrival, headings, widths) }
 
-  widths = widths_for(legs, goal, end)
+  widths = widths_for(legs, goal, arrival)
   var lines = "minute  {spaces(widths.until - 5)}until  move  from{spaces(widths.from - 4)}  to\n"
   var now: Minute = 0
   lines.reserve(legs.size * (20 + widths.until + 2 * widths.from) + 1000)
@@ -145,14 +151,14 @@ fn route_text(legs: [Leg], goal: Cell, end: Minute, headings: HeadingCount) -> T
     now = leg.arrival
   }
 
-  add_wait(edit lines, now, end, goal, widths)
-  lines.add("\narrival: minute {end} ({end / 60} h {(end % 60).zero_pad(2)} min)\n")
+  add_wait(edit lines, now, arrival, goal, widths)
+  lines.add("\narrival: minute {arrival} ({arrival / 60} h {(arrival % 60).zero_pad(2)} min)\n")
   lines
 }
 
-fn widths_for(legs: [Leg], goal: Cell, end: Minute) -> Widths {
-  var widths = Widths { until: max("until".size, digits_in(end)), from: "from".size }
-  if end > (legs.last()?.arrival else 0) { widths.from = max(widths.from, width_of(goal)) }
+fn widths_for(legs: [Leg], goal: Cell, arrival: Minute) -> Widths {
+  var widths = Widths { until: max("until".size, digits_in(arrival)), from: "from".size }
+  if arrival > (legs.last()?.arrival else 0) { widths.from = max(widths.from, width_of(goal)) }
   for leg in legs { widths.from = max(widths.from, width_of(leg.from)) }
   widths
 }

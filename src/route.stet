@@ -39,17 +39,17 @@ pub spec fn Route.is_fair(self, voyage: Voyage) -> Bool {
 }
 
 // When the ship reaches the goal, to stay.
-pub fn Route.arrival(self) -> Minute {
+pub fn Route.reached(self) -> Minute {
   claim result == arrival_of(@legs)
 
   minute_after(@legs, @legs.size)
 }
 
-// When it takes its berth, and the voyage is over. This is the arrival that's printed.
-pub fn Route.end(self) -> Minute {
+// When it takes its berth, and the voyage is over.
+pub fn Route.arrival(self) -> Minute {
   claim result == max(arrival_of(@legs), @berth)
 
-  max(@arrival(), @berth)
+  max(@reached(), @berth)
 }
 
 pub spec fn arrival_of(legs: [Leg]) -> Int { legs.last()?.arrival else 0 }
@@ -132,7 +132,7 @@ pub spec fn is_at_goal(voyage: Voyage, legs: [Leg], minute: Int) -> Bool {
 // The voyage never ends before the berth is free, or with a wait in a gale or past the forecast.
 pub proof fn ends_safely(voyage: Voyage, found: Route) {
   require found.is_fair(voyage)
-  claim found.end() >= voyage.berth and is_at_goal(voyage, found.legs, found.end())
+  claim found.arrival() >= voyage.berth and is_at_goal(voyage, found.legs, found.arrival())
 }
 
 // The two voyages are the same, except that the second's ship may have more headings. Each may

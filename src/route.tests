@@ -16,11 +16,11 @@ fn passes(rows: [Str], periods: [Str], legs: [Leg], headings: HeadingCount = 8) 
 
 test "a route with a wait passes, and arrives when its last leg does" {
   legs = [leg(0, 0, :east, 0, 20), leg(1, 0, :east, 60, 70)]
-  expect Route.checked(drawn(["..."], ["ww!", "WWW"]), legs)?.arrival() == 70
+  expect Route.checked(drawn(["..."], ["ww!", "WWW"]), legs)?.reached() == 70
 }
 
 test "a ship that starts at its goal needs no legs, but does need allowed weather" {
-  expect Route.checked(drawn(["."], ["w"]), [])?.arrival() == 0
+  expect Route.checked(drawn(["."], ["w"]), [])?.reached() == 0
   expect not passes(["."], ["!", "w"], [])
 }
 
@@ -51,7 +51,7 @@ test "the ship can't wait through a gale" {
 }
 
 fn end_with_berth(periods: [Str], berth: Int) -> Minute? {
-  Route.checked(berthed(drawn([".."], periods), berth), [leg(0, 0, :east, 0, 20)])?.end()
+  Route.checked(berthed(drawn([".."], periods), berth), [leg(0, 0, :east, 0, 20)])?.arrival()
 }
 
 test "the voyage ends when the ship is at the goal and its berth is free" {

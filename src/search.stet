@@ -16,9 +16,12 @@ pub data Tuning {
   threads: ThreadCount,
   tile_cells: Side?,           // if none, a tile is whole blocks, of about `usual_tile_cells`
   mailbox_capacity: Capacity,  // in candidates
-  batch_size: Int = 8,         // places that a thread expands between two visits to the post office
   lookahead: Lookahead = Lookahead {},
-} where batch_size >= 1
+
+  // How much a thread does between two visits to the post office. Each job counts as its
+  // `searcher.weight_of`, which on 8 headings is 1.
+  batch_weight: Int = 8,
+} where batch_weight >= 1
 
 // Blocks near another thread's tile often come too early, and are expanded again, so tiles are
 // large.
@@ -63,7 +66,7 @@ fn run_threads(sea: Sea, owners: Owners, tuning: Tuning) -> List<Searcher> {
     cores.each(tuning.threads, index => {
       var searcher = Searcher(u8(index), owners, sea, limits, tuning.lookahead)
       if can_start and index == starter { searcher.set_out(sea) }
-      work_until_stopped(edit searcher, sea, tuning.batch_size)
+      work_until_stopped(edit searcher, sea, tuning.batch_weight)
       Finished.hand_in(searcher)
     })
 
@@ -71,7 +74,7 @@ fn run_threads(sea: Sea, owners: Owners, tuning: Tuning) -> List<Searcher> {
   }
 }
 
-fn work_until_stopped(edit searcher: Searcher, sea: Sea, batch_size: Int) {
+fn work_until_stopped(edit searcher: Searcher, sea: Sea, batch_weight: Int) {
   // A thread only stops when the post office tells it to.
   claim last visit_post_office returned :stop
 
@@ -87,7 +90,7 @@ fn work_until_stopped(edit searcher: Searcher, sea: Sea, batch_size: Int) {
         inbox.clear()
 
         // A thread makes no more mail until the last batch's has gone, which bounds its outbox.
-        if searcher.outbox.is_empty() { searcher.expand(sea, edit scratch, batch_size) }
+        if searcher.outbox.is_empty() { searcher.expand(sea, edit scratch, batch_weight) }
       }
       :wait => {
         searcher.traffic.waits += 1

@@ -15,7 +15,7 @@ const one_thread = Tuning { threads: 1, tile_cells: 100, mailbox_capacity: 1 }
 
 fn arrival(rows: [Str], periods: [Str]) -> Int? {
   route = try find_route(drawn(rows, periods), one_thread).route
-  route.arrival()
+  route.reached()
 }
 
 test "the route goes around land, and there is none through it" {
@@ -41,7 +41,7 @@ test "the ship may leave a cell to dodge a gale, and come back" {
 test "the arrival is the plain search's" (seed: u32) {
   for variant in 0..10 {
     voyage = random_voyage(Int(seed) * 10 + variant, 8)
-    expect find_route(voyage, one_thread).route?.arrival() == plain.earliest_arrival(voyage)
+    expect find_route(voyage, one_thread).route?.reached() == plain.earliest_arrival(voyage)
   }
 }
 
@@ -69,12 +69,12 @@ test "several threads find the same route, and read all of their mail" (
   more_threads: Few,
   tile_cells: Few,
   mailbox_capacity: Few,
-  batch_size: Few,
+  batch_weight: Few,
 ) {
   voyage = random_voyage(seed, 10)
-  tuning = Tuning { threads: 1 + more_threads, tile_cells, mailbox_capacity, batch_size }
+  tuning = Tuning { threads: 1 + more_threads, tile_cells, mailbox_capacity, batch_weight }
   Outcome { route, traffic } = find_route(voyage, tuning)
-  expect route?.arrival() == plain.earliest_arrival(voyage)
+  expect route?.reached() == plain.earliest_arrival(voyage)
   expect route == find_route(voyage, one_thread).route
   expect traffic.sum(thread => thread.sent) == traffic.sum(thread => thread.received)
 }
@@ -128,19 +128,19 @@ test "in whatever order the threads run, they end with the best route" {
     threads: each(2, 3),
     tile_cells: 1,
     mailbox_capacity: 1,
-    batch_size: each(1, 9),
+    batch_weight: each(1, 9),
   }
 
   Outcome { route, traffic } = simulate(only: [], () => find_route(voyage, tuning))
-  expect route?.arrival() == 45
+  expect route?.reached() == 45
   expect traffic.sum(thread => thread.sent) == traffic.sum(thread => thread.received)
 }
 
 test "in whatever order the threads run, they agree with the plain search" (seed: u32) {
   voyage = random_voyage(seed, 5)
-  tuning = Tuning { threads: 3, tile_cells: 1, mailbox_capacity: 1, batch_size: 2 }
+  tuning = Tuning { threads: 3, tile_cells: 1, mailbox_capacity: 1, batch_weight: 2 }
   outcome = simulate(only: [], () => find_route(voyage, tuning))
-  expect outcome.route?.arrival() == plain.earliest_arrival(voyage)
+  expect outcome.route?.reached() == plain.earliest_arrival(voyage)
 }
 
 fn with_leaps(voyage: Voyage, seed: u32) -> Voyage {
@@ -178,14 +178,14 @@ test "more headings never give a later arrival, or lose a route" (seed: u32) {
   counts: [HeadingCount] = [32, 16, 8]
   expect counts
     .map(headings => {
-      find_route(steered(voyage, headings), one_thread).route?.arrival() else never_minute
+      find_route(steered(voyage, headings), one_thread).route?.reached() else never_minute
     })
     .is_sorted()
 }
 
 test "in whatever order the threads run, their leaps make the plain search's route" (seed: u32) {
   voyage = with_leaps(random_voyage(seed, 5), seed)
-  tuning = Tuning { threads: 3, tile_cells: 1, mailbox_capacity: 1, batch_size: 2 }
+  tuning = Tuning { threads: 3, tile_cells: 1, mailbox_capacity: 1, batch_weight: 2 }
   outcome = simulate(only: [], () => find_route(voyage, tuning))
   expect steps_of(outcome.route) == plain.route(voyage)
 }
@@ -208,13 +208,13 @@ test "a leap can begin or end in the last cells of the widest and the tallest ch
     goal: ends[1 - first],
   }
 
-  expect find_route(voyage, one_thread).route?.arrival() == 32
+  expect find_route(voyage, one_thread).route?.reached() == 32
 }
 
 // When the last leg ends, and when the voyage does.
 fn berthing(rows: [Str], periods: [Str], berth: Int) -> (Int, Int)? {
   route = try find_route(berthed(drawn(rows, periods), berth), one_thread).route
-  (Int(route.arrival()), Int(route.end()))
+  (Int(route.reached()), Int(route.arrival()))
 }
 
 test "an early ship waits for its berth, but only until the forecast's last minute" {
@@ -248,7 +248,7 @@ test "a ship that starts at its goal has to leave it for a gale, if it can" {
 test "the ship may pass through the goal on its way to shelter" {
   voyage = berthed(drawn([".", ".", "."], ["w w w", "! ! w", "w w w"]), 70)
   route = find_route(Voyage { ..voyage, goal: cell(0, 1) }, one_thread).route
-  expect route?.legs.map(leg => Int(leg.to.y)) == [1, 2, 1] and route?.end() == 140
+  expect route?.legs.map(leg => Int(leg.to.y)) == [1, 2, 1] and route?.arrival() == 140
 }
 
 test "with a berth, the route is the plain search's, however the work is shared out" (
@@ -261,7 +261,7 @@ test "with a berth, the route is the plain search's, however the work is shared 
   small = with_random_berth(random_voyage(seed, 6), seed)
   for voyage in [small, with_leaps(small, seed)] {
     route = find_route(as_read(voyage), Tuning { threads, tile_cells, mailbox_capacity }).route
-    expect route?.end() == plain.earliest_arrival(voyage)
+    expect route?.arrival() == plain.earliest_arrival(voyage)
     expect steps_of(route) == plain.route(voyage)
   }
 }
@@ -270,7 +270,7 @@ test "in whatever order the threads run, they take the berth when the plain sear
   seed: u32,
 ) {
   voyage = with_random_berth(random_voyage(seed, 4), seed)
-  tuning = Tuning { threads: 3, tile_cells: 1, mailbox_capacity: 1, batch_size: 2 }
+  tuning = Tuning { threads: 3, tile_cells: 1, mailbox_capacity: 1, batch_weight: 2 }
   outcome = simulate(only: [], () => find_route(voyage, tuning))
   expect steps_of(outcome.route) == plain.route(voyage)
 }
@@ -285,8 +285,8 @@ test "a berth changes the legs only if the ship couldn't safely wait for it" (se
   usual = find_route(strait, one_thread).route
   voyage = with_random_berth(strait, seed)
   route = find_route(voyage, one_thread).route
-  if usual is some(early) and not voyage.can_await_berth(early.arrival()) {
-    expect route is none or route is some(later) and later.arrival() > early.arrival()
+  if usual is some(early) and not voyage.can_await_berth(early.reached()) {
+    expect route is none or route is some(later) and later.reached() > early.reached()
   } else {
     expect route?.legs == usual?.legs
   }
@@ -333,7 +333,7 @@ test "the ship waits for a wind or a spell that's far past its first horizon" {
   tuning = Tuning { ..one_thread, lookahead }
   waiting = each("ee", "w!")
   periods = List<Str>.filled(3000, waiting) + List<Str>.filled(9, "ww")
-  expect find_route(steered(drawn([".."], periods), each(8, 32)), tuning).route?.arrival()
+  expect find_route(steered(drawn([".."], periods), each(8, 32)), tuning).route?.reached()
     == 3000 * 60 + 20
 }
 
@@ -377,6 +377,6 @@ test "along a strait in a wind that gets strong later on, the audit finds no ear
 
 test "the ship may need a neighbor's spell that comes after many others" {
   periods = List<Str>.filled_by(60, period => if period % 2 == 0 { "ww!" } else { "w!!" }) + ["www"]
-  expect find_route(steered(drawn(["..."], periods), each(8, 16)), one_thread).route?.arrival()
+  expect find_route(steered(drawn(["..."], periods), each(8, 16)), one_thread).route?.reached()
     == 60 * 60 + 40
 }

@@ -3,6 +3,7 @@
 import masks
 import cpu/simd512
 import ./blocks { Area, Edge, Shore, lanes }
+import ./chart { Heading }
 import ./paces { Pace, far, max_short_leg }
 
 pub type Row = [u8; lanes]
@@ -143,15 +144,20 @@ inline fn sweep_near_land(
   is_first: Bool,
   edit reached: Grid,
 ) -> Bool {
-  (to_west, straight, to_east) = if dy > 0 { (5, 4, 3) } else { (7, 0, 1) }
+  (to_west, straight, to_east): (Heading, Heading, Heading) = if dy > 0 {
+    (:south_west, :south, :south_east)
+  } else {
+    (:north_west, :north, :north_east)
+  }
+
   var last = far_row, has_improved = false
   for step in 0..height {
     y = if dy > 0 { step } else { height - 1 - step }
     behind = shore.squares_above(if dy > 0 { y } else { y + 1 })
     minutes = side_minutes(pace, straight, shore.rows[y], behind | behind <<% 1)
     var row = earliest(reached[y], sum(last, minutes))
-    row = earliest(row, only(after(moved(last, 1), pace.shortcuts[to_east]), behind <<% 1))
-    row = earliest(row, only(after(moved(last, -1), pace.shortcuts[to_west]), behind))
+    row = earliest(row, only(after(moved(last, 1), pace.shortcuts[Int(to_east)]), behind <<% 1))
+    row = earliest(row, only(after(moved(last, -1), pace.shortcuts[Int(to_west)]), behind))
     if is_first or earlier(row, reached[y]) != 0 {
       has_improved = true
       row = along_near_land(along_near_land(row, pace, shore, y, 1), pace, shore, y, -1)
@@ -169,7 +175,7 @@ inline fn along_near_land(start: Row, pace: Pace, shore: Shore, y: Int, dx: Int)
   // These have a bit for each cell that can be entered across a square of water.
   above = shore.squares_above(y) <<% Int(dx > 0)
   below = shore.squares_above(y + 1) <<% Int(dx > 0)
-  one = side_minutes(pace, if dx > 0 { 2 } else { 6 }, shore.rows[y], above | below)
+  one = side_minutes(pace, if dx > 0 { :east } else { :west }, shore.rows[y], above | below)
   can_zigzag = (above & moved_bits(above, dx)) | (below & moved_bits(below, dx))
   two = earliest(sum(one, moved(one, dx)), only([pace.straight_on(dx, 2); lanes], can_zigzag))
 
@@ -190,10 +196,10 @@ inline fn along_near_land(start: Row, pace: Pace, shore: Shore, y: Int, dx: Int)
 }
 
 // The minutes to enter each cell across a side. A shortcut needs a square of water to tack in.
-inline fn side_minutes(pace: Pace, heading: Int, water: u64, has_room: u64) -> Row {
+inline fn side_minutes(pace: Pace, heading: Heading, water: u64, has_room: u64) -> Row {
   earliest(
-    only([pace.direct[heading]; lanes], water),
-    only([pace.shortcuts[heading]; lanes], has_room),
+    only([pace.direct[Int(heading)]; lanes], water),
+    only([pace.shortcuts[Int(heading)]; lanes], has_room),
   )
 }
 

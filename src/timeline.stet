@@ -2,7 +2,7 @@
 // search sees each zone for just a few of its periods.
 import ./chart { Heading }
 import ./forecast { Minute, never_minute }
-import ./packed_winds { batch_size }
+import ./packed_winds { winds_at_once }
 import ./sea { Sea }
 
 // Periods with the same pace, up to the minute before `until`. The next run may have that pace too.
@@ -93,7 +93,7 @@ simd fn Timeline.extend(edit self, sea: Sea) {
   runs_before = @runs.size
   end = min(@next_period + max(@periods_read(sea), min_periods_ahead), forecast.periods)
   while @runs.size == runs_before and @next_period < end {
-    count = min(batch_size, end - @next_period)
+    count = min(winds_at_once, end - @next_period)
     paces = sea.paces.numbers_at(sea.voyage, @next_period * zones + @zone, zones, count)
     if @open_pace == no_pace { @open_pace = paces[0] }
     for i in 0..count {
