@@ -3,6 +3,7 @@ import sim
 import server/scenarios { CommandResult, run_command, start_command, wait, write_file }
 import ./plain
 import ./samples { random_voyage, steered, with_random_berth }
+import ./voyage_texts { no_closer_than, voyage_text }
 
 const headland: [u8] = embed "../examples/headland.txt"
 
@@ -30,11 +31,26 @@ const headland_route = """
 
   """
 
-const no_route = "no route reaches the goal before the forecast ends\n"
+const no_route = CommandResult {
+  exit_code: 1,
+  stdout: "no route reaches the goal before the forecast ends\n",
+}
+
+// With these options, most moves are mailed and most mailboxes are full.
+const all_by_mail = "--threads 3 --tile 1 --mailbox 1"
 
 fn with_tool(scene: fn()) {
   scenarios.run(main, autostart: false, files: [("headland.txt", headland)], scene)
 }
+
+// Routes a voyage from standard input, without the traffic.
+fn routed(input: [u8], options: Str = "") -> CommandResult {
+  var result = CommandResult {}
+  with_tool(() => { result = run_command("route --no-traffic {options}", input) })
+  result
+}
+
+fn printed(lines: Str) -> CommandResult { CommandResult { stdout: "{lines}\n" } }
 
 test "it prints the route and the traffic, for a file or for standard input" with scenarios {
   stdout = headland_route + """
@@ -68,36 +84,31 @@ test "it refuses options that are out of range" with scenarios {
   })
 }
 
+// This ship's limit is too low for it to get round the headland.
+const too_stormy = headland.replace("wind-limit 34", "wind-limit 20")
+
 test "it exits with 1 if there is no route" with scenarios {
   options = each("", "--verify")
+  stdout = no_route.stdout + """
+
+    thread  expanded  kept  sent  received  full  waits
+         0        37    45     0         0     0      0
+       all        37    45     0         0     0      0
+
+    mail: 0 of 45 candidates (0.0%)
+
+    """
   with_tool(() => {
-    expect run_command(
-      "route --threads 1 {options}",
-      input: headland.replace("wind-limit 34", "wind-limit 20"),
-    )
-      == CommandResult {
-        exit_code: 1,
-        stdout: """
-          no route reaches the goal before the forecast ends
-
-          thread  expanded  kept  sent  received  full  waits
-               0        37    45     0         0     0      0
-             all        37    45     0         0     0      0
-
-          mail: 0 of 45 candidates (0.0%)
-
-          """,
-      }
+    expect run_command("route --threads 1 {options}", input: too_stormy)
+      == CommandResult { exit_code: 1, stdout }
   })
 }
 
 test "with --no-traffic, the output ends with the arrival or the lack of one" with scenarios {
-  stormy = headland.replace("wind-limit 34", "wind-limit 20")
   with_tool(() => {
     expect run_command("route headland.txt --no-traffic")
       == CommandResult { stdout: headland_route }
-    expect run_command("route --no-traffic", input: stormy)
-      == CommandResult { exit_code: 1, stdout: no_route }
+    expect run_command("route --no-traffic", input: too_stormy) == no_route
   })
 }
 
@@ -199,44 +210,28 @@ test "an invented voyage can be routed" with scenarios {
   })
 }
 
-const to_windward = """
-  wind-limit 34
-  winds 0
-  angle 0 0
-  angle 40 6
-  cell-miles 10
-  chart 6 3
-  ......
-  ......
-  ......
-  start 0,2
-  goal 5,2
-  zone-cells 6
-  period-minutes 3000
-  minute 0
-  70/15
-  end
-
-  """
+const to_windward = voyage_text(
+  speeds: no_closer_than(40),
+  cell_miles: 10,
+  chart: ["......", "......", "......"],
+  start: "0,2",
+  period_minutes: 3000,
+  winds: ["70/15"],
+)
 
 test "on 16 headings, the ship makes better tacks" with scenarios {
-  stdout = """
+  expect routed(to_windward, "--headings 16") == printed("""
     minute  until  move  from  to
          0    224  027   0,2   1,0
        224    448  117   1,0   3,1
        448    672  117   3,1   5,2
 
     arrival: minute 672 (11 h 12 min)
-
-    """
-  with_tool(() => {
-    expect run_command("route --headings 16 --no-traffic", input: to_windward)
-      == CommandResult { stdout }
-  })
+    """)
 }
 
 test "on 8 headings, it keeps its tacks and its letters" with scenarios {
-  stdout = """
+  expect routed(to_windward, "--headings 8") == printed("""
     minute  until  move  from  to
          0    100  N     0,2   0,1
        100    242  SE    0,1   1,2
@@ -250,172 +245,80 @@ test "on 8 headings, it keeps its tacks and its letters" with scenarios {
       1068   1210  SE    4,1   5,2
 
     arrival: minute 1210 (20 h 10 min)
-
-    """
-  with_tool(() => {
-    expect run_command("route --headings 8 --no-traffic", input: to_windward)
-      == CommandResult { stdout }
-  })
+    """)
 }
 
-test "on 32 headings, leaps pass between land that they don't touch" with scenarios {
-  input = """
-    wind-limit 34
-    winds 0
-    angle 0 6
-    cell-miles 1
-    chart 7 4
-    ...#..#
-    #....##
-    ##.....
-    ####...
-    start 0,0
-    goal 6,3
-    zone-cells 7
-    period-minutes 600
-    minute 0
-    0/10
-    end
+// Two leaps cross it, and each just misses the land.
+const narrows =
+  voyage_text(chart: ["...#..#", "#....##", "##.....", "####..."], period_minutes: 600)
 
-    """
-  stdout = """
+test "on 32 headings, leaps pass between land that they don't touch" with scenarios {
+  expect routed(narrows, "--headings 32 --verify") == printed("""
     minute  until  move  from  to
          0     37  124   0,0   3,2
         37     69  108   3,2   6,3
 
     arrival: minute 69 (1 h 09 min)
-
-    """
-  with_tool(() => {
-    expect run_command("route --headings 32 --no-traffic --verify", input)
-      == CommandResult { stdout }
-  })
+    """)
 }
 
-const past_corners = """
-  wind-limit 34
-  winds 0
-  angle 0 6
-  cell-miles 1
-  chart 4 2
-  ...#
-  #...
-  start 0,0
-  goal 3,1
-  zone-cells 4
-  period-minutes 33
-  minute 0
-  0/10
-  end
-
-  """
-
 test "a leap is rounded up only once" with scenarios {
-  stdout = """
+  input = voyage_text(chart: ["...#", "#..."], period_minutes: 33)
+  expect routed(input, "--headings 32") == printed("""
     minute  until  move  from  to
          0     32  108   0,0   3,1
 
     arrival: minute 32 (0 h 32 min)
-
-    """
-  with_tool(() => {
-    expect run_command("route --headings 32 --no-traffic", input: past_corners)
-      == CommandResult { stdout }
-  })
+    """)
 }
 
 test "a leap can't touch land, even at a corner" with scenarios {
-  with_tool(() => {
-    expect run_command(
-      "route --headings 32 --no-traffic",
-      input: past_corners.replace("...#", "..##"),
-    ) == CommandResult { exit_code: 1, stdout: no_route }
-  })
+  input = voyage_text(chart: ["..##", "#..."], period_minutes: 33)
+  expect routed(input, "--headings 32") == no_route
 }
 
 test "the angle to the wind isn't rounded" with scenarios {
-  input = """
-    wind-limit 34
-    winds 0
-    angle 0 0
-    angle 45 6
-    cell-miles 1
-    chart 2 3
-    #.
-    ..
-    .#
-    start 0,2
-    goal 1,0
-    zone-cells 3
-    period-minutes 30
-    minute 0
-    342/15
-    minute 30
-    341/15
-    minute 60
-    341/15
-    end
+  input = voyage_text(
+    speeds: no_closer_than(45),
+    chart: ["#.", "..", ".#"],
+    start: "0,2",
+    goal: "1,0",
+    period_minutes: 30,
+    winds: ["342/15", "341/15", "341/15"],
+  )
 
-    """
-  stdout = """
+  expect routed(input, "--headings 16") == printed("""
     minute  until  move  from  to
          0     30  wait  0,2
         30     53  027   0,2   1,0
 
     arrival: minute 53 (0 h 53 min)
-
-    """
-  with_tool(() => {
-    expect run_command("route --headings 16 --no-traffic", input) == CommandResult { stdout }
-  })
+    """)
 }
 
 test "a leap waits for a gale in a cell that it touches, and for no other" with scenarios {
-  input = """
-    wind-limit 34
-    winds 0
-    angle 0 0
-    angle 170 6
-    cell-miles 1
-    chart 3 2
-    ...
-    ...
-    start 0,0
-    goal 2,1
-    zone-cells 1
-    period-minutes 30
-    minute 0
-    297/10 297/10 297/40
-    297/40 297/40 297/10
-    minute 30
-    297/10 297/10 297/40
-    297/40 297/10 297/10
-    minute 60
-    297/10 297/10 297/40
-    297/40 297/10 297/10
-    end
+  in_the_way = "297/10 297/10 297/40\n297/40 297/40 297/10"
+  beside_it = "297/10 297/10 297/40\n297/40 297/10 297/10"
+  input = voyage_text(
+    speeds: no_closer_than(170),
+    chart: ["...", "..."],
+    zone_cells: 1,
+    period_minutes: 30,
+    winds: [in_the_way, beside_it, beside_it],
+  )
 
-    """
-  stdout = """
+  expect routed(input, "--headings 16 {all_by_mail}") == printed("""
     minute  until  move  from  to
          0     30  wait  0,0
         30     53  117   0,0   2,1
 
     arrival: minute 53 (0 h 53 min)
-
-    """
-  with_tool(() => {
-    expect run_command("route --headings 16 --no-traffic --threads 3 --tile 1 --mailbox 1", input)
-      == CommandResult { stdout }
-  })
+    """)
 }
 
 test "any other number of headings is bad input" with scenarios {
-  headings = each("12", "0", "-8", "24", "64", "many")
-  with_tool(() => {
-    result = run_command("route --headings {headings}", input: to_windward)
-    expect result.exit_code == 2 and result.stdout == "" and result.stderr.contains("headings")
-  })
+  result = routed(to_windward, "--headings {each("12", "0", "-8", "24", "64", "many")}")
+  expect result.exit_code == 2 and result.stdout == "" and result.stderr.contains("headings")
 }
 
 test "with more headings too, the options and the reader don't change the route" with scenarios {
@@ -428,25 +331,11 @@ test "with more headings too, the options and the reader don't change the route"
   })
 }
 
-const three_legs = """
-  wind-limit 34
-  winds 0
-  angle 0 6
-  cell-miles 1
-  chart 4 1
-  ....
-  start 0,0
-  goal 3,0
-  zone-cells 20
-  period-minutes 120
-  minute 0
-  0/10
-  end
-
-  """
+// The ship is at its goal at minute 30, and the forecast ends at 120.
+const three_legs = voyage_text()
 
 test "an early ship waits at the goal for its berth" with scenarios {
-  stdout = """
+  expect routed(three_legs, "--berth 45") == printed("""
     minute  until  move  from  to
          0     10  E     0,0   1,0
         10     20  E     1,0   2,0
@@ -454,53 +343,24 @@ test "an early ship waits at the goal for its berth" with scenarios {
         30     45  wait  3,0
 
     arrival: minute 45 (0 h 45 min)
-
-    """
-  with_tool(() => {
-    expect run_command("route --berth 45 --no-traffic", input: three_legs)
-      == CommandResult { stdout }
-  })
+    """)
 }
 
 test "a ship that's just in time for its berth doesn't wait" with scenarios {
-  stdout = """
+  expect routed(three_legs, "--berth 30") == printed("""
     minute  until  move  from  to
          0     10  E     0,0   1,0
         10     20  E     1,0   2,0
         20     30  E     2,0   3,0
 
     arrival: minute 30 (0 h 30 min)
-
-    """
-  with_tool(() => {
-    expect run_command("route --berth 30 --no-traffic", input: three_legs)
-      == CommandResult { stdout }
-  })
+    """)
 }
 
 test "a ship that's late for its berth sees no change" with scenarios {
-  input = """
-    wind-limit 34
-    winds 0
-    angle 0 0
-    angle 45 6
-    cell-miles 1
-    chart 4 1
-    ....
-    start 0,0
-    goal 3,0
-    zone-cells 20
-    period-minutes 40
-    minute 0
-    90/15
-    minute 40
-    0/15
-    minute 80
-    0/15
-    end
-
-    """
-  stdout = """
+  input =
+    voyage_text(speeds: no_closer_than(45), period_minutes: 40, winds: ["90/15", "0/15", "0/15"])
+  expect routed(input, "--berth 50 --verify") == printed("""
     minute  until  move  from  to
          0     40  wait  0,0
         40     50  E     0,0   1,0
@@ -508,140 +368,62 @@ test "a ship that's late for its berth sees no change" with scenarios {
         60     70  E     2,0   3,0
 
     arrival: minute 70 (1 h 10 min)
-
-    """
-  with_tool(() => {
-    expect run_command("route --berth 50 --no-traffic --verify", input) == CommandResult { stdout }
-  })
+    """)
 }
 
 test "a ship that starts at its goal has only the wait for its berth" with scenarios {
-  input = """
-    wind-limit 34
-    winds 0
-    angle 0 6
-    cell-miles 1
-    chart 2 1
-    ..
-    start 1,0
-    goal 1,0
-    zone-cells 20
-    period-minutes 120
-    minute 0
-    0/10
-    end
-
-    """
-  stdout = """
+  expect routed(voyage_text(chart: [".."], start: "1,0"), "--berth 90 --verify") == printed("""
     minute  until  move  from  to
          0     90  wait  1,0
 
     arrival: minute 90 (1 h 30 min)
-
-    """
-  with_tool(() => {
-    expect run_command("route --berth 90 --no-traffic --verify", input) == CommandResult { stdout }
-  })
+    """)
 }
 
 test "a berth works with more headings, and with the other options" with scenarios {
-  input = """
-    wind-limit 34
-    winds 0
-    angle 0 6
-    cell-miles 1
-    chart 7 4
-    ...#..#
-    #....##
-    ##.....
-    ####...
-    start 0,0
-    goal 6,3
-    zone-cells 20
-    period-minutes 600
-    minute 0
-    0/10
-    end
-
-    """
-  stdout = """
+  expect routed(narrows, "--berth 599 --headings 32 {all_by_mail} --verify") == printed("""
     minute  until  move  from  to
          0     37  124   0,0   3,2
         37     69  108   3,2   6,3
         69    599  wait  6,3
 
     arrival: minute 599 (9 h 59 min)
-
-    """
-  sharing = "--threads 3 --tile 1 --mailbox 1"
-  with_tool(() => {
-    expect run_command("route --berth 599 --headings 32 --no-traffic {sharing} --verify", input)
-      == CommandResult { stdout }
-  })
+    """)
 }
 
 test "the columns widen to fit the wait for the berth" with scenarios {
-  input = """
-    wind-limit 34
-    winds 0
-    angle 0 6
-    cell-miles 1
-    chart 11 11
-    ...........
-    ...........
-    ...........
-    ...........
-    ...........
-    ...........
-    ...........
-    ...........
-    ...........
-    ...........
-    ...........
-    start 8,8
-    goal 10,10
-    zone-cells 20
-    period-minutes 200000
-    minute 0
-    0/10
-    end
-
-    """
-  stdout = """
+  input =
+    voyage_text(chart: List<Str>.filled(11, "..........."), start: "8,8", period_minutes: 200_000)
+  expect routed(input, "--berth 100000") == printed("""
     minute   until  move  from   to
          0      15  SE    8,8    9,9
         15      30  SE    9,9    10,10
         30  100000  wait  10,10
 
     arrival: minute 100000 (1666 h 40 min)
-
-    """
-  with_tool(() => {
-    expect run_command("route --berth 100000 --no-traffic", input) == CommandResult { stdout }
-  })
+    """)
 }
 
 test "with a berth, land still leaves no route" with scenarios {
-  input = three_legs.replace("chart 4 1\n....", "chart 3 1\n.#.").replace("goal 3,0", "goal 2,0")
-  with_tool(() => {
-    expect run_command("route --berth 45 --headings 16 --no-traffic", input)
-      == CommandResult { exit_code: 1, stdout: no_route }
-  })
+  expect routed(voyage_text(chart: [".#."]), "--berth 45 --headings 16") == no_route
 }
 
 test "a berth that isn't a whole number from 0 to a million is bad input" with scenarios {
   berth = each("1000001", "-1", "4294967296", "4.5", "1e3", "noon", "")
-  with_tool(() => {
-    result = run_command("route --berth {berth}", input: three_legs)
-    expect result.exit_code == 2 and result.stdout == "" and result.stderr.contains("berth")
-  })
+  result = routed(three_legs, "--berth {berth}")
+  expect result.exit_code == 2 and result.stdout == "" and result.stderr.contains("berth")
+}
+
+// Of three periods, the second has a gale at the goal, and nowhere else.
+fn gale_at_goal(period_minutes: Int) -> Text {
+  voyage_text(zone_cells: 3, period_minutes: period_minutes, winds: [
+    "0/10 0/10", "0/10 0/40", "0/10 0/10",
+  ])
 }
 
 test "a ship waits out a gale at the goal elsewhere, and then waits for its berth" with scenarios {
-  input = three_legs
-    .replace("zone-cells 20", "zone-cells 3")
-    .replace("0/10\n", "0/10 0/10\nminute 120\n0/10 0/40\nminute 240\n0/10 0/10\n")
-  stdout = """
+  options = each("", "--verify", all_by_mail)
+  expect routed(gale_at_goal(period_minutes: 120), "--berth 300 {options}") == printed("""
     minute  until  move  from  to
          0     10  E     0,0   1,0
         10     20  E     1,0   2,0
@@ -650,13 +432,7 @@ test "a ship waits out a gale at the goal elsewhere, and then waits for its bert
        250    300  wait  3,0
 
     arrival: minute 300 (5 h 00 min)
-
-    """
-  options = each("", "--verify", "--threads 3 --tile 1 --mailbox 1")
-  with_tool(() => {
-    expect run_command("route --berth 300 --no-traffic {options}", input)
-      == CommandResult { stdout }
-  })
+    """)
 }
 
 fn no_berth(berth: Int, reached: Int) -> CommandResult {
@@ -666,27 +442,16 @@ fn no_berth(berth: Int, reached: Int) -> CommandResult {
 
 test "no route takes a berth that's free only after the forecast" with scenarios {
   berth = each(120, 1_000_000)
-  options = each("", "--verify")
-  with_tool(() => {
-    expect run_command("route --no-traffic --berth {berth} {options}", input: three_legs)
-      == no_berth(berth, 30)
-  })
+  expect routed(three_legs, "--berth {berth} {each("", "--verify")}") == no_berth(berth, 30)
 }
 
 test "no route takes a berth after a gale that the ship can't escape" with scenarios {
-  input = three_legs
-    .replace("period-minutes 120", "period-minutes 40")
-    .replace("0/10\n", "0/10\nminute 40\n0/40\nminute 80\n0/10\n")
-  with_tool(() => {
-    expect run_command("route --berth 90 --verify --no-traffic", input) == no_berth(90, 30)
-  })
+  input = voyage_text(period_minutes: 40, winds: ["0/10", "0/40", "0/10"])
+  expect routed(input, "--berth 90 --verify") == no_berth(90, 30)
 }
 
 test "a ship that can escape the gale takes its berth after it" with scenarios {
-  input = three_legs
-    .replace("zone-cells 20\nperiod-minutes 120", "zone-cells 3\nperiod-minutes 40")
-    .replace("0/10\n", "0/10 0/10\nminute 40\n0/10 0/40\nminute 80\n0/10 0/10\n")
-  stdout = """
+  expect routed(gale_at_goal(period_minutes: 40), "--berth 45 --verify") == printed("""
     minute  until  move  from  to
          0     10  E     0,0   1,0
         10     20  E     1,0   2,0
@@ -694,45 +459,24 @@ test "a ship that can escape the gale takes its berth after it" with scenarios {
         80     90  E     2,0   3,0
 
     arrival: minute 90 (1 h 30 min)
-
-    """
-  with_tool(() => {
-    expect run_command("route --berth 45 --verify --no-traffic", input) == CommandResult { stdout }
-  })
+    """)
 }
 
 test "the minute at which the goal is reached is for the same headings" with scenarios {
-  input = three_legs
-    .replace("chart 4 1\n....", "chart 7 4\n...#..#\n#....##\n##.....\n####...")
-    .replace("goal 3,0", "goal 6,3")
-    .replace("zone-cells 20\nperiod-minutes 120", "zone-cells 7\nperiod-minutes 600")
-  options = "--headings 32 --threads 3 --tile 1 --mailbox 1 --verify --no-traffic"
-  with_tool(() => {
-    expect run_command("route --berth 1000000 {options}", input) == no_berth(1_000_000, 69)
-  })
+  expect routed(narrows, "--berth 1000000 --headings 32 {all_by_mail} --verify")
+    == no_berth(1_000_000, 69)
 }
 
 test "a ship that starts at its goal reaches it at minute 0, unless a gale is there"
     with scenarios {
-  at_goal = three_legs
-    .replace("chart 4 1\n....\nstart 0,0\ngoal 3,0", "chart 2 1\n..\nstart 1,0\ngoal 1,0")
-    .replace("period-minutes 120", "period-minutes 60")
-  route = "route --berth 60 --verify --no-traffic"
-  with_tool(() => {
-    expect run_command(route, input: at_goal.replace("0/10\n", "0/10\nminute 60\n0/40\n"))
-      == no_berth(60, 0)
-    expect run_command(route, input: at_goal.replace("0/10\n", "0/40\nminute 60\n0/10\n"))
-      == CommandResult { exit_code: 1, stdout: no_route }
-  })
+  (first, second, expected) = each(("0/10", "0/40", no_berth(60, 0)), ("0/40", "0/10", no_route))
+  input = voyage_text(chart: [".."], start: "1,0", period_minutes: 60, winds: [first, second])
+  expect routed(input, "--berth 60 --verify") == expected
 }
 
 test "if no route reaches the goal, it says so however late the berth is" with scenarios {
-  input = three_legs.replace("period-minutes 120", "period-minutes 30")
   options = "--berth {each(29, 30, 500, 1_000_000)} {each("", "--verify")}"
-  with_tool(() => {
-    expect run_command("route --no-traffic {options}", input)
-      == CommandResult { exit_code: 1, stdout: no_route }
-  })
+  expect routed(voyage_text(period_minutes: 30), options) == no_route
 }
 
 test "the traffic of the search for the berth follows the line about it" with scenarios {
@@ -757,51 +501,35 @@ test "whatever the berth, the last line says what the plain search finds" (seed:
   headings: HeadingCount = if seed % 2 == 0 { 8 } else { 32 }
   usual = steered(random_voyage(seed, 4), headings)
   voyage = with_random_berth(usual, seed)
-  route = "route --headings {headings} --berth {voyage.berth} --no-traffic --threads 1"
-  with_tool(() => {
-    result = run_command("{route} {each("", "--verify")}", input: voyage_file.format(voyage))
-    if plain.earliest_arrival(voyage) is some(arrival) {
-      expect result.exit_code == 0 and result.stdout.contains("\narrival: minute {arrival} ")
-    } else if plain.earliest_arrival(usual) is some(reached) {
-      expect result == no_berth(voyage.berth, reached)
-    } else {
-      expect result == CommandResult { exit_code: 1, stdout: no_route }
-    }
-  })
+  options = "--headings {headings} --berth {voyage.berth} --threads 1 {each("", "--verify")}"
+  result = routed(voyage_file.format(voyage), options)
+  if plain.earliest_arrival(voyage) is some(arrival) {
+    expect result.exit_code == 0 and result.stdout.contains("\narrival: minute {arrival} ")
+  } else if plain.earliest_arrival(usual) is some(reached) {
+    expect result == no_berth(voyage.berth, reached)
+  } else {
+    expect result == no_route
+  }
 }
 
 test "the ship waits for one gust, whatever gales come after its arrival" with scenarios {
-  var input = """
-    wind-limit 34
-    winds 0 12
-    angle 0 0 0
-    angle 45 6 12
-    cell-miles 1
-    chart 2 3
-    #.
-    ..
-    .#
-    start 0,2
-    goal 1,0
-    zone-cells 3
-    period-minutes 1
+  var winds = List<Str>.filled(40, "90/11")
+  winds[10] = "90/13"
+  for minute in 25..40 by 2 { winds[minute] = "90/40" }
+  input = voyage_text(
+    speeds: "winds 0 12\nangle 0 0 0\nangle 45 6 12",
+    chart: ["#.", "..", ".#"],
+    start: "0,2",
+    goal: "1,0",
+    period_minutes: 1,
+    winds: winds,
+  )
 
-    """
-  for minute in 0..40 {
-    knots = if minute == 10 { 13 } else if minute >= 25 and minute % 2 == 1 { 40 } else { 11 }
-    input.add("minute {minute}\n90/{knots}\n")
-  }
-
-  stdout = """
+  expect routed(input, "--headings 32 --verify") == printed("""
     minute  until  move  from  to
          0     10  wait  0,2
         10     22  027   0,2   1,0
 
     arrival: minute 22 (0 h 22 min)
-
-    """
-  with_tool(() => {
-    expect run_command("route --headings 32 --verify --no-traffic", input: input + "end\n")
-      == CommandResult { stdout }
-  })
+    """)
 }
