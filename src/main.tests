@@ -1,4 +1,5 @@
-// These tests run the real main on a simulated machine.
+// These tests run the real main on a simulated machine. They're grouped by subject, after the
+// voyages and the helpers that several of them use.
 import sim
 import server/scenarios { CommandResult, run_command, start_command, wait, write_file }
 import ./plain
@@ -31,9 +32,30 @@ const headland_route = """
 
   """
 
-const no_route = CommandResult {
-  exit_code: 1,
-  stdout: "no route reaches the goal before the forecast ends\n",
+// This ship's limit is too low for it to get round the headland.
+const too_stormy = headland.replace("wind-limit 34", "wind-limit 20")
+
+// The ship is at its goal at minute 30, and the forecast ends at 120.
+const three_legs = voyage_text()
+
+const to_windward = voyage_text(
+  speeds: no_closer_than(40),
+  cell_miles: 10,
+  chart: ["......", "......", "......"],
+  start: "0,2",
+  period_minutes: 3000,
+  winds: ["70/15"],
+)
+
+// Two leaps cross it, and each just misses the land.
+const narrows =
+  voyage_text(chart: ["...#..#", "#....##", "##.....", "####..."], period_minutes: 600)
+
+// Of three periods, the second has a gale at the goal, and nowhere else.
+fn gale_at_goal(period_minutes: Int) -> Text {
+  voyage_text(zone_cells: 3, period_minutes: period_minutes, winds: [
+    "0/10 0/10", "0/10 0/40", "0/10 0/10",
+  ])
 }
 
 // With these options, most moves are mailed and most mailboxes are full.
@@ -52,6 +74,22 @@ fn routed(input: [u8], options: Str = "") -> CommandResult {
 
 fn printed(lines: Str) -> CommandResult { CommandResult { stdout: "{lines}\n" } }
 
+const no_route = CommandResult {
+  exit_code: 1,
+  stdout: "no route reaches the goal before the forecast ends\n",
+}
+
+fn no_berth(berth: Int, reached: Int) -> CommandResult {
+  stdout = "no route takes the berth from minute {berth} on, though one reaches the goal at minute {reached}\n"
+  CommandResult { exit_code: 1, stdout }
+}
+
+fn refusal(message: Str) -> CommandResult {
+  CommandResult { exit_code: 2, stderr: "voyage: {message}\n" }
+}
+
+// ---- What it prints ----
+
 test "it prints the route and the traffic, for a file or for standard input" with scenarios {
   stdout = headland_route + """
 
@@ -68,42 +106,6 @@ test "it prints the route and the traffic, for a file or for standard input" wit
   })
 }
 
-test "the options change the traffic, and not the route" with scenarios {
-  options = each("", "--threads 3 --tile 2", "--threads 8 --tile 1 --mailbox 1", "--verify")
-  with_tool(() => {
-    result = run_command("route headland.txt {options}")
-    expect result.exit_code == 0 and result.stdout.starts_with(headland_route)
-  })
-}
-
-test "it refuses options that are out of range" with scenarios {
-  options = each("--threads 0", "--threads 257", "--tile 0", "--mailbox 0")
-  with_tool(() => {
-    result = run_command("route headland.txt {options}")
-    expect result.exit_code == 2 and result.stdout == ""
-  })
-}
-
-// This ship's limit is too low for it to get round the headland.
-const too_stormy = headland.replace("wind-limit 34", "wind-limit 20")
-
-test "it exits with 1 if there is no route" with scenarios {
-  options = each("", "--verify")
-  stdout = no_route.stdout + """
-
-    thread  expanded  kept  sent  received  full  waits
-         0        37    45     0         0     0      0
-       all        37    45     0         0     0      0
-
-    mail: 0 of 45 candidates (0.0%)
-
-    """
-  with_tool(() => {
-    expect run_command("route --threads 1 {options}", input: too_stormy)
-      == CommandResult { exit_code: 1, stdout }
-  })
-}
-
 test "with --no-traffic, the output ends with the arrival or the lack of one" with scenarios {
   with_tool(() => {
     expect run_command("route headland.txt --no-traffic")
@@ -112,9 +114,56 @@ test "with --no-traffic, the output ends with the arrival or the lack of one" wi
   })
 }
 
-fn refusal(message: Str) -> CommandResult {
-  CommandResult { exit_code: 2, stderr: "voyage: {message}\n" }
+test "the columns widen to fit the wait for the berth" with scenarios {
+  input =
+    voyage_text(chart: List<Str>.filled(11, "..........."), start: "8,8", period_minutes: 200_000)
+  expect routed(input, "--berth 100000") == printed("""
+    minute   until  move  from   to
+         0      15  SE    8,8    9,9
+        15      30  SE    9,9    10,10
+        30  100000  wait  10,10
+
+    arrival: minute 100000 (1666 h 40 min)
+    """)
 }
+
+test "a reader that goes away ends the tool with 141" with scenarios {
+  with_tool(() => {
+    process = start_command("route headland.txt")
+    process.close_output()
+    expect process.wait_for_exit(1m) == 141
+  })
+}
+
+test "an invented voyage can be routed" with scenarios {
+  with_tool(() => {
+    invented = run_command("invent --width 12 --height 8")
+    expect invented.stdout.contains("\nchart 12 8\n")
+    expect run_command("route", input: invented.stdout).stdout.contains("\narrival: minute ")
+  })
+}
+
+// ---- Options that never change the route ----
+
+test "the options change the traffic, and not the route" with scenarios {
+  options = each("", "--threads 3 --tile 2", "--threads 8 --tile 1 --mailbox 1", "--verify")
+  with_tool(() => {
+    result = run_command("route headland.txt {options}")
+    expect result.exit_code == 0 and result.stdout.starts_with(headland_route)
+  })
+}
+
+test "with more headings too, the options and the reader don't change the route" with scenarios {
+  route = "route --no-traffic --headings {each(16, 32)}"
+  options = each("--threads 3 --tile 2", "--threads 8 --tile 1 --mailbox 1", "--verify")
+  with_tool(() => {
+    expected = run_command("{route} headland.txt --threads 1")
+    expect expected.exit_code == 0 and expected.stdout != headland_route
+    expect run_command("{route} {options}", input: headland.replace("\n.", "\n .")) == expected
+  })
+}
+
+// ---- Bad input ----
 
 test "it exits with 2 for input that it can't use" with scenarios {
   with_tool(() => {
@@ -126,6 +175,27 @@ test "it exits with 2 for input that it can't use" with scenarios {
       == refusal("line 22: the goal is on land")
   })
 }
+
+test "it refuses options that are out of range" with scenarios {
+  options = each("--threads 0", "--threads 257", "--tile 0", "--mailbox 0")
+  with_tool(() => {
+    result = run_command("route headland.txt {options}")
+    expect result.exit_code == 2 and result.stdout == ""
+  })
+}
+
+test "any other number of headings is bad input" with scenarios {
+  result = routed(to_windward, "--headings {each("12", "0", "-8", "24", "64", "many")}")
+  expect result.exit_code == 2 and result.stdout == "" and result.stderr.contains("headings")
+}
+
+test "a berth that isn't a whole number from 0 to a million is bad input" with scenarios {
+  berth = each("1000001", "-1", "4294967296", "4.5", "1e3", "noon", "")
+  result = routed(three_legs, "--berth {berth}")
+  expect result.exit_code == 2 and result.stdout == "" and result.stderr.contains("berth")
+}
+
+// ---- A file that changes while it's read ----
 
 // Routes a file that another program rewrites just before one of the tool's file operations.
 // Returns none if the tool made fewer than that.
@@ -194,41 +264,7 @@ test "however a file changes during a run, the answer is for one of its versions
   })
 }
 
-test "a reader that goes away ends the tool with 141" with scenarios {
-  with_tool(() => {
-    process = start_command("route headland.txt")
-    process.close_output()
-    expect process.wait_for_exit(1m) == 141
-  })
-}
-
-test "an invented voyage can be routed" with scenarios {
-  with_tool(() => {
-    invented = run_command("invent --width 12 --height 8")
-    expect invented.stdout.contains("\nchart 12 8\n")
-    expect run_command("route", input: invented.stdout).stdout.contains("\narrival: minute ")
-  })
-}
-
-const to_windward = voyage_text(
-  speeds: no_closer_than(40),
-  cell_miles: 10,
-  chart: ["......", "......", "......"],
-  start: "0,2",
-  period_minutes: 3000,
-  winds: ["70/15"],
-)
-
-test "on 16 headings, the ship makes better tacks" with scenarios {
-  expect routed(to_windward, "--headings 16") == printed("""
-    minute  until  move  from  to
-         0    224  027   0,2   1,0
-       224    448  117   1,0   3,1
-       448    672  117   3,1   5,2
-
-    arrival: minute 672 (11 h 12 min)
-    """)
-}
+// ---- Headings and leaps ----
 
 test "on 8 headings, it keeps its tacks and its letters" with scenarios {
   expect routed(to_windward, "--headings 8") == printed("""
@@ -248,9 +284,16 @@ test "on 8 headings, it keeps its tacks and its letters" with scenarios {
     """)
 }
 
-// Two leaps cross it, and each just misses the land.
-const narrows =
-  voyage_text(chart: ["...#..#", "#....##", "##.....", "####..."], period_minutes: 600)
+test "on 16 headings, the ship makes better tacks" with scenarios {
+  expect routed(to_windward, "--headings 16") == printed("""
+    minute  until  move  from  to
+         0    224  027   0,2   1,0
+       224    448  117   1,0   3,1
+       448    672  117   3,1   5,2
+
+    arrival: minute 672 (11 h 12 min)
+    """)
+}
 
 test "on 32 headings, leaps pass between land that they don't touch" with scenarios {
   expect routed(narrows, "--headings 32 --verify") == printed("""
@@ -296,6 +339,8 @@ test "the angle to the wind isn't rounded" with scenarios {
     """)
 }
 
+// ---- Waiting for the weather ----
+
 test "a leap waits for a gale in a cell that it touches, and for no other" with scenarios {
   in_the_way = "297/10 297/10 297/40\n297/40 297/40 297/10"
   beside_it = "297/10 297/10 297/40\n297/40 297/10 297/10"
@@ -316,23 +361,29 @@ test "a leap waits for a gale in a cell that it touches, and for no other" with 
     """)
 }
 
-test "any other number of headings is bad input" with scenarios {
-  result = routed(to_windward, "--headings {each("12", "0", "-8", "24", "64", "many")}")
-  expect result.exit_code == 2 and result.stdout == "" and result.stderr.contains("headings")
+test "the ship waits for one gust, whatever gales come after its arrival" with scenarios {
+  var winds = List<Str>.filled(40, "90/11")
+  winds[10] = "90/13"
+  for minute in 25..40 by 2 { winds[minute] = "90/40" }
+  input = voyage_text(
+    speeds: "winds 0 12\nangle 0 0 0\nangle 45 6 12",
+    chart: ["#.", "..", ".#"],
+    start: "0,2",
+    goal: "1,0",
+    period_minutes: 1,
+    winds: winds,
+  )
+
+  expect routed(input, "--headings 32 --verify") == printed("""
+    minute  until  move  from  to
+         0     10  wait  0,2
+        10     22  027   0,2   1,0
+
+    arrival: minute 22 (0 h 22 min)
+    """)
 }
 
-test "with more headings too, the options and the reader don't change the route" with scenarios {
-  route = "route --no-traffic --headings {each(16, 32)}"
-  options = each("--threads 3 --tile 2", "--threads 8 --tile 1 --mailbox 1", "--verify")
-  with_tool(() => {
-    expected = run_command("{route} headland.txt --threads 1")
-    expect expected.exit_code == 0 and expected.stdout != headland_route
-    expect run_command("{route} {options}", input: headland.replace("\n.", "\n .")) == expected
-  })
-}
-
-// The ship is at its goal at minute 30, and the forecast ends at 120.
-const three_legs = voyage_text()
+// ---- The berth ----
 
 test "an early ship waits at the goal for its berth" with scenarios {
   expect routed(three_legs, "--berth 45") == printed("""
@@ -391,36 +442,6 @@ test "a berth works with more headings, and with the other options" with scenari
     """)
 }
 
-test "the columns widen to fit the wait for the berth" with scenarios {
-  input =
-    voyage_text(chart: List<Str>.filled(11, "..........."), start: "8,8", period_minutes: 200_000)
-  expect routed(input, "--berth 100000") == printed("""
-    minute   until  move  from   to
-         0      15  SE    8,8    9,9
-        15      30  SE    9,9    10,10
-        30  100000  wait  10,10
-
-    arrival: minute 100000 (1666 h 40 min)
-    """)
-}
-
-test "with a berth, land still leaves no route" with scenarios {
-  expect routed(voyage_text(chart: [".#."]), "--berth 45 --headings 16") == no_route
-}
-
-test "a berth that isn't a whole number from 0 to a million is bad input" with scenarios {
-  berth = each("1000001", "-1", "4294967296", "4.5", "1e3", "noon", "")
-  result = routed(three_legs, "--berth {berth}")
-  expect result.exit_code == 2 and result.stdout == "" and result.stderr.contains("berth")
-}
-
-// Of three periods, the second has a gale at the goal, and nowhere else.
-fn gale_at_goal(period_minutes: Int) -> Text {
-  voyage_text(zone_cells: 3, period_minutes: period_minutes, winds: [
-    "0/10 0/10", "0/10 0/40", "0/10 0/10",
-  ])
-}
-
 test "a ship waits out a gale at the goal elsewhere, and then waits for its berth" with scenarios {
   options = each("", "--verify", all_by_mail)
   expect routed(gale_at_goal(period_minutes: 120), "--berth 300 {options}") == printed("""
@@ -435,21 +456,6 @@ test "a ship waits out a gale at the goal elsewhere, and then waits for its bert
     """)
 }
 
-fn no_berth(berth: Int, reached: Int) -> CommandResult {
-  stdout = "no route takes the berth from minute {berth} on, though one reaches the goal at minute {reached}\n"
-  CommandResult { exit_code: 1, stdout }
-}
-
-test "no route takes a berth that's free only after the forecast" with scenarios {
-  berth = each(120, 1_000_000)
-  expect routed(three_legs, "--berth {berth} {each("", "--verify")}") == no_berth(berth, 30)
-}
-
-test "no route takes a berth after a gale that the ship can't escape" with scenarios {
-  input = voyage_text(period_minutes: 40, winds: ["0/10", "0/40", "0/10"])
-  expect routed(input, "--berth 90 --verify") == no_berth(90, 30)
-}
-
 test "a ship that can escape the gale takes its berth after it" with scenarios {
   expect routed(gale_at_goal(period_minutes: 40), "--berth 45 --verify") == printed("""
     minute  until  move  from  to
@@ -462,6 +468,44 @@ test "a ship that can escape the gale takes its berth after it" with scenarios {
     """)
 }
 
+// ---- No route, and the reason for it ----
+
+test "it exits with 1 if there is no route" with scenarios {
+  options = each("", "--verify")
+  stdout = no_route.stdout + """
+
+    thread  expanded  kept  sent  received  full  waits
+         0        37    45     0         0     0      0
+       all        37    45     0         0     0      0
+
+    mail: 0 of 45 candidates (0.0%)
+
+    """
+  with_tool(() => {
+    expect run_command("route --threads 1 {options}", input: too_stormy)
+      == CommandResult { exit_code: 1, stdout }
+  })
+}
+
+test "with a berth, land still leaves no route" with scenarios {
+  expect routed(voyage_text(chart: [".#."]), "--berth 45 --headings 16") == no_route
+}
+
+test "if no route reaches the goal, it says so however late the berth is" with scenarios {
+  options = "--berth {each(29, 30, 500, 1_000_000)} {each("", "--verify")}"
+  expect routed(voyage_text(period_minutes: 30), options) == no_route
+}
+
+test "no route takes a berth that's free only after the forecast" with scenarios {
+  berth = each(120, 1_000_000)
+  expect routed(three_legs, "--berth {berth} {each("", "--verify")}") == no_berth(berth, 30)
+}
+
+test "no route takes a berth after a gale that the ship can't escape" with scenarios {
+  input = voyage_text(period_minutes: 40, winds: ["0/10", "0/40", "0/10"])
+  expect routed(input, "--berth 90 --verify") == no_berth(90, 30)
+}
+
 test "the minute at which the goal is reached is for the same headings" with scenarios {
   expect routed(narrows, "--berth 1000000 --headings 32 {all_by_mail} --verify")
     == no_berth(1_000_000, 69)
@@ -472,11 +516,6 @@ test "a ship that starts at its goal reaches it at minute 0, unless a gale is th
   (first, second, expected) = each(("0/10", "0/40", no_berth(60, 0)), ("0/40", "0/10", no_route))
   input = voyage_text(chart: [".."], start: "1,0", period_minutes: 60, winds: [first, second])
   expect routed(input, "--berth 60 --verify") == expected
-}
-
-test "if no route reaches the goal, it says so however late the berth is" with scenarios {
-  options = "--berth {each(29, 30, 500, 1_000_000)} {each("", "--verify")}"
-  expect routed(voyage_text(period_minutes: 30), options) == no_route
 }
 
 test "the traffic of the search for the berth follows the line about it" with scenarios {
@@ -510,26 +549,4 @@ test "whatever the berth, the last line says what the plain search finds" (seed:
   } else {
     expect result == no_route
   }
-}
-
-test "the ship waits for one gust, whatever gales come after its arrival" with scenarios {
-  var winds = List<Str>.filled(40, "90/11")
-  winds[10] = "90/13"
-  for minute in 25..40 by 2 { winds[minute] = "90/40" }
-  input = voyage_text(
-    speeds: "winds 0 12\nangle 0 0 0\nangle 45 6 12",
-    chart: ["#.", "..", ".#"],
-    start: "0,2",
-    goal: "1,0",
-    period_minutes: 1,
-    winds: winds,
-  )
-
-  expect routed(input, "--headings 32 --verify") == printed("""
-    minute  until  move  from  to
-         0     10  wait  0,2
-        10     22  027   0,2   1,0
-
-    arrival: minute 22 (0 h 22 min)
-    """)
 }
