@@ -114,6 +114,29 @@ test "with --no-traffic, the output ends with the arrival or the lack of one" wi
   })
 }
 
+test "a ship that starts at its goal gets a route with no legs" with scenarios {
+  expect routed(voyage_text(chart: [".."], start: "1,0", period_minutes: 60)) == printed("""
+    minute  until  move  from  to
+
+    arrival: minute 0 (0 h 00 min)
+    """)
+}
+
+test "of two routes that tie it prints the usual one, however the file is laid out" with scenarios {
+  tidy = voyage_text(chart: ["...", "..."], zone_cells: 3, period_minutes: 60)
+  commented = "// Two routes tie.\n\n" + tidy.replace("...\n", "  ...\n// a row\n")
+  with_tool(() => {
+    write_file("seas/tie.txt", commented.replace("\n", "\r\n"))
+    expect run_command("route seas/tie.txt --no-traffic") == printed("""
+      minute  until  move  from  to
+           0     15  SE    0,0   1,1
+          15     25  E     1,1   2,1
+
+      arrival: minute 25 (0 h 25 min)
+      """)
+  })
+}
+
 test "the columns widen to fit the wait for the berth" with scenarios {
   input =
     voyage_text(chart: List<Str>.filled(11, "..........."), start: "8,8", period_minutes: 200_000)
@@ -174,6 +197,11 @@ test "it exits with 2 for input that it can't use" with scenarios {
     expect run_command("route", input: headland.replace("goal 10,1", "goal 6,1"))
       == refusal("line 22: the goal is on land")
   })
+}
+
+test "a goal on land is bad input" with scenarios {
+  expect routed(voyage_text(chart: [".#"], period_minutes: 60))
+    == refusal("line 8: the goal is on land")
 }
 
 test "it refuses options that are out of range" with scenarios {
@@ -320,6 +348,33 @@ test "a leap can't touch land, even at a corner" with scenarios {
   expect routed(input, "--headings 32") == no_route
 }
 
+// The zones cut the chart after its fourth column. The ship only sails downwind, and each wind
+// opens one leg.
+test "a leap can leave a block from a cell that's reached after all of those on its edges"
+    with scenarios {
+  input = voyage_text(
+    speeds: no_closer_than(175),
+    chart: ["#####", "##..#", "##...", "#####"],
+    start: "3,1",
+    goal: "4,2",
+    zone_cells: 4,
+    period_minutes: 30,
+    winds: ["0/10 0/10", "45/10 45/10", "180/10 180/10", "297/10 297/10"],
+  )
+
+  expect routed(input, "--headings 16") == printed("""
+    minute  until  move  from  to
+         0     30  wait  3,1
+        30     45  225   3,1   2,2
+        45     60  wait  2,2
+        60     70  000   2,2   2,1
+        70     90  wait  2,1
+        90    113  117   2,1   4,2
+
+    arrival: minute 113 (1 h 53 min)
+    """)
+}
+
 test "the angle to the wind isn't rounded" with scenarios {
   input = voyage_text(
     speeds: no_closer_than(45),
@@ -340,6 +395,35 @@ test "the angle to the wind isn't rounded" with scenarios {
 }
 
 // ---- Waiting for the weather ----
+
+test "the ship waits for a stronger wind, which may be right at its limit" with scenarios {
+  input = voyage_text(
+    speeds: "winds 0 20\nangle 0 3 6",
+    chart: ["..."],
+    period_minutes: 25,
+    winds: ["0/19", "0/34"],
+  )
+  expect routed(input, "--verify") == printed("""
+    minute  until  move  from  to
+         0     20  E     0,0   1,0
+        20     25  wait  1,0
+        25     35  E     1,0   2,0
+
+    arrival: minute 35 (0 h 35 min)
+    """)
+}
+
+test "it waits out a headwind that lasts longer than a thread looks ahead" with scenarios {
+  winds = List<Str>.filled(1100, "90/10") + List<Str>.filled(11, "0/10")
+  input = voyage_text(speeds: no_closer_than(45), chart: [".."], period_minutes: 1, winds: winds)
+  expect routed(input, "--threads 2 --tile 1 --mailbox 1") == printed("""
+    minute  until  move  from  to
+         0   1100  wait  0,0
+      1100   1110  E     0,0   1,0
+
+    arrival: minute 1110 (18 h 30 min)
+    """)
+}
 
 test "a leap waits for a gale in a cell that it touches, and for no other" with scenarios {
   in_the_way = "297/10 297/10 297/40\n297/40 297/40 297/10"
@@ -468,6 +552,20 @@ test "a ship that can escape the gale takes its berth after it" with scenarios {
     """)
 }
 
+test "the ship may sail through its goal to shelter, and come back for its berth" with scenarios {
+  winds: [Str] = ["0/10 0/10 0/10", "0/35 0/35 0/10", "0/10 0/10 0/10"]
+  input = voyage_text(chart: ["..."], goal: "1,0", zone_cells: 1, period_minutes: 40, winds: winds)
+  expect routed(input, "--berth 50 --verify") == printed("""
+    minute  until  move  from  to
+         0     10  E     0,0   1,0
+        10     20  E     1,0   2,0
+        20     80  wait  2,0
+        80     90  W     2,0   1,0
+
+    arrival: minute 90 (1 h 30 min)
+    """)
+}
+
 // ---- No route, and the reason for it ----
 
 test "it exits with 1 if there is no route" with scenarios {
@@ -519,7 +617,9 @@ test "a ship that starts at its goal reaches it at minute 0, unless a gale is th
 }
 
 test "the traffic of the search for the berth follows the line about it" with scenarios {
-  stdout = no_berth(120, 30).stdout + """
+  (input, berth, reached) =
+    each((three_legs, 120, 30), (voyage_text(chart: [".."], period_minutes: 60), 60, 10))
+  stdout = no_berth(berth, reached).stdout + """
 
     thread  expanded  kept  sent  received  full  waits
          0         0     0     0         0     0      0
@@ -529,7 +629,7 @@ test "the traffic of the search for the berth follows the line about it" with sc
 
     """
   with_tool(() => {
-    expect run_command("route --berth 120 --threads 1", input: three_legs)
+    expect run_command("route --berth {berth} --threads 1", input)
       == CommandResult { exit_code: 1, stdout }
   })
 }
