@@ -1,12 +1,10 @@
 import ./plain
-import ./samples {
-  as_read, berthed, drawn, packed, random_voyage, steered, veered, with_random_berth,
-}
+import ./samples { as_read, berthed, drawn, random_voyage, steered, veered, with_random_berth }
 
 test "it rules out each minute before the plain search's arrival, and no later one" (seed: u32) {
   for variant in 0..4 {
     listed = random_voyage(Int(seed) * 4 + variant, 6)
-    voyage = Voyage { ..listed, forecast: packed(listed.forecast, listed.ship) }
+    voyage = as_read(listed)
     end = voyage.forecast.end()
     arrival = plain.earliest_arrival(listed)
     expect none_arrives_before(voyage, u32(arrival else end))

@@ -1,5 +1,5 @@
 import ./chart { eight_headings }
-import ./samples { drawn, packed }
+import ./samples { as_read, drawn }
 
 fn only_eight(minutes: [Minute; 8]) -> Legs {
   var legs: Legs = [never_minute; 32]
@@ -9,8 +9,7 @@ fn only_eight(minutes: [Minute; 8]) -> Legs {
 
 test "each wind has the ship's legs, and a gale has none" {
   listed = drawn(["..."], ["w!e"])
-  forecast = each(listed.forecast, packed(listed.forecast, listed.ship))
-  voyage = Voyage { ..listed, forecast }
+  voyage = each(listed, as_read(listed))
   paces = Paces(voyage)
   legs = paces.numbers_at(voyage, 0, 1, 3).map(number => paces.all[number].legs)
   expect legs[0] == only_eight([20, 29, 20, 29, 20, 29, never_minute, 29])

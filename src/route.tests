@@ -1,5 +1,5 @@
 import ./chart { HeadingCount }
-import ./samples { berthed, cell, drawn, packed, steered }
+import ./samples { as_read, berthed, cell, drawn, steered }
 
 fn leg(x: Int, y: Int, heading: Heading, departure: Minute, arrival: Minute) -> Leg {
   Leg { from: cell(x, y), to: cell(x + heading.dx, y + heading.dy), heading, departure, arrival }
@@ -9,8 +9,7 @@ fn leg(x: Int, y: Int, heading: Heading, departure: Minute, arrival: Minute) -> 
 fn passes(rows: [Str], periods: [Str], legs: [Leg], headings: HeadingCount = 8) -> Bool {
   listed = steered(drawn(rows, periods), headings)
   route = Route.checked(listed, legs)
-  expect Route.checked(Voyage { ..listed, forecast: packed(listed.forecast, listed.ship) }, legs)
-    == route
+  expect Route.checked(as_read(listed), legs) == route
   route is not none
 }
 

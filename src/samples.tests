@@ -9,6 +9,9 @@ import ./voyage { Voyage }
 import ./wind_kinds { WindKinds }
 import ./wind_rows
 
+// With numbers this small, most moves are mailed and most mailboxes are full.
+pub type Few = Int where 1 <= it <= 4
+
 pub fn cell(x: Int, y: Int) -> Cell { Cell { x: u16(x), y: u16(y) } }
 
 // A period's weather is drawn like the chart, with a letter for each cell.
@@ -66,6 +69,10 @@ pub fn veered(voyage: Voyage, seed: Int) -> Voyage {
   winds = voyage.forecast.winds.list()
     .map(wind => Wind { ..wind, from: u16((wind.from + rng.below(15)) % 361) })
 
+  with_winds(voyage, winds)
+}
+
+pub fn with_winds(voyage: Voyage, take winds: List<Wind>) -> Voyage {
   Voyage { ..voyage, forecast: Forecast { ..voyage.forecast, winds: :listed(winds) } }
 }
 
@@ -168,36 +175,21 @@ pub fn random_ocean(seed: Int) -> Voyage {
   var rng = random.new(seed)
   width = rng.between(60, 75)
   height = rng.between(60, 75)
-  land_per_thousand = rng.choice([0, 1, 100]) else 0
-  var water = List.filled_by(width * height, _ => rng.below(1000) >= land_per_thousand)
-  ends = List.filled_by(2, _ => cell(rng.below(width), rng.below(height)))
-  for end in ends { water[Int(end.y) * width + end.x] = true }
-
   miles = rng.choice([10, 300, 3000]) else 1
-  zone_cells = rng.choice([20, 62, 200]) else 1
-  columns = width.ceil_div(zone_cells)
-  rows = height.ceil_div(zone_cells)
-  periods = rng.between(2, 12)
-  winds = List.filled_by(periods * rows * columns, _ => Wind {
-    from: u16(rng.below(361)),
-    knots: u8(rng.between(5, 37)),
-  })
-
-  Voyage {
-    ship: invent.sloop(),
-    chart: Chart.of_cells(width, height, water),
+  plan = Plan {
+    width,
+    height,
+    land_per_thousand: rng.choice([0, 1, 100]) else 0,
+    start: cell(rng.below(width), rng.below(height)),
+    goal: cell(rng.below(width), rng.below(height)),
     cell_miles: Hundredths.units(miles),
-    forecast: Forecast {
-      zone_cells,
-      columns,
-      rows,
-      period_minutes: 15 * miles / periods,
-      periods,
-      winds: :listed(winds),
-    },
-    start: ends[0],
-    goal: ends[1],
+    zone_cells: rng.choice([20, 62, 200]) else 1,
+    minutes: 15 * miles,
+    periods: rng.between(2, 12),
+    most_knots: 37,
   }
+
+  plan.voyage(edit rng)
 }
 
 // A voyage from end to end of a long strait, with wide zones and open water. Its legs take from a
@@ -207,36 +199,64 @@ pub fn random_strait(seed: Int) -> Voyage {
   long = rng.between(40, 140)
   short = rng.between(1, 6)
   (width, height) = if rng.below(2) == 0 { (long, short) } else { (short, long) }
-  land_percent = rng.choice([0, 0, 3, 10]) else 0
-  var water = List.filled_by(width * height, _ => rng.below(100) >= land_percent)
-  water[0] = true
-  water[water.size - 1] = true
-  ends: [Cell] = [cell(0, 0), cell(width - 1, height - 1)]
+  ends = [cell(0, 0), cell(width - 1, height - 1)]
   first = rng.below(2)
-
   miles = rng.choice([10, 30, 300, 1500, 6000]) else 1
-  zone_cells = rng.choice([5, 20, 62, 70, 200]) else 1
+  plan = Plan {
+    width,
+    height,
+    land_per_thousand: rng.choice([0, 0, 30, 100]) else 0,
+    start: ends[first],
+    goal: ends[1 - first],
+    cell_miles: Hundredths.units(miles),
+    zone_cells: rng.choice([5, 20, 62, 70, 200]) else 1,
+    minutes: min(miles * long / 2, max_minutes),
+    periods: rng.between(2, 40),
+    most_knots: 35,
+  }
+
+  plan.voyage(edit rng)
+}
+
+// A voyage for `invent`'s sloop, all but where its land is and what its winds are.
+data Plan {
+  width: Int,
+  height: Int,
+  land_per_thousand: Int,
+  start: Cell,
+  goal: Cell,
+  cell_miles: Hundredths,
+  zone_cells: Int,
+  minutes: Int,  // of forecast
+  periods: Int,
+  most_knots: Int,
+}
+
+fn Plan.voyage(self, edit rng: random.Rng) -> Voyage {
+  Plan { width, height, start, goal, cell_miles, zone_cells, periods, .. } = self
+  var water = List.filled_by(width * height, _ => rng.below(1000) >= @land_per_thousand)
+  for end in [start, goal] { water[Int(end.y) * width + end.x] = true }
+
   columns = width.ceil_div(zone_cells)
   rows = height.ceil_div(zone_cells)
-  periods = rng.between(2, 40)
   winds = List.filled_by(periods * rows * columns, _ => Wind {
     from: u16(rng.below(361)),
-    knots: u8(rng.between(5, 35)),
+    knots: u8(rng.between(5, @most_knots)),
   })
 
   Voyage {
     ship: invent.sloop(),
     chart: Chart.of_cells(width, height, water),
-    cell_miles: Hundredths.units(miles),
+    cell_miles,
     forecast: Forecast {
       zone_cells,
       columns,
       rows,
-      period_minutes: min(miles * long / 2, max_minutes) / periods,
+      period_minutes: @minutes / periods,
       periods,
       winds: :listed(winds),
     },
-    start: ends[first],
-    goal: ends[1 - first],
+    start,
+    goal,
   }
 }

@@ -4,8 +4,8 @@ import ./chart { HeadingCount }
 import ./forecast { Forecast }
 import ./plain { Step }
 import ./samples {
-  as_read, berthed, cell, drawn, one_block, packed, random_ocean, random_strait, random_voyage,
-  steered, veered, with_random_berth,
+  Few, as_read, berthed, cell, drawn, one_block, random_ocean, random_strait, random_voyage,
+  steered, veered, with_random_berth, with_winds,
 }
 import ./ship { Wind }
 
@@ -61,9 +61,6 @@ test "the route is the plain search's, leg for leg" (seed: u32) {
   }
 }
 
-// With numbers this small, most moves are mailed and most mailboxes are full.
-type Few = Int where 1 <= it <= 4
-
 test "several threads find the same route, and read all of their mail" (
   seed: u32,
   more_threads: Few,
@@ -91,16 +88,14 @@ test "wide blocks, long legs and packed winds give the same route as single legs
   mailbox_capacity: Few,
 ) {
   voyage = random_strait(seed)
-  quick = Voyage { ..voyage, forecast: packed(voyage.forecast, voyage.ship) }
   tuning = Tuning { threads: 2, tile_cells: none, mailbox_capacity }
-  expect find_route(quick, tuning).route
+  expect find_route(as_read(voyage), tuning).route
     == find_route(voyage, Tuning { ..one_thread, tile_cells: 1 }).route
 }
 
 // The search gets packed winds, and the audit those that were given.
 fn is_confirmed(voyage: Voyage, tuning: Tuning) -> Bool {
-  quick = Voyage { ..voyage, forecast: packed(voyage.forecast, voyage.ship) }
-  audit.confirms(voyage, find_route(quick, tuning).route)
+  audit.confirms(voyage, find_route(as_read(voyage), tuning).route)
 }
 
 test "along a strait, the audit finds no earlier route" (seed: u32, threads: Few) {
@@ -351,7 +346,7 @@ fn with_lulls(voyage: Voyage, seed: Int) -> Voyage {
     }
   }
 
-  Voyage { ..voyage, forecast: Forecast { ..forecast, winds: :listed(winds) } }
+  with_winds(voyage, winds)
 }
 
 test "if the wind only gets strong later on, the route is still the plain search's" (

@@ -1,7 +1,5 @@
 import ./post_office { Letter }
-import ./samples { random_strait }
-
-type Few = Int where 1 <= it <= 4
+import ./samples { Few, random_strait }
 
 test "no letter has more candidates than it may, and each is counted and addressed to its owner" (
   seed: u32,
