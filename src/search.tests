@@ -13,9 +13,53 @@ const shortsighted = Lookahead { periods: 1, openings: 1 }
 
 const one_thread = Tuning { threads: 1, tile_cells: 100, mailbox_capacity: 1 }
 
+fn with_leaps(voyage: Voyage, seed: u32) -> Voyage {
+  steered(veered(voyage, seed), if seed % 3 == 0 { 16 } else { 32 })
+}
+
+// The same voyage, with no wind of 10 knots until some period, and none of 20 until a later one.
+fn with_lulls(voyage: Voyage, seed: Int) -> Voyage {
+  var rng = random.new(seed)
+  forecast = voyage.forecast
+  first = rng.below(forecast.periods)
+  second = rng.between(first, forecast.periods)
+  var winds = forecast.winds.list()
+  for index, edit wind in winds {
+    period = index / forecast.zone_count()
+    if period < second and not voyage.ship.forbids(wind) {
+      wind.knots %= if period < first { 10 } else { 20 }
+    }
+  }
+
+  with_winds(voyage, winds)
+}
+
+// With the goal next to the start, keys are low and horizons are near, though the way may be long.
+fn with_goal_nearby(voyage: Voyage) -> Voyage {
+  Voyage { chart, start, .. } = voyage
+  for (dx, dy) in [(2, 0), (-2, 0), (0, 2), (0, -2)] {
+    if chart.is_water(Int(start.x) + dx, Int(start.y) + dy) {
+      return Voyage { ..voyage, goal: cell(Int(start.x) + dx, Int(start.y) + dy) }
+    }
+  }
+
+  voyage
+}
+
+fn steps_of(route: Route?) -> List<Step>? {
+  route?.legs.map(leg => Step {
+    x: leg.from.x,
+    y: leg.from.y,
+    departure: leg.departure,
+    arrival: leg.arrival,
+  })
+}
+
+// ---- Drawn voyages ----
+
 fn arrival(rows: [Str], periods: [Str]) -> Int? {
   route = try find_route(drawn(rows, periods), one_thread).route
-  route.reached()
+  route.arrival()
 }
 
 test "the route goes around land, and there is none through it" {
@@ -38,153 +82,6 @@ test "the ship may leave a cell to dodge a gale, and come back" {
   expect arrival(["..", ".#", ".."], ["ww !w ww", "!w !w ww", "We Ww Ww"]) == 170
 }
 
-test "the arrival is the plain search's" (seed: u32) {
-  for variant in 0..10 {
-    voyage = random_voyage(Int(seed) * 10 + variant, 8)
-    expect find_route(voyage, one_thread).route?.reached() == plain.earliest_arrival(voyage)
-  }
-}
-
-fn steps_of(route: Route?) -> List<Step>? {
-  route?.legs.map(leg => Step {
-    x: leg.from.x,
-    y: leg.from.y,
-    departure: leg.departure,
-    arrival: leg.arrival,
-  })
-}
-
-test "the route is the plain search's, leg for leg" (seed: u32) {
-  for variant in 0..5 {
-    voyage = random_voyage(Int(seed) * 5 + variant, 8)
-    expect steps_of(find_route(voyage, one_thread).route) == plain.route(voyage)
-  }
-}
-
-test "several threads find the same route, and read all of their mail" (
-  seed: u32,
-  more_threads: Few,
-  tile_cells: Few,
-  mailbox_capacity: Few,
-  batch_weight: Few,
-) {
-  voyage = random_voyage(seed, 10)
-  tuning = Tuning { threads: 1 + more_threads, tile_cells, mailbox_capacity, batch_weight }
-  Outcome { route, traffic } = find_route(voyage, tuning)
-  expect route?.reached() == plain.earliest_arrival(voyage)
-  expect route == find_route(voyage, one_thread).route
-  expect traffic.sum(thread => thread.sent) == traffic.sum(thread => thread.received)
-}
-
-// With tiles of one cell, each block is one cell, and no leg is left to the sweeps.
-test "on a chart of several blocks, the sweeps give the same route as single legs" (seed: u32) {
-  voyage = random_voyage(seed, 45)
-  expect find_route(voyage, one_thread).route
-    == find_route(voyage, Tuning { ..one_thread, tile_cells: 1 }).route
-}
-
-test "wide blocks, long legs and packed winds give the same route as single legs" (
-  seed: u32,
-  mailbox_capacity: Few,
-) {
-  voyage = random_strait(seed)
-  tuning = Tuning { threads: 2, tile_cells: none, mailbox_capacity }
-  expect find_route(as_read(voyage), tuning).route
-    == find_route(voyage, Tuning { ..one_thread, tile_cells: 1 }).route
-}
-
-// The search gets packed winds, and the audit those that were given.
-fn is_confirmed(voyage: Voyage, tuning: Tuning) -> Bool {
-  audit.confirms(voyage, find_route(as_read(voyage), tuning).route)
-}
-
-test "along a strait, the audit finds no earlier route" (seed: u32, threads: Few) {
-  expect is_confirmed(random_strait(seed), Tuning {
-    threads,
-    tile_cells: none,
-    mailbox_capacity: 9,
-  })
-}
-
-test "across wide blocks, the audit finds no earlier route" (seed: u32, threads: Few) {
-  set_time_limit(120s)
-  expect is_confirmed(random_ocean(seed), Tuning {
-    threads,
-    tile_cells: none,
-    mailbox_capacity: 99,
-  })
-}
-
-// The best route leaves the straight line, so a slow candidate can reach the goal before it does.
-// A deadlock fails this test too.
-test "in whatever order the threads run, they end with the best route" {
-  voyage = drawn(["...", "...", "..."], ["wwW WwW WWW", "wwW WwW WWW"])
-  tuning = Tuning {
-    threads: each(2, 3),
-    tile_cells: 1,
-    mailbox_capacity: 1,
-    batch_weight: each(1, 9),
-  }
-
-  Outcome { route, traffic } = simulate(only: [], () => find_route(voyage, tuning))
-  expect route?.reached() == 45
-  expect traffic.sum(thread => thread.sent) == traffic.sum(thread => thread.received)
-}
-
-test "in whatever order the threads run, they agree with the plain search" (seed: u32) {
-  voyage = random_voyage(seed, 5)
-  tuning = Tuning { threads: 3, tile_cells: 1, mailbox_capacity: 1, batch_weight: 2 }
-  outcome = simulate(only: [], () => find_route(voyage, tuning))
-  expect outcome.route?.reached() == plain.earliest_arrival(voyage)
-}
-
-fn with_leaps(voyage: Voyage, seed: u32) -> Voyage {
-  steered(veered(voyage, seed), if seed % 3 == 0 { 16 } else { 32 })
-}
-
-test "with leaps, the route is the plain search's, however the work is shared out" (
-  seed: u32,
-  threads: Few,
-  tile_cells: Few,
-  mailbox_capacity: Few,
-) {
-  set_time_limit(120s)
-  voyage = with_leaps(random_voyage(seed, 9), seed)
-  Outcome { route, traffic } =
-    find_route(as_read(voyage), Tuning { threads, tile_cells, mailbox_capacity })
-  expect steps_of(route) == plain.route(voyage)
-  expect traffic.sum(thread => thread.sent) == traffic.sum(thread => thread.received)
-}
-
-test "with leaps, wide blocks give the same route as narrow ones, and none is earlier" (
-  seed: u32,
-  threads: Few,
-  tile_cells: Few,
-) {
-  set_time_limit(120s)
-  voyage = with_leaps(random_strait(seed), seed)
-  route = find_route(voyage, Tuning { threads, tile_cells: none, mailbox_capacity: 9 }).route
-  expect route == find_route(voyage, Tuning { ..one_thread, tile_cells: 1 + tile_cells }).route
-  expect audit.confirms(voyage, route)
-}
-
-test "more headings never give a later arrival, or lose a route" (seed: u32) {
-  voyage = veered(random_voyage(seed, 12), seed)
-  counts: [HeadingCount] = [32, 16, 8]
-  expect counts
-    .map(headings => {
-      find_route(steered(voyage, headings), one_thread).route?.reached() else never_minute
-    })
-    .is_sorted()
-}
-
-test "in whatever order the threads run, their leaps make the plain search's route" (seed: u32) {
-  voyage = with_leaps(random_voyage(seed, 5), seed)
-  tuning = Tuning { threads: 3, tile_cells: 1, mailbox_capacity: 1, batch_weight: 2 }
-  outcome = simulate(only: [], () => find_route(voyage, tuning))
-  expect steps_of(outcome.route) == plain.route(voyage)
-}
-
 test "a leap can begin or end in the last cells of the widest and the tallest chart" {
   small = steered(drawn([".."], ["WW"]), 32)
   (width, height) = each((max_side, 2), (2, max_side))
@@ -203,8 +100,41 @@ test "a leap can begin or end in the last cells of the widest and the tallest ch
     goal: ends[1 - first],
   }
 
-  expect find_route(voyage, one_thread).route?.reached() == 32
+  expect find_route(voyage, one_thread).route?.arrival() == 32
 }
+
+test "the ship waits for a wind or a spell that's far past its first horizon" {
+  lookahead = each(shortsighted, Lookahead {})
+  tuning = Tuning { ..one_thread, lookahead }
+  waiting = each("ee", "w!")
+  periods = List<Str>.filled(3000, waiting) + List<Str>.filled(9, "ww")
+  expect find_route(steered(drawn([".."], periods), each(8, 32)), tuning).route?.arrival()
+    == 3000 * 60 + 20
+}
+
+test "the ship may need a neighbor's spell that comes after many others" {
+  periods = List<Str>.filled_by(60, period => if period % 2 == 0 { "ww!" } else { "w!!" }) + ["www"]
+  expect find_route(steered(drawn(["..."], periods), each(8, 16)), one_thread).route?.arrival()
+    == 60 * 60 + 40
+}
+
+// The best route leaves the straight line, so a slow candidate can reach the goal before it does.
+// A deadlock fails this test too.
+test "in whatever order the threads run, they end with the best route" {
+  voyage = drawn(["...", "...", "..."], ["wwW WwW WWW", "wwW WwW WWW"])
+  tuning = Tuning {
+    threads: each(2, 3),
+    tile_cells: 1,
+    mailbox_capacity: 1,
+    batch_weight: each(1, 9),
+  }
+
+  Outcome { route, traffic } = simulate(only: [], () => find_route(voyage, tuning))
+  expect route?.arrival() == 45
+  expect traffic.sum(thread => thread.sent) == traffic.sum(thread => thread.received)
+}
+
+// ---- Drawn voyages with a berth ----
 
 // When the last leg ends, and when the voyage does.
 fn berthing(rows: [Str], periods: [Str], berth: Int) -> (Int, Int)? {
@@ -246,33 +176,169 @@ test "the ship may pass through the goal on its way to shelter" {
   expect route?.legs.map(leg => Int(leg.to.y)) == [1, 2, 1] and route?.arrival() == 140
 }
 
-test "with a berth, the route is the plain search's, however the work is shared out" (
-  seed: u32,
-  threads: Few,
-  tile_cells: Few,
-  mailbox_capacity: Few,
-) {
-  set_time_limit(120s)
-  small = with_random_berth(random_voyage(seed, 6), seed)
-  for voyage in [small, with_leaps(small, seed)] {
-    route = find_route(as_read(voyage), Tuning { threads, tile_cells, mailbox_capacity }).route
-    expect route?.arrival() == plain.earliest_arrival(voyage)
-    expect steps_of(route) == plain.route(voyage)
+// ---- Small random voyages, against the plain search ----
+
+// The route is the plain search's, leg for leg, and the threads read all of their mail.
+fn expect_plain_route(voyage: Voyage, outcome: Outcome) {
+  Outcome { route, traffic } = outcome
+  expect steps_of(route) == plain.route(voyage)
+  if voyage.berth > 0 { expect route?.arrival() == plain.earliest_arrival(voyage) }
+  expect traffic.sum(thread => thread.sent) == traffic.sum(thread => thread.received)
+}
+
+data Sharing { threads: Few, tile_cells: Few, mailbox_capacity: Few }
+
+fn Sharing.tuning(self) -> Tuning {
+  Tuning { threads: @threads, tile_cells: @tile_cells, mailbox_capacity: @mailbox_capacity }
+}
+
+// The search gets packed winds, and the plain one those that were given.
+fn check_each(voyages: [Voyage], tuning: Tuning) {
+  for voyage in voyages {
+    expect_plain_route(voyage, find_route(as_read(voyage), tuning))
   }
 }
 
-test "in whatever order the threads run, they take the berth when the plain search does" (
-  seed: u32,
-) {
-  voyage = with_random_berth(random_voyage(seed, 4), seed)
+fn check_in_any_order(voyage: Voyage) {
   tuning = Tuning { threads: 3, tile_cells: 1, mailbox_capacity: 1, batch_weight: 2 }
-  outcome = simulate(only: [], () => find_route(voyage, tuning))
-  expect steps_of(outcome.route) == plain.route(voyage)
+  expect_plain_route(voyage, simulate(only: [], () => find_route(voyage, tuning)))
+}
+
+// The voyage as it is, with a berth, and with leaps.
+fn three_ways(voyage: Voyage, seed: u32) -> List<Voyage> {
+  [voyage, with_random_berth(voyage, seed), with_leaps(voyage, seed)]
+}
+
+test "one thread finds the plain search's route" (seed: u32) {
+  set_time_limit(120s)
+  for variant in 0..25 {
+    voyage = random_voyage(Int(seed) * 25 + variant, 8)
+    expect_plain_route(voyage, find_route(voyage, one_thread))
+  }
+}
+
+test "several threads find the same route" (seed: u32, sharing: Sharing, batch_weight: Few) {
+  voyage = random_voyage(seed, 10)
+  outcome =
+    find_route(voyage, Tuning { ..sharing.tuning(), threads: 1 + sharing.threads, batch_weight })
+  expect_plain_route(voyage, outcome)
+  expect outcome.route == find_route(voyage, one_thread).route
+}
+
+// Each kind of voyage has a test to itself, and so its own share of generated inputs.
+test "with leaps, the route is the plain search's" (seed: u32, sharing: Sharing) {
+  set_time_limit(120s)
+  check_each([with_leaps(random_voyage(seed, 9), seed)], sharing.tuning())
+}
+
+test "with a berth, the route is the plain search's" (seed: u32, sharing: Sharing) {
+  set_time_limit(120s)
+  voyage = with_random_berth(random_voyage(seed, 6), seed)
+  check_each([voyage, with_leaps(voyage, seed)], sharing.tuning())
+}
+
+test "however little the threads look ahead, the route is the same" (seed: u32, sharing: Sharing) {
+  set_time_limit(120s)
+  check_each(three_ways(random_voyage(seed, 6), seed), Tuning {
+    ..sharing.tuning(),
+    lookahead: shortsighted,
+  })
+}
+
+test "a wind that only gets strong later on doesn't hide the route" (seed: u32, sharing: Sharing) {
+  set_time_limit(120s)
+  check_each(three_ways(with_lulls(random_voyage(seed, 7), seed), seed), sharing.tuning())
+}
+
+test "in whatever order the threads run, they agree with the plain search" (seed: u32) {
+  check_in_any_order(random_voyage(seed, 5))
+}
+
+test "in whatever order the threads run, they agree with it on leaps" (seed: u32) {
+  check_in_any_order(with_leaps(random_voyage(seed, 5), seed))
+}
+
+test "in whatever order the threads run, they agree with it on a berth" (seed: u32) {
+  check_in_any_order(with_random_berth(random_voyage(seed, 4), seed))
+}
+
+// ---- Wide blocks, against narrow ones and the audit ----
+
+// The search gets packed winds, and the audit those that were given.
+fn is_confirmed(voyage: Voyage, tuning: Tuning) -> Bool {
+  audit.confirms(voyage, find_route(as_read(voyage), tuning).route)
+}
+
+// With tiles of one cell, each block is one cell, and no leg is left to the sweeps.
+test "on a chart of several blocks, the sweeps give the same route as single legs" (seed: u32) {
+  voyage = random_voyage(seed, 45)
+  expect find_route(voyage, one_thread).route
+    == find_route(voyage, Tuning { ..one_thread, tile_cells: 1 }).route
+}
+
+test "wide blocks, long legs and packed winds give the same route as single legs" (
+  seed: u32,
+  mailbox_capacity: Few,
+) {
+  voyage = random_strait(seed)
+  tuning = Tuning { threads: 2, tile_cells: none, mailbox_capacity }
+  expect find_route(as_read(voyage), tuning).route
+    == find_route(voyage, Tuning { ..one_thread, tile_cells: 1 }).route
+}
+
+test "with leaps, wide blocks give the same route as narrow ones, and none is earlier" (
+  seed: u32,
+  threads: Few,
+  tile_cells: Few,
+) {
+  set_time_limit(120s)
+  voyage = with_leaps(random_strait(seed), seed)
+  route = find_route(voyage, Tuning { threads, tile_cells: none, mailbox_capacity: 9 }).route
+  expect route == find_route(voyage, Tuning { ..one_thread, tile_cells: 1 + tile_cells }).route
+  expect audit.confirms(voyage, route)
+}
+
+test "along a strait, the audit finds no earlier route" (seed: u32, threads: Few) {
+  expect is_confirmed(random_strait(seed), Tuning {
+    threads,
+    tile_cells: none,
+    mailbox_capacity: 9,
+  })
+}
+
+test "across wide blocks, the audit finds no earlier route" (seed: u32, threads: Few) {
+  set_time_limit(120s)
+  expect is_confirmed(random_ocean(seed), Tuning {
+    threads,
+    tile_cells: none,
+    mailbox_capacity: 99,
+  })
 }
 
 test "along a strait with a berth, the audit finds no earlier route" (seed: u32, threads: Few) {
   voyage = with_random_berth(random_strait(seed), seed)
   expect is_confirmed(voyage, Tuning { threads, tile_cells: none, mailbox_capacity: 9 })
+}
+
+test "along a strait in a wind that gets strong later on, the audit finds no earlier route" (
+  seed: u32,
+) {
+  expect is_confirmed(with_lulls(random_strait(seed), seed), Tuning {
+    ..one_thread,
+    lookahead: shortsighted,
+  })
+}
+
+// ---- What more headings, a berth or the lookahead may change ----
+
+test "more headings never give a later arrival, or lose a route" (seed: u32) {
+  voyage = veered(random_voyage(seed, 12), seed)
+  counts: [HeadingCount] = [32, 16, 8]
+  expect counts
+    .map(headings => {
+      find_route(steered(voyage, headings), one_thread).route?.arrival() else never_minute
+    })
+    .is_sorted()
 }
 
 test "a berth changes the legs only if the ship couldn't safely wait for it" (seed: u32) {
@@ -287,31 +353,6 @@ test "a berth changes the legs only if the ship couldn't safely wait for it" (se
   }
 }
 
-// With the goal next to the start, keys are low and horizons are near, though the way may be long.
-fn with_goal_nearby(voyage: Voyage) -> Voyage {
-  Voyage { chart, start, .. } = voyage
-  for (dx, dy) in [(2, 0), (-2, 0), (0, 2), (0, -2)] {
-    if chart.is_water(Int(start.x) + dx, Int(start.y) + dy) {
-      return Voyage { ..voyage, goal: cell(Int(start.x) + dx, Int(start.y) + dy) }
-    }
-  }
-
-  voyage
-}
-
-test "however little the threads look ahead, the route is the plain search's" (
-  seed: u32,
-  threads: Few,
-  tile_cells: Few,
-) {
-  set_time_limit(120s)
-  small = random_voyage(seed, 6)
-  tuning = Tuning { threads, tile_cells, mailbox_capacity: 2, lookahead: shortsighted }
-  for voyage in [small, with_random_berth(small, seed), with_leaps(small, seed)] {
-    expect steps_of(find_route(as_read(voyage), tuning).route) == plain.route(voyage)
-  }
-}
-
 test "in wide blocks and with long legs too, the lookahead doesn't change the route" (seed: u32) {
   set_time_limit(120s)
   strait = random_strait(seed)
@@ -321,57 +362,4 @@ test "in wide blocks and with long legs too, the lookahead doesn't change the ro
         == find_route(each_way, one_thread).route
     }
   }
-}
-
-test "the ship waits for a wind or a spell that's far past its first horizon" {
-  lookahead = each(shortsighted, Lookahead {})
-  tuning = Tuning { ..one_thread, lookahead }
-  waiting = each("ee", "w!")
-  periods = List<Str>.filled(3000, waiting) + List<Str>.filled(9, "ww")
-  expect find_route(steered(drawn([".."], periods), each(8, 32)), tuning).route?.reached()
-    == 3000 * 60 + 20
-}
-
-// The same voyage, with no wind of 10 knots until some period, and none of 20 until a later one.
-fn with_lulls(voyage: Voyage, seed: Int) -> Voyage {
-  var rng = random.new(seed)
-  forecast = voyage.forecast
-  first = rng.below(forecast.periods)
-  second = rng.between(first, forecast.periods)
-  var winds = forecast.winds.list()
-  for index, edit wind in winds {
-    period = index / forecast.zone_count()
-    if period < second and not voyage.ship.forbids(wind) {
-      wind.knots %= if period < first { 10 } else { 20 }
-    }
-  }
-
-  with_winds(voyage, winds)
-}
-
-test "if the wind only gets strong later on, the route is still the plain search's" (
-  seed: u32,
-  tile_cells: Few,
-) {
-  set_time_limit(120s)
-  small = with_lulls(random_voyage(seed, 7), seed)
-  for voyage in [small, with_random_berth(small, seed), with_leaps(small, seed)] {
-    route = find_route(as_read(voyage), Tuning { ..one_thread, tile_cells }).route
-    expect steps_of(route) == plain.route(voyage)
-  }
-}
-
-test "along a strait in a wind that gets strong later on, the audit finds no earlier route" (
-  seed: u32,
-) {
-  expect is_confirmed(with_lulls(random_strait(seed), seed), Tuning {
-    ..one_thread,
-    lookahead: shortsighted,
-  })
-}
-
-test "the ship may need a neighbor's spell that comes after many others" {
-  periods = List<Str>.filled_by(60, period => if period % 2 == 0 { "ww!" } else { "w!!" }) + ["www"]
-  expect find_route(steered(drawn(["..."], periods), each(8, 16)), one_thread).route?.reached()
-    == 60 * 60 + 40
 }
