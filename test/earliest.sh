@@ -2,12 +2,7 @@
 # Runs the built program, $PROGRAM, with --verify, whose proved check shares none of the search's
 # sweeps, blocks or mail. To try more voyages, set FIRST_SEED and LAST_SEED.
 set -eu
-
-# Prints the route or the lack of one, without the traffic. A failed check exits with 101.
-answer() {
-  "$PROGRAM" route "$@" > out || [ $? = 1 ] || { echo "seed $seed: route $* failed" >&2; exit 1; }
-  sed '/^thread/,$d' out
-}
+. "$(dirname "$0")/answer.sh"
 
 legs() { awk 'NF == 5 { print $1, $2, $3, $4, $5 }' "$1"; }
 
@@ -17,6 +12,7 @@ refusals=0
 waits=0
 detours=0
 for seed in $(seq "${FIRST_SEED:-1}" "${LAST_SEED:-120}"); do
+  about="seed $seed"
   awk -v seed="$seed" -f "$(dirname "$0")/random_voyage.awk" > sea
 
   # An indented chart goes to the plain reader, which packs no winds.
@@ -26,10 +22,10 @@ for seed in $(seq "${FIRST_SEED:-1}" "${LAST_SEED:-120}"); do
   for headings in 8 16 32; do
     answer sea --headings $headings --verify > verified
     answer indented --headings $headings $sharing > other
-    cmp verified other || { echo "seed $seed: the routes on $headings headings differ"; exit 1; }
+    cmp verified other || { echo "$about: the routes on $headings headings differ"; exit 1; }
 
     arrival=$(awk '$1 == "arrival:" { print $3 }' verified)
-    [ "${arrival:-$never}" -le "$best" ] || { echo "seed $seed: $headings headings are worse"; exit 1; }
+    [ "${arrival:-$never}" -le "$best" ] || { echo "$about: $headings headings are worse"; exit 1; }
     best=${arrival:-$never}
     if [ -n "$arrival" ]; then routes=$((routes + 1)); else refusals=$((refusals + 1)); fi
   done
@@ -44,13 +40,13 @@ for seed in $(seq "${FIRST_SEED:-1}" "${LAST_SEED:-120}"); do
   for berth in $((early + (end - early) / 8)) $(((early + end) / 2)) $((end - 1)); do
     answer sea --headings $headings --berth $berth --verify > verified
     answer indented --headings $headings --berth $berth $sharing > other
-    cmp verified other || { echo "seed $seed: the routes for the berth at $berth differ"; exit 1; }
+    cmp verified other || { echo "$about: the routes for the berth at $berth differ"; exit 1; }
 
     arrival=$(awk '$1 == "arrival:" { print $3 }' verified)
-    [ "${arrival:-$never}" -ge $berth ] || { echo "seed $seed: it arrives before $berth"; exit 1; }
+    [ "${arrival:-$never}" -ge $berth ] || { echo "$about: it arrives before $berth"; exit 1; }
     if [ -z "$arrival" ]; then
       grep -qx "no route takes the berth from minute $berth on, though one reaches the goal at minute $early" verified ||
-        { echo "seed $seed: the reason for no route to the berth at $berth is wrong"; exit 1; }
+        { echo "$about: the reason for no route to the berth at $berth is wrong"; exit 1; }
     fi
 
     if [ -z "$arrival" ] || cmp -s usual verified; then continue; fi
@@ -62,7 +58,7 @@ done
 [ "$waits" -gt 60 ] && [ "$detours" -gt 5 ] || { echo "only $waits waits and $detours detours"; exit 1; }
 
 # An ocean of 750,000 cells, and the same with a forecast that ends too soon.
-seed=invented
+about="the invented ocean"
 "$PROGRAM" invent --width 1000 --height 750 > sea
 answer sea --verify | grep -q '^arrival'
 sed '/^minute 18000$/,$d' sea > short

@@ -2,6 +2,8 @@
 # Runs the built program, $PROGRAM, on forecasts of very many periods. No run needs more than a second
 # or two, unless its time grows with the square of the input.
 set -eu
+. "$(dirname "$0")/answer.sh"
+seconds=30
 
 # Writes a voyage to the file sea, for a chart, a kind of weather and a number of periods, which share
 # a million minutes. The goal lies to windward, and a leg takes two or three minutes.
@@ -45,35 +47,27 @@ voyage() {
     }' > sea
 }
 
-# Prints the route or the lack of one, without the traffic.
-answer() {
-  code=0
-  timeout 30 "$PROGRAM" route sea "$@" > out || code=$?
-  [ "$code" -le 1 ] || { echo "$about: route $* ended with $code" >&2; exit 1; }
-  sed '/^thread/,$d' out
-}
-
 # One block has mail for each of the next one's many spells.
 voyage bay gales 200000
-answer --threads 2 --tile 62 --mailbox 62 | grep -q '^no route'
+answer sea --threads 2 --tile 62 --mailbox 62 | grep -q '^no route'
 
 # Each tack is in another zone, and in another block.
 voyage channel steady 1000000
-answer --threads 1 | grep -q '^arrival'
+answer sea --threads 1 | grep -q '^arrival'
 voyage channel gusts 200000
-answer --threads 1 | grep -q '^arrival'
+answer sea --threads 1 | grep -q '^arrival'
 
 # Each cell is reached in very many spells.
 voyage pond gales 200000
-answer --verify | grep -q '^no route'
+answer sea --verify | grep -q '^no route'
 
 # With the goal just inside the gales, only the last of its spells lasts until the berth is free.
 sed 's/^goal .*/goal 3,0/' sea > moved
 mv moved sea
-answer --threads 1 --berth 999994 --verify > expected
+answer sea --threads 1 --berth 999994 --verify > expected
 grep -qx '999993  999994  wait  3,0' expected
-answer --threads 3 --tile 1 --berth 999994 | cmp expected
-answer --headings 32 --berth 999994 | grep -q '^arrival: minute 999994 '
+answer sea --threads 3 --tile 1 --berth 999994 | cmp expected
+answer sea --headings 32 --berth 999994 | grep -q '^arrival: minute 999994 '
 
 # Any chart in any weather is quick, however the work is shared out, and has the same answer.
 for chart in pond bay channel; do
@@ -81,11 +75,11 @@ for chart in pond bay channel; do
     # Each of the channel's 2,000 cells is reached in each spell, a tack at a time.
     if [ "$chart $weather" = "channel gales" ]; then periods=2500; else periods=100000; fi
     voyage $chart $weather $periods
-    answer --threads 1 > expected
+    answer sea --threads 1 > expected
     for options in "--threads 3" "--threads 2 --tile 62 --mailbox 62" --verify; do
       # The check does have to try each cell in each period, so it only gets the smallest chart.
       [ "$options" != --verify ] || [ $chart = pond ] || continue
-      answer $options > found
+      answer sea $options > found
       cmp expected found || { echo "$about: route $options gives another answer"; exit 1; }
     done
   done
@@ -101,8 +95,8 @@ for chart in pond bay channel; do
     esac
 
     voyage $chart $weather $periods
-    answer --headings 32 --threads 1 > expected
-    answer --headings 32 --threads 2 --tile 62 --mailbox 62 > found
+    answer sea --headings 32 --threads 1 > expected
+    answer sea --headings 32 --threads 2 --tile 62 --mailbox 62 > found
     cmp expected found || { echo "$about: 32 headings give two answers"; exit 1; }
   done
 done

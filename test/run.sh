@@ -32,5 +32,8 @@ done
 expect_exit 2 "$PROGRAM" route missing
 expect_text err 'no such file or folder'
 
+# Each thread needs open files of its own.
+(ulimit -n 256; expect_exit 102 "$PROGRAM" route sea --threads 256)
+
 expect_exit 0 "$PROGRAM" --help
 expect_text out usage
