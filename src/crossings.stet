@@ -56,7 +56,7 @@ pub fn Passage.between(sea: Sea, from: Cell, to: Cell) -> Passage {
 }
 
 // Calls `visit` for each of a passage's openings from `from` on, as far as the outlook goes.
-// Returns what that leaves untried, along with what `visit` did. The caller sees to it that the
+// Returns what's left untried, by this or by `visit`. The caller sees to it that the
 // block which the ship leaves is open.
 pub inline fn each_opening(
   sea: Sea,

@@ -23,6 +23,7 @@ pub inline fn Task.rest(self) -> Untried { Untried { from: @until, needs_flood: 
 
 // A thread's scratch space.
 pub type Flood {
+  pub readonly block: Block = Block { column: 0, row: 0 },
   pub readonly area: Area = Area { left: 0, top: 0, width: 1, height: 1 },
   ready: Grid = [far_row; lanes],
   reached: Grid = [far_row; lanes],
@@ -105,6 +106,7 @@ pub inline fn Flood.is_clear(self, from: Cell, heading: Heading) -> Bool {
 pub inline fn Flood.load(edit self, sea: Sea, task: Task, edit timeline: Timeline) {
   area = sea.blocks.area(task.block)
   timeline.turn_to(sea, sea.zone_of(task.block), task.from)
+  @block = task.block
   @area = area
   @shore.survey(sea.voyage.chart, area)
   @long_legs.are_used = false

@@ -5,26 +5,20 @@ part of searcher
 inline fn Searcher.step_out(
   edit self,
   sea: Sea,
-  block: Block,
-  shore: Shore,
+  flood: Flood,
   edge: Edge,
   line: Line,
   edit outlook: Outlook,
   edit timeline: Timeline,
 ) {
+  Flood { block, area, shore, .. } = flood
   if crossings.across(edge, line, outlook.earliest, shore) is some(crossing) {
-    @leave(
-      sea,
-      Passage.toward(sea, block, edge, edge.outward),
-      crossing,
-      edit outlook,
-      edit timeline,
-    )
+    passage = Passage.toward(sea, block, edge, edge.outward)
+    @leave(sea, passage, crossing, edit outlook, edit timeline)
   }
 
   // The corners go with the north edge and the south.
   if edge.outward.dx != 0 { return }
-  area = sea.blocks.area(block)
   for (heading, minute) in [(edge.lower, line[0]), (edge.higher, line[area.width - 1])] {
     if outlook.covers(minute) and shore.can_leave_corner(heading, area) {
       passage = Passage.toward(sea, block, edge, heading)

@@ -5,10 +5,10 @@ import masks
 import cpu/simd512
 import ./any_flood { AnyFlood }
 import ./arrivals { Arrivals, Known, Offset }
-import ./blocks { Area, Block, Edge, Rim, Shore, each_rim }
+import ./blocks { Area, Block, Edge, Rim, each_rim }
 import ./chart { Heading }
 import ./crossings { Corner, Exit, Passage, Sailed, each_opening }
-import ./flood { Flooded, Task }
+import ./flood { Flood, Flooded, Task }
 import ./forecast { Minute, never_minute }
 import ./leaps { LeapFlood }
 import ./lines { Line, Rims, never_line, never_rims, only, record }
@@ -47,7 +47,8 @@ pub type Searcher {
 const timeline_side = 8
 const timeline_count = timeline_side * timeline_side
 
-// What a thread needs only while it searches.
+// What a thread needs only while it searches. Clearing `rims` for each job would slow down tiny
+// blocks.
 pub type Scratch { flood: AnyFlood, rims: Box<Rims>, timelines: List<Timeline> }
 
 pub fn Scratch.new(ship: Ship) -> Scratch {
@@ -161,17 +162,7 @@ simd fn Searcher.do_job(edit self, sea: Sea, job: Job, edit scratch: Scratch) {
     edges[i] |= improved[i]
     if not edges[i] { continue }
     match flood {
-      :sweeps(swept) => {
-        @step_out(
-          sea,
-          job.place.block,
-          swept.value.shore,
-          edge,
-          rims[0][i],
-          edit outlook,
-          edit timeline,
-        )
-      }
+      :sweeps(swept) => @step_out(sea, swept.value, edge, rims[0][i], edit outlook, edit timeline)
       :leaps(leapt) => @leap_out(sea, leapt.value, edge, edit outlook, edit timeline)
     }
   }
