@@ -34,9 +34,9 @@
   degrees, so a wind from 342 is 44.57 off the bow, and hasn't reached a row for 45.
 - Of several equally early routes, the same one is always printed. Going back from the goal, it takes
   the first heading that fits, with all of the chosen headings taken clockwise from north.
-- A start or a goal on land is bad input.
 - A file that changes while it's read is read again, and is bad input if it keeps changing. A change only
   shows in the file's size and time.
 - The traffic is printed even if there is no route. It's that of the search for the berth that was asked
   for, and leaves out the second search, without the berth.
+- Each water cell of a block that's expanded counts as one `kept` candidate in the traffic.
 - A letter counts as full, so a mailbox may hold its mail back with fewer candidates than its limit.
